@@ -1,0 +1,76 @@
+// The text of a presentation, whichever format it was read from.
+import unicode
+
+// Names are looked for everywhere. This says what else an area's text is used for.
+pub type Use =
+  | content    // is searched for figures and descriptions, and shows which slide was copied
+  | furniture  // is searched too, but is much the same on every slide
+  | names_only
+
+pub table Area | label: Str | use: Use {
+  body         | "text"     | :content
+  notes        | "notes"    | :content
+  footer       | "footer"   | :furniture
+}
+
+// In the text, a blank line ends a paragraph.
+pub data Section { area: Area, text: Text }
+
+pub type Place = slide(Size)
+
+pub fn Place.label(self) -> Text {
+  match self {
+    :slide(number) => "slide {number}"
+  }
+}
+
+pub data Page { place: Place, sections: List<Section> = [] }
+
+// Adds paragraphs to an area. Each area has one section, so that a name can be followed from one
+// text box into the next.
+pub fn Page.add(edit self, area: Area, paragraphs: Str) {
+  text = unicode.trim(paragraphs)
+  if text.is_empty() { return }
+
+  if edit @sections.first_where(section => section.area == area) is some(section) {
+    section.text.add("\n\n{text}")
+  } else {
+    @sections.push(Section { area, text })
+  }
+}
+
+// Some words of a section, and the same with those around them. Both are on one line.
+pub data Quote { area: Area, text: Text, context: Text }
+
+const context_bytes = 50
+
+pub fn Section.quote(self, start: Size, end: Size) -> Quote {
+  context = lead_in(@text[..start]) + @text[start..end] + lead_out(@text[end..])
+  Quote { area: @area, text: one_line(@text[start..end]), context: one_line(context) }
+}
+
+fn lead_in(before: Str) -> Text {
+  near = before.last_bytes(context_bytes)
+  if near.cut_last('\n').1 is some(line) { return line }
+  if near.size == before.size { near } else { "…{near.cut(' ').1 else near}" }
+}
+
+fn lead_out(after: Str) -> Text {
+  near = after.first_bytes(context_bytes)
+  if near.cut('\n') is (line, some(_)) { return line }
+  if near.size == after.size { near } else { "{near.cut_last(' ').0}…" }
+}
+
+fn one_line(text: Str) -> Text { unicode.words(text).join(" ") }
+
+test "a quote shows the lines that it's on" {
+  section = Section { area: :notes, text: "First\nAsk Project\nFalcon's team\nLast" }
+  expect section.quote(10, 24)
+    == Quote { area: :notes, text: "Project Falcon", context: "Ask Project Falcon's team" }
+}
+
+test "a long line is cut between words" {
+  section = Section { area: :body, text: "seventeen ".repeat(10) + "X" + " seventeen".repeat(10) }
+  expect section.quote(100, 101).context
+    == "…" + "seventeen ".repeat(4) + "X" + " seventeen".repeat(4) + "…"
+}
