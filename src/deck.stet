@@ -16,6 +16,9 @@ pub table Area | label: Str | use: Use {
 // In the text, a blank line ends a paragraph.
 pub data Section { area: Area, text: Text }
 
+// What a page says, apart from where it is.
+pub type Content = List<Section>
+
 pub type Place = slide(Size)
 
 pub fn Place.label(self) -> Text {
@@ -24,7 +27,7 @@ pub fn Place.label(self) -> Text {
   }
 }
 
-pub data Page { place: Place, sections: List<Section> = [] }
+pub data Page { place: Place, sections: Content = [] }
 
 // Adds paragraphs to an area. Each area has one section, so that a name can be followed from one
 // text box into the next.

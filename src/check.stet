@@ -1,0 +1,72 @@
+// Compares the two presentations.
+//
+// The order of slides can't matter, because nothing that decides a finding sees it. Each new page
+// is reviewed by itself, against the old pages sorted by their text. An old page is named by its
+// index in that order, and only an Outcome says where it is.
+import ./deck { Content, Page, Place, Quote }
+import ./names { Deals }
+import ./reading { Mention, Reading }
+
+pub type Kind = name(listed_as: Text)
+
+pub data Origin { page: Size, quote: Quote }
+
+// Only a name can lack an origin, if it's on the old deal's list but not in its presentation.
+pub data Leftover { kind: Kind, quote: Quote, origin: Origin? }
+
+pub data Review { leftovers: List<Leftover> }
+
+// The old presentation, arranged for looking things up.
+type Source { origins_by_name: Map<Int, List<Origin>> }
+
+fn Source.new(contents: [Content], deals: Deals) -> Source {
+  pages = contents.map(content => Reading(content, deals))
+  var origins_by_name = Map<Int, List<Origin>>()
+  for page, reading in pages {
+    for mention in reading.mentions {
+      origins_by_name.get_or_insert(mention.name, []).push(Origin { page, quote: mention.quote })
+    }
+  }
+
+  Source { origins_by_name }
+}
+
+fn Source.origin_of(self, mention: Mention) -> Origin? {
+  origins = try @origins_by_name.get(mention.name)
+  origins.max_by(
+    origin => (
+      origin.quote.context == mention.quote.context,
+      origin.quote.area == mention.quote.area,
+    )
+  )
+}
+
+fn review(content: Content, source: Source, deals: Deals) -> Review {
+  page = Reading(content, deals)
+  names = page.mentions.map(mention => Leftover {
+    kind: :name(deals.old_only[mention.name].text),
+    quote: mention.quote,
+    origin: source.origin_of(mention),
+  })
+
+  Review { leftovers: names }
+}
+
+// There's a review for each of `new_places`.
+pub data Outcome { reviews: List<Review>, new_places: List<Place>, old_places: List<Place> }
+
+pub fn Outcome.count(self) -> Int { @reviews.sum(review => review.leftovers.size) }
+
+fn sort_key(content: Content) -> List<(Int, Text)> {
+  content.map(section => (Int(section.area), section.text))
+}
+
+pub fn compare(old_pages: [Page], new_pages: [Page], deals: Deals) -> Outcome {
+  sorted = old_pages.sorted_by(page => sort_key(page.sections))
+  source = Source(sorted.map(page => page.sections), deals)
+  Outcome {
+    reviews: new_pages.map(page => review(page.sections, source, deals)),
+    new_places: new_pages.map(page => page.place),
+    old_places: sorted.map(page => page.place),
+  }
+}
