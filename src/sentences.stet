@@ -1,0 +1,80 @@
+// Splits a text into words, and those into sentences. A bullet point or a table's row counts as
+// one.
+import unicode
+import ./letters { Letter }
+import ./vocabulary
+
+// `from..to` are the word's letters, and `start..end` its bytes.
+pub data Word { key: Text, from: Size, to: Size, start: Size, end: Size }
+
+pub fn Word.is_number(self) -> Bool { @key.get(0) is some('0'..='9') }
+
+// A hyphen joins words, so that "family-owned" reads the same when a line ends inside it.
+fn continues_word(text: Str, previous: Letter, letter: Letter) -> Bool {
+  if letter.gap is :joined | :seam { return true }
+  if previous.char.is_digit() or letter.char.is_digit() { return false }
+  text[previous.end..letter.start] is "-" | "-\n" | "\u{2011}" | "\u{ad}\n"
+}
+
+fn words_of(text: Str, folded: [Letter]) -> List<Word> {
+  var words = List<Word>(), from: Size = 0
+  for at, letter in folded {
+    if folded.get(at + 1) is some(next) and continues_word(text, letter, next) { continue }
+    to = at + 1
+    words.push(Word {
+      key: letters.spell(folded[from..to]),
+      from,
+      to,
+      start: folded[from].start,
+      end: letter.end,
+    })
+
+    from = to
+  }
+
+  words
+}
+
+fn starts_with_char(text: Str, accepts: fn(Char) -> Bool) -> Bool {
+  var rest = text
+  rest.next_char() is some(first) and accepts(first)
+}
+
+pub fn is_currency_sign(char: Char) -> Bool { unicode.category(char) is :currency_symbol }
+
+// Tells a line that only ran out of room from one that ends a point.
+fn is_wrapped(before: Str, gap: Str, after: Str) -> Bool {
+  (line_end, some(line_start)) = gap.cut('\n') else return false
+  if not line_start.char_list().all(char => char is ' ' | '(' or is_currency_sign(char)) {
+    return false
+  }
+
+  starts_with_char(after, unicode.is_lower) or vocabulary.filler.has(before) or line_end == ","
+}
+
+fn ends_sentence(text: Str, word: Word, next: Word) -> Bool {
+  before = text[word.start..word.end]
+  gap = text[word.end..next.start]
+  after = text[next.start..next.end]
+  if gap.has('\n') and not is_wrapped(before, gap, after) { return true }
+
+  is_initial = before.size == 1 and starts_with_char(before, unicode.is_upper)
+  if is_initial or vocabulary.abbreviations.has(word.key) { return false }
+  [". ", ".\n", "! ", "? "].any(stop => gap.contains(stop))
+    and starts_with_char(after, unicode.is_upper)
+}
+
+// `folded` is the letters of `text`.
+pub fn split(text: Str, folded: [Letter]) -> List<List<Word>> {
+  var sentences = List<List<Word>>(), sentence = List<Word>()
+  for word in words_of(text, folded) {
+    if sentence.last() is some(last) and ends_sentence(text, last, word) {
+      sentences.push(replace(edit sentence, []))
+    }
+
+    sentence.push(word)
+  }
+
+  if not sentence.is_empty() { sentences.push(sentence) }
+  sentences
+}
