@@ -3,6 +3,7 @@
 // The order of slides can't matter, because nothing that decides a finding sees it. Each new page
 // is reviewed by itself, against the old pages sorted by their text. An old page is named by its
 // index in that order, and only an Outcome says where it is.
+import ./ancestors
 import ./deck { Content, Page, Place, Quote }
 import ./names { Deals }
 import ./reading { Mention, Reading }
@@ -14,10 +15,10 @@ pub data Origin { page: Size, quote: Quote }
 // Only a name can lack an origin, if it's on the old deal's list but not in its presentation.
 pub data Leftover { kind: Kind, quote: Quote, origin: Origin? }
 
-pub data Review { leftovers: List<Leftover> }
+pub data Review { ancestor: Size?, leftovers: List<Leftover> }
 
 // The old presentation, arranged for looking things up.
-type Source { origins_by_name: Map<Int, List<Origin>> }
+type Source { ancestors: ancestors.Index, origins_by_name: Map<Int, List<Origin>> }
 
 fn Source.new(contents: [Content], deals: Deals) -> Source {
   pages = contents.map(content => Reading(content, deals))
@@ -28,13 +29,14 @@ fn Source.new(contents: [Content], deals: Deals) -> Source {
     }
   }
 
-  Source { origins_by_name }
+  Source { ancestors: ancestors.Index(pages.map(page => page.fingerprint())), origins_by_name }
 }
 
-fn Source.origin_of(self, mention: Mention) -> Origin? {
+fn Source.origin_of(self, mention: Mention, ancestor: Size?) -> Origin? {
   origins = try @origins_by_name.get(mention.name)
   origins.max_by(
     origin => (
+      origin.page == ancestor,
       origin.quote.context == mention.quote.context,
       origin.quote.area == mention.quote.area,
     )
@@ -43,13 +45,14 @@ fn Source.origin_of(self, mention: Mention) -> Origin? {
 
 fn review(content: Content, source: Source, deals: Deals) -> Review {
   page = Reading(content, deals)
+  ancestor = source.ancestors.ancestor(page.fingerprint())
   names = page.mentions.map(mention => Leftover {
     kind: :name(deals.old_only[mention.name].text),
     quote: mention.quote,
-    origin: source.origin_of(mention),
+    origin: source.origin_of(mention, ancestor),
   })
 
-  Review { leftovers: names }
+  Review { ancestor, leftovers: names }
 }
 
 // There's a review for each of `new_places`.

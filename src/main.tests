@@ -27,7 +27,7 @@ test "a finding gives the slide, the leftover and its origin" with scenarios {
   with_tool(() => {
     write_file("new", "Bluepeak at a glance\nNotes: Ask North-\nwind's CFO\n---\nOlsen")
     expected = """
-      slide 1
+      slide 1 (copied from old slide 2)
         old name in notes: North- wind
           here: Ask North- wind's CFO
           from: old slide 2, notes: Call Northwind's CFO

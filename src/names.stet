@@ -22,11 +22,15 @@ fn is_same_name(first: Phrase, second: Phrase) -> Bool {
   first.letters.map(letter => letter.char) == second.letters.map(letter => letter.char)
 }
 
-pub type Deals { pub readonly old_only: List<Phrase>, pub readonly new_names: List<Phrase> }
+pub type Deals {
+  pub readonly old_only: List<Phrase>,
+  pub readonly new_names: List<Phrase>,
+  pub readonly all_names: List<Phrase>,
+}
 
 pub fn Deals.new(old_names: [Phrase], new_names: [Phrase]) -> Deals {
   old_only = old_names.filter(name => not new_names.any(other => is_same_name(name, other)))
-  Deals { old_only, new_names }
+  Deals { old_only, new_names, all_names: old_only + new_names }
 }
 
 const dividers: List<Text> = [

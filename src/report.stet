@@ -36,7 +36,9 @@ pub fn render(outcome: Outcome) -> Text {
   var lines = List<Text>()
   for index, review in outcome.reviews {
     if review.leftovers.is_empty() { continue }
-    lines.push(outcome.new_places[index].label())
+    copied_from =
+      review.ancestor.map(page => " (copied from old {outcome.old_places[page].label()})")
+    lines.push(outcome.new_places[index].label() + (copied_from else ""))
     for leftover in review.leftovers { lines.append(describe(leftover, outcome.old_places)) }
     lines.push("")
   }

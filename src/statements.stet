@@ -1,0 +1,29 @@
+// A section's sentences, in the form in which they're compared.
+import ./letters { Letter }
+import ./phrases { Match, Phrase }
+import ./sentences
+import ./terms { Term }
+
+// All names get one key, and a name of several words becomes one term. So a sentence in which only
+// the client's name was swapped counts as unchanged.
+fn mask_names(sentence: [Term], names: [Match]) -> List<Term> {
+  var masked = List<Term>()
+  for term in sentence {
+    if not names.any(name => name.from < term.to and term.from < name.to) {
+      masked.push(term)
+    } else if edit masked.last() is some(last) and last.role is :name {
+      last.to = term.to
+      last.end = term.end
+    } else {
+      masked.push(Term { ..term, key: "<name>", role: :name })
+    }
+  }
+
+  masked
+}
+
+// Returns the terms of each sentence. `folded` is the letters of `text`.
+pub fn of(text: Str, folded: [Letter], names: [Phrase]) -> List<List<Term>> {
+  named = phrases.find(folded, names)
+  sentences.split(text, folded).map(words => mask_names(terms.of(text, words), named))
+}

@@ -1,0 +1,9 @@
+fn keys(text: Str, names: [Str]) -> List<Text> {
+  of(text, letters.of(text), names.map(name => Phrase(name))).flatten().map(term => term.key)
+}
+
+test "swapping a name doesn't change a statement" {
+  names = ["Northwind Foods", "3M"]
+  expect keys("Northwind Foods's plants", names) == ["<name>", "s", "plants"]
+  expect keys("3M's plants", names) == ["<name>", "s", "plants"]
+}
