@@ -5,10 +5,11 @@
 // index in that order, and only an Outcome says where it is.
 import ./ancestors
 import ./deck { Content, Page, Place, Quote }
+import ./figures
 import ./names { Deals }
-import ./reading { Mention, Reading }
+import ./reading { Mention, Reading, Run, Statement }
 
-pub type Kind = name(listed_as: Text)
+pub type Kind = name(listed_as: Text) | figure
 
 pub data Origin { page: Size, quote: Quote }
 
@@ -18,7 +19,12 @@ pub data Leftover { kind: Kind, quote: Quote, origin: Origin? }
 pub data Review { ancestor: Size?, leftovers: List<Leftover> }
 
 // The old presentation, arranged for looking things up.
-type Source { ancestors: ancestors.Index, origins_by_name: Map<Int, List<Origin>> }
+type Source {
+  pages: List<Reading>,
+  figures: figures.Index,
+  ancestors: ancestors.Index,
+  origins_by_name: Map<Int, List<Origin>>,
+}
 
 fn Source.new(contents: [Content], deals: Deals) -> Source {
   pages = contents.map(content => Reading(content, deals))
@@ -29,7 +35,12 @@ fn Source.new(contents: [Content], deals: Deals) -> Source {
     }
   }
 
-  Source { ancestors: ancestors.Index(pages.map(page => page.fingerprint())), origins_by_name }
+  Source {
+    figures: figures.Index(pages),
+    ancestors: ancestors.Index(pages.map(page => page.fingerprint())),
+    origins_by_name,
+    pages,
+  }
 }
 
 fn Source.origin_of(self, mention: Mention, ancestor: Size?) -> Origin? {
@@ -43,6 +54,26 @@ fn Source.origin_of(self, mention: Mention, ancestor: Size?) -> Origin? {
   )
 }
 
+fn Source.leftover(self, kind: Kind, page: Reading, statement: Statement, run: Run) -> Leftover {
+  original = @pages[run.origin.page]
+  quote = original.quote(original.statements[run.origin.statement], run.origin.term, run.size)
+  Leftover {
+    kind,
+    quote: page.quote(statement, run.at, run.size),
+    origin: Origin { page: run.origin.page, quote },
+  }
+}
+
+fn Source.stale_details(
+  self,
+  page: Reading,
+  statement: Statement,
+  ancestor: Size?,
+) -> List<Leftover> {
+  @figures.stale_runs(statement, @pages, ancestor)
+    .map(run => @leftover(:figure, page, statement, run))
+}
+
 fn review(content: Content, source: Source, deals: Deals) -> Review {
   page = Reading(content, deals)
   ancestor = source.ancestors.ancestor(page.fingerprint())
@@ -52,7 +83,8 @@ fn review(content: Content, source: Source, deals: Deals) -> Review {
     origin: source.origin_of(mention, ancestor),
   })
 
-  Review { ancestor, leftovers: names }
+  details = page.statements.flat_map(statement => source.stale_details(page, statement, ancestor))
+  Review { ancestor, leftovers: names + details }
 }
 
 // There's a review for each of `new_places`.

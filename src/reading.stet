@@ -8,8 +8,16 @@ import ./terms { Term }
 // `name` is an index in the old deal's own names.
 pub data Mention { name: Size, quote: Quote }
 
-// A sentence, a bullet point or a table's row, from the section with this index.
-pub data Statement { section: Size, terms: List<Term> }
+// A sentence, a bullet point or a table's row, from the section with this index. `key` stands for
+// all of its terms, and `words` are the keys of those that say what it's about.
+pub data Statement { section: Size, terms: List<Term>, key: Text, words: Set<Text> }
+
+pub fn key_of(sentence: [Term]) -> Text { sentence.map(term => term.key).join(" ") }
+
+fn Statement.new(section: Size, sentence: [Term]) -> Statement {
+  words = sentence.filter(term => term.role is :stock | :specific).map(term => term.key)
+  Statement { section, terms: sentence, key: key_of(sentence), words: Set.of(words) }
+}
 
 pub data Reading {
   content: Content,
@@ -27,7 +35,7 @@ pub fn Reading.new(content: Content, deals: Deals) -> Reading {
     }
 
     for sentence in statements.of(section.text, folded, deals.all_names) {
-      reading.statements.push(Statement { section: index, terms: sentence })
+      reading.statements.push(Statement(index, sentence))
     }
   }
 
@@ -45,4 +53,37 @@ pub fn Reading.fingerprint(self) -> Set<Text> {
   }
 
   keys
+}
+
+pub fn Reading.quote(self, statement: Statement, at: Size, size: Size) -> Quote {
+  @content[statement.section].quote(statement.terms[at].start, statement.terms[at + size - 1].end)
+}
+
+// Where a term is among the old pages.
+pub data Spot { page: Size, statement: Size, term: Size }
+
+// Returns the terms from this one to the end of its statement.
+pub fn Spot.terms_in(self, pages: [Reading]) -> [Term] {
+  pages[@page].statements[@statement].terms[@term..]
+}
+
+// `size` terms of a new statement, from `at` on, that also stand at `origin`.
+pub data Run { at: Size, size: Size, origin: Spot }
+
+// Files each spot under the key that `key_at` gives for the terms from there on. A key that repeats
+// within a statement is filed once, which keeps a chart's long series cheap to search.
+pub fn index_spots(pages: [Reading], key_at: fn([Term]) -> Text?) -> Map<Text, List<Spot>> {
+  var spots_by_key = Map<Text, List<Spot>>()
+  for page, reading in pages {
+    for index, statement in reading.statements {
+      for term in 0..statement.terms.size {
+        key = key_at(statement.terms[term..]) else continue
+        edit spots = spots_by_key.get_or_insert(key, [])
+        if spots.last() is some(last) and last.page == page and last.statement == index { continue }
+        spots.push(Spot { page, statement: index, term })
+      }
+    }
+  }
+
+  spots_by_key
 }

@@ -6,6 +6,7 @@ import ./deck { Place }
 fn label(kind: Kind) -> Str {
   match kind {
     :name(_) => "old name"
+    :figure => "stale figure"
   }
 }
 

@@ -1,0 +1,62 @@
+import ./plain_text
+
+fn deals() -> Deals {
+  Deals(
+    names.parse_list("Northwind\nFalcon\nHale"),
+    names.parse_list("Bluepeak\nHeron\nHale\nFund 125"),
+  )
+}
+
+fn describe(leftover: Leftover, old_places: [Place]) -> Text {
+  kind = match leftover.kind {
+    :name(_) => "name"
+    :figure => "figure"
+  }
+
+  origin = leftover.origin.map(found => old_places[found.page].label()) else "the list"
+  "{kind} {leftover.quote.text} from {origin}"
+}
+
+fn findings(old_text: Str, new_text: Str) -> List<Text> {
+  outcome = compare(plain_text.parse_deck(old_text), plain_text.parse_deck(new_text), deals())
+  outcome.reviews.flat_map(page => page.leftovers.map(found => describe(found, outcome.old_places)))
+}
+
+test "a name is traced to the slide's ancestor first" {
+  expect findings("Falcon agenda\n---\nFalcon risks", "Risks for Falcon")
+    == ["name Falcon from slide 2"]
+}
+
+test "a figure that survived an edit is stale" {
+  expect findings(
+    "Northwind revenue of $412.5m, up 9%",
+    "Bluepeak revenue of $412.5 million, up 11%",
+  ) == ["figure $412.5 million from slide 1"]
+  expect findings(
+    "Results\nNotes: 14 plants\nFooter: March 2024",
+    "Results today\nNotes: 14 plants\nFooter: March 2024",
+  ) == ["figure 14 from slide 1", "figure 2024 from slide 1"]
+}
+
+test "a round figure needs more than being on the ancestor" {
+  old_text = "Financial overview\nGrowth of 5%\nRevenue $412.5m"
+  expect findings(old_text, "Financial overview\nChurn of 5%") == []
+  expect findings(old_text, "Financial overview\nSteady growth, 5%") == ["figure 5% from slide 1"]
+  expect findings(old_text, "Financial overview\nTurnover $412.5m")
+    == ["figure $412.5m from slide 1"]
+}
+
+test "a figure that was pasted from another slide is traced to it" {
+  old_text = "Summary\n---\nFinancial results in detail\nCosts and taxes by region\nMargin 18.4%"
+  expect findings(old_text, "Summary\nA margin near 18.4%") == ["figure 18.4% from slide 2"]
+  expect findings(old_text, "Summary\nChurn 18.4%") == []
+}
+
+test "neighboring cells make one finding" {
+  expect findings(
+    "Year | 2023 | 2024 | 2025\nSales | 310 | 355 | 412",
+    "Year | 2023 | 2024 | 2025\nSales | 98 | 355 | 412",
+  ) == ["figure 355 | 412 from slide 1"]
+}
+
+expect findings("Owned by Fund 125", "Sold by Fund 125") == []
