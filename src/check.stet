@@ -5,11 +5,12 @@
 // index in that order, and only an Outcome says where it is.
 import ./ancestors
 import ./deck { Content, Page, Place, Quote }
+import ./descriptions
 import ./figures
 import ./names { Deals }
 import ./reading { Mention, Reading, Run, Statement }
 
-pub type Kind = name(listed_as: Text) | figure
+pub type Kind = name(listed_as: Text) | figure | description
 
 pub data Origin { page: Size, quote: Quote }
 
@@ -22,6 +23,7 @@ pub data Review { ancestor: Size?, leftovers: List<Leftover> }
 type Source {
   pages: List<Reading>,
   figures: figures.Index,
+  descriptions: descriptions.Index,
   ancestors: ancestors.Index,
   origins_by_name: Map<Int, List<Origin>>,
 }
@@ -37,6 +39,7 @@ fn Source.new(contents: [Content], deals: Deals) -> Source {
 
   Source {
     figures: figures.Index(pages),
+    descriptions: descriptions.Index(pages),
     ancestors: ancestors.Index(pages.map(page => page.fingerprint())),
     origins_by_name,
     pages,
@@ -70,8 +73,10 @@ fn Source.stale_details(
   statement: Statement,
   ancestor: Size?,
 ) -> List<Leftover> {
-  @figures.stale_runs(statement, @pages, ancestor)
-    .map(run => @leftover(:figure, page, statement, run))
+  wording = @descriptions.stale_runs(statement, @pages, ancestor)
+  amounts = @figures.stale_runs(statement, @pages, ancestor)
+  wording.map(run => @leftover(:description, page, statement, run))
+    + amounts.map(run => @leftover(:figure, page, statement, run))
 }
 
 fn review(content: Content, source: Source, deals: Deals) -> Review {

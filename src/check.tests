@@ -11,6 +11,7 @@ fn describe(leftover: Leftover, old_places: [Place]) -> Text {
   kind = match leftover.kind {
     :name(_) => "name"
     :figure => "figure"
+    :description => "description"
   }
 
   origin = leftover.origin.map(found => old_places[found.page].label()) else "the list"
@@ -60,3 +61,29 @@ test "neighboring cells make one finding" {
 }
 
 expect findings("Owned by Fund 125", "Sold by Fund 125") == []
+
+test "a description that only had its name swapped is stale" {
+  expect findings(
+    "Northwind is a maker of frozen desserts.",
+    "Bluepeak is a maker of\nfrozen des-\nserts.",
+  ) == ["description maker of frozen des- serts from slide 1"]
+}
+
+test "the unchanged part of an edited sentence is stale" {
+  expect findings(
+    "Northwind makes ice cream and is headquartered in Duluth, Minnesota, with 900 staff",
+    "Bluepeak sells software and is headquartered in Duluth, Minnesota, with 75 staff",
+  ) == ["description headquartered in Duluth, Minnesota from slide 1"]
+}
+
+test "a short detail counts only on the slide that it was on" {
+  old_text = "Management team\nMaria Olsen\n---\nAgenda and next steps for the board"
+  expect findings(old_text, "Our management team\nMaria Olsen")
+    == ["description Maria Olsen from slide 1"]
+  expect findings(old_text, "Agenda and next steps for the board\nMaria Olsen") == []
+}
+
+test "headings that any pitch might have aren't descriptions" {
+  standard = "Key investment highlights\nDiscounted cash flow analysis\nSource: Company filings\nFooter: Strictly private and confidential"
+  expect findings("Northwind\n{standard}", "Bluepeak\n{standard}") == []
+}

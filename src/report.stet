@@ -7,6 +7,7 @@ fn label(kind: Kind) -> Str {
   match kind {
     :name(_) => "old name"
     :figure => "stale figure"
+    :description => "stale description"
   }
 }
 

@@ -1,0 +1,72 @@
+// Finds wording that was carried over from the old presentation, and is too specific to be
+// standard.
+import ./reading { Reading, Run, Spot, Statement }
+import ./terms { Term }
+
+// Where each pair of terms first stands in each old statement.
+pub type Index { spots_by_opening: Map<Text, List<Spot>> }
+
+// A description begins and ends with such a term.
+fn is_substantial(term: Term) -> Bool { term.role is :stock | :specific | :figure }
+
+fn opening(rest: [Term]) -> Text? {
+  if rest.size >= 2 and is_substantial(rest[0]) { reading.key_of(rest[..2]) } else { none }
+}
+
+pub fn Index.new(pages: [Reading]) -> Index {
+  Index { spots_by_opening: reading.index_spots(pages, opening) }
+}
+
+// How many specific words make a run a description of the company.
+table words_needed(is_on_ancestor: Bool, is_whole_statement: Bool) -> Int {
+  true  | true  => 2
+  false | false => 4
+  _     | _     => 3
+}
+
+// Counts the terms that both lists begin with, up to the last substantial one.
+fn shared_terms(rest: [Term], original: [Term]) -> Size {
+  var size: Size = 0
+  for at, term in rest {
+    other = original.get(at) else break
+    if other.key != term.key { break }
+    if is_substantial(term) { size = at + 1 }
+  }
+
+  size
+}
+
+fn is_description(run: Run, sentence: [Term], ancestor: Size?) -> Bool {
+  end = run.at + run.size
+  is_whole = not sentence[..run.at].any(is_substantial) and not sentence[end..].any(is_substantial)
+  specific_words = sentence[run.at..end].count(term => term.role is :specific)
+  specific_words >= words_needed(run.origin.page == ancestor, is_whole)
+}
+
+fn Index.run_at(self, sentence: [Term], at: Size, pages: [Reading], ancestor: Size?) -> Run? {
+  spots = try @spots_by_opening.get(try opening(sentence[at..]))
+  spots
+    .map(origin => Run { at, size: shared_terms(sentence[at..], origin.terms_in(pages)), origin })
+    .filter(run => is_description(run, sentence, ancestor))
+    .max_by(run => (run.size, run.origin.page == ancestor))
+}
+
+pub fn Index.stale_runs(
+  self,
+  statement: Statement,
+  pages: [Reading],
+  ancestor: Size?,
+) -> List<Run> {
+  last_specific = statement.terms.find_last_where(term => term.role is :specific) else return []
+  var runs = List<Run>(), at: Size = 0
+  while at < last_specific {
+    if @run_at(statement.terms, at, pages, ancestor) is some(run) {
+      runs.push(run)
+      at += run.size
+    } else {
+      at += 1
+    }
+  }
+
+  runs
+}
