@@ -8,6 +8,7 @@ import ./deck { Content, Page, Place, Quote }
 import ./descriptions
 import ./figures
 import ./names { Deals }
+import ./phrases { Phrase }
 import ./reading { Mention, Reading, Run, Statement }
 
 pub type Kind = name(listed_as: Text) | figure | description
@@ -28,8 +29,8 @@ type Source {
   origins_by_name: Map<Int, List<Origin>>,
 }
 
-fn Source.new(contents: [Content], deals: Deals) -> Source {
-  pages = contents.map(content => Reading(content, deals))
+fn Source.new(contents: [Content], deals: Deals, approved: [Phrase]) -> Source {
+  pages = contents.map(content => Reading(content, deals, approved))
   var origins_by_name = Map<Int, List<Origin>>()
   for page, reading in pages {
     for mention in reading.mentions {
@@ -79,8 +80,8 @@ fn Source.stale_details(
     + amounts.map(run => @leftover(:figure, page, statement, run))
 }
 
-fn review(content: Content, source: Source, deals: Deals) -> Review {
-  page = Reading(content, deals)
+fn review(content: Content, source: Source, deals: Deals, approved: [Phrase]) -> Review {
+  page = Reading(content, deals, approved)
   ancestor = source.ancestors.ancestor(page.fingerprint())
   names = page.mentions.map(mention => Leftover {
     kind: :name(deals.old_only[mention.name].text),
@@ -101,11 +102,11 @@ fn sort_key(content: Content) -> List<(Int, Text)> {
   content.map(section => (Int(section.area), section.text))
 }
 
-pub fn compare(old_pages: [Page], new_pages: [Page], deals: Deals) -> Outcome {
+pub fn compare(old_pages: [Page], new_pages: [Page], deals: Deals, approved: [Phrase]) -> Outcome {
   sorted = old_pages.sorted_by(page => sort_key(page.sections))
-  source = Source(sorted.map(page => page.sections), deals)
+  source = Source(sorted.map(page => page.sections), deals, approved)
   Outcome {
-    reviews: new_pages.map(page => review(page.sections, source, deals)),
+    reviews: new_pages.map(page => review(page.sections, source, deals, approved)),
     new_places: new_pages.map(page => page.place),
     old_places: sorted.map(page => page.place),
   }

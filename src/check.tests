@@ -1,4 +1,5 @@
 import ./plain_text
+import ./standard
 
 fn deals() -> Deals {
   Deals(
@@ -18,8 +19,13 @@ fn describe(leftover: Leftover, old_places: [Place]) -> Text {
   "{kind} {leftover.quote.text} from {origin}"
 }
 
-fn findings(old_text: Str, new_text: Str) -> List<Text> {
-  outcome = compare(plain_text.parse_deck(old_text), plain_text.parse_deck(new_text), deals())
+fn findings(old_text: Str, new_text: Str, approved: Str = "") -> List<Text> {
+  outcome = compare(
+    plain_text.parse_deck(old_text),
+    plain_text.parse_deck(new_text),
+    deals(),
+    standard.parse(approved),
+  )
   outcome.reviews.flat_map(page => page.leftovers.map(found => describe(found, outcome.old_places)))
 }
 
@@ -86,4 +92,37 @@ test "a short detail counts only on the slide that it was on" {
 test "headings that any pitch might have aren't descriptions" {
   standard = "Key investment highlights\nDiscounted cash flow analysis\nSource: Company filings\nFooter: Strictly private and confidential"
   expect findings("Northwind\n{standard}", "Bluepeak\n{standard}") == []
+}
+
+test "approved wording is never a stale figure or description, however it's laid out" {
+  approved = "Hale holds under 1.25% of any issuer. See Rule 144A, dated April 1990."
+  written = each(
+    "{approved}",
+    approved.upper_ascii(),
+    approved.replace(" ", "\n"),
+    approved.replace("issuer", "is-\nsuer"),
+    "See Rule 144A (dated April 1990)",
+  )
+  expect findings("Falcon\n\n{written}", "Heron\n\n{written}") != []
+  expect findings("Falcon\n\n{written}", "Heron\n\n{written}", approved) == []
+}
+
+test "approval covers the wording, and not the same figure elsewhere" {
+  slide = "Our fee is 1.25% of value\nChurn 1.25%"
+  expect findings("Falcon\n{slide}", "Heron\n{slide}", "Our fee is 1.25% of value")
+    == ["figure 1.25% from slide 1"]
+}
+
+test "a name is reported even inside approved wording" {
+  slide = "Prepared solely for Northwind"
+  expect findings(slide, slide, slide) == ["name Northwind from slide 1"]
+}
+
+test "what fills a blank in approved wording isn't approved" {
+  approved = "[Client] pays [amount] within 30 calendar days"
+  expect findings(
+    "Northwind pays $2.75m within 30 calendar days",
+    "Bluepeak pays $2.75m within 30 calendar days",
+    approved,
+  ) == ["figure $2.75m from slide 1"]
 }

@@ -1,4 +1,4 @@
-// leftovers OLD NEW --old-names FILE --new-names FILE
+// leftovers OLD NEW --old-names FILE --new-names FILE [--standard FILE]...
 //
 // Reads the files and prints the report. No other module uses a port.
 import cli
@@ -10,14 +10,16 @@ import ./names { Deals }
 import ./phrases { Phrase }
 import ./plain_text
 import ./report
+import ./standard
 
 // Searches a recycled presentation for what still belongs to the deal that it was copied from.
 // Exits with 0 if there are no leftovers, with 1 if there are, and with 2 if it couldn't check.
 data Options {
-  old_deck: cli.File,   // the presentation that was copied
-  new_deck: cli.File,   // the presentation to check
-  old_names: cli.File,  // the old deal's names and code names, one on each line
-  new_names: cli.File,  // the same for the new deal
+  old_deck: cli.File,        // the presentation that was copied
+  new_deck: cli.File,        // the presentation to check
+  old_names: cli.File,       // the old deal's names and code names, one on each line
+  new_names: cli.File,       // the same for the new deal
+  standard: List<cli.File>,  // approved standard wording, in the same format as a presentation
 }
 
 Options is cli.Cli { old_deck as "OLD", new_deck as "NEW" }
@@ -51,13 +53,18 @@ fn read_names(file: cli.File) -> List<Phrase> {
   list
 }
 
+fn read_standard(file: cli.File) -> List<Phrase> {
+  read_deck(file).flat_map(page => page.sections).flat_map(section => standard.parse(section.text))
+}
+
 fn run(options: Options) -> Outcome {
   deals = Deals(read_names(options.old_names), read_names(options.new_names))
   if deals.old_only.is_empty() {
     fail bad_input(options.new_names, "lists every name of the old deal, so none could be found")
   }
 
-  check.compare(read_deck(options.old_deck), read_deck(options.new_deck), deals)
+  approved = options.standard.flat_map(file => read_standard(file))
+  check.compare(read_deck(options.old_deck), read_deck(options.new_deck), deals, approved)
 }
 
 fn main() -> u8 {

@@ -43,6 +43,17 @@ test "a finding gives the slide, the leftover and its origin" with scenarios {
   })
 }
 
+test "standard wording can come from several files" with scenarios {
+  with_tool(() => {
+    write_file("old", "Falcon\nFee of 1.25%\nValid for 30 days")
+    write_file("new", "Heron\nFee of 1.25%\nValid for 30 days")
+    write_file("fees", "Fee of 1.25%")
+    write_file("legal", "Valid for 30 days")
+    expect run_command("{arguments} --standard fees").stdout.ends_with(": 2 leftovers.\n")
+    expect run_command("{arguments} --standard fees --standard legal").exit_code == 0
+  })
+}
+
 test "a slide's control characters don't reach the terminal" with scenarios {
   with_tool(() => {
     write_file("new", "Falcon \u{1b}[2J")

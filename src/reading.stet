@@ -2,6 +2,7 @@
 import ./deck { Content, Quote }
 import ./letters
 import ./names { Deals }
+import ./phrases { Phrase }
 import ./statements
 import ./terms { Term }
 
@@ -25,7 +26,7 @@ pub data Reading {
   statements: List<Statement> = [],
 }
 
-pub fn Reading.new(content: Content, deals: Deals) -> Reading {
+pub fn Reading.new(content: Content, deals: Deals, approved: [Phrase]) -> Reading {
   var reading = Reading { content }
   for index, section in content {
     folded = letters.of(section.text)
@@ -34,7 +35,7 @@ pub fn Reading.new(content: Content, deals: Deals) -> Reading {
       reading.mentions.push(Mention { name: found.phrase, quote })
     }
 
-    for sentence in statements.of(section.text, folded, deals.all_names) {
+    for sentence in statements.of(section.text, folded, deals.all_names, approved) {
       reading.statements.push(Statement(index, sentence))
     }
   }
@@ -48,7 +49,7 @@ pub fn Reading.fingerprint(self) -> Set<Text> {
   for statement in @statements {
     if @content[statement.section].area.use is not :content { continue }
     for term in statement.terms {
-      if term.role is not :filler | :name { keys.add(term.key) }
+      if term.role is not :filler | :name | :approved { keys.add(term.key) }
     }
   }
 

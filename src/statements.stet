@@ -2,6 +2,7 @@
 import ./letters { Letter }
 import ./phrases { Match, Phrase }
 import ./sentences
+import ./standard
 import ./terms { Term }
 
 // All names get one key, and a name of several words becomes one term. So a sentence in which only
@@ -23,7 +24,8 @@ fn mask_names(sentence: [Term], names: [Match]) -> List<Term> {
 }
 
 // Returns the terms of each sentence. `folded` is the letters of `text`.
-pub fn of(text: Str, folded: [Letter], names: [Phrase]) -> List<List<Term>> {
+pub fn of(text: Str, folded: [Letter], names: [Phrase], approved: [Phrase]) -> List<List<Term>> {
   named = phrases.find(folded, names)
-  sentences.split(text, folded).map(words => mask_names(terms.of(text, words), named))
+  masked = sentences.split(text, folded).map(words => mask_names(terms.of(text, words), named))
+  standard.mark(masked, folded, approved)
 }

@@ -1,5 +1,5 @@
 fn keys(text: Str, names: [Str]) -> List<Text> {
-  of(text, letters.of(text), names.map(name => Phrase(name))).flatten().map(term => term.key)
+  of(text, letters.of(text), names.map(name => Phrase(name)), []).flatten().map(term => term.key)
 }
 
 test "swapping a name doesn't change a statement" {

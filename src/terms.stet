@@ -10,6 +10,7 @@ pub type Role =
   | figure    // "$412.5m"
   | label     // a number that measures nothing, as in "Q3" or "Phase 2"
   | name      // from either deal's list
+  | approved  // in approved standard wording
 
 // Terms that mean the same have the same key. `from..to` are letters, and `start..end` bytes.
 pub data Term { key: Text, role: Role, from: Size, to: Size, start: Size, end: Size }
