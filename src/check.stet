@@ -11,7 +11,11 @@ import ./names { Deals }
 import ./phrases { Phrase }
 import ./reading { Mention, Reading, Run, Statement }
 
-pub type Kind = name(listed_as: Text) | figure | description
+pub type Kind =
+  | name(listed_as: Text)
+  | figure
+  | description
+  | unedited  // the first detail of a slide that was copied whole, standing for them all
 
 pub data Origin { page: Size, quote: Quote }
 
@@ -80,6 +84,19 @@ fn Source.stale_details(
     + amounts.map(run => @leftover(:figure, page, statement, run))
 }
 
+fn is_unedited(content: Content, original: Content) -> Bool {
+  content.filter(section => section.area.use is :content)
+    == original.filter(section => section.area.use is :content)
+}
+
+// Details only stand out where their surroundings were edited. Otherwise the whole slide is either
+// forgotten or standard, which is one decision for the reader. Its footer is another matter.
+fn summarize_unedited(details: [Leftover]) -> List<Leftover> {
+  first = details.first_where(detail => detail.quote.area.use is :content) else return details
+  [Leftover { ..first, kind: :unedited }]
+    + details.filter(detail => detail.quote.area.use is not :content)
+}
+
 fn review(content: Content, source: Source, deals: Deals, approved: [Phrase]) -> Review {
   page = Reading(content, deals, approved)
   ancestor = source.ancestors.ancestor(page.fingerprint())
@@ -90,7 +107,11 @@ fn review(content: Content, source: Source, deals: Deals, approved: [Phrase]) ->
   })
 
   details = page.statements.flat_map(statement => source.stale_details(page, statement, ancestor))
-  Review { ancestor, leftovers: names + details }
+  is_copy = ancestor is some(original) and is_unedited(content, source.pages[original].content)
+  Review {
+    ancestor,
+    leftovers: names + if is_copy { summarize_unedited(details) } else { details },
+  }
 }
 
 // There's a review for each of `new_places`.

@@ -1,3 +1,4 @@
+import random
 import ./plain_text
 import ./standard
 
@@ -13,6 +14,7 @@ fn describe(leftover: Leftover, old_places: [Place]) -> Text {
     :name(_) => "name"
     :figure => "figure"
     :description => "description"
+    :unedited => "unedited"
   }
 
   origin = leftover.origin.map(found => old_places[found.page].label()) else "the list"
@@ -125,4 +127,97 @@ test "what fills a blank in approved wording isn't approved" {
     "Bluepeak pays $2.75m within 30 calendar days",
     approved,
   ) == ["figure $2.75m from slide 1"]
+}
+
+test "a slide that nobody edited is one finding, even if its footer changed" {
+  slide = "Overview\nSales of $412.5m\nMaker of frozen desserts"
+  expect findings("{slide}\nFooter: Falcon", "{slide}\nFooter: Heron")
+    == ["unedited $412.5m from slide 1"]
+  expect findings("{slide} at Northwind", "{slide} at Northwind")
+    == ["name Northwind from slide 1", "unedited $412.5m from slide 1"]
+}
+
+test "a slide of standard wording needs no edits" {
+  disclaimer = "Disclaimer\nHale accepts no liability under the Act of April 1990"
+  expect findings(disclaimer, disclaimer, disclaimer) == []
+  expect findings("Agenda\n1. Valuation", "Agenda\n1. Valuation") == []
+  expect findings("Agenda\nFooter: March 2024", "Agenda\nFooter: March 2024")
+    == ["figure 2024 from slide 1"]
+}
+
+// Few and overlapping lines, so that slides often tie as ancestors and origins.
+table Line  | text: Str {
+  old_title | "Northwind overview"
+  new_title | "Bluepeak overview"
+  sales     | "Sales of $412.5m"
+  turnover  | "Turnover of $412.5 million"
+  growth    | "Growth of 5%"
+  churn     | "Churn of 5%"
+  desserts  | "Maker of frozen desserts in Duluth"
+  sauces    | "Maker of frozen desserts and sauces"
+  fee       | "Our fee is 1.25% of value"
+  notes     | "Notes: Falcon's CFO"
+  footer    | "Footer:"
+}
+
+fn pages_of(slides: [List<Line>]) -> List<Page> {
+  plain_text.parse_deck(
+    slides.map(lines => lines.map(line => line.text).join("\n")).join("\n---\n")
+  )
+}
+
+fn compare_lines(old_slides: [List<Line>], new_slides: [List<Line>]) -> Outcome {
+  compare(pages_of(old_slides), pages_of(new_slides), deals(), standard.parse(Line.fee.text))
+}
+
+fn Outcome.old_contents(self, old_slides: [List<Line>]) -> List<Content> {
+  pages = pages_of(old_slides)
+  @old_places
+    .flat_map(place => pages.filter(page => page.place == place))
+    .map(page => page.sections)
+}
+
+test "reordering either presentation changes only locations" (
+  old_slides: List<List<Line>>,
+  new_slides: List<List<Line>>,
+  seed: u64,
+) {
+  var rng = random.new(seed)
+  var old_shuffled = copy old_slides
+  var order = List.filled_by(new_slides.size, at => at)
+  rng.shuffle(edit old_shuffled)
+  rng.shuffle(edit order)
+
+  before = compare_lines(old_slides, new_slides)
+  after = compare_lines(old_shuffled, order.map(at => new_slides[at]))
+  for at, was_at in order { expect after.reviews[at] == before.reviews[was_at] }
+  expect after.old_contents(old_shuffled) == before.old_contents(old_slides)
+}
+
+fn is_quoted_from(quote: Quote, content: Content) -> Bool {
+  content.any(
+    section => section.area == quote.area and section.text.replace("\n", " ").contains(quote.text)
+  )
+}
+
+test "findings are real, and no old name is missed" (
+  old_slides: List<List<Line>>,
+  slide: List<Line>,
+) {
+  outcome = compare_lines(old_slides, [slide])
+  leftovers = outcome.reviews[0].leftovers
+  expect leftovers.count(found => found.kind is :name(_))
+    == slide.count(line => line is :old_title | :notes)
+
+  old_contents = outcome.old_contents(old_slides)
+  for found in leftovers {
+    expect is_quoted_from(found.quote, pages_of([slide])[0].sections)
+    expect not found.quote.text.contains("1.25")
+    if found.origin is some(origin) {
+      expect is_quoted_from(origin.quote, old_contents[origin.page])
+      expect origin.quote.text.replace(" million", "m") == found.quote.text.replace(" million", "m")
+    } else {
+      expect found.kind is :name(_)
+    }
+  }
 }

@@ -8,6 +8,7 @@ fn label(kind: Kind) -> Str {
     :name(_) => "old name"
     :figure => "stale figure"
     :description => "stale description"
+    :unedited => "unedited slide, first detail"
   }
 }
 
