@@ -1,0 +1,83 @@
+// Parses as much of XML as Office documents use. They have no DTDs, so one is refused.
+import html
+import scan
+
+pub data Malformed {}
+
+// `name` has no namespace prefix, but attributes keep theirs. `text` is what's directly inside.
+pub data Element {
+  name: Text,
+  attributes: List<(Text, Text)> = [],
+  children: List<Element> = [],
+  text: Text = "",
+}
+
+pub fn Element.attribute(self, name: Str) -> Str? {
+  (try @attributes.first_where(attribute => attribute.0 == name)).1
+}
+
+pub fn Element.child(self, name: Str) -> read Element? {
+  @children.first_where(child => child.name == name)
+}
+
+const blank = ascii_set(" \t\r\n")
+const name_ends = ascii_set(" \t\r\n/>=<")
+
+fn skip_past(edit input: scan.Scanner, end: Str) -> Text {
+  skipped = input.eat_until_text(end)
+  if not input.eat(end) { fail Malformed {} }
+  skipped
+}
+
+// Skips a comment or a processing instruction, if one is next.
+fn skip_remark(edit input: scan.Scanner) -> Bool {
+  end = if input.eat("<!--") { "-->" } else if input.eat("<?") { "?>" } else { return false }
+  _ = skip_past(edit input, end)
+  true
+}
+
+fn parse_attribute(edit input: scan.Scanner) -> (Text, Text) {
+  name = input.eat_until_one_of(name_ends)
+  if not input.eat_token("=") { fail Malformed {} }
+  quote = if input.eat_token("\"") {
+    "\""
+  } else if input.eat_token("'") {
+    "'"
+  } else {
+    fail Malformed {}
+  }
+
+  (name, html.unescape(skip_past(edit input, quote)))
+}
+
+fn parse_element(edit input: scan.Scanner) -> Element {
+  max_depth 1000  // This protects the stack. Real slides nest a few dozen deep.
+
+  if not input.eat("<") { fail Malformed {} }
+  tag = input.eat_until_one_of(name_ends)
+  var element = Element { name: tag.cut(':').1 else tag }
+  while not input.eat_token(">") {
+    if input.eat_token("/>") { return element }
+    element.attributes.push(parse_attribute(edit input))
+  }
+
+  loop {
+    element.text.add(html.unescape(input.eat_until('<')))
+    if input.eat("</") { break }
+
+    if input.eat("<![CDATA[") {
+      element.text.add(skip_past(edit input, "]]>"))
+    } else if not skip_remark(edit input) {
+      element.children.push(parse_element(edit input))
+    }
+  }
+
+  if not (input.eat(tag) and input.eat_token(">")) { fail Malformed {} }
+  element
+}
+
+pub fn parse(text: Str) -> Element {
+  var input = scan.new(text.trim_start())
+  while skip_remark(edit input) { input.skip_while(blank) }
+  parse_element(edit input) catch TooDeep {} { fail Malformed {} }
+}
