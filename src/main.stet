@@ -7,10 +7,13 @@ import system
 import ./check { Outcome }
 import ./deck { Page }
 import ./names { Deals }
+import ./office
 import ./phrases { Phrase }
 import ./plain_text
+import ./pptx
 import ./report
 import ./standard
+import ./zip_archive
 
 // Searches a recycled presentation for what still belongs to the deal that it was copied from.
 // Exits with 0 if there are no leftovers, with 1 if there are, and with 2 if it couldn't check.
@@ -34,10 +37,21 @@ fn read_bytes(file: cli.File) -> List<u8> {
   io.read(file.path()) catch e { fail BadInput { message: "{e.unquoted()}" } }
 }
 
+fn parse_deck(bytes: [u8]) -> List<Page> {
+  if zip_archive.is_archive(bytes) { return pptx.parse_deck(bytes) }
+  plain_text.parse_deck(plain_text.decode(bytes))
+}
+
 fn read_deck(file: cli.File) -> List<Page> {
   bytes = read_bytes(file)
-  text = plain_text.decode(bytes) catch _ { fail bad_input(file, "isn't Unicode text") }
-  pages = plain_text.parse_deck(text)
+  pages = parse_deck(bytes) catch e {
+    fail bad_input(file, match e {
+      office.BadPart(bad) => "its part {bad.name} is missing or damaged"
+      pptx.NotAPresentation(_) => "is damaged, or isn't a PowerPoint file"
+      plain_text.NotText(_) => "isn't an unencrypted .pptx file or Unicode text"
+    })
+  }
+
   if pages.all(page => page.sections.is_empty()) { fail bad_input(file, "has no text") }
   pages
 }

@@ -1,5 +1,6 @@
 // These tests run the real main on a simulated machine.
 import server/scenarios { CommandResult, run_command, write_file }
+import ./samples
 
 const arguments = "old new --old-names falcon --new-names heron"
 
@@ -43,6 +44,15 @@ test "a finding gives the slide, the leftover and its origin" with scenarios {
   })
 }
 
+test "PowerPoint files are read" with scenarios {
+  with_tool(() => {
+    write_file("new", samples.presentation(["", samples.placeholder("ftr", "Falcon")]))
+    expect run_command(arguments).stdout.starts_with("slide 2\n  old name in footer: Falcon\n")
+    write_file("new", samples.presentation(["<"]))
+    expect run_command(arguments) == refusal("new: its part ppt/slides/1.xml is missing or damaged")
+  })
+}
+
 test "standard wording can come from several files" with scenarios {
   with_tool(() => {
     write_file("old", "Falcon\nFee of 1.25%\nValid for 30 days")
@@ -67,7 +77,9 @@ fn refusal(message: Str) -> CommandResult {
 
 test "input that can't be checked is never called clean" with scenarios {
   (file, contents, problem) = each(
-    ("new", "%PDF-1.7", "isn't Unicode text"),
+    ("new", "%PDF-1.7", "isn't an unencrypted .pptx file or Unicode text"),
+    ("new", "PK\u{3}\u{4}", "is damaged, or isn't a PowerPoint file"),
+    ("falcon", "\u{0}", "isn't Unicode text"),
     ("new", "\n---\n", "has no text"),
     ("old", "", "has no text"),
     ("falcon", "# to do\n", "lists no names"),

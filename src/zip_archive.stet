@@ -95,6 +95,8 @@ fn inflate(packed: [u8], entry: Entry) -> List<u8> {
   gzip.decompress(wrapped, max_output: entry.size) catch _ { fail Damaged {} }
 }
 
+pub fn Archive.has(self, name: Str) -> Bool { @entries.has(name.lower_ascii()) }
+
 // Returns none if the archive has no such file.
 pub fn Archive.file(self, name: Str) -> List<u8>? {
   entry = try @entries.get(name.lower_ascii())

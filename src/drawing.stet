@@ -1,0 +1,71 @@
+// Collects the text of a slide's shapes and tables.
+import ./deck { Area, Page }
+import ./xml_tree { Element }
+
+const marker_characters = ascii_set("0123456789(), ")
+
+// A raised "1" would otherwise turn 12.5 into 12.51.
+fn is_footnote_marker(run: Element, text: Str) -> Bool {
+  properties = run.child("rPr") else return false
+  is_raised = properties.attribute("baseline") is some(height) and height.get(0) is some('1'..='9')
+  is_raised and (text.size == 1 or text.trim_chars(marker_characters).is_empty())
+}
+
+// PowerPoint fills in slide numbers and today's date, so they can't be stale.
+fn is_automatic(run: Element) -> Bool {
+  run.attribute("type") is some(field) and (field == "slidenum" or field.starts_with("datetime"))
+}
+
+fn paragraph_text(paragraph: Element) -> Text {
+  var text = ""
+  for run in paragraph.children {
+    if run.name == "br" { text.push('\n') }
+    words = run.child("t") else continue
+    if is_automatic(run) { continue }
+
+    if text.is_empty() or not is_footnote_marker(run, words.text) {
+      text.add(words.text)
+    } else if words.text.has(' ') {
+      text.push(' ')
+    }
+  }
+
+  text
+}
+
+// A vertical tab breaks the line without ending the row.
+fn cell_text(cell: Element) -> Text {
+  body = cell.child("txBody") else return ""
+  body.children
+    .filter_map(child => if child.name == "p" { paragraph_text(child) } else { none })
+    .join("\n")
+    .replace("\n", "\u{b}")
+}
+
+fn row_text(row: Element) -> Text {
+  row.children
+    .filter_map(child => if child.name == "tc" { cell_text(child) } else { none })
+    .join(" | ")
+}
+
+fn placeholder(shape: Element) -> read Element? {
+  (try (try shape.child("nvSpPr")).child("nvPr")).child("ph")
+}
+
+fn is_footer(shape: Element) -> Bool {
+  placeholder(shape) is some(found)
+    and found.attribute("type") is some("ftr" | "hdr" | "dt" | "sldNum")
+}
+
+// Adds all the text in `element` to the page, in `area` unless it has one of its own.
+pub fn collect(element: Element, area: Area, edit page: Page) {
+  match element.name {
+    "p" => page.add(area, paragraph_text(element))
+    "tr" => page.add(area, row_text(element))
+    "Fallback" => {}  // This repeats its sibling, for older programs.
+    else => {
+      inner_area = if is_footer(element) { Area.footer } else { area }
+      for child in element.children { collect(child, inner_area, edit page) }
+    }
+  }
+}

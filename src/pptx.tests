@@ -1,0 +1,58 @@
+import ./samples { Part, links, paragraph, placeholder, presentation }
+
+fn sections(bytes: [u8]) -> List<Text> {
+  parse_deck(bytes).flat_map(
+    page => page.sections.map(
+      section => "{page.place.label()}, {section.area.label}: {section.text}"
+    )
+  )
+}
+
+test "slides are read in the order shown, with their notes, footers and diagrams" {
+  bytes = presentation(
+    [paragraph("First"), placeholder("title", "Second") + placeholder("ftr", "Falcon")],
+    [
+      links("ppt/slides/_rels/1.xml.rels", [
+        ("notesSlide", "../notes.xml"),
+        ("diagramData", "/ppt/data.xml"),
+        ("image", "a.png"),
+      ]),
+      Part("ppt/notes.xml", placeholder("body", "Say this")),
+      Part("ppt/data.xml", "<dgm:t>{paragraph("Step")}</dgm:t>"),
+    ],
+  )
+  expect sections(bytes) == [
+    "slide 1, text: First",
+    "slide 2, text: Second\n\nStep",
+    "slide 2, footer: Falcon",
+    "slide 2, notes: Say this",
+  ]
+}
+
+test "runs are joined, without footnote markers or slide numbers" {
+  slide = """
+    <a:p>
+      <a:r><a:t>North</a:t></a:r><a:r><a:t>wind</a:t></a:r><a:br/>
+      <a:r><a:rPr baseline="0"/><a:t>12.5</a:t></a:r>
+      <a:r><a:rPr baseline="30000"/><a:t>1 </a:t></a:r><a:r><a:t>tons</a:t></a:r>
+      <a:fld type="slidenum"><a:t>7</a:t></a:fld>
+    </a:p>
+    """
+  expect sections(presentation([slide])) == ["slide 1, text: Northwind\n12.5 tons"]
+}
+
+test "a table is read by rows, and a fallback isn't read twice" {
+  cells = [paragraph("Net") + paragraph("sales"), paragraph("412")]
+  row = "<a:tr>{cells.map(cell => "<a:tc><a:txBody>{cell}</a:txBody></a:tc>").join("")}</a:tr>"
+  expect sections(presentation(["<mc:Choice>{row}</mc:Choice><mc:Fallback>{row}</mc:Fallback>"]))
+    == ["slide 1, text: Net\u{b}sales | 412"]
+}
+
+test "a missing or damaged part isn't skipped" {
+  expect parse_deck(presentation(["<a:p>"])) fails BadPart { name: "ppt/slides/1.xml" }
+  lost_notes = links("ppt/slides/_rels/1.xml.rels", [("notesSlide", "../notes.xml")])
+  expect parse_deck(presentation([""], [lost_notes])) fails BadPart { name: "ppt/notes.xml" }
+  expect parse_deck(
+    presentation([], [Part("ppt/main.xml", "<workbook/>")])
+  ) fails NotAPresentation {}
+}

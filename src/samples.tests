@@ -1,0 +1,70 @@
+// Builds small Office documents for tests.
+import crc
+
+pub data Part { name: Text, contents: List<u8> }
+
+pub fn Part.new(name: Str, contents: [u8]) -> Part { Part { name, contents } }
+
+// Stores the parts without compressing them.
+pub fn archive(parts: [Part]) -> List<u8> {
+  var bytes = List<u8>(), directory = List<u8>()
+  for file in parts {
+    size = u32(file.contents.size).le_bytes()
+    header = concat([
+      zeros(10),
+      crc.crc32(0, file.contents).le_bytes(),
+      size,
+      size,
+      u32(file.name.size).le_bytes(),
+    ])
+    directory.append(concat([
+      "PK\u{1}\u{2}",
+      zeros(2),
+      header,
+      zeros(10),
+      u32(bytes.size).le_bytes(),
+      file.name,
+    ]))
+    bytes.append(concat(["PK\u{3}\u{4}", header, file.name, file.contents]))
+  }
+
+  sizes = concat([u32(directory.size).le_bytes(), u32(bytes.size).le_bytes()])
+  concat([bytes, directory, "PK\u{5}\u{6}", zeros(8), sizes, zeros(2)])
+}
+
+fn zeros(count: Size) -> List<u8> { List.filled(count, u8(0)) }
+
+// Each link is a kind and a target. Their ids are r0, r1 and so on.
+pub fn links(name: Str, targets: [(Str, Str)]) -> Part {
+  var text = ""
+  for index, (kind, target) in targets {
+    mode = if target.has(':') { "TargetMode='External'" } else { "" }
+    text.add("<Relationship Id='r{index}' Type='relationships/{kind}' Target='{target}' {mode}/>")
+  }
+
+  Part(name, "<Relationships>{text}</Relationships>")
+}
+
+pub fn paragraph(text: Str) -> Text { "<a:p><a:r><a:t>{text}</a:t></a:r></a:p>" }
+
+pub fn placeholder(kind: Str, text: Str) -> Text {
+  properties = "<p:nvSpPr><p:nvPr><p:ph type='{kind}'/></p:nvPr></p:nvSpPr>"
+  "<p:sp>{properties}<p:txBody>{paragraph(text)}</p:txBody></p:sp>"
+}
+
+// The slides' parts are numbered backward, so the last is ppt/slides/1.xml.
+pub fn presentation(slides: [Str], other_parts: [Part] = []) -> List<u8> {
+  names = List.filled_by(slides.size, index => "slides/{slides.size - index}.xml")
+  ids = List.filled_by(slides.size, index => "<p:sldId id='{index}' r:id='r{index}'/>").join("")
+  var parts: List<Part> = [
+    links("_rels/.rels", [("officeDocument", "ppt/main.xml")]),
+    Part("ppt/main.xml", "<p:presentation><p:sldIdLst>{ids}</p:sldIdLst></p:presentation>"),
+    links("ppt/_rels/main.xml.rels", names.map(name => ("slide", name[..]))),
+  ]
+
+  for index, slide in slides {
+    parts.push(Part("ppt/{names[index]}", "<p:sld>{slide}</p:sld>"))
+  }
+
+  archive(parts.filter(file => not other_parts.any(other => other.name == file.name)) + other_parts)
+}
