@@ -7,10 +7,16 @@ pub type Use =
   | furniture  // is searched too, but is much the same on every slide
   | names_only
 
-pub table Area | label: Str | use: Use {
-  body         | "text"     | :content
-  notes        | "notes"    | :content
-  footer       | "footer"   | :furniture
+pub table Area | label: Str      | use: Use {
+  body         | "text"          | :content
+  notes        | "notes"         | :content
+  footer       | "footer"        | :furniture
+  chart        | "chart"         | :content
+  comment      | "comment"       | :names_only
+  alt_text     | "alt text"      | :names_only
+  shape_name   | "shape name"    | :names_only
+  link         | "link"          | :names_only
+  embedded     | "embedded file" | :names_only
 }
 
 // In the text, a blank line ends a paragraph.

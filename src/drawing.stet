@@ -1,4 +1,4 @@
-// Collects the text of a slide's shapes and tables.
+// Collects the text of a slide's shapes, tables, charts and comments.
 import ./deck { Area, Page }
 import ./xml_tree { Element }
 
@@ -57,11 +57,48 @@ fn is_footer(shape: Element) -> Bool {
     and found.attribute("type") is some("ftr" | "hdr" | "dt" | "sldNum")
 }
 
+fn points(element: Element) -> List<Text> {
+  element.descendants("pt").flat_map(point => point.leaf_texts())
+}
+
+// A series reads like a table's row: its name, and then its values.
+fn collect_series(series: Element, edit page: Page) {
+  var cells = List<Text>()
+  for child in series.children {
+    if child.name is "tx" | "val" | "yVal" {
+      cells.append(child.descendants("v").map(value => value.text))
+    } else {
+      collect(child, :chart, edit page)
+    }
+  }
+
+  page.add(:chart, cells.join(" | "))
+}
+
+// PowerPoint names shapes like "Chevron 4" or "Arrow: Chevron 4" by itself.
+fn is_default_name(name: Str) -> Bool {
+  name.cut_last(' ').1 is some(last) and last.to_int() is some(0..=999)
+}
+
+fn collect_labels(shape: Element, edit page: Page) {
+  for (attribute, value) in shape.attributes {
+    if attribute is "title" | "descr" { page.add(:alt_text, value) }
+    if attribute == "name" and not is_default_name(value) { page.add(:shape_name, value) }
+  }
+}
+
 // Adds all the text in `element` to the page, in `area` unless it has one of its own.
 pub fn collect(element: Element, area: Area, edit page: Page) {
   match element.name {
     "p" => page.add(area, paragraph_text(element))
     "tr" => page.add(area, row_text(element))
+    "text" => page.add(area, element.text)
+    "cNvPr" => collect_labels(element, edit page)
+    "ser" => collect_series(element, edit page)
+    "strCache" | "strLit" | "lvl" | "dlblRangeCache" => page.add(area, points(element).join(" | "))
+    "numCache" | "numLit" => {}  // Apart from a series' values, these are an axis's years or dates.
+    "v" => page.add(area, element.text)
+    "f" => page.add(:link, element.text)
     "Fallback" => {}  // This repeats its sibling, for older programs.
     else => {
       inner_area = if is_footer(element) { Area.footer } else { area }

@@ -9,16 +9,50 @@ pub data NotAPresentation {}
 
 // The parts that belong to the page that refers to them.
 table attached_area(relationship: Str) -> Area? {
-  "notesSlide"  => Area.notes
-  "diagramData" => Area.body
-  else          => none
+  "notesSlide"                              => Area.notes
+  "diagramData"                             => Area.body
+  "chart" or "chartEx" or "chartUserShapes" => Area.chart
+  "comments"                                => Area.comment
+  else                                      => none
 }
 
-fn read_part(archive: Archive, name: Str, area: Area, edit page: Page) {
-  drawing.collect(office.read_xml(archive, name), area, edit page)
-  for link in office.relationships(archive, name) {
-    attached = attached_area(link.kind) else continue
-    drawing.collect(office.read_xml(archive, link.target), attached, edit page)
+// A chart carries its whole workbook with it, for any recipient to open.
+fn read_embedded(bytes: [u8], edit page: Page) {
+  if not zip_archive.is_archive(bytes) { return }
+
+  archive = zip_archive.open(bytes)
+  for (name, paragraph) in [("xl/sharedStrings.xml", "si"), ("word/document.xml", "p")] {
+    if not archive.has(name) { continue }
+    for found in office.read_xml(archive, name).descendants(paragraph) {
+      page.add(:embedded, found.descendants("t").map(run => run.text).join(""))
+    }
+  }
+
+  if not archive.has("xl/workbook.xml") { return }
+  for sheet in office.read_xml(archive, "xl/workbook.xml").descendants("sheet") {
+    if sheet.attribute("name") is some(name) { page.add(:embedded, name) }
+  }
+}
+
+// Reads a part, and all that's attached to it.
+fn read_part(archive: Archive, first_name: Str, first_area: Area, edit page: Page) {
+  var parts: List<(Text, Area)> = [(first_name, first_area)], at = 0
+  while at < parts.size {
+    (name, area) = copy parts[at]
+    drawing.collect(office.read_xml(archive, name), area, edit page)
+    for link in office.relationships(archive, name) {
+      if link.is_external {
+        page.add(:link, link.target.percent_decode_lenient().utf8_lossy())
+      } else if link.kind == "package" {
+        read_embedded(office.read_bytes(archive, link.target), edit page) catch _ {
+          fail BadPart { name: link.target }
+        }
+      } else if attached_area(link.kind) is some(attached) {
+        parts.push_unique((link.target, attached))
+      }
+    }
+
+    at += 1
   }
 }
 

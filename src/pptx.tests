@@ -56,3 +56,50 @@ test "a missing or damaged part isn't skipped" {
     presentation([], [Part("ppt/main.xml", "<workbook/>")])
   ) fails NotAPresentation {}
 }
+
+test "a chart is read with its data and its workbook" {
+  chart = """
+    <c:chart><c:title>{paragraph("Sales")}</c:title><c:ser>
+      <c:tx><c:strRef><c:strCache><c:pt><c:v>Northwind</c:v></c:pt></c:strCache></c:strRef></c:tx>
+      <c:cat><c:strCache><c:pt><c:v>East</c:v></c:pt><c:pt><c:v>West</c:v></c:pt></c:strCache></c:cat>
+      <c:xVal><c:numCache><c:pt><c:v>45292</c:v></c:pt></c:numCache></c:xVal>
+      <c:val><c:numCache><c:pt><c:v>355</c:v></c:pt><c:pt><c:v>412</c:v></c:pt></c:numCache></c:val>
+    </c:ser></c:chart>
+    """
+  workbook = samples.archive([
+    Part("xl/sharedStrings.xml", "<sst><si><r><t>Fal</t></r><r><t>con</t></r></si></sst>"),
+    Part("xl/workbook.xml", "<workbook><sheets><sheet name='Model'/></sheets></workbook>"),
+  ])
+  bytes = presentation(
+    [""],
+    [
+      links("ppt/slides/_rels/1.xml.rels", [("chart", "../chart.xml")]),
+      Part("ppt/chart.xml", chart),
+      links("ppt/_rels/chart.xml.rels", [("package", "data.xlsx"), ("chart", "chart.xml")]),
+      Part("ppt/data.xlsx", workbook),
+    ],
+  )
+  expect sections(bytes) == [
+    "slide 1, chart: Sales\n\nEast | West\n\nNorthwind | 355 | 412",
+    "slide 1, embedded file: Falcon\n\nModel",
+  ]
+}
+
+test "alt text, shape names, links and comments are read" {
+  bytes = presentation(
+    ["<p:cNvPr name='Chevron 4' descr='A logo'/><p:cNvPr name='Falcon map'/>"],
+    [
+      links("ppt/slides/_rels/1.xml.rels", [
+        ("hyperlink", "file:///Project%20Falcon.xlsx"),
+        ("comments", "../comments.xml"),
+      ]),
+      Part("ppt/comments.xml", "<p:cm><p:text>Fix this</p:text></p:cm>"),
+    ],
+  )
+  expect sections(bytes) == [
+    "slide 1, alt text: A logo",
+    "slide 1, shape name: Falcon map",
+    "slide 1, link: file:///Project Falcon.xlsx",
+    "slide 1, comment: Fix this",
+  ]
+}

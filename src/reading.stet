@@ -35,6 +35,7 @@ pub fn Reading.new(content: Content, deals: Deals, approved: [Phrase]) -> Readin
       reading.mentions.push(Mention { name: found.phrase, quote })
     }
 
+    if section.area.use is :names_only { continue }
     for sentence in statements.of(section.text, folded, deals.all_names, approved) {
       reading.statements.push(Statement(index, sentence))
     }

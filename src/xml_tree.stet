@@ -20,6 +20,16 @@ pub fn Element.child(self, name: Str) -> read Element? {
   @children.first_where(child => child.name == name)
 }
 
+// The text of each innermost element.
+pub fn Element.leaf_texts(self) -> List<Text> {
+  if @children.is_empty() { [@text] } else { @children.flat_map(child => child.leaf_texts()) }
+}
+
+// Finds elements at any depth, without looking inside those that it finds.
+pub fn Element.descendants(self, name: Str) -> List<Element> {
+  if @name == name { [self] } else { @children.flat_map(child => child.descendants(name)) }
+}
+
 const blank = ascii_set(" \t\r\n")
 const name_ends = ascii_set(" \t\r\n/>=<")
 
