@@ -12,6 +12,9 @@ pub table Area | label: Str      | use: Use {
   notes        | "notes"         | :content
   footer       | "footer"        | :furniture
   chart        | "chart"         | :content
+  template     | "fixed text"    | :furniture
+  placeholder  | "placeholder"   | :names_only
+  metadata     | "metadata"      | :names_only
   comment      | "comment"       | :names_only
   alt_text     | "alt text"      | :names_only
   shape_name   | "shape name"    | :names_only
@@ -25,11 +28,14 @@ pub data Section { area: Area, text: Text }
 // What a page says, apart from where it is.
 pub type Content = List<Section>
 
-pub type Place = slide(Size)
+pub type Place =
+  | slide(Size)
+  | elsewhere(Text)  // another part of the file, such as a slide master
 
 pub fn Place.label(self) -> Text {
   match self {
     :slide(number) => "slide {number}"
+    :elsewhere(description) => description
   }
 }
 

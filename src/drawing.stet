@@ -52,9 +52,11 @@ fn placeholder(shape: Element) -> read Element? {
   (try (try shape.child("nvSpPr")).child("nvPr")).child("ph")
 }
 
-fn is_footer(shape: Element) -> Bool {
-  placeholder(shape) is some(found)
-    and found.attribute("type") is some("ftr" | "hdr" | "dt" | "sldNum")
+// A template's placeholders aren't shown on slides, which have their own.
+fn area_of(shape: Element, around: Area) -> Area {
+  found = placeholder(shape) else return around
+  if around is :template { return :placeholder }
+  if found.attribute("type") is some("ftr" | "hdr" | "dt" | "sldNum") { :footer } else { around }
 }
 
 fn points(element: Element) -> List<Text> {
@@ -101,7 +103,7 @@ pub fn collect(element: Element, area: Area, edit page: Page) {
     "f" => page.add(:link, element.text)
     "Fallback" => {}  // This repeats its sibling, for older programs.
     else => {
-      inner_area = if is_footer(element) { Area.footer } else { area }
+      inner_area = area_of(element, area)
       for child in element.children { collect(child, inner_area, edit page) }
     }
   }

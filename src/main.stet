@@ -42,17 +42,25 @@ fn parse_deck(bytes: [u8]) -> List<Page> {
   plain_text.parse_deck(plain_text.decode(bytes))
 }
 
-fn read_deck(file: cli.File) -> List<Page> {
+fn read_pages(file: cli.File) -> List<Page> {
   bytes = read_bytes(file)
-  pages = parse_deck(bytes) catch e {
+  parse_deck(bytes) catch e {
     fail bad_input(file, match e {
       office.BadPart(bad) => "its part {bad.name} is missing or damaged"
       pptx.NotAPresentation(_) => "is damaged, or isn't a PowerPoint file"
       plain_text.NotText(_) => "isn't an unencrypted .pptx file or Unicode text"
     })
   }
+}
 
-  if pages.all(page => page.sections.is_empty()) { fail bad_input(file, "has no text") }
+fn is_slide_with_text(page: Page) -> Bool {
+  page.place is :slide(_) and page.sections.any(section => section.area.use is not :names_only)
+}
+
+// A presentation that's only pictures is refused, or it would pass unread.
+fn read_deck(file: cli.File) -> List<Page> {
+  pages = read_pages(file)
+  if not pages.any(is_slide_with_text) { fail bad_input(file, "has no text on its slides") }
   pages
 }
 
@@ -68,7 +76,7 @@ fn read_names(file: cli.File) -> List<Phrase> {
 }
 
 fn read_standard(file: cli.File) -> List<Phrase> {
-  read_deck(file).flat_map(page => page.sections).flat_map(section => standard.parse(section.text))
+  read_pages(file).flat_map(page => page.sections).flat_map(section => standard.parse(section.text))
 }
 
 fn run(options: Options) -> Outcome {

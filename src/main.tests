@@ -80,8 +80,8 @@ test "input that can't be checked is never called clean" with scenarios {
     ("new", "%PDF-1.7", "isn't an unencrypted .pptx file or Unicode text"),
     ("new", "PK\u{3}\u{4}", "is damaged, or isn't a PowerPoint file"),
     ("falcon", "\u{0}", "isn't Unicode text"),
-    ("new", "\n---\n", "has no text"),
-    ("old", "", "has no text"),
+    ("new", "\n---\n", "has no text on its slides"),
+    ("old", "", "has no text on its slides"),
     ("falcon", "# to do\n", "lists no names"),
     ("heron", "Heron\n***", "line 2 has no letters or digits"),
     (

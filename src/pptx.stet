@@ -66,6 +66,54 @@ fn slide_names(presentation: Element, links: [Relationship]) -> List<Text> {
   })
 }
 
+// The parts that belong to no slide.
+table Shared   | label: Str            | relationships: Str {
+  presentation | "presentation"        | "officeDocument"
+  properties   | "document properties" | "core-properties extended-properties custom-properties"
+  master       | "master"              | "slideMaster notesMaster handoutMaster"
+  layout       | "layout"              | "slideLayout"
+  theme        | "theme"               | "theme"
+  authors      | "comment authors"     | "commentAuthors authors"
+}
+
+fn given_names(root: Element) -> List<Text> {
+  ["cSld", "theme", "section", "custShow", "cmAuthor", "author"]
+    .flat_map(name => root.descendants(name))
+    .filter_map(element => element.attribute("name").map(name => copy name))
+}
+
+fn read_shared(archive: Archive, name: Str, kind: Shared) -> Page {
+  root = office.read_xml(archive, name)
+  names = given_names(root)
+  title = if kind is :layout and names.first() is some(given) {
+    given[..]
+  } else {
+    name.cut_last('/').1 else name
+  }
+
+  var page = Page { place: :elsewhere("{kind.label} ({title})") }
+  for text in if kind is :properties { root.leaf_texts() } else { names } {
+    page.add(:metadata, text)
+  }
+
+  if kind is :master | :layout { read_part(archive, name, :template, edit page) }
+  page
+}
+
+fn shared_pages(archive: Archive) -> List<Page> {
+  var pages = List<Page>(), seen = Set<Text>(), waiting: List<Text> = [""]
+  while waiting.pop() is some(name) {
+    for link in office.relationships(archive, name) {
+      kind = Shared.all.first_where(kind => kind.relationships.words().has(link.kind)) else continue
+      if link.is_external or not seen.add(link.target) { continue }
+      pages.push(read_shared(archive, link.target, kind))
+      waiting.push(link.target)
+    }
+  }
+
+  pages.filter(page => not page.sections.is_empty())
+}
+
 pub fn parse_deck(bytes: [u8]) -> List<Page> {
   archive = zip_archive.open(bytes) catch zip_archive.Damaged {} { fail NotAPresentation {} }
   top_links = office.relationships(archive, "")
@@ -80,5 +128,5 @@ pub fn parse_deck(bytes: [u8]) -> List<Page> {
     pages.push(page)
   }
 
-  pages
+  pages + shared_pages(archive)
 }

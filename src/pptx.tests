@@ -103,3 +103,24 @@ test "alt text, shape names, links and comments are read" {
     "slide 1, comment: Fix this",
   ]
 }
+
+test "masters, layouts and properties are pages of their own" {
+  bytes = presentation(
+    [""],
+    [
+      links("_rels/.rels", [("officeDocument", "ppt/main.xml"), ("core-properties", "core.xml")]),
+      Part("core.xml", "<cp:core><dc:title>Falcon pitch</dc:title></cp:core>"),
+      links("ppt/_rels/main.xml.rels", [("slide", "slides/1.xml"), ("slideMaster", "master.xml")]),
+      Part("ppt/master.xml", paragraph("Project Falcon")),
+      links("ppt/_rels/master.xml.rels", [("slideLayout", "layout.xml")]),
+      Part("ppt/layout.xml", "<p:cSld name='Cover'>{placeholder("ftr", "Northwind")}</p:cSld>"),
+      links("ppt/_rels/layout.xml.rels", [("slideMaster", "master.xml")]),
+    ],
+  )
+  expect sections(bytes) == [
+    "document properties (core.xml), metadata: Falcon pitch",
+    "master (master.xml), fixed text: Project Falcon",
+    "layout (Cover), metadata: Cover",
+    "layout (Cover), placeholder: Northwind",
+  ]
+}
