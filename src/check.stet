@@ -51,6 +51,14 @@ fn Source.new(contents: [Content], deals: Deals, approved: [Phrase]) -> Source {
   }
 }
 
+// A name that only stands inside a longer one has no mention of its own, but it has been seen.
+fn Source.unseen_names(self, deals: Deals) -> List<Text> {
+  seen = @origins_by_name.map((index, _) => deals.old_only[index].letters)
+  deals.old_only
+    .filter(name => seen.all(longer => phrases.find(longer, [name]).is_empty()))
+    .map(name => name.text)
+}
+
 fn Source.origin_of(self, mention: Mention, ancestor: Size?) -> Origin? {
   origins = try @origins_by_name.get(mention.name)
   origins.max_by(
@@ -114,8 +122,14 @@ fn review(content: Content, source: Source, deals: Deals, approved: [Phrase]) ->
   }
 }
 
-// There's a review for each of `new_places`.
-pub data Outcome { reviews: List<Review>, new_places: List<Place>, old_places: List<Place> }
+// There's a review for each of `new_places`. `unseen_names` are those of the old deal's own names
+// that aren't in its presentation.
+pub data Outcome {
+  reviews: List<Review>,
+  new_places: List<Place>,
+  old_places: List<Place>,
+  unseen_names: List<Text>,
+}
 
 pub fn Outcome.count(self) -> Int { @reviews.sum(review => review.leftovers.size) }
 
@@ -130,5 +144,6 @@ pub fn compare(old_pages: [Page], new_pages: [Page], deals: Deals, approved: [Ph
     reviews: new_pages.map(page => review(page.sections, source, deals, approved)),
     new_places: new_pages.map(page => page.place),
     old_places: sorted.map(page => page.place),
+    unseen_names: source.unseen_names(deals),
   }
 }

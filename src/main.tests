@@ -11,7 +11,7 @@ fn with_tool(scene: fn()) {
     files: [
       ("old", "Project Falcon\n---\nNorthwind at a glance\nNotes: Call Northwind's CFO"),
       ("new", "Project Heron"),
-      ("falcon", "Falcon\nNorthwind\nOlsen"),
+      ("falcon", "Falcon\nNorthwind"),
       ("heron", "Heron\nBluepeak"),
     ],
     scene,
@@ -26,6 +26,7 @@ test "a clean presentation exits with 0" with scenarios {
 
 test "a finding gives the slide, the leftover and its origin" with scenarios {
   with_tool(() => {
+    write_file("falcon", "Project Falcon\nFalcon\nNorthwind\nOlsen")
     write_file("new", "Bluepeak at a glance\nNotes: Ask North-\nwind's CFO\n---\nOlsen")
     expected = """
       slide 1 (copied from old slide 2)
@@ -37,6 +38,7 @@ test "a finding gives the slide, the leftover and its origin" with scenarios {
         old name in text: Olsen
           from: the old deal's list of names
 
+      Check the spelling of "Olsen", which isn't in the old presentation.
       Checked 2 slides: 2 leftovers.
 
       """

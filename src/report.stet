@@ -46,6 +46,10 @@ pub fn render(outcome: Outcome) -> Text {
     lines.push("")
   }
 
+  for name in outcome.unseen_names {
+    lines.push("Check the spelling of \"{name}\", which isn't in the old presentation.")
+  }
+
   lines.push(summary(outcome))
   lines.map(line => "{printf.replace_control_chars(line)}\n").join("")
 }
