@@ -55,7 +55,7 @@ fn Source.new(contents: [Content], deals: Deals, approved: [Phrase]) -> Source {
 fn Source.unseen_names(self, deals: Deals) -> List<Text> {
   seen = @origins_by_name.map((index, _) => deals.old_only[index].letters)
   deals.old_only
-    .filter(name => seen.all(longer => phrases.find(longer, [name]).is_empty()))
+    .filter(name => seen.all(longer => phrases.find(longer, [copy name]).is_empty()))
     .map(name => name.text)
 }
 

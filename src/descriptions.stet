@@ -3,14 +3,26 @@
 import ./reading { Reading, Run, Spot, Statement }
 import ./terms { Term }
 
-// Where each pair of terms first stands in each old statement.
+// Where each opening first stands in each old statement.
 pub type Index { spots_by_opening: Map<Text, List<Spot>> }
 
 // A description begins and ends with such a term.
 fn is_substantial(term: Term) -> Bool { term.role is :stock | :specific | :figure }
 
+const max_opening_terms = 8
+
+// A description has at least two specific words, so it's looked up by its terms as far as the
+// second. A fixed number of terms would find every "revenue growth of" in the presentation.
 fn opening(rest: [Term]) -> Text? {
-  if rest.size >= 2 and is_substantial(rest[0]) { reading.key_of(rest[..2]) } else { none }
+  if not is_substantial(rest[0]) { return none }
+
+  var specific_words = 0
+  for at, term in rest {
+    if term.role is :specific { specific_words += 1 }
+    if specific_words == 2 or at + 1 == max_opening_terms { return reading.key_of(rest[..at + 1]) }
+  }
+
+  none
 }
 
 pub fn Index.new(pages: [Reading]) -> Index {
@@ -57,9 +69,8 @@ pub fn Index.stale_runs(
   pages: [Reading],
   ancestor: Size?,
 ) -> List<Run> {
-  last_specific = statement.terms.find_last_where(term => term.role is :specific) else return []
   var runs = List<Run>(), at: Size = 0
-  while at < last_specific {
+  while at < statement.terms.size {
     if @run_at(statement.terms, at, pages, ancestor) is some(run) {
       runs.push(run)
       at += run.size

@@ -1,0 +1,73 @@
+#!/usr/bin/env python3
+# Checks two compressed PowerPoint files that are far larger than any pitch. Every slide is edited
+# and moved, and three leftovers are planted, which have to be the only findings.
+import os
+import random
+import string
+import subprocess
+import zipfile
+
+SLIDES = 2000
+rng = random.Random(1)
+
+
+def links(targets):
+    items = "".join(
+        f'<Relationship Id="r{index}" Type="relationships/{kind}" Target="{target}"/>'
+        for index, (kind, target) in enumerate(targets)
+    )
+    return f"<Relationships>{items}</Relationships>"
+
+
+def save(name, slides):
+    ids = "".join(f'<p:sldId r:id="r{index}"/>' for index in range(SLIDES))
+    with zipfile.ZipFile(name, "w", zipfile.ZIP_DEFLATED) as archive:
+        archive.writestr("_rels/.rels", links([("officeDocument", "main.xml")]))
+        archive.writestr("main.xml", f"<presentation><sldIdLst>{ids}</sldIdLst></presentation>")
+        archive.writestr("_rels/main.xml.rels", links(("slide", f"{n}.xml") for n in range(SLIDES)))
+        for index, lines in enumerate(slides):
+            text = "".join(f"<a:p><a:r><a:t>{line}</a:t></a:r></a:p>" for line in lines)
+            archive.writestr(f"{index}.xml", f"<p:sld>{text}</p:sld>")
+
+
+def words(count):
+    return " ".join("".join(rng.choices(string.ascii_lowercase, k=8)) for _ in range(count))
+
+
+def slide(client, topic, last_digit):
+    return [f"{client} overview", *topic] + [
+        f"Revenue growth of ${rng.randrange(1000)}.{last_digit}m from {words(8)}" for _ in range(20)
+    ]
+
+
+topics = [words(150).split() for _ in range(SLIDES)]
+old = [slide("Northwind", topic, 1) for topic in topics]
+new = [slide("Bluepeak", topic, 2) for topic in reversed(topics)]
+for lines in old[0], new[-1]:
+    lines += ["Falcon", "Debt of $77.7m", "Maker of frozen desserts"]
+
+save("old.pptx", old)
+save("new.pptx", new)
+for name, text in [
+    ("falcon", "Northwind\nFalcon"),
+    ("heron", "Bluepeak"),
+    ("standard", "\n\n".join(words(12) for _ in range(200))),
+]:
+    with open(name, "w") as file:
+        file.write(text)
+
+arguments = "old.pptx new.pptx --old-names falcon --new-names heron --standard standard".split()
+result = subprocess.run([os.environ["PROGRAM"], *arguments], capture_output=True, text=True)
+assert result.returncode == 1, result.stderr
+assert result.stdout == f"""\
+slide {SLIDES} (copied from old slide 1)
+  old name in text: Falcon
+    from: old slide 1, text
+  stale figure in text: $77.7m
+    here: Debt of $77.7m
+    from: old slide 1, text
+  stale description in text: Maker of frozen desserts
+    from: old slide 1, text
+
+Checked {SLIDES:,} slides: 3 leftovers.
+""", result.stdout[:2000]
