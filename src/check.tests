@@ -221,3 +221,12 @@ test "findings are real, and no old name is missed" (
     }
   }
 }
+
+test "cells of tables aren't stale just because they happen to be equal" {
+  old_text = "Peers\nMargin | 16.1% | 17.3% | 18.4%\nGrowth | 11.2% | 12.5% | 13.9%"
+  expect findings(old_text, "Peers\nMargin | 18.4% | 12.5% | 21.0%\nGrowth") == []
+  expect findings(old_text, "Peers\nNet margin | 9.0% | 17.3% | 21.0%\nGrowth")
+    == ["figure 17.3% from slide 1"]
+  expect findings(old_text, "Peers\nMargin | 17.3% | 18.4% | 21.0%\nGrowth")
+    == ["figure 17.3% | 18.4% from slide 1"]
+}

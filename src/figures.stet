@@ -31,26 +31,34 @@ fn Evidence.is_enough(self) -> Bool {
   signs.count(sign => sign) >= 2
 }
 
-fn Index.origin_of(
-  self,
-  figure: Term,
-  statement: Statement,
-  pages: [Reading],
-  ancestor: Size?,
-) -> Spot? {
-  is_distinctive = figure.is_distinctive()
-  var best: (Spot, Evidence)? = none
-  for spot in try @spots_by_key.get(figure.key) {
-    original = pages[spot.page].statements[spot.statement]
-    evidence = Evidence {
-      is_on_ancestor: spot.page == ancestor,
-      is_same_statement: original.key == statement.key,
-      shared_words: statement.words.count(word => original.words.has(word)),
-      is_distinctive,
-    }
+// Tables hold so many numbers that some are bound to recur. So it takes more digits to stand out in
+// a series, and two rows' labels only count for a figure in the same column.
+fn weigh(run: Run, statement: Statement, original: Statement, ancestor: Size?) -> Evidence {
+  series = [statement.is_series, original.is_series].count(is_series => is_series)
+  digits = statement.terms[run.at..run.at + run.size].sum(term => term.significant_digits())
+  is_same_column = statement.terms.size - run.at == original.terms.size - run.origin.term
+  Evidence {
+    is_on_ancestor: run.origin.page == ancestor,
+    is_same_statement: original.key == statement.key,
+    shared_words: if series == 2 and not is_same_column {
+      0
+    } else {
+      statement.words.count(word => original.words.has(word))
+    },
+    is_distinctive: digits >= 3 + series,
+  }
+}
 
+fn Index.run_at(self, statement: Statement, at: Size, pages: [Reading], ancestor: Size?) -> Run? {
+  var best: (Run, Evidence)? = none
+  for origin in try @spots_by_key.get(statement.terms[at].key) {
+    size = shared_figures(statement.terms[at..], origin.terms_in(pages))
+    if size == 0 { continue }
+
+    run = Run { at, size, origin }
+    evidence = weigh(run, statement, pages[origin.page].statements[origin.statement], ancestor)
     if best is some((_, strongest)) and strongest >= evidence { continue }
-    if evidence.is_enough() { best = (spot, evidence) }
+    if evidence.is_enough() { best = (run, evidence) }
   }
 
   (try best).0
@@ -65,11 +73,9 @@ pub fn Index.stale_runs(
 ) -> List<Run> {
   var runs = List<Run>(), at: Size = 0
   while at < statement.terms.size {
-    term = statement.terms[at]
-    if term.role is :figure and @origin_of(term, statement, pages, ancestor) is some(origin) {
-      size = 1 + shared_figures(statement.terms[at + 1..], origin.terms_in(pages)[1..])
-      runs.push(Run { at, size, origin })
-      at += size
+    if @run_at(statement, at, pages, ancestor) is some(run) {
+      runs.push(run)
+      at += run.size
     } else {
       at += 1
     }

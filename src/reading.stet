@@ -10,14 +10,23 @@ import ./terms { Term }
 pub data Mention { name: Size, quote: Quote }
 
 // A sentence, a bullet point or a table's row, from the section with this index. `key` stands for
-// all of its terms, and `words` are the keys of those that say what it's about.
-pub data Statement { section: Size, terms: List<Term>, key: Text, words: Set<Text> }
+// all of its terms, and `words` are the keys of those that say what it's about. A series has
+// three figures side by side.
+pub data Statement {
+  section: Size,
+  terms: List<Term>,
+  key: Text,
+  words: Set<Text>,
+  is_series: Bool,
+}
 
 pub fn key_of(sentence: [Term]) -> Text { sentence.map(term => term.key).join(" ") }
 
 fn Statement.new(section: Size, sentence: [Term]) -> Statement {
   words = sentence.filter(term => term.role is :stock | :specific).map(term => term.key)
-  Statement { section, terms: sentence, key: key_of(sentence), words: Set.of(words) }
+  is_series =
+    sentence.split_where(term => term.role is not :figure).any(figures => figures.size >= 3)
+  Statement { section, terms: sentence, key: key_of(sentence), words: Set.of(words), is_series }
 }
 
 pub data Reading {

@@ -15,9 +15,8 @@ pub type Role =
 // Terms that mean the same have the same key. `from..to` are letters, and `start..end` bytes.
 pub data Term { key: Text, role: Role, from: Size, to: Size, start: Size, end: Size }
 
-// Chance seldom repeats a figure that has three significant digits.
-pub fn Term.is_distinctive(self) -> Bool {
-  @key.bytes.filter(byte => byte.is_digit()).trim_chars("0").size >= 3
+pub fn Term.significant_digits(self) -> Size {
+  @key.bytes.filter(byte => byte.is_digit()).trim_chars("0").size
 }
 
 fn role_of(word: Word) -> Role {

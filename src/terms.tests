@@ -44,8 +44,8 @@ test "a number that measures nothing isn't a figure" {
   ) == []
 }
 
-expect figure_terms("$400m, 0.05%, 18.4% or 1,205 shops").map(term => term.is_distinctive())
-  == [false, false, true, true]
+expect figure_terms("$400m, 0.05%, 18.4% or 1,205 shops").map(term => term.significant_digits())
+  == [1, 1, 3, 4]
 
 test "each term can be quoted" (pieces: List<Text>, number: u16) {
   text = pieces.join("{number}")
