@@ -7,17 +7,16 @@ import ./ancestors
 import ./deck { Content, Page, Place, Quote }
 import ./descriptions
 import ./figures
+import ./mentions
 import ./names { Deals }
 import ./phrases { Phrase }
-import ./reading { Mention, Reading, Run, Statement }
+import ./reading { Origin, Reading, Run, Statement }
 
 pub type Kind =
   | name(listed_as: Text)
   | figure
   | description
   | unedited  // the first detail of a slide that was copied whole, standing for them all
-
-pub data Origin { page: Size, quote: Quote }
 
 // Only a name can lack an origin, if it's on the old deal's list but not in its presentation.
 pub data Leftover { kind: Kind, quote: Quote, origin: Origin? }
@@ -30,44 +29,18 @@ type Source {
   figures: figures.Index,
   descriptions: descriptions.Index,
   ancestors: ancestors.Index,
-  origins_by_name: Map<Int, List<Origin>>,
+  mentions: mentions.Index,
 }
 
 fn Source.new(contents: [Content], deals: Deals, approved: [Phrase]) -> Source {
   pages = contents.map(content => Reading(content, deals, approved))
-  var origins_by_name = Map<Int, List<Origin>>()
-  for page, reading in pages {
-    for mention in reading.mentions {
-      origins_by_name.get_or_insert(mention.name, []).push(Origin { page, quote: mention.quote })
-    }
-  }
-
   Source {
     figures: figures.Index(pages),
     descriptions: descriptions.Index(pages),
     ancestors: ancestors.Index(pages.map(page => page.fingerprint())),
-    origins_by_name,
+    mentions: mentions.Index(pages),
     pages,
   }
-}
-
-// A name that only stands inside a longer one has no mention of its own, but it has been seen.
-fn Source.unseen_names(self, deals: Deals) -> List<Text> {
-  seen = @origins_by_name.map((index, _) => deals.old_only[index].letters)
-  deals.old_only
-    .filter(name => seen.all(longer => phrases.find(longer, [copy name]).is_empty()))
-    .map(name => name.text)
-}
-
-fn Source.origin_of(self, mention: Mention, ancestor: Size?) -> Origin? {
-  origins = try @origins_by_name.get(mention.name)
-  origins.max_by(
-    origin => (
-      origin.page == ancestor,
-      origin.quote.context == mention.quote.context,
-      origin.quote.area == mention.quote.area,
-    )
-  )
 }
 
 fn Source.leftover(self, kind: Kind, page: Reading, statement: Statement, run: Run) -> Leftover {
@@ -111,7 +84,7 @@ fn review(content: Content, source: Source, deals: Deals, approved: [Phrase]) ->
   names = page.mentions.map(mention => Leftover {
     kind: :name(deals.old_only[mention.name].text),
     quote: mention.quote,
-    origin: source.origin_of(mention, ancestor),
+    origin: source.mentions.origin_of(mention, ancestor),
   })
 
   details = page.statements.flat_map(statement => source.stale_details(page, statement, ancestor))
@@ -144,6 +117,6 @@ pub fn compare(old_pages: [Page], new_pages: [Page], deals: Deals, approved: [Ph
     reviews: new_pages.map(page => review(page.sections, source, deals, approved)),
     new_places: new_pages.map(page => page.place),
     old_places: sorted.map(page => page.place),
-    unseen_names: source.unseen_names(deals),
+    unseen_names: source.mentions.unseen(deals.old_only),
   }
 }

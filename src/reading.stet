@@ -9,6 +9,9 @@ import ./terms { Term }
 // `name` is an index in the old deal's own names.
 pub data Mention { name: Size, quote: Quote }
 
+// `page` is an index among the old pages.
+pub data Origin { page: Size, quote: Quote }
+
 // A sentence, a bullet point or a table's row, from the section with this index. `key` stands for
 // all of its terms, and `words` are the keys of those that say what it's about. A series has
 // three figures side by side.
