@@ -10,6 +10,26 @@ pub data Match { phrase: Size, from: Size, to: Size }
 
 pub fn Match.covers(self, from: Int, to: Int) -> Bool { @from <= from and to <= @to }
 
+// What it means for a phrase to appear: the text has its letters, no space cuts one of its words,
+// and no word runs on into either end. Nothing else about the gaps matters, so a line may break
+// anywhere, and an apostrophe may follow.
+pub spec fn appears(phrase: Phrase, text: [Letter], at: Int) -> Bool {
+  end = at + phrase.letters.size
+  0 <= at < end <= text.size
+    and text[at].gap != :joined
+    and (end == text.size or text[end].gap != :joined)
+    and every offset, wanted in phrase.letters {
+      text[at + offset].char == wanted.char
+        and (text[at + offset].gap != :space or wanted.gap != :joined)
+    }
+}
+
+pub spec fn is_real(found: Match, text: [Letter], phrases: [Phrase]) -> Bool {
+  found.phrase < phrases.size
+    and appears(phrases[found.phrase], text, found.from)
+    and found.to == found.from + phrases[found.phrase].letters.size
+}
+
 fn is_edge(text: [Letter], at: Size) -> Bool { at >= text.size or text[at].gap is not :joined }
 
 // A word may be broken by a hyphen or a new line, but not by a space: "at Las Vegas" isn't "Atlas".
@@ -18,6 +38,8 @@ fn fits(found: Letter, wanted: Letter) -> Bool {
 }
 
 pub fn Phrase.stands_at(self, text: [Letter], at: Size) -> Bool {
+  claim result == appears(self, text, at)
+
   size = @letters.size
   if size == 0 or size > text.size - at { return false }
   for offset in 0..size {
@@ -28,6 +50,13 @@ pub fn Phrase.stands_at(self, text: [Letter], at: Size) -> Bool {
 }
 
 fn longest_at(text: [Letter], phrases: [Phrase], at: Size) -> Match? {
+  claim if result is some(found) { found.from == at and is_real(found, text, phrases) }
+  claim every phrase in phrases {
+    if appears(phrase, text, at) {
+      result is some(found) and at + phrase.letters.size <= found.to
+    }
+  }
+
   if not is_edge(text, at) { return none }
 
   var longest: Match? = none
@@ -43,6 +72,15 @@ fn longest_at(text: [Letter], phrases: [Phrase], at: Size) -> Match? {
 
 // Returns the places where the phrases stand, in order, apart from those inside a longer one.
 pub fn find(text: [Letter], phrases: [Phrase]) -> List<Match> {
+  claim every found in result { is_real(found, text, phrases) }
+  claim every at in 0..text.size {
+    every phrase in phrases {
+      if appears(phrase, text, at) {
+        any found in result { found.from <= at and at + phrase.letters.size <= found.to }
+      }
+    }
+  }
+
   var matches = List<Match>()
   for at in 0..text.size {
     found = longest_at(text, phrases, at) else continue
