@@ -34,7 +34,12 @@ pub fn Index.new(pages: [Reading]) -> Index {
 
 // Prefers the very same line, then the ancestor, and then the same area.
 pub fn Index.origin_of(self, mention: Mention, ancestor: Size?) -> Origin? {
-  origins = try (@by_quote.get(mention.quote) else @by_name.get(mention.name))
+  origins: [Origin] = if @by_quote.get(mention.quote) is some(same_line) {
+    same_line
+  } else {
+    try @by_name.get(mention.name)
+  }
+
   origins.max_by(origin => (origin.page == ancestor, origin.quote.area == mention.quote.area))
 }
 

@@ -10,7 +10,9 @@ import ./terms { Term }
 fn mask_names(sentence: [Term], names: [Match]) -> List<Term> {
   var masked = List<Term>()
   for term in sentence {
-    if not names.any(name => name.from < term.to and term.from < name.to) {
+    next_name = names.get(names.partition_point(name => name.to <= term.from))
+    is_in_name = next_name is some(name) and name.from < term.to
+    if not is_in_name {
       masked.push(term)
     } else if edit masked.last() is some(last) and last.role is :name {
       last.to = term.to
