@@ -38,6 +38,9 @@ table words_needed(is_on_ancestor: Bool, is_whole_statement: Bool) -> Int {
 
 // Counts the terms that both lists begin with, up to the last substantial one.
 fn shared_terms(rest: [Term], original: [Term]) -> Size {
+  claim result <= rest.size and result <= original.size
+  claim every at in 0..result { rest[at].key == original[at].key }
+
   var size: Size = 0
   for at, term in rest {
     other = original.get(at) else break
@@ -56,6 +59,8 @@ fn is_description(run: Run, sentence: [Term], ancestor: Size?) -> Bool {
 }
 
 fn Index.run_at(self, sentence: [Term], at: Size, pages: [Reading], ancestor: Size?) -> Run? {
+  claim if result is some(run) { reading.is_copied(run, sentence, pages) }
+
   spots = try @spots_by_opening.get(try opening(sentence[at..]))
   spots
     .map(origin => Run { at, size: shared_terms(sentence[at..], origin.terms_in(pages)), origin })
@@ -69,6 +74,8 @@ pub fn Index.stale_runs(
   pages: [Reading],
   ancestor: Size?,
 ) -> List<Run> {
+  claim every run in result { reading.is_copied(run, statement.terms, pages) }
+
   var runs = List<Run>(), at: Size = 0
   while at < statement.terms.size {
     if @run_at(statement.terms, at, pages, ancestor) is some(run) {

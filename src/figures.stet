@@ -49,7 +49,16 @@ fn weigh(run: Run, statement: Statement, original: Statement, ancestor: Size?) -
   }
 }
 
+spec fn is_copied_figures(run: Run, sentence: [Term], pages: [Reading]) -> Bool {
+  reading.is_copied(run, sentence, pages)
+    and every offset in 0..run.size { sentence[run.at + offset].role is :figure }
+}
+
 fn Index.run_at(self, statement: Statement, at: Size, pages: [Reading], ancestor: Size?) -> Run? {
+  claim if result is some(run) {
+    run.at == at and is_copied_figures(run, statement.terms, pages)
+  }
+
   var best: (Run, Evidence)? = none
   for origin in try @spots_by_key.get(statement.terms[at].key) {
     size = shared_figures(statement.terms[at..], origin.terms_in(pages))
@@ -71,6 +80,8 @@ pub fn Index.stale_runs(
   pages: [Reading],
   ancestor: Size?,
 ) -> List<Run> {
+  claim every run in result { is_copied_figures(run, statement.terms, pages) }
+
   var runs = List<Run>(), at: Size = 0
   while at < statement.terms.size {
     if @run_at(statement, at, pages, ancestor) is some(run) {

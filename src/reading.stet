@@ -84,6 +84,17 @@ pub fn Spot.terms_in(self, pages: [Reading]) -> [Term] {
 // `size` terms of a new statement, from `at` on, that also stand at `origin`.
 pub data Run { at: Size, size: Size, origin: Spot }
 
+pub spec fn is_copied(run: Run, sentence: [Term], pages: [Reading]) -> Bool {
+  page = pages.get(run.origin.page) else return false
+  original = page.statements.get(run.origin.statement) else return false
+  run.size > 0
+    and run.at + run.size <= sentence.size
+    and run.origin.term + run.size <= original.terms.size
+    and every offset in 0..run.size {
+      sentence[run.at + offset].key == original.terms[run.origin.term + offset].key
+    }
+}
+
 // Files each spot under the key that `key_at` gives for the terms from there on. A key that repeats
 // within a statement is filed once, which keeps a chart's long series cheap to search.
 pub fn index_spots(pages: [Reading], key_at: fn([Term]) -> Text?) -> Map<Text, List<Spot>> {

@@ -35,6 +35,17 @@ pub fn parse(text: Str) -> List<Phrase> {
   approved + sentences_of(rest)
 }
 
+// All of the term lies where an approved phrase appears.
+pub spec fn is_approved(term: Term, folded: [Letter], approved: [Phrase]) -> Bool {
+  any at in 0..folded.size {
+    any phrase in approved {
+      phrases.appears(phrase, folded, at)
+        and at <= term.from
+        and term.to <= at + phrase.letters.size
+    }
+  }
+}
+
 fn mark_term(term: Term, wording: [Match]) -> Term {
   if wording.any(found => found.covers(term.from, term.to)) {
     Term { ..term, role: :approved }
@@ -46,6 +57,12 @@ fn mark_term(term: Term, wording: [Match]) -> Term {
 // Marks the terms that lie in approved wording, which is found among the letters of the whole
 // section so that it doesn't matter where lines end.
 pub fn mark(statements: [List<Term>], folded: [Letter], approved: [Phrase]) -> List<List<Term>> {
+  claim every statement in result {
+    every term in statement {
+      if is_approved(term, folded, approved) { term.role is :approved }
+    }
+  }
+
   wording = phrases.find(folded, approved)
   statements.map(statement => statement.map(term => mark_term(term, wording)))
 }

@@ -27,6 +27,12 @@ fn mask_names(sentence: [Term], names: [Match]) -> List<Term> {
 
 // Returns the terms of each sentence. `folded` is the letters of `text`.
 pub fn of(text: Str, folded: [Letter], names: [Phrase], approved: [Phrase]) -> List<List<Term>> {
+  claim every statement in result {
+    every term in statement {
+      if standard.is_approved(term, folded, approved) { term.role is not :figure }
+    }
+  }
+
   named = phrases.find(folded, names)
   masked = sentences.split(text, folded).map(words => mask_names(terms.of(text, words), named))
   standard.mark(masked, folded, approved)
