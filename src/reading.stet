@@ -95,8 +95,14 @@ pub spec fn is_copied(run: Run, sentence: [Term], pages: [Reading]) -> Bool {
     }
 }
 
+fn Reading.is_repeat(self, index: Size, earlier: Size) -> Bool {
+  index == earlier
+    or (@statements[index].section == @statements[earlier].section
+      and @statements[index].key == @statements[earlier].key)
+}
+
 // Files each spot under the key that `key_at` gives for the terms from there on. A key that repeats
-// within a statement is filed once, which keeps a chart's long series cheap to search.
+// within a statement, or in copies of it on a page, is filed once, which keeps searches short.
 pub fn index_spots(pages: [Reading], key_at: fn([Term]) -> Text?) -> Map<Text, List<Spot>> {
   var spots_by_key = Map<Text, List<Spot>>()
   for page, reading in pages {
@@ -104,7 +110,12 @@ pub fn index_spots(pages: [Reading], key_at: fn([Term]) -> Text?) -> Map<Text, L
       for term in 0..statement.terms.size {
         key = key_at(statement.terms[term..]) else continue
         edit spots = spots_by_key.get_or_insert(key, [])
-        if spots.last() is some(last) and last.page == page and last.statement == index { continue }
+        if spots.last() is some(last)
+            and last.page == page
+            and reading.is_repeat(index, last.statement) {
+          continue
+        }
+
         spots.push(Spot { page, statement: index, term })
       }
     }
