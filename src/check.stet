@@ -110,13 +110,82 @@ fn sort_key(content: Content) -> List<(Int, Text)> {
   content.map(section => (Int(section.area), section.text))
 }
 
+fn is_before(first: Content, second: Content) -> Bool { sort_key(first) < sort_key(second) }
+
+fn contents_of(pages: [Page]) -> List<Content> { pages.map(page => page.sections) }
+
+fn sorted_contents(pages: [Page]) -> List<Content> {
+  var contents = contents_of(pages)
+  contents.sort_with((a, b) => is_before(a, b))
+  contents
+}
+
+fn place_of(content: Content, pages: [Page]) -> Place {
+  (pages.first_where(page => page.sections == content)
+    else panic("the content is from these pages")).place
+}
+
 pub fn compare(old_pages: [Page], new_pages: [Page], deals: Deals, approved: [Phrase]) -> Outcome {
-  sorted = old_pages.sorted_by(page => sort_key(page.sections))
-  source = Source(sorted.map(page => page.sections), deals, approved)
+  claim result.reviews.size == new_pages.size
+  claim every at, page in new_pages {
+    result.reviews[at]
+      == review(page.sections, Source(sorted_contents(old_pages), deals, approved), deals, approved)
+  }
+
+  old_contents = sorted_contents(old_pages)
+  source = Source(old_contents, deals, approved)
   Outcome {
     reviews: new_pages.map(page => review(page.sections, source, deals, approved)),
     new_places: new_pages.map(page => page.place),
-    old_places: sorted.map(page => page.place),
+    old_places: old_contents.map(content => place_of(content, old_pages)),
     unseen_names: source.mentions.unseen(deals.old_only),
   }
+}
+
+// However either presentation is reordered, a slide gets the same findings.
+pub proof fn order_changes_only_locations(
+  old_pages: [Page],
+  old_moved: [Page],
+  new_pages: [Page],
+  new_moved: [Page],
+  from: Size,
+  to: Size,
+  deals: Deals,
+  approved: [Phrase],
+) {
+  require is_permutation(contents_of(old_pages), contents_of(old_moved))
+  require from < new_pages.size, to < new_moved.size
+  require new_pages[from].sections == new_moved[to].sections
+
+  claim if compare(old_pages, new_pages, deals, approved) returns before {
+    if compare(old_moved, new_moved, deals, approved) returns after {
+      before.reviews[from] == after.reviews[to]
+    }
+  }
+
+  sorting_forgets_order(old_pages, old_moved)
+}
+
+// So an old page's index stands for the same text in both outcomes.
+proof fn sorting_forgets_order(pages: [Page], moved: [Page]) {
+  require is_permutation(contents_of(pages), contents_of(moved))
+
+  claim sorted_contents(pages) == sorted_contents(moved)
+
+  sorted = sorted_contents(moved)
+  prove every at in 1..sorted.size {
+    sort_key(sorted[at - 1]) < sort_key(sorted[at]) or sorted[at - 1] == sorted[at]
+  } by {
+    only_equal_contents_tie(sorted[at - 1], sorted[at])
+  }
+
+  prove is_strict_weak_order(contents_of(pages), (a, b) => is_before(a, b))
+  prove sorted_contents(pages).sorted((a, b) => is_before(a, b))
+  permutation_sorted(sorted_contents(pages), sorted, (a, b) => is_before(a, b))
+}
+
+proof fn only_equal_contents_tie(first: Content, second: Content) {
+  claim sort_key(first) < sort_key(second) or sort_key(second) < sort_key(first) or first == second
+
+  prove if sort_key(first) == sort_key(second) { first == second }
 }
