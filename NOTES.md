@@ -17,3 +17,23 @@
 4. Reordering the slides of either presentation changes only the locations of findings.
 5. A figure or a description is only reported if it really stands where the finding says it came from.
 6. A presentation that has leftovers, or that couldn't be read, is never called clean.
+
+## Other rules
+- **Names** match whole words, or parts that a capital or a digit sets off, as in "FalconCo". "&" is
+  "and". A hyphen or a line break may cut a word, but a space may not. Approval never excuses a name.
+- **A slide's ancestor** is the old slide that shares the most with it for their size. Rare words count
+  for more, and footers, names and approved wording don't count. They must share a quarter of the shorter.
+- **Figures are equal** if their numbers and units are, so "$1,200.0m" is "€1200 million".
+- **These aren't figures:** a number joined to the letters before it (Q3), a year that doesn't follow a
+  month or a word such as "founded", and one or two digits that stand alone or number a list, a
+  footnote or a phase. In a .pptx, nor are slide numbers, automatic dates and raised footnote markers.
+- **An equal figure is stale** if two of these hold: it's on the ancestor; the two sentences are the
+  same; they share a meaningful word; it has three significant digits.
+- **In a row of three or more figures,** that takes one more digit for each of the two that's such a row,
+  counting unchanged neighbors' digits. Between two rows, a shared word only counts in the same column.
+- **Unchanged wording is a stale description** if it has four words that aren't in the filler or stock
+  lists of src/vocabulary.stet. It needs one fewer on the ancestor, and one fewer if it's a whole sentence.
+- A stale figure inside a stale description is reported as both.
+- A bare number in a file of approved wording is only approved beside the wording that's next to it there.
+- A presentation with no text on its slides is refused. So is an empty list of names, and a new list
+  that has every name of the old one.

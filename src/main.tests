@@ -1,5 +1,5 @@
 // These tests run the real main on a simulated machine.
-import server/scenarios { CommandResult, run_command, write_file }
+import server/scenarios { CommandResult, read_file, run_command, write_file }
 import ./samples
 
 const arguments = "old new --old-names falcon --new-names heron"
@@ -105,5 +105,17 @@ test "a wrong command line exits with 2" with scenarios {
     expect run_command("old new").exit_code == 2
     expect run_command("{arguments} --old-names falcon").exit_code == 2
     expect run_command("--help").stdout.contains("usage")
+  })
+}
+
+const example = embed "../example/"
+
+test "the README's example" with scenarios {
+  with_tool(() => {
+    for (name, contents) in example { write_file(name, contents) }
+    result = run_command(
+      "falcon.txt heron.txt --old-names falcon-names.txt --new-names heron-names.txt --standard standard.txt"
+    )
+    expect result.exit_code == 1 and read_file("report.txt") == result.stdout
   })
 }

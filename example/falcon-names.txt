@@ -1,0 +1,4 @@
+Northwind Foods
+Northwind
+Falcon
+Hale & Co

@@ -1,0 +1,4 @@
+Bluepeak Software
+Bluepeak
+Heron
+Hale & Co
