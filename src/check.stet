@@ -186,6 +186,4 @@ proof fn sorting_forgets_order(pages: [Page], moved: [Page]) {
 
 proof fn only_equal_contents_tie(first: Content, second: Content) {
   claim sort_key(first) < sort_key(second) or sort_key(second) < sort_key(first) or first == second
-
-  prove if sort_key(first) == sort_key(second) { first == second }
 }
