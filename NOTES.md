@@ -26,7 +26,8 @@
 - **Figures are equal** if their numbers and units are, so "$1,200.0m" is "€1200 million".
 - **These aren't figures:** a number joined to the letters before it (Q3), a year that doesn't follow a
   month or a word such as "founded", and one or two digits that stand alone or number a list, a
-  footnote or a phase. In a .pptx, nor are slide numbers, automatic dates and raised footnote markers.
+  footnote or a phase. Nor is a bare number under 1,000 that ends a footer, or, in a .pptx, a slide
+  number, an automatic date or a raised footnote marker.
 - **An equal figure is stale** if two of these hold: it's on the ancestor; the two sentences are the
   same; they share a meaningful word; it has three significant digits.
 - **In a row of three or more figures,** that takes one more digit for each of the two that's such a row,

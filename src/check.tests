@@ -230,3 +230,8 @@ test "cells of tables aren't stale just because they happen to be equal" {
   expect findings(old_text, "Peers\nMargin | 17.3% | 18.4% | 21.0%\nGrowth")
     == ["figure 17.3% | 18.4% from slide 1"]
 }
+
+test "a footer's page number isn't a figure" {
+  footer = each("Confidential | 3", "Page 3 of 120")
+  expect findings("Falcon agenda\nFooter: {footer}", "Heron agenda\nFooter: {footer}") == []
+}

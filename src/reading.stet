@@ -1,5 +1,5 @@
 // What's known about one page before it's compared with any other.
-import ./deck { Content, Quote }
+import ./deck { Content, Quote, Section }
 import ./letters
 import ./names { Deals }
 import ./phrases { Phrase }
@@ -32,6 +32,16 @@ fn Statement.new(section: Size, sentence: [Term]) -> Statement {
   Statement { section, terms: sentence, key: key_of(sentence), words: Set.of(words), is_series }
 }
 
+// A footer such as "Confidential | 3" or "Page 3 of 20" ends with a number that's no figure.
+fn label_page_number(take sentence: List<Term>, section: Section) -> List<Term> {
+  if section.area is :footer and edit sentence.last() is some(last) {
+    is_bare_number = section.text[last.start..last.end].to_int() is some(0..=999)
+    if last.role is :figure and is_bare_number { last.role = :label }
+  }
+
+  sentence
+}
+
 pub data Reading {
   content: Content,
   mentions: List<Mention> = [],
@@ -49,7 +59,7 @@ pub fn Reading.new(content: Content, deals: Deals, approved: [Phrase]) -> Readin
 
     if section.area.use is :names_only { continue }
     for sentence in statements.of(section.text, folded, deals.all_names, approved) {
-      reading.statements.push(Statement(index, sentence))
+      reading.statements.push(Statement(index, label_page_number(sentence, section)))
     }
   }
 
