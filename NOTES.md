@@ -36,5 +36,7 @@
   lists of src/vocabulary.stet. It needs one fewer on the ancestor, and one fewer if it's a whole sentence.
 - A stale figure inside a stale description is reported as both.
 - A bare number in a file of approved wording is only approved beside the wording that's next to it there.
+- A .pptx is refused if an embedded workbook or document is damaged or encrypted, or if it has two
+  parts of the same name.
 - A presentation with no text on its slides is refused. So is an empty list of names, and a new list
   that has every name of the old one.

@@ -124,3 +124,47 @@ test "masters, layouts and properties are pages of their own" {
     "layout (Cover), placeholder: Northwind",
   ]
 }
+
+// Nothing on a slide shows that it has notes, so they're the easiest text to lose.
+fn with_notes(notes: [u8], more_parts: [Part] = []) -> List<u8> {
+  link = links("ppt/slides/_rels/1.xml.rels", [("notesSlide", "../notes.xml")])
+  presentation([paragraph("Heron")], [Part("ppt/notes.xml", notes)] + more_parts + [link])
+}
+
+test "a file with any one byte damaged is refused, or loses nothing" {
+  bytes = with_notes(paragraph("Falcon"))
+  whole = parse_deck(bytes)
+  change: u8 = each(1, 0xff)
+  for at in 0..bytes.size {
+    var damaged = copy bytes
+    damaged[at] ^= change
+    pages = parse_deck(damaged) catch _ { continue }
+    expect pages == whole
+  }
+}
+
+test "a directory that hides a part is refused" {
+  var bytes = with_notes(paragraph("Falcon"))
+  size_at = bytes.size - 10
+  last_entry = 46 + "ppt/slides/_rels/1.xml.rels".size
+  shorter = u16(Int(bytes.le16(size_at) else panic("no size")) - last_entry).le_bytes()
+  (bytes[size_at], bytes[size_at + 1]) = (shorter[0], shorter[1])
+  expect parse_deck(bytes) fails NotAPresentation {}
+
+  twice = with_notes(paragraph("Falcon"), [Part("ppt/NOTES.xml", paragraph("Heron"))])
+  expect parse_deck(twice) fails NotAPresentation {}
+}
+
+test "text after the end of a part isn't skipped" {
+  bytes = with_notes(paragraph("Heron") + each(paragraph("Falcon"), "Falcon"))
+  expect parse_deck(bytes) fails BadPart { name: "ppt/notes.xml" }
+}
+
+test "an embedded workbook that's encrypted or damaged isn't skipped" {
+  link = links("ppt/slides/_rels/1.xml.rels", [("package", "../Data.XLSX")])
+  workbook = Part("ppt/data.xlsx", each("", "encrypted", "PK\u{3}\u{4}"))
+  expect parse_deck(presentation([""], [link, workbook])) fails BadPart { name: "ppt/Data.XLSX" }
+
+  other = links("ppt/slides/_rels/1.xml.rels", [("package", "../object.bin")])
+  expect sections(presentation([""], [other, Part("ppt/object.bin", "anything")])) == []
+}

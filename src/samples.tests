@@ -29,7 +29,8 @@ pub fn archive(parts: [Part]) -> List<u8> {
   }
 
   sizes = concat([u32(directory.size).le_bytes(), u32(bytes.size).le_bytes()])
-  concat([bytes, directory, "PK\u{5}\u{6}", zeros(8), sizes, zeros(2)])
+  count = u16(parts.size).le_bytes()
+  concat([bytes, directory, "PK\u{5}\u{6}", zeros(4), count, count, sizes, zeros(2)])
 }
 
 fn zeros(count: Size) -> List<u8> { List.filled(count, u8(0)) }

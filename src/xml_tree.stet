@@ -86,8 +86,16 @@ fn parse_element(edit input: scan.Scanner) -> Element {
   element
 }
 
+fn skip_remarks(edit input: scan.Scanner) {
+  input.skip_while(blank)
+  while skip_remark(edit input) { input.skip_while(blank) }
+}
+
 pub fn parse(text: Str) -> Element {
   var input = scan.new(text.trim_start())
-  while skip_remark(edit input) { input.skip_while(blank) }
-  parse_element(edit input) catch TooDeep {} { fail Malformed {} }
+  skip_remarks(edit input)
+  root = parse_element(edit input) catch TooDeep {} { fail Malformed {} }
+  skip_remarks(edit input)
+  if not input.is_at_end() { fail Malformed {} }
+  root
 }

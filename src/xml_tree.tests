@@ -7,6 +7,8 @@ test "elements have names, attributes, children and text" {
   expect root.children == [Element { name: "br" }, Element { name: "t", text: " R&D’s <&>" }]
 }
 
+expect parse("<a/>\n<!-- saved -->\n") == Element { name: "a" }
+
 test "what isn't well formed is refused" {
   expect parse(
     each(

@@ -30,16 +30,18 @@ fn size64(bytes: [u8], at: Int) -> Size {
   Size.of(bytes.le64(at) else fail Damaged {}) else fail Damaged {}
 }
 
-fn find_directory(bytes: [u8]) -> [u8] {
+// Returns the directory, and how many entries it should have.
+fn find_directory(bytes: [u8]) -> ([u8], Size) {
   // The end record has 22 bytes, and may be followed by a comment.
   for end in reverse max(bytes.size - 22 - 0xffff, 0)..bytes.size - 21 {
     if not bytes[end..].starts_with(end_signature) { continue }
     if end >= 20 and bytes[end - 20..].starts_with(zip64_locator_signature) {
       record = size64(bytes, end - 12)
-      return part(bytes, size64(bytes, record + 48), size64(bytes, record + 40))
+      directory = part(bytes, size64(bytes, record + 48), size64(bytes, record + 40))
+      return (directory, size64(bytes, record + 32))
     }
 
-    return part(bytes, size32(bytes, end + 16), size32(bytes, end + 12))
+    return (part(bytes, size32(bytes, end + 16), size32(bytes, end + 12)), size16(bytes, end + 10))
   }
 
   fail Damaged {}
@@ -59,8 +61,11 @@ fn Entry.read_zip64(edit self, extra_fields: [u8]) {
   self = Entry { ..self, size: values[0], packed_size: values[1], offset: values[2] }
 }
 
+// No checksum covers the directory, and a file that it loses would just seem to be absent. So each
+// name has to match the one beside the file, and there have to be as many names as it says.
 pub fn open(bytes: [u8]) -> Archive {
-  var entries = Map<Text, Entry>(), rest = find_directory(bytes)
+  (directory, count) = find_directory(bytes)
+  var entries = Map<Text, Entry>(), rest = directory
   while not rest.is_empty() {
     if not rest.starts_with(entry_signature) { fail Damaged {} }
 
@@ -79,9 +84,13 @@ pub fn open(bytes: [u8]) -> Archive {
       entry.read_zip64(extra_fields)
     }
 
+    if name != part(bytes, entry.offset + 30, size16(bytes, entry.offset + 26)) { fail Damaged {} }
+
     entries[name.utf8_lossy().lower_ascii()] = entry
     rest = rest[46 + name.size + extra_fields.size + comment.size..]
   }
+
+  if entries.size != count { fail Damaged {} }
 
   Archive { bytes, entries }
 }
