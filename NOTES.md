@@ -21,6 +21,8 @@
 ## Other rules
 - **Names** match whole words, or parts that a capital or a digit sets off, as in "FalconCo". "&" is
   "and". A hyphen or a line break may cut a word, but a space may not. Approval never excuses a name.
+- **A shape's name** isn't searched if it's one that PowerPoint gives in English, such as "Chevron 4".
+  src/drawing.stet lists those. Nor is a slide's automatic number.
 - **A slide's ancestor** is the old slide that shares the most with it for their size. Rare words count
   for more, and footers, names and approved wording don't count. They must share a quarter of the shorter.
 - **Figures are equal** if their numbers and units are, so "$1,200.0m" is "€1200 million".

@@ -33,7 +33,7 @@ if the check couldn't be made.
 ## What it reads
 - **A .pptx file.** Slides (hidden ones too), tables, diagrams, charts, notes, footers and the fixed
   text of masters and layouts are searched for everything. Comments, alt text, shape names, links,
-  document properties and the text of embedded .xlsx and .docx files are searched for names.
+  equations, automatic dates, document properties and the text of embedded .xlsx and .docx files are searched for names.
   **Pictures, logos and other embedded objects aren't read.** A .ppt, PDF or encrypted file is refused.
 - **Or a text file,** like those in example/. A line of `---` or a form feed separates slides. A line
   that begins with `Notes:` or `Footer:` starts that part of the slide.

@@ -70,41 +70,74 @@ fn collect_series(series: Element, edit page: Page) {
     if child.name is "tx" | "val" | "yVal" {
       cells.append(child.descendants("v").map(value => value.text))
     } else {
-      collect(child, :chart, edit page)
+      collect_text(child, :chart, edit page)
     }
   }
 
   page.add(:chart, cells.join(" | "))
 }
 
-// PowerPoint names shapes like "Chevron 4" or "Arrow: Chevron 4" by itself.
+// PowerPoint names shapes like "Chevron 4" by itself, which is no leftover if Chevron was the
+// client. A kind that's missing here is searched like any other name.
+const shape_kinds = """
+  Arc, Arrow: Chevron, Arrow: Down, Arrow: Left, Arrow: Pentagon, Arrow: Right, Arrow: Up, Chart,
+  Chevron, Cloud, Content Placeholder, Cross, Cube, Diagram, Diamond, Down Arrow, Frame, Freeform,
+  Freeform: Shape, Graphic, Group, Hexagon, Isosceles Triangle, Left Arrow, Line, Object, Octagon,
+  Oval, Pentagon, Picture, Rectangle, Rectangle: Rounded Corners, Right Arrow, Star: 5 Points,
+  Straight Arrow Connector, Straight Connector, Subtitle, Table, Text Placeholder, TextBox, Title,
+  Trapezoid, Up Arrow
+  """
+
 fn is_default_name(name: Str) -> Bool {
-  name.cut_last(' ').1 is some(last) and last.to_int() is some(0..=999)
+  name.cut_last(' ') is (kind, some(number))
+    and number.to_int() is some(0..=999)
+    and shape_kinds.split(',').any(known => known.trim() == kind)
 }
 
-fn collect_labels(shape: Element, edit page: Page) {
-  for (attribute, value) in shape.attributes {
-    if attribute is "title" | "descr" { page.add(:alt_text, value) }
-    if attribute == "name" and not is_default_name(value) { page.add(:shape_name, value) }
+// A slide's own number is left out, so that moving the slide doesn't change what it says.
+fn collect_field(field: Element, edit page: Page) {
+  words = field.child("t") else return
+  if field.attribute("type") == "slidenum" and words.text.to_int() is not none { return }
+  page.add(:field, words.text)
+}
+
+// Adds the text that's only searched for names, which may be anywhere, even inside a paragraph.
+fn collect_labels(element: Element, edit page: Page) {
+  match element.name {
+    "cNvPr" => for (attribute, value) in element.attributes {
+      if attribute is "title" | "descr" { page.add(:alt_text, value) }
+      if attribute == "name" and not is_default_name(value) { page.add(:shape_name, value) }
+    }
+    "hlinkClick" => page.add(:link, element.attribute("tooltip") else "")
+    "f" => page.add(:link, element.text)
+    "fld" => if is_automatic(element) { collect_field(element, edit page) }
+    "oMath" => page.add(:equation, element.descendants("t").map(run => run.text).join(""))
+    "Fallback" => return
+    else => {}
+  }
+
+  for child in element.children { collect_labels(child, edit page) }
+}
+
+fn collect_text(element: Element, area: Area, edit page: Page) {
+  match element.name {
+    "p" => page.add(area, paragraph_text(element))
+    "tr" => page.add(area, row_text(element))
+    "text" => page.add(area, element.text)
+    "ser" => collect_series(element, edit page)
+    "strCache" | "strLit" | "lvl" | "dlblRangeCache" => page.add(area, points(element).join(" | "))
+    "numCache" | "numLit" => {}  // Apart from a series' values, these are an axis's years or dates.
+    "v" => page.add(area, element.text)
+    "Fallback" => {}  // This repeats its sibling, for older programs.
+    else => {
+      inner_area = area_of(element, area)
+      for child in element.children { collect_text(child, inner_area, edit page) }
+    }
   }
 }
 
 // Adds all the text in `element` to the page, in `area` unless it has one of its own.
 pub fn collect(element: Element, area: Area, edit page: Page) {
-  match element.name {
-    "p" => page.add(area, paragraph_text(element))
-    "tr" => page.add(area, row_text(element))
-    "text" => page.add(area, element.text)
-    "cNvPr" => collect_labels(element, edit page)
-    "ser" => collect_series(element, edit page)
-    "strCache" | "strLit" | "lvl" | "dlblRangeCache" => page.add(area, points(element).join(" | "))
-    "numCache" | "numLit" => {}  // Apart from a series' values, these are an axis's years or dates.
-    "v" => page.add(area, element.text)
-    "f" => page.add(:link, element.text)
-    "Fallback" => {}  // This repeats its sibling, for older programs.
-    else => {
-      inner_area = area_of(element, area)
-      for child in element.children { collect(child, inner_area, edit page) }
-    }
-  }
+  collect_text(element, area, edit page)
+  collect_labels(element, edit page)
 }

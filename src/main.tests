@@ -1,6 +1,7 @@
 // These tests run the real main on a simulated machine.
 import server/scenarios { CommandResult, read_file, run_command, write_file }
-import ./samples
+import ./hiding { Spot }
+import ./samples { Run }
 
 const arguments = "old new --old-names falcon --new-names heron"
 
@@ -118,4 +119,77 @@ test "the README's example" with scenarios {
     )
     expect result.exit_code == 1 and read_file("report.txt") == result.stdout
   })
+}
+
+table Name  | text: Str {
+  word      | "Falcon"
+  capitals  | "ACME"
+  words     | "Northwind Foods"
+  ampersand | "Hale & Cote"
+  digits    | "E3 Fund 25"
+}
+
+table Lead | text: Str {
+  nothing  | ""
+  words    | "Prepared for "
+  bracket  | "("
+}
+
+table Ending | text: Str {
+  nothing    | ""
+  possessive | "'s board"
+  curly      | "’s"
+  numbered   | " 2"
+}
+
+type Cut = new_run | line_break | hyphenated
+
+// A name among other words. Each cut is made before the letter with that index, if there's one.
+data Wording { lead: Lead, name: Name, cuts: List<(Position, Cut)>, ending: Ending }
+
+type Position = Size where it < 15
+
+fn Wording.runs(self) -> List<Run> {
+  var runs: List<Run> = [:plain(@lead.text)], from: Size = 0
+  for (at, cut) in @cuts.filter(cut => cut.0 < @name.text.size).sorted_by(cut => cut.0) {
+    runs.push(:plain(@name.text[from..at]))
+    if cut is :hyphenated { runs.push(:plain("-")) }
+    if cut is not :new_run { runs.push(:line_break) }
+    from = at
+  }
+
+  runs + [:plain(@name.text[from..]), :plain(@ending.text)]
+}
+
+// The presentation should have just this name in it, in that spot.
+fn check_name_is_reported(name: Name, spot: Spot, presentation: [u8]) {
+  write_file("new", presentation)
+  write_file("falcon", "Olsen\n{name.text}")
+  write_file("heron", "Heron")
+  result = run_command(arguments)
+  expect result.exit_code == 1 and result.stdout.ends_with(": 1 leftover.\n")
+
+  (heading, some(quoted)) = result.stdout.cut_text("\n  old name in {spot.area}: ") else {
+    panic("no name in {spot.area}: {result.stdout}")
+  }
+
+  expect heading == spot.place
+  expect letters_in(quoted.cut('\n').0) == letters_in(name.text)
+
+  write_file("heron", "Heron\n{name.text.upper_ascii()}")
+  expect run_command(arguments).exit_code == 0
+}
+
+fn letters_in(text: Str) -> List<u8> {
+  text.bytes.filter(byte => byte.is_letter() or byte.is_digit())
+}
+
+test "an old name is reported from each spot in a file, unless both deals list it" with scenarios {
+  spot = each(Spot.all)
+  wording = Wording { lead: :nothing, name: :words, cuts: [(5, :line_break)], ending: :numbered }
+  with_tool(() => check_name_is_reported(wording.name, spot, spot.holding(wording.runs())))
+}
+
+test "an old name is reported however it's cut up" (spot: Spot, wording: Wording) with scenarios {
+  with_tool(() => check_name_is_reported(wording.name, spot, spot.holding(wording.runs())))
 }

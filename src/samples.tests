@@ -48,10 +48,36 @@ pub fn links(name: Str, targets: [(Str, Str)]) -> Part {
 
 pub fn paragraph(text: Str) -> Text { "<a:p><a:r><a:t>{text}</a:t></a:r></a:p>" }
 
-pub fn placeholder(kind: Str, text: Str) -> Text {
-  properties = "<p:nvSpPr><p:nvPr><p:ph type='{kind}'/></p:nvPr></p:nvSpPr>"
-  "<p:sp>{properties}<p:txBody>{paragraph(text)}</p:txBody></p:sp>"
+// A piece of a paragraph.
+pub type Run = plain(Text) | line_break
+
+fn escape(text: Str) -> Text { text.replace("&", "&amp;").replace("'", "&apos;") }
+
+pub fn rich_text(runs: [Run]) -> Text {
+  elements = runs.map(run => match run {
+    :plain(text) => "<a:r><a:rPr lang='en-US'/><a:t>{escape(text)}</a:t></a:r>"
+    :line_break => "<a:br/>"
+  })
+
+  "<a:p>{elements.join("")}</a:p>"
 }
+
+pub fn unformatted(runs: [Run]) -> Text {
+  pieces = runs.map(run => match run {
+    :plain(text) => escape(text)
+    :line_break => "&#10;"
+  })
+
+  pieces.join("")
+}
+
+// A placeholder of the given kind, which holds these paragraphs.
+pub fn shape(kind: Str, paragraphs: Str) -> Text {
+  properties = "<p:nvSpPr><p:nvPr><p:ph type='{kind}'/></p:nvPr></p:nvSpPr>"
+  "<p:sp>{properties}<p:txBody>{paragraphs}</p:txBody></p:sp>"
+}
+
+pub fn placeholder(kind: Str, text: Str) -> Text { shape(kind, paragraph(text)) }
 
 // The slides' parts are numbered backward, so the last is ppt/slides/1.xml.
 pub fn presentation(slides: [Str], other_parts: [Part] = []) -> List<u8> {

@@ -1,0 +1,96 @@
+// Builds presentations that have some text in one chosen spot.
+import ./samples { Part, Run, links, paragraph, presentation, rich_text }
+
+// The columns are what the report should call the spot.
+pub table Spot   | place: Str                       | area: Str {
+  text_box       | "slide 2"                        | "text"
+  table_cell     | "slide 2"                        | "text"
+  equation       | "slide 2"                        | "equation"
+  diagram        | "slide 2"                        | "text"
+  footer         | "slide 2"                        | "footer"
+  notes          | "slide 2"                        | "notes"
+  chart_title    | "slide 2"                        | "chart"
+  series_name    | "slide 2"                        | "chart"
+  category       | "slide 2"                        | "chart"
+  series_formula | "slide 2"                        | "link"
+  link_target    | "slide 2"                        | "link"
+  tooltip        | "slide 2"                        | "link"
+  comment        | "slide 2"                        | "comment"
+  modern_comment | "slide 2"                        | "comment"
+  alt_text       | "slide 2"                        | "alt text"
+  shape_name     | "slide 2"                        | "shape name"
+  date_field     | "slide 2"                        | "automatic field"
+  number_field   | "slide 2"                        | "automatic field"
+  master         | "master (master.xml)"            | "fixed text"
+  layout         | "layout (layout.xml)"            | "placeholder"
+  section_name   | "presentation (main.xml)"        | "metadata"
+  title_property | "document properties (core.xml)" | "metadata"
+}
+
+fn field(kind: Str, text: Str) -> Text {
+  "<a:p><a:fld type='{kind}'><a:t>{text}</a:t></a:fld></a:p>"
+}
+
+fn on_slide(xml: Str, parts: [Part] = []) -> List<u8> {
+  presentation([paragraph("Agenda"), paragraph("Overview") + xml], parts)
+}
+
+fn attached(kind: Str, contents: [u8], name: Str = "part.xml") -> List<u8> {
+  link = links("ppt/slides/_rels/1.xml.rels", [(kind, "/{name}")])
+  on_slide("", [link, Part(name, contents)])
+}
+
+fn in_series(xml: Str) -> List<u8> { attached("chart", "<c:chart><c:ser>{xml}</c:ser></c:chart>") }
+
+fn in_templates(master: Str, layout: Str) -> List<u8> {
+  on_slide("", [
+    links("ppt/_rels/main.xml.rels", [
+      ("slide", "slides/2.xml"),
+      ("slide", "slides/1.xml"),
+      ("slideMaster", "master.xml"),
+    ]),
+    Part("ppt/master.xml", "<p:sldMaster>{master}</p:sldMaster>"),
+    links("ppt/_rels/master.xml.rels", [("slideLayout", "layout.xml")]),
+    Part("ppt/layout.xml", "<p:sldLayout>{layout}</p:sldLayout>"),
+  ])
+}
+
+// A spot that can't be formatted gets just the runs' text.
+pub fn Spot.holding(self, runs: [Run]) -> List<u8> {
+  rich = rich_text(runs)
+  text = samples.unformatted(runs)
+  match self {
+    :text_box => on_slide("<p:grpSp><p:sp><p:txBody>{rich}</p:txBody></p:sp></p:grpSp>")
+    :table_cell =>
+      on_slide("<a:tr><a:tc/><a:tc><a:txBody><a:bodyPr/>{rich}</a:txBody></a:tc></a:tr>")
+    :equation =>
+      on_slide("<a:p><a14:m><m:oMath><m:r><m:t>{text}</m:t></m:r></m:oMath></a14:m></a:p>")
+    :diagram => attached("diagramData", "<dgm:pt><dgm:t>{rich}</dgm:t></dgm:pt>")
+    :footer => on_slide(samples.shape("ftr", rich))
+    :notes => attached("notesSlide", samples.shape("body", rich))
+    :chart_title => attached("chart", "<c:title><c:tx><c:rich>{rich}</c:rich></c:tx></c:title>")
+    :series_name => in_series("<c:tx><c:v>{text}</c:v></c:tx>")
+    :category => in_series("<c:cat><c:strCache><c:pt><c:v>{text}</c:v></c:pt></c:strCache></c:cat>")
+    :series_formula => in_series("<c:val><c:numRef><c:f>[{text}.xlsx]A!B2</c:f></c:numRef></c:val>")
+    :link_target =>
+      on_slide("", [links("ppt/slides/_rels/1.xml.rels", [("hyperlink", "file:{text}")])])
+    :tooltip => on_slide("<a:p><a:r><a:rPr><a:hlinkClick tooltip='{text}'/></a:rPr></a:r></a:p>")
+    :comment => attached("comments", "<p:cm><p:text>{text}</p:text></p:cm>")
+    :modern_comment => attached("comments", "<p188:cm><p188:txBody>{rich}</p188:txBody></p188:cm>")
+    :alt_text => on_slide("<p:cNvPr name='Picture 3' descr='{text}'/>")
+    :shape_name => on_slide("<p:cNvPr name='{text}'/>")
+    :date_field => on_slide(field("datetime1", text))
+    :number_field => on_slide(field("slidenum", text))
+    :master => in_templates(rich, "")
+    :layout => in_templates("", samples.shape("title", rich))
+    :section_name => {
+      slides = "<p:sldIdLst><p:sldId r:id='r0'/><p:sldId r:id='r1'/></p:sldIdLst>"
+      xml = "<p:presentation>{slides}<p14:section name='{text}'/></p:presentation>"
+      on_slide("", [Part("ppt/main.xml", xml)])
+    }
+    :title_property => on_slide("", [
+      links("_rels/.rels", [("officeDocument", "ppt/main.xml"), ("core-properties", "core.xml")]),
+      Part("core.xml", "<cp:core><dc:title>{text}</dc:title></cp:core>"),
+    ])
+  }
+}
