@@ -2,29 +2,36 @@
 import ./samples { Part, Run, links, paragraph, presentation, rich_text }
 
 // The columns are what the report should call the spot.
-pub table Spot   | place: Str                       | area: Str {
-  text_box       | "slide 2"                        | "text"
-  table_cell     | "slide 2"                        | "text"
-  equation       | "slide 2"                        | "equation"
-  diagram        | "slide 2"                        | "text"
-  footer         | "slide 2"                        | "footer"
-  notes          | "slide 2"                        | "notes"
-  chart_title    | "slide 2"                        | "chart"
-  series_name    | "slide 2"                        | "chart"
-  category       | "slide 2"                        | "chart"
-  series_formula | "slide 2"                        | "link"
-  link_target    | "slide 2"                        | "link"
-  tooltip        | "slide 2"                        | "link"
-  comment        | "slide 2"                        | "comment"
-  modern_comment | "slide 2"                        | "comment"
-  alt_text       | "slide 2"                        | "alt text"
-  shape_name     | "slide 2"                        | "shape name"
-  date_field     | "slide 2"                        | "automatic field"
-  number_field   | "slide 2"                        | "automatic field"
-  master         | "master (master.xml)"            | "fixed text"
-  layout         | "layout (layout.xml)"            | "placeholder"
-  section_name   | "presentation (main.xml)"        | "metadata"
-  title_property | "document properties (core.xml)" | "metadata"
+pub table Spot    | place: Str                       | area: Str {
+  text_box        | "slide 2"                        | "text"
+  table_cell      | "slide 2"                        | "text"
+  equation        | "slide 2"                        | "equation"
+  diagram         | "slide 2"                        | "text"
+  footer          | "slide 2"                        | "footer"
+  notes           | "slide 2"                        | "notes"
+  chart_title     | "slide 2"                        | "chart"
+  series_name     | "slide 2"                        | "chart"
+  category        | "slide 2"                        | "chart"
+  series_formula  | "slide 2"                        | "link"
+  link_target     | "slide 2"                        | "link"
+  tooltip         | "slide 2"                        | "link"
+  comment         | "slide 2"                        | "comment"
+  modern_comment  | "slide 2"                        | "comment"
+  alt_text        | "slide 2"                        | "alt text"
+  shape_name      | "slide 2"                        | "shape name"
+  date_field      | "slide 2"                        | "automatic field"
+  number_field    | "slide 2"                        | "automatic field"
+  shared_string   | "slide 2"                        | "embedded file"
+  inline_string   | "slide 2"                        | "embedded file"
+  formula_result  | "slide 2"                        | "embedded file"
+  sheet_name      | "slide 2"                        | "embedded file"
+  document        | "slide 2"                        | "embedded file"
+  document_box    | "slide 2"                        | "embedded file"
+  document_footer | "slide 2"                        | "embedded file"
+  master          | "master (master.xml)"            | "fixed text"
+  layout          | "layout (layout.xml)"            | "placeholder"
+  section_name    | "presentation (main.xml)"        | "metadata"
+  title_property  | "document properties (core.xml)" | "metadata"
 }
 
 fn field(kind: Str, text: Str) -> Text {
@@ -41,6 +48,25 @@ fn attached(kind: Str, contents: [u8], name: Str = "part.xml") -> List<u8> {
 }
 
 fn in_series(xml: Str) -> List<u8> { attached("chart", "<c:chart><c:ser>{xml}</c:ser></c:chart>") }
+
+fn embedded(name: Str, xml: Str) -> List<u8> {
+  attached("package", samples.archive([Part(name, xml)]), "data.bin")
+}
+
+fn in_sheet(kind: Str, xml: Str) -> List<u8> {
+  embedded("xl/worksheets/sheet1.xml", "<row><c><v>1</v></c><c t='{kind}'>{xml}</c></row>")
+}
+
+// A guide to pronunciation follows the text.
+fn cell_string(text: Str) -> Text {
+  "<r><t>{text.replace("&#10;", "_x000D_\n")}</t></r><rPh><t>reading</t></rPh>"
+}
+
+// Only tabs set the runs off from the words around them.
+fn word_paragraph(runs: [Run]) -> Text {
+  inner = rich_text(runs).trim_prefix("<a:p>").trim_suffix("</a:p>").replace("a:", "w:")
+  "<w:p><w:r><w:t>LEFT</w:t><w:tab/></w:r>{inner}<w:r><w:tab/><w:t>right</w:t></w:r></w:p>"
+}
 
 fn in_templates(master: Str, layout: Str) -> List<u8> {
   on_slide("", [
@@ -81,6 +107,17 @@ pub fn Spot.holding(self, runs: [Run]) -> List<u8> {
     :shape_name => on_slide("<p:cNvPr name='{text}'/>")
     :date_field => on_slide(field("datetime1", text))
     :number_field => on_slide(field("slidenum", text))
+    :shared_string => embedded("xl/sharedStrings.xml", "<sst><si>{cell_string(text)}</si></sst>")
+    :inline_string => in_sheet("inlineStr", "<is>{cell_string(text)}</is>")
+    :formula_result => in_sheet("str", "<f>A1</f><v>{text}</v>")
+    :sheet_name => embedded("xl/workbook.xml", "<sheets><sheet name='{text}'/></sheets>")
+    :document => embedded("word/document.xml", word_paragraph(runs))
+    :document_box => {
+      boxed = "<w:p><w:t>{text}</w:t></w:p>"
+      choices = "<mc:Choice>{boxed}</mc:Choice><mc:Fallback>{boxed}</mc:Fallback>"
+      embedded("word/document.xml", "<w:p><w:t>LEFT</w:t>{choices}<w:t>right</w:t></w:p>")
+    }
+    :document_footer => embedded("word/footer1.xml", word_paragraph(runs))
     :master => in_templates(rich, "")
     :layout => in_templates("", samples.shape("title", rich))
     :section_name => {

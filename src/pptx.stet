@@ -1,6 +1,7 @@
 // Reads a PowerPoint file.
 import ./deck { Area, Page }
 import ./drawing
+import ./embedded
 import ./office { BadPart, Relationship }
 import ./xml_tree { Element }
 import ./zip_archive { Archive }
@@ -16,29 +17,6 @@ table attached_area(relationship: Str) -> Area? {
   else                                      => none
 }
 
-// Such a file is an archive, unless it's damaged or encrypted.
-fn is_workbook_or_document(name: Str) -> Bool {
-  name.lower_ascii().cut_last('.').1 is some("xlsx" | "xlsm" | "docx" | "docm")
-}
-
-// A chart carries its whole workbook with it, for any recipient to open.
-fn read_embedded(file_name: Str, bytes: [u8], edit page: Page) {
-  if not zip_archive.is_archive(bytes) and not is_workbook_or_document(file_name) { return }
-
-  archive = zip_archive.open(bytes)
-  for (name, paragraph) in [("xl/sharedStrings.xml", "si"), ("word/document.xml", "p")] {
-    if not archive.has(name) { continue }
-    for found in office.read_xml(archive, name).descendants(paragraph) {
-      page.add(:embedded, found.descendants("t").map(run => run.text).join(""))
-    }
-  }
-
-  if not archive.has("xl/workbook.xml") { return }
-  for sheet in office.read_xml(archive, "xl/workbook.xml").descendants("sheet") {
-    if sheet.attribute("name") is some(name) { page.add(:embedded, name) }
-  }
-}
-
 // Reads a part, and all that's attached to it.
 fn read_part(archive: Archive, first_name: Str, first_area: Area, edit page: Page) {
   var parts: List<(Text, Area)> = [(first_name, first_area)], at = 0
@@ -49,7 +27,7 @@ fn read_part(archive: Archive, first_name: Str, first_area: Area, edit page: Pag
       if link.is_external {
         page.add(:link, link.target.percent_decode_lenient().utf8_lossy())
       } else if link.kind == "package" {
-        read_embedded(link.target, office.read_bytes(archive, link.target), edit page) catch _ {
+        embedded.collect(link.target, office.read_bytes(archive, link.target), edit page) catch _ {
           fail BadPart { name: link.target }
         }
       } else if attached_area(link.kind) is some(attached) {

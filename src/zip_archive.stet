@@ -104,6 +104,9 @@ fn inflate(packed: [u8], entry: Entry) -> List<u8> {
   gzip.decompress(wrapped, max_output: entry.size) catch _ { fail Damaged {} }
 }
 
+// These are in lower case.
+pub fn Archive.names(self) -> List<Text> { @entries.keys() }
+
 pub fn Archive.has(self, name: Str) -> Bool { @entries.has(name.lower_ascii()) }
 
 // Returns none if the archive has no such file.
