@@ -21,6 +21,8 @@
 ## Other rules
 - **Names** match whole words, or parts that a capital or a digit sets off, as in "FalconCo". "&" is
   "and". A hyphen or a line break may cut a word, but a space may not. Approval never excuses a name.
+- **Raised text** may start or end a name. A name is looked for with all of its footnote markers and
+  with none, so "E³ Partners" is "E3 Partners", and so is "E3¹ Partners".
 - **A shape's name** isn't searched if it's one that PowerPoint gives in English, such as "Chevron 4".
   src/drawing.stet lists those. Nor is a slide's automatic number.
 - **A slide's ancestor** is the old slide that shares the most with it for their size. Rare words count

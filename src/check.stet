@@ -4,7 +4,7 @@
 // is reviewed by itself, against the old pages sorted by their text. An old page is named by its
 // index in that order, and only an Outcome says where it is.
 import ./ancestors
-import ./deck { Content, Page, Place, Quote }
+import ./deck { Area, Content, Page, Place, Quote }
 import ./descriptions
 import ./figures
 import ./mentions
@@ -65,9 +65,15 @@ fn Source.stale_details(
     + amounts.map(run => @leftover(:figure, page, statement, run))
 }
 
+// Renumbering a footnote isn't an edit.
+fn wording_of(content: Content) -> List<(Area, Text)> {
+  content
+    .filter(section => section.area.use is :content)
+    .map(section => (section.area, section.text))
+}
+
 fn is_unedited(content: Content, original: Content) -> Bool {
-  content.filter(section => section.area.use is :content)
-    == original.filter(section => section.area.use is :content)
+  wording_of(content) == wording_of(original)
 }
 
 // Details only stand out where their surroundings were edited. Otherwise the whole slide is either
@@ -106,8 +112,8 @@ pub data Outcome {
 
 pub fn Outcome.count(self) -> Int { @reviews.sum(review => review.leftovers.size) }
 
-fn sort_key(content: Content) -> List<(Int, Text)> {
-  content.map(section => (Int(section.area), section.text))
+fn sort_key(content: Content) -> List<(Int, Text, Text)> {
+  content.map(section => (Int(section.area), section.text, section.marked))
 }
 
 fn is_before(first: Content, second: Content) -> Bool { sort_key(first) < sort_key(second) }

@@ -1,5 +1,6 @@
 // The text of a presentation, whichever format it was read from.
 import unicode
+import ./asides
 
 // Names are looked for everywhere. This says what else an area's text is used for.
 pub type Use =
@@ -24,8 +25,11 @@ pub table Area | label: Str        | use: Use {
   equation     | "equation"        | :names_only
 }
 
-// In the text, a blank line ends a paragraph.
-pub data Section { area: Area, text: Text }
+// In the text, a blank line ends a paragraph. `marked` is the same with its asides, or is empty if
+// it has none.
+pub data Section { area: Area, text: Text, marked: Text = "" }
+
+pub fn Section.with_asides(self) -> Section { Section { area: @area, text: @marked } }
 
 // What a page says, apart from where it is.
 pub type Content = List<Section>
@@ -43,17 +47,28 @@ pub fn Place.label(self) -> Text {
 
 pub data Page { place: Place, sections: Content = [] }
 
-// Adds paragraphs to an area. Each area has one section, so that a name can be followed from one
-// text box into the next.
+// Each area has one section, so that a name can be followed from one text box into the next.
+fn Page.append(edit self, area: Area, text: Str, marked: Str) {
+  edit section = @sections.first_where(section => section.area == area) else {
+    @sections.push(Section { area, text, marked: if marked == text { "" } else { marked } })
+    return
+  }
+
+  if section.marked.is_empty() and marked != text { section.marked = section.text }
+  if not section.marked.is_empty() { section.marked.add("\n\n{marked}") }
+  section.text.add("\n\n{text}")
+}
+
 pub fn Page.add(edit self, area: Area, paragraphs: Str) {
   text = unicode.trim(paragraphs)
-  if text.is_empty() { return }
+  if not text.is_empty() { @append(area, text, text) }
+}
 
-  if edit @sections.first_where(section => section.area == area) is some(section) {
-    section.text.add("\n\n{text}")
-  } else {
-    @sections.push(Section { area, text })
-  }
+// The same, for paragraphs that may have asides.
+pub fn Page.add_marked(edit self, area: Area, paragraphs: Str) {
+  text = asides.removed(paragraphs)
+  if asides.spans(paragraphs).is_empty() { return @add(area, text) }
+  @append(area, unicode.trim(text), unicode.trim(paragraphs))
 }
 
 // Some words of a section, and the same with those around them. Both are on one line.
@@ -78,7 +93,7 @@ fn lead_out(after: Str) -> Text {
   if near.size == after.size { near } else { "{near.cut_last(' ').0}…" }
 }
 
-fn one_line(text: Str) -> Text { unicode.words(text).join(" ") }
+fn one_line(text: Str) -> Text { unicode.words(asides.unmarked(text)).join(" ") }
 
 test "a quote shows the lines that it's on" {
   section = Section { area: :notes, text: "First\nAsk Project\nFalcon's team\nLast" }

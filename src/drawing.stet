@@ -1,14 +1,20 @@
 // Collects the text of a slide's shapes, tables, charts and comments.
+import unicode
+import ./asides
 import ./deck { Area, Page }
 import ./xml_tree { Element }
 
 const marker_characters = ascii_set("0123456789(), ")
 
-// A raised "1" would otherwise turn 12.5 into 12.51.
+// How far a run is raised, which is below 0 for a subscript.
+fn height(run: Element) -> Str {
+  properties = run.child("rPr") else return "0"
+  properties.attribute("baseline") else "0"
+}
+
 fn is_footnote_marker(run: Element, text: Str) -> Bool {
-  properties = run.child("rPr") else return false
-  is_raised = properties.attribute("baseline") is some(height) and height.get(0) is some('1'..='9')
-  is_raised and (text.size == 1 or text.trim_chars(marker_characters).is_empty())
+  height(run).get(0) is some('1'..='9')
+    and (text.size == 1 or text.trim_chars(marker_characters).is_empty())
 }
 
 // PowerPoint fills in slide numbers and today's date, so they can't be stale.
@@ -16,17 +22,21 @@ fn is_automatic(run: Element) -> Bool {
   run.attribute("type") is some(field) and (field == "slidenum" or field.starts_with("datetime"))
 }
 
+// Returns marked text. An empty aside lets a name end where the height changes, as in "ACME™".
 fn paragraph_text(paragraph: Element) -> Text {
-  var text = ""
+  var text = "", has_words = false
   for run in paragraph.children {
     if run.name == "br" { text.push('\n') }
-    words = run.child("t") else continue
-    if is_automatic(run) { continue }
-
-    if text.is_empty() or not is_footnote_marker(run, words.text) {
-      text.add(words.text)
-    } else if words.text.has(' ') {
-      text.push(' ')
+    words = asides.unmarked((run.child("t") else continue).text)
+    if is_automatic(run) {
+      text.add(asides.mark(""))
+    } else if has_words and is_footnote_marker(run, words) {
+      text.add(asides.mark(words))
+      if words.trim() != words { text.push(' ') }
+    } else {
+      edge = if height(run) is "0" | "0%" { "" } else { asides.mark("") }
+      text.add("{edge}{words}{edge}")
+      has_words = has_words or not unicode.trim(words).is_empty()
     }
   }
 
@@ -111,7 +121,10 @@ fn collect_labels(element: Element, edit page: Page) {
     "hlinkClick" => page.add(:link, element.attribute("tooltip") else "")
     "f" => page.add(:link, element.text)
     "fld" => if is_automatic(element) { collect_field(element, edit page) }
-    "oMath" => page.add(:equation, element.descendants("t").map(run => run.text).join(""))
+    "oMath" => {
+      runs = element.descendants("t").map(run => asides.unmarked(run.text))
+      page.add_marked(:equation, runs.join(asides.mark("")))
+    }
     "Fallback" => return
     else => {}
   }
@@ -121,8 +134,8 @@ fn collect_labels(element: Element, edit page: Page) {
 
 fn collect_text(element: Element, area: Area, edit page: Page) {
   match element.name {
-    "p" => page.add(area, paragraph_text(element))
-    "tr" => page.add(area, row_text(element))
+    "p" => page.add_marked(area, paragraph_text(element))
+    "tr" => page.add_marked(area, row_text(element))
     "text" => page.add(area, element.text)
     "ser" => collect_series(element, edit page)
     "strCache" | "strLit" | "lvl" | "dlblRangeCache" => page.add(area, points(element).join(" | "))

@@ -1,5 +1,6 @@
 // Reads the text of a workbook or a document that's inside a presentation. A chart carries its
 // whole workbook with it, for any recipient to open.
+import ./asides
 import ./deck { Page }
 import ./office
 import ./xml_tree { Element }
@@ -35,14 +36,26 @@ fn has_text(archive: Archive, name: Str) -> Bool {
 }
 
 // Excel writes a carriage return as "_x000D_".
-fn add_words(words: Str, edit text: Text) { text.add(words.replace("_x000D_", "\r")) }
+fn add_words(words: Str, edit text: Text) {
+  text.add(asides.unmarked(words).replace("_x000D_", "\r"))
+}
 
+fn is_raised_or_lowered(run: Element) -> Bool {
+  run.child("rPr") is some(properties) and properties.child("vertAlign") is not none
+}
+
+// Adds marked text.
 fn add_text(element: Element, edit text: Text) {
   match element.name {
     "t" => add_words(element.text, edit text)
+    "r" if is_raised_or_lowered(element) => {
+      var words = ""
+      for child in element.children { add_text(child, edit words) }
+      text.add(asides.mark(words))
+    }
     "tab" => text.push('\t')
     "br" | "cr" => text.push('\n')
-    "sheet" => text.add("{element.attribute("name") else ""}\n\n")
+    "sheet" => add_words("{element.attribute("name") else ""}\n\n", edit text)
     "c" if element.attribute("t") == "str" => if element.child("v") is some(value) {
       add_words("{value.text}\n\n", edit text)
     }
@@ -68,6 +81,6 @@ pub fn collect(file_name: Str, bytes: [u8], edit page: Page) {
     if not has_text(archive, name) { continue }
     var text = ""
     add_text(office.read_xml(archive, name), edit text)
-    page.add(:embedded, text)
+    page.add_marked(:embedded, text)
   }
 }

@@ -64,7 +64,13 @@ fn cell_string(text: Str) -> Text {
 
 // Only tabs set the runs off from the words around them.
 fn word_paragraph(runs: [Run]) -> Text {
-  inner = rich_text(runs).trim_prefix("<a:p>").trim_suffix("</a:p>").replace("a:", "w:")
+  elements = runs.map(run => match run {
+    :plain(_) => "<w:t>{samples.unformatted([copy run])}</w:t>"
+    :line_break => "<w:br/>"
+    else => "<w:rPr><w:vertAlign/></w:rPr><w:t>{samples.unformatted([copy run])}</w:t>"
+  })
+
+  inner = elements.map(element => "<w:r>{element}</w:r>").join("")
   "<w:p><w:r><w:t>LEFT</w:t><w:tab/></w:r>{inner}<w:r><w:tab/><w:t>right</w:t></w:r></w:p>"
 }
 

@@ -163,6 +163,7 @@ fn Wording.runs(self) -> List<Run> {
 
 // The presentation should have just this name in it, in that spot.
 fn check_name_is_reported(name: Name, spot: Spot, presentation: [u8]) {
+  write_file("old", "Unrelated")
   write_file("new", presentation)
   write_file("falcon", "Olsen\n{name.text}")
   write_file("heron", "Heron")
@@ -192,4 +193,69 @@ test "an old name is reported from each spot in a file, unless both deals list i
 
 test "an old name is reported however it's cut up" (spot: Spot, wording: Wording) with scenarios {
   with_tool(() => check_name_is_reported(wording.name, spot, spot.holding(wording.runs())))
+}
+
+// These are the spots in which text can be raised or lowered.
+type RichSpot = Spot
+  where it is :text_box | :table_cell | :diagram | :footer | :notes | :chart_title | :modern_comment
+    | :master | :layout | :document
+
+type Height = level | raised | lowered
+
+fn Height.of(self, text: Str) -> Run {
+  match self {
+    :level => :plain(text)
+    :raised => :raised(text)
+    :lowered => :lowered(text)
+  }
+}
+
+type Mark = footnote | footnotes | letter | star | trademark | subscript | slide_number
+
+fn Mark.run(self) -> Run {
+  match self {
+    :footnote => :raised("1")
+    :footnotes => :raised("(1, 2)")
+    :letter => :raised("z")  // If a name had this letter, it could be spelled in two ways.
+    :star => :raised("*")
+    :trademark => :raised("tm")
+    :subscript => :lowered("old")
+    :slide_number => :slide_number(2)
+  }
+}
+
+// Only the marks separate the name from the words around it.
+fn between_marks(name: [Run], before: Mark, after: Mark) -> List<Run> {
+  var runs: List<Run> = [:plain("FOR"), before.run()]
+  runs.extend(name)
+  runs + [after.run(), :plain("only")]
+}
+
+test "an old name is reported whichever of its letters are raised" (
+  spot: RichSpot,
+  name: Name,
+  heights: [Height; 15],
+  before: Mark,
+  after: Mark,
+) with scenarios {
+  letters = List.filled_by(name.text.size, at => heights[at].of(name.text[at..at + 1]))
+  with_tool(
+    () => check_name_is_reported(name, spot, spot.holding(between_marks(letters, before, after)))
+  )
+}
+
+test "an old name is reported with a footnote marker anywhere in it" (
+  spot: RichSpot,
+  name: Name,
+  position: Position,
+  marker: Mark,
+  before: Mark,
+  after: Mark,
+) with scenarios {
+  at = position % name.text.size
+  inside = if marker is :trademark | :subscript { Run.raised("2") } else { marker.run() }
+  runs: List<Run> = [:plain(name.text[..at]), inside, :plain(name.text[at..])]
+  with_tool(
+    () => check_name_is_reported(name, spot, spot.holding(between_marks(runs, before, after)))
+  )
 }

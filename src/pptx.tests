@@ -1,3 +1,4 @@
+import ./asides
 import ./samples { Part, links, paragraph, placeholder, presentation }
 
 fn sections(bytes: [u8]) -> List<Text> {
@@ -39,6 +40,21 @@ test "runs are joined, without footnote markers or slide numbers" {
     </a:p>
     """
   expect sections(presentation([slide])) == ["slide 1, text: Northwind\n12.5 tons"]
+}
+
+test "a footnote marker's own spaces don't cut a word" {
+  slide = samples.rich_text([:plain("Ha"), :raised("(1, 2)"), :plain("le")])
+  expect asides.unmarked(parse_deck(presentation([slide]))[0].sections[0].text) == "Hale"
+}
+
+test "a slide says the same wherever it's moved, though its number changes" {
+  slides = [3, 12].map(number => samples.rich_text([
+    :plain("E"),
+    :raised("3"),
+    :slide_number(Size(number)),
+  ]))
+  pages = parse_deck(presentation([slides[0], slides[1]]))
+  expect pages[0].sections == pages[1].sections
 }
 
 test "a table is read by rows, and a fallback isn't read twice" {

@@ -1,13 +1,38 @@
 // What's known about one page before it's compared with any other.
+import ./asides
 import ./deck { Content, Quote, Section }
-import ./letters
+import ./letters { Letter }
 import ./names { Deals }
-import ./phrases { Phrase }
+import ./phrases { Match, Phrase }
 import ./statements
 import ./terms { Term }
 
 // `name` is an index in the old deal's own names.
 pub data Mention { name: Size, quote: Quote }
+
+// `folded` is the letters of the section's text, here and below.
+fn Mention.new(found: Match, section: Section, folded: [Letter]) -> Mention {
+  quote = section.quote(folded[found.from].start, folded[found.to - 1].end)
+  Mention { name: found.phrase, quote }
+}
+
+fn mentions_in(section: Section, folded: [Letter], deals: Deals) -> List<Mention> {
+  deals.stale_names(section.text, folded).map(found => Mention(found, section, folded))
+}
+
+fn has_aside(found: Match, folded: [Letter], spans: [asides.Span]) -> Bool {
+  spans.any(span => span.start < folded[found.to - 1].end and folded[found.from].start < span.end)
+}
+
+// The names that only show when the section's asides are put back.
+fn mentions_with_asides(section: Section, deals: Deals) -> List<Mention> {
+  whole = section.with_asides()
+  folded = letters.of(whole.text)
+  spans = asides.spans(whole.text)
+  deals.stale_names(whole.text, folded)
+    .filter(found => has_aside(found, folded, spans))
+    .map(found => Mention(found, whole, folded))
+}
 
 // `page` is an index among the old pages.
 pub data Origin { page: Size, quote: Quote }
@@ -52,10 +77,8 @@ pub fn Reading.new(content: Content, deals: Deals, approved: [Phrase]) -> Readin
   var reading = Reading { content }
   for index, section in content {
     folded = letters.of(section.text)
-    for found in deals.stale_names(section.text, folded) {
-      quote = section.quote(folded[found.from].start, folded[found.to - 1].end)
-      reading.mentions.push(Mention { name: found.phrase, quote })
-    }
+    reading.mentions.append(mentions_in(section, folded, deals))
+    reading.mentions.append(mentions_with_asides(section, deals))
 
     if section.area.use is :names_only { continue }
     for sentence in statements.of(section.text, folded, deals.all_names, approved) {

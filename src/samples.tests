@@ -49,14 +49,17 @@ pub fn links(name: Str, targets: [(Str, Str)]) -> Part {
 pub fn paragraph(text: Str) -> Text { "<a:p><a:r><a:t>{text}</a:t></a:r></a:p>" }
 
 // A piece of a paragraph.
-pub type Run = plain(Text) | line_break
+pub type Run = plain(Text) | raised(Text) | lowered(Text) | line_break | slide_number(Size)
 
 fn escape(text: Str) -> Text { text.replace("&", "&amp;").replace("'", "&apos;") }
 
 pub fn rich_text(runs: [Run]) -> Text {
   elements = runs.map(run => match run {
     :plain(text) => "<a:r><a:rPr lang='en-US'/><a:t>{escape(text)}</a:t></a:r>"
+    :raised(text) => "<a:r><a:rPr baseline='30000'/><a:t>{escape(text)}</a:t></a:r>"
+    :lowered(text) => "<a:r><a:rPr baseline='-25000'/><a:t>{escape(text)}</a:t></a:r>"
     :line_break => "<a:br/>"
+    :slide_number(number) => "<a:fld type='slidenum'><a:t>{number}</a:t></a:fld>"
   })
 
   "<a:p>{elements.join("")}</a:p>"
@@ -64,7 +67,8 @@ pub fn rich_text(runs: [Run]) -> Text {
 
 pub fn unformatted(runs: [Run]) -> Text {
   pieces = runs.map(run => match run {
-    :plain(text) => escape(text)
+    :plain(text) | :raised(text) | :lowered(text) => escape(text)
+    :slide_number(number) => "{number}"
     :line_break => "&#10;"
   })
 
