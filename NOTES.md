@@ -3,8 +3,8 @@
 ## Open questions
 - **Is an old name a leftover when it's part of a longer name of the new deal?** Say the old deal has
   "Delta" and the new one "Delta Dental". We say no, or each mention of the new client would be a
-  finding. No paragraph break or added punctuation may divide the longer name. "Delta" anywhere
-  else is reported.
+  finding. No paragraph break or added punctuation may divide the longer name. A lone hyphen,
+  underscore or apostrophe joins, as in "delta-dental.com". "Delta" anywhere else is reported.
 - **What about a slide that nobody edited?** The spec speaks of details whose surroundings were
   edited, but a forgotten slide is the worst leftover of all. It gets one finding, unless it holds
   nothing but standard wording.

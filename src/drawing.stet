@@ -43,12 +43,12 @@ fn paragraph_text(paragraph: Element) -> Text {
   text
 }
 
-// A vertical tab breaks the line without ending the row.
+// A vertical tab breaks the line without ending the row, and two of them end a paragraph.
 fn cell_text(cell: Element) -> Text {
   body = cell.child("txBody") else return ""
   body.children
     .filter_map(child => if child.name == "p" { paragraph_text(child) } else { none })
-    .join("\n")
+    .join("\n\n")
     .replace("\n", "\u{b}")
 }
 

@@ -47,7 +47,7 @@ fn shape_beyond_ascii(char: Char) -> Shape {
   }
 }
 
-fn ends_line(char: Char) -> Bool {
+pub fn ends_line(char: Char) -> Bool {
   char is '\n' | '\r' | '\u{b}' | '\u{c}' | '\u{85}' | '\u{2028}' | '\u{2029}'
 }
 

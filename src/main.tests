@@ -259,3 +259,16 @@ test "an old name is reported with a footnote marker anywhere in it" (
     () => check_name_is_reported(name, spot, spot.holding(between_marks(runs, before, after)))
   )
 }
+
+test "a new name excuses an old one across a line break, but not across paragraphs" with scenarios {
+  (first, second) = (samples.paragraph("Delta"), samples.paragraph("Dental"))
+  broken = samples.rich_text([:plain("Delta"), :line_break, :plain("Dental")])
+  (xml, exit_code) = each((broken, 0), (first + second, 1))
+  slide = each(xml, "<a:tr><a:tc><a:txBody>{xml}</a:txBody></a:tc></a:tr>")
+  with_tool(() => {
+    write_file("falcon", "Delta")
+    write_file("heron", "Delta Dental")
+    write_file("new", samples.presentation([slide]))
+    expect run_command(arguments).exit_code == exit_code
+  })
+}

@@ -26,6 +26,30 @@ test "a longer name of the new deal excuses only itself" {
   expect stale(text, "Delta", "Delta Dental") == ["Delta"]
 }
 
+test "any added punctuation divides a name of the new deal" {
+  mark = Char(u8(each(33..127)))
+  if u8(Int(mark)).is_letter() or mark.is_digit() { return }
+  text = each("Delta{mark} Dental", "Delta {mark}Dental", "Delta\n{mark} Dental")
+  expect stale(text, "Delta", "Delta Dental") == ["Delta"]
+}
+
+test "a bullet, a quotation mark or the end of a paragraph divides it" {
+  gap = each("\n▪ ", "… ", "” ", " → ", "\t", "\n \n", "\u{b}\u{b}", "\u{2029}", "-\n\n", "-\n- ")
+  expect stale("Delta{gap}Dental", "Delta", "Delta Dental") == ["Delta"]
+}
+
+test "a name's own punctuation only counts in its place" {
+  expect stale("St. Delta. Dental", "Delta", "St. Delta Dental") == ["Delta"]
+  expect stale("Delta, Dental Inc", "Delta", "Delta Dental, Inc.") == ["Delta"]
+  expect stale("Delta Dental,\nInc or Delta Dental Inc", "Delta", "Delta Dental, Inc.") == []
+  expect stale("Deltas’ Delta & Co", "Delta", "Deltas' Delta and Co") == []
+}
+
+test "a space, a line break or a hyphen doesn't divide it" {
+  gap = each("", "  ", "\u{a0}", " \r\n ", "\u{b}", "-", "-\n", "_", "\u{ad}")
+  expect stale("Delta{gap}Dental", "Delta", "Delta Dental") == []
+}
+
 test "a shorter or an overlapping name of the new deal excuses nothing" {
   expect stale("Delta Air", "Delta Air", "Delta") == ["Delta Air"]
   expect stale("Red Oak Bank", "Red Oak", "Oak Bank") == ["Red Oak"]

@@ -61,7 +61,7 @@ test "a table is read by rows, and a fallback isn't read twice" {
   cells = [paragraph("Net") + paragraph("sales"), paragraph("412")]
   row = "<a:tr>{cells.map(cell => "<a:tc><a:txBody>{cell}</a:txBody></a:tc>").join("")}</a:tr>"
   expect sections(presentation(["<mc:Choice>{row}</mc:Choice><mc:Fallback>{row}</mc:Fallback>"]))
-    == ["slide 1, text: Net\u{b}sales | 412"]
+    == ["slide 1, text: Net\u{b}\u{b}sales | 412"]
 }
 
 test "a missing or damaged part isn't skipped" {
