@@ -75,17 +75,13 @@ fn read_names(file: cli.File) -> List<Phrase> {
   list
 }
 
-fn read_standard(file: cli.File) -> List<Phrase> {
-  read_pages(file).flat_map(page => page.sections).flat_map(section => standard.parse(section.text))
-}
-
 fn run(options: Options) -> Outcome {
   deals = Deals(read_names(options.old_names), read_names(options.new_names))
   if deals.old_only.is_empty() {
     fail bad_input(options.new_names, "lists every name of the old deal, so none could be found")
   }
 
-  approved = options.standard.flat_map(file => read_standard(file))
+  approved = options.standard.flat_map(file => standard.of_pages(read_pages(file)))
   check.compare(read_deck(options.old_deck), read_deck(options.new_deck), deals, approved)
 }
 

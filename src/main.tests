@@ -272,3 +272,14 @@ test "a new name excuses an old one across a line break, but not across paragrap
     expect run_command(arguments).exit_code == exit_code
   })
 }
+
+test "approved wording can come from a template's layout" with scenarios {
+  wording: List<Run> = [:plain("Our fee"), :raised("1"), :plain(" is 1.25%")]
+  with_tool(() => {
+    write_file("old", "Falcon\nOur fee1 is 1.25%")
+    write_file("new", "Heron\nOur fee1 is 1.25%")
+    write_file("template", Spot.layout.holding(wording))
+    expect run_command(arguments).stdout.contains("stale figure in text: 1.25%")
+    expect run_command("{arguments} --standard template").exit_code == 0
+  })
+}

@@ -81,7 +81,7 @@ pub fn Reading.new(content: Content, deals: Deals, approved: [Phrase]) -> Readin
     reading.mentions.append(mentions_with_asides(section, deals))
 
     if section.area.use is :names_only { continue }
-    for sentence in statements.of(section.text, folded, deals.all_names, approved) {
+    for sentence in statements.of(section, folded, deals.all_names, approved) {
       reading.statements.push(Statement(index, label_page_number(sentence, section)))
     }
   }

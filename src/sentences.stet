@@ -64,11 +64,27 @@ fn ends_sentence(text: Str, word: Word, next: Word) -> Bool {
     and starts_with_char(after, unicode.is_upper)
 }
 
-// `folded` is the letters of `text`.
-pub fn split(text: Str, folded: [Letter]) -> List<List<Word>> {
+// In doubt, as after "Rule 144A." or "(a)", or before a number, this takes the sentence to end.
+fn may_end_sentence(text: Str, word: Word, next: Word) -> Bool {
+  gap = text[word.end..next.start]
+  if ends_sentence(text, word, next) or gap.contains("\u{b}\u{b}") { return true }
+
+  is_list_letter = next.key.size <= 3 and text[next.end..].starts_with(")")
+  gap.bytes.any(byte => byte is '.' | '!' | '?' | ')')
+    and gap.char_list().any(char => char.is_space())
+    and not vocabulary.abbreviations.has(word.key)
+    and (is_list_letter or not starts_with_char(text[next.start..], unicode.is_lower))
+}
+
+// `folded` is the letters of `text`, here and below.
+fn split_where(
+  text: Str,
+  folded: [Letter],
+  is_end: fn(Str, Word, Word) -> Bool,
+) -> List<List<Word>> {
   var sentences = List<List<Word>>(), sentence = List<Word>()
   for word in words_of(text, folded) {
-    if sentence.last() is some(last) and ends_sentence(text, last, word) {
+    if sentence.last() is some(last) and is_end(text, last, word) {
       sentences.push(replace(edit sentence, []))
     }
 
@@ -77,4 +93,13 @@ pub fn split(text: Str, folded: [Letter]) -> List<List<Word>> {
 
   if not sentence.is_empty() { sentences.push(sentence) }
   sentences
+}
+
+pub fn split(text: Str, folded: [Letter]) -> List<List<Word>> {
+  split_where(text, folded, ends_sentence)
+}
+
+// Also splits wherever a sentence only may end.
+pub fn split_finely(text: Str, folded: [Letter]) -> List<List<Word>> {
+  split_where(text, folded, may_end_sentence)
 }

@@ -1,4 +1,5 @@
 // A section's sentences, in the form in which they're compared.
+import ./deck { Section }
 import ./letters { Letter }
 import ./phrases { Match, Phrase }
 import ./sentences
@@ -25,8 +26,13 @@ fn mask_names(sentence: [Term], names: [Match]) -> List<Term> {
   masked
 }
 
-// Returns the terms of each sentence. `folded` is the letters of `text`.
-pub fn of(text: Str, folded: [Letter], names: [Phrase], approved: [Phrase]) -> List<List<Term>> {
+// Returns the terms of each sentence. `folded` is the letters of the section's text.
+pub fn of(
+  section: Section,
+  folded: [Letter],
+  names: [Phrase],
+  approved: [Phrase],
+) -> List<List<Term>> {
   claim every statement in result {
     every term in statement {
       if standard.is_approved(term, folded, approved) { term.role is not :figure }
@@ -34,6 +40,7 @@ pub fn of(text: Str, folded: [Letter], names: [Phrase], approved: [Phrase]) -> L
   }
 
   named = phrases.find(folded, names)
-  masked = sentences.split(text, folded).map(words => mask_names(terms.of(text, words), named))
-  standard.mark(masked, folded, approved)
+  masked = sentences.split(section.text, folded)
+    .map(words => mask_names(terms.of(section.text, words), named))
+  standard.mark(masked, section, folded, approved)
 }

@@ -1,5 +1,6 @@
 fn keys(text: Str, names: [Str]) -> List<Text> {
-  of(text, letters.of(text), names.map(name => Phrase(name)), []).flatten().map(term => term.key)
+  section = Section { area: :body, text }
+  of(section, letters.of(text), names.map(name => Phrase(name)), []).flatten().map(term => term.key)
 }
 
 test "swapping a name doesn't change a statement" {

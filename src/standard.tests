@@ -1,0 +1,123 @@
+// These tests draw a file of approved wording, and a slide that uses one of its sentences.
+import ./check
+import ./names { Deals }
+import ./plain_text
+import ./pptx
+import ./samples { Run }
+
+// Each has a figure that's stale unless it's approved. "^" stands for a footnote marker.
+table Clause    | text: Str                               | figure: Str {
+  fee           | "Our fee is 1.25% of value"             | "1.25%"
+  unit          | "The Minimum Is $2.75 Million In Cash"  | "$2.75 Million"
+  initial       | "Hale holds 4.99% under Rule 144A"      | "4.99%"
+  country       | "Rates are 3.75% in the U.S"            | "3.75%"
+  number_first  | "365 Days of notice apply"              | "365"
+  amount_first  | "$17.5m is the limit"                   | "$17.5m"
+  blank         | "[Client] pays $125k to its advisor[s]" | "$125k"
+  stray_bracket | "Debt [ is capped at 8.25x"             | "8.25x"
+  footnote      | "Costs^ stop at $875k"                  | "$875k"
+}
+
+table Stop | text: Str {
+  period   | "."
+  quoted   | ".”"
+  bracket  | ".)"
+}
+
+table Numbering | text: Str {
+  automatic     | ""
+  period        | "5. "
+  bracket       | "5) "
+  letter        | "(a) "
+}
+
+type Format = text | text_box | table_cell
+
+// `breaks` are the indexes of the words that begin a line.
+data Layout { breaks: List<WordIndex>, is_marker_raised: Bool }
+
+type WordIndex = Size where it < 7
+
+data Entry {
+  numbering: Numbering,
+  clause: Clause,
+  layout: Layout,
+  stop: Stop,
+  ends_paragraph: Bool,
+}
+
+type Entries = List<Entry> where it.size <= 3
+
+fn Layout.runs(self, text: Str) -> List<Run> {
+  var runs = List<Run>()
+  for at, word in text.words().list() {
+    if at > 0 {
+      runs.push(if @breaks.any(first => first == at) { :line_break } else { :plain(" ") })
+    }
+
+    runs.push(:plain(word.trim_suffix("^")))
+    if word.ends_with("^") {
+      runs.push(if @is_marker_raised { :raised("(1)") } else { :plain("(1)") })
+    }
+  }
+
+  runs
+}
+
+fn Format.pages(self, paragraphs: [List<Run>]) -> List<Page> {
+  xml = paragraphs.map(runs => samples.rich_text(runs)).join("")
+  match self {
+    :text => {
+      text = paragraphs.map(runs => samples.unformatted(runs)).join("\n").replace("&#10;", "\n")
+      plain_text.parse_deck(text)
+    }
+    :text_box => pptx.parse_deck(samples.presentation([xml]))
+    :table_cell => pptx.parse_deck(samples.presentation([
+      "<a:tr><a:tc><a:txBody>{xml}</a:txBody></a:tc></a:tr>",
+    ]))
+  }
+}
+
+fn approved_file(entries: [Entry], format: Format) -> List<Phrase> {
+  var paragraphs = List<List<Run>>(), runs = List<Run>()
+  for entry in entries {
+    runs.push(:plain(entry.numbering.text))
+    runs.append(entry.layout.runs(entry.clause.text))
+    runs.push(:plain("{entry.stop.text} "))
+    if entry.ends_paragraph { paragraphs.push(replace(edit runs, [])) }
+  }
+
+  of_pages(format.pages(paragraphs + [runs]))
+}
+
+// The two presentations have the same paragraph under different titles.
+fn stale_figures(runs: List<Run>, format: Format, approved: [Phrase]) -> List<Text> {
+  old_pages = format.pages([[:plain("Terms for Falcon:")], runs])
+  new_pages = format.pages([[:plain("Terms for Heron:")], runs])
+  deals = Deals([Phrase("Falcon")], [Phrase("Heron")])
+  check.compare(old_pages, new_pages, deals, approved).reviews[0].leftovers
+    .filter(found => found.kind is :figure)
+    .map(found => found.quote.text)
+}
+
+fn Clause.filled_in(self) -> Text { @text.replace("[Client]", "Bluepeak").replace("[s]", "s") }
+
+test "an approved sentence has no stale figure, however either file is laid out" (
+  before: Entries,
+  used: Entry,
+  after: Entries,
+  file_format: Format,
+  layout: Layout,
+  slide_format: Format,
+) {
+  runs = layout.runs(used.clause.filled_in())
+  approved = approved_file([before, [used], after].flatten(), file_format)
+  expect stale_figures(runs, slide_format, []).any(found => used.clause.figure.starts_with(found))
+  expect stale_figures(runs, slide_format, approved) == []
+}
+
+test "approval doesn't hide the same figure in other wording" (entries: Entries, format: Format) {
+  figure = each("5%", each(Clause.all).figure)
+  approved = approved_file(entries, format)
+  expect stale_figures([:plain("Churn was {figure} lately")], :text, approved) == [copy figure]
+}
