@@ -36,6 +36,7 @@
   same; they share a meaningful word; it has three significant digits.
 - **In a row of three or more figures,** that takes one more digit for each of the two that's such a row,
   counting unchanged neighbors' digits. Between two rows, a shared word only counts in the same column.
+- Where an old sentence repeats a figure or a phrase, only its first place is weighed, and the same column.
 - **Unchanged wording is a stale description** if it has four words that aren't in the filler or stock
   lists of src/vocabulary.stet. It needs one fewer on the ancestor, and one fewer if it's a whole sentence.
 - A stale figure inside a stale description is reported as both.

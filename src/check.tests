@@ -231,6 +231,11 @@ test "cells of tables aren't stale just because they happen to be equal" {
     == ["figure 17.3% | 18.4% from slide 1"]
 }
 
+test "a cell is stale even if its value also stands earlier in the old row" {
+  expect findings("Peers\nChurn | 5% | 5% | 5%", "Peers\nChurn | 9% | 8% | 5%")
+    == ["figure 5% from slide 1"]
+}
+
 test "a footer's page number isn't a figure" {
   footer = each("Confidential | 3", "Page 3 of 120")
   expect findings("Falcon agenda\nFooter: {footer}", "Heron agenda\nFooter: {footer}") == []

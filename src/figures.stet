@@ -54,13 +54,27 @@ spec fn is_copied_figures(run: Run, sentence: [Term], pages: [Reading]) -> Bool 
     and every offset in 0..run.size { sentence[run.at + offset].role is :figure }
 }
 
+// The index only has a figure's first place in a statement, but a row may repeat it in the column
+// that matters, which is `from_end` terms from the row's end.
+fn with_same_column(spots: [Spot], from_end: Size, pages: [Reading]) -> List<Spot> {
+  var all = copy spots
+  for spot in spots {
+    original = pages[spot.page].statements[spot.statement]
+    column = original.terms.size - from_end
+    if original.is_series and column > spot.term { all.push(Spot { ..spot, term: column }) }
+  }
+
+  all
+}
+
 fn Index.run_at(self, statement: Statement, at: Size, pages: [Reading], ancestor: Size?) -> Run? {
   claim if result is some(run) {
     run.at == at and is_copied_figures(run, statement.terms, pages)
   }
 
+  spots = try @spots_by_key.get(statement.terms[at].key)
   var best: (Run, Evidence)? = none
-  for origin in try @spots_by_key.get(statement.terms[at].key) {
+  for origin in with_same_column(spots, statement.terms.size - at, pages) {
     size = shared_figures(statement.terms[at..], origin.terms_in(pages))
     if size == 0 { continue }
 
