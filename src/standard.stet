@@ -124,6 +124,11 @@ pub spec fn is_approved(term: Term, folded: [Letter], approved: [Phrase]) -> Boo
 }
 
 fn mark_term(term: Term, wording: [Match]) -> Term {
+  claim result.from == term.from and result.to == term.to
+  claim result.role is :approved or any letter in term.from..term.to {
+    every found in wording { not (found.from <= letter < found.to) }
+  }
+
   for letter in term.from..term.to {
     if not wording.any(found => found.covers(letter, letter + 1)) { return term }
   }
