@@ -3,14 +3,18 @@
 // The order of slides can't matter, because nothing that decides a finding sees it. Each new page
 // is reviewed by itself, against the old pages sorted by their text. An old page is named by its
 // index in that order, and only an Outcome says where it is.
+part guarantees
+
 import ./ancestors
-import ./deck { Area, Content, Page, Place, Quote }
+import ./deck { Area, Content, Page, Place, Quote, Section }
 import ./descriptions
 import ./figures
+import ./letters
 import ./mentions
 import ./names { Deals }
-import ./phrases { Phrase }
-import ./reading { Origin, Reading, Run, Statement }
+import ./phrases { Match, Phrase }
+import ./reading { Mention, Origin, Reading, Run, Statement }
+import ./standard
 
 pub type Kind =
   | name(listed_as: Text)
@@ -32,7 +36,16 @@ type Source {
   mentions: mentions.Index,
 }
 
+// Each old page has been read, in the order given, and its names are indexed.
+spec fn Source.is_of(self, contents: [Content], deals: Deals, approved: [Phrase]) -> Bool {
+  @pages.size == contents.size
+    and (every at, page in @pages { page.is_of(contents[at], deals, approved) })
+    and @mentions.is_of(@pages)
+}
+
 fn Source.new(contents: [Content], deals: Deals, approved: [Phrase]) -> Source {
+  claim result.is_of(contents, deals, approved)
+
   pages = contents.map(content => Reading(content, deals, approved))
   Source {
     figures: figures.Index(pages),
@@ -43,7 +56,61 @@ fn Source.new(contents: [Content], deals: Deals, approved: [Phrase]) -> Source {
   }
 }
 
+// The leftover names and quotes the mention, and its origin is an old mention of the same name.
+spec fn Leftover.reports(self, mention: Mention, old_pages: [Reading], deals: Deals) -> Bool {
+  name = deals.old_only.get(mention.found.phrase) else return false
+  @kind is :name(listed_as)
+    and listed_as == name.text
+    and @quote == mention.quote
+    and if @origin is some(origin) {
+      mentions.is_origin_of(mention.found.phrase, origin, old_pages)
+    }
+}
+
+fn Source.stale_name(self, mention: Mention, deals: Deals, ancestor: Size?) -> Leftover {
+  claim if @mentions.is_of(@pages) { result.reports(mention, @pages, deals) }
+
+  Leftover {
+    kind: :name(deals.old_only[mention.found.phrase].text),
+    quote: mention.quote,
+    origin: @mentions.origin_of(mention, ancestor),
+  }
+}
+
+// The run's terms stand in both presentations, and those are what the two quotes show.
+spec fn shows(
+  quote: Quote,
+  origin: Origin,
+  run: Run,
+  statement: Statement,
+  page: Reading,
+  old_pages: [Reading],
+) -> Bool {
+  original = old_pages.get(run.origin.page) else return false
+  old_statement = original.statements.get(run.origin.statement) else return false
+  reading.is_copied(run, statement.terms, old_pages)
+    and page.has_quote(quote, statement, run.at, run.size)
+    and origin.page == run.origin.page
+    and original.has_quote(origin.quote, old_statement, run.origin.term, run.size)
+}
+
+// The leftover shows some terms of the page. If it's a stale figure, each of them is a figure.
+spec fn Leftover.is_detail_of(self, page: Reading, old_pages: [Reading]) -> Bool {
+  origin = @origin else return false
+  @kind is not :name(_) and any statement in page.statements {
+    any run: Run {
+      shows(@quote, origin, run, statement, page, old_pages)
+        and if @kind is :figure { figures.is_copied_figures(run, statement.terms, old_pages) }
+    }
+  }
+}
+
 fn Source.leftover(self, kind: Kind, page: Reading, statement: Statement, run: Run) -> Leftover {
+  claim result.kind == kind
+  claim if reading.is_copied(run, statement.terms, @pages) {
+    result.origin is some(origin) and shows(result.quote, origin, run, statement, page, @pages)
+  }
+
   original = @pages[run.origin.page]
   quote = original.quote(original.statements[run.origin.statement], run.origin.term, run.size)
   Leftover {
@@ -53,12 +120,10 @@ fn Source.leftover(self, kind: Kind, page: Reading, statement: Statement, run: R
   }
 }
 
-fn Source.stale_details(
-  self,
-  page: Reading,
-  statement: Statement,
-  ancestor: Size?,
-) -> List<Leftover> {
+fn Source.stale_details(self, page: Reading, index: Size, ancestor: Size?) -> List<Leftover> {
+  claim every detail in result { detail.is_detail_of(page, @pages) }
+
+  statement = page.statements[index]
   wording = @descriptions.stale_runs(statement, @pages, ancestor)
   amounts = @figures.stale_runs(statement, @pages, ancestor)
   wording.map(run => @leftover(:description, page, statement, run))
@@ -84,21 +149,38 @@ fn summarize_unedited(details: [Leftover]) -> List<Leftover> {
     + details.filter(detail => detail.quote.area.use is not :content)
 }
 
-fn review(content: Content, source: Source, deals: Deals, approved: [Phrase]) -> Review {
-  page = Reading(content, deals, approved)
-  ancestor = source.ancestors.ancestor(page.fingerprint())
-  names = page.mentions.map(mention => Leftover {
-    kind: :name(deals.old_only[mention.name].text),
-    quote: mention.quote,
-    origin: source.mentions.origin_of(mention, ancestor),
-  })
+// There's a finding for each of the page's mentions, and all the others are real details.
+spec fn Review.is_of(self, page: Reading, old_pages: [Reading], deals: Deals) -> Bool {
+  page.mentions.size <= @leftovers.size and every at, leftover in @leftovers {
+    if page.mentions.get(at) is some(mention) {
+      leftover.reports(mention, old_pages, deals)
+    } else {
+      leftover.is_detail_of(page, old_pages)
+    }
+  }
+}
 
-  details = page.statements.flat_map(statement => source.stale_details(page, statement, ancestor))
-  is_copy = ancestor is some(original) and is_unedited(content, source.pages[original].content)
+fn Source.review(self, page: Reading, deals: Deals) -> Review {
+  claim if @mentions.is_of(@pages) { result.is_of(page, @pages, deals) }
+
+  ancestor = @ancestors.ancestor(page.fingerprint())
+  names = page.mentions.map(mention => @stale_name(mention, deals, ancestor))
+  var details = List<Leftover>()
+  for index in 0..page.statements.size { details.append(@stale_details(page, index, ancestor)) }
+
+  is_copy = ancestor is some(original) and is_unedited(page.content, @pages[original].content)
   Review {
     ancestor,
     leftovers: names + if is_copy { summarize_unedited(details) } else { details },
   }
+}
+
+fn review(content: Content, source: Source, deals: Deals, approved: [Phrase]) -> Review {
+  claim if source.mentions.is_of(source.pages) {
+    result.is_of(Reading(content, deals, approved), source.pages, deals)
+  }
+
+  source.review(Reading(content, deals, approved), deals)
 }
 
 // There's a review for each of `new_places`. `unseen_names` are those of the old deal's own names
@@ -138,6 +220,20 @@ pub fn compare(old_pages: [Page], new_pages: [Page], deals: Deals, approved: [Ph
       == review(page.sections, Source(sorted_contents(old_pages), deals, approved), deals, approved)
   }
 
+  // Each review is of the slide in that place, and each origin is on the old slide in its place.
+  claim result.new_places == new_pages.map(page => page.place)
+  claim result.old_places.size == old_pages.size
+  claim every at, content in sorted_contents(old_pages) {
+    any page in old_pages {
+      page.sections == content and page.place == result.old_places[at]
+    }
+  }
+
+  claim every at, page in new_pages {
+    old_readings = Source(sorted_contents(old_pages), deals, approved).pages
+    result.reviews[at].is_of(Reading(page.sections, deals, approved), old_readings, deals)
+  }
+
   old_contents = sorted_contents(old_pages)
   source = Source(old_contents, deals, approved)
   Outcome {
@@ -146,50 +242,4 @@ pub fn compare(old_pages: [Page], new_pages: [Page], deals: Deals, approved: [Ph
     old_places: old_contents.map(content => place_of(content, old_pages)),
     unseen_names: source.mentions.unseen(deals.old_only),
   }
-}
-
-// However either presentation is reordered, a slide gets the same findings.
-pub proof fn order_changes_only_locations(
-  old_pages: [Page],
-  old_moved: [Page],
-  new_pages: [Page],
-  new_moved: [Page],
-  from: Size,
-  to: Size,
-  deals: Deals,
-  approved: [Phrase],
-) {
-  require is_permutation(contents_of(old_pages), contents_of(old_moved))
-  require from < new_pages.size, to < new_moved.size
-  require new_pages[from].sections == new_moved[to].sections
-
-  claim if compare(old_pages, new_pages, deals, approved) returns before {
-    if compare(old_moved, new_moved, deals, approved) returns after {
-      before.reviews[from] == after.reviews[to]
-    }
-  }
-
-  sorting_forgets_order(old_pages, old_moved)
-}
-
-// So an old page's index stands for the same text in both outcomes.
-proof fn sorting_forgets_order(pages: [Page], moved: [Page]) {
-  require is_permutation(contents_of(pages), contents_of(moved))
-
-  claim sorted_contents(pages) == sorted_contents(moved)
-
-  sorted = sorted_contents(moved)
-  prove every at in 1..sorted.size {
-    sort_key(sorted[at - 1]) < sort_key(sorted[at]) or sorted[at - 1] == sorted[at]
-  } by {
-    only_equal_contents_tie(sorted[at - 1], sorted[at])
-  }
-
-  prove is_strict_weak_order(contents_of(pages), (a, b) => is_before(a, b))
-  prove sorted_contents(pages).sorted((a, b) => is_before(a, b))
-  permutation_sorted(sorted_contents(pages), sorted, (a, b) => is_before(a, b))
-}
-
-proof fn only_equal_contents_tie(first: Content, second: Content) {
-  claim sort_key(first) < sort_key(second) or sort_key(second) < sort_key(first) or first == second
 }

@@ -77,6 +77,8 @@ pub data Quote { area: Area, text: Text, context: Text }
 const context_bytes = 50
 
 pub fn Section.quote(self, start: Size, end: Size) -> Quote {
+  claim result.area == @area and result.text == one_line(@text[start..end])
+
   context = lead_in(@text[..start]) + @text[start..end] + lead_out(@text[end..])
   Quote { area: @area, text: one_line(@text[start..end]), context: one_line(context) }
 }

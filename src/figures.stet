@@ -49,7 +49,7 @@ fn weigh(run: Run, statement: Statement, original: Statement, ancestor: Size?) -
   }
 }
 
-spec fn is_copied_figures(run: Run, sentence: [Term], pages: [Reading]) -> Bool {
+pub spec fn is_copied_figures(run: Run, sentence: [Term], pages: [Reading]) -> Bool {
   reading.is_copied(run, sentence, pages)
     and every offset in 0..run.size { sentence[run.at + offset].role is :figure }
 }

@@ -4,19 +4,62 @@ import ./deck { Content, Quote, Section }
 import ./letters { Letter }
 import ./names { Deals }
 import ./phrases { Match, Phrase }
+import ./standard
 import ./statements
 import ./terms { Term }
 
-// `name` is an index in the old deal's own names.
-pub data Mention { name: Size, quote: Quote }
+// `found.phrase` is an index in the old deal's own names.
+pub data Mention { found: Match, quote: Quote }
 
-// `folded` is the letters of the section's text, here and below.
+// The quote is of the section's bytes `start..end`.
+pub spec fn is_quote_of(quote: Quote, section: Section, start: Size, end: Size) -> Bool {
+  section.quote(start, end) returns _ and quote == section.quote(start, end)
+}
+
+// One of the old deal's own names stands where the mention says, outside any of the new deal's
+// names, and that's what it quotes.
+pub spec fn Mention.is_in(self, section: Section, deals: Deals) -> Bool {
+  opaque
+  folded = letters.of(section.text)
+  phrases.is_real(@found, folded, deals.old_only)
+    and not deals.excuses(@found.from, @found.to, section.text, folded)
+    and is_quote_of(@quote, section, folded[@found.from].start, folded[@found.to - 1].end)
+}
+
+pub spec fn Mention.is_on(self, content: Content, deals: Deals) -> Bool {
+  any section in content {
+    @is_in(section, deals) or @is_in(section.with_asides(), deals)
+  }
+}
+
+// Each appearance of an old name is within one of the mentions, unless a new name excuses it.
+pub spec fn miss_no_name(mentions: [Mention], section: Section, deals: Deals) -> Bool {
+  folded = letters.of(section.text)
+  every at in 0..folded.size {
+    every name in deals.old_only {
+      end = at + name.letters.size
+      if phrases.appears(name, folded, at) and not deals.excuses(at, end, section.text, folded) {
+        any mention in mentions {
+          mention.is_in(section, deals) and mention.found.from <= at and end <= mention.found.to
+        }
+      }
+    }
+  }
+}
+
+spec fn is_folded(section: Section, folded: [Letter]) -> Bool {
+  letters.of(section.text) returns _ and folded == letters.of(section.text)
+}
+
 fn Mention.new(found: Match, section: Section, folded: [Letter]) -> Mention {
-  quote = section.quote(folded[found.from].start, folded[found.to - 1].end)
-  Mention { name: found.phrase, quote }
+  Mention { found, quote: section.quote(folded[found.from].start, folded[found.to - 1].end) }
 }
 
 fn mentions_in(section: Section, folded: [Letter], deals: Deals) -> List<Mention> {
+  proved require is_folded(section, folded)
+  claim every mention in result { mention.is_in(section, deals) }
+  claim miss_no_name(result, section, deals)
+
   deals.stale_names(section.text, folded).map(found => Mention(found, section, folded))
 }
 
@@ -26,6 +69,8 @@ fn has_aside(found: Match, folded: [Letter], spans: [asides.Span]) -> Bool {
 
 // The names that only show when the section's asides are put back.
 fn mentions_with_asides(section: Section, deals: Deals) -> List<Mention> {
+  claim every mention in result { mention.is_in(section.with_asides(), deals) }
+
   whole = section.with_asides()
   folded = letters.of(whole.text)
   spans = asides.spans(whole.text)
@@ -67,26 +112,64 @@ fn label_page_number(take sentence: List<Term>, section: Section) -> List<Term> 
   sentence
 }
 
+// The statement is one of its section's sentences, and none of its figures is approved wording.
+pub spec fn Statement.is_on(self, content: Content, deals: Deals, approved: [Phrase]) -> Bool {
+  opaque
+  section = content.get(@section) else return false
+  folded = letters.of(section.text)
+  (any sentence in statements.of(section, folded, deals.all_names, approved) {
+    @terms == label_page_number(sentence, section)
+  })
+    and every term in @terms {
+      if standard.is_approved(term, folded, approved) { term.role is not :figure }
+    }
+}
+
+fn statements_in(
+  content: Content,
+  index: Size,
+  folded: [Letter],
+  deals: Deals,
+  approved: [Phrase],
+) -> List<Statement> {
+  proved require index < content.size and is_folded(content[index], folded)
+  claim every statement in result { statement.is_on(content, deals, approved) }
+
+  section = content[index]
+  if section.area.use is :names_only { return [] }
+  statements.of(section, folded, deals.all_names, approved)
+    .map(sentence => Statement(index, label_page_number(sentence, section)))
+}
+
 pub data Reading {
   content: Content,
   mentions: List<Mention> = [],
   statements: List<Statement> = [],
 }
 
-pub fn Reading.new(content: Content, deals: Deals, approved: [Phrase]) -> Reading {
-  var reading = Reading { content }
-  for index, section in content {
-    folded = letters.of(section.text)
-    reading.mentions.append(mentions_in(section, folded, deals))
-    reading.mentions.append(mentions_with_asides(section, deals))
+pub spec fn Reading.is_of(self, content: Content, deals: Deals, approved: [Phrase]) -> Bool {
+  @content == content
+    and (every mention in @mentions { mention.is_on(content, deals) })
+    and (every section in content { miss_no_name(@mentions, section, deals) })
+    and every statement in @statements { statement.is_on(content, deals, approved) }
+}
 
-    if section.area.use is :names_only { continue }
-    for sentence in statements.of(section, folded, deals.all_names, approved) {
-      reading.statements.push(Statement(index, label_page_number(sentence, section)))
-    }
+pub fn Reading.new(content: Content, deals: Deals, approved: [Phrase]) -> Reading {
+  claim result.is_of(content, deals, approved)
+
+  var mentions = List<Mention>(), all_statements = List<Statement>()
+  for index, section in content {
+    invariant every mention in mentions { mention.is_on(content, deals) }
+    invariant every done in content[..index] { miss_no_name(mentions, done, deals) }
+    invariant every statement in all_statements { statement.is_on(content, deals, approved) }
+
+    folded = letters.of(section.text)
+    mentions.append(mentions_in(section, folded, deals))
+    mentions.append(mentions_with_asides(section, deals))
+    all_statements.append(statements_in(content, index, folded, deals, approved))
   }
 
-  reading
+  Reading { content, mentions, statements: all_statements }
 }
 
 // The keys of the terms that tell this page from others.
@@ -102,7 +185,23 @@ pub fn Reading.fingerprint(self) -> Set<Text> {
   keys
 }
 
+// The quote runs from the first to the last of `size` terms, in the statement's own section.
+pub spec fn Reading.has_quote(
+  self,
+  quote: Quote,
+  statement: Statement,
+  at: Int,
+  size: Int,
+) -> Bool {
+  section = @content.get(statement.section) else return false
+  first = statement.terms.get(at) else return false
+  last = statement.terms.get(at + size - 1) else return false
+  is_quote_of(quote, section, first.start, last.end)
+}
+
 pub fn Reading.quote(self, statement: Statement, at: Size, size: Size) -> Quote {
+  claim @has_quote(result, statement, at, size)
+
   @content[statement.section].quote(statement.terms[at].start, statement.terms[at + size - 1].end)
 }
 
