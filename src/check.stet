@@ -36,11 +36,12 @@ type Source {
   mentions: mentions.Index,
 }
 
-// Each old page has been read, in the order given, and its names are indexed.
+// Each old page has been read, in the order given, and its names and figures are indexed.
 spec fn Source.is_of(self, contents: [Content], deals: Deals, approved: [Phrase]) -> Bool {
   @pages.size == contents.size
     and (every at, page in @pages { page.is_of(contents[at], deals, approved) })
     and @mentions.is_of(@pages)
+    and @figures.is_of(@pages)
 }
 
 fn Source.new(contents: [Content], deals: Deals, approved: [Phrase]) -> Source {
@@ -105,6 +106,13 @@ spec fn Leftover.is_detail_of(self, page: Reading, old_pages: [Reading]) -> Bool
   }
 }
 
+// The leftover is a stale figure whose quote takes in that term.
+spec fn Leftover.is_figure_at(self, page: Reading, statement: Statement, at: Int) -> Bool {
+  @kind is :figure and any run: Run {
+    run.at <= at < run.at + run.size and page.has_quote(@quote, statement, run.at, run.size)
+  }
+}
+
 fn Source.leftover(self, kind: Kind, page: Reading, statement: Statement, run: Run) -> Leftover {
   claim result.kind == kind
   claim if reading.is_copied(run, statement.terms, @pages) {
@@ -120,14 +128,46 @@ fn Source.leftover(self, kind: Kind, page: Reading, statement: Statement, run: R
   }
 }
 
+spec fn Source.has_plain_figures(
+  self,
+  found: [Leftover],
+  page: Reading,
+  statement: Statement,
+  ancestor: Size?,
+) -> Bool {
+  every at in 0..statement.terms.size {
+    if @figures.must_find(statement, at, @pages, ancestor) {
+      any leftover in found { leftover.is_figure_at(page, statement, at) }
+    }
+  }
+}
+
 fn Source.stale_details(self, page: Reading, index: Size, ancestor: Size?) -> List<Leftover> {
   claim every detail in result { detail.is_detail_of(page, @pages) }
+  claim @has_plain_figures(result, page, page.statements[index], ancestor)
 
   statement = page.statements[index]
   wording = @descriptions.stale_runs(statement, @pages, ancestor)
   amounts = @figures.stale_runs(statement, @pages, ancestor)
   wording.map(run => @leftover(:description, page, statement, run))
     + amounts.map(run => @leftover(:figure, page, statement, run))
+}
+
+fn Source.all_details(self, page: Reading, ancestor: Size?) -> List<Leftover> {
+  claim every detail in result { detail.is_detail_of(page, @pages) }
+  claim every statement in page.statements { @has_plain_figures(result, page, statement, ancestor) }
+
+  var details = List<Leftover>()
+  for index in 0..page.statements.size {
+    invariant every detail in details { detail.is_detail_of(page, @pages) }
+    invariant every done in page.statements[..index] {
+      @has_plain_figures(details, page, done, ancestor)
+    }
+
+    details.append(@stale_details(page, index, ancestor))
+  }
+
+  details
 }
 
 // Renumbering a footnote isn't an edit.
@@ -144,6 +184,8 @@ fn is_unedited(content: Content, original: Content) -> Bool {
 // Details only stand out where their surroundings were edited. Otherwise the whole slide is either
 // forgotten or standard, which is one decision for the reader. Its footer is another matter.
 fn summarize_unedited(details: [Leftover]) -> List<Leftover> {
+  claim result == details or result.any(found => found.kind is :unedited)
+
   first = details.first_where(detail => detail.quote.area.use is :content) else return details
   [Leftover { ..first, kind: :unedited }]
     + details.filter(detail => detail.quote.area.use is not :content)
@@ -160,14 +202,24 @@ spec fn Review.is_of(self, page: Reading, old_pages: [Reading], deals: Deals) ->
   }
 }
 
+// One finding may stand for them all, but only on a slide that nobody edited.
+spec fn Source.misses_no_plain_figure(self, review: Review, page: Reading) -> Bool {
+  (every statement in page.statements {
+    @has_plain_figures(review.leftovers, page, statement, review.ancestor)
+  })
+    or (review.leftovers.any(found => found.kind is :unedited)
+      and review.ancestor is some(index)
+      and @pages.get(index) is some(original)
+      and is_unedited(page.content, original.content))
+}
+
 fn Source.review(self, page: Reading, deals: Deals) -> Review {
   claim if @mentions.is_of(@pages) { result.is_of(page, @pages, deals) }
+  claim @misses_no_plain_figure(result, page)
 
   ancestor = @ancestors.ancestor(page.fingerprint())
   names = page.mentions.map(mention => @stale_name(mention, deals, ancestor))
-  var details = List<Leftover>()
-  for index in 0..page.statements.size { details.append(@stale_details(page, index, ancestor)) }
-
+  details = @all_details(page, ancestor)
   is_copy = ancestor is some(original) and is_unedited(page.content, @pages[original].content)
   Review {
     ancestor,
@@ -179,6 +231,8 @@ fn review(content: Content, source: Source, deals: Deals, approved: [Phrase]) ->
   claim if source.mentions.is_of(source.pages) {
     result.is_of(Reading(content, deals, approved), source.pages, deals)
   }
+
+  claim source.misses_no_plain_figure(result, Reading(content, deals, approved))
 
   source.review(Reading(content, deals, approved), deals)
 }
@@ -232,6 +286,11 @@ pub fn compare(old_pages: [Page], new_pages: [Page], deals: Deals, approved: [Ph
   claim every at, page in new_pages {
     old_readings = Source(sorted_contents(old_pages), deals, approved).pages
     result.reviews[at].is_of(Reading(page.sections, deals, approved), old_readings, deals)
+  }
+
+  claim every at, page in new_pages {
+    Source(sorted_contents(old_pages), deals, approved)
+      .misses_no_plain_figure(result.reviews[at], Reading(page.sections, deals, approved))
   }
 
   old_contents = sorted_contents(old_pages)

@@ -71,6 +71,47 @@ pub proof fn approved_wording_is_no_stale_figure(
   }
 }
 
+// A figure that's plainly copied from the slide's ancestor is reported, or else the whole slide is.
+pub proof fn plainly_stale_figures_are_reported(
+  old_pages: [Page],
+  new_pages: [Page],
+  deals: Deals,
+  approved: [Phrase],
+  slide: Size,
+  sentence: Size,
+  at: Size,
+) {
+  require slide < new_pages.size
+
+  claim if compare(old_pages, new_pages, deals, approved) returns outcome {
+    page = Reading(new_pages[slide].sections, deals, approved)
+    old_readings = Source(sorted_contents(old_pages), deals, approved).pages
+    if outcome.reviews[slide].ancestor is some(index)
+        and old_readings.get(index) is some(ancestor)
+        and page.statements.get(sentence) is some(statement)
+        and figures.is_plainly_stale(statement, at, ancestor) {
+      any leftover in outcome.reviews[slide].leftovers {
+        leftover.is_figure_at(page, statement, at)
+          or (leftover.kind is :unedited and is_unedited(page.content, ancestor.content))
+      }
+    }
+  }
+
+  if compare(old_pages, new_pages, deals, approved) returns outcome {
+    page = Reading(new_pages[slide].sections, deals, approved)
+    source = Source(sorted_contents(old_pages), deals, approved)
+    found = outcome.reviews[slide]
+    prove source.figures.is_of(source.pages)
+    prove source.misses_no_plain_figure(found, page)
+    if found.ancestor is some(index)
+        and source.pages.get(index) is some(ancestor)
+        and page.statements.get(sentence) is some(statement)
+        and figures.is_plainly_stale(statement, at, ancestor) {
+      prove source.figures.must_find(statement, at, source.pages, found.ancestor)
+    }
+  }
+}
+
 // However either presentation is reordered, a slide gets the same findings.
 pub proof fn order_changes_only_locations(
   old_pages: [Page],
