@@ -246,7 +246,15 @@ pub data Outcome {
   unseen_names: List<Text>,
 }
 
-pub fn Outcome.count(self) -> Int { @reviews.sum(review => review.leftovers.size) }
+pub spec fn Outcome.is_clean(self) -> Bool {
+  every review in @reviews { review.leftovers.is_empty() }
+}
+
+pub fn Outcome.count(self) -> Int {
+  claim (result == 0) == @is_clean()
+
+  @reviews.sum(review => review.leftovers.size)
+}
 
 fn sort_key(content: Content) -> List<(Int, Text, Text)> {
   content.map(section => (Int(section.area), section.text, section.marked))

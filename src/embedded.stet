@@ -74,6 +74,8 @@ fn end_paragraph(edit text: Text) {
 }
 
 pub fn collect(file_name: Str, bytes: [u8], edit page: Page) {
+  claim if succeeds { office.skipped_nothing() }
+
   if not zip_archive.is_archive(bytes) and not is_workbook_or_document(file_name) { return }
 
   archive = zip_archive.open(bytes)

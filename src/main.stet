@@ -76,6 +76,27 @@ fn read_names(file: cli.File) -> List<Phrase> {
 }
 
 fn run(options: Options) -> Outcome {
+  // No failure to read a file is passed over, and the outcome compares what was read.
+  claim if succeeds {
+    io.read never failed and parse_deck never failed and names.parse_list never failed
+  }
+
+  claim if succeeds { last check.compare returned outcome and outcome == result }
+  claim before check.compare(old_pages, new_pages, _, _) {
+    (any read_deck(file) returned pages { file == options.old_deck and pages == old_pages })
+      and any read_deck(file) returned pages { file == options.new_deck and pages == new_pages }
+  }
+
+  claim before check.compare(_, _, deals, _) {
+    any read_names(old_file) returned old_names {
+      any read_names(new_file) returned new_names {
+        old_file == options.old_names
+          and new_file == options.new_names
+          and deals == Deals(old_names, new_names)
+      }
+    }
+  }
+
   deals = Deals(read_names(options.old_names), read_names(options.new_names))
   if deals.old_only.is_empty() {
     fail bad_input(options.new_names, "lists every name of the old deal, so none could be found")
@@ -86,6 +107,17 @@ fn run(options: Options) -> Outcome {
 }
 
 fn main() -> u8 {
+  // Apart from --help, it exits with 0 only if the check was made and found nothing, and with 1
+  // only if it found something. Either way it has printed the whole report.
+  claim if run called and result < 2 {
+    last run returned outcome
+      and (result == 0) == outcome.is_clean()
+      and io.printed() == report.render(outcome)
+  }
+
+  claim run called or cli.read<Options> failed _
+  claim if run failed _ { result == 2 and io.write_stdout never called }
+
   options = cli.read<Options>("leftovers", reject_repeats: true) catch e { return cli.report(e) }
   outcome = run(options) catch e {
     return io.report(2, "leftovers: {system.unquoted_line(e.message)}")

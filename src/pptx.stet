@@ -19,6 +19,8 @@ table attached_area(relationship: Str) -> Area? {
 
 // Reads a part, and all that's attached to it.
 fn read_part(archive: Archive, first_name: Str, first_area: Area, edit page: Page) {
+  claim if succeeds { office.skipped_nothing() }
+
   var parts: List<(Text, Area)> = [(first_name, first_area)], at = 0
   while at < parts.size {
     (name, area) = copy parts[at]
@@ -84,6 +86,8 @@ fn read_shared(archive: Archive, name: Str, kind: Shared) -> Page {
 }
 
 fn shared_pages(archive: Archive) -> List<Page> {
+  claim if succeeds { office.skipped_nothing() }
+
   var pages = List<Page>(), seen = Set<Text>(), waiting: List<Text> = [""]
   while waiting.pop() is some(name) {
     for link in office.relationships(archive, name) {
@@ -98,6 +102,9 @@ fn shared_pages(archive: Archive) -> List<Page> {
 }
 
 pub fn parse_deck(bytes: [u8]) -> List<Page> {
+  // A part that turns out to be missing or damaged is never passed over, even in an embedded file.
+  claim if succeeds { office.skipped_nothing() }
+
   archive = zip_archive.open(bytes) catch zip_archive.Damaged {} { fail NotAPresentation {} }
   top_links = office.relationships(archive, "")
   main = top_links.first_where(link => link.kind == "officeDocument") else fail NotAPresentation {}

@@ -1,6 +1,6 @@
 // Writes the findings for a person to read.
 import printf
-import ./check { Kind, Leftover, Outcome }
+import ./check { Kind, Leftover, Outcome, Review }
 import ./deck { Place }
 
 fn label(kind: Kind) -> Str {
@@ -12,44 +12,72 @@ fn label(kind: Kind) -> Str {
   }
 }
 
-fn describe(leftover: Leftover, old_places: [Place]) -> List<Text> {
-  quote = leftover.quote
-  var lines: List<Text> = ["  {label(leftover.kind)} in {quote.area.label}: {quote.text}"]
-  if quote.context != quote.text { lines.push("    here: {quote.context}") }
+fn headline(leftover: Leftover) -> Text {
+  "  {label(leftover.kind)} in {leftover.quote.area.label}: {leftover.quote.text}"
+}
 
-  if leftover.origin is some(origin) {
-    wording = if origin.quote.context == quote.context { "" } else { ": {origin.quote.context}" }
-    lines.push(
-      "    from: old {old_places[origin.page].label()}, {origin.quote.area.label}{wording}"
-    )
-  } else {
-    lines.push("    from: the old deal's list of names")
+fn origin_line(leftover: Leftover, old_places: [Place]) -> Text {
+  origin = leftover.origin else return "    from: the old deal's list of names"
+  context = origin.quote.context
+  wording = if context == leftover.quote.context { "" } else { ": {context}" }
+  "    from: old {old_places[origin.page].label()}, {origin.quote.area.label}{wording}"
+}
+
+spec fn lists_all(lines: [Text], leftovers: [Leftover], old_places: [Place]) -> Bool {
+  every leftover in leftovers {
+    lines.has(headline(leftover)) and lines.has(origin_line(leftover, old_places))
+  }
+}
+
+fn describe(review: Review, place: Place, old_places: [Place]) -> List<Text> {
+  claim lists_all(result, review.leftovers, old_places)
+
+  copied_from = review.ancestor.map(page => " (copied from old {old_places[page].label()})")
+  var lines: List<Text> = [place.label() + (copied_from else "")]
+  for at, leftover in review.leftovers {
+    invariant lists_all(lines, review.leftovers[..at], old_places)
+
+    lines.push(headline(leftover))
+    quote = leftover.quote
+    if quote.context != quote.text { lines.push("    here: {quote.context}") }
+    lines.push(origin_line(leftover, old_places))
   }
 
-  lines
+  lines + [""]
+}
+
+fn verdict(outcome: Outcome) -> Text {
+  claim (result == "no leftovers") == outcome.is_clean()
+
+  count = outcome.count()
+  if count == 0 { "no leftovers" } else { count.with_noun("leftover", "leftovers") }
 }
 
 fn summary(outcome: Outcome) -> Text {
   slides = outcome.new_places.count(place => place is :slide(_)).with_noun("slide", "slides")
-  count = outcome.count()
-  "Checked {slides}: {if count == 0 { "no leftovers" } else { count.with_noun("leftover", "leftovers") }}."
+  "Checked {slides}: {verdict(outcome)}."
+}
+
+fn lines_of(outcome: Outcome) -> List<Text> {
+  claim every review in outcome.reviews { lists_all(result, review.leftovers, outcome.old_places) }
+  claim result.last() == summary(outcome)
+
+  var lines = List<Text>()
+  for index, review in outcome.reviews {
+    invariant every done in outcome.reviews[..index] {
+      lists_all(lines, done.leftovers, outcome.old_places)
+    }
+
+    if review.leftovers.is_empty() { continue }
+    lines.append(describe(review, outcome.new_places[index], outcome.old_places))
+  }
+
+  warnings = outcome.unseen_names.map(
+    name => "Check the spelling of \"{name}\", which isn't in the old presentation."
+  )
+  lines + warnings + [summary(outcome)]
 }
 
 pub fn render(outcome: Outcome) -> Text {
-  var lines = List<Text>()
-  for index, review in outcome.reviews {
-    if review.leftovers.is_empty() { continue }
-    copied_from =
-      review.ancestor.map(page => " (copied from old {outcome.old_places[page].label()})")
-    lines.push(outcome.new_places[index].label() + (copied_from else ""))
-    for leftover in review.leftovers { lines.append(describe(leftover, outcome.old_places)) }
-    lines.push("")
-  }
-
-  for name in outcome.unseen_names {
-    lines.push("Check the spelling of \"{name}\", which isn't in the old presentation.")
-  }
-
-  lines.push(summary(outcome))
-  lines.map(line => "{printf.replace_control_chars(line)}\n").join("")
+  lines_of(outcome).map(line => "{printf.replace_control_chars(line)}\n").join("")
 }
