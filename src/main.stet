@@ -37,17 +37,22 @@ fn read_bytes(file: cli.File) -> List<u8> {
   io.read(file.path()) catch e { fail BadInput { message: "{e.unquoted()}" } }
 }
 
-fn parse_deck(bytes: [u8]) -> List<Page> {
-  if zip_archive.is_archive(bytes) { return pptx.parse_deck(bytes) }
+// A failed download may leave an error page under a presentation's name, which isn't its text.
+fn has_powerpoint_name(name: Str) -> Bool {
+  name.lower_ascii().cut_last('.').1 is some("pptx" | "pptm" | "potx" | "ppsx" | "ppt")
+}
+
+fn parse_deck(name: Str, bytes: [u8]) -> List<Page> {
+  if zip_archive.is_archive(bytes) or has_powerpoint_name(name) { return pptx.parse_deck(bytes) }
   plain_text.parse_deck(plain_text.decode(bytes))
 }
 
 fn read_pages(file: cli.File) -> List<Page> {
   bytes = read_bytes(file)
-  parse_deck(bytes) catch e {
+  parse_deck(file.text(), bytes) catch e {
     fail bad_input(file, match e {
       office.BadPart(bad) => "its part {bad.name} is missing or damaged"
-      pptx.NotAPresentation(_) => "is damaged, or isn't a PowerPoint file"
+      pptx.NotAPresentation(_) => "is damaged, encrypted or not a .pptx file"
       plain_text.NotText(_) => "isn't an unencrypted .pptx file or Unicode text"
     })
   }

@@ -1,5 +1,5 @@
 // These tests run the real main on a simulated machine.
-import server/scenarios { CommandResult, read_file, run_command, write_file }
+import server/scenarios { CommandResult, main_host, read_file, run_command, write_file }
 import ./hiding { Spot }
 import ./samples { Run }
 
@@ -81,7 +81,7 @@ fn refusal(message: Str) -> CommandResult {
 test "input that can't be checked is never called clean" with scenarios {
   (file, contents, problem) = each(
     ("new", "%PDF-1.7", "isn't an unencrypted .pptx file or Unicode text"),
-    ("new", "PK\u{3}\u{4}", "is damaged, or isn't a PowerPoint file"),
+    ("new", "PK\u{3}\u{4}", "is damaged, encrypted or not a .pptx file"),
     ("falcon", "\u{0}", "isn't Unicode text"),
     ("new", "\n---\n", "has no text on its slides"),
     ("old", "", "has no text on its slides"),
@@ -281,5 +281,86 @@ test "approved wording can come from a template's layout" with scenarios {
     write_file("template", Spot.layout.holding(wording))
     expect run_command(arguments).stdout.contains("stale figure in text: 1.25%")
     expect run_command("{arguments} --standard template").exit_code == 0
+  })
+}
+
+const pptx_arguments = "old.pptx new.pptx --old-names falcon --new-names heron"
+
+test "text that's named like a PowerPoint file is refused" with scenarios {
+  with_tool(() => {
+    write_file("old.pptx", samples.presentation([samples.paragraph("Falcon")]))
+    write_file("new.pptx", each("P", "<html>Please sign in</html>"))
+    expect run_command(pptx_arguments)
+      == refusal("new.pptx: is damaged, encrypted or not a .pptx file")
+  })
+}
+
+type Damage = change(at: u16, bits: u8) | drop(at: u16) | insert(at: u16, byte: u8) | cut(at: u16)
+
+type Damages = List<Damage> where it.size <= 3
+
+fn Damage.apply(self, edit bytes: List<u8>) {
+  if bytes.is_empty() { return }
+  match self {
+    :change(at, bits) => bytes[Int(at) % bytes.size] ^= bits
+    :drop(at) => _ = bytes.remove(Int(at) % bytes.size)
+    :insert(at, byte) => bytes.insert(Int(at) % bytes.size, byte)
+    :cut(at) => bytes.truncate(Int(at) % bytes.size)
+  }
+}
+
+test "a damaged .pptx is refused, or else gives the same report" (
+  spot: Spot,
+  damages: Damages,
+  is_old: Bool,
+) with scenarios {
+  whole = spot.holding([:plain("Falcon sales of $412.5m")])
+  var damaged = copy whole
+  for damage in damages { damage.apply(edit damaged) }
+
+  with_tool(() => {
+    for file in ["old.pptx", "new.pptx"] { write_file(file, whole) }
+    expected = run_command(pptx_arguments)
+    expect expected.exit_code == 1
+
+    write_file(if is_old { "old.pptx" } else { "new.pptx" }, damaged)
+    result = run_command(pptx_arguments)
+    expect result == expected or (result.exit_code == 2 and result.stdout == "")
+  })
+}
+
+test "a presentation isn't called clean if any of the files can't be opened" with scenarios {
+  file = each("old", "new", "falcon", "heron", "fees")
+  with_tool(() => {
+    write_file("fees", "Fee of 1.25%")
+    expect run_command("{arguments} --standard fees").exit_code == 0
+
+    main_host().edit_disk(disk => disk.denied = [copy file])
+    expect run_command("{arguments} --standard fees") == refusal("{file}: access is denied")
+  })
+}
+
+test "a presentation whose slides are only pictures is refused" with scenarios {
+  with_tool(() => {
+    write_file("new", samples.presentation([
+      "<p:pic><p:cNvPr name='Scan' descr='A slide'/></p:pic>",
+    ]))
+    expect run_command(arguments) == refusal("new: has no text on its slides")
+  })
+}
+
+test "one leftover of any kind, on any slide, makes the exit code 1" with scenarios {
+  line = each("Falcon", "Debt of $77.7m", "Maker of frozen desserts")
+  at = each(0..3)
+  with_tool(() => {
+    var slides: List<Text> = ["Ovens", "Bakers", "Austin"]
+    slides[at].add("\n\n{line}")
+    write_file("old", slides.join("\n---\n"))
+    slides[at].add(each("", "\n\nEdited"))
+    write_file("new", slides.join("\n---\n"))
+
+    result = run_command(arguments)
+    expect result.exit_code == 1 and result.stdout.starts_with("slide {at + 1} (copied from")
+    expect result.stdout.ends_with("Checked 3 slides: 1 leftover.\n")
   })
 }
