@@ -160,9 +160,6 @@ fn Source.all_details(self, page: Reading, ancestor: Size?) -> List<Leftover> {
   var details = List<Leftover>()
   for index in 0..page.statements.size {
     invariant every detail in details { detail.is_detail_of(page, @pages) }
-    invariant every done in page.statements[..index] {
-      @has_plain_figures(details, page, done, ancestor)
-    }
 
     details.append(@stale_details(page, index, ancestor))
   }

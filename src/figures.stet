@@ -179,8 +179,6 @@ proof fn has_plain_origin(
           reading.has_spot(index.spots_by_key, key, page, original, pages)
         }
       }
-    } by {
-      prove figure_key(original.terms[term..]) == key
     }
   }
 }

@@ -101,7 +101,6 @@ pub proof fn plainly_stale_figures_are_reported(
     page = Reading(new_pages[slide].sections, deals, approved)
     source = Source(sorted_contents(old_pages), deals, approved)
     found = outcome.reviews[slide]
-    prove source.figures.is_of(source.pages)
     prove source.misses_no_plain_figure(found, page)
     if found.ancestor is some(index)
         and source.pages.get(index) is some(ancestor)

@@ -159,10 +159,6 @@ pub fn Reading.new(content: Content, deals: Deals, approved: [Phrase]) -> Readin
 
   var mentions = List<Mention>(), all_statements = List<Statement>()
   for index, section in content {
-    invariant every mention in mentions { mention.is_on(content, deals) }
-    invariant every done in content[..index] { miss_no_name(mentions, done, deals) }
-    invariant every statement in all_statements { statement.is_on(content, deals, approved) }
-
     folded = letters.of(section.text)
     mentions.append(mentions_in(section, folded, deals))
     mentions.append(mentions_with_asides(section, deals))
@@ -313,25 +309,7 @@ pub fn index_spots(pages: [Reading], key_at: fn([Term]) -> Text?) -> Spots {
 
   var index = Spots()
   for page, reading in pages {
-    invariant has_only_true_spots(index, pages, key_at)
-    invariant every done in 0..page {
-      every other in pages[done].statements {
-        is_filed(index, done, other, other.terms.size, pages, key_at)
-      }
-    }
-
     for at, statement in reading.statements {
-      invariant has_only_true_spots(index, pages, key_at)
-      invariant every done in 0..page {
-        every other in pages[done].statements {
-          is_filed(index, done, other, other.terms.size, pages, key_at)
-        }
-      }
-
-      invariant every other in reading.statements[..at] {
-        is_filed(index, page, other, other.terms.size, pages, key_at)
-      }
-
       for term in 0..statement.terms.size {
         invariant has_only_true_spots(index, pages, key_at)
         invariant every done in 0..page {
