@@ -94,10 +94,12 @@ pub fn parse(text: Str) -> List<Phrase> {
   })
 }
 
-// Wording is approved with its footnote markers and without them.
+// Wording is approved with its footnote markers and without them. An automatic date only says when
+// the file was saved.
 pub fn of_pages(pages: [Page]) -> List<Phrase> {
   pages
     .flat_map(page => page.sections)
+    .filter(section => section.area is not :field)
     .flat_map(section => parse(section.text) + parse(section.marked))
 }
 

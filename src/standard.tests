@@ -121,3 +121,8 @@ test "approval doesn't hide the same figure in other wording" (entries: Entries,
   approved = approved_file(entries, format)
   expect stale_figures([:plain("Churn was {figure} lately")], :text, approved) == [copy figure]
 }
+
+test "a template's automatic date isn't approved" {
+  date = "<a:p><a:fld type='datetime4'><a:t>March 2024</a:t></a:fld></a:p>"
+  expect of_pages(pptx.parse_deck(samples.presentation([date]))) == []
+}
