@@ -8,6 +8,9 @@
 - **What about a slide that nobody edited?** The spec speaks of details whose surroundings were
   edited, but a forgotten slide is the worst leftover of all. It gets one finding, unless it holds
   nothing but standard wording.
+- **Does a name appear in text that PowerPoint made up?** We say not in a slide's automatic number, nor
+  in a shape's default name, such as "Chevron 4" when the old client was Chevron. src/drawing.stet
+  lists the default names, in English only. Any other shape name is searched.
 
 ## Rules that must always hold
 1. A name that belongs only to the old deal is reported wherever it appears, even as a possessive or
@@ -21,10 +24,8 @@
 ## Other rules
 - **Names** match whole words, or parts that a capital or a digit sets off, as in "FalconCo". "&" is
   "and". A hyphen or a line break may cut a word, but a space may not. Approval never excuses a name.
-- **Raised text** may start or end a name. A name is looked for with all of its footnote markers and
-  with none, so "E³ Partners" is "E3 Partners", and so is "E3¹ Partners".
-- **A shape's name** isn't searched if it's one that PowerPoint gives in English, such as "Chevron 4".
-  src/drawing.stet lists those. Nor is a slide's automatic number.
+- **Raised or lowered text** may start or end a name. A name is looked for with all the raised footnote
+  markers in it and with none, so "E3" is found if its 3 is raised. The character "³" isn't a 3.
 - **A slide's ancestor** is the old slide that shares the most with it for their size. Rare words count
   for more, and footers, names and approved wording don't count. They must share a quarter of the shorter.
 - **Figures are equal** if their numbers and units are, so "$1,200.0m" is "€1200 million".
@@ -36,7 +37,7 @@
   same; they share a meaningful word; it has three significant digits.
 - **In a row of three or more figures,** that takes one more digit for each of the two that's such a row,
   counting unchanged neighbors' digits. Between two rows, a shared word only counts in the same column.
-- Where an old sentence repeats a figure or a phrase, only its first place is weighed, and the same column.
+- If an old sentence repeats a figure or a phrase, only its first place counts, and a row's same column.
 - **Unchanged wording is a stale description** if it has four words that aren't in the filler or stock
   lists of src/vocabulary.stet. It needs one fewer on the ancestor, and one fewer if it's a whole sentence.
 - A stale figure inside a stale description is reported as both.

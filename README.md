@@ -33,8 +33,9 @@ if the check couldn't be made.
 ## What it reads
 - **A .pptx file.** Slides (hidden ones too), tables, diagrams, charts, notes, footers and the fixed
   text of masters and layouts are searched for everything. Comments, alt text, shape names, links,
-  equations, automatic dates, document properties and the text of embedded .xlsx and .docx files are searched for names.
-  **Pictures, logos and other embedded objects aren't read.** A .ppt, PDF or encrypted file is refused.
+  equations, automatic dates, document properties and the text of embedded .xlsx and .docx files are
+  searched for names. **Pictures, logos and other embedded objects aren't read,** and nor is a part of
+  the file that nothing refers to. A .ppt, PDF, damaged or encrypted file is refused.
 - **Or a text file,** like those in example/. A line of `---` or a form feed separates slides. A line
   that begins with `Notes:` or `Footer:` starts that part of the slide.
 - **Each deal's names,** one on each line. List every form that's used, such as both "Northwind Foods"
@@ -55,17 +56,28 @@ Figures and descriptions are judged by rules of thumb for English, which NOTES.m
 a leftover or report a coincidence, so the presentation still needs to be read.
 
 ## What's proved, and what's tested
-Proved, for text that has been reduced to letters and terms, and for calls that return:
-- Each appearance of a name that only the old deal lists is found, by itself or within a longer old
-  name, unless it lies inside an appearance of one of the new deal's names. No other name is found.
-- A number that lies inside an approved phrase isn't classed as a figure, and only what's classed as
-  a figure is picked as a stale one.
-- The terms of each stale figure or description also stand at the origin that's picked for it.
+The proofs cover the calls that return. Those about findings start from text that has been read and
+reduced to letters and terms, and end at each slide's list of findings. Most are stated in
+src/guarantees.stet, and on `compare` in src/check.stet.
 
-Proved of the whole comparison: however either presentation is reordered, each slide gets the same
-findings, with the same quotes from the old one.
+| Proved | Where that stops |
+|-|-|
+| Each appearance of a name that only the old deal lists gets a finding on its slide, by itself or within a longer old name. The exception is one inside an undivided name of the new deal, which is never reported. | Which punctuation divides a name is only tested. So is finding a name that includes a raised footnote marker. |
+| Each name that's reported is the old deal's own, and stands where it's quoted from. If the finding gives an old slide, that slide has the same name where it's quoted from. | That it gives an old slide whenever one has the name is only tested. |
+| No part of a stale figure is a number that lies in approved phrases. | Cutting a file into those phrases is only tested, as is matching them across footnote markers. |
+| The terms of each stale figure or description stand on both slides that the finding names, and its two quotes are of those terms. | Tidying a quote, and adding the words around it, are only tested. |
+| A figure that's also on the slide's ancestor is reported if its sentence is unchanged, or if it has three significant digits. That takes one more digit if it's in a row of figures, and one more if the ancestor has such a row. On an unedited slide, one finding may stand for it. | Choosing the ancestor is only tested. So are the other rules for figures, and that a stale description is ever found. |
+| However either presentation is reordered, each slide gets the same findings, with the same quotes from the old one. | That a slide is read the same after it's moved is only tested. |
+| Apart from `--help`, the exit code is 0 only if the named presentations were compared and nothing was found. It's 1 only if something was. Either way the whole report was printed. Its lines include each finding and its origin, and its verdict is "no leftovers" only if there are none. | The wording of those lines, the heading that they come under and joining them are only tested. So is the exit code for a wrong command line. |
+| If a file can't be read, or a part that's read turns out to be missing or damaged, the exit code is 2 and there's no report. | Noticing the damage, and reading every part that matters, are only tested. |
 
-Only tested: reading the files; reducing text to letters and terms, which is what sees through case,
-possessives and line breaks; choosing ancestors; judging which details are stale; turning what's found
-into a report with quotes and slide numbers; and the exit codes. The tests build their own .pptx files,
-and none was saved by PowerPoint. Two files of 2,000 dense slides take about 3 seconds and 450 MB.
+Reading the files is only tested, and so is reducing text to letters and terms, which is what sees
+through case, possessives and line breaks. Besides fixed cases, the tests draw:
+- .pptx files with an old name in one of 29 spots, cut into runs and lines, raised, or beside a footnote marker
+- files of approved wording and slides that use it, each as text or .pptx
+- pairs of presentations with one planted figure or description, which has to be found just when NOTES.md says
+- damage to a .pptx, which has to be refused or to leave the report as it was.
+
+Checksums, and the names in a ZIP file's directory, are checked on every run. Nothing proves that the
+program can't panic, but then it exits with 101. The tests build their own .pptx files, and none was
+saved by PowerPoint. Two files of 2,000 dense slides take about 3 seconds and 450 MB.
