@@ -43,6 +43,9 @@ fn has_powerpoint_name(name: Str) -> Bool {
 }
 
 fn parse_deck(name: Str, bytes: [u8]) -> List<Page> {
+  // What can't be read in one format isn't tried in the other.
+  claim if succeeds { pptx.parse_deck never failed }
+
   if zip_archive.is_archive(bytes) or has_powerpoint_name(name) { return pptx.parse_deck(bytes) }
   plain_text.parse_deck(plain_text.decode(bytes))
 }
