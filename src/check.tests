@@ -240,3 +240,10 @@ test "a footer's page number isn't a figure" {
   footer = each("Confidential | 3", "Page 3 of 120")
   expect findings("Falcon agenda\nFooter: {footer}", "Heron agenda\nFooter: {footer}") == []
 }
+
+test "a table is matched to its ancestor however many of its figures were edited" {
+  old_cells = List.filled_by(12, at => "{20 + at}.1%").join(" | ")
+  new_cells = List.filled_by(12, at => "{20 + at}.2%").join(" | ")
+  expect findings("Margin | 17.3% | {old_cells}", "Margin | 17.3% | {new_cells}")
+    == ["figure 17.3% from slide 1"]
+}
