@@ -1,0 +1,44 @@
+// These tests draw a financial table in which every cell was edited but one, which has to be found.
+import ./check
+import ./names { Deals }
+import ./phrases { Phrase }
+import ./plain_text
+
+const labels = ["Revenue", "Gross profit", "EBITDA", "Net income", "Capex", "Dividends"]
+
+type RowCount = Size where 1 <= it <= 6
+type ColumnCount = Size where 3 <= it <= 20
+
+data Table { rows: RowCount, columns: ColumnCount, kept_row: u8, kept_column: u8 }
+
+// Every cell is `digit` after its point, apart from the one that was kept.
+fn Table.cells(self, row: Size, digit: Int) -> List<Text> {
+  List.filled_by(@columns, column => {
+    is_kept = row == Int(@kept_row) % @rows and column == Int(@kept_column) % @columns
+    if is_kept { "17.3" } else { "{20 * (row + 1) + column}.{digit}" }
+  })
+}
+
+fn Table.slide(self, client: Str, digit: Int) -> Text {
+  rows = List.filled_by(@rows, row => "{labels[row]} | {@cells(row, digit).join(" | ")}")
+  "{client} financial summary\n{rows.join("\n")}"
+}
+
+// The old table is on slide 2, after a slide that discusses it in many of the same words.
+fn check_kept_cell_is_found(drawn: Table, new_slide: Str) {
+  commentary = "Financial commentary\nRevenue, gross profit and EBITDA rose on dairy prices"
+  outcome = check.compare(
+    plain_text.parse_deck("{commentary}\n---\n{drawn.slide("Northwind", 1)}"),
+    plain_text.parse_deck(new_slide),
+    Deals([Phrase("Northwind")], [Phrase("Bluepeak")]),
+    [],
+  )
+
+  review = outcome.reviews[0]
+  expect review.ancestor.map(page => outcome.old_places[page]) == :slide(2)
+  expect review.leftovers.map(found => found.quote.text) == ["17.3"]
+}
+
+test "the one cell that wasn't edited is found in a table of any size" (drawn: Table) {
+  check_kept_cell_is_found(drawn, drawn.slide("Bluepeak", 2))
+}
