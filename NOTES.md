@@ -27,7 +27,8 @@
 - **Raised or lowered text** may start or end a name. A name is looked for with all the raised footnote
   markers in it and with none, so "E3" is found if its 3 is raised. The character "³" isn't a 3.
 - **A slide's ancestor** is the old slide that shares the most with it for their size. Rare words count
-  for more, and footers, names and approved wording don't count. They must share a quarter of the shorter.
+  for more, and footers, names and approved wording don't count. They must share a quarter of the shorter,
+  with their figures or without.
 - **Figures are equal** if their numbers and units are, so "$1,200.0m" is "€1200 million".
 - **These aren't figures:** a number joined to the letters before it (Q3), a year that doesn't follow a
   month or a word such as "founded", and one or two digits that stand alone or number a list, a

@@ -1,4 +1,8 @@
-fn keys(text: Str) -> Set<Text> { Set.of(text.words().map(word => copy word)) }
+fn keys(text: Str) -> Fingerprint {
+  terms = text.words().map(word => copy word)
+  words = terms.filter(term => not term[0].is_digit())
+  Fingerprint { with_figures: Set.of(terms), words: Set.of(words) }
+}
 
 fn ancestor_of(slide: Str, old_slides: [Str]) -> Size? {
   Index(old_slides.map(text => keys(text))).ancestor(keys(slide))
@@ -13,6 +17,10 @@ test "an edited slide is matched to the one it was copied from" {
 
 test "a rare word counts for more than a common one" {
   expect ancestor_of("profile duluth", ["profile austin", "profile boise", "map duluth"]) == 2
+}
+
+test "figures tell apart slides that have the same words" {
+  expect ancestor_of("sales 310 99", ["sales 280 290", "sales 310 355"]) == 1
 }
 
 test "a slide that was written afresh has no ancestor" {

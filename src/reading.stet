@@ -1,4 +1,5 @@
 // What's known about one page before it's compared with any other.
+import ./ancestors { Fingerprint }
 import ./asides
 import ./deck { Content, Quote, Section }
 import ./letters { Letter }
@@ -168,13 +169,14 @@ pub fn Reading.new(content: Content, deals: Deals, approved: [Phrase]) -> Readin
   Reading { content, mentions, statements: all_statements }
 }
 
-// The keys of the terms that tell this page from others.
-pub fn Reading.fingerprint(self) -> Set<Text> {
-  var keys = Set<Text>()
+pub fn Reading.fingerprint(self) -> Fingerprint {
+  var keys = Fingerprint {}
   for statement in @statements {
     if @content[statement.section].area.use is not :content { continue }
     for term in statement.terms {
-      if term.role is not :filler | :name | :approved { keys.add(term.key) }
+      if term.role is :filler | :name | :approved { continue }
+      keys.with_figures.add(term.key)
+      if term.role is not :figure { keys.words.add(term.key) }
     }
   }
 
