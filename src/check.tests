@@ -247,3 +247,11 @@ test "a table is matched to its ancestor however many of its figures were edited
   expect findings("Margin | 17.3% | {old_cells}", "Margin | 17.3% | {new_cells}")
     == ["figure 17.3% from slide 1"]
 }
+
+test "a template that has a row's label doesn't hide the row's stale cell" {
+  expect findings(
+    "Summary\nEBITDA margin | 16.1% | 17.3% | 18.4%",
+    "Summary\nEBITDA margin | 22.6% | 17.3% | 25.1%",
+    "EBITDA margin | [x] | [x] | [x]",
+  ) == ["figure 17.3% from slide 1"]
+}
