@@ -3,6 +3,7 @@ import ./check
 import ./names { Deals }
 import ./phrases { Phrase }
 import ./plain_text
+import ./standard
 
 const labels = ["Revenue", "Gross profit", "EBITDA", "Net income", "Capex", "Dividends"]
 
@@ -25,13 +26,13 @@ fn Table.slide(self, client: Str, digit: Int) -> Text {
 }
 
 // The old table is on slide 2, after a slide that discusses it in many of the same words.
-fn check_kept_cell_is_found(drawn: Table, new_slide: Str) {
+fn check_kept_cell_is_found(drawn: Table, new_slide: Str, template: Str = "") {
   commentary = "Financial commentary\nRevenue, gross profit and EBITDA rose on dairy prices"
   outcome = check.compare(
     plain_text.parse_deck("{commentary}\n---\n{drawn.slide("Northwind", 1)}"),
     plain_text.parse_deck(new_slide),
     Deals([Phrase("Northwind")], [Phrase("Bluepeak")]),
-    [],
+    standard.parse(template),
   )
 
   review = outcome.reviews[0]
@@ -41,4 +42,17 @@ fn check_kept_cell_is_found(drawn: Table, new_slide: Str) {
 
 test "the one cell that wasn't edited is found in a table of any size" (drawn: Table) {
   check_kept_cell_is_found(drawn, drawn.slide("Bluepeak", 2))
+}
+
+test "it's found whichever of the table's words are approved" (
+  drawn: Table,
+  has_label: [Bool; 6],
+  has_title: Bool,
+) {
+  var template: Text = if has_title { "[Client] financial summary\n" } else { "" }
+  for row, label in labels {
+    if has_label[row] { template.add("{label} | [x] | [x] | [x]\n") }
+  }
+
+  check_kept_cell_is_found(drawn, drawn.slide("Bluepeak", 2), template)
 }
