@@ -27,15 +27,15 @@
 - **Raised or lowered text** may start or end a name. A name is looked for with all the raised footnote
   markers in it and with none, so "E3" is found if its 3 is raised. The character "³" isn't a 3.
 - **A slide's ancestor** is the old slide that shares the most with it for their size. Rare words count
-  for more, and footers, names and approved wording don't count. They must share a quarter of the shorter,
-  with their figures or without.
+  for more, and footers, names and wholly approved sentences don't count. They must share a quarter of
+  the shorter, with their figures or without.
 - **Figures are equal** if their numbers and units are, so "$1,200.0m" is "€1200 million".
 - **These aren't figures:** a number joined to the letters before it (Q3), a year that doesn't follow a
   month or a word such as "founded", and one or two digits that stand alone or number a list, a
   footnote or a phase. Nor is a bare number under 1,000 that ends a footer, or, in a .pptx, a slide
   number, an automatic date or a raised footnote marker.
 - **An equal figure is stale** if two of these hold: it's on the ancestor; the two sentences are the
-  same; they share a meaningful word; it has three significant digits.
+  same; they share a meaningful word, even an approved one; it has three significant digits.
 - **In a row of three or more figures,** that takes one more digit for each of the two that's such a row,
   counting unchanged neighbors' digits. Between two rows, a shared word only counts in the same column.
 - If an old sentence repeats a figure or a phrase, only its first place counts, and a row's same column.

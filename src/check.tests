@@ -255,3 +255,12 @@ test "a template that has a row's label doesn't hide the row's stale cell" {
     "EBITDA margin | [x] | [x] | [x]",
   ) == ["figure 17.3% from slide 1"]
 }
+
+test "slides that share only a disclaimer aren't related" {
+  disclaimer = "Hale accepts no liability whatsoever toward recipients"
+  expect findings(
+    "Churn 18.4%\n{disclaimer}\nOvens, mixers, freezers, boilers",
+    "Uptime 18.4%\n{disclaimer}\nServers, racks, cables, routers",
+    disclaimer,
+  ) == []
+}

@@ -6,15 +6,12 @@ import ./terms { Term }
 // Where each opening first stands in each old statement.
 pub type Index { spots_by_opening: Map<Text, List<Spot>> }
 
-// A description begins and ends with such a term.
-fn is_substantial(term: Term) -> Bool { term.role is :stock | :specific | :figure }
-
 const max_opening_terms = 8
 
 // A description has at least two specific words, so it's looked up by its terms as far as the
 // second. A fixed number of terms would find every "revenue growth of" in the presentation.
 fn opening(rest: [Term]) -> Text? {
-  if not is_substantial(rest[0]) { return none }
+  if not rest[0].is_substantial() { return none }
 
   var specific_words = 0
   for at, term in rest {
@@ -45,7 +42,7 @@ fn shared_terms(rest: [Term], original: [Term]) -> Size {
   for at, term in rest {
     other = original.get(at) else break
     if other.key != term.key { break }
-    if is_substantial(term) { size = at + 1 }
+    if term.is_substantial() { size = at + 1 }
   }
 
   size
@@ -53,7 +50,8 @@ fn shared_terms(rest: [Term], original: [Term]) -> Size {
 
 fn is_description(run: Run, sentence: [Term], ancestor: Size?) -> Bool {
   end = run.at + run.size
-  is_whole = not sentence[..run.at].any(is_substantial) and not sentence[end..].any(is_substantial)
+  is_whole = not sentence[..run.at].any(term => term.is_substantial())
+    and not sentence[end..].any(term => term.is_substantial())
   specific_words = sentence[run.at..end].count(term => term.role is :specific)
   specific_words >= words_needed(run.origin.page == ancestor, is_whole)
 }

@@ -97,7 +97,7 @@ pub data Statement {
 pub fn key_of(sentence: [Term]) -> Text { sentence.map(term => term.key).join(" ") }
 
 fn Statement.new(section: Size, sentence: [Term]) -> Statement {
-  words = sentence.filter(term => term.role is :stock | :specific).map(term => term.key)
+  words = sentence.filter(term => term.is_meaningful).map(term => term.key)
   is_series =
     sentence.split_where(term => term.role is not :figure).any(figures => figures.size >= 3)
   Statement { section, terms: sentence, key: key_of(sentence), words: Set.of(words), is_series }
@@ -169,12 +169,15 @@ pub fn Reading.new(content: Content, deals: Deals, approved: [Phrase]) -> Readin
   Reading { content, mentions, statements: all_statements }
 }
 
+// A disclaimer says nothing of where a slide came from, but an approved label beside figures does.
 pub fn Reading.fingerprint(self) -> Fingerprint {
   var keys = Fingerprint {}
   for statement in @statements {
     if @content[statement.section].area.use is not :content { continue }
+    is_standard = not statement.terms.any(term => term.is_substantial())
     for term in statement.terms {
-      if term.role is :filler | :name | :approved { continue }
+      if term.role is :filler | :name { continue }
+      if term.role is :approved and (is_standard or not term.is_meaningful) { continue }
       keys.with_figures.add(term.key)
       if term.role is not :figure { keys.words.add(term.key) }
     }

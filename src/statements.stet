@@ -19,7 +19,7 @@ fn mask_names(sentence: [Term], names: [Match]) -> List<Term> {
       last.to = term.to
       last.end = term.end
     } else {
-      masked.push(Term { ..term, key: "<name>", role: :name })
+      masked.push(Term { ..term, key: "<name>", role: :name, is_meaningful: false })
     }
   }
 

@@ -13,7 +13,18 @@ pub type Role =
   | approved  // in approved standard wording
 
 // Terms that mean the same have the same key. `from..to` are letters, and `start..end` bytes.
-pub data Term { key: Text, role: Role, from: Size, to: Size, start: Size, end: Size }
+pub data Term {
+  key: Text,
+  role: Role,
+  is_meaningful: Bool,  // It's a stock or a specific word, or was before it was approved.
+  from: Size,
+  to: Size,
+  start: Size,
+  end: Size,
+}
+
+// It says something that isn't standard wording.
+pub fn Term.is_substantial(self) -> Bool { @role is :stock | :specific | :figure }
 
 pub fn Term.significant_digits(self) -> Size {
   @key.bytes.filter(byte => byte.is_digit()).trim_chars("0").size
@@ -26,9 +37,11 @@ fn role_of(word: Word) -> Role {
 }
 
 fn Term.new(word: Word) -> Term {
+  role = role_of(word)
   Term {
     key: word.key,
-    role: role_of(word),
+    role,
+    is_meaningful: role is :stock | :specific,
     from: word.from,
     to: word.to,
     start: word.start,
