@@ -264,3 +264,11 @@ test "slides that share only a disclaimer aren't related" {
     disclaimer,
   ) == []
 }
+
+test "a cell is stale even if the row gained a column, or a later cell has no figure" {
+  later = each("25.1% | 26.0%", "n.a.")
+  expect findings(
+    "Summary\nMargin | 15.0% | 16.1% | 17.3% | 18.4%",
+    "Summary\nMargin | 21.0% | 22.6% | 17.3% | {later}",
+  ) == ["figure 17.3% from slide 1"]
+}
