@@ -56,3 +56,30 @@ test "it's found whichever of the table's words are approved" (
 
   check_kept_cell_is_found(drawn, drawn.slide("Bluepeak", 2), template)
 }
+
+// What an edited cell may hold. "#" stands for a new figure.
+table Cell  | text: Str {
+  figure    | "#"
+  dash      | "–"
+  no_figure | "n.a."
+  footnoted | "# (1)"
+  with_code | "EUR #"
+}
+
+type Cells = List<Cell> where it.size <= 4
+
+// The new row has these cells in place of its first ones, and these on its end.
+test "it's found in its column whatever the other cells hold" (
+  drawn: Table,
+  replaced: Cells,
+  added: Cells,
+) {
+  one_row = Table { ..drawn, rows: 1 }
+  var cells = one_row.cells(0, 2)
+  for at, cell in replaced.first_items(cells.size) {
+    if cells[at] != "17.3" { cells[at] = cell.text.replace("#", cells[at]) }
+  }
+
+  for cell in added { cells.push(cell.text.replace("#", "99.2")) }
+  check_kept_cell_is_found(one_row, "Bluepeak financial summary\nRevenue | {cells.join(" | ")}")
+}
