@@ -37,7 +37,8 @@
 - **An equal figure is stale** if two of these hold: it's on the ancestor; the two sentences are the
   same; they share a meaningful word, even an approved one; it has three significant digits.
 - **In a row of three or more figures,** that takes one more digit for each of the two that's such a row,
-  counting unchanged neighbors' digits. Between two rows, a shared word only counts in the same column.
+  counting unchanged neighbors' digits. Between two rows, a shared word only counts in the same column,
+  counted from either end.
 - If an old sentence repeats a figure or a phrase, only its first place counts, and a row's same column.
 - **Unchanged wording is a stale description** if it has four words that aren't in the filler or stock
   lists of src/vocabulary.stet. It needs one fewer on the ancestor, and one fewer if it's a whole sentence.

@@ -272,3 +272,10 @@ test "a cell is stale even if the row gained a column, or a later cell has no fi
     "Summary\nMargin | 21.0% | 22.6% | 17.3% | {later}",
   ) == ["figure 17.3% from slide 1"]
 }
+
+test "columns are counted in a row that only has spaces" {
+  expect findings(
+    "Summary\nMargin 16.1% 17.3% 18.4%",
+    "Summary\nNet margin 22.6% 17.3% 25.1% 26.0%",
+  ) == ["figure 17.3% from slide 1"]
+}

@@ -68,6 +68,23 @@ fn Evidence.is_enough(self) -> Bool {
   signs.count(sign => sign) >= 2
 }
 
+// The terms of the old row that may be in the same column as the new row's term `at`. A row can
+// gain or lose cells at either end, so they're counted from both.
+fn same_column(statement: Statement, at: Size, original: Statement) -> List<Size> {
+  if not original.is_series { return [] }
+
+  var found = List<Size>()
+  if Size.of(original.terms.size - (statement.terms.size - at)) is some(term) { found.push(term) }
+  if statement.columns.get(at) is some(column) {
+    first = original.columns.partition_point(other => other < column)
+    for term in first..original.columns.partition_point(other => other <= column) {
+      found.push_unique(term)
+    }
+  }
+
+  found
+}
+
 // Tables hold so many numbers that some are bound to recur. So it takes more digits to stand out in
 // a series, and two rows' labels only count for a figure in the same column.
 fn weigh(run: Run, statement: Statement, original: Statement, ancestor: Size?) -> Evidence {
@@ -81,7 +98,7 @@ fn weigh(run: Run, statement: Statement, original: Statement, ancestor: Size?) -
 
   series = [statement.is_series, original.is_series].count(is_series => is_series)
   digits = statement.terms[run.at..run.at + run.size].sum(term => term.significant_digits())
-  is_same_column = statement.terms.size - run.at == original.terms.size - run.origin.term
+  is_same_column = same_column(statement, run.at, original).has(run.origin.term)
   Evidence {
     is_on_ancestor: run.origin.page == ancestor,
     is_same_statement: original.key == statement.key,
@@ -100,15 +117,15 @@ pub spec fn is_copied_figures(run: Run, sentence: [Term], pages: [Reading]) -> B
 }
 
 // The index only has a figure's first place in a statement, but a row may repeat it in the column
-// that matters, which is `from_end` terms from the row's end.
-fn with_same_column(spots: [Spot], from_end: Size, pages: [Reading]) -> List<Spot> {
+// that matters.
+fn with_same_column(spots: [Spot], statement: Statement, at: Size, pages: [Reading]) -> List<Spot> {
   claim spots.is_prefix_of(result)
 
   var all = copy spots
   for spot in spots {
-    original = pages[spot.page].statements[spot.statement]
-    column = original.terms.size - from_end
-    if original.is_series and column > spot.term { all.push(Spot { ..spot, term: column }) }
+    for term in same_column(statement, at, pages[spot.page].statements[spot.statement]) {
+      if term > spot.term { all.push(Spot { ..spot, term }) }
+    }
   }
 
   all
@@ -192,7 +209,7 @@ fn Index.run_at(self, statement: Statement, at: Size, pages: [Reading], ancestor
 
   proof has_plain_origin(self, statement, at, pages, ancestor)
   spots = try @spots_by_key.get(statement.terms[at].key)
-  origins = with_same_column(spots, statement.terms.size - at, pages)
+  origins = with_same_column(spots, statement, at, pages)
   var best: (Run, Evidence)? = none
   for index, origin in origins {
     invariant best is not none or every tried in origins[..index] {

@@ -85,22 +85,48 @@ pub data Origin { page: Size, quote: Quote }
 
 // A sentence, a bullet point or a table's row, from the section with this index. `key` stands for
 // all of its terms, and `words` are the keys of those that say what it's about. A series has
-// three figures side by side.
+// three figures side by side, and only it has `columns`, one for each term.
 pub data Statement {
   section: Size,
   terms: List<Term>,
   key: Text,
   words: Set<Text>,
   is_series: Bool,
+  columns: List<Size>,
 }
 
 pub fn key_of(sentence: [Term]) -> Text { sentence.map(term => term.key).join(" ") }
 
-fn Statement.new(section: Size, sentence: [Term]) -> Statement {
+// Counts the cells before each term. If no bars divide the row, each figure ends a cell.
+fn columns_of(row: [Term], text: Str) -> List<Size> {
+  has_bars = text[row[0].start..row[row.size - 1].end].has('|')
+  var columns: List<Size> = [0]
+  for at in 1..row.size {
+    cells = if has_bars {
+      text.bytes[row[at - 1].start..row[at].start].count(byte => byte == '|')
+    } else {
+      Int(row[at - 1].role is :figure)
+    }
+
+    columns.push(columns[at - 1] + cells)
+  }
+
+  columns
+}
+
+// `text` is the section's.
+fn Statement.new(section: Size, sentence: [Term], text: Str) -> Statement {
   words = sentence.filter(term => term.is_meaningful).map(term => term.key)
   is_series =
     sentence.split_where(term => term.role is not :figure).any(figures => figures.size >= 3)
-  Statement { section, terms: sentence, key: key_of(sentence), words: Set.of(words), is_series }
+  Statement {
+    section,
+    terms: sentence,
+    key: key_of(sentence),
+    words: Set.of(words),
+    is_series,
+    columns: if is_series { columns_of(sentence, text) } else { [] },
+  }
 }
 
 // A footer such as "Confidential | 3" or "Page 3 of 20" ends with a number that's no figure.
@@ -139,7 +165,7 @@ fn statements_in(
   section = content[index]
   if section.area.use is :names_only { return [] }
   statements.of(section, folded, deals.all_names, approved)
-    .map(sentence => Statement(index, label_page_number(sentence, section)))
+    .map(sentence => Statement(index, label_page_number(sentence, section), section.text))
 }
 
 pub data Reading {

@@ -59,7 +59,8 @@ fn ends_sentence(text: Str, word: Word, next: Word) -> Bool {
   if gap.has('\n') and not is_wrapped(before, gap, after) { return true }
 
   is_initial = before.size == 1 and starts_with_char(before, unicode.is_upper)
-  if is_initial or vocabulary.abbreviations.has(word.key) { return false }
+  is_short_in_cell = before.size <= 4 and gap.has('|')  // As in "n.a. | NM" or "Corp. | EUR 5".
+  if is_initial or is_short_in_cell or vocabulary.abbreviations.has(word.key) { return false }
   [". ", ".\n", "! ", "? "].any(stop => gap.contains(stop))
     and starts_with_char(after, unicode.is_upper)
 }
