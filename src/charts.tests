@@ -1,0 +1,54 @@
+// These tests compare two charts whose numbers are stored as PowerPoint stores them.
+import ./check
+import ./deck { Page }
+import ./names { Deals }
+import ./phrases { Phrase }
+import ./pptx
+import ./samples { Part }
+
+// The element that holds a series' numbers.
+table Values | tag: Str {
+  bars       | "val"
+  heights    | "yVal"
+  positions  | "xVal"
+  bubbles    | "bubbleSize"
+  waterfall  | "numDim"
+}
+
+fn Values.chart(self, client: Str, stored: [Text]) -> List<Page> {
+  xml = if self is :waterfall {
+    "<cx:numDim><cx:lvl>{stored.map(value => "<cx:pt>{value}</cx:pt>").join("")}</cx:lvl></cx:numDim>"
+  } else {
+    points = stored.map(value => "<c:pt><c:v>{value}</c:v></c:pt>").join("")
+    cache = "<c:numRef><c:numCache>{points}</c:numCache></c:numRef>"
+    "<c:ser><c:tx><c:v>Churn</c:v></c:tx><c:{@tag}>{cache}</c:{@tag}></c:ser>"
+  }
+
+  pptx.parse_deck(
+    samples.presentation(
+      [samples.paragraph("{client} overview")],
+      [
+        samples.links("ppt/slides/_rels/1.xml.rels", [("chart", "/chart.xml")]),
+        Part("chart.xml", "<c:chart>{xml}</c:chart>"),
+      ],
+    )
+  )
+}
+
+fn Values.stale_figures(self, old_values: [Text], new_values: [Text]) -> List<Text> {
+  deals = Deals([Phrase("Falcon")], [Phrase("Heron")])
+  outcome = check.compare(@chart("Falcon", old_values), @chart("Heron", new_values), deals, [])
+  outcome.reviews[0].leftovers.map(found => found.quote.text)
+}
+
+test "an exponent isn't a figure" {
+  expect Values.bars.stale_figures(["5.1999999999999998E-2"], ["7.0999999999999994E-2"]) == []
+}
+
+test "a value isn't a year" {
+  expect Values.bars.stale_figures(["1850", "1925"], ["1850", "1925"]) == ["1,850 | 1,925"]
+}
+
+test "a scatter chart's positions and a bubble's size are figures" {
+  expect each(Values.positions, Values.bubbles).stale_figures(["12.5"], ["12.5"]) == ["12.5"]
+}
