@@ -34,6 +34,8 @@
   month or a word such as "founded", and one or two digits that stand alone or number a list, a
   footnote or a phase. Nor is a bare number under 1,000 that ends a footer, or, in a .pptx, a slide
   number, an automatic date or a raised footnote marker.
+- **A chart's series** is read as a row of its stored values, so 5.2% is 0.052. A scatter chart's
+  x values are left out if they're all whole numbers, which are taken for years or dates.
 - **An equal figure is stale** if two of these hold: it's on the ancestor; the two sentences are the
   same; they share a meaningful word, even an approved one; it has three significant digits.
 - **In a row of three or more figures,** that takes one more digit for each of the two that's such a row,

@@ -73,12 +73,30 @@ fn points(element: Element) -> List<Text> {
   element.descendants("pt").flat_map(point => point.leaf_texts())
 }
 
+// A chart stores 0.052 as "5.1999999999999998E-2". The comma keeps 1,950 from being a year.
+fn as_typed(stored: Str) -> Text {
+  (stored.to_float() else return stored).without_exponent().with_commas()
+}
+
+fn typed_values(element: Element) -> List<Text> { points(element).map(value => as_typed(value)) }
+
+// Whole numbers along a scatter chart's x axis are years, dates or places in a list.
+fn has_figures(series_part: Element) -> Bool {
+  match series_part.name {
+    "val" | "yVal" | "bubbleSize" => true
+    "xVal" => points(series_part).any(x => x.to_float() is some(value) and value != value.trunc())
+    else => false
+  }
+}
+
 // A series reads like a table's row: its name, and then its values.
 fn collect_series(series: Element, edit page: Page) {
   var cells = List<Text>()
   for child in series.children {
-    if child.name is "tx" | "val" | "yVal" {
+    if child.name == "tx" {
       cells.append(child.descendants("v").map(value => value.text))
+    } else if has_figures(child) {
+      cells.append(typed_values(child))
     } else {
       collect_text(child, :chart, edit page)
     }
@@ -139,6 +157,7 @@ fn collect_text(element: Element, area: Area, edit page: Page) {
     "text" => page.add(area, element.text)
     "ser" => collect_series(element, edit page)
     "strCache" | "strLit" | "lvl" | "dlblRangeCache" => page.add(area, points(element).join(" | "))
+    "numDim" => page.add(area, typed_values(element).join(" | "))
     "numCache" | "numLit" => {}  // Apart from a series' values, these are an axis's years or dates.
     "v" => page.add(area, element.text)
     "Fallback" => {}  // This repeats its sibling, for older programs.
