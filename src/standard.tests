@@ -126,3 +126,8 @@ test "a template's automatic date isn't approved" {
   date = "<a:p><a:fld type='datetime4'><a:t>March 2024</a:t></a:fld></a:p>"
   expect of_pages(pptx.parse_deck(samples.presentation([date]))) == []
 }
+
+test "a sentence is approved by itself though it shares a table's row" {
+  approved = parse("Fees{each(" | ", "\t", "\u{b}")}Our fee is 1.25% of value")
+  expect stale_figures([:plain("Our fee is 1.25% of value")], :text, approved) == []
+}
