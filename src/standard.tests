@@ -131,3 +131,28 @@ test "a sentence is approved by itself though it shares a table's row" {
   approved = parse("Fees{each(" | ", "\t", "\u{b}")}Our fee is 1.25% of value")
   expect stale_figures([:plain("Our fee is 1.25% of value")], :text, approved) == []
 }
+
+// What a table of clauses may have beside one.
+table Neighbor | text: Str {
+  nothing      | ""
+  heading      | "Fees"
+  lower_case   | "see below"
+  number       | "12"
+  amount       | "$9.5m"
+}
+
+test "a sentence in a table's cell is approved whatever is in the cells beside it" (
+  left: Neighbor,
+  clause: Clause,
+  layout: Layout,
+  right: Neighbor,
+  has_heading: Bool,
+) {
+  heading: List<Run> = if has_heading { [:plain("Terms"), :line_break] } else { [] }
+  wording = heading + layout.runs(clause.text)
+  cells = [samples.paragraph(left.text), samples.rich_text(wording), samples.paragraph(right.text)]
+  row = cells.map(cell => "<a:tc><a:txBody>{cell}</a:txBody></a:tc>").join("")
+  approved = of_pages(pptx.parse_deck(samples.presentation(["<a:tr>{row}</a:tr>"])))
+  expect stale_figures(layout.runs(clause.filled_in()), :text_box, approved) == []
+  expect stale_figures([:plain("Churn was $9.5m lately")], :text, approved) == ["$9.5m"]
+}
