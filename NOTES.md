@@ -45,8 +45,9 @@
 - **Unchanged wording is a stale description** if it has four words that aren't in the filler or stock
   lists of src/vocabulary.stet. It needs one fewer on the ancestor, and one fewer if it's a whole sentence.
 - A stale figure inside a stale description is reported as both.
-- **Approved wording is cut** wherever a sentence may end, even after "144A." or "(a)". In a text file,
-  a line that begins in lower case continues the one before. A raised footnote marker needn't match.
+- **Approved wording is cut** wherever a sentence may end, even after "144A." or "(a)", and between a
+  table's cells. In a text file, a line that begins in lower case continues the one before. A raised
+  footnote marker needn't match.
 - **A bare number in approved wording** is only approved beside the wording that's next to it there. If
   there's none, as between two blanks, it's approved anywhere, unless it numbers a clause.
 - A .pptx is refused if an embedded workbook or document is damaged or encrypted, or if it has two

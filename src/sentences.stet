@@ -68,7 +68,13 @@ fn ends_sentence(text: Str, word: Word, next: Word) -> Bool {
 // In doubt, as after "Rule 144A." or "(a)", or before a number, this takes the sentence to end.
 fn may_end_sentence(text: Str, word: Word, next: Word) -> Bool {
   gap = text[word.end..next.start]
-  if ends_sentence(text, word, next) or gap.contains("\u{b}\u{b}") { return true }
+  if ends_sentence(text, word, next) { return true }
+
+  // This is how a line ends in a table's cell.
+  if gap.has('\u{b}') {
+    lines = gap.replace("\u{b}", "\n")
+    if not is_wrapped(text[word.start..word.end], lines, text[next.start..]) { return true }
+  }
 
   is_list_letter = next.key.size <= 3 and text[next.end..].starts_with(")")
   gap.bytes.any(byte => byte is '.' | '!' | '?' | ')')

@@ -8,10 +8,14 @@ import ./sentences
 import ./terms { Term }
 import ./vocabulary
 
+fn parts_of(text: Str) -> List<List<Term>> {
+  sentences.split_finely(text, letters.of(text)).map(words => terms.of(text, words))
+}
+
 // Each sentence is approved by itself, since a slide may use only part of a disclaimer. But one
 // that is just numbers is tied to its neighbors, or a clause numbered "5." would approve every 5%.
 fn sentences_of(text: Str) -> List<Phrase> {
-  parts = sentences.split_finely(text, letters.of(text)).map(words => terms.of(text, words))
+  parts = parts_of(text)
   var approved = List<Phrase>()
   for at, part in parts {
     before = parts[..at + 1].find_last_where(has_words)
@@ -27,6 +31,17 @@ fn sentences_of(text: Str) -> List<Phrase> {
   }
 
   approved
+}
+
+const cell_dividers = ascii_set("|\t")
+
+// A table's cell is approved by itself too, unless it's just numbers, which need their row.
+fn sentences_and_cells_of(text: Str) -> List<Phrase> {
+  cells = text.lines()
+    .filter(line => line.find_in(cell_dividers) is not none)
+    .flat_map(row => row.split_in(cell_dividers))
+    .filter(cell => parts_of(cell).any(has_words))
+  sentences_of(text) + cells.flat_map(cell => sentences_of(cell))
 }
 
 // A unit on a line of its own is still part of a number, and "(a)" only numbers a clause.
@@ -90,7 +105,8 @@ fn whole_words(piece: Str) -> Str {
 pub fn parse(text: Str) -> List<Phrase> {
   around_blanks(text).flat_map(piece => {
     trimmed = whole_words(piece)
-    if trimmed == piece { sentences_of(piece) } else { sentences_of(piece) + sentences_of(trimmed) }
+    approved = sentences_and_cells_of(piece)
+    if trimmed == piece { approved } else { approved + sentences_and_cells_of(trimmed) }
   })
 }
 

@@ -154,5 +154,11 @@ test "a sentence in a table's cell is approved whatever is in the cells beside i
   row = cells.map(cell => "<a:tc><a:txBody>{cell}</a:txBody></a:tc>").join("")
   approved = of_pages(pptx.parse_deck(samples.presentation(["<a:tr>{row}</a:tr>"])))
   expect stale_figures(layout.runs(clause.filled_in()), :text_box, approved) == []
-  expect stale_figures([:plain("Churn was $9.5m lately")], :text, approved) == ["$9.5m"]
+
+  // An amount that has only a blank beside it is approved anywhere, as NOTES.md says.
+  is_bare = clause is :blank and (right is :amount or (left is :amount and not has_heading))
+  expect stale_figures([:plain("Churn was $9.5m lately")], :text, approved)
+    == if is_bare { [] } else { ["$9.5m"] }
 }
+
+expect parse("[a] | 12.5% | 8.0x | [b]").map(phrase => phrase.text) == ["12.5% | 8.0x"]
