@@ -364,3 +364,10 @@ test "one leftover of any kind, on any slide, makes the exit code 1" with scenar
     expect result.stdout.ends_with("Checked 3 slides: 1 leftover.\n")
   })
 }
+
+test "a name is found across a line break that Office has escaped" with scenarios {
+  with_tool(() => {
+    write_file("new", Spot.category.holding([:plain("North_x000d_wind")]))
+    expect run_command(arguments).stdout.contains("old name in chart: North wind\n")
+  })
+}
