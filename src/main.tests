@@ -142,7 +142,15 @@ table Ending | text: Str {
   numbered   | " 2"
 }
 
-type Cut = new_run | line_break | hyphenated
+// What stands where a name is cut. Office escapes a line break in a spot that has no other way.
+table Cut        | text: Str | has_line_break: Bool {
+  new_run        | ""        | false
+  line_break     | ""        | true
+  hyphenated     | "-"       | true
+  escaped_return | "_x000d_" | false
+  escaped_feed   | "_x000A_" | false
+  escaped_tab    | "_x000B_" | false
+}
 
 // A name among other words. Each cut is made before the letter with that index, if there's one.
 data Wording { lead: Lead, name: Name, cuts: List<(Position, Cut)>, ending: Ending }
@@ -153,8 +161,8 @@ fn Wording.runs(self) -> List<Run> {
   var runs: List<Run> = [:plain(@lead.text)], from: Size = 0
   for (at, cut) in @cuts.filter(cut => cut.0 < @name.text.size).sorted_by(cut => cut.0) {
     runs.push(:plain(@name.text[from..at]))
-    if cut is :hyphenated { runs.push(:plain("-")) }
-    if cut is not :new_run { runs.push(:line_break) }
+    if not cut.text.is_empty() { runs.push(:plain(cut.text)) }
+    if cut.has_line_break { runs.push(:line_break) }
     from = at
   }
 
