@@ -35,10 +35,7 @@ fn has_text(archive: Archive, name: Str) -> Bool {
   [`"str"`, "'str'", "inlineStr"].any(sign => bytes.contains(sign))
 }
 
-// Excel writes a carriage return as "_x000D_".
-fn add_words(words: Str, edit text: Text) {
-  text.add(asides.unmarked(words).replace("_x000D_", "\r"))
-}
+fn add_words(words: Str, edit text: Text) { text.add(asides.unmarked(words)) }
 
 fn is_raised_or_lowered(run: Element) -> Bool {
   run.child("rPr") is some(properties) and properties.child("vertAlign") is not none

@@ -33,6 +33,27 @@ pub fn Element.descendants(self, name: Str) -> List<Element> {
 const blank = ascii_set(" \t\r\n")
 const name_ends = ascii_set(" \t\r\n/>=<")
 
+// Office writes a control character as "_x000D_", and an underscore that could be taken for the
+// start of one as "_x005F_".
+fn unescape(written: Str) -> Text {
+  escaped = html.unescape(written)
+  if not escaped.contains("_x00") { return escaped }
+
+  var text = "", rest = escaped[..]
+  while rest.cut_text("_x00") is (before, some(after)) {
+    text.add(before)
+    if after.get(2) == '_' and after.bytes[..2].parse_digits(16) is some(code) {
+      text.push_char(Char(u8(code)))
+      rest = after[3..]
+    } else {
+      text.add("_x00")
+      rest = after
+    }
+  }
+
+  text + rest
+}
+
 fn skip_past(edit input: scan.Scanner, end: Str) -> Text {
   skipped = input.eat_until_text(end)
   if not input.eat(end) { fail Malformed {} }
@@ -57,7 +78,7 @@ fn parse_attribute(edit input: scan.Scanner) -> (Text, Text) {
     fail Malformed {}
   }
 
-  (name, html.unescape(skip_past(edit input, quote)))
+  (name, unescape(skip_past(edit input, quote)))
 }
 
 fn parse_element(edit input: scan.Scanner) -> Element {
@@ -72,7 +93,7 @@ fn parse_element(edit input: scan.Scanner) -> Element {
   }
 
   loop {
-    element.text.add(html.unescape(input.eat_until('<')))
+    element.text.add(unescape(input.eat_until('<')))
     if input.eat("</") { break }
 
     if input.eat("<![CDATA[") {

@@ -8,6 +8,7 @@ test "elements have names, attributes, children and text" {
 }
 
 expect parse("<a/>\n<!-- saved -->\n") == Element { name: "a" }
+expect parse("<a>b_x000d_c_x005F_x000D_ _x00 _x00é_</a>").text == "b\rc_x000D_ _x00 _x00é_"
 
 test "what isn't well formed is refused" {
   expect parse(
