@@ -184,3 +184,27 @@ test "an embedded workbook that's encrypted or damaged isn't skipped" {
   other = links("ppt/slides/_rels/1.xml.rels", [("package", "../object.bin")])
   expect sections(presentation([""], [other, Part("ppt/object.bin", "anything")])) == []
 }
+
+fn has_falcon(kind: Str, name: Str, contents: [u8]) -> Bool {
+  link = links("ppt/slides/_rels/1.xml.rels", [(kind, "/{name}")])
+  sections(presentation([""], [link, Part(name, contents)])).any(text => text.ends_with(": Falcon"))
+}
+
+test "a trend line's name is read" {
+  expect has_falcon("chart", "chart.xml", "<c:trendline><c:name>Falcon</c:name></c:trendline>")
+}
+
+test "an embedded workbook's headers and text boxes are read" {
+  (name, xml) = each(
+    (
+      "xl/worksheets/sheet1.xml",
+      `<oddHeader>&amp;C&amp;"Arial,Bold"&amp;12&amp;K0000FFFalcon</oddHeader>`,
+    ),
+    ("xl/drawings/drawing1.xml", "<a:p><a:r><a:t>Falcon</a:t></a:r></a:p>"),
+  )
+  expect has_falcon("package", "model.xlsx", samples.archive([Part(name, xml)]))
+}
+
+test "an embedded presentation is read" {
+  expect has_falcon("package", "old.pptx", presentation([paragraph("Falcon")]))
+}
