@@ -12,9 +12,13 @@ pub table Spot    | place: Str                       | area: Str {
   chart_title     | "slide 2"                        | "chart"
   series_name     | "slide 2"                        | "chart"
   category        | "slide 2"                        | "chart"
+  trend_line      | "slide 2"                        | "chart"
+  label_format    | "slide 2"                        | "number format"
+  value_format    | "slide 2"                        | "number format"
   series_formula  | "slide 2"                        | "link"
   link_target     | "slide 2"                        | "link"
   tooltip         | "slide 2"                        | "link"
+  hover_tooltip   | "slide 2"                        | "link"
   comment         | "slide 2"                        | "comment"
   modern_comment  | "slide 2"                        | "comment"
   alt_text        | "slide 2"                        | "alt text"
@@ -25,13 +29,23 @@ pub table Spot    | place: Str                       | area: Str {
   inline_string   | "slide 2"                        | "embedded file"
   formula_result  | "slide 2"                        | "embedded file"
   sheet_name      | "slide 2"                        | "embedded file"
+  sheet_header    | "slide 2"                        | "embedded file"
+  sheet_box       | "slide 2"                        | "embedded file"
+  sheet_chart     | "slide 2"                        | "embedded file"
+  workbook_link   | "slide 2"                        | "embedded file"
+  workbook_title  | "slide 2"                        | "embedded file"
+  linked_as_ole   | "slide 2"                        | "embedded file"
   document        | "slide 2"                        | "embedded file"
   document_box    | "slide 2"                        | "embedded file"
   document_footer | "slide 2"                        | "embedded file"
+  deleted_text    | "slide 2"                        | "embedded file"
+  inner_workbook  | "slide 2"                        | "embedded file"
+  inner_slide     | "slide 2"                        | "embedded file"
   master          | "master (master.xml)"            | "fixed text"
   layout          | "layout (layout.xml)"            | "placeholder"
   section_name    | "presentation (main.xml)"        | "metadata"
   title_property  | "document properties (core.xml)" | "metadata"
+  strict_property | "document properties (app.xml)"  | "metadata"
 }
 
 fn field(kind: Str, text: Str) -> Text {
@@ -49,8 +63,12 @@ fn attached(kind: Str, contents: [u8], name: Str = "part.xml") -> List<u8> {
 
 fn in_series(xml: Str) -> List<u8> { attached("chart", "<c:chart><c:ser>{xml}</c:ser></c:chart>") }
 
-fn embedded(name: Str, xml: Str) -> List<u8> {
-  attached("package", samples.archive([Part(name, xml)]), "data.bin")
+fn embedded(name: Str, contents: [u8]) -> List<u8> {
+  attached("package", samples.archive([Part(name, contents)]), "data.bin")
+}
+
+fn workbook(text: Str) -> List<u8> {
+  samples.archive([Part("xl/sharedStrings.xml", "<sst><si><t>{text}</t></si></sst>")])
 }
 
 fn in_sheet(kind: Str, xml: Str) -> List<u8> {
@@ -103,10 +121,14 @@ pub fn Spot.holding(self, runs: [Run]) -> List<u8> {
     :chart_title => attached("chart", "<c:title><c:tx><c:rich>{rich}</c:rich></c:tx></c:title>")
     :series_name => in_series("<c:tx><c:v>{text}</c:v></c:tx>")
     :category => in_series("<c:cat><c:strCache><c:pt><c:v>{text}</c:v></c:pt></c:strCache></c:cat>")
+    :trend_line => in_series("<c:trendline><c:name>{text}</c:name></c:trendline>")
+    :label_format => in_series("<c:dLbls><c:numFmt formatCode='0.0\"{text}\"'/></c:dLbls>")
+    :value_format => in_series("<c:val><c:formatCode>\"{text}\"#,##0</c:formatCode></c:val>")
     :series_formula => in_series("<c:val><c:numRef><c:f>[{text}.xlsx]A!B2</c:f></c:numRef></c:val>")
     :link_target =>
       on_slide("", [links("ppt/slides/_rels/1.xml.rels", [("hyperlink", "file:{text}")])])
     :tooltip => on_slide("<a:p><a:r><a:rPr><a:hlinkClick tooltip='{text}'/></a:rPr></a:r></a:p>")
+    :hover_tooltip => on_slide("<p:cNvPr><a:hlinkHover tooltip='{text}'/></p:cNvPr>")
     :comment => attached("comments", "<p:cm><p:text>{text}</p:text></p:cm>")
     :modern_comment => attached("comments", "<p188:cm><p188:txBody>{rich}</p188:txBody></p188:cm>")
     :alt_text => on_slide("<p:cNvPr name='Picture 3' descr='{text}'/>")
@@ -117,6 +139,24 @@ pub fn Spot.holding(self, runs: [Run]) -> List<u8> {
     :inline_string => in_sheet("inlineStr", "<is>{cell_string(text)}</is>")
     :formula_result => in_sheet("str", "<f>A1</f><v>{text}</v>")
     :sheet_name => embedded("xl/workbook.xml", "<sheets><sheet name='{text}'/></sheets>")
+    :sheet_header => {
+      header = "&amp;LLEFT&amp;C{text.replace("&amp;", "&amp;&amp;")}&amp;Rright"
+      embedded(
+        "xl/worksheets/sheet1.xml",
+        "<headerFooter><oddFooter>{header}</oddFooter></headerFooter>",
+      )
+    }
+    :sheet_box => embedded("xl/drawings/drawing1.xml", "<xdr:txBody>{rich}</xdr:txBody>")
+    :sheet_chart => embedded("xl/charts/chart1.xml", "<c:title><c:rich>{rich}</c:rich></c:title>")
+    :workbook_link => {
+      link = links("xl/externalLinks/_rels/externalLink1.xml.rels", [("path", "file:{text}")])
+      attached("package", samples.archive([link]), "data.bin")
+    }
+    :workbook_title => embedded(
+      "docProps/core.xml",
+      "<cp:coreProperties><dc:title>{text}</dc:title></cp:coreProperties>",
+    )
+    :linked_as_ole => attached("oleObject", workbook(text), "data.xlsx")
     :document => embedded("word/document.xml", word_paragraph(runs))
     :document_box => {
       boxed = "<w:p><w:t>{text}</w:t></w:p>"
@@ -124,6 +164,9 @@ pub fn Spot.holding(self, runs: [Run]) -> List<u8> {
       embedded("word/document.xml", "<w:p><w:t>LEFT</w:t>{choices}<w:t>right</w:t></w:p>")
     }
     :document_footer => embedded("word/footer1.xml", word_paragraph(runs))
+    :deleted_text => embedded("word/document.xml", "<w:del><w:delText>{text}</w:delText></w:del>")
+    :inner_workbook => embedded("word/embeddings/Model.xlsx", workbook(text))
+    :inner_slide => attached("package", presentation([rich]), "old.pptx")
     :master => in_templates(rich, "")
     :layout => in_templates("", samples.shape("title", rich))
     :section_name => {
@@ -134,6 +177,10 @@ pub fn Spot.holding(self, runs: [Run]) -> List<u8> {
     :title_property => on_slide("", [
       links("_rels/.rels", [("officeDocument", "ppt/main.xml"), ("core-properties", "core.xml")]),
       Part("core.xml", "<cp:core><dc:title>{text}</dc:title></cp:core>"),
+    ])
+    :strict_property => on_slide("", [
+      links("_rels/.rels", [("officeDocument", "ppt/main.xml"), ("extendedProperties", "app.xml")]),
+      Part("app.xml", "<Properties><Company>{text}</Company></Properties>"),
     ])
   }
 }
