@@ -50,7 +50,7 @@
   footnote marker needn't match.
 - **A bare number in approved wording** is only approved beside the wording that's next to it there. If
   there's none, as between two blanks, it's approved anywhere, unless it numbers a clause.
-- A .pptx is refused if an embedded workbook or document is damaged or encrypted, or if it has two
-  parts of the same name. A file that's named like a PowerPoint file is never read as text.
+- A .pptx is refused if an embedded workbook, document or presentation is damaged or encrypted, or if it
+  has two parts of the same name. A file that's named like a PowerPoint file is never read as text.
 - A presentation with no text on its slides is refused. So is an empty list of names, and a new list
   that has every name of the old one.

@@ -8,21 +8,22 @@ pub type Use =
   | furniture  // is searched too, but is much the same on every slide
   | names_only
 
-pub table Area | label: Str        | use: Use {
-  body         | "text"            | :content
-  notes        | "notes"           | :content
-  footer       | "footer"          | :furniture
-  chart        | "chart"           | :content
-  template     | "fixed text"      | :furniture
-  placeholder  | "placeholder"     | :names_only
-  metadata     | "metadata"        | :names_only
-  comment      | "comment"         | :names_only
-  alt_text     | "alt text"        | :names_only
-  shape_name   | "shape name"      | :names_only
-  link         | "link"            | :names_only
-  embedded     | "embedded file"   | :names_only
-  field        | "automatic field" | :names_only
-  equation     | "equation"        | :names_only
+pub table Area  | label: Str        | use: Use {
+  body          | "text"            | :content
+  notes         | "notes"           | :content
+  footer        | "footer"          | :furniture
+  chart         | "chart"           | :content
+  template      | "fixed text"      | :furniture
+  placeholder   | "placeholder"     | :names_only
+  metadata      | "metadata"        | :names_only
+  comment       | "comment"         | :names_only
+  alt_text      | "alt text"        | :names_only
+  shape_name    | "shape name"      | :names_only
+  link          | "link"            | :names_only
+  embedded      | "embedded file"   | :names_only
+  field         | "automatic field" | :names_only
+  number_format | "number format"   | :names_only
+  equation      | "equation"        | :names_only
 }
 
 // In the text, a blank line ends a paragraph. `marked` is the same with its asides, or is empty if

@@ -129,6 +129,13 @@ fn collect_field(field: Element, edit page: Page) {
   page.add(:field, words.text)
 }
 
+// A chart shows what's in quotes beside each number, as in `0.0"x"`.
+fn collect_format(code: Str, edit page: Page) {
+  for at, piece in code.split('"').list() {
+    if at % 2 == 1 { page.add(:number_format, piece) }
+  }
+}
+
 // Adds the text that's only searched for names, which may be anywhere, even inside a paragraph.
 fn collect_labels(element: Element, edit page: Page) {
   match element.name {
@@ -136,7 +143,10 @@ fn collect_labels(element: Element, edit page: Page) {
       if attribute is "title" | "descr" { page.add(:alt_text, value) }
       if attribute == "name" and not is_default_name(value) { page.add(:shape_name, value) }
     }
-    "hlinkClick" => page.add(:link, element.attribute("tooltip") else "")
+    "numFmt" => collect_format(element.attribute("formatCode") else "", edit page)
+    "formatCode" => collect_format(element.text, edit page)
+    "hlinkClick" | "hlinkHover" | "hlinkMouseOver" =>
+      page.add(:link, element.attribute("tooltip") else "")
     "f" => page.add(:link, element.text)
     "fld" => if is_automatic(element) { collect_field(element, edit page) }
     "oMath" => {
@@ -154,13 +164,12 @@ fn collect_text(element: Element, area: Area, edit page: Page) {
   match element.name {
     "p" => page.add_marked(area, paragraph_text(element))
     "tr" => page.add_marked(area, row_text(element))
-    "text" => page.add(area, element.text)
+    "text" | "v" | "name" => page.add(area, element.text)
     "ser" => collect_series(element, edit page)
     "strCache" | "strLit" | "lvl" | "dlblRangeCache" => page.add(area, points(element).join(" | "))
     "numDim" => page.add(area, typed_values(element).join(" | "))
     "numCache" | "numLit" => {}  // Apart from a series' values, these are an axis's years or dates.
-    "v" => page.add(area, element.text)
-    "Fallback" => {}  // This repeats its sibling, for older programs.
+    "Fallback" => {}             // This repeats its sibling, for older programs.
     else => {
       inner_area = area_of(element, area)
       for child in element.children { collect_text(child, inner_area, edit page) }

@@ -1,5 +1,5 @@
-// Reads the text of a workbook or a document that's inside a presentation. A chart carries its
-// whole workbook with it, for any recipient to open.
+// Reads the text of an Office file that's inside a presentation, however deeply. A chart carries
+// its whole workbook with it, for any recipient to open.
 import ./asides
 import ./deck { Page }
 import ./office
@@ -7,35 +7,65 @@ import ./xml_tree { Element }
 import ./zip_archive { Archive }
 
 // Such a file is an archive, unless it's damaged or encrypted.
-fn is_workbook_or_document(name: Str) -> Bool {
-  name.lower_ascii().cut_last('.').1 is some("xlsx" | "xlsm" | "docx" | "docm")
+pub fn is_office_file(name: Str) -> Bool {
+  name.lower_ascii().cut_last('.').1
+    is some("xlsx" | "xlsm" | "docx" | "docm" | "pptx" | "pptm" | "sldx")
 }
 
 const parts_with_text: List<Text> = [
   "xl/workbook.xml",
   "xl/sharedstrings.xml",
   "xl/comments",
+  "xl/drawings/",
+  "xl/charts/",
   "word/document.xml",
   "word/header",
   "word/footer",
   "word/footnotes.xml",
   "word/endnotes.xml",
   "word/comments.xml",
+  "word/charts/",
+  "word/diagrams/data",
+  "ppt/",
+  "docprops/core.xml",
 ]
 
 // A sheet can be huge, and most keep all their text in the shared strings, so it's only parsed if
-// it may have a cell of the type "str" or "inlineStr".
+// it may have a cell of the type "str" or "inlineStr", a header or a footer.
 fn has_text(archive: Archive, name: Str) -> Bool {
+  if name.ends_with(".rels") { return true }
   if not name.ends_with(".xml") { return false }
   if not name.starts_with("xl/worksheets/") {
     return parts_with_text.any(start => name.starts_with(start))
   }
 
   bytes = office.read_bytes(archive, name)
-  [`"str"`, "'str'", "inlineStr"].any(sign => bytes.contains(sign))
+  [`"str"`, "'str'", "inlineStr", "Header>", "Footer>"].any(sign => bytes.contains(sign))
 }
 
 fn add_words(words: Str, edit text: Text) { text.add(asides.unmarked(words)) }
+
+// Skips a code's text after its "&", as in `&C`, `&12`, `&KFF0000` or `&"Arial,Bold"`.
+fn after_code(code: Str) -> Str {
+  if code.strip_prefix("\"") is some(font) { return font.cut('"').1 else "" }
+  if code.starts_with("K") and code.slice(7, code.size) is some(rest) { return rest }
+  if code.get(0) is some('0'..='9') { return code.trim_start_chars(digits) }
+  code.slice(1, code.size) else code
+}
+
+const digits = ascii_set("0123456789")
+
+// A sheet's header or footer has codes among its words, and "&&" for an ampersand.
+fn add_header(header: Str, edit text: Text) {
+  var rest = header
+  while rest.cut('&') is (before, some(code)) {
+    add_words(before, edit text)
+    text.add(if code.starts_with("&") { "&" } else { asides.mark("") })
+    rest = after_code(code)
+  }
+
+  add_words("{rest}\n\n", edit text)
+}
 
 fn is_raised_or_lowered(run: Element) -> Bool {
   run.child("rPr") is some(properties) and properties.child("vertAlign") is not none
@@ -50,6 +80,12 @@ fn add_text(element: Element, edit text: Text) {
       for child in element.children { add_text(child, edit words) }
       text.add(asides.mark(words))
     }
+    "delText" => text.add(asides.mark(element.text))  // The words around it may have replaced it.
+    "oddHeader" | "oddFooter" | "evenHeader" | "evenFooter" | "firstHeader" | "firstFooter" =>
+      add_header(element.text, edit text)
+    "coreProperties" | "strCache" => add_words("{element.leaf_texts().join("\n\n")}\n\n", edit text)
+    "Relationship" if element.attribute("TargetMode") == "External" =>
+      add_words("{office.link_text(element.attribute("Target") else "")}\n\n", edit text)
     "tab" => text.push('\t')
     "br" | "cr" => text.push('\n')
     "sheet" => add_words("{element.attribute("name") else ""}\n\n", edit text)
@@ -71,12 +107,15 @@ fn end_paragraph(edit text: Text) {
 }
 
 pub fn collect(file_name: Str, bytes: [u8], edit page: Page) {
+  max_depth 10  // A ZIP file can be made to hold itself.
+
   claim if succeeds { office.skipped_nothing() }
 
-  if not zip_archive.is_archive(bytes) and not is_workbook_or_document(file_name) { return }
+  if not zip_archive.is_archive(bytes) and not is_office_file(file_name) { return }
 
   archive = zip_archive.open(bytes)
   for name in archive.names() {
+    if is_office_file(name) { collect(name, office.read_bytes(archive, name), edit page) }
     if not has_text(archive, name) { continue }
     var text = ""
     add_text(office.read_xml(archive, name), edit text)

@@ -27,6 +27,9 @@ pub fn read_xml(archive: Archive, name: Str) -> Element {
 // `kind` is the last word of the type's URL. `target` is a part's name, unless it's external.
 pub data Relationship { id: Text, kind: Text, target: Text, is_external: Bool }
 
+// An external target, as a person would read it.
+pub fn link_text(target: Str) -> Text { target.percent_decode_lenient().utf8_lossy() }
+
 fn resolve(folder: Str, target: Str) -> Text {
   path = if target.starts_with("/") { "{target}" } else { "{folder}/{target}" }
   var steps = List<Str>()

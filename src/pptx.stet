@@ -27,8 +27,9 @@ fn read_part(archive: Archive, first_name: Str, first_area: Area, edit page: Pag
     drawing.collect(office.read_xml(archive, name), area, edit page)
     for link in office.relationships(archive, name) {
       if link.is_external {
-        page.add(:link, link.target.percent_decode_lenient().utf8_lossy())
-      } else if link.kind == "package" {
+        page.add(:link, office.link_text(link.target))
+      } else if link.kind == "package"
+          or (link.kind == "oleObject" and embedded.is_office_file(link.target)) {
         embedded.collect(link.target, office.read_bytes(archive, link.target), edit page) catch _ {
           fail BadPart { name: link.target }
         }
@@ -51,10 +52,14 @@ fn slide_names(presentation: Element, links: [Relationship]) -> List<Text> {
   })
 }
 
+// A file that's saved as "Strict Open XML" has the last two.
+const property_kinds =
+  "core-properties extended-properties custom-properties extendedProperties customProperties"
+
 // The parts that belong to no slide.
 table Shared   | label: Str            | relationships: Str {
   presentation | "presentation"        | "officeDocument"
-  properties   | "document properties" | "core-properties extended-properties custom-properties"
+  properties   | "document properties" | property_kinds
   master       | "master"              | "slideMaster notesMaster handoutMaster"
   layout       | "layout"              | "slideLayout"
   theme        | "theme"               | "theme"
