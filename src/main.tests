@@ -379,3 +379,13 @@ test "a name is found across a line break that Office has escaped" with scenario
     expect run_command(arguments).stdout.contains("old name in chart: North wind\n")
   })
 }
+
+test "a name is traced to an old slide that has it within a longer name" with scenarios {
+  with_tool(() => {
+    write_file("falcon", "Northwind Foods\nNorthwind")
+    write_file("old", "Agenda\n---\nAbout Northwind Foods")
+    write_file("new", "Northwind Software")
+    expect run_command(arguments).stdout
+      .contains("from: old slide 2, text: About Northwind Foods\n")
+  })
+}
