@@ -279,3 +279,33 @@ test "columns are counted in a row that only has spaces" {
     "Summary\nNet margin 22.6% 17.3% 25.1% 26.0%",
   ) == ["figure 17.3% from slide 1"]
 }
+
+// Names that hold one another, or that only seem to.
+table Company | text: Str {
+  oak         | "Oak"
+  red_oak     | "Red Oak"
+  oak_bank    | "Oak Bank"
+  whole       | "Red Oak Bank"
+  oakland     | "Oakland"
+}
+
+test "a name is traced to an old slide just if one has it" (
+  old_slides: List<Company>,
+  left: Company,
+) {
+  outcome = compare(
+    plain_text.parse_deck(old_slides.map(company => "See {company.text}").join("\n---\n")),
+    plain_text.parse_deck(left.text),
+    Deals(Company.all.map(company => Phrase(company.text)), [Phrase("Heron")]),
+    [],
+  )
+
+  [found] = outcome.reviews[0].leftovers else panic("there should be one finding")
+  holders = old_slides.filter(company => " {company.text} ".contains(" {left.text} "))
+  expect (found.origin is none) == holders.is_empty()
+  if found.origin is some(origin) {
+    expect holders.any(company => company.text == origin.quote.text)
+    :slide(number) = outcome.old_places[origin.page] else panic("the origin should be a slide")
+    expect old_slides[number - 1].text == origin.quote.text
+  }
+}
