@@ -65,7 +65,7 @@ src/guarantees.stet, and on `compare` in src/check.stet.
 | Proved | Where that stops |
 |-|-|
 | Each appearance of a name that only the old deal lists gets a finding on its slide, by itself or within a longer old name. The exception is one inside an undivided name of the new deal, which is never reported. | Which punctuation divides a name is only tested. So is finding a name that includes a raised footnote marker. |
-| Each name that's reported is the old deal's own, and stands where it's quoted from. If the finding gives an old slide, that slide has the same name where it's quoted from. | That it gives an old slide whenever one has the name is only tested. |
+| Each name that's reported is the old deal's own, and stands where it's quoted from. If the finding gives an old slide, that slide has the name where it's quoted from, by itself or within a longer one. | That it gives an old slide whenever one has the name is only tested. |
 | No part of a stale figure is a number that lies in approved phrases. | Cutting a file into those phrases is only tested, as is matching them across footnote markers. |
 | The terms of each stale figure or description stand on both slides that the finding names, and its two quotes are of those terms. | Tidying a quote, and adding the words around it, are only tested. |
 | A figure that's also on the slide's ancestor is reported if its sentence is unchanged, or if it has three significant digits. That takes one more digit if it's in a row of figures, and one more if the ancestor has such a row. On an unedited slide, one finding may stand for it. | Choosing the ancestor is only tested. So are the other rules for figures, and that a stale description is ever found. |

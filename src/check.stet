@@ -40,7 +40,7 @@ type Source {
 spec fn Source.is_of(self, contents: [Content], deals: Deals, approved: [Phrase]) -> Bool {
   @pages.size == contents.size
     and (every at, page in @pages { page.is_of(contents[at], deals, approved) })
-    and @mentions.is_of(@pages)
+    and @mentions.is_of(@pages, deals.old_only)
     and @figures.is_of(@pages)
 }
 
@@ -52,24 +52,24 @@ fn Source.new(contents: [Content], deals: Deals, approved: [Phrase]) -> Source {
     figures: figures.Index(pages),
     descriptions: descriptions.Index(pages),
     ancestors: ancestors.Index(pages.map(page => page.fingerprint())),
-    mentions: mentions.Index(pages),
+    mentions: mentions.Index(pages, deals.old_only),
     pages,
   }
 }
 
-// The leftover names and quotes the mention, and its origin is an old mention of the same name.
+// The leftover names and quotes the mention, and its origin is an old mention that has that name.
 spec fn Leftover.reports(self, mention: Mention, old_pages: [Reading], deals: Deals) -> Bool {
   name = deals.old_only.get(mention.found.phrase) else return false
   @kind is :name(listed_as)
     and listed_as == name.text
     and @quote == mention.quote
     and if @origin is some(origin) {
-      mentions.is_origin_of(mention.found.phrase, origin, old_pages)
+      mentions.is_origin_of(mention.found.phrase, origin, old_pages, deals.old_only)
     }
 }
 
 fn Source.stale_name(self, mention: Mention, deals: Deals, ancestor: Size?) -> Leftover {
-  claim if @mentions.is_of(@pages) { result.reports(mention, @pages, deals) }
+  claim if @mentions.is_of(@pages, deals.old_only) { result.reports(mention, @pages, deals) }
 
   Leftover {
     kind: :name(deals.old_only[mention.found.phrase].text),
@@ -211,7 +211,7 @@ spec fn Source.misses_no_plain_figure(self, review: Review, page: Reading) -> Bo
 }
 
 fn Source.review(self, page: Reading, deals: Deals) -> Review {
-  claim if @mentions.is_of(@pages) { result.is_of(page, @pages, deals) }
+  claim if @mentions.is_of(@pages, deals.old_only) { result.is_of(page, @pages, deals) }
   claim @misses_no_plain_figure(result, page)
 
   ancestor = @ancestors.ancestor(page.fingerprint())
@@ -225,7 +225,7 @@ fn Source.review(self, page: Reading, deals: Deals) -> Review {
 }
 
 fn review(content: Content, source: Source, deals: Deals, approved: [Phrase]) -> Review {
-  claim if source.mentions.is_of(source.pages) {
+  claim if source.mentions.is_of(source.pages, deals.old_only) {
     result.is_of(Reading(content, deals, approved), source.pages, deals)
   }
 

@@ -9,20 +9,35 @@ pub type Index {
   by_quote: Map<(Int, Quote), List<Origin>> = Map(),
 }
 
-// The old page mentions that name, with that quote.
-pub spec fn is_origin_of(name: Int, origin: Origin, pages: [Reading]) -> Bool {
+// The name is `whole`, or part of it.
+fn holds(whole: Phrase, name: Phrase) -> Bool {
+  claim result == any at in 0..whole.letters.size { phrases.appears(name, whole.letters, at) }
+
+  for at in 0..whole.letters.size {
+    if name.stands_at(whole.letters, at) { return true }
+  }
+
+  false
+}
+
+// The old page mentions that name, or a longer one that holds it, with that quote.
+pub spec fn is_origin_of(name: Int, origin: Origin, pages: [Reading], old_only: [Phrase]) -> Bool {
   page = pages.get(origin.page) else return false
   any mention in page.mentions {
-    mention.found.phrase == name and mention.quote == origin.quote
+    mention.quote == origin.quote
+      and (mention.found.phrase == name
+        or (old_only.get(mention.found.phrase) is some(whole)
+          and old_only.get(name) is some(part)
+          and holds(whole, part)))
   }
 }
 
-pub spec fn Index.is_of(self, pages: [Reading]) -> Bool {
+pub spec fn Index.is_of(self, pages: [Reading], old_only: [Phrase]) -> Bool {
   (every name, origins in @by_name {
-    every origin in origins { is_origin_of(name, origin, pages) }
+    every origin in origins { is_origin_of(name, origin, pages, old_only) }
   })
     and every key, origins in @by_quote {
-      every origin in origins { is_origin_of(key.0, origin, pages) }
+      every origin in origins { is_origin_of(key.0, origin, pages, old_only) }
     }
 }
 
@@ -36,16 +51,20 @@ fn add_origin(edit origins: List<Origin>, origin: Origin) {
   origins.push(origin)
 }
 
-pub fn Index.new(pages: [Reading]) -> Index {
-  claim result.is_of(pages)
+pub fn Index.new(pages: [Reading], old_only: [Phrase]) -> Index {
+  claim result.is_of(pages, old_only)
 
   var index = Index {}
   for page, reading in pages {
     for mention in reading.mentions {
-      name = Int(mention.found.phrase)
+      whole = Int(mention.found.phrase)
       origin = Origin { page, quote: mention.quote }
-      add_origin(edit index.by_name.get_or_insert(name, []), origin)
-      add_origin(edit index.by_quote.get_or_insert((name, mention.quote), []), origin)
+      add_origin(edit index.by_quote.get_or_insert((whole, mention.quote), []), origin)
+      for name in 0..old_only.size {
+        if holds(old_only[whole], old_only[name]) {
+          add_origin(edit index.by_name.get_or_insert(name, []), origin)
+        }
+      }
     }
   }
 
@@ -64,10 +83,11 @@ pub fn Index.origin_of(self, mention: Mention, ancestor: Size?) -> Origin? {
   origins.max_by(origin => (origin.page == ancestor, origin.quote.area == mention.quote.area))
 }
 
-// A name that only stands inside a longer one has no mention of its own, but it has been seen.
 pub fn Index.unseen(self, old_only: [Phrase]) -> List<Text> {
-  seen = @by_name.map((name, _) => old_only[name].letters)
-  old_only
-    .filter(name => seen.all(longer => phrases.find(longer, [copy name]).is_empty()))
-    .map(name => name.text)
+  var names = List<Text>()
+  for at, name in old_only {
+    if not @by_name.has(at) { names.push(name.text) }
+  }
+
+  names
 }
