@@ -51,3 +51,5 @@ test "each term can be quoted" (pieces: List<Text>, number: u16) {
   text = pieces.join("{number}")
   expect all_terms(text).all(term => text.slice(term.start, term.end) is not none)
 }
+
+expect figures(each("A B2B vendor", "FY25 % of total", "2025 % change")) == []
