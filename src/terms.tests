@@ -53,3 +53,14 @@ test "each term can be quoted" (pieces: List<Text>, number: u16) {
 }
 
 expect figures(each("A B2B vendor", "FY25 % of total", "2025 % change")) == []
+
+test "a period or a code isn't a figure, whatever follows it" {
+  code = each("Q3", "H1", "FY25", "CY2025", "B2B", "m2m", "Y2K")
+  rest = each("", " % of total", " bps", " million users", " × growth", " M&A")
+  expect figures("Mix in {code}{rest}") == []
+}
+
+test "an amount is a figure, whatever letters stand for its currency" {
+  amount = each("500m", "50 million", "2.5bn", "2000 million")
+  expect keys("Debt of {each("R", "Rs", "USD", "US$", "c")}{amount}") == keys(amount)
+}
