@@ -30,10 +30,10 @@
   for more, and footers, names and wholly approved sentences don't count. They must share a quarter of
   the shorter, with their figures or without.
 - **Figures are equal** if their numbers and units are, so "$1,200.0m" is "€1200 million".
-- **These aren't figures:** a number joined to the letters before it (Q3), a year that doesn't follow a
-  month or a word such as "founded", and one or two digits that stand alone or number a list, a
-  footnote or a phase. Nor is a bare number under 1,000 that ends a footer, or, in a .pptx, a slide
-  number, an automatic date or a raised footnote marker.
+- **These aren't figures:** a number joined to the letters before it (Q3, B2B) unless it's an amount
+  (R500m), a year that doesn't follow a month or a word such as "founded", and one or two digits that
+  stand alone or number a list, a footnote or a phase. Nor is a bare number under 1,000 that ends a
+  footer, or, in a .pptx, a slide number, an automatic date or a raised footnote marker.
 - **A chart's series** is read as a row of its stored values, so 5.2% is 0.052. A scatter chart's
   x values are left out if they're all whole numbers, which are taken for years or dates.
 - **An equal figure is stale** if two of these hold: it's on the ancestor; the two sentences are the

@@ -69,7 +69,17 @@ fn Number.currency_start(self) -> Size? {
 // `words` is 1 for a unit such as "million", and 0 for a sign.
 data Unit { key: Text, end: Size, words: Size }
 
+// Like the numbers in "FY25" and "B2B", but not the one in "R500m".
+fn Number.is_in_code(self) -> Bool {
+  before = @words.get(@at - 1) else return false
+  before.end == @word().start
+    and (vocabulary.periods.has(before.key) or (before.key.size == 1 and @word().key == "2"))
+}
+
 fn Number.unit(self) -> Unit? {
+  is_heading = @is_year() and @text_after().starts_with(" %")  // As in "2025 % change".
+  if is_heading or @is_in_code() { return none }
+
   var after = @text_after().trim_prefix(" ").trim_prefix("\u{a0}")
   match try after.next_char() {
     '%' => return Unit { key: "%", end: @text.size - after.size, words: 0 }

@@ -38,6 +38,9 @@ pub const counters: Set<Text> = set_of("""
   slide stage step table tier top week year
   """)
 
+// A number that's joined to one of these names a period, as in "FY25".
+pub const periods: Set<Text> = set_of("cy fy h q")
+
 // A year soon after one of these dates an event, and isn't the heading of a column.
 pub const dating: Set<Text> = set_of("""
   acquired appointed est established founded incorporated ipo joined launched listed opened since
