@@ -8,3 +8,5 @@ test "swapping a name doesn't change a statement" {
   expect keys("Northwind Foods's plants", names) == ["<name>", "s", "plants"]
   expect keys("3M's plants", names) == ["<name>", "s", "plants"]
 }
+
+expect keys("Sales of $12.3M", ["3M"]) == ["sales", "of", "12.3m"]
