@@ -6,13 +6,19 @@ import ./sentences
 import ./standard
 import ./terms { Term }
 
+// A figure has to be wholly in the name, since "$12.3M" doesn't mention 3M.
+fn is_part_of(term: Term, name: Match, folded: [Letter]) -> Bool {
+  if term.role is not :figure { return name.from < term.to }
+  folded[name.from].start <= term.start and term.end <= folded[name.to - 1].end
+}
+
 // All names get one key, and a name of several words becomes one term. So a sentence in which only
 // the client's name was swapped counts as unchanged.
-fn mask_names(sentence: [Term], names: [Match]) -> List<Term> {
+fn mask_names(sentence: [Term], names: [Match], folded: [Letter]) -> List<Term> {
   var masked = List<Term>()
   for term in sentence {
     next_name = names.get(names.partition_point(name => name.to <= term.from))
-    is_in_name = next_name is some(name) and name.from < term.to
+    is_in_name = next_name is some(name) and is_part_of(term, name, folded)
     if not is_in_name {
       masked.push(term)
     } else if edit masked.last() is some(last) and last.role is :name {
@@ -41,6 +47,6 @@ pub fn of(
 
   named = phrases.find(folded, names)
   masked = sentences.split(section.text, folded)
-    .map(words => mask_names(terms.of(section.text, words), named))
+    .map(words => mask_names(terms.of(section.text, words), named, folded))
   standard.mark(masked, section, folded, approved)
 }
