@@ -389,3 +389,17 @@ test "a name is traced to an old slide that has it within a longer name" with sc
       .contains("from: old slide 2, text: About Northwind Foods\n")
   })
 }
+
+test "a presentation that was saved as XML isn't read as text" with scenarios {
+  with_tool(() => {
+    write_file("new", "<?xml version='1.0'?><a:r><a:t>Fal</a:t></a:r><a:r><a:t>con</a:t></a:r>")
+    expect run_command(arguments) == refusal("new: isn't an unencrypted .pptx file or Unicode text")
+  })
+}
+
+test "an error page that's named like a slide show is refused" with scenarios {
+  with_tool(() => {
+    write_file("new.ppsm", "Please sign in")
+    expect run_command("old new.ppsm --old-names falcon --new-names heron").exit_code == 2
+  })
+}
