@@ -403,3 +403,13 @@ test "an error page that's named like a slide show is refused" with scenarios {
     expect run_command("old new.ppsm --old-names falcon --new-names heron").exit_code == 2
   })
 }
+
+test "only plain text under a plain name is read as text" with scenarios {
+  extension = each("txt", "pptx", "PPTM", "ppt", "potx", "potm", "pot", "ppsx", "ppsm", "pps")
+  start = each("", "<5% churn", "<?xml version='1.0'?>", "\n<!DOCTYPE html>", "<HTML lang='en'>")
+  with_tool(() => {
+    write_file("new.{extension}", "{start}\nHeron")
+    result = run_command("old new.{extension} --old-names falcon --new-names heron")
+    expect result.exit_code == if extension == "txt" and start is "" | "<5% churn" { 0 } else { 2 }
+  })
+}
