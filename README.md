@@ -36,8 +36,8 @@ if the check couldn't be made.
   equations, automatic dates, charts' number formats, document properties and the text and links of
   embedded .xlsx, .docx and .pptx files are searched for names. **Pictures, logos and other embedded
   objects (such as .xls and .xlsb) aren't read.** Nor are add-ins' data, a workbook's formulas and named
-  ranges, or a part that's left in the file but no longer in the presentation. A .ppt, PDF, damaged or
-  encrypted file is refused.
+  ranges, or a part that's left in the file but no longer in the presentation. A .ppt, PDF, XML, HTML,
+  damaged or encrypted file is refused.
 - **Or a text file,** like those in example/. A line of `---` or a form feed separates slides. A line
   that begins with `Notes:` or `Footer:` starts that part of the slide.
 - **Each deal's names,** one on each line. List every form that's used, such as both "Northwind Foods"

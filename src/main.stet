@@ -39,7 +39,14 @@ fn read_bytes(file: cli.File) -> List<u8> {
 
 // A failed download may leave an error page under a presentation's name, which isn't its text.
 fn has_powerpoint_name(name: Str) -> Bool {
-  name.lower_ascii().cut_last('.').1 is some("pptx" | "pptm" | "potx" | "ppsx" | "ppt")
+  name.lower_ascii().cut_last('.').1
+    is some("ppt" | "pptx" | "pptm" | "pot" | "potx" | "potm" | "pps" | "ppsx" | "ppsm")
+}
+
+// In a presentation that was saved as XML or as a web page, tags may cut any word.
+fn is_markup(text: Str) -> Bool {
+  start = text.trim_start().first_bytes(20).lower_ascii()
+  ["<?xml", "<!doctype", "<html"].any(tag => start.starts_with(tag))
 }
 
 fn parse_deck(name: Str, bytes: [u8]) -> List<Page> {
@@ -47,7 +54,10 @@ fn parse_deck(name: Str, bytes: [u8]) -> List<Page> {
   claim if succeeds { pptx.parse_deck never failed }
 
   if zip_archive.is_archive(bytes) or has_powerpoint_name(name) { return pptx.parse_deck(bytes) }
-  plain_text.parse_deck(plain_text.decode(bytes))
+
+  text = plain_text.decode(bytes)
+  if is_markup(text) { fail plain_text.NotText {} }
+  plain_text.parse_deck(text)
 }
 
 fn read_pages(file: cli.File) -> List<Page> {
