@@ -39,3 +39,5 @@ test "the longest phrase wins, and ones that only overlap are both found" {
   expect found("Red Oak Bank, Oak", ["Oak", "Red Oak", "Red", "Oak Bank"])
     == ["Red Oak", "Oak Bank", "Oak"]
 }
+
+expect found("Hale ＆ Co", ["Hale & Co"]) == ["Hale ＆ Co"]
