@@ -41,3 +41,12 @@ test "the longest phrase wins, and ones that only overlap are both found" {
 }
 
 expect found("Hale ＆ Co", ["Hale & Co"]) == ["Hale ＆ Co"]
+
+test "a phrase is found whichever of its characters are full-width" (is_wide: [Bool; 18]) {
+  name = "O'Hale & Co-op 3.5"
+  written = Text.from_chars(List.filled_by(name.size, at => {
+    if is_wide[at] and name[at] != ' ' { Char(u32(name[at]) + 0xfee0) } else { Char(name[at]) }
+  }))
+
+  expect found("See {written} now", [name]) == [copy written]
+}
