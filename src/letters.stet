@@ -28,7 +28,7 @@ fn shape_of(char: Char) -> Shape {
     'a'..='z' => :lower
     'A'..='Z' => :upper
     '0'..='9' => :digit
-    '&' => :ampersand
+    '&' | '＆' => :ampersand
     else => if Int(char) < 128 { :separator } else { shape_beyond_ascii(char) }
   }
 }
@@ -67,7 +67,7 @@ fn gap_between(before: Shape, between: Str, shape: Shape, after: Shape) -> Gap {
   // "&" is read as a word of its own, or "R&D" would hold the name "Rand".
   if before is :ampersand or shape is :ampersand { return :space }
   if between.is_empty() { return gap_at_change(before, shape, after) }
-  if before is :digit and shape is :digit and between is "." | "," { return :seam }
+  if before is :digit and shape is :digit and between is "." | "．" | "," { return :seam }
 
   var gap = Gap.seam
   for char in between.chars {
@@ -81,7 +81,7 @@ fn gap_between(before: Shape, between: Str, shape: Shape, after: Shape) -> Gap {
 
 // Returns a letter in lower case and without accents. One such as "ß" becomes several.
 fn plain_form(char: Char) -> Text {
-  if char == '&' { return "and" }
+  if char is '&' | '＆' { return "and" }
   if Int(char) < 128 { return "{char.lower_ascii()}" }
   text_search.fold(unicode.fold_full(unicode.nfkd("{char}")))
 }
@@ -108,7 +108,7 @@ pub fn of(text: Str) -> List<Letter> {
     }
 
     // A decimal point is kept, so that 1.5 isn't 15.
-    if gap is :seam and between == "." {
+    if gap is :seam and between is "." | "．" {
       letters.push(Letter { char: '.', gap, start: previous_end, end: start })
     }
 
