@@ -1,9 +1,8 @@
 // Finds the old slide that a new one was copied from, by the words and figures that they share.
 // Several new slides may have the same ancestor.
 
-// The keys of the terms that tell a page from others. Pages are also compared by their words alone,
-// since a table is still the same table when all its figures have been updated.
-pub data Fingerprint { with_figures: Set<Text> = Set(), words: Set<Text> = Set() }
+// The keys of the terms that tell a page from others.
+pub data Fingerprint { figures: Set<Text> = Set(), words: Set<Text> = Set() }
 
 // The old pages, by one of their sets of keys.
 type Lookup { pages_by_key: Map<Text, List<Size>>, page_weights: List<Int> }
@@ -26,45 +25,59 @@ fn Lookup.new(pages: [Set<Text>]) -> Lookup {
   lookup
 }
 
-// Two pages are close if a quarter of the shorter is in the other.
-data Likeness { similarity: F64 = 0.0, is_close: Bool = false }
+// The weight of the keys that two pages have in common, and of each page's keys.
+data Overlap { common: Int, new_page: Int, old_page: Int }
+
+fn Overlap.plus(self, other: Overlap) -> Overlap {
+  Overlap {
+    common: @common + other.common,
+    new_page: @new_page + other.new_page,
+    old_page: @old_page + other.old_page,
+  }
+}
+
+// A quarter of the shorter page is in the other.
+fn Overlap.is_enough(self) -> Bool { @common > 0 and 4 * @common >= min(@new_page, @old_page) }
+
+fn Overlap.similarity(self) -> F64 {
+  if @common == 0 { 0.0 } else { F64(@common) / F64(@new_page + @old_page) }
+}
 
 // Returns one for each old page.
-fn Lookup.likenesses(self, keys: Set<Text>) -> List<Likeness> {
-  var shared_weights = List.filled(@page_weights.size, 0)
+fn Lookup.overlaps(self, keys: Set<Text>) -> List<Overlap> {
+  new_page = @total_weight(keys)
+  var overlaps = @page_weights.map(old_page => Overlap { common: 0, new_page, old_page })
   for key in keys {
     pages = @pages_by_key.get(key) else continue
     weight = @weight(key)
-    for page in pages { shared_weights[page] += weight }
+    for page in pages { overlaps[page].common += weight }
   }
 
-  own_weight = @total_weight(keys)
-  List.filled_by(shared_weights.size, page => {
-    common = shared_weights[page]
-    if common == 0 { return Likeness {} }
-    Likeness {
-      similarity: F64(common) / F64(own_weight + @page_weights[page]),
-      is_close: 4 * common >= min(own_weight, @page_weights[page]),
-    }
-  })
+  overlaps
 }
 
-pub type Index { with_figures: Lookup, words: Lookup }
+pub type Index { figures: Lookup, words: Lookup }
 
-pub fn Index.new(pages: [Fingerprint]) -> Index {
-  Index {
-    with_figures: Lookup(pages.map(page => page.with_figures)),
-    words: Lookup(pages.map(page => page.words)),
+pub fn Index.new(take pages: List<Fingerprint>) -> Index {
+  var figures = List<Set<Text>>(), words = List<Set<Text>>()
+  for page in take pages {
+    figures.push(take page.figures)
+    words.push(take page.words)
   }
+
+  Index { figures: Lookup(figures), words: Lookup(words) }
 }
 
-// Returns the most similar page, of those that are close with their figures or without.
-pub fn Index.ancestor(self, fingerprint: Fingerprint) -> Size? {
-  by_words = @words.likenesses(fingerprint.words)
+// Returns the most similar page, of those that share enough. Pages are compared with their figures
+// and without, since a table is still the same table when all its figures have been updated.
+pub fn Index.ancestor(self, keys: Fingerprint) -> Size? {
+  figures = @figures.overlaps(keys.figures)
   var best: Size? = none, best_similarity = 0.0
-  for page, likeness in @with_figures.likenesses(fingerprint.with_figures) {
-    similarity = likeness.similarity + by_words[page].similarity
-    if (likeness.is_close or by_words[page].is_close) and similarity > best_similarity {
+  for page, words in @words.overlaps(keys.words) {
+    whole = words.plus(figures[page])
+    if not words.is_enough() and not whole.is_enough() { continue }
+    similarity = words.similarity() + whole.similarity()
+    if similarity > best_similarity {
       best = page
       best_similarity = similarity
     }

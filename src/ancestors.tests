@@ -1,7 +1,7 @@
 fn keys(text: Str) -> Fingerprint {
   terms = text.words().map(word => copy word)
   words = terms.filter(term => not term[0].is_digit())
-  Fingerprint { with_figures: Set.of(terms), words: Set.of(words) }
+  Fingerprint { figures: Set.of(terms.filter(term => term[0].is_digit())), words: Set.of(words) }
 }
 
 fn ancestor_of(slide: Str, old_slides: [Str]) -> Size? {

@@ -204,8 +204,7 @@ pub fn Reading.fingerprint(self) -> Fingerprint {
     for term in statement.terms {
       if term.role is :filler | :name { continue }
       if term.role is :approved and (is_standard or not term.is_meaningful) { continue }
-      keys.with_figures.add(term.key)
-      if term.role is not :figure { keys.words.add(term.key) }
+      if term.role is :figure { keys.figures.add(term.key) } else { keys.words.add(term.key) }
     }
   }
 
