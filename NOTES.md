@@ -11,6 +11,18 @@
 - **Does a name appear in text that PowerPoint made up?** We say not in a slide's automatic number, nor
   in a shape's default name, such as "Chevron 4" when the old client was Chevron. src/drawing.stet
   lists the default names, in English only. Any other shape name is searched.
+- **Should the report say what it couldn't read?** We say no. A picture, an embedded .xls or .xlsb, an
+  add-in's data or a slide that a script took off the slide list can hold an old name, and the verdict
+  is still "no leftovers". A warning for each would be safer, but most presentations would get several.
+- **Should one encrypted embedded file stop the whole check?** We say yes, by rule 6. The alternative
+  is to report on the rest, name that file and still exit with 2.
+- **Should a number that has only blanks beside it be approved everywhere?** We say yes, by rule 3. But
+  then a template's row "Stake | [x] | 12.5% | [y]" hides every stale 12.5%. The alternative is to
+  approve it nowhere, which reports it in that row too.
+- **Is "E³ Capital" the name "E3 Capital"?** We say only if it's an ordinary 3 that's raised, and the name has no raised
+  footnote marker between its words. Listing both forms finds it in every case.
+- **Is "14" a figure if it has a paragraph to itself,** above a caption such as "plants"? We say no,
+  since page and section numbers look the same, so it's missed if it's stale.
 
 ## Rules that must always hold
 1. A name that belongs only to the old deal is reported wherever it appears, even as a possessive or
@@ -24,6 +36,7 @@
 ## Other rules
 - **Names** match whole words, or parts that a capital or a digit sets off, as in "FalconCo". "&" is
   "and". A hyphen or a line break may cut a word, but a space may not. Approval never excuses a name.
+  The old name "3M" is reported in "$12.3M", but no name keeps that from being a figure.
 - **Raised or lowered text** may start or end a name. A name is looked for with all the raised footnote
   markers in it and with none, so "E3" is found if its 3 is raised. The character "³" isn't a 3.
 - **A slide's ancestor** is the old slide that shares the most with it for their size. Rare words count
