@@ -1,28 +1,11 @@
 # Notes
 
 ## Open questions
-- **Is an old name a leftover when it's part of a longer name of the new deal?** Say the old deal has
-  "Delta" and the new one "Delta Dental". We say no, or each mention of the new client would be a
-  finding. No paragraph break or added punctuation may divide the longer name. A lone hyphen,
-  underscore or apostrophe joins, as in "delta-dental.com". "Delta" anywhere else is reported.
-- **What about a slide that nobody edited?** The spec speaks of details whose surroundings were
-  edited, but a forgotten slide is the worst leftover of all. It gets one finding, unless it holds
-  nothing but standard wording.
-- **Does a name appear in text that PowerPoint made up?** We say not in a slide's automatic number, nor
-  in a shape's default name, such as "Chevron 4" when the old client was Chevron. src/drawing.stet
-  lists the default names, in English only. Any other shape name is searched.
-- **Should the report say what it couldn't read?** We say no. A picture, an embedded .xls or .xlsb, an
-  add-in's data or a slide that a script took off the slide list can hold an old name, and the verdict
-  is still "no leftovers". A warning for each would be safer, but most presentations would get several.
-- **Should one encrypted embedded file stop the whole check?** We say yes, by rule 6. The alternative
-  is to report on the rest, name that file and still exit with 2.
-- **Should a number that has only blanks beside it be approved everywhere?** We say yes, by rule 3. But
-  then a template's row "Stake | [x] | 12.5% | [y]" hides every stale 12.5%. The alternative is to
-  approve it nowhere, which reports it in that row too.
-- **Is "E³ Capital" the name "E3 Capital"?** We say only if it's an ordinary 3 that's raised, and the name has no raised
-  footnote marker between its words. Listing both forms finds it in every case.
-- **Is "14" a figure if it has a paragraph to itself,** above a caption such as "plants"? We say no,
-  since page and section numbers look the same, so it's missed if it's stale.
+- **Is the file's thumbnail a picture that wasn't read?** We say no. PowerPoint draws it from the first
+  slide, and nearly every file has one, so the line would always be printed. But a file that was
+  edited by a script may keep the old cover there.
+- **Should the readable parts of a damaged embedded file be searched?** We say no. The whole file is
+  passed over, so a name in it only shows once the file is mended.
 
 ## Rules that must always hold
 1. A name that belongs only to the old deal is reported wherever it appears, even as a possessive or
@@ -31,14 +14,26 @@
 3. Approved standard wording never counts as a stale figure.
 4. Reordering the slides of either presentation changes only the locations of findings.
 5. A figure or a description is only reported if it really stands where the finding says it came from.
-6. A presentation that has leftovers, or that couldn't be read, is never called clean.
+6. A presentation that has leftovers, or that couldn't be read, is never called clean. An incomplete
+   check never says "no leftovers" or exits with 0.
+7. A presentation with a picture, an embedded object or an unlisted slide that wasn't read always has a
+   "Not read" line for it.
 
 ## Other rules
 - **Names** match whole words, or parts that a capital or a digit sets off, as in "FalconCo". "&" is
   "and". A hyphen or a line break may cut a word, but a space may not. Approval never excuses a name.
   The old name "3M" is reported in "$12.3M", but no name keeps that from being a figure.
+- **An old name inside a longer name of the new deal** isn't a leftover, like "Delta" in "Delta Dental".
+  No paragraph break or added punctuation may divide the longer name. A lone hyphen, underscore or
+  apostrophe joins, as in "delta-dental.com".
+- **Text that PowerPoint made up** isn't searched: a slide's automatic number, and a shape's default
+  name, such as "Chevron 4". src/drawing.stet lists the default names, in English only.
+- **An add-in's tags** are searched for names, both their names and their values. A standard file's
+  tags approve nothing.
 - **Raised or lowered text** may start or end a name. A name is looked for with all the raised footnote
-  markers in it and with none, so "E3" is found if its 3 is raised. The character "³" isn't a 3.
+  markers in it and with none, so "E3" is found if its 3 is raised. The character "³" isn't a 3. A name
+  with both a raised letter and a marker between its words is only found if both forms are listed.
+- **A slide that nobody edited** gets one finding, unless it holds nothing but standard wording.
 - **A slide's ancestor** is the old slide that shares the most with it for their size. Rare words count
   for more, and footers, names and wholly approved sentences don't count. They must share a quarter of
   the shorter, with their figures or without.
@@ -63,7 +58,16 @@
   footnote marker needn't match.
 - **A bare number in approved wording** is only approved beside the wording that's next to it there. If
   there's none, as between two blanks, it's approved anywhere, unless it numbers a clause.
-- A .pptx is refused if an embedded workbook, document or presentation is damaged or encrypted, or if it
-  has two parts of the same name. A file that's named like a PowerPoint file is never read as text.
+- **Pictures that weren't read** include fills, backgrounds, linked pictures and an object's preview.
+  **Embedded objects** include video, sound and controls. Those in a slide's notes, charts, diagrams or
+  embedded files are given as that slide's. Places that have the same name are given once.
+- **An unlisted slide** is one that the slide list leaves out, though it's in the file's folder of
+  slides or the presentation still refers to it.
+- **A damaged or encrypted embedded file** makes the check of the new presentation incomplete, and is
+  passed over in the old one or a standard file. If it's inside another, the outer one is still read.
+  An object of a kind that we can't search counts as damaged only if we try to open it and can't.
+- A .pptx is refused if any other part that's read is damaged, if such a part or an embedded file is
+  missing, or if it has two parts of the same name. A file that's named like a PowerPoint file is never
+  read as text.
 - A presentation with no text on its slides is refused. So is an empty list of names, and a new list
   that has every name of the old one.
