@@ -33,9 +33,9 @@ if the check couldn't be made.
 ## What it reads
 - **A .pptx file.** Slides (hidden ones too), tables, diagrams, charts, notes, footers and the fixed
   text of masters and layouts are searched for everything. Comments, alt text, shape names, links,
-  equations, automatic dates, charts' number formats, document properties and the text and links of
+  equations, automatic dates, charts' number formats, add-ins' tags, document properties and the text and links of
   embedded .xlsx, .docx and .pptx files are searched for names. **Pictures, logos and other embedded
-  objects (such as .xls and .xlsb) aren't read.** Nor are add-ins' data, a workbook's formulas and named
+  objects (such as .xls and .xlsb) aren't read.** Nor are add-ins' other data, a workbook's formulas and named
   ranges, or a part that's left in the file but no longer in the presentation. A .ppt, PDF, XML, HTML,
   damaged or encrypted file is refused.
 - **Or a text file,** like those in example/. A line of `---` or a form feed separates slides. A line
@@ -75,7 +75,7 @@ src/guarantees.stet, and on `compare` in src/check.stet.
 
 Reading the files is only tested, and so is reducing text to letters and terms, which is what sees
 through case, possessives and line breaks. Besides fixed cases, the tests draw:
-- .pptx files with an old name in one of 43 spots, cut into runs and lines, raised, or beside a footnote marker
+- .pptx files with an old name in one of 46 spots, cut into runs and lines, raised, or beside a footnote marker
 - files of approved wording and slides that use it, each as text or .pptx
 - pairs of presentations with one planted figure or description, which has to be found just when NOTES.md says
 - tables with one unedited cell, whatever their size, their other cells and the words that are approved

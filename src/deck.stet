@@ -24,6 +24,7 @@ pub table Area  | label: Str        | use: Use {
   field         | "automatic field" | :names_only
   number_format | "number format"   | :names_only
   equation      | "equation"        | :names_only
+  tag           | "metadata"        | :names_only
 }
 
 // In the text, a blank line ends a paragraph. `marked` is the same with its asides, or is empty if

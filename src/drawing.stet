@@ -143,6 +143,9 @@ fn collect_labels(element: Element, edit page: Page) {
       if attribute is "title" | "descr" { page.add(:alt_text, value) }
       if attribute == "name" and not is_default_name(value) { page.add(:shape_name, value) }
     }
+    "tag" => for (attribute, value) in element.attributes {
+      if attribute is "name" | "val" { page.add(:tag, value) }
+    }
     "numFmt" => collect_format(element.attribute("formatCode") else "", edit page)
     "formatCode" => collect_format(element.text, edit page)
     "hlinkClick" | "hlinkHover" | "hlinkMouseOver" =>

@@ -41,6 +41,9 @@ pub table Spot    | place: Str                       | area: Str {
   deleted_text    | "slide 2"                        | "embedded file"
   inner_workbook  | "slide 2"                        | "embedded file"
   inner_slide     | "slide 2"                        | "embedded file"
+  tag_value       | "slide 2"                        | "metadata"
+  tag_name        | "slide 2"                        | "metadata"
+  file_tag        | "presentation (main.xml)"        | "metadata"
   master          | "master (master.xml)"            | "fixed text"
   layout          | "layout (layout.xml)"            | "placeholder"
   section_name    | "presentation (main.xml)"        | "metadata"
@@ -167,6 +170,16 @@ pub fn Spot.holding(self, runs: [Run]) -> List<u8> {
     :deleted_text => embedded("word/document.xml", "<w:del><w:delText>{text}</w:delText></w:del>")
     :inner_workbook => embedded("word/embeddings/Model.xlsx", workbook(text))
     :inner_slide => attached("package", presentation([rich]), "old.pptx")
+    :tag_value => attached("tags", "<p:tagLst><p:tag name='MODEL' val='{text}'/></p:tagLst>")
+    :tag_name => attached("tags", "<p:tagLst><p:tag name='{text}' val='1'/></p:tagLst>")
+    :file_tag => on_slide("", [
+      links("ppt/_rels/main.xml.rels", [
+        ("slide", "slides/2.xml"),
+        ("slide", "slides/1.xml"),
+        ("tags", "tags.xml"),
+      ]),
+      Part("ppt/tags.xml", "<p:tagLst><p:tag name='MODEL' val='{text}'/></p:tagLst>"),
+    ])
     :master => in_templates(rich, "")
     :layout => in_templates("", samples.shape("title", rich))
     :section_name => {

@@ -413,3 +413,21 @@ test "only plain text under a plain name is read as text" with scenarios {
     expect result.exit_code == if extension == "txt" and start is "" | "<5% churn" { 0 } else { 2 }
   })
 }
+
+test "a model's path in a shape's tag is searched for names" with scenarios {
+  with_tool(() => {
+    write_file("new", Spot.tag_value.holding([:plain("Northwind_model_v12.xlsx")]))
+    result = run_command(arguments)
+    expect result.exit_code == 1
+    expect result.stdout.starts_with("slide 2\n  old name in metadata: Northwind\n")
+  })
+}
+
+test "a template's tags approve nothing" with scenarios {
+  with_tool(() => {
+    write_file("old", "Falcon\nOur fee is 1.25%")
+    write_file("new", "Heron\nOur fee is 1.25%")
+    write_file("template", Spot.tag_value.holding([:plain("Our fee is 1.25%")]))
+    expect run_command("{arguments} --standard template").exit_code == 1
+  })
+}

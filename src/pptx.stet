@@ -14,6 +14,7 @@ table attached_area(relationship: Str) -> Area? {
   "diagramData"                             => Area.body
   "chart" or "chartEx" or "chartUserShapes" => Area.chart
   "comments"                                => Area.comment
+  "tags"                                    => Area.tag
   else                                      => none
 }
 
@@ -86,7 +87,16 @@ fn read_shared(archive: Archive, name: Str, kind: Shared) -> Page {
     page.add(:metadata, text)
   }
 
-  if kind is :master | :layout { read_part(archive, name, :template, edit page) }
+  if kind is :master | :layout {
+    read_part(archive, name, :template, edit page)
+  } else {
+    for link in office.relationships(archive, name) {
+      if link.kind == "tags" and not link.is_external {
+        read_part(archive, link.target, :tag, edit page)
+      }
+    }
+  }
+
   page
 }
 

@@ -111,11 +111,11 @@ pub fn parse(text: Str) -> List<Phrase> {
 }
 
 // Wording is approved with its footnote markers and without them. An automatic date only says when
-// the file was saved.
+// the file was saved, and an add-in's tags are no wording.
 pub fn of_pages(pages: [Page]) -> List<Phrase> {
   pages
     .flat_map(page => page.sections)
-    .filter(section => section.area is not :field)
+    .filter(section => section.area is not :field | :tag)
     .flat_map(section => parse(section.text) + parse(section.marked))
 }
 
