@@ -35,7 +35,7 @@ if the check couldn't be made.
   text of masters and layouts are searched for everything. Comments, alt text, shape names, links,
   equations, automatic dates, charts' number formats, add-ins' tags, document properties and the text and links of
   embedded .xlsx, .docx and .pptx files are searched for names. **Pictures, logos and other embedded
-  objects (such as .xls and .xlsb) aren't read.** Nor are add-ins' other data, a workbook's formulas and named
+  objects (such as .xls and .xlsb) aren't read,** and the report says where they are. Nor are add-ins' other data, a workbook's formulas and named
   ranges, or a part that's left in the file but no longer in the presentation. A .ppt, PDF, XML, HTML,
   damaged or encrypted file is refused.
 - **Or a text file,** like those in example/. A line of `---` or a form feed separates slides. A line

@@ -6,7 +6,7 @@
 part guarantees
 
 import ./ancestors
-import ./deck { Area, Content, Page, Place, Quote, Section }
+import ./deck { Area, Content, Page, Place, Quote, Section, Unread }
 import ./descriptions
 import ./figures
 import ./letters
@@ -235,12 +235,13 @@ fn review(content: Content, source: Source, deals: Deals, approved: [Phrase]) ->
 }
 
 // There's a review for each of `new_places`. `unseen_names` are those of the old deal's own names
-// that aren't in its presentation.
+// that aren't in its presentation, and `unread` is what wasn't searched in the new one.
 pub data Outcome {
   reviews: List<Review>,
   new_places: List<Place>,
   old_places: List<Place>,
   unseen_names: List<Text>,
+  unread: List<(Unread, Place)>,
 }
 
 pub spec fn Outcome.is_clean(self) -> Bool {
@@ -305,5 +306,6 @@ pub fn compare(old_pages: [Page], new_pages: [Page], deals: Deals, approved: [Ph
     new_places: new_pages.map(page => page.place),
     old_places: old_contents.map(content => place_of(content, old_pages)),
     unseen_names: source.mentions.unseen(deals.old_only),
+    unread: new_pages.flat_map(page => page.unread.map(kind => (kind, page.place))),
   }
 }

@@ -47,7 +47,12 @@ pub fn Place.label(self) -> Text {
   }
 }
 
-pub data Page { place: Place, sections: Content = [] }
+// What a page may hold that can't be searched. The report lists them in this order.
+pub type Unread = picture | object
+
+pub data Page { place: Place, sections: Content = [], unread: List<Unread> = [] }
+
+pub fn Page.note_unread(edit self, kind: Unread) { @unread.push_unique(kind) }
 
 // Each area has one section, so that a name can be followed from one text box into the next.
 fn Page.append(edit self, area: Area, text: Str, marked: Str) {

@@ -136,7 +136,8 @@ fn collect_format(code: Str, edit page: Page) {
   }
 }
 
-// Adds the text that's only searched for names, which may be anywhere, even inside a paragraph.
+// Adds the text that's only searched for names, and notes pictures. Both may be anywhere, even
+// inside a paragraph.
 fn collect_labels(element: Element, edit page: Page) {
   match element.name {
     "cNvPr" => for (attribute, value) in element.attributes {
@@ -151,6 +152,7 @@ fn collect_labels(element: Element, edit page: Page) {
     "hlinkClick" | "hlinkHover" | "hlinkMouseOver" =>
       page.add(:link, element.attribute("tooltip") else "")
     "f" => page.add(:link, element.text)
+    "pic" | "blip" => page.note_unread(:picture)
     "fld" => if is_automatic(element) { collect_field(element, edit page) }
     "oMath" => {
       runs = element.descendants("t").map(run => asides.unmarked(run.text))

@@ -1,15 +1,35 @@
 // Reads the text of an Office file that's inside a presentation, however deeply. A chart carries
 // its whole workbook with it, for any recipient to open.
 import ./asides
-import ./deck { Page }
+import ./deck { Page, Unread }
 import ./office
 import ./xml_tree { Element }
 import ./zip_archive { Archive }
 
+fn extension(name: Str) -> Text { name.cut_last('.').1.map(end => end.lower_ascii()) else "" }
+
 // Such a file is an archive, unless it's damaged or encrypted.
 pub fn is_office_file(name: Str) -> Bool {
-  name.lower_ascii().cut_last('.').1
-    is some("xlsx" | "xlsm" | "docx" | "docm" | "pptx" | "pptm" | "sldx")
+  extension(name) is "xlsx" | "xlsm" | "docx" | "docm" | "pptx" | "pptm" | "sldx"
+}
+
+// An .xlsb is an archive too, but its cells aren't XML. Other programs' files have other folders.
+fn is_searchable(file_name: Str, archive: Archive) -> Bool {
+  if archive.has("xl/workbook.bin") { return false }
+  is_office_file(file_name)
+    or archive.names()
+      .any(name => name.cut('/').0 is "xl" | "word" | "ppt" and extension(name) is "xml" | "rels")
+}
+
+const picture_extensions = "bmp emf emz gif jpeg jpg png svg tif tiff wdp webp wmf wmz"
+
+// Says what a part of an embedded file is, if it's something that can't be searched.
+fn unread_kind(name: Str) -> Unread? {
+  if name.starts_with("docprops/thumbnail.") { return none }
+  if picture_extensions.words().has(extension(name)) { return :picture }
+
+  is_object = ["/embeddings/", "/media/", "/activex/"].any(folder => name.contains(folder))
+  if is_object and not name.ends_with("/") { :object } else { none }
 }
 
 const parts_with_text: List<Text> = [
@@ -111,11 +131,19 @@ pub fn collect(file_name: Str, bytes: [u8], edit page: Page) {
 
   claim if succeeds { office.skipped_nothing() }
 
-  if not zip_archive.is_archive(bytes) and not is_office_file(file_name) { return }
+  if not zip_archive.is_archive(bytes) and not is_office_file(file_name) {
+    return page.note_unread(:object)
+  }
 
   archive = zip_archive.open(bytes)
+  if not is_searchable(file_name, archive) { page.note_unread(:object) }
   for name in archive.names() {
-    if is_office_file(name) { collect(name, office.read_bytes(archive, name), edit page) }
+    if is_office_file(name) {
+      collect(name, office.read_bytes(archive, name), edit page)
+    } else if unread_kind(name) is some(kind) {
+      page.note_unread(kind)
+    }
+
     if not has_text(archive, name) { continue }
     var text = ""
     add_text(office.read_xml(archive, name), edit text)

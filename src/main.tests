@@ -1,7 +1,7 @@
 // These tests run the real main on a simulated machine.
 import server/scenarios { CommandResult, main_host, read_file, run_command, write_file }
 import ./hiding { Spot }
-import ./samples { Run }
+import ./samples { Part, Run }
 
 const arguments = "old new --old-names falcon --new-names heron"
 
@@ -429,5 +429,31 @@ test "a template's tags approve nothing" with scenarios {
     write_file("new", "Heron\nOur fee is 1.25%")
     write_file("template", Spot.tag_value.holding([:plain("Our fee is 1.25%")]))
     expect run_command("{arguments} --standard template").exit_code == 1
+  })
+}
+
+test "pictures and objects that weren't read leave the exit code as it was" with scenarios {
+  with_tool(() => {
+    write_file(
+      "new",
+      samples.presentation(
+        [samples.paragraph("Heron"), ""],
+        [
+          samples.links("ppt/slides/_rels/2.xml.rels", [("image", "/a.png"), ("image", "/b.png")]),
+          samples.links("ppt/slides/_rels/1.xml.rels", [
+            ("image", "/a.png"),
+            ("package", "/e.xlsb"),
+          ]),
+          Part("e.xlsb", samples.archive([Part("xl/workbook.bin", "Northwind")])),
+        ],
+      ),
+    )
+    expected = """
+      Not read: pictures on slide 1, slide 2.
+      Not read: embedded objects on slide 2.
+      Checked 2 slides: no leftovers.
+
+      """
+    expect run_command(arguments) == CommandResult { stdout: expected }
   })
 }

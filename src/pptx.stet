@@ -18,6 +18,30 @@ table attached_area(relationship: Str) -> Area? {
   else                                      => none
 }
 
+// Notes what a link leads to, if that can't be searched.
+fn note_unread(archive: Archive, link: Relationship, edit page: Page) {
+  match link.kind {
+    "image" | "hdphoto" => page.note_unread(:picture)
+    "oleObject" | "control" | "media" | "video" | "audio" | "model3d" => if not link.is_external {
+      page.note_unread(:object)
+    }
+
+    // These have no text of their own, but may have pictures.
+    "vmlDrawing" | "diagramDrawing" | "themeOverride" => if office.relationships(
+      archive, link.target,
+    ).any(inner => inner.kind == "image") {
+      page.note_unread(:picture)
+    }
+    else => {}
+  }
+}
+
+fn is_embedded_file(link: Relationship) -> Bool {
+  not link.is_external
+    and (link.kind == "package"
+      or (link.kind == "oleObject" and embedded.is_office_file(link.target)))
+}
+
 // Reads a part, and all that's attached to it.
 fn read_part(archive: Archive, first_name: Str, first_area: Area, edit page: Page) {
   claim if succeeds { office.skipped_nothing() }
@@ -27,15 +51,15 @@ fn read_part(archive: Archive, first_name: Str, first_area: Area, edit page: Pag
     (name, area) = copy parts[at]
     drawing.collect(office.read_xml(archive, name), area, edit page)
     for link in office.relationships(archive, name) {
-      if link.is_external {
-        page.add(:link, office.link_text(link.target))
-      } else if link.kind == "package"
-          or (link.kind == "oleObject" and embedded.is_office_file(link.target)) {
+      if link.is_external { page.add(:link, office.link_text(link.target)) }
+      if is_embedded_file(link) {
         embedded.collect(link.target, office.read_bytes(archive, link.target), edit page) catch _ {
           fail BadPart { name: link.target }
         }
-      } else if attached_area(link.kind) is some(attached) {
+      } else if not link.is_external and attached_area(link.kind) is some(attached) {
         parts.push_unique((link.target, attached))
+      } else {
+        note_unread(archive, link, edit page)
       }
     }
 
@@ -93,6 +117,8 @@ fn read_shared(archive: Archive, name: Str, kind: Shared) -> Page {
     for link in office.relationships(archive, name) {
       if link.kind == "tags" and not link.is_external {
         read_part(archive, link.target, :tag, edit page)
+      } else {
+        note_unread(archive, link, edit page)
       }
     }
   }
@@ -113,7 +139,7 @@ fn shared_pages(archive: Archive) -> List<Page> {
     }
   }
 
-  pages.filter(page => not page.sections.is_empty())
+  pages.filter(page => not page.sections.is_empty() or not page.unread.is_empty())
 }
 
 pub fn parse_deck(bytes: [u8]) -> List<Page> {

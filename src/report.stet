@@ -1,7 +1,7 @@
 // Writes the findings for a person to read.
 import printf
 import ./check { Kind, Leftover, Outcome, Review }
-import ./deck { Place }
+import ./deck { Place, Unread }
 
 fn label(kind: Kind) -> Str {
   match kind {
@@ -46,6 +46,21 @@ fn describe(review: Review, place: Place, old_places: [Place]) -> List<Text> {
   lines + [""]
 }
 
+// Two layouts may have the same name, which is given once.
+fn labels(places: [Place]) -> Text { Set.of(places.map(place => place.label())).keys().join(", ") }
+
+fn unread_line(kind: Unread, outcome: Outcome) -> Text? {
+  places = outcome.unread.filter(found => found.0 == kind).map(found => found.1)
+  if places.is_empty() { return none }
+
+  what = match kind {
+    :picture => "pictures on {labels(places)}"
+    :object => "embedded objects on {labels(places)}"
+  }
+
+  "Not read: {what}."
+}
+
 fn verdict(outcome: Outcome) -> Text {
   claim (result == "no leftovers") == outcome.is_clean()
 
@@ -75,7 +90,7 @@ fn lines_of(outcome: Outcome) -> List<Text> {
   warnings = outcome.unseen_names.map(
     name => "Check the spelling of \"{name}\", which isn't in the old presentation."
   )
-  lines + warnings + [summary(outcome)]
+  lines + warnings + Unread.all.filter_map(kind => unread_line(kind, outcome)) + [summary(outcome)]
 }
 
 pub fn render(outcome: Outcome) -> Text {

@@ -1,0 +1,126 @@
+// These tests put what can't be searched in a presentation, and read the report's last lines.
+import ./check
+import ./names { Deals }
+import ./phrases { Phrase }
+import ./pptx
+import ./report
+import ./samples { Part, links, paragraph }
+
+// The parts that can refer to something, in the order of the findings.
+table Holder   | path: Str  | place: Str {
+  first_slide  | "slides/2" | "slide 1"
+  notes        | "notes"    | "slide 1"
+  second_slide | "slides/1" | "slide 2"
+  chart        | "chart"    | "slide 2"
+  diagram      | "diagram"  | "slide 2"
+  master       | "master"   | "master (master.xml)"
+  layout       | "layout"   | "layout (Cover)"
+  other_layout | "other"    | "layout (Cover)"
+}
+
+fn Holder.own_links(self) -> List<(Str, Str)> {
+  match self {
+    :first_slide => [("notesSlide", "/ppt/notes.xml")]
+    :second_slide => [("chart", "/ppt/chart.xml"), ("diagramData", "/ppt/diagram.xml")]
+    :master => [("slideLayout", "layout.xml"), ("slideLayout", "other.xml")]
+    else => []
+  }
+}
+
+// `line` is what the report should call the item, if anything.
+table Item        | kind: Str       | target: Str         | line: Str {
+  picture         | "image"         | "/logo.png"         | "pictures"
+  linked_picture  | "image"         | "file:logo.png"     | "pictures"
+  preview         | "vmlDrawing"    | "/preview.vml"      | "pictures"
+  inner_picture   | "package"       | "/with_logo.docx"   | "pictures"
+  binary_workbook | "package"       | "/model.xlsb"       | "embedded objects"
+  renamed_binary  | "package"       | "/binary.xlsx"      | "embedded objects"
+  old_workbook    | "oleObject"     | "/model.xls"        | "embedded objects"
+  packaged_object | "package"       | "/model.xls"        | "embedded objects"
+  other_archive   | "package"       | "/plan.vsdx"        | "embedded objects"
+  inner_object    | "package"       | "/with_object.docx" | "embedded objects"
+  video           | "video"         | "/clip.mp4"         | "embedded objects"
+  workbook        | "package"       | "/model.xlsx"       | ""
+  ole_workbook    | "oleObject"     | "/model.xlsx"       | ""
+  linked_workbook | "oleObject"     | "file:model.xls"    | ""
+  plain_theme     | "themeOverride" | "/override.xml"     | ""
+}
+
+fn zipped(names: [Str]) -> List<u8> { samples.archive(names.map(name => Part(name, "<a/>"))) }
+
+fn targets() -> List<Part> {
+  [
+    Part("logo.png", "picture"),
+    Part("preview.vml", "<xml/>"),
+    links("_rels/preview.vml.rels", [("image", "logo.png")]),
+    Part("with_logo.docx", zipped(["word/document.xml", "word/media/image1.PNG"])),
+    Part("model.xlsb", zipped(["xl/workbook.bin", "xl/theme/theme1.xml"])),
+    Part("binary.xlsx", zipped(["xl/workbook.bin"])),
+    Part("model.xls", "binary"),
+    Part("plan.vsdx", zipped(["visio/document.xml"])),
+    Part("with_object.docx", zipped(["word/document.xml", "word/embeddings/oleObject1.bin"])),
+    Part("clip.mp4", "video"),
+    Part("model.xlsx", zipped(["xl/workbook.xml", "xl/media/", "docProps/thumbnail.jpeg"])),
+    Part("override.xml", "<a:themeOverride/>"),
+  ]
+}
+
+fn presentation_with(items: [(Holder, Item)]) -> List<u8> {
+  var parts = targets()
+  parts.push(links("ppt/_rels/main.xml.rels", [
+    ("slide", "slides/2.xml"),
+    ("slide", "slides/1.xml"),
+    ("slideMaster", "master.xml"),
+  ]))
+
+  for holder in Holder.all {
+    added = items.filter(item => item.0 == holder).map(item => (item.1.kind, item.1.target))
+    path = "ppt/{holder.path}.xml"
+    (folder, file) = path.cut_last('/')
+    parts.push(links("{folder}/_rels/{file else ""}.rels", holder.own_links() + added))
+    parts.push(
+      Part(path, if holder is :layout | :other_layout { "<cSld name='Cover'/>" } else { "<a/>" })
+    )
+  }
+
+  samples.presentation(["", ""], parts)
+}
+
+fn report_lines(old_file: [u8], new_file: [u8]) -> List<Text> {
+  old_pages = pptx.parse_deck(old_file)
+  deals = Deals([Phrase("Falcon")], [Phrase("Heron")])
+  outcome = check.compare(old_pages, pptx.parse_deck(new_file), deals, [])
+  report.render(outcome).lines().map(line => copy line)
+}
+
+// The old presentation lacks the old name, so each report begins with this.
+const warning = "Check the spelling of \"Falcon\", which isn't in the old presentation."
+
+test "the report lists just what wasn't read in the new presentation" (
+  old_items: List<(Holder, Item)>,
+  new_items: List<(Holder, Item)>,
+) {
+  var expected: List<Text> = [warning]
+  for line in ["pictures", "embedded objects"] {
+    var places = Holder.all
+      .filter(holder => new_items.any(item => item.0 == holder and item.1.line == line))
+      .map(holder => holder.place)
+    places.dedup()
+    if not places.is_empty() { expected.push("Not read: {line} on {places.join(", ")}.") }
+  }
+
+  expected.push("Checked 2 slides: no leftovers.")
+  expect report_lines(presentation_with(old_items), presentation_with(new_items)) == expected
+}
+
+test "a picture is noted in a theme, and in a shape that has no link" {
+  bytes = samples.presentation(
+    [paragraph("Heron") + each("<p:pic/>", "<p:bg><a:blip/></p:bg>")],
+    [
+      links("ppt/_rels/main.xml.rels", [("slide", "slides/1.xml"), ("theme", "theme.xml")]),
+      Part("ppt/theme.xml", "<a:theme/>"),
+      links("ppt/_rels/theme.xml.rels", [("image", "paper.png")]),
+    ],
+  )
+  expect report_lines(bytes, bytes)[1] == "Not read: pictures on slide 1, theme (theme.xml)."
+}
