@@ -33,10 +33,8 @@ if the check couldn't be made.
 ## What it reads
 - **A .pptx file.** Slides (hidden ones too), tables, diagrams, charts, notes, footers and the fixed
   text of masters and layouts are searched for everything. Comments, alt text, shape names, links,
-  equations, automatic dates, charts' number formats, add-ins' tags, document properties and the text and links of
-  embedded .xlsx, .docx and .pptx files are searched for names. **Pictures, logos and other embedded
-  objects (such as .xls and .xlsb) aren't read,** and the report says where they are. Nor are add-ins' other data, a workbook's formulas and named
-  ranges, or a part that's left in the file but no longer in the presentation. A .ppt, PDF, XML, HTML,
+  equations, automatic dates, charts' number formats, add-ins' tags, document properties and the text
+  and links of embedded .xlsx, .docx and .pptx files are searched for names. A .ppt, PDF, XML, HTML,
   damaged or encrypted file is refused.
 - **Or a text file,** like those in example/. A line of `---` or a form feed separates slides. A line
   that begins with `Notes:` or `Footer:` starts that part of the slide.
@@ -45,6 +43,19 @@ if the check couldn't be made.
   begins with `# ` is a comment.
 - **Approved standard wording,** if you have any, as text or .pptx, such as the bank's template.
   `--standard` can be repeated. Each sentence is approved by itself, and `[square brackets]` are blanks.
+
+## What it doesn't read
+Just before its last line, the report says what it couldn't search in the new presentation:
+
+    Not read: pictures on slide 1, slide 4, master (slideMaster1.xml).
+    Not read: embedded objects on slide 5.
+    Not read: 2 slides that are in the file but not in the presentation.
+
+Pictures include logos, and the objects are those of other kinds, such as .xls and .xlsb. These lines
+don't change the exit code.
+
+There's no such line for add-ins' other data, macros, the file's thumbnail, a workbook's formulas and
+named ranges, or a part other than a slide that's left in the file, though none of them is read.
 
 ## What it reports
 | Finding | What it is |

@@ -77,6 +77,19 @@ fn slide_names(presentation: Element, links: [Relationship]) -> List<Text> {
   })
 }
 
+// A script that removes a slide often leaves its part in the file, with or without a link to it.
+fn unlisted_slides(archive: Archive, listed: [Text], links: [Relationship]) -> List<Page> {
+  shown = Set.of(listed.map(name => name.lower_ascii()))
+  linked = Set.of(links.filter(link => link.kind == "slide").map(link => link.target.lower_ascii()))
+  archive.names()
+    .filter(name => not shown.has(name) and (linked.has(name) or is_named_like_slide(name)))
+    .map(name => Page { place: :elsewhere(name), unread: [:unlisted_slide] })
+}
+
+fn is_named_like_slide(name: Str) -> Bool {
+  name.cut_last('/').0 == "ppt/slides" and name.ends_with(".xml")
+}
+
 // A file that's saved as "Strict Open XML" has the last two.
 const property_kinds =
   "core-properties extended-properties custom-properties extendedProperties customProperties"
@@ -152,12 +165,14 @@ pub fn parse_deck(bytes: [u8]) -> List<Page> {
   presentation = office.read_xml(archive, main.target)
   if presentation.name != "presentation" { fail NotAPresentation {} }
 
+  links = office.relationships(archive, main.target)
+  listed = slide_names(presentation, links)
   var pages = List<Page>()
-  for index, name in slide_names(presentation, office.relationships(archive, main.target)) {
+  for index, name in listed {
     var page = Page { place: :slide(index + 1) }
     read_part(archive, name, :body, edit page)
     pages.push(page)
   }
 
-  pages + shared_pages(archive)
+  pages + shared_pages(archive) + unlisted_slides(archive, listed, links)
 }

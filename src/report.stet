@@ -56,6 +56,10 @@ fn unread_line(kind: Unread, outcome: Outcome) -> Text? {
   what = match kind {
     :picture => "pictures on {labels(places)}"
     :object => "embedded objects on {labels(places)}"
+    :unlisted_slide => {
+      slides = places.size.with_noun("slide that is", "slides that are")
+      "{slides} in the file but not in the presentation"
+    }
   }
 
   "Not read: {what}."

@@ -124,3 +124,33 @@ test "a picture is noted in a theme, and in a shape that has no link" {
   )
   expect report_lines(bytes, bytes)[1] == "Not read: pictures on slide 1, theme (theme.xml)."
 }
+
+// How a slide may be left in the file, or seem to be. "#" stands for its number.
+table Removal | target: Str        | is_linked: Bool | is_in_file: Bool {
+  off_list    | "slides/Old#.xml"  | true            | true
+  elsewhere   | "archive/old#.xml" | true            | true
+  unlinked    | "slides/old#.xml"  | false           | true
+  deleted     | "slides/old#.xml"  | true            | false
+}
+
+test "each slide that's in the file but not on the slide list is counted" (
+  removals: List<Removal>,
+) {
+  var targets: List<Text> = ["SLIDES/1.xml"], parts = List<Part>()
+  for number, removal in removals {
+    target = removal.target.replace("#", "{number}")
+    if removal.is_linked { targets.push(target) }
+    if removal.is_in_file { parts.push(Part("ppt/{target}", "<p:sld/>")) }
+  }
+
+  parts.push(links("ppt/_rels/main.xml.rels", targets.map(target => ("slide", target[..]))))
+  parts.push(links("ppt/slides/_rels/1.xml.rels", []))
+  bytes = samples.presentation([paragraph("Heron")], parts)
+  lines: List<Text> = match removals.count(removal => removal.is_in_file) {
+    0 => []
+    1 => ["Not read: 1 slide that is in the file but not in the presentation."]
+    count => ["Not read: {count} slides that are in the file but not in the presentation."]
+  }
+
+  expect report_lines(bytes, bytes)[1..] == lines + ["Checked 1 slide: no leftovers."]
+}
