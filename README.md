@@ -28,7 +28,7 @@ Checked 4 slides: 4 leftovers.
 ```
 
 The old presentation comes first. The exit code is 0 if there are no leftovers, 1 if there are, and 2
-if the check couldn't be made.
+if the check couldn't be made or is incomplete.
 
 ## What it reads
 - **A .pptx file.** Slides (hidden ones too), tables, diagrams, charts, notes, footers and the fixed
@@ -49,10 +49,12 @@ Just before its last line, the report says what it couldn't search in the new pr
 
     Not read: pictures on slide 1, slide 4, master (slideMaster1.xml).
     Not read: embedded objects on slide 5.
+    Not read: damaged or encrypted embedded files on slide 6.
     Not read: 2 slides that are in the file but not in the presentation.
 
-Pictures include logos, and the objects are those of other kinds, such as .xls and .xlsb. These lines
-don't change the exit code.
+Pictures include logos, and the objects are those of other kinds, such as .xls and .xlsb. Only the third
+line changes the exit code, to 2, and the last line then ends like "3 leftovers so far." In the old
+presentation or a standard file, such an embedded file is passed over.
 
 There's no such line for add-ins' other data, macros, the file's thumbnail, a workbook's formulas and
 named ranges, or a part other than a slide that's left in the file, though none of them is read.
@@ -91,7 +93,8 @@ through case, possessives and line breaks. Besides fixed cases, the tests draw:
 - pairs of presentations with one planted figure or description, which has to be found just when NOTES.md says
 - tables with one unedited cell, whatever their size, their other cells and the words that are approved
 - charts whose numbers are stored as PowerPoint stores them
-- damage to a .pptx, which has to be refused or to leave the report as it was.
+- damage to a .pptx, which has to be refused, leave the report as it was, or cost just an embedded file
+- what can't be searched, in any part of a .pptx, which has to get just its own "Not read" line.
 
 Checksums, and the names in a ZIP file's directory, are checked on every run. Nothing proves that the
 program can't panic, but then it exits with 101. The tests build their own .pptx files, and none was

@@ -248,6 +248,10 @@ pub spec fn Outcome.is_clean(self) -> Bool {
   every review in @reviews { review.leftovers.is_empty() }
 }
 
+// A picture can never be searched, but a file that's damaged or encrypted could be once it's
+// mended.
+pub fn Outcome.is_complete(self) -> Bool { not @unread.any(found => found.0 is :damaged_file) }
+
 pub fn Outcome.count(self) -> Int {
   claim (result == 0) == @is_clean()
 

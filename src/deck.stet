@@ -48,7 +48,7 @@ pub fn Place.label(self) -> Text {
 }
 
 // What a page may hold that can't be searched. The report lists them in this order.
-pub type Unread = picture | object | unlisted_slide
+pub type Unread = picture | object | damaged_file | unlisted_slide
 
 pub data Page { place: Place, sections: Content = [], unread: List<Unread> = [] }
 

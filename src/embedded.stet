@@ -3,8 +3,9 @@
 import ./asides
 import ./deck { Page, Unread }
 import ./office
+import ./plain_text
 import ./xml_tree { Element }
-import ./zip_archive { Archive }
+import ./zip_archive { Archive, Damaged }
 
 fn extension(name: Str) -> Text { name.cut_last('.').1.map(end => end.lower_ascii()) else "" }
 
@@ -50,6 +51,13 @@ const parts_with_text: List<Text> = [
   "docprops/core.xml",
 ]
 
+fn part_bytes(archive: Archive, name: Str) -> List<u8> { archive.file(name) else fail Damaged {} }
+
+fn part_xml(archive: Archive, name: Str) -> Element {
+  bytes = part_bytes(archive, name)
+  xml_tree.parse(plain_text.decode(bytes)) catch _ { fail Damaged {} }
+}
+
 // A sheet can be huge, and most keep all their text in the shared strings, so it's only parsed if
 // it may have a cell of the type "str" or "inlineStr", a header or a footer.
 fn has_text(archive: Archive, name: Str) -> Bool {
@@ -59,7 +67,7 @@ fn has_text(archive: Archive, name: Str) -> Bool {
     return parts_with_text.any(start => name.starts_with(start))
   }
 
-  bytes = office.read_bytes(archive, name)
+  bytes = part_bytes(archive, name)
   [`"str"`, "'str'", "inlineStr", "Header>", "Footer>"].any(sign => bytes.contains(sign))
 }
 
@@ -126,27 +134,43 @@ fn end_paragraph(edit text: Text) {
   if not text.ends_with("\n\n") { text.add("\n\n") }
 }
 
-pub fn collect(file_name: Str, bytes: [u8], edit page: Page) {
+// What an embedded file holds. The texts are marked.
+data Contents { texts: List<Text> = [], unread: List<Unread> = [] }
+
+fn damaged_file() -> Contents { Contents { unread: [:damaged_file] } }
+
+fn contents_of(holder: Archive, file_name: Str) -> Contents {
   max_depth 10  // A ZIP file can be made to hold itself.
 
-  claim if succeeds { office.skipped_nothing() }
-
+  bytes = part_bytes(holder, file_name)
   if not zip_archive.is_archive(bytes) and not is_office_file(file_name) {
-    return page.note_unread(:object)
+    return Contents { unread: [:object] }
   }
 
   archive = zip_archive.open(bytes)
-  if not is_searchable(file_name, archive) { page.note_unread(:object) }
+  var contents = Contents {}
+  if not is_searchable(file_name, archive) { contents.unread.push(:object) }
   for name in archive.names() {
     if is_office_file(name) {
-      collect(name, office.read_bytes(archive, name), edit page)
+      inner = contents_of(archive, name) catch Damaged {} { damaged_file() }
+      contents.texts.extend(inner.texts)
+      contents.unread.extend(inner.unread)
     } else if unread_kind(name) is some(kind) {
-      page.note_unread(kind)
+      contents.unread.push(kind)
     }
 
     if not has_text(archive, name) { continue }
     var text = ""
-    add_text(office.read_xml(archive, name), edit text)
-    page.add_marked(:embedded, text)
+    add_text(part_xml(archive, name), edit text)
+    contents.texts.push(text)
   }
+
+  contents
+}
+
+// A file that's damaged or encrypted adds no text, even from the parts that could be read.
+pub fn collect(holder: Archive, file_name: Str, edit page: Page) {
+  contents = contents_of(holder, file_name) catch _ { damaged_file() }
+  for text in contents.texts { page.add_marked(:embedded, text) }
+  for kind in contents.unread { page.note_unread(kind) }
 }

@@ -16,7 +16,7 @@ import ./standard
 import ./zip_archive
 
 // Searches a recycled presentation for what still belongs to the deal that it was copied from.
-// Exits with 0 if there are no leftovers, with 1 if there are, and with 2 if it couldn't check.
+// Exits with 0 if there are no leftovers, with 1 if there are, and with 2 if it couldn't finish.
 data Options {
   old_deck: cli.File,        // the presentation that was copied
   new_deck: cli.File,        // the presentation to check
@@ -125,10 +125,11 @@ fn run(options: Options) -> Outcome {
 }
 
 fn main() -> u8 {
-  // Apart from --help, it exits with 0 only if the check was made and found nothing, and with 1
+  // Apart from --help, it exits with 0 only if the check was complete and found nothing, and with 1
   // only if it found something. Either way it has printed the whole report.
   claim if run called and result < 2 {
     last run returned outcome
+      and outcome.is_complete()
       and (result == 0) == outcome.is_clean()
       and io.printed() == report.render(outcome)
   }
@@ -145,5 +146,6 @@ fn main() -> u8 {
     return io.report(2, "leftovers: the report is incomplete: {e}")
   }
 
+  if not outcome.is_complete() { return 2 }
   if outcome.count() == 0 { 0 } else { 1 }
 }

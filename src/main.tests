@@ -317,7 +317,7 @@ fn Damage.apply(self, edit bytes: List<u8>) {
   }
 }
 
-test "a damaged .pptx is refused, or else gives the same report" (
+test "a damaged .pptx is refused, or gives the same report, or loses just an embedded file" (
   spot: Spot,
   damages: Damages,
   is_old: Bool,
@@ -333,7 +333,19 @@ test "a damaged .pptx is refused, or else gives the same report" (
 
     write_file(if is_old { "old.pptx" } else { "new.pptx" }, damaged)
     result = run_command(pptx_arguments)
-    expect result == expected or (result.exit_code == 2 and result.stdout == "")
+    if result == expected or (result.exit_code == 2 and result.stdout == "") { return }
+
+    // Otherwise the damage is in the embedded file, so the report is as if that were encrypted.
+    expect spot.area == "embedded file"
+    locked = samples.presentation(
+      [samples.paragraph("Agenda"), samples.paragraph("Overview")],
+      [
+        samples.links("ppt/slides/_rels/1.xml.rels", [("package", "/e.xlsx")]),
+        Part("e.xlsx", "encrypted"),
+      ],
+    )
+    write_file(if is_old { "old.pptx" } else { "new.pptx" }, locked)
+    expect result == run_command(pptx_arguments)
   })
 }
 
@@ -455,5 +467,45 @@ test "pictures and objects that weren't read leave the exit code as it was" with
 
       """
     expect run_command(arguments) == CommandResult { stdout: expected }
+  })
+}
+
+// Slide 2 has a chart whose workbook is encrypted.
+fn with_locked_chart(first_slide: Str) -> List<u8> {
+  samples.presentation(
+    [samples.paragraph(first_slide), ""],
+    [
+      samples.links("ppt/slides/_rels/1.xml.rels", [("chart", "/ppt/chart.xml")]),
+      Part("ppt/chart.xml", "<c:chart/>"),
+      samples.links("ppt/_rels/chart.xml.rels", [("package", "e.xlsx")]),
+      Part("ppt/e.xlsx", [0xd0, 0xcf, 0x11, 0xe0]),
+    ],
+  )
+}
+
+const locked_line = "Not read: damaged or encrypted embedded files on slide 2.\n"
+
+test "a locked workbook leaves the check incomplete, and the rest is reported" with scenarios {
+  (slide, count) = each(
+    ("Heron", "0 leftovers"),
+    ("Northwind", "1 leftover"),
+    ("Northwind, Falcon", "2 leftovers"),
+  )
+  with_tool(() => {
+    write_file("new", with_locked_chart(slide))
+    result = run_command(arguments)
+    expect result.exit_code == 2 and result.stderr == ""
+    expect result.stdout.contains("old name in text: Northwind\n") == slide.contains("Northwind")
+    expect result.stdout.ends_with("{locked_line}Checked 2 slides: {count} so far.\n")
+  })
+}
+
+test "a locked workbook is passed over in the old presentation or a standard file" with scenarios {
+  with_tool(() => {
+    write_file("old", with_locked_chart("Northwind, Falcon"))
+    write_file("new", samples.presentation([samples.paragraph("Northwind"), ""]))
+    write_file("template", with_locked_chart("Terms"))
+    result = run_command("{arguments} --standard template")
+    expect result.exit_code == 1 and result.stdout.ends_with("\n\nChecked 2 slides: 1 leftover.\n")
   })
 }

@@ -3,15 +3,20 @@ import ./plain_text
 import ./xml_tree { Element }
 import ./zip_archive { Archive }
 
-// Nothing is skipped for being damaged, since a leftover could be in it.
+// None of the presentation's own parts is skipped for being damaged, since a leftover could be in
+// it.
 pub data BadPart { name: Text }
 
-// Nothing that has been read so far was missing or damaged.
+// None of those that have been read so far was missing or damaged.
 pub spec fn skipped_nothing() -> Bool {
-  zip_archive.open never failed and read_bytes never failed and read_xml never failed
+  check_present never failed and read_bytes never failed and read_xml never failed
 }
 
-pub fn read_bytes(archive: Archive, name: Str) -> List<u8> {
+pub fn check_present(archive: Archive, name: Str) {
+  if not archive.has(name) { fail BadPart { name } }
+}
+
+fn read_bytes(archive: Archive, name: Str) -> List<u8> {
   found = archive.file(name) catch zip_archive.Damaged {} { fail BadPart { name } }
   found else fail BadPart { name }
 }

@@ -53,9 +53,8 @@ fn read_part(archive: Archive, first_name: Str, first_area: Area, edit page: Pag
     for link in office.relationships(archive, name) {
       if link.is_external { page.add(:link, office.link_text(link.target)) }
       if is_embedded_file(link) {
-        embedded.collect(link.target, office.read_bytes(archive, link.target), edit page) catch _ {
-          fail BadPart { name: link.target }
-        }
+        office.check_present(archive, link.target)
+        embedded.collect(archive, link.target, edit page)
       } else if not link.is_external and attached_area(link.kind) is some(attached) {
         parts.push_unique((link.target, attached))
       } else {
@@ -155,11 +154,16 @@ fn shared_pages(archive: Archive) -> List<Page> {
   pages.filter(page => not page.sections.is_empty() or not page.unread.is_empty())
 }
 
-pub fn parse_deck(bytes: [u8]) -> List<Page> {
-  // A part that turns out to be missing or damaged is never passed over, even in an embedded file.
-  claim if succeeds { office.skipped_nothing() }
+fn open(bytes: [u8]) -> Archive {
+  zip_archive.open(bytes) catch zip_archive.Damaged {} { fail NotAPresentation {} }
+}
 
-  archive = zip_archive.open(bytes) catch zip_archive.Damaged {} { fail NotAPresentation {} }
+pub fn parse_deck(bytes: [u8]) -> List<Page> {
+  // A part that turns out to be missing or damaged is never passed over, unless it's an embedded
+  // file.
+  claim if succeeds { open never failed and office.skipped_nothing() }
+
+  archive = open(bytes)
   top_links = office.relationships(archive, "")
   main = top_links.first_where(link => link.kind == "officeDocument") else fail NotAPresentation {}
   presentation = office.read_xml(archive, main.target)

@@ -176,10 +176,11 @@ test "text after the end of a part isn't skipped" {
   expect parse_deck(bytes) fails BadPart { name: "ppt/notes.xml" }
 }
 
-test "an embedded workbook that's encrypted or damaged isn't skipped" {
+test "an embedded workbook that's encrypted or damaged is noted, and a missing one is refused" {
   link = links("ppt/slides/_rels/1.xml.rels", [("package", "../Data.XLSX")])
   workbook = Part("ppt/data.xlsx", each("", "encrypted", "PK\u{3}\u{4}"))
-  expect parse_deck(presentation([""], [link, workbook])) fails BadPart { name: "ppt/Data.XLSX" }
+  expect parse_deck(presentation([""], [link, workbook]))[0].unread == [:damaged_file]
+  expect parse_deck(presentation([""], [link])) fails BadPart { name: "ppt/Data.XLSX" }
 
   other = links("ppt/slides/_rels/1.xml.rels", [("package", "../object.bin")])
   expect sections(presentation([""], [other, Part("ppt/object.bin", "anything")])) == []
@@ -207,4 +208,19 @@ test "an embedded workbook's headers and text boxes are read" {
 
 test "an embedded presentation is read" {
   expect has_falcon("package", "old.pptx", presentation([paragraph("Falcon")]))
+}
+
+test "a damaged embedded file adds no text, but the one that holds it does" {
+  workbook = samples.archive([
+    Part("xl/workbook.xml", "<sheet name='Hale'/>"),
+    Part("xl/comments1.xml", "<"),
+  ])
+  document = samples.archive([
+    Part("word/embeddings/a.xlsx", workbook),
+    Part("word/document.xml", paragraph("Falcon")),
+  ])
+  link = links("ppt/slides/_rels/1.xml.rels", [("package", "/memo.docx")])
+  bytes = presentation([""], [link, Part("memo.docx", document)])
+  expect sections(bytes) == ["slide 1, embedded file: Falcon"]
+  expect parse_deck(bytes)[0].unread == [:damaged_file]
 }

@@ -56,6 +56,7 @@ fn unread_line(kind: Unread, outcome: Outcome) -> Text? {
   what = match kind {
     :picture => "pictures on {labels(places)}"
     :object => "embedded objects on {labels(places)}"
+    :damaged_file => "damaged or encrypted embedded files on {labels(places)}"
     :unlisted_slide => {
       slides = places.size.with_noun("slide that is", "slides that are")
       "{slides} in the file but not in the presentation"
@@ -66,10 +67,12 @@ fn unread_line(kind: Unread, outcome: Outcome) -> Text? {
 }
 
 fn verdict(outcome: Outcome) -> Text {
-  claim (result == "no leftovers") == outcome.is_clean()
+  claim (result == "no leftovers") == (outcome.is_clean() and outcome.is_complete())
 
   count = outcome.count()
-  if count == 0 { "no leftovers" } else { count.with_noun("leftover", "leftovers") }
+  found = count.with_noun("leftover", "leftovers")
+  if not outcome.is_complete() { return "{found} so far" }
+  if count == 0 { "no leftovers" } else { found }
 }
 
 fn summary(outcome: Outcome) -> Text {

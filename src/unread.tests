@@ -40,6 +40,9 @@ table Item        | kind: Str       | target: Str         | line: Str {
   other_archive   | "package"       | "/plan.vsdx"        | "embedded objects"
   inner_object    | "package"       | "/with_object.docx" | "embedded objects"
   video           | "video"         | "/clip.mp4"         | "embedded objects"
+  locked          | "package"       | "/locked.xlsx"      | "damaged or encrypted embedded files"
+  locked_ole      | "oleObject"     | "/locked.xlsx"      | "damaged or encrypted embedded files"
+  inner_locked    | "package"       | "/with_locked.docx" | "damaged or encrypted embedded files"
   workbook        | "package"       | "/model.xlsx"       | ""
   ole_workbook    | "oleObject"     | "/model.xlsx"       | ""
   linked_workbook | "oleObject"     | "file:model.xls"    | ""
@@ -60,6 +63,8 @@ fn targets() -> List<Part> {
     Part("plan.vsdx", zipped(["visio/document.xml"])),
     Part("with_object.docx", zipped(["word/document.xml", "word/embeddings/oleObject1.bin"])),
     Part("clip.mp4", "video"),
+    Part("locked.xlsx", "encrypted"),
+    Part("with_locked.docx", zipped(["word/document.xml", "word/embeddings/locked.xlsx"])),
     Part("model.xlsx", zipped(["xl/workbook.xml", "xl/media/", "docProps/thumbnail.jpeg"])),
     Part("override.xml", "<a:themeOverride/>"),
   ]
@@ -101,7 +106,7 @@ test "the report lists just what wasn't read in the new presentation" (
   new_items: List<(Holder, Item)>,
 ) {
   var expected: List<Text> = [warning]
-  for line in ["pictures", "embedded objects"] {
+  for line in ["pictures", "embedded objects", "damaged or encrypted embedded files"] {
     var places = Holder.all
       .filter(holder => new_items.any(item => item.0 == holder and item.1.line == line))
       .map(holder => holder.place)
@@ -109,7 +114,10 @@ test "the report lists just what wasn't read in the new presentation" (
     if not places.is_empty() { expected.push("Not read: {line} on {places.join(", ")}.") }
   }
 
-  expected.push("Checked 2 slides: no leftovers.")
+  is_incomplete = new_items.any(item => item.1 is :locked | :locked_ole | :inner_locked)
+  expected.push(
+    "Checked 2 slides: {if is_incomplete { "0 leftovers so far" } else { "no leftovers" }}."
+  )
   expect report_lines(presentation_with(old_items), presentation_with(new_items)) == expected
 }
 
