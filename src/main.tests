@@ -509,3 +509,86 @@ test "a locked workbook is passed over in the old presentation or a standard fil
     expect result.exit_code == 1 and result.stdout.ends_with("\n\nChecked 2 slides: 1 leftover.\n")
   })
 }
+
+fn run_on(old_text: Str, new_text: Str, template: Str = "") -> CommandResult {
+  write_file("old", old_text)
+  write_file("new", new_text)
+  write_file("falcon", "Northwind")
+  write_file("template", template)
+  run_command("{arguments} --standard template")
+}
+
+// The report of one figure on slide 1. `origin` is what follows its area in the old presentation.
+fn one_stale_figure(
+  figure: Str,
+  here: Str,
+  origin: Str = "",
+  slides: Str = "1 slide",
+) -> CommandResult {
+  lines: List<Text> = [
+    "slide 1 (copied from old slide 1)\n",
+    "  stale figure in text: {figure}\n",
+    if here == figure { "" } else { "    here: {here}\n" },
+    "    from: old slide 1, text{origin}\n\n",
+    "Checked {slides}: 1 leftover.\n",
+  ]
+
+  CommandResult { exit_code: 1, stdout: lines.join("") }
+}
+
+test "a template's number between blanks is only approved in its row" with scenarios {
+  margin = "EBITDA margin of 12.5% in a good year"
+  (old_text, new_text) = each(
+    (
+      "Northwind at a glance\n{margin}\nSells frozen desserts\n",
+      "Bluepeak at a glance\n{margin}\nSells payroll tools\n",
+    ),
+    (
+      "Northwind terms\nStake | Olsen | 12.5% | common\n{margin}\n",
+      "Bluepeak terms\nStake | Adeyemi | 12.5% | preferred\n{margin}\n",
+    ),
+  )
+  with_tool(() => {
+    expect run_on(old_text, new_text, "Stake | [x] | 12.5% | [y]\n")
+      == one_stale_figure("12.5%", margin)
+  })
+}
+
+test "a template's cell of a number and a word is only approved in its row" with scenarios {
+  old_text = """
+    Northwind at a glance
+    Customers pay in 45 days
+    Sells frozen desserts
+    ---
+    Northwind terms
+    Notice period | 45 days
+    Signed in Duluth
+    """
+  new_text = """
+    Bluepeak at a glance
+    Clients settle in 45 days
+    Sells payroll tools
+    ---
+    Bluepeak terms
+    Notice period | 45 days
+    Signed in Austin
+    """
+  with_tool(() => {
+    expect run_on(old_text, new_text, "Notice period | 45 days\n") == one_stale_figure(
+      "45",
+      "Clients settle in 45 days",
+      ": Customers pay in 45 days",
+      "2 slides",
+    )
+  })
+}
+
+test "a template's number beside a blank is approved with its words" with scenarios {
+  with_tool(() => {
+    expect run_on(
+      "Northwind terms\nNorthwind pays by June 30.\nMinimum retainer\n\nUSD 275 monthly\n",
+      "Bluepeak terms\nBluepeak pays by June 30.\nMinimum retainer\n\nEUR 275 quarterly\n",
+      "[Client] pays by [month] 30.\nMinimum retainer\n\n[currency] 275 [period]\n",
+    ) == CommandResult { stdout: "Checked 1 slide: no leftovers.\n" }
+  })
+}
