@@ -1,0 +1,132 @@
+// These tests draw a template whose numbers have little wording beside them, and a slide that uses
+// some of it. A number has to be approved where the template has it, and nowhere else.
+import ./check
+import ./deck { Page }
+import ./names { Deals }
+import ./phrases { Phrase }
+import ./plain_text
+import ./pptx
+import ./samples
+import ./standard
+
+table Line       | text: Str                           | figure: Str {
+  between_blanks | "Stake | [a] | 12.5% | [b]"         | "12.5%"
+  words_after    | "[a] | 13.5% | [b] | Voting rights" | "13.5%"
+  end_of_row     | "Holding | [a] | 14.5%"             | "14.5%"
+  plural_label   | "Advisor[s] | [a] | 16.5%"          | "16.5%"
+  short_cell     | "Notice period | 455 days"          | "455 days"
+  after_blank    | "Lockup | [a] | 185 days"           | "185 days"
+  after_stop     | "Term (max.) | 725 days"            | "725 days"
+  own_word       | "Months | 115 months"               | "115 months"
+  with_currency  | "Retainer | USD 825 monthly"        | "USD 825 monthly"
+  sentence       | "The buyer pays by [b] 275."        | "275"
+  number_first   | "[a] 315 [b] Payable yearly."       | "315"
+  plural_unit    | "395 week[s] [a]"                   | "395"
+}
+
+table Filling | text: Str {
+  word        | "Olsen"
+  nothing     | ""
+  words       | "The Olsen family"
+  company     | "Olsen Inc. Holdings"
+  short_month | "Sept."
+  exclamation | "Yahoo! Japan"
+}
+
+type Format = lines | paragraphs | pptx
+
+fn row_or_paragraph(line: Str) -> Text {
+  if not line.has('|') { return samples.paragraph(line) }
+
+  cells = line.split('|')
+    .map(cell => "<a:tc><a:txBody>{samples.paragraph(cell.trim())}</a:txBody></a:tc>")
+  "<a:tr>{cells.join("")}</a:tr>"
+}
+
+fn Format.pages(self, lines: [Text]) -> List<Page> {
+  match self {
+    :lines => plain_text.parse_deck(lines.join("\n"))
+    :paragraphs => plain_text.parse_deck(lines.join("\n\n"))
+    :pptx =>
+      pptx.parse_deck(samples.presentation([lines.map(line => row_or_paragraph(line)).join("")]))
+  }
+}
+
+// The two presentations differ in their titles. This returns the lines that have a stale figure.
+fn stale_lines(template: List<Page>, format: Format, lines: List<Text>) -> List<Text> {
+  outcome = check.compare(
+    format.pages(["Terms for Falcon:"] + lines),
+    format.pages(["Terms for Heron:"] + lines),
+    Deals([Phrase("Falcon")], [Phrase("Heron")]),
+    standard.of_pages(template),
+  )
+  outcome.reviews[0].leftovers
+    .filter(found => found.kind is :figure)
+    .map(found => found.quote.context)
+}
+
+fn stale_in_text(template: Str, slide: Str) -> List<Text> {
+  stale_lines(plain_text.parse_deck(template), :lines, [copy slide])
+}
+
+data Use { line: Line, first: Filling, second: Filling }
+
+fn Use.text(self) -> Text {
+  @line.text.replace("[a]", @first.text).replace("[b]", @second.text).replace("[s]", "s")
+}
+
+type Uses = List<Use> where it.size <= 3
+
+test "a template's number is approved in its own row or sentence, and not beside it" (
+  before: Uses,
+  other: Line,
+  after: Uses,
+  is_reversed: Bool,
+  template_format: Format,
+  format: Format,
+) {
+  all = Line.all.map(line => copy line.text)
+  template = template_format.pages(if is_reversed { all.reversed() } else { all })
+  stale: Text = "Churn was {other.figure} lately."
+  lines = before.map(used => used.text()) + [copy stale] + after.map(used => used.text())
+  expect stale_lines(template, format, lines) == [stale]
+}
+
+test "the nearest words approve a number anywhere in their row or sentence" {
+  template = "Terms | Stake | [x] | 12.5% | [y] | Voting | Listed"
+  expect stale_in_text(template, each("12.5% is our stake", "Voting | Inc. Ltd | 12.5%")) == []
+
+  slide =
+    each("Terms | 12.5% | Listed", "Stake | 9\nnet margin | 12.5%", "Stake in Olsen\nChurn 12.5%")
+  expect stale_in_text(template, slide).any(line => line.contains("12.5%"))
+}
+
+test "a sentence that has ended approves nothing in the next" {
+  start =
+    each("pays by card. ", "pays by card\n", "pays by June.\n", "pays by June 275. ", "pays by\n\n")
+  expect stale_in_text("[Client] pays by [month] 275.", "Olsen {start}Staff: 275").size == 1
+  expect stale_in_text("[Client] pays by [month] 275.", "Olsen pays by June. It has 275").size == 1
+}
+
+test "a number with no words in its sentence needs the nearest on its slide" {
+  template = "Fees\n\nMinimum retainer\n\n[currency] 275 [period]\n\nPaid ahead"
+  (words, is_approved) =
+    each(("Minimum retainer", true), ("Notes: Paid ahead", true), ("Fees", false))
+  expect stale_in_text(template, "EUR 275 yearly\nOther terms\n{words}").is_empty() == is_approved
+  expect stale_in_text("[currency] 275\nNotes: Minimum retainer\nPaid ahead", "EUR 275\n{words}")
+      .is_empty()
+    == (words == "Minimum retainer")
+}
+
+test "a number with no words at all approves nothing" {
+  expect stale_in_text(each("12.5%", "[x] 12.5% [y]", "[x] | 12.5%"), "Churn 12.5%")
+    == ["Churn 12.5%"]
+}
+
+test "a longer cell is approved by itself" {
+  expect stale_in_text("Notice | 45 business days", "Paid in 45 business days") == []
+}
+
+test "a cell is approved with its row's label, past other cells like it" {
+  expect stale_in_text("Notice | 30 days | 45 days", "Notice is 45 days") == []
+}
