@@ -1,6 +1,11 @@
 # Notes
 
 ## Open questions
+- **Can a blank's filling hold a whole sentence?** A template's fixed wording is never stale, yet its
+  number is only approved in the sentence that has its words. The two clash if a filling ends a sentence,
+  since "pays by card. Staff: 30" is also "pays by [month] 30". We take a stop or a line break to be in the
+  filling if it's a stop after a short form such as "Inc.", or if only capitalized words stand around it
+  up to the number, as in "Yahoo! Japan". Otherwise the number is reported. In a row, any stop is allowed.
 - **Is the file's thumbnail a picture that wasn't read?** We say no. PowerPoint draws it from the first
   slide, and nearly every file has one, so the line would always be printed. But a file that was
   edited by a script may keep the old cover there.
@@ -11,7 +16,7 @@
 1. A name that belongs only to the old deal is reported wherever it appears, even as a possessive or
    broken across lines.
 2. A name that the new deal also lists is never reported.
-3. Approved standard wording never counts as a stale figure.
+3. Approved standard wording never counts as a stale figure, however a template's blanks are filled.
 4. Reordering the slides of either presentation changes only the locations of findings.
 5. A figure or a description is only reported if it really stands where the finding says it came from.
 6. A presentation that has leftovers, or that couldn't be read, is never called clean. An incomplete
@@ -56,8 +61,13 @@
 - **Approved wording is cut** wherever a sentence may end, even after "144A." or "(a)", and between a
   table's cells. In a text file, a line that begins in lower case continues the one before. A raised
   footnote marker needn't match.
-- **A bare number in approved wording** is only approved beside the wording that's next to it there. If
-  there's none, as between two blanks, it's approved anywhere, unless it numbers a clause.
+- **A bare number in approved wording** is only approved beside the wording that's next to it there.
+- **A number that has only blanks beside it,** or a cell that's just a number and one word, is approved
+  only in a row or sentence that also has the nearest approved words, before or after it, from its own
+  row or sentence in the template. If it has none there, the nearest on the template's slide need only
+  be on the same slide. With no words at all it approves nothing, and nor does a clause's number.
+- **The nearest words** are a whole cell, or a sentence as far as its blanks. If they're a cell of a number
+  and one word, the next words beyond will do too. A row is a line that has a bar or a tab.
 - **Pictures that weren't read** include fills, backgrounds, linked pictures and an object's preview.
   **Embedded objects** include video, sound and controls. Those in a slide's notes, charts, diagrams or
   embedded files are given as that slide's. Places that have the same name are given once.

@@ -43,6 +43,7 @@ if the check couldn't be made or is incomplete.
   begins with `# ` is a comment.
 - **Approved standard wording,** if you have any, as text or .pptx, such as the bank's template.
   `--standard` can be repeated. Each sentence is approved by itself, and `[square brackets]` are blanks.
+  A number between blanks, or a cell such as "45 days", is only approved with the words nearest to it.
 
 ## What it doesn't read
 Just before its last line, the report says what it couldn't search in the new presentation:
@@ -90,6 +91,7 @@ Reading the files is only tested, and so is reducing text to letters and terms, 
 through case, possessives and line breaks. Besides fixed cases, the tests draw:
 - .pptx files with an old name in one of 46 spots, cut into runs and lines, raised, or beside a footnote marker
 - files of approved wording and slides that use it, each as text or .pptx
+- templates with sparse rows, whose numbers have to be approved there and nowhere else
 - pairs of presentations with one planted figure or description, which has to be found just when NOTES.md says
 - tables with one unedited cell, whatever their size, their other cells and the words that are approved
 - charts whose numbers are stored as PowerPoint stores them

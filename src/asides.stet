@@ -4,7 +4,8 @@
 // Marked text has each aside between two characters that Unicode has retired. They're invisible,
 // so a name can run across them, and can also start or end at them.
 import unicode
-import ./letters
+import ./letters { Letter }
+import ./phrases { Phrase }
 
 const open = "\u{206a}"
 const close = "\u{206b}"
@@ -42,6 +43,15 @@ pub fn removed(marked: Str) -> Text {
 
   append(edit text, rest.cut_text(open).0)
   text
+}
+
+// Wording may spell out a footnote marker that the text has set aside. This returns such wording as
+// it reads once the asides are removed. `folded` is the letters of `marked`.
+pub fn reworded(marked: Str, folded: [Letter], wording: [Phrase]) -> List<Phrase> {
+  phrases.find(folded, wording)
+    .map(found => marked[folded[found.from].start..folded[found.to - 1].end])
+    .filter(written => unmarked(written) != written)
+    .map(written => Phrase(removed(written)))
 }
 
 // The bytes of an aside that has letters or digits.

@@ -5,6 +5,7 @@ import ./names { Deals }
 import ./phrases { Phrase }
 import ./pptx
 import ./samples { Part }
+import ./standard { Wording }
 
 // The element that holds a series' numbers.
 table Values | tag: Str {
@@ -37,7 +38,8 @@ fn Values.chart(self, client: Str, stored: [Text]) -> List<Page> {
 
 fn Values.stale_figures(self, old_values: [Text], new_values: [Text]) -> List<Text> {
   deals = Deals([Phrase("Falcon")], [Phrase("Heron")])
-  outcome = check.compare(@chart("Falcon", old_values), @chart("Heron", new_values), deals, [])
+  outcome =
+    check.compare(@chart("Falcon", old_values), @chart("Heron", new_values), deals, Wording {})
   outcome.reviews[0].leftovers.map(found => found.quote.text)
 }
 

@@ -14,7 +14,7 @@ import ./mentions
 import ./names { Deals }
 import ./phrases { Match, Phrase }
 import ./reading { Mention, Origin, Reading, Run, Statement }
-import ./standard
+import ./standard { Wording }
 
 pub type Kind =
   | name(listed_as: Text)
@@ -37,14 +37,14 @@ type Source {
 }
 
 // Each old page has been read, in the order given, and its names and figures are indexed.
-spec fn Source.is_of(self, contents: [Content], deals: Deals, approved: [Phrase]) -> Bool {
+spec fn Source.is_of(self, contents: [Content], deals: Deals, approved: Wording) -> Bool {
   @pages.size == contents.size
     and (every at, page in @pages { page.is_of(contents[at], deals, approved) })
     and @mentions.is_of(@pages, deals.old_only)
     and @figures.is_of(@pages)
 }
 
-fn Source.new(contents: [Content], deals: Deals, approved: [Phrase]) -> Source {
+fn Source.new(contents: [Content], deals: Deals, approved: Wording) -> Source {
   claim result.is_of(contents, deals, approved)
 
   pages = contents.map(content => Reading(content, deals, approved))
@@ -224,7 +224,7 @@ fn Source.review(self, page: Reading, deals: Deals) -> Review {
   }
 }
 
-fn review(content: Content, source: Source, deals: Deals, approved: [Phrase]) -> Review {
+fn review(content: Content, source: Source, deals: Deals, approved: Wording) -> Review {
   claim if source.mentions.is_of(source.pages, deals.old_only) {
     result.is_of(Reading(content, deals, approved), source.pages, deals)
   }
@@ -277,7 +277,7 @@ fn place_of(content: Content, pages: [Page]) -> Place {
     else panic("the content is from these pages")).place
 }
 
-pub fn compare(old_pages: [Page], new_pages: [Page], deals: Deals, approved: [Phrase]) -> Outcome {
+pub fn compare(old_pages: [Page], new_pages: [Page], deals: Deals, approved: Wording) -> Outcome {
   claim result.reviews.size == new_pages.size
   claim every at, page in new_pages {
     result.reviews[at]

@@ -26,7 +26,7 @@ fn findings(old_text: Str, new_text: Str, approved: Str = "") -> List<Text> {
     plain_text.parse_deck(old_text),
     plain_text.parse_deck(new_text),
     deals(),
-    standard.parse(approved),
+    standard.of_pages(plain_text.parse_deck(approved)),
   )
   outcome.reviews.flat_map(page => page.leftovers.map(found => describe(found, outcome.old_places)))
 }
@@ -167,7 +167,12 @@ fn pages_of(slides: [List<Line>]) -> List<Page> {
 }
 
 fn compare_lines(old_slides: [List<Line>], new_slides: [List<Line>]) -> Outcome {
-  compare(pages_of(old_slides), pages_of(new_slides), deals(), standard.parse(Line.fee.text))
+  compare(
+    pages_of(old_slides),
+    pages_of(new_slides),
+    deals(),
+    standard.of_pages(pages_of([[:fee]])),
+  )
 }
 
 fn Outcome.old_contents(self, old_slides: [List<Line>]) -> List<Content> {
@@ -297,7 +302,7 @@ test "a name is traced to an old slide just if one has it" (
     plain_text.parse_deck(old_slides.map(company => "See {company.text}").join("\n---\n")),
     plain_text.parse_deck(left.text),
     Deals(Company.all.map(company => Phrase(company.text)), [Phrase("Heron")]),
-    [],
+    Wording {},
   )
 
   [found] = outcome.reviews[0].leftovers else panic("there should be one finding")

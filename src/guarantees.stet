@@ -6,7 +6,7 @@ pub proof fn old_names_are_reported(
   old_pages: [Page],
   new_pages: [Page],
   deals: Deals,
-  approved: [Phrase],
+  approved: Wording,
   slide: Size,
   section: Section,
   name: Phrase,
@@ -44,7 +44,7 @@ pub proof fn approved_wording_is_no_stale_figure(
   old_pages: [Page],
   new_pages: [Page],
   deals: Deals,
-  approved: [Phrase],
+  approved: Wording,
   slide: Size,
   leftover: Leftover,
 ) {
@@ -61,7 +61,7 @@ pub proof fn approved_wording_is_no_stale_figure(
                 not standard.is_approved(
                   term,
                   letters.of(page.content[statement.section].text),
-                  approved,
+                  approved.phrases,
                 )
               }
             }
@@ -76,7 +76,7 @@ pub proof fn plainly_stale_figures_are_reported(
   old_pages: [Page],
   new_pages: [Page],
   deals: Deals,
-  approved: [Phrase],
+  approved: Wording,
   slide: Size,
   sentence: Size,
   at: Size,
@@ -120,7 +120,7 @@ pub proof fn order_changes_only_locations(
   from: Size,
   to: Size,
   deals: Deals,
-  approved: [Phrase],
+  approved: Wording,
 ) {
   require is_permutation(contents_of(old_pages), contents_of(old_moved))
   require from < new_pages.size, to < new_moved.size

@@ -120,7 +120,7 @@ fn run(options: Options) -> Outcome {
     fail bad_input(options.new_names, "lists every name of the old deal, so none could be found")
   }
 
-  approved = options.standard.flat_map(file => standard.of_pages(read_pages(file)))
+  approved = standard.of_pages(options.standard.flat_map(file => read_pages(file)))
   check.compare(read_deck(options.old_deck), read_deck(options.new_deck), deals, approved)
 }
 

@@ -37,16 +37,31 @@ fn fits(found: Letter, wanted: Letter) -> Bool {
   found.char == wanted.char and not (found.gap is :space and wanted.gap is :joined)
 }
 
-pub fn Phrase.stands_at(self, text: [Letter], at: Size) -> Bool {
-  claim result == appears(self, text, at)
-
+fn Phrase.is_spelled_at(self, text: [Letter], at: Size) -> Bool {
   size = @letters.size
   if size == 0 or size > text.size - at { return false }
   for offset in 0..size {
     if not fits(text[at + offset], @letters[offset]) { return false }
   }
 
-  is_edge(text, at) and is_edge(text, at + size)
+  true
+}
+
+pub fn Phrase.stands_at(self, text: [Letter], at: Size) -> Bool {
+  claim result == appears(self, text, at)
+
+  @is_spelled_at(text, at) and is_edge(text, at) and is_edge(text, at + @letters.size)
+}
+
+// Returns the places where the phrase is spelled, even if a word runs on at either end.
+pub fn Phrase.find_in_words(self, text: [Letter]) -> List<Match> {
+  var matches = List<Match>()
+  for from in 0..text.size - @letters.size + 1 {
+    to = from + @letters.size
+    if @is_spelled_at(text, from) { matches.push(Match { phrase: 0, from, to }) }
+  }
+
+  matches
 }
 
 fn longest_at(text: [Letter], phrases: [Phrase], at: Size) -> Match? {

@@ -4,6 +4,7 @@ import ./deck { Area }
 import ./names { Deals }
 import ./phrases { Phrase }
 import ./plain_text
+import ./standard { Wording }
 
 // Slides that share no words, so that a copy's ancestor is never in doubt.
 table Topic | text: Str {
@@ -44,7 +45,7 @@ fn Planting.findings(self, old_line: Str, new_line: Str) -> List<Leftover> {
     plain_text.parse_deck(deck_text(false, @noise, @source, "{@source_part.heading}{old_line}")),
     plain_text.parse_deck(deck_text(true, @noise, @target, "{@target_part.heading}{new_line}")),
     Deals([Phrase("Northwind")], [Phrase("Bluepeak")]),
-    [],
+    Wording {},
   )
 
   found = outcome.reviews[Topic.all.size - 1 - Int(@target)].leftovers

@@ -5,7 +5,7 @@ import ./deck { Content, Quote, Section }
 import ./letters { Letter }
 import ./names { Deals }
 import ./phrases { Match, Phrase }
-import ./standard
+import ./standard { Wording }
 import ./statements
 import ./terms { Term }
 
@@ -140,15 +140,15 @@ fn label_page_number(take sentence: List<Term>, section: Section) -> List<Term> 
 }
 
 // The statement is one of its section's sentences, and none of its figures is approved wording.
-pub spec fn Statement.is_on(self, content: Content, deals: Deals, approved: [Phrase]) -> Bool {
+pub spec fn Statement.is_on(self, content: Content, deals: Deals, approved: Wording) -> Bool {
   opaque
   section = content.get(@section) else return false
   folded = letters.of(section.text)
-  (any sentence in statements.of(section, folded, deals.all_names, approved) {
+  (any sentence in statements.of(section, folded, content, deals.all_names, approved) {
     @terms == label_page_number(sentence, section)
   })
     and every term in @terms {
-      if standard.is_approved(term, folded, approved) { term.role is not :figure }
+      if standard.is_approved(term, folded, approved.phrases) { term.role is not :figure }
     }
 }
 
@@ -157,14 +157,14 @@ fn statements_in(
   index: Size,
   folded: [Letter],
   deals: Deals,
-  approved: [Phrase],
+  approved: Wording,
 ) -> List<Statement> {
   proved require index < content.size and is_folded(content[index], folded)
   claim every statement in result { statement.is_on(content, deals, approved) }
 
   section = content[index]
   if section.area.use is :names_only { return [] }
-  statements.of(section, folded, deals.all_names, approved)
+  statements.of(section, folded, content, deals.all_names, approved)
     .map(sentence => Statement(index, label_page_number(sentence, section), section.text))
 }
 
@@ -174,14 +174,14 @@ pub data Reading {
   statements: List<Statement> = [],
 }
 
-pub spec fn Reading.is_of(self, content: Content, deals: Deals, approved: [Phrase]) -> Bool {
+pub spec fn Reading.is_of(self, content: Content, deals: Deals, approved: Wording) -> Bool {
   @content == content
     and (every mention in @mentions { mention.is_on(content, deals) })
     and (every section in content { miss_no_name(@mentions, section, deals) })
     and every statement in @statements { statement.is_on(content, deals, approved) }
 }
 
-pub fn Reading.new(content: Content, deals: Deals, approved: [Phrase]) -> Reading {
+pub fn Reading.new(content: Content, deals: Deals, approved: Wording) -> Reading {
   claim result.is_of(content, deals, approved)
 
   var mentions = List<Mention>(), all_statements = List<Statement>()

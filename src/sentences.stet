@@ -35,7 +35,7 @@ fn words_of(text: Str, folded: [Letter]) -> List<Word> {
   words
 }
 
-fn starts_with_char(text: Str, accepts: fn(Char) -> Bool) -> Bool {
+pub fn starts_with_char(text: Str, accepts: fn(Char) -> Bool) -> Bool {
   var rest = text
   rest.next_char() is some(first) and accepts(first)
 }
@@ -83,6 +83,25 @@ fn may_end_sentence(text: Str, word: Word, next: Word) -> Bool {
     and (is_list_letter or not starts_with_char(text[next.start..], unicode.is_lower))
 }
 
+pub const cell_dividers = ascii_set("|\t")
+
+fn is_in_row(text: Str, word: Word) -> Bool {
+  before = text[..word.start]
+  [before.cut_last('\n').1 else before, text[word.start..].cut('\n').0].any(
+    side => side.find_in(cell_dividers) is not none
+  )
+}
+
+fn ends_row_or_sentence(text: Str, word: Word, next: Word) -> Bool {
+  if text[word.end..next.start].has('\n') {
+    ends_sentence(text, word, next) or is_in_row(text, word) or is_in_row(text, next)
+  } else {
+    ends_sentence(text, word, next)
+      and not vocabulary.short_forms.has(word.key)
+      and not is_in_row(text, word)
+  }
+}
+
 // `folded` is the letters of `text`, here and below.
 fn split_where(
   text: Str,
@@ -109,4 +128,9 @@ pub fn split(text: Str, folded: [Letter]) -> List<List<Word>> {
 // Also splits wherever a sentence only may end.
 pub fn split_finely(text: Str, folded: [Letter]) -> List<List<Word>> {
   split_where(text, folded, may_end_sentence)
+}
+
+// A line that has cells is one row here, however many sentences they hold, and "Inc." ends nothing.
+pub fn split_keeping_rows(text: Str, folded: [Letter]) -> List<List<Word>> {
+  split_where(text, folded, ends_row_or_sentence)
 }

@@ -1,55 +1,93 @@
 // The approved standard wording.
 import unicode
 import ./asides
-import ./deck { Page, Section }
+import ./deck { Content, Page, Section }
 import ./letters { Letter }
 import ./phrases { Match, Phrase }
-import ./sentences
+import ./sentences { cell_dividers }
 import ./terms { Term }
+import ./ties { Fragment, Tie }
 import ./vocabulary
+
+// The phrases are approved wherever they stand.
+pub data Wording { phrases: List<Phrase> = [], ties: List<Tie> = [] }
 
 fn parts_of(text: Str) -> List<List<Term>> {
   sentences.split_finely(text, letters.of(text)).map(words => terms.of(text, words))
 }
 
 // Each sentence is approved by itself, since a slide may use only part of a disclaimer. But one
-// that is just numbers is tied to its neighbors, or a clause numbered "5." would approve every 5%.
+// that is just numbers is joined to its neighbors, or a clause numbered "5." would approve every
+// 5%.
 fn sentences_of(text: Str) -> List<Phrase> {
   parts = parts_of(text)
   var approved = List<Phrase>()
   for at, part in parts {
-    before = parts[..at + 1].find_last_where(has_words)
-    after = parts[at..].find_where(has_words)
-    if before is some(first) { approved.push(phrase_of(text, parts[first..at + 1])) }
-    if after is some(steps) and steps > 0 {
-      approved.push(phrase_of(text, parts[at..at + steps + 1]))
+    if is_loose_number(text, parts, at) or is_short_cell(text, part) { continue }
+
+    if parts[..at + 1].find_last_where(has_words) is some(first) {
+      approved.push(phrase_of(text, parts[first..at + 1]))
     }
 
-    if before is none and after is none and not numbers_a_clause(text, part) {
-      approved.push(phrase_of(text, parts[at..at + 1]))
+    if parts[at..].find_where(has_words) is some(steps) and steps > 0 {
+      approved.push(phrase_of(text, parts[at..at + steps + 1]))
     }
   }
 
   approved
 }
 
-const cell_dividers = ascii_set("|\t")
-
-// A table's cell is approved by itself too, unless it's just numbers, which need their row.
+// A table's cell is approved by itself too, unless it's short or just numbers, and needs its row.
 fn sentences_and_cells_of(text: Str) -> List<Phrase> {
   cells = text.lines()
     .filter(line => line.find_in(cell_dividers) is not none)
     .flat_map(row => row.split_in(cell_dividers))
-    .filter(cell => parts_of(cell).any(has_words))
+    .filter(cell => not is_number_and_word(cell))
   sentences_of(text) + cells.flat_map(cell => sentences_of(cell))
 }
+
+// A currency's code is part of its number.
+fn is_number_and_word(cell: Str) -> Bool {
+  all = parts_of(cell).flatten()
+  [number] = all.filter(term => term.is_number()) else return false
+  not cell.starts_with("]")
+    and not cell.ends_with("[")
+    and has_words(all)
+    and all.count(term => term.end <= number.start or number.end <= term.start) <= 1
+}
+
+const cell_ends = ascii_set("|\t\n")
+
+// The terms are a whole cell of a table, and are just a number and one word.
+fn is_short_cell(text: Str, wording: List<Term>) -> Bool {
+  if wording.size > 3 { return false }
+
+  first = wording[0].start
+  start = text.bytes[..first].find_last_where(byte => cell_ends.has(byte)).map(at => at + 1) else 0
+  end = first + text[first..].cut_in(cell_ends).0.size
+  [start - 1, end].any(at => text.get(at) is some(byte) and cell_dividers.has(byte))
+    and wording[wording.size - 1].end <= end
+    and has_words(wording)
+    and is_number_and_word(text[start..end])
+}
+
+// The part has no words, and either its sentence runs on into a blank or there are none to join it
+// to.
+fn is_loose_number(piece: Str, parts: [List<Term>], at: Size) -> Bool {
+  part = parts[at]
+  if has_words(part) or numbers_a_clause(piece, part) { return false }
+
+  (at == 0 and piece.starts_with("]") and runs_on(piece[..part[0].start]))
+    or (at == parts.size - 1 and piece.ends_with("[") and runs_on(piece[part[part.size - 1].end..]))
+    or not parts.any(has_words)
+}
+
+fn runs_on(gap: Str) -> Bool { not gap.has('\n') and not gap.contains(". ") }
 
 // A unit on a line of its own is still part of a number, and "(a)" only numbers a clause.
 fn has_words(sentence: List<Term>) -> Bool {
   sentence.any(
-    term => term.role is not :figure | :label
-      and term.key.size > 1
-      and vocabulary.unit(term.key) is none
+    term => not term.is_number() and term.key.size > 1 and vocabulary.unit(term.key) is none
   )
 }
 
@@ -102,7 +140,7 @@ fn whole_words(piece: Str) -> Str {
   if word.is_empty() { rest } else { head }
 }
 
-pub fn parse(text: Str) -> List<Phrase> {
+fn phrases_of(text: Str) -> List<Phrase> {
   around_blanks(text).flat_map(piece => {
     trimmed = whole_words(piece)
     approved = sentences_and_cells_of(piece)
@@ -110,23 +148,102 @@ pub fn parse(text: Str) -> List<Phrase> {
   })
 }
 
-// Wording is approved with its footnote markers and without them. An automatic date only says when
-// the file was saved, and an add-in's tags are no wording.
-pub fn of_pages(pages: [Page]) -> List<Phrase> {
-  pages
-    .flat_map(page => page.sections)
-    .filter(section => section.area is not :field | :tag)
-    .flat_map(section => parse(section.text) + parse(section.marked))
+fn runs_into_blank(piece: Str, term: Term) -> Bool {
+  not term.is_number() and (piece[..term.start] == "]" or piece[term.end..] == "[")
 }
 
-// Approved wording may spell out a footnote marker that the section has set aside. This returns
-// such wording as it reads in the section's text.
-fn reworded(section: Section, approved: [Phrase]) -> List<Phrase> {
-  folded = letters.of(section.marked)
-  phrases.find(folded, approved)
-    .map(found => section.marked[folded[found.from].start..folded[found.to - 1].end])
-    .filter(written => asides.unmarked(written) != written)
-    .map(written => Phrase(asides.removed(written)))
+// Cuts the terms wherever `is_cut` holds of two neighbors.
+fn cut_between(wording: [Term], is_cut: fn(Term, Term) -> Bool) -> List<List<Term>> {
+  var runs = List<List<Term>>()
+  for at, term in wording {
+    if at == 0 or is_cut(wording[at - 1], term) { runs.push([]) }
+    runs[runs.size - 1].push(term)
+  }
+
+  runs
+}
+
+// A row that begins in lower case is in the same part as the one before.
+fn cells_of(text: Str, part: List<Term>) -> List<List<Term>> {
+  if text[part[0].start..part[part.size - 1].end].find_in(cell_dividers) is none { return [part] }
+  cut_between(part, (a, b) => text[a.start..b.start].find_in(cell_ends) is not none)
+}
+
+// Returns the numbers that have to be tied, and the words that they can be tied to, in order.
+fn fragments_in(piece: Str) -> List<(ties.Kind, List<Term>)> {
+  parts = parts_of(piece)
+  var found = List<(ties.Kind, List<Term>)>()
+  for at, part in parts {
+    if is_loose_number(piece, parts, at) {
+      found.push((:number, part))
+    } else if has_words(part.filter(term => not runs_into_blank(piece, term))) {
+      for cell in cells_of(piece, part) {
+        if is_short_cell(piece, cell) {
+          found.push((:short_cell, cell))
+        } else if has_words(cell) {
+          found.push(
+            (if cell.any(term => runs_into_blank(piece, term)) { :cut_words } else { :words }, cell)
+          )
+        }
+      }
+    } else if has_words(part) {
+      // Filling the blank of "45 day[s]" changes the only word.
+      for run in cut_between(
+        part,
+        (a, b) => runs_into_blank(piece, a) != runs_into_blank(piece, b),
+      ) {
+        found.push((if runs_into_blank(piece, run[0]) { :cut_words } else { :number }, run))
+      }
+    }
+  }
+
+  found
+}
+
+fn fragments_of(text: Str) -> List<Fragment> {
+  pieces = around_blanks(text)
+
+  // With a word of the same size for each blank's brackets, it's cut up just as a slide would be.
+  filled = pieces.join("").replace("[]", "Xx")
+  passages = sentences.split_keeping_rows(filled, letters.of(filled))
+  var fragments = List<Fragment>(), offset: Size = 0, counted: Size = 0, cell: Size = 0
+  for piece in pieces {
+    for (kind, wording) in fragments_in(piece) {
+      end = offset + wording[0].end
+      cell += filled.bytes[counted..end].count(byte => cell_dividers.has(byte))
+      counted = end
+      passage = passages.partition_point(words => words[0].start < end)
+      fragments.push(Fragment { kind, phrase: phrase_of(piece, [wording]), passage, cell })
+    }
+
+    offset += piece.size
+  }
+
+  fragments
+}
+
+// Wording is approved with its footnote markers and without them. An automatic date only says when
+// the file was saved, and an add-in's tags are no wording.
+fn Wording.add(edit self, slide: Content) {
+  shown = slide.map(section => if section.area.use is :names_only {
+    []
+  } else {
+    fragments_of(section.text)
+  })
+
+  for at, section in slide {
+    if section.area is :field | :tag { continue }
+    for text in [section.text[..], section.marked[..]] {
+      @phrases.append(phrases_of(text))
+      @ties.append(ties.of(fragments_of(text), shown[..at].flatten(), shown[at + 1..].flatten()))
+    }
+  }
+}
+
+pub fn of_pages(pages: [Page]) -> Wording {
+  var wording = Wording {}
+  for page in pages { wording.add(page.sections) }
+  wording
 }
 
 // Each of the term's letters lies where an approved phrase appears. It needn't be the same phrase,
@@ -160,23 +277,27 @@ pub fn mark(
   statements: [List<Term>],
   section: Section,
   folded: [Letter],
-  approved: [Phrase],
+  slide: Content,
+  approved: Wording,
 ) -> List<List<Term>> {
   claim every statement in result {
     every term in statement {
-      if is_approved(term, folded, approved) { term.role is :approved }
+      if is_approved(term, folded, approved.phrases) { term.role is :approved }
     }
   }
 
-  wording = phrases.find(folded, approved) + phrases.find(folded, reworded(section, approved))
+  reworded = asides.reworded(section.marked, letters.of(section.marked), approved.phrases)
+  wording = phrases.find(folded, approved.phrases)
+    + phrases.find(folded, reworded)
+    + ties.find(approved.ties, section, slide)
   statements.map(statement => statement.map(term => mark_term(term, wording)))
 }
 
-expect parse("For [Client] only. See the Act of\n1933.\nDraft [").map(phrase => phrase.text)
+expect phrases_of("For [Client] only. See the Act of\n1933.\nDraft [").map(phrase => phrase.text)
   == ["For", "only", "See the Act of\n1933", "Draft"]
 
-expect parse("5. Minimum fee\n$2m").map(phrase => phrase.text)
+expect phrases_of("5. Minimum fee\n$2m").map(phrase => phrase.text)
   == ["5. Minimum fee", "Minimum fee", "Minimum fee\n$2m"]
 
-expect parse("5. [Client] pays by [month] 30. [a [b] c] [ d").map(phrase => phrase.text)
-  == ["pays by", "30", "d"]
+expect phrases_of("5. [Client] pays by [month] 30. [a [b] c] [ d").map(phrase => phrase.text)
+  == ["pays by"]

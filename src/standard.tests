@@ -78,7 +78,7 @@ fn Format.pages(self, paragraphs: [List<Run>]) -> List<Page> {
   }
 }
 
-fn approved_file(entries: [Entry], format: Format) -> List<Phrase> {
+fn approved_file(entries: [Entry], format: Format) -> Wording {
   var paragraphs = List<List<Run>>(), runs = List<Run>()
   for entry in entries {
     runs.push(:plain(entry.numbering.text))
@@ -91,7 +91,7 @@ fn approved_file(entries: [Entry], format: Format) -> List<Phrase> {
 }
 
 // The two presentations have the same paragraph under different titles.
-fn stale_figures(runs: List<Run>, format: Format, approved: [Phrase]) -> List<Text> {
+fn stale_figures(runs: List<Run>, format: Format, approved: Wording) -> List<Text> {
   old_pages = format.pages([[:plain("Terms for Falcon:")], runs])
   new_pages = format.pages([[:plain("Terms for Heron:")], runs])
   deals = Deals([Phrase("Falcon")], [Phrase("Heron")])
@@ -112,7 +112,8 @@ test "an approved sentence has no stale figure, however either file is laid out"
 ) {
   runs = layout.runs(used.clause.filled_in())
   approved = approved_file([before, [used], after].flatten(), file_format)
-  expect stale_figures(runs, slide_format, []).any(found => used.clause.figure.starts_with(found))
+  expect stale_figures(runs, slide_format, Wording {})
+    .any(found => used.clause.figure.starts_with(found))
   expect stale_figures(runs, slide_format, approved) == []
 }
 
@@ -124,11 +125,12 @@ test "approval doesn't hide the same figure in other wording" (entries: Entries,
 
 test "a template's automatic date isn't approved" {
   date = "<a:p><a:fld type='datetime4'><a:t>March 2024</a:t></a:fld></a:p>"
-  expect of_pages(pptx.parse_deck(samples.presentation([date]))) == []
+  expect of_pages(pptx.parse_deck(samples.presentation([date]))) == Wording {}
 }
 
 test "a sentence is approved by itself though it shares a table's row" {
-  approved = parse("Fees{each(" | ", "\t", "\u{b}")}Our fee is 1.25% of value")
+  approved =
+    of_pages(plain_text.parse_deck("Fees{each(" | ", "\t", "\u{b}")}Our fee is 1.25% of value"))
   expect stale_figures([:plain("Our fee is 1.25% of value")], :text, approved) == []
 }
 
@@ -154,11 +156,8 @@ test "a sentence in a table's cell is approved whatever is in the cells beside i
   row = cells.map(cell => "<a:tc><a:txBody>{cell}</a:txBody></a:tc>").join("")
   approved = of_pages(pptx.parse_deck(samples.presentation(["<a:tr>{row}</a:tr>"])))
   expect stale_figures(layout.runs(clause.filled_in()), :text_box, approved) == []
-
-  // An amount that has only a blank beside it is approved anywhere, as NOTES.md says.
-  is_bare = clause is :blank and (right is :amount or (left is :amount and not has_heading))
-  expect stale_figures([:plain("Churn was $9.5m lately")], :text, approved)
-    == if is_bare { [] } else { ["$9.5m"] }
+  expect stale_figures([:plain("Churn was $9.5m lately")], :text, approved) == ["$9.5m"]
 }
 
-expect parse("[a] | 12.5% | 8.0x | [b]").map(phrase => phrase.text) == ["12.5% | 8.0x"]
+expect fragments_of("[a] | 12.5% | 8.0x | [b]").map(found => (found.kind, found.phrase.text))
+  == [(:number, "12.5% | 8.0x")]

@@ -1,9 +1,9 @@
 // A section's sentences, in the form in which they're compared.
-import ./deck { Section }
+import ./deck { Content, Section }
 import ./letters { Letter }
 import ./phrases { Match, Phrase }
 import ./sentences
-import ./standard
+import ./standard { Wording }
 import ./terms { Term }
 
 // A figure has to be wholly in the name, since "$12.3M" doesn't mention 3M.
@@ -36,17 +36,18 @@ fn mask_names(sentence: [Term], names: [Match], folded: [Letter]) -> List<Term> 
 pub fn of(
   section: Section,
   folded: [Letter],
+  slide: Content,
   names: [Phrase],
-  approved: [Phrase],
+  approved: Wording,
 ) -> List<List<Term>> {
   claim every statement in result {
     every term in statement {
-      if standard.is_approved(term, folded, approved) { term.role is not :figure }
+      if standard.is_approved(term, folded, approved.phrases) { term.role is not :figure }
     }
   }
 
   named = phrases.find(folded, names)
   masked = sentences.split(section.text, folded)
     .map(words => mask_names(terms.of(section.text, words), named, folded))
-  standard.mark(masked, section, folded, approved)
+  standard.mark(masked, section, folded, slide, approved)
 }

@@ -1,6 +1,8 @@
 fn keys(text: Str, names: [Str]) -> List<Text> {
   section = Section { area: :body, text }
-  of(section, letters.of(text), names.map(name => Phrase(name)), []).flatten().map(term => term.key)
+  of(section, letters.of(text), [], names.map(name => Phrase(name)), Wording {})
+    .flatten()
+    .map(term => term.key)
 }
 
 test "swapping a name doesn't change a statement" {

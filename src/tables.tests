@@ -32,7 +32,7 @@ fn check_kept_cell_is_found(drawn: Table, new_slide: Str, template: Str = "") {
     plain_text.parse_deck("{commentary}\n---\n{drawn.slide("Northwind", 1)}"),
     plain_text.parse_deck(new_slide),
     Deals([Phrase("Northwind")], [Phrase("Bluepeak")]),
-    standard.parse(template),
+    standard.of_pages(plain_text.parse_deck(template)),
   )
 
   review = outcome.reviews[0]

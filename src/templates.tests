@@ -28,7 +28,7 @@ table Filling | text: Str {
   word        | "Olsen"
   nothing     | ""
   words       | "The Olsen family"
-  company     | "Olsen Inc. Holdings"
+  company     | "Olsen Inc. Class B shares"
   short_month | "Sept."
   exclamation | "Yahoo! Japan"
 }

@@ -5,6 +5,7 @@ import ./phrases { Phrase }
 import ./pptx
 import ./report
 import ./samples { Part, links, paragraph }
+import ./standard { Wording }
 
 // The parts that can refer to something, in the order of the findings.
 table Holder   | path: Str  | place: Str {
@@ -94,7 +95,7 @@ fn presentation_with(items: [(Holder, Item)]) -> List<u8> {
 fn report_lines(old_file: [u8], new_file: [u8]) -> List<Text> {
   old_pages = pptx.parse_deck(old_file)
   deals = Deals([Phrase("Falcon")], [Phrase("Heron")])
-  outcome = check.compare(old_pages, pptx.parse_deck(new_file), deals, [])
+  outcome = check.compare(old_pages, pptx.parse_deck(new_file), deals, Wording {})
   report.render(outcome).lines().map(line => copy line)
 }
 

@@ -57,6 +57,11 @@ pub const currency_codes: Set<Text> =
 // A full stop after one of these doesn't end a sentence.
 pub const abbreviations: Set<Text> = set_of("approx dr est mr mrs ms st vs")
 
+// A full stop after one of these may or may not.
+pub const short_forms: Set<Text> = set_of("""
+  bros co corp inc jr llc llp lp ltd no plc sr jan feb mar apr jun jul aug sep sept oct nov dec
+  """)
+
 // Returns the usual spelling of a figure's unit.
 pub table unit(word: Str) -> Str? {
   "k" or "thousand"                => "k"
