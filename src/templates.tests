@@ -130,3 +130,8 @@ test "a longer cell is approved by itself" {
 test "a cell is approved with its row's label, past other cells like it" {
   expect stale_in_text("Notice | 30 days | 45 days", "Notice is 45 days") == []
 }
+
+test "a blank that completes a number leaves the fixed wording approved" {
+  expect stale_in_text("Retainer | [currency] 275 [unit]", "Retainer | USD 275 million") == []
+  expect stale_in_text("Our fee is 1.25% until 20[yy]", "Our fee is 1.25% until 2027") == []
+}
