@@ -1,7 +1,7 @@
 // These tests draw a template whose numbers have little wording beside them, and a slide that uses
 // some of it. A number has to be approved where the template has it, and nowhere else.
 import ./check
-import ./deck { Page }
+import ./deck { Page, Quote }
 import ./names { Deals }
 import ./phrases { Phrase }
 import ./plain_text
@@ -52,21 +52,19 @@ fn Format.pages(self, lines: [Text]) -> List<Page> {
   }
 }
 
-// The two presentations differ in their titles. This returns the lines that have a stale figure.
-fn stale_lines(template: List<Page>, format: Format, lines: List<Text>) -> List<Text> {
+// The two presentations differ in their titles.
+fn stale_quotes(template: List<Page>, format: Format, lines: List<Text>) -> List<Quote> {
   outcome = check.compare(
     format.pages(["Terms for Falcon:"] + lines),
     format.pages(["Terms for Heron:"] + lines),
     Deals([Phrase("Falcon")], [Phrase("Heron")]),
     standard.of_pages(template),
   )
-  outcome.reviews[0].leftovers
-    .filter(found => found.kind is :figure)
-    .map(found => found.quote.context)
+  outcome.reviews[0].leftovers.filter(found => found.kind is :figure).map(found => found.quote)
 }
 
 fn stale_in_text(template: Str, slide: Str) -> List<Text> {
-  stale_lines(plain_text.parse_deck(template), :lines, [copy slide])
+  stale_quotes(plain_text.parse_deck(template), :lines, [copy slide]).map(quote => quote.context)
 }
 
 data Use { line: Line, first: Filling, second: Filling }
@@ -89,7 +87,7 @@ test "a template's number is approved in its own row or sentence, and not beside
   template = template_format.pages(if is_reversed { all.reversed() } else { all })
   stale: Text = "Churn was {other.figure} lately."
   lines = before.map(used => used.text()) + [copy stale] + after.map(used => used.text())
-  expect stale_lines(template, format, lines) == [stale]
+  expect stale_quotes(template, format, lines).map(quote => quote.context) == [stale]
 }
 
 test "the nearest words approve a number anywhere in their row or sentence" {
@@ -134,4 +132,33 @@ test "a cell is approved with its row's label, past other cells like it" {
 test "a blank that completes a number leaves the fixed wording approved" {
   expect stale_in_text("Retainer | [currency] 275 [unit]", "Retainer | USD 275 million") == []
   expect stale_in_text("Our fee is 1.25% until 20[yy]", "Our fee is 1.25% until 2027") == []
+}
+
+// "~" marks each place where a blank may start or end.
+table Clause | text: Str {
+  amount     | "Retainer ~of ~USD ~275 ~million ~a ~year"
+  letter     | "Debt ~under ~$~325~m ~or ~8.25~x ~earnings"
+  year       | "Fees ~of ~1.25~% ~until ~20~27 ~for ~lender~s"
+  code       | "Spread ~of ~175 ~bps ~from ~Q~3"
+  row        | "Cap | ~EUR ~415 ~bn~ | ~365~th ~day"
+}
+
+test "wherever a clause's blanks are, only what fills them can be stale" (
+  clause: Clause,
+  is_blank: [Bool; 9],
+) {
+  var template = "", fixed = ""
+  for at, piece in clause.text.split('~').list() {
+    if at > 0 and is_blank[at] and not piece.has('|') {
+      template.add(if piece.ends_with(" ") { "[x] " } else { "[x]" })
+    } else {
+      template.add(piece)
+      fixed.add(piece)
+    }
+  }
+
+  numbers =
+    ["275", "325", "8.25", "1.25", "175", "415", "365"].filter(number => fixed.contains(number))
+  found = stale_quotes(plain_text.parse_deck(template), :lines, [clause.text.replace("~", "")])
+  expect found.filter(quote => numbers.any(number => quote.text.contains(number))) == []
 }
