@@ -66,6 +66,7 @@
   only in a row or sentence that also has the nearest approved words, before or after it, from its own
   row or sentence in the template. If it has none there, the nearest on the template's slide need only
   be on the same slide. With no words at all it approves nothing, and nor does a clause's number.
+- **A blank right after a number** may be its unit, so "275 [unit]" approves "275 million".
 - **The nearest words** are a whole cell, or a sentence as far as its blanks. If they're a cell of a number
   and one word, the next words beyond will do too. A row is a line that has a bar or a tab.
 - **Pictures that weren't read** include fills, backgrounds, linked pictures and an object's preview.

@@ -87,7 +87,7 @@ fn runs_on(gap: Str) -> Bool { not gap.has('\n') and not gap.contains(". ") }
 // A unit on a line of its own is still part of a number, and "(a)" only numbers a clause.
 fn has_words(sentence: List<Term>) -> Bool {
   sentence.any(
-    term => not term.is_number() and term.key.size > 1 and vocabulary.unit(term.key) is none
+    term => not term.is_number() and term.key.size > 1 and not vocabulary.units.has(term.key)
   )
 }
 
@@ -127,23 +127,43 @@ fn around_blanks(text: Str) -> List<Str> {
   pieces
 }
 
-// Leaves out the words that run into a blank, as in "advisor[s]", since filling it changes them.
+fn is_in_number(char: Char) -> Bool { char.is_digit() or char is '.' | ',' }
+
+// Leaves out a word or a number that runs into a blank, as in "advisor[s]" or "20[yy]", since
+// filling the blank changes it.
 fn whole_words(piece: Str) -> Str {
   var rest = piece
   if rest.strip_prefix("]") is some(after) {
-    (word, tail) = unicode.split_prefix_where(after, unicode.is_letter)
-    if not word.is_empty() { rest = tail }
+    if sentences.starts_with_char(after, unicode.is_letter) {
+      rest = unicode.split_prefix_where(after, unicode.is_letter).1
+    } else if after.get(0) is some('0'..='9') {
+      rest = unicode.split_prefix_where(after, is_in_number).1
+    }
   }
 
   before = rest.strip_suffix("[") else return rest
+  if ends_with_digit(before) { return unicode.split_suffix_where(before, is_in_number).0 }
   (head, word) = unicode.split_suffix_where(before, unicode.is_letter)
   if word.is_empty() { rest } else { head }
+}
+
+fn ends_with_digit(text: Str) -> Bool { text.bytes.last() is some('0'..='9') }
+
+// A blank that follows a number may be filled with its unit, which makes them one figure.
+fn forms_of(wording: Phrase, piece: Str) -> List<Phrase> {
+  before_blank = piece.strip_suffix("[") else return [wording]
+  if not ends_with_digit(wording.text)
+      or not before_blank.trim_end_chars(" ").ends_with(wording.text) {
+    return [wording]
+  }
+
+  [wording] + vocabulary.units.map((unit, _) => Phrase("{wording.text} {unit}"))
 }
 
 fn phrases_of(text: Str) -> List<Phrase> {
   around_blanks(text).flat_map(piece => {
     trimmed = whole_words(piece)
-    approved = sentences_and_cells_of(piece)
+    approved = sentences_and_cells_of(piece).flat_map(phrase => forms_of(phrase, piece))
     if trimmed == piece { approved } else { approved + sentences_and_cells_of(trimmed) }
   })
 }
@@ -213,7 +233,9 @@ fn fragments_of(text: Str) -> List<Fragment> {
       cell += filled.bytes[counted..end].count(byte => cell_dividers.has(byte))
       counted = end
       passage = passages.partition_point(words => words[0].start < end)
-      fragments.push(Fragment { kind, phrase: phrase_of(piece, [wording]), passage, cell })
+      phrase = phrase_of(piece, [wording])
+      forms = if kind is :number { forms_of(phrase, piece) } else { [phrase] }
+      fragments.push(Fragment { kind, forms, passage, cell })
     }
 
     offset += piece.size

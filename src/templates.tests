@@ -145,7 +145,7 @@ table Clause | text: Str {
 
 test "wherever a clause's blanks are, only what fills them can be stale" (
   clause: Clause,
-  is_blank: [Bool; 9],
+  is_blank: [Bool; 10],
 ) {
   var template = "", fixed = ""
   for at, piece in clause.text.split('~').list() {

@@ -96,7 +96,7 @@ fn Number.unit(self) -> Unit? {
     return none
   }
 
-  Unit { key: try vocabulary.unit(next.key), end: next.end, words: 1 }
+  Unit { key: try vocabulary.units.get(next.key), end: next.end, words: 1 }
 }
 
 fn Number.is_year(self) -> Bool {

@@ -13,20 +13,20 @@ pub type Kind =
   | words
   | cut_words  // run into a blank, like "advisor" in "advisor[s]"
 
-// Some of a template's fixed wording. `passage` counts the rows and sentences before it, and `cell`
-// the cells.
-pub data Fragment { kind: Kind, phrase: Phrase, passage: Size, cell: Size }
+// Some of a template's fixed wording, in each form that it may take. `passage` counts the rows and
+// sentences before it, and `cell` the cells.
+pub data Fragment { kind: Kind, forms: List<Phrase>, passage: Size, cell: Size }
 
 // Where the template has the words, as seen from the number.
 type Position = before | after | other_cell | other_passage
 
-data Anchor { phrase: Phrase, position: Position, is_cut: Bool }
+data Anchor { forms: List<Phrase>, position: Position, is_cut: Bool }
 
 // Any one of the anchors is enough.
-pub type Tie { number: Phrase, anchors: List<Anchor> }
+pub type Tie { forms: List<Phrase>, anchors: List<Anchor> }
 
 fn Anchor.new(words: Fragment, position: Position) -> Anchor {
-  Anchor { phrase: words.phrase, position, is_cut: words.kind is :cut_words }
+  Anchor { forms: words.forms, position, is_cut: words.kind is :cut_words }
 }
 
 // A short cell may be left out of a row, so the nearest words that stand by themselves count too.
@@ -71,7 +71,7 @@ pub fn of(fragments: [Fragment], earlier: [Fragment], later: [Fragment]) -> List
     }
 
     if anchors.is_empty() { anchors = anchors_beyond(earlier, later) }
-    ties.push(Tie { number: fragment.phrase, anchors })
+    ties.push(Tie { forms: fragment.forms, anchors })
   }
 
   ties
@@ -84,14 +84,18 @@ fn Sheet.new(section: Section) -> Sheet {
   Sheet { section, folded: letters.of(section.text), marked: letters.of(section.marked) }
 }
 
-fn Sheet.find(self, phrase: Phrase) -> List<Match> {
-  forms: List<Phrase> = [phrase]
+fn Sheet.find(self, forms: [Phrase]) -> List<Match> {
   phrases.find(@folded, forms + asides.reworded(@section.marked, @marked, forms))
 }
 
 // Leaves out words that are part of one of the numbers, or "Days | 45 days" would need no "Days".
 fn Sheet.find_anchor(self, anchor: Anchor, numbers: [Match]) -> List<Match> {
-  found = if anchor.is_cut { anchor.phrase.find_in_words(@folded) } else { @find(anchor.phrase) }
+  found = if anchor.is_cut {
+    anchor.forms.flat_map(form => form.find_in_words(@folded))
+  } else {
+    @find(anchor.forms)
+  }
+
   found.filter(
     words => not numbers.any(number => number.from < words.to and words.from < number.to)
   )
@@ -156,7 +160,7 @@ pub fn find(ties: [Tie], section: Section, slide: Content) -> List<Match> {
   passages = sentences.split_keeping_rows(section.text, sheet.folded)
   var approved = List<Match>()
   for tie in ties {
-    numbers = sheet.find(tie.number)
+    numbers = sheet.find(tie.forms)
     if numbers.is_empty() { continue }
     for anchor in tie.anchors {
       if anchor.position is :other_passage {

@@ -62,15 +62,18 @@ pub const short_forms: Set<Text> = set_of("""
   bros co corp inc jr llc llp lp ltd no plc sr jan feb mar apr jun jul aug sep sept oct nov dec
   """)
 
-// Returns the usual spelling of a figure's unit.
-pub table unit(word: Str) -> Str? {
-  "k" or "thousand"                => "k"
-  "m" or "mm" or "mn" or "million" => "m"
-  "b" or "bn" or "billion"         => "bn"
-  "tn" or "trillion"               => "tn"
-  "percent" or "pct"               => "%"
-  "bp" or "bps"                    => "bps"
-  "x"                              => "x"
-  "st" or "nd" or "rd" or "th"     => "th"
-  else                             => none
+// The words for each of a figure's units, and its usual spelling.
+table Unit | words: Str        | key: Str {
+  thousand | "k thousand"      | "k"
+  million  | "m mm mn million" | "m"
+  billion  | "b bn billion"    | "bn"
+  trillion | "tn trillion"     | "tn"
+  percent  | "percent pct"     | "%"
+  points   | "bp bps"          | "bps"
+  times    | "x"               | "x"
+  ordinal  | "st nd rd th"     | "th"
 }
+
+pub const units: Map<Text, Text> = Map.of_pairs(
+  Unit.all.flat_map(unit => unit.words.words().map(word => (copy word, copy unit.key)))
+)
