@@ -82,7 +82,7 @@ fn is_loose_number(piece: Str, parts: [List<Term>], at: Size) -> Bool {
     or not parts.any(has_words)
 }
 
-fn runs_on(gap: Str) -> Bool { not gap.has('\n') and not gap.contains(". ") }
+fn runs_on(gap: Str) -> Bool { not gap.bytes.any(byte => byte is '\n' | '.' | '!' | '?') }
 
 // A unit on a line of its own is still part of a number, and "(a)" only numbers a clause.
 fn has_words(sentence: List<Term>) -> Bool {

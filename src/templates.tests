@@ -162,3 +162,8 @@ test "wherever a clause's blanks are, only what fills them can be stale" (
   found = stale_quotes(plain_text.parse_deck(template), :lines, [clause.text.replace("~", "")])
   expect found.filter(quote => numbers.any(number => quote.text.contains(number))) == []
 }
+
+test "a number that begins a sentence isn't tied to the blank that ends the last" {
+  expect stale_in_text("Paid to “[name].” 365\nDays of notice apply", "365 Days of notice apply")
+    == []
+}
