@@ -592,3 +592,37 @@ test "a template's number beside a blank is approved with its words" with scenar
     ) == CommandResult { stdout: "Checked 1 slide: no leftovers.\n" }
   })
 }
+
+const old_profile = "Northwind at a glance\nSells frozen desserts\n\n14\n\nPlants\n\n8\n\nOffices\n"
+const clean_slide = CommandResult { stdout: "Checked 1 slide: no leftovers.\n" }
+
+test "a small number is stale above the same caption, and not above another" with scenarios {
+  title = "Bluepeak at a glance\nSells payroll tools"
+  with_tool(() => {
+    expect run_on(old_profile, "{title}\n\n14\n\nPlants\n\n6\n\nOffices\n")
+      == one_stale_figure("14", "14")
+    expect run_on(old_profile, "{title}\n\n8\n\nPlants\n\n14\n\nOffices\n") == clean_slide
+  })
+}
+
+test "the numbers of an agenda or a divider aren't stale" with scenarios {
+  agenda = "1\n\nOverview\n\n2\n\nValuation\n\n3\n\nProcess"
+  slides =
+    "Agenda for #\n\n{agenda}\n---\n2\n\nValuation\nFooter: #\n---\n# sells @\n\n04\n\nAppendix\n"
+  with_tool(() => {
+    expect run_on(
+      slides.replace("#", "Northwind").replace("@", "frozen desserts"),
+      slides.replace("#", "Bluepeak").replace("@", "payroll tools"),
+    ) == CommandResult { stdout: "Checked 3 slides: no leftovers.\n" }
+  })
+}
+
+test "a small number that's approved with its caption isn't stale" with scenarios {
+  with_tool(() => {
+    expect run_on(
+      "Our firm for Northwind\nCovers frozen desserts\n\n14\n\nOffices\n\n9\n\nBankers\n",
+      "Our firm for Bluepeak\nCovers payroll tools\n\n14\n\nOffices\n\n6\n\nBankers\n",
+      "14\n\nOffices\n",
+    ) == clean_slide
+  })
+}
