@@ -1,0 +1,115 @@
+// These tests draw a slide of key figures, each a number above a caption, and a copy of it.
+import ./check { Leftover }
+import ./deck { Page }
+import ./names { Deals }
+import ./phrases { Phrase }
+import ./plain_text
+import ./pptx
+import ./samples
+import ./standard { Wording }
+
+// Few numbers, so that they often recur and count up.
+table Number | text: Str | value: Int {
+  zero       | "0"       | 0
+  padded     | "08"      | 8
+  eight      | "8"       | 8
+  nine       | "9"       | 9
+  ten        | "10"      | 10
+  large      | "99"      | 99
+}
+
+// The old and the new slide write each caption in their own way.
+table Caption | old_form: Str    | new_form: Str    | is_words: Bool {
+  plants      | "Plants"         | "plants"         | true
+  longer      | "Plants. Leased" | "Plants. Leased" | true
+  renamed     | "Falcon offices" | "Heron Offices"  | true
+  period      | "FY24"           | "FY24"           | false
+  years       | "2023A | 2024E"  | "2023A | 2024E"  | false
+}
+
+data Drawn { number: Number, caption: Caption }
+
+type Row = List<Drawn> where it.size <= 3
+
+fn pages(paragraphs: [Str], is_pptx: Bool) -> List<Page> {
+  if not is_pptx { return plain_text.parse_deck(paragraphs.join("\n\n")) }
+  pptx.parse_deck(samples.presentation([paragraphs.map(text => samples.paragraph(text)).join("")]))
+}
+
+fn leftovers(old_pages: [Page], new_pages: [Page]) -> List<Leftover> {
+  deals = Deals([Phrase("Falcon")], [Phrase("Heron")])
+  check.compare(old_pages, new_pages, deals, Wording {}).reviews[0].leftovers
+}
+
+test "a small number is stale just if the ancestor has it above the same caption" (
+  old_tiles: Row,
+  added: Row,
+  is_kept: [Bool; 3],
+  is_pptx: Bool,
+) {
+  var new_tiles = copy added[..]
+  for at, tile in old_tiles {
+    if is_kept[at] { new_tiles.push(tile) }
+  }
+
+  var old_text: List<Str> = ["Falcon company overview"]
+  var new_text: List<Str> = ["Heron company overview"]
+  for tile in old_tiles { old_text.extend([tile.number.text, tile.caption.old_form]) }
+  for tile in new_tiles { new_text.extend([tile.number.text, tile.caption.new_form]) }
+
+  values = new_tiles.map(tile => tile.number.value)
+  is_agenda = values.size >= 2 and values == List.filled_by(values.size, at => values[0] + at)
+  stale = new_tiles.filter(
+    tile => old_tiles.has(tile)
+      and tile.caption.is_words
+      and tile.number is not :zero | :padded
+      and not is_agenda
+  )
+
+  found = leftovers(pages(old_text, is_pptx), pages(new_text, is_pptx))
+    .filter(found => found.kind is :figure)
+  expect found.map(leftover => leftover.quote.text) == stale.map(tile => copy tile.number.text)
+  expect found.all(leftover => leftover.origin?.quote == leftover.quote)
+}
+
+// Slide 1 is the same in both presentations, apart from its "#", which is the client.
+fn findings(slide: Str) -> List<Leftover> {
+  leftovers(
+    plain_text.parse_deck(slide.replace("#", "Falcon")),
+    plain_text.parse_deck(slide.replace("#", "Heron")),
+  )
+}
+
+test "it's reported just as a larger number is" {
+  slide = each(
+    "# overview\n\n14\n\nPlants",
+    "Overview\n\n14\n\nPlants",
+    "14\n\nPlants\nNotes: Ask #",
+    "14\n\n# plants\n\nSales of $412.5m",
+  )
+  small = findings(slide).map(found => (found.kind, found.quote.text.replace("14", "140")))
+  expect small != []
+    and small == findings(slide.replace("14", "140")).map(found => (found.kind, found.quote.text))
+}
+
+test "a number that isn't a slide's key figure isn't reported" {
+  expect findings(
+    each(
+      "14\n\n# plants",
+      "14\n\nPlants\nFooter: # | 3",
+      "# overview\n\nPlants\n\n14",
+      "# overview\n14\n\nPlants",
+      "# overview\n\n14\nPlants",
+      "# overview\n\n14.\n\nPlants",
+      "# overview\nNotes: 14\n\nPlants",
+      "# overview\nFooter: 14\n\nPlants",
+    )
+  ) == []
+}
+
+test "only the slide's ancestor counts" {
+  old_pages = plain_text.parse_deck(
+    "Falcon company overview\n---\nOvens, mixers, freezers, boilers\n\n14\n\nPlants"
+  )
+  expect leftovers(old_pages, plain_text.parse_deck("Heron company overview\n\n14\n\nPlants")) == []
+}
