@@ -45,8 +45,14 @@
 - **Figures are equal** if their numbers and units are, so "$1,200.0m" is "€1200 million".
 - **These aren't figures:** a number joined to the letters before it (Q3, B2B) unless it's an amount
   (R500m), a year that doesn't follow a month or a word such as "founded", and one or two digits that
-  stand alone or number a list, a footnote or a phase. Nor is a bare number under 1,000 that ends a
+  stand alone (unless they're a key figure) or number a list, a footnote or a phase. Nor is a bare number under 1,000 that ends a
   footer, or, in a .pptx, a slide number, an automatic date or a raised footnote marker.
+- **A key figure** is one or two digits that have a paragraph to themselves in a slide's text, where the
+  next paragraph is a caption in words. It's stale if the ancestor has the same number and caption, laid
+  out in that way. Captions are compared whole, whatever their case or the names in them.
+- **These aren't key figures:** a number that begins with 0, those on a new slide whose lone numbers of
+  one or two digits, two or more, count up by one, and the one on a new slide that has no other text but
+  its caption and footers. Notes and charts count as other text.
 - **A chart's series** is read as a row of its stored values, so 5.2% is 0.052. A scatter chart's
   x values are left out if they're all whole numbers, which are taken for years or dates.
 - **An equal figure is stale** if two of these hold: it's on the ancestor; the two sentences are the

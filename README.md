@@ -71,6 +71,12 @@ named ranges, or a part other than a slide that's left in the file, though none 
 Figures and descriptions are judged by rules of thumb for English, which NOTES.md gives. They can miss
 a leftover or report a coincidence, so the presentation still needs to be read.
 
+A key figure of one or two digits, such as "14" above "Plants", is a guess. It's only reported if the
+slide's ancestor has the same number above the same caption, each in a paragraph of its own. So it's
+missed if the caption was reworded or comes first, if it's all that the slide says, or if the slide's
+numbers happen to count up by one, as an agenda's do. And a typed page or section number is reported
+if the same words follow it, unless the slide looks like an agenda or a divider.
+
 ## What's proved, and what's tested
 The proofs cover the calls that return. Those about findings start from text that has been read and
 reduced to letters and terms, and end at each slide's list of findings. Most are stated in
@@ -94,6 +100,7 @@ through case, possessives and line breaks. Besides fixed cases, the tests draw:
 - templates with sparse rows, whose numbers have to be approved there and nowhere else
 - pairs of presentations with one planted figure or description, which has to be found just when NOTES.md says
 - tables with one unedited cell, whatever their size, their other cells and the words that are approved
+- slides of key figures, of which just the kept ones have to be found
 - charts whose numbers are stored as PowerPoint stores them
 - damage to a .pptx, which has to be refused, leave the report as it was, or cost just an embedded file
 - what can't be searched, in any part of a .pptx, which has to get just its own "Not read" line.

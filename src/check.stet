@@ -15,6 +15,7 @@ import ./names { Deals }
 import ./phrases { Match, Phrase }
 import ./reading { Mention, Origin, Reading, Run, Statement }
 import ./standard { Wording }
+import ./tiles
 
 pub type Kind =
   | name(listed_as: Text)
@@ -95,13 +96,17 @@ spec fn shows(
     and original.has_quote(origin.quote, old_statement, run.origin.term, run.size)
 }
 
-// The leftover shows some terms of the page. If it's a stale figure, each of them is a figure.
+// The leftover shows some terms of the page. If it's a stale figure, each of them is a figure, or
+// it's a key figure's one number.
 spec fn Leftover.is_detail_of(self, page: Reading, old_pages: [Reading]) -> Bool {
   origin = @origin else return false
   @kind is not :name(_) and any statement in page.statements {
     any run: Run {
       shows(@quote, origin, run, statement, page, old_pages)
-        and if @kind is :figure { figures.is_copied_figures(run, statement.terms, old_pages) }
+        and if @kind is :figure {
+          figures.is_copied_figures(run, statement.terms, old_pages)
+            or tiles.is_copied_label(run, statement.terms, old_pages)
+        }
     }
   }
 }
@@ -157,11 +162,15 @@ fn Source.all_details(self, page: Reading, ancestor: Size?) -> List<Leftover> {
   claim every detail in result { detail.is_detail_of(page, @pages) }
   claim every statement in page.statements { @has_plain_figures(result, page, statement, ancestor) }
 
+  key_figures = tiles.stale_runs(page, @pages, ancestor)
   var details = List<Leftover>()
   for index in 0..page.statements.size {
     invariant every detail in details { detail.is_detail_of(page, @pages) }
 
     details.append(@stale_details(page, index, ancestor))
+    if key_figures.get(index) is some(run) {
+      details.push(@leftover(:figure, page, page.statements[index], run))
+    }
   }
 
   details

@@ -26,7 +26,7 @@ pub data Term {
 // It says something that isn't standard wording.
 pub fn Term.is_substantial(self) -> Bool { @role is :stock | :specific | :figure }
 
-pub fn Term.is_number(self) -> Bool { @role is :figure | :label }
+pub fn Term.is_number(self) -> Bool { @key.get(0) is some('0'..='9') }
 
 pub fn Term.significant_digits(self) -> Size {
   @key.bytes.filter(byte => byte.is_digit()).trim_chars("0").size
