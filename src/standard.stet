@@ -311,7 +311,7 @@ pub fn mark(
   reworded = asides.reworded(section.marked, letters.of(section.marked), approved.phrases)
   wording = phrases.find(folded, approved.phrases)
     + phrases.find(folded, reworded)
-    + ties.find(approved.ties, section, slide)
+    + ties.find(approved.ties, section, folded, slide)
   statements.map(statement => statement.map(term => mark_term(term, wording)))
 }
 

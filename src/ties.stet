@@ -22,8 +22,8 @@ type Position = before | after | other_cell | other_passage
 
 data Anchor { forms: List<Phrase>, position: Position, is_cut: Bool }
 
-// Any one of the anchors is enough.
-pub type Tie { forms: List<Phrase>, anchors: List<Anchor> }
+// Each form begins with the letters of `spelling`. Any one of the anchors is enough.
+pub type Tie { spelling: Text, forms: List<Phrase>, anchors: List<Anchor> }
 
 fn Anchor.new(words: Fragment, position: Position) -> Anchor {
   Anchor { forms: words.forms, position, is_cut: words.kind is :cut_words }
@@ -71,17 +71,21 @@ pub fn of(fragments: [Fragment], earlier: [Fragment], later: [Fragment]) -> List
     }
 
     if anchors.is_empty() { anchors = anchors_beyond(earlier, later) }
-    ties.push(Tie { forms: fragment.forms, anchors })
+    ties.push(Tie {
+      spelling: letters.spell(fragment.forms[0].letters),
+      forms: fragment.forms,
+      anchors,
+    })
   }
 
   ties
 }
 
 // A section of a slide, with the letters of its text and of its marked text.
-type Sheet { section: read Section, folded: List<Letter>, marked: List<Letter> }
+type Sheet { section: read Section, folded: [Letter], marked: List<Letter> }
 
-fn Sheet.new(section: Section) -> Sheet {
-  Sheet { section, folded: letters.of(section.text), marked: letters.of(section.marked) }
+fn Sheet.new(section: Section, folded: [Letter]) -> Sheet {
+  Sheet { section, folded, marked: letters.of(section.marked) }
 }
 
 fn Sheet.find(self, forms: [Phrase]) -> List<Match> {
@@ -144,22 +148,25 @@ fn Sheet.numbers_beside(
 }
 
 fn Sheet.is_on_slide(self, anchor: Anchor, numbers: [Match], slide: Content) -> Bool {
-  not @find_anchor(anchor, numbers).is_empty()
-    or slide.any(
-      other => other.area != @section.area
-        and other.area.use is not :names_only
-        and not Sheet(other).find_anchor(anchor, []).is_empty()
-    )
+  not @find_anchor(anchor, numbers).is_empty() or slide.any(other => {
+    if other.area == @section.area or other.area.use is :names_only { return false }
+    folded = letters.of(other.text)
+    not Sheet(other, folded).find_anchor(anchor, []).is_empty()
+  })
 }
 
-// Returns the places in one of the slide's sections where a tied number is approved.
-pub fn find(ties: [Tie], section: Section, slide: Content) -> List<Match> {
+// Returns the places in one of the slide's sections where a tied number is approved. `folded` is
+// the letters of the section's text.
+pub fn find(ties: [Tie], section: Section, folded: [Letter], slide: Content) -> List<Match> {
   if ties.is_empty() { return [] }
 
-  sheet = Sheet(section)
-  passages = sentences.split_keeping_rows(section.text, sheet.folded)
+  // A section has few of the numbers, and this rules out the others far sooner than a search.
+  sheet = Sheet(section, folded)
+  spelled = letters.spell(folded) + letters.spell(sheet.marked)
+  passages = sentences.split_keeping_rows(section.text, folded)
   var approved = List<Match>()
   for tie in ties {
+    if not spelled.contains(tie.spelling) { continue }
     numbers = sheet.find(tie.forms)
     if numbers.is_empty() { continue }
     for anchor in tie.anchors {
