@@ -86,12 +86,13 @@ src/guarantees.stet, and on `compare` in src/check.stet.
 |-|-|
 | Each appearance of a name that only the old deal lists gets a finding on its slide, by itself or within a longer old name. The exception is one inside an undivided name of the new deal, which is never reported. | Which punctuation divides a name is only tested. So is finding a name that includes a raised footnote marker. |
 | Each name that's reported is the old deal's own, and stands where it's quoted from. If the finding gives an old slide, that slide has the name where it's quoted from, by itself or within a longer one. | That it gives an old slide whenever one has the name is only tested. |
-| No part of a stale figure is a number that lies in approved phrases. | Getting those phrases from the `--standard` files is only tested, as is matching them across footnote markers. |
+| No part of a stale figure, even a key figure, is a number that lies in approved phrases, or a template's bare number that was found with its nearest words. | Getting those from the `--standard` files is only tested, and so is everything about blanks. So are finding a bare number with its words, and matching across footnote markers. |
 | The terms of each stale figure or description stand on both slides that the finding names, and its two quotes are of those terms. | Tidying a quote, and adding the words around it, are only tested. |
-| A figure that's also on the slide's ancestor is reported if its sentence is unchanged, or if it has three significant digits. That takes one more digit if it's in a row of figures, and one more if the ancestor has such a row. On an unedited slide, one finding may stand for it. | Choosing the ancestor is only tested, and so is telling a figure from a label, a name or approved wording. So are the other rules for figures, and that a stale description is ever found. |
+| A figure that's also on the slide's ancestor is reported if its sentence is unchanged, or if it has three significant digits. That takes one more digit if it's in a row of figures, and one more if the ancestor has such a row. On an unedited slide, one finding may stand for it. | Choosing the ancestor is only tested, and so is telling a figure from a label, a name or approved wording. So are the other rules for figures, and that a stale key figure or description is ever found. |
 | However either presentation is reordered, each slide gets the same findings, with the same quotes from the old one. | That a slide is read the same after it's moved is only tested. |
-| Apart from `--help`, the exit code is 0 only if the named presentations were compared and nothing was found. It's 1 only if something was. Either way the whole report was printed. Its lines include each finding and its origin, and its verdict is "no leftovers" only if there are none. | The wording of those lines, the heading that they come under and joining them are only tested. So is the exit code for a wrong command line. |
-| If a file can't be read, or a part that's read turns out to be missing or damaged, the exit code is 2 and there's no report. | Noticing the damage, and reading every part that matters, are only tested. |
+| Apart from `--help`, the exit code is 0 only if the named presentations were compared, the check was complete and nothing was found. It's 1 only if the check was complete and something was found. Once they're compared, the whole report is printed, unless the output fails. Its lines include each finding and its origin, and its verdict is "no leftovers" only if there are none and the check was complete. | The wording of those lines, the heading that they come under and joining them are only tested. So is the exit code for a wrong command line. |
+| If a file can't be read, or a part that's read turns out to be missing or damaged, the exit code is 2 and there's no report. The exception is an embedded file that turns out to be damaged or encrypted. The check is incomplete if the new presentation has one. | Noticing the damage, and reading every part that matters, are only tested. |
+| Each kind of thing that the reader noted as unread in the new presentation gets its "Not read" line. | Noticing pictures, objects and unlisted slides is only tested, and so are the line's wording and places. |
 
 Reading the files is only tested, and so is reducing text to letters and terms, which is what sees
 through case, possessives and line breaks. Besides fixed cases, the tests draw:

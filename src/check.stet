@@ -312,6 +312,17 @@ pub fn compare(old_pages: [Page], new_pages: [Page], deals: Deals, approved: Wor
       .misses_no_plain_figure(result.reviews[at], Reading(page.sections, deals, approved))
   }
 
+  // All that wasn't read in the new presentation is passed on, with its place, and nothing else is.
+  claim every page in new_pages {
+    every kind in page.unread { result.unread.has((kind, page.place)) }
+  }
+
+  claim every found in result.unread {
+    any page in new_pages { page.unread.has(found.0) and page.place == found.1 }
+  }
+
+  claim result.is_complete() == every page in new_pages { not page.unread.has(:damaged_file) }
+
   old_contents = sorted_contents(old_pages)
   source = Source(old_contents, deals, approved)
   Outcome {

@@ -52,6 +52,11 @@ pub type Unread = picture | object | damaged_file | unlisted_slide
 
 pub data Page { place: Place, sections: Content = [], unread: List<Unread> = [] }
 
+// It still has each note that it had before.
+pub spec fn Page.keeps_unread(self, before: Page) -> Bool {
+  every kind in before.unread { @unread.has(kind) }
+}
+
 pub fn Page.note_unread(edit self, kind: Unread) { @unread.push_unique(kind) }
 
 // Each area has one section, so that a name can be followed from one text box into the next.

@@ -91,6 +91,8 @@ fn has_figures(series_part: Element) -> Bool {
 
 // A series reads like a table's row: its name, and then its values.
 fn collect_series(series: Element, edit page: Page) {
+  claim page.unread == old page.unread
+
   var cells = List<Text>()
   for child in series.children {
     if child.name == "tx" {
@@ -139,6 +141,8 @@ fn collect_format(code: Str, edit page: Page) {
 // Adds the text that's only searched for names, and notes pictures. Both may be anywhere, even
 // inside a paragraph.
 fn collect_labels(element: Element, edit page: Page) {
+  claim page.keeps_unread(old page)
+
   match element.name {
     "cNvPr" => for (attribute, value) in element.attributes {
       if attribute is "title" | "descr" { page.add(:alt_text, value) }
@@ -166,6 +170,8 @@ fn collect_labels(element: Element, edit page: Page) {
 }
 
 fn collect_text(element: Element, area: Area, edit page: Page) {
+  claim page.unread == old page.unread
+
   match element.name {
     "p" => page.add_marked(area, paragraph_text(element))
     "tr" => page.add_marked(area, row_text(element))

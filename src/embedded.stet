@@ -139,8 +139,15 @@ data Contents { texts: List<Text> = [], unread: List<Unread> = [] }
 
 fn damaged_file() -> Contents { Contents { unread: [:damaged_file] } }
 
+// No embedded file has turned out to be damaged or encrypted so far.
+pub spec fn met_no_damage() -> Bool {
+  zip_archive.open never failed and part_bytes never failed and part_xml never failed
+}
+
 fn contents_of(holder: Archive, file_name: Str) -> Contents {
   max_depth 10  // A ZIP file can be made to hold itself.
+
+  claim if succeeds { met_no_damage() or result.unread.has(:damaged_file) }
 
   bytes = part_bytes(holder, file_name)
   if not zip_archive.is_archive(bytes) and not is_office_file(file_name) {
@@ -170,7 +177,14 @@ fn contents_of(holder: Archive, file_name: Str) -> Contents {
 
 // A file that's damaged or encrypted adds no text, even from the parts that could be read.
 pub fn collect(holder: Archive, file_name: Str, edit page: Page) {
+  claim met_no_damage() or page.unread.has(:damaged_file)
+  claim page.keeps_unread(old page)
+
   contents = contents_of(holder, file_name) catch _ { damaged_file() }
   for text in contents.texts { page.add_marked(:embedded, text) }
-  for kind in contents.unread { page.note_unread(kind) }
+  for at, kind in contents.unread {
+    invariant every done in contents.unread[..at] { page.unread.has(done) }
+
+    page.note_unread(kind)
+  }
 }

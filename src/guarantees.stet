@@ -60,8 +60,10 @@ pub proof fn approved_wording_is_no_stale_figure(
               if run.at <= at < run.at + run.size {
                 not standard.is_approved(
                   term,
+                  page.content[statement.section],
                   letters.of(page.content[statement.section].text),
-                  approved.phrases,
+                  page.content,
+                  approved,
                 )
               }
             }

@@ -134,6 +134,11 @@ fn main() -> u8 {
       and io.printed() == report.render(outcome)
   }
 
+  // An incomplete check gets its whole report too, unless the output is lost.
+  claim not run returned _
+    or io.write_stdout failed _
+    or (last run returned outcome and io.printed() == report.render(outcome))
+
   claim run called or cli.read<Options> failed _
   claim if run failed _ { result == 2 and io.write_stdout never called }
 

@@ -45,12 +45,18 @@ fn is_embedded_file(link: Relationship) -> Bool {
 // Reads a part, and all that's attached to it.
 fn read_part(archive: Archive, first_name: Str, first_area: Area, edit page: Page) {
   claim if succeeds { office.skipped_nothing() }
+  claim if succeeds { embedded.met_no_damage() or page.unread.has(:damaged_file) }
+  claim page.keeps_unread(old page)
 
   var parts: List<(Text, Area)> = [(first_name, first_area)], at = 0
   while at < parts.size {
+    invariant embedded.met_no_damage() or page.unread.has(:damaged_file)
+
     (name, area) = copy parts[at]
     drawing.collect(office.read_xml(archive, name), area, edit page)
     for link in office.relationships(archive, name) {
+      invariant embedded.met_no_damage() or page.unread.has(:damaged_file)
+
       if link.is_external { page.add(:link, office.link_text(link.target)) }
       if is_embedded_file(link) {
         office.check_present(archive, link.target)
@@ -110,6 +116,9 @@ fn given_names(root: Element) -> List<Text> {
 }
 
 fn read_shared(archive: Archive, name: Str, kind: Shared) -> Page {
+  claim if succeeds { office.skipped_nothing() }
+  claim if succeeds { embedded.met_no_damage() or result.unread.has(:damaged_file) }
+
   root = office.read_xml(archive, name)
   names = given_names(root)
   title = if kind is :layout and names.first() is some(given) {
@@ -127,6 +136,8 @@ fn read_shared(archive: Archive, name: Str, kind: Shared) -> Page {
     read_part(archive, name, :template, edit page)
   } else {
     for link in office.relationships(archive, name) {
+      invariant embedded.met_no_damage() or page.unread.has(:damaged_file)
+
       if link.kind == "tags" and not link.is_external {
         read_part(archive, link.target, :tag, edit page)
       } else {
@@ -138,12 +149,21 @@ fn read_shared(archive: Archive, name: Str, kind: Shared) -> Page {
   page
 }
 
+spec fn notes_damage(pages: [Page]) -> Bool {
+  any page in pages { page.unread.has(:damaged_file) }
+}
+
 fn shared_pages(archive: Archive) -> List<Page> {
   claim if succeeds { office.skipped_nothing() }
+  claim if succeeds { embedded.met_no_damage() or notes_damage(result) }
 
   var pages = List<Page>(), seen = Set<Text>(), waiting: List<Text> = [""]
   while waiting.pop() is some(name) {
+    invariant embedded.met_no_damage() or notes_damage(pages)
+
     for link in office.relationships(archive, name) {
+      invariant embedded.met_no_damage() or notes_damage(pages)
+
       kind = Shared.all.first_where(kind => kind.relationships.words().has(link.kind)) else continue
       if link.is_external or not seen.add(link.target) { continue }
       pages.push(read_shared(archive, link.target, kind))
@@ -163,6 +183,9 @@ pub fn parse_deck(bytes: [u8]) -> List<Page> {
   // file.
   claim if succeeds { open never failed and office.skipped_nothing() }
 
+  // If it is, a page says so.
+  claim if succeeds { embedded.met_no_damage() or notes_damage(result) }
+
   archive = open(bytes)
   top_links = office.relationships(archive, "")
   main = top_links.first_where(link => link.kind == "officeDocument") else fail NotAPresentation {}
@@ -173,6 +196,8 @@ pub fn parse_deck(bytes: [u8]) -> List<Page> {
   listed = slide_names(presentation, links)
   var pages = List<Page>()
   for index, name in listed {
+    invariant embedded.met_no_damage() or notes_damage(pages)
+
     var page = Page { place: :slide(index + 1) }
     read_part(archive, name, :body, edit page)
     pages.push(page)

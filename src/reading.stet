@@ -139,7 +139,7 @@ fn label_page_number(take sentence: List<Term>, section: Section) -> List<Term> 
   sentence
 }
 
-// The statement is one of its section's sentences, and none of its figures is approved wording.
+// The statement is one of its section's sentences, and its approved wording is marked as that.
 pub spec fn Statement.is_on(self, content: Content, deals: Deals, approved: Wording) -> Bool {
   opaque
   section = content.get(@section) else return false
@@ -148,7 +148,7 @@ pub spec fn Statement.is_on(self, content: Content, deals: Deals, approved: Word
     @terms == label_page_number(sentence, section)
   })
     and every term in @terms {
-      if standard.is_approved(term, folded, approved.phrases) { term.role is not :figure }
+      if standard.is_approved(term, section, folded, content, approved) { term.role is :approved }
     }
 }
 

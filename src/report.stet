@@ -50,6 +50,8 @@ fn describe(review: Review, place: Place, old_places: [Place]) -> List<Text> {
 fn labels(places: [Place]) -> Text { Set.of(places.map(place => place.label())).keys().join(", ") }
 
 fn unread_line(kind: Unread, outcome: Outcome) -> Text? {
+  claim (result is not none) == any found in outcome.unread { found.0 == kind }
+
   places = outcome.unread.filter(found => found.0 == kind).map(found => found.1)
   if places.is_empty() { return none }
 
@@ -82,6 +84,10 @@ fn summary(outcome: Outcome) -> Text {
 
 fn lines_of(outcome: Outcome) -> List<Text> {
   claim every review in outcome.reviews { lists_all(result, review.leftovers, outcome.old_places) }
+  claim every found in outcome.unread {
+    unread_line(found.0, outcome) is some(line) and result.has(line)
+  }
+
   claim result.last() == summary(outcome)
 
   var lines = List<Text>()

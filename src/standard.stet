@@ -268,16 +268,27 @@ pub fn of_pages(pages: [Page]) -> Wording {
   wording
 }
 
-// Each of the term's letters lies where an approved phrase appears. It needn't be the same phrase,
-// since a file may be cut between a number and its unit.
-pub spec fn is_approved(term: Term, folded: [Letter], approved: [Phrase]) -> Bool {
+// Each of the term's letters lies where an approved phrase appears, or in one of the `tied`
+// numbers. It needn't be the same phrase, since a file may be cut between a number and its unit.
+spec fn lies_in(term: Term, folded: [Letter], approved: [Phrase], tied: [Match]) -> Bool {
   every letter in term.from..term.to {
-    any at in 0..folded.size {
+    (any found in tied { found.from <= letter < found.to }) or any at in 0..folded.size {
       any phrase in approved {
         phrases.appears(phrase, folded, at) and at <= letter < at + phrase.letters.size
       }
     }
   }
+}
+
+pub spec fn is_approved(
+  term: Term,
+  section: Section,
+  folded: [Letter],
+  slide: Content,
+  approved: Wording,
+) -> Bool {
+  opaque
+  lies_in(term, folded, approved.phrases, ties.find(approved.ties, section, folded, slide))
 }
 
 fn mark_term(term: Term, wording: [Match]) -> Term {
@@ -304,7 +315,7 @@ pub fn mark(
 ) -> List<List<Term>> {
   claim every statement in result {
     every term in statement {
-      if is_approved(term, folded, approved.phrases) { term.role is :approved }
+      if is_approved(term, section, folded, slide, approved) { term.role is :approved }
     }
   }
 

@@ -42,7 +42,7 @@ pub fn of(
 ) -> List<List<Term>> {
   claim every statement in result {
     every term in statement {
-      if standard.is_approved(term, folded, approved.phrases) { term.role is not :figure }
+      if standard.is_approved(term, section, folded, slide, approved) { term.role is :approved }
     }
   }
 

@@ -46,12 +46,15 @@ new = [slide("Bluepeak", topic, 2) for topic in reversed(topics)]
 for lines in old[0], new[-1]:
     lines += ["Falcon", "Debt of $77.7m", "Maker of frozen desserts"]
 
+# One of these numbers is planted, but without the word that would approve it.
+sparse_rows = [f"{words(1)} | [x] | ${number}.7m | [y]" for number in range(100)]
+
 save("old.pptx", old)
 save("new.pptx", new)
 for name, text in [
     ("falcon", "Northwind\nFalcon"),
     ("heron", "Bluepeak"),
-    ("standard", "\n\n".join(words(12) for _ in range(200))),
+    ("standard", "\n\n".join([words(12) for _ in range(200)] + sparse_rows)),
 ]:
     with open(name, "w") as file:
         file.write(text)
