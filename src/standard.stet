@@ -75,11 +75,12 @@ fn is_short_cell(text: Str, wording: List<Term>) -> Bool {
 // to.
 fn is_loose_number(piece: Str, parts: [List<Term>], at: Size) -> Bool {
   part = parts[at]
-  if has_words(part) or numbers_a_clause(piece, part) { return false }
+  if has_words(part) { return false }
+  if at == 0 and piece.starts_with("]") and runs_on(piece[..part[0].start]) { return true }
+  if numbers_a_clause(piece, part) { return false }
 
-  (at == 0 and piece.starts_with("]") and runs_on(piece[..part[0].start]))
-    or (at == parts.size - 1 and piece.ends_with("[") and runs_on(piece[part[part.size - 1].end..]))
-    or not parts.any(has_words)
+  (at == parts.size - 1 and piece.ends_with("[") and runs_on(piece[part[part.size - 1].end..]))
+    or not parts.any(other => has_whole_words(piece, other))
 }
 
 fn runs_on(gap: Str) -> Bool { not gap.bytes.any(byte => byte is '\n' | '.' | '!' | '?') }
@@ -96,13 +97,10 @@ fn phrase_of(text: Str, parts: [List<Term>]) -> Phrase {
   Phrase(text[parts[0][0].start..last[last.size - 1].end])
 }
 
-// Like the 5 of "5. [Client] agrees", but not the 30 of "by [month] 30."
+// Like the 5 of "5. [Client] agrees".
 fn numbers_a_clause(text: Str, sentence: [Term]) -> Bool {
   [number] = sentence else return false
-  number.role is :label
-    and number.key.size <= 2
-    and text.get(number.end) is some('.' | ')')
-    and not text[..number.start].trim_end_chars(" ").ends_with("]")
+  number.role is :label and number.key.size <= 2 and text.get(number.end) is some('.' | ')')
 }
 
 // Text in square brackets is a blank to fill in. This returns what's around the blanks, each piece
@@ -127,24 +125,22 @@ fn around_blanks(text: Str) -> List<Str> {
   pieces
 }
 
-fn is_in_number(char: Char) -> Bool { char.is_digit() or char is '.' | ',' }
+fn continues(char: Char, is_number: Bool) -> Bool {
+  if is_number { char.is_digit() or char is '.' | ',' } else { unicode.is_letter(char) }
+}
 
 // Leaves out a word or a number that runs into a blank, as in "advisor[s]" or "20[yy]", since
 // filling the blank changes it.
-fn whole_words(piece: Str) -> Str {
-  var rest = piece
-  if rest.strip_prefix("]") is some(after) {
-    if sentences.starts_with_char(after, unicode.is_letter) {
-      rest = unicode.split_prefix_where(after, unicode.is_letter).1
-    } else if after.get(0) is some('0'..='9') {
-      rest = unicode.split_prefix_where(after, is_in_number).1
-    }
+fn whole_words(piece: Str) -> Text {
+  var rest = copy piece
+  if piece.strip_prefix("]") is some(after) {
+    is_number = after.get(0) is some('0'..='9')
+    rest = "]{unicode.split_prefix_where(after, char => continues(char, is_number)).1}"
   }
 
   before = rest.strip_suffix("[") else return rest
-  if ends_with_digit(before) { return unicode.split_suffix_where(before, is_in_number).0 }
-  (head, word) = unicode.split_suffix_where(before, unicode.is_letter)
-  if word.is_empty() { rest } else { head }
+  is_number = ends_with_digit(before)
+  "{unicode.split_suffix_where(before, char => continues(char, is_number)).0}["
 }
 
 fn ends_with_digit(text: Str) -> Bool { text.bytes.last() is some('0'..='9') }
@@ -172,6 +168,10 @@ fn runs_into_blank(piece: Str, term: Term) -> Bool {
   not term.is_number() and (piece[..term.start] == "]" or piece[term.end..] == "[")
 }
 
+fn has_whole_words(piece: Str, part: [Term]) -> Bool {
+  has_words(part.filter(term => not runs_into_blank(piece, term)))
+}
+
 // Cuts the terms wherever `is_cut` holds of two neighbors.
 fn cut_between(wording: [Term], is_cut: fn(Term, Term) -> Bool) -> List<List<Term>> {
   var runs = List<List<Term>>()
@@ -196,7 +196,7 @@ fn fragments_in(piece: Str) -> List<(ties.Kind, List<Term>)> {
   for at, part in parts {
     if is_loose_number(piece, parts, at) {
       found.push((:number, part))
-    } else if has_words(part.filter(term => not runs_into_blank(piece, term))) {
+    } else if has_whole_words(piece, part) {
       for cell in cells_of(piece, part) {
         if is_short_cell(piece, cell) {
           found.push((:short_cell, cell))
@@ -220,6 +220,14 @@ fn fragments_in(piece: Str) -> List<(ties.Kind, List<Term>)> {
   found
 }
 
+// The last number of "12.5% | 20[yy]" won't be there once the blank is filled.
+fn number_forms(numbers: List<Term>, piece: Str) -> List<Phrase> {
+  last = numbers.size - 1
+  forms = forms_of(phrase_of(piece, [numbers]), piece)
+  if last == 0 or piece[numbers[last].end..] != "[" { return forms }
+  forms + [phrase_of(piece, [copy numbers[..last]])]
+}
+
 fn fragments_of(text: Str) -> List<Fragment> {
   pieces = around_blanks(text)
 
@@ -233,8 +241,12 @@ fn fragments_of(text: Str) -> List<Fragment> {
       cell += filled.bytes[counted..end].count(byte => cell_dividers.has(byte))
       counted = end
       passage = passages.partition_point(words => words[0].start < end)
-      phrase = phrase_of(piece, [wording])
-      forms = if kind is :number { forms_of(phrase, piece) } else { [phrase] }
+      forms = if kind is :number {
+        number_forms(wording, piece)
+      } else {
+        [phrase_of(piece, [wording])]
+      }
+
       fragments.push(Fragment { kind, forms, passage, cell })
     }
 

@@ -9,19 +9,22 @@ import ./pptx
 import ./samples
 import ./standard
 
-table Line       | text: Str                           | figure: Str {
-  between_blanks | "Stake | [a] | 12.5% | [b]"         | "12.5%"
-  words_after    | "[a] | 13.5% | [b] | Voting rights" | "13.5%"
-  end_of_row     | "Holding | [a] | 14.5%"             | "14.5%"
-  plural_label   | "Advisor[s] | [a] | 16.5%"          | "16.5%"
-  short_cell     | "Notice period | 455 days"          | "455 days"
-  after_blank    | "Lockup | [a] | 185 days"           | "185 days"
-  after_stop     | "Term (max.) | 725 days"            | "725 days"
-  own_word       | "Months | 115 months"               | "115 months"
-  with_currency  | "Retainer | USD 825 monthly"        | "USD 825 monthly"
-  sentence       | "The buyer pays by [b] 275."        | "275"
-  number_first   | "[a] 315 [b] Payable yearly."       | "315"
-  plural_unit    | "395 week[s] [a]"                   | "395"
+table Line       | text: Str                              | figure: Str {
+  between_blanks | "Stake | [a] | 12.5% | [b]"            | "12.5%"
+  words_after    | "[a] | 13.5% | [b] | Voting rights"    | "13.5%"
+  end_of_row     | "Holding | [a] | 14.5%"                | "14.5%"
+  plural_label   | "Advisor[s] | [a] | 16.5%"             | "16.5%"
+  short_cell     | "Notice period | 455 days"             | "455 days"
+  after_blank    | "Lockup | [a] | 185 days"              | "185 days"
+  after_stop     | "Term (max.) | 725 days"               | "725 days"
+  own_word       | "Months | 115 months"                  | "115 months"
+  with_currency  | "Retainer | USD 825 monthly"           | "USD 825 monthly"
+  sentence       | "The buyer pays by [b] 275."           | "275"
+  number_first   | "[a] 315 [b] Payable yearly."          | "315"
+  repeated       | "Rate of 6.25% rising to [b] 6.25%."   | "6.25%"
+  numbered_end   | "Seats | [a] | 37."                    | "37"
+  open_year      | "Yield | [a] | 7.75% | 9.25x | 20[yy]" | "7.75%"
+  plural_unit    | "395 week[s] [a]"                      | "395"
 }
 
 table Filling | text: Str {
@@ -70,7 +73,11 @@ fn stale_in_text(template: Str, slide: Str) -> List<Text> {
 data Use { line: Line, first: Filling, second: Filling }
 
 fn Use.text(self) -> Text {
-  @line.text.replace("[a]", @first.text).replace("[b]", @second.text).replace("[s]", "s")
+  @line.text
+    .replace("[a]", @first.text)
+    .replace("[b]", @second.text)
+    .replace("[s]", "s")
+    .replace("[yy]", "27")
 }
 
 type Uses = List<Use> where it.size <= 3
@@ -122,7 +129,8 @@ test "a number with no words at all approves nothing" {
 }
 
 test "a longer cell is approved by itself" {
-  expect stale_in_text("Notice | 45 business days", "Paid in 45 business days") == []
+  expect stale_in_text("Notice | 45 business {each("days", "day[s]")}", "Paid in 45 business days")
+    == []
 }
 
 test "a cell is approved with its row's label, past other cells like it" {
@@ -166,4 +174,8 @@ test "wherever a clause's blanks are, only what fills them can be stale" (
 test "a number that begins a sentence isn't tied to the blank that ends the last" {
   expect stale_in_text("Paid to “[name].” 365\nDays of notice apply", "365 Days of notice apply")
     == []
+}
+
+test "a number is approved though the only word near it runs into a blank" {
+  expect stale_in_text("275\n\nAdvisor[s]", "275\n\nAdvisors") == []
 }

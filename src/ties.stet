@@ -71,11 +71,8 @@ pub fn of(fragments: [Fragment], earlier: [Fragment], later: [Fragment]) -> List
     }
 
     if anchors.is_empty() { anchors = anchors_beyond(earlier, later) }
-    ties.push(Tie {
-      spelling: letters.spell(fragment.forms[0].letters),
-      forms: fragment.forms,
-      anchors,
-    })
+    shortest = fragment.forms.min_by(form => form.letters.size) else panic("a fragment has a form")
+    ties.push(Tie { spelling: letters.spell(shortest.letters), forms: fragment.forms, anchors })
   }
 
   ties
@@ -100,9 +97,7 @@ fn Sheet.find_anchor(self, anchor: Anchor, numbers: [Match]) -> List<Match> {
     @find(anchor.forms)
   }
 
-  found.filter(
-    words => not numbers.any(number => number.from < words.to and words.from < number.to)
-  )
+  found.filter(words => not numbers.any(number => number.covers(words.from, words.to)))
 }
 
 // Returns the index of the row or sentence that has this letter.
@@ -131,15 +126,14 @@ fn Sheet.numbers_beside(
 ) -> List<Match> {
   passage = passage_at(words.from, passages)
   var found = numbers.filter(number => passage_at(number.from, passages) == passage)
-  split = numbers.partition_point(number => number.from < words.from)
   if position is :before
-      and numbers.get(split) is some(next)
+      and numbers.first_where(number => words.to <= number.from) is some(next)
       and @is_parted_by_name(words, next, passages) {
     found.push(next)
   }
 
   if position is :after
-      and numbers.get(split - 1) is some(last)
+      and numbers.last_where(number => number.to <= words.from) is some(last)
       and @is_parted_by_name(last, words, passages) {
     found.push(last)
   }
