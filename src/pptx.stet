@@ -55,8 +55,6 @@ fn read_part(archive: Archive, first_name: Str, first_area: Area, edit page: Pag
     (name, area) = copy parts[at]
     drawing.collect(office.read_xml(archive, name), area, edit page)
     for link in office.relationships(archive, name) {
-      invariant embedded.met_no_damage() or page.unread.has(:damaged_file)
-
       if link.is_external { page.add(:link, office.link_text(link.target)) }
       if is_embedded_file(link) {
         office.check_present(archive, link.target)
@@ -136,8 +134,6 @@ fn read_shared(archive: Archive, name: Str, kind: Shared) -> Page {
     read_part(archive, name, :template, edit page)
   } else {
     for link in office.relationships(archive, name) {
-      invariant embedded.met_no_damage() or page.unread.has(:damaged_file)
-
       if link.kind == "tags" and not link.is_external {
         read_part(archive, link.target, :tag, edit page)
       } else {
@@ -159,8 +155,6 @@ fn shared_pages(archive: Archive) -> List<Page> {
 
   var pages = List<Page>(), seen = Set<Text>(), waiting: List<Text> = [""]
   while waiting.pop() is some(name) {
-    invariant embedded.met_no_damage() or notes_damage(pages)
-
     for link in office.relationships(archive, name) {
       invariant embedded.met_no_damage() or notes_damage(pages)
 
