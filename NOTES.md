@@ -6,6 +6,8 @@
   since "pays by card. Staff: 30" is also "pays by [month] 30". We take a stop or a line break to be in the
   filling if it's a stop after a short form such as "Inc.", or if only capitalized words stand around it
   up to the number, as in "Yahoo! Japan". Otherwise the number is reported. In a row, any stop is allowed.
+- **Is a number approved if its template slide has no other words?** We say no, as the ticket does, even
+  for a lone row such as "[x] | 45 days". It's then reported, though it's the template's fixed wording.
 - **Is the file's thumbnail a picture that wasn't read?** We say no. PowerPoint draws it from the first
   slide, and nearly every file has one, so the line would always be printed. But a file that was
   edited by a script may keep the old cover there.
@@ -45,8 +47,9 @@
 - **Figures are equal** if their numbers and units are, so "$1,200.0m" is "€1200 million".
 - **These aren't figures:** a number joined to the letters before it (Q3, B2B) unless it's an amount
   (R500m), a year that doesn't follow a month or a word such as "founded", and one or two digits that
-  stand alone (unless they're a key figure) or number a list, a footnote or a phase. Nor is a bare number under 1,000 that ends a
-  footer, or, in a .pptx, a slide number, an automatic date or a raised footnote marker.
+  stand alone (unless they're a key figure) or number a list, a footnote or a phase. Nor is a bare
+  number under 1,000 that ends a footer, or, in a .pptx, a slide number, an automatic date or a raised
+  footnote marker.
 - **A key figure** is one or two digits that have a paragraph to themselves in a slide's text, where the
   next paragraph is a caption in words. It's stale if the ancestor has the same number and caption, laid
   out in that way. Captions are compared whole, whatever their case or the names in them.
@@ -67,7 +70,8 @@
 - **Approved wording is cut** wherever a sentence may end, even after "144A." or "(a)", and between a
   table's cells. In a text file, a line that begins in lower case continues the one before. A raised
   footnote marker needn't match.
-- **A bare number in approved wording** is only approved beside the wording that's next to it there.
+- **A bare number in approved wording** is only approved beside the wording that's next to it there,
+  apart from the two kinds that follow.
 - **A number that has only blanks beside it,** or a cell that's just a number and one word, is approved
   only in a row or sentence that also has the nearest approved words, before or after it, from its own
   row or sentence in the template. If it has none there, the nearest on the template's slide need only
