@@ -1,18 +1,11 @@
 # Notes
 
 ## Open questions
-- **Can a blank's filling hold a whole sentence?** A template's fixed wording is never stale, yet its
-  number is only approved in the sentence that has its words. The two clash if a filling ends a sentence,
-  since "pays by card. Staff: 30" is also "pays by [month] 30". We take a stop or a line break to be in the
-  filling if it's a stop after a short form such as "Inc.", or if only capitalized words stand around it
-  up to the number, as in "Yahoo! Japan". Otherwise the number is reported. In a row, any stop is allowed.
-- **Is a number approved if its template slide has no other words?** We say no, as the ticket does, even
-  for a lone row such as "[x] | 45 days". It's then reported, though it's the template's fixed wording.
-- **Is the file's thumbnail a picture that wasn't read?** We say no. PowerPoint draws it from the first
-  slide, and nearly every file has one, so the line would always be printed. But a file that was
-  edited by a script may keep the old cover there.
-- **Should the readable parts of a damaged embedded file be searched?** We say no. The whole file is
-  passed over, so a name in it only shows once the file is mended.
+- **Is a finding still in a signed file if something other than "ok" was typed before it,** such as "no"
+  or "FIX"? We say yes, as a copy that isn't marked. If it were ignored, like the lines outside findings,
+  the "ok" on another copy could sign off the very figure that was rejected.
+- **Is a marked old name "still there" once its line has been edited?** We say no: "Old names can't be
+  signed off." is only printed if the draft has a copy of the marked finding. The name is reported either way.
 
 ## Rules that must always hold
 1. A name that belongs only to the old deal is reported wherever it appears, even as a possessive or
@@ -22,9 +15,12 @@
 4. Reordering the slides of either presentation changes only the locations of findings.
 5. A figure or a description is only reported if it really stands where the finding says it came from.
 6. A presentation that has leftovers, or that couldn't be read, is never called clean. An incomplete
-   check never says "no leftovers" or exits with 0.
+   check never says "no leftovers" or exits with 0. A finding that's signed off isn't a leftover.
 7. A presentation with a picture, an embedded object or an unlisted slide that wasn't read always has a
    "Not read" line for it.
+8. A finding is left out only if a signed file marks a copy of it, and an old name never is.
+9. Every finding is either reported as it would be without sign-offs, or counted as signed off.
+10. Reordering slides never changes what's signed off.
 
 ## Other rules
 - **Names** match whole words, or parts that a capital or a digit sets off, as in "FalconCo". "&" is
@@ -75,20 +71,36 @@
 - **A number that has only blanks beside it,** or a cell that's just a number and one word, is approved
   only in a row or sentence that also has the nearest approved words, before or after it, from its own
   row or sentence in the template. If it has none there, the nearest on the template's slide need only
-  be on the same slide. With no words at all it approves nothing, and nor does a clause's number.
+  be on the same slide. If that slide has no other words it approves nothing, even in a lone row such as
+  "[x] | 45 days", and nor does a clause's number.
+- **A stop or a line break between a number and its words** is taken to be in a blank's filling if it's a
+  stop after a short form such as "Inc.", or if only capitalized words stand around it up to the number, as
+  in "Yahoo! Japan". Otherwise the number is reported, as in "pays by card. Staff: 30". In a row, any stop
+  is allowed.
 - **A blank right after a number** may be its unit, so "275 [unit]" approves "275 million".
 - **The nearest words** are a whole cell, or a sentence as far as its blanks. If they're a cell of a number
   and one word, the next words beyond will do too. A row is a line that has a bar or a tab.
 - **Pictures that weren't read** include fills, backgrounds, linked pictures and an object's preview.
   **Embedded objects** include video, sound and controls. Those in a slide's notes, charts, diagrams or
-  embedded files are given as that slide's. Places that have the same name are given once.
+  embedded files are given as that slide's. Places that have the same name are given once. The file's
+  thumbnail isn't among them.
 - **An unlisted slide** is one that the slide list leaves out, though it's in the file's folder of
   slides or the presentation still refers to it.
 - **A damaged or encrypted embedded file** makes the check of the new presentation incomplete, and is
-  passed over in the old one or a standard file. If it's inside another, the outer one is still read.
+  passed over in the old one or a standard file. None of it is searched, even the parts that are readable.
+  If it's inside another, the outer one is still read.
   An object of a kind that we can't search counts as damaged only if we try to open it and can't.
 - A .pptx is refused if any other part that's read is damaged, if such a part or an embedded file is
   missing, or if it has two parts of the same name. A file that's named like a PowerPoint file is never
   read as text.
 - A presentation with no text on its slides is refused. So is an empty list of names, and a new list
   that has every name of the old one.
+- **A mark's reason** runs to the first "]" that a finding follows, so it may have brackets of its own. The
+  spaces at its ends are dropped, and "[]" gives no reason.
+- **A line begins with the word "ok"** unless a letter or a digit comes next, so "OK, thanks" is refused
+  and "Okay" is ignored.
+- **A whole finding** in a signed file is its first line, any `here:` line and its `from:` line, with no
+  other line between them.
+- **Copies are compared as they're printed,** so case, punctuation and the spaces inside a line all count.
+  An origin that isn't a slide, such as a layout, has to keep its name.
+- `--show-signed` changes nothing without `--signed`.
