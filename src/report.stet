@@ -1,26 +1,13 @@
 // Writes the findings for a person to read.
 import printf
-import ./check { Kind, Leftover, Outcome, Review }
+import ./check { Leftover, Outcome, Review }
 import ./deck { Place, Unread }
+import ./listing
 
-fn label(kind: Kind) -> Str {
-  match kind {
-    :name(_) => "old name"
-    :figure => "stale figure"
-    :description => "stale description"
-    :unedited => "unedited slide, first detail"
-  }
-}
-
-fn headline(leftover: Leftover) -> Text {
-  "  {label(leftover.kind)} in {leftover.quote.area.label}: {leftover.quote.text}"
-}
+fn headline(leftover: Leftover) -> Text { "  {listing.headline(leftover)}" }
 
 fn origin_line(leftover: Leftover, old_places: [Place]) -> Text {
-  origin = leftover.origin else return "    from: the old deal's list of names"
-  context = origin.quote.context
-  wording = if context == leftover.quote.context { "" } else { ": {context}" }
-  "    from: old {old_places[origin.page].label()}, {origin.quote.area.label}{wording}"
+  "    {listing.origin_line(leftover, old_places)}"
 }
 
 spec fn lists_all(lines: [Text], leftovers: [Leftover], old_places: [Place]) -> Bool {
@@ -38,8 +25,7 @@ fn describe(review: Review, place: Place, old_places: [Place]) -> List<Text> {
     invariant lists_all(lines, review.leftovers[..at], old_places)
 
     lines.push(headline(leftover))
-    quote = leftover.quote
-    if quote.context != quote.text { lines.push("    here: {quote.context}") }
+    if listing.here_line(leftover) is some(line) { lines.push("    {line}") }
     lines.push(origin_line(leftover, old_places))
   }
 
