@@ -2,7 +2,7 @@
 import printf
 import unicode
 import ./check { Kind, Leftover }
-import ./deck { Place }
+import ./deck { Area, Place }
 
 fn label(kind: Kind) -> Str {
   match kind {
@@ -13,8 +13,21 @@ fn label(kind: Kind) -> Str {
   }
 }
 
+fn opening(kind: Kind, area: Area) -> Text { "{label(kind)} in {area.label}: " }
+
 pub fn headline(leftover: Leftover) -> Text {
-  "{label(leftover.kind)} in {leftover.quote.area.label}: {leftover.quote.text}"
+  opening(leftover.kind, leftover.quote.area) + leftover.quote.text
+}
+
+const kinds: List<Kind> = [:name(""), :figure, :description, :unedited]
+const openings: List<Text> = kinds.flat_map(kind => Area.all.map(area => opening(kind, area)))
+
+pub fn is_headline(line: Str) -> Bool { openings.any(words => line.starts_with(words)) }
+
+// Returns the line from where a headline first begins in it.
+pub fn headline_in(line: Str) -> Str? {
+  start = try openings.filter_map(words => line.bytes.find_bytes(words)).min()
+  line[start..]
 }
 
 pub fn here_line(leftover: Leftover) -> Text? {
