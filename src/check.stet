@@ -253,19 +253,9 @@ pub data Outcome {
   unread: List<(Unread, Place)>,
 }
 
-pub spec fn Outcome.is_clean(self) -> Bool {
-  every review in @reviews { review.leftovers.is_empty() }
-}
-
 // A picture can never be searched, but a file that's damaged or encrypted could be once it's
 // mended.
 pub fn Outcome.is_complete(self) -> Bool { not @unread.any(found => found.0 is :damaged_file) }
-
-pub fn Outcome.count(self) -> Int {
-  claim (result == 0) == @is_clean()
-
-  @reviews.sum(review => review.leftovers.size)
-}
 
 fn sort_key(content: Content) -> List<(Int, Text, Text)> {
   content.map(section => (Int(section.area), section.text, section.marked))

@@ -1,17 +1,20 @@
-// leftovers OLD NEW --old-names FILE --new-names FILE [--standard FILE]...
+// leftovers OLD NEW --old-names FILE --new-names FILE [--standard FILE]... [--signed FILE]...
 //
 // Reads the files and prints the report. No other module uses a port.
 import cli
 import io
 import system
-import ./check { Outcome }
+import unicode
+import ./check
 import ./deck { Page }
+import ./marks { Entry }
 import ./names { Deals }
 import ./office
 import ./phrases { Phrase }
 import ./plain_text
 import ./pptx
 import ./report
+import ./signing { Draft }
 import ./standard
 import ./zip_archive
 
@@ -23,6 +26,7 @@ data Options {
   old_names: cli.File,       // the old deal's names and code names, one on each line
   new_names: cli.File,       // the same for the new deal
   standard: List<cli.File>,  // approved standard wording, in the same format as a presentation
+  signed: List<cli.File>,    // a saved report, with "ok" before each finding that's fine
 }
 
 Options is cli.Cli { old_deck as "OLD", new_deck as "NEW" }
@@ -82,9 +86,13 @@ fn read_deck(file: cli.File) -> List<Page> {
   pages
 }
 
-fn read_names(file: cli.File) -> List<Phrase> {
+fn read_text(file: cli.File) -> Text {
   bytes = read_bytes(file)
-  text = plain_text.decode(bytes) catch _ { fail bad_input(file, "isn't Unicode text") }
+  plain_text.decode(bytes) catch _ { fail bad_input(file, "isn't Unicode text") }
+}
+
+fn read_names(file: cli.File) -> List<Phrase> {
+  text = read_text(file)
   list = names.parse_list(text) catch e {
     fail bad_input(file, "line {e.line_number} has no letters or digits")
   }
@@ -93,13 +101,26 @@ fn read_names(file: cli.File) -> List<Phrase> {
   list
 }
 
-fn run(options: Options) -> Outcome {
+// A shell empties the file before we start, if the new report is sent to it with `>`.
+fn read_signed(file: cli.File) -> List<Entry> {
+  text = read_text(file)
+  if unicode.trim(text).is_empty() { fail bad_input(file, "is blank") }
+  marks.parse(text) catch e {
+    problem = "begins with \"ok\", but doesn't start a whole finding with its \"from:\" line"
+    fail bad_input(file, "line {e.line_number} {problem}")
+  }
+}
+
+fn run(options: Options) -> Draft {
   // No failure to read a file is passed over, and the outcome compares what was read.
   claim if succeeds {
     io.read never failed and parse_deck never failed and names.parse_list never failed
   }
 
-  claim if succeeds { last check.compare returned outcome and outcome == result }
+  claim if succeeds {
+    last check.compare returned outcome and outcome == result.outcome
+  }
+
   claim before check.compare(old_pages, new_pages, _, _) {
     (any read_deck(file) returned pages { file == options.old_deck and pages == old_pages })
       and any read_deck(file) returned pages { file == options.new_deck and pages == new_pages }
@@ -121,36 +142,38 @@ fn run(options: Options) -> Outcome {
   }
 
   approved = standard.of_pages(options.standard.flat_map(file => read_pages(file)))
-  check.compare(read_deck(options.old_deck), read_deck(options.new_deck), deals, approved)
+  signed_files = options.signed.map(file => read_signed(file))
+  outcome = check.compare(read_deck(options.old_deck), read_deck(options.new_deck), deals, approved)
+  Draft(outcome, signed_files)
 }
 
 fn main() -> u8 {
-  // Apart from --help, it exits with 0 only if the check was complete and found nothing, and with 1
-  // only if it found something. Either way it has printed the whole report.
+  // Apart from --help, it exits with 0 only if the check was complete and no leftover remains, and
+  // with 1 only if one does. Either way it has printed the whole report.
   claim if run called and result < 2 {
-    last run returned outcome
-      and outcome.is_complete()
-      and (result == 0) == outcome.is_clean()
-      and io.printed() == report.render(outcome)
+    last run returned draft
+      and draft.outcome.is_complete()
+      and (result == 0) == draft.is_clean()
+      and io.printed() == report.render(draft)
   }
 
   // An incomplete check gets its whole report too, unless the output is lost.
   claim not run returned _
     or io.write_stdout failed _
-    or (last run returned outcome and io.printed() == report.render(outcome))
+    or (last run returned draft and io.printed() == report.render(draft))
 
   claim run called or cli.read<Options> failed _
   claim if run failed _ { result == 2 and io.write_stdout never called }
 
   options = cli.read<Options>("leftovers", reject_repeats: true) catch e { return cli.report(e) }
-  outcome = run(options) catch e {
+  draft = run(options) catch e {
     return io.report(2, "leftovers: {system.unquoted_line(e.message)}")
   }
 
-  io.write_stdout(report.render(outcome)) catch e {
+  io.write_stdout(report.render(draft)) catch e {
     return io.report(2, "leftovers: the report is incomplete: {e}")
   }
 
-  if not outcome.is_complete() { return 2 }
-  if outcome.count() == 0 { 0 } else { 1 }
+  if not draft.outcome.is_complete() { return 2 }
+  if draft.leftover_count() == 0 { 0 } else { 1 }
 }

@@ -626,3 +626,150 @@ test "a small number that's approved with its caption isn't stale" with scenario
     ) == clean_slide
   })
 }
+
+const old_pitch = """
+  Northwind valuation
+  Taxed at 25.5%
+  Net debt of $112.4m
+  Sells frozen desserts
+  ---
+  Northwind peers
+  Trades below dairy rivals
+  Figures come from FactSet and broker research
+
+  """
+
+const sources = "Figures come from FactSet and broker research"
+const peers = "Bluepeak peers\nTrades above software rivals\n{sources}\n"
+const valuation = "Bluepeak valuation\nTaxed at 25.5%\nNet debt of $112.4m\nSells payroll tools\n"
+const first_draft = "{valuation}---\n{peers}"
+
+// Each of these is a finding without its indent or its mark.
+const tax = "stale figure in text: 25.5%\n    here: Taxed at 25.5%\n    from: old slide 1, text\n"
+
+const debt =
+  "stale figure in text: $112.4m\n    here: Net debt of $112.4m\n    from: old slide 1, text\n"
+
+const house_wording = "stale description in text: {sources}\n    from: old slide 2, text\n"
+
+fn heading(slide: Int, old_slide: Int) -> Text {
+  "slide {slide} (copied from old slide {old_slide})\n"
+}
+
+// The first draft's report, with these marks on two of its findings.
+fn first_report(tax_mark: Str = "ok", wording_mark: Str = "ok [house wording]") -> Text {
+  "{heading(1, 1)}{tax_mark}  {tax}  {debt}\n{heading(2, 2)}{wording_mark}  {house_wording}\n"
+    + "Checked 2 slides: 3 leftovers.\n"
+}
+
+fn run_signed(old_text: Str, new_deck: [u8], signed_files: [Text]) -> CommandResult {
+  write_file("old", old_text)
+  write_file("new", new_deck)
+  write_file("falcon", "Northwind\n")
+  write_file("heron", "Bluepeak\n")
+  var command: Text = arguments
+  for index, text in signed_files {
+    write_file("v{index + 1}", text)
+    command.add(" --signed v{index + 1}")
+  }
+
+  run_command(command)
+}
+
+fn leftovers(stdout: Str) -> CommandResult { CommandResult { exit_code: 1, stdout } }
+
+test "a marked finding is left out and counted, and so is a heading over nothing" with scenarios {
+  with_tool(() => {
+    expect run_signed(old_pitch, first_draft, []) == leftovers(first_report("", ""))
+    expect run_signed(old_pitch, first_draft, [first_report("", "")])
+      == leftovers(first_report("", ""))
+    expect run_signed(old_pitch, first_draft, [first_report()])
+      == leftovers("{heading(1, 1)}  {debt}\nChecked 2 slides: 1 leftover, 2 signed off.\n")
+  })
+}
+
+test "a sign-off survives moving slides, and a file that was edited on Windows" with scenarios {
+  signed = first_report().replace("ok  stale", "  OK stale").replace("\n", " \r\n")
+  with_tool(() => {
+    expect run_signed(old_pitch, "{peers}---\n{valuation.replace("112.4", "38.6")}", [signed])
+      == CommandResult { stdout: "Checked 2 slides: no leftovers, 2 signed off.\n" }
+  })
+}
+
+test "a sign-off doesn't survive an edit to the wording that it shows" with scenarios {
+  draft = first_draft.replace("112.4", "38.6").replace("25.5%", "25.5% in Ireland")
+  expected = """
+    slide 1 (copied from old slide 1)
+      stale figure in text: 25.5%
+        here: Taxed at 25.5% in Ireland
+        from: old slide 1, text: Taxed at 25.5%
+
+    Checked 2 slides: 1 leftover, 1 signed off.
+
+    """
+  with_tool(() => {
+    expect run_signed(old_pitch, draft, [first_report()]) == leftovers(expected)
+  })
+}
+
+test "a new copy reopens a figure but not a description, and marks don't add up" with scenarios {
+  draft =
+    first_draft.replace("112.4", "38.6") + "---\nBluepeak returns\nTaxed at 25.5%\n{sources}\n"
+  expected = "{heading(1, 1)}  {tax}\n{heading(3, 2)}  {tax}\n"
+  with_tool(() => {
+    expect run_signed(old_pitch, draft, [first_report(), first_report("ok", "")])
+      == leftovers("{expected}Checked 3 slides: 2 leftovers, 2 signed off.\n")
+  })
+}
+
+test "a figure isn't signed off by a file that leaves one of its copies unmarked" with scenarios {
+  margin = "Gross margin of 41.5%"
+  old_text = "Northwind in stores\n{margin}\nSells frozen desserts\n---\n"
+    + "Northwind in wholesale\n{margin}\nShips bulk cream\n"
+  figure = "  stale figure in text: 41.5%\n    here: {margin}\n    from: old slide"
+  signed =
+    "{heading(1, 1)}ok{figure} 1, text\n\n{heading(2, 2)}{each("", "no")}{figure} 2, text\n\n"
+      + "Checked 2 slides: 2 leftovers.\n"
+  with_tool(() => {
+    expect run_signed(old_text, "Bluepeak in wholesale\n{margin}\nShips tax forms\n", [signed])
+      == leftovers("{heading(1, 2)}{figure} 2, text\n\nChecked 1 slide: 1 leftover.\n")
+  })
+}
+
+test "an incomplete check exits with 2, even if every finding is signed off" with scenarios {
+  signed =
+    "ok unedited slide, first detail in text: $77.7m\nhere: Debt of $77.7m\nfrom: old slide 9, text"
+  expected = """
+    Check the spelling of "Northwind", which isn't in the old presentation.
+    {locked_line}Checked 2 slides: 0 leftovers so far, 1 signed off.
+
+    """
+  with_tool(() => {
+    expect run_signed("Debt of $77.7m", with_locked_chart("Debt of $77.7m"), [signed])
+      == CommandResult { exit_code: 2, stdout: expected }
+  })
+}
+
+test "a signed file may be UTF-16, as PowerShell saves it" with scenarios {
+  units = "\u{feff}{first_report()}".to_utf16()
+  with_tool(() => {
+    expected = run_signed(old_pitch, first_draft, [first_report()])
+    write_file("v1", units.flat_map(unit => copy unit.le_bytes()[..]))
+    expect run_command("{arguments} --signed v1") == expected
+  })
+}
+
+test "a signed file that can't be used is refused, even after a good one" with scenarios {
+  stray = "begins with \"ok\", but doesn't start a whole finding with its \"from:\" line"
+  (contents, problem) = each(
+    ("", "is blank"),
+    ("\u{feff} \r\n\u{a0}\n", "is blank"),
+    ("PK\u{3}\u{4}\u{0}", "isn't Unicode text"),
+    (first_report("").replace("    here: Taxed", "ok  here: Taxed"), "line 3 {stray}"),
+  )
+  with_tool(() => {
+    expect run_signed(old_pitch, first_draft, [first_report(), contents])
+      == refusal("v2: {problem}")
+    expect run_command("{arguments} --signed v3") == refusal("v3: no such file or folder")
+  })
+}

@@ -49,7 +49,7 @@ fn Planting.findings(self, old_line: Str, new_line: Str) -> List<Leftover> {
   )
 
   found = outcome.reviews[Topic.all.size - 1 - Int(@target)].leftovers
-  expect found.size == outcome.count()
+  expect found.size == outcome.reviews.sum(review => review.leftovers.size)
   for leftover in found {
     origin = leftover.origin else panic("a detail has no origin")
     expect leftover.quote.area == @target_part.area and origin.quote.area == @source_part.area

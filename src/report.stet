@@ -1,8 +1,9 @@
 // Writes the findings for a person to read.
 import printf
-import ./check { Leftover, Outcome, Review }
+import ./check { Leftover, Outcome }
 import ./deck { Place, Unread }
 import ./listing
+import ./signing { Draft, Finding }
 
 fn headline(leftover: Leftover) -> Text { "  {listing.headline(leftover)}" }
 
@@ -10,26 +11,36 @@ fn origin_line(leftover: Leftover, old_places: [Place]) -> Text {
   "    {listing.origin_line(leftover, old_places)}"
 }
 
-spec fn lists_all(lines: [Text], leftovers: [Leftover], old_places: [Place]) -> Bool {
-  every leftover in leftovers {
-    lines.has(headline(leftover)) and lines.has(origin_line(leftover, old_places))
+// Each finding that isn't signed off is there, with its origin.
+spec fn lists_all(lines: [Text], findings: [Finding], old_places: [Place]) -> Bool {
+  every finding in findings {
+    if finding.mark is none {
+      lines.has(headline(finding.found)) and lines.has(origin_line(finding.found, old_places))
+    }
   }
 }
 
-fn describe(review: Review, place: Place, old_places: [Place]) -> List<Text> {
-  claim lists_all(result, review.leftovers, old_places)
+fn describe(findings: [Finding], old_places: [Place]) -> List<Text> {
+  claim lists_all(result, findings, old_places)
 
-  copied_from = review.ancestor.map(page => " (copied from old {old_places[page].label()})")
-  var lines: List<Text> = [place.label() + (copied_from else "")]
-  for at, leftover in review.leftovers {
-    invariant lists_all(lines, review.leftovers[..at], old_places)
+  var lines = List<Text>()
+  for at, finding in findings {
+    invariant lists_all(lines, findings[..at], old_places)
 
-    lines.push(headline(leftover))
-    if listing.here_line(leftover) is some(line) { lines.push("    {line}") }
-    lines.push(origin_line(leftover, old_places))
+    if finding.mark is not none { continue }
+    lines.push(headline(finding.found))
+    if listing.here_line(finding.found) is some(line) { lines.push("    {line}") }
+    lines.push(origin_line(finding.found, old_places))
   }
 
-  lines + [""]
+  lines
+}
+
+fn heading(outcome: Outcome, index: Size) -> Text {
+  copied_from = outcome.reviews[index].ancestor.map(
+    page => " (copied from old {outcome.old_places[page].label()})"
+  )
+  outcome.new_places[index].label() + (copied_from else "")
 }
 
 // Two layouts may have the same name, which is given once.
@@ -54,44 +65,48 @@ fn unread_line(kind: Unread, outcome: Outcome) -> Text? {
   "Not read: {what}."
 }
 
-fn verdict(outcome: Outcome) -> Text {
-  claim (result == "no leftovers") == (outcome.is_clean() and outcome.is_complete())
+fn verdict(draft: Draft) -> Text {
+  claim (result == "no leftovers") == (draft.is_clean() and draft.outcome.is_complete())
 
-  count = outcome.count()
+  count = draft.leftover_count()
   found = count.with_noun("leftover", "leftovers")
-  if not outcome.is_complete() { return "{found} so far" }
+  if not draft.outcome.is_complete() { return "{found} so far" }
   if count == 0 { "no leftovers" } else { found }
 }
 
-fn summary(outcome: Outcome) -> Text {
-  slides = outcome.new_places.count(place => place is :slide(_)).with_noun("slide", "slides")
-  "Checked {slides}: {verdict(outcome)}."
+fn summary(draft: Draft) -> Text {
+  slides = draft.outcome.new_places.count(place => place is :slide(_)).with_noun("slide", "slides")
+  count = draft.signed_count()
+  signed = if count == 0 { "" } else { ", {count.with_commas()} signed off" }
+  "Checked {slides}: {verdict(draft)}{signed}."
 }
 
-fn lines_of(outcome: Outcome) -> List<Text> {
-  claim every review in outcome.reviews { lists_all(result, review.leftovers, outcome.old_places) }
-  claim every found in outcome.unread {
-    unread_line(found.0, outcome) is some(line) and result.has(line)
+fn lines_of(draft: Draft) -> List<Text> {
+  claim every page in draft.findings { lists_all(result, page, draft.outcome.old_places) }
+  claim every found in draft.outcome.unread {
+    unread_line(found.0, draft.outcome) is some(line) and result.has(line)
   }
 
-  claim result.last() == summary(outcome)
+  claim result.last() == summary(draft)
 
+  outcome = draft.outcome
   var lines = List<Text>()
-  for index, review in outcome.reviews {
-    invariant every done in outcome.reviews[..index] {
-      lists_all(lines, done.leftovers, outcome.old_places)
-    }
+  for index, page in draft.findings {
+    invariant every done in draft.findings[..index] { lists_all(lines, done, outcome.old_places) }
 
-    if review.leftovers.is_empty() { continue }
-    lines.append(describe(review, outcome.new_places[index], outcome.old_places))
+    listed = describe(page, outcome.old_places)
+    if listed.is_empty() { continue }
+    lines.push(heading(outcome, index))
+    lines.append(listed)
+    lines.push("")
   }
 
   warnings = outcome.unseen_names.map(
     name => "Check the spelling of \"{name}\", which isn't in the old presentation."
   )
-  lines + warnings + Unread.all.filter_map(kind => unread_line(kind, outcome)) + [summary(outcome)]
+  lines + warnings + Unread.all.filter_map(kind => unread_line(kind, outcome)) + [summary(draft)]
 }
 
-pub fn render(outcome: Outcome) -> Text {
-  lines_of(outcome).map(line => "{printf.replace_control_chars(line)}\n").join("")
+pub fn render(draft: Draft) -> Text {
+  lines_of(draft).map(line => "{printf.replace_control_chars(line)}\n").join("")
 }
