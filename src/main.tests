@@ -773,3 +773,42 @@ test "a signed file that can't be used is refused, even after a good one" with s
     expect run_command("{arguments} --signed v3") == refusal("v3: no such file or folder")
   })
 }
+
+const names_line = "Old names can't be signed off.\n"
+
+test "marks sign off neither an old name nor a figure inside a description" with scenarios {
+  footer = "Footer: Prepared for Northwind\n"
+  old_text =
+    "Northwind valuation\nTax rate of 25.5%\nNet debt of $112.4m\nSells frozen desserts\n{footer}"
+  draft = "Bluepeak valuation\nTax rate of 25.5%\nNet debt of $38.6m\nSells payroll tools\n{footer}"
+  name = """
+      old name in footer: Northwind
+        here: Prepared for Northwind
+        from: old slide 1, footer
+
+    """
+  description = "  stale description in text: Tax rate of 25.5%\n    from: old slide 1, text\n"
+  figure = "  {tax.replace("Taxed at", "Tax rate of")}"
+  signed = "{heading(1, 1)}ok{name}ok{description}{figure}\nChecked 1 slide: 3 leftovers.\n"
+  with_tool(() => {
+    expect run_signed(old_text, draft, [signed]) == leftovers(
+      "{heading(1, 1)}{name}{figure}\n{names_line}Checked 1 slide: 2 leftovers, 1 signed off.\n"
+    )
+  })
+}
+
+test "a marked old name gets one line, before the other closing lines, while it's there"
+    with scenarios {
+  name = "  old name in text: Northwind\n    from: the old deal's list of names\n"
+  closing = "Check the spelling of \"Northwind\", which isn't in the old presentation.\n"
+  found = "slide 1\n{name}\nslide 2\n{name}\n"
+  summary = "Checked 2 slides: 2 leftovers.\n"
+  twice = "Northwind\n---\nNorthwind"
+  with_tool(() => {
+    expect run_signed("Ovens", twice, ["ok{name}ok{name}", "{name}ok{name}"])
+      == leftovers("{found}{names_line}{closing}{summary}")
+    expect run_signed("Ovens", twice, [name]) == leftovers("{found}{closing}{summary}")
+    expect run_signed("Ovens", "Bluepeak", ["ok{name}"])
+      == CommandResult { stdout: "{closing}Checked 1 slide: no leftovers.\n" }
+  })
+}

@@ -101,6 +101,7 @@ fn lines_of(draft: Draft) -> List<Text> {
     lines.push("")
   }
 
+  if draft.has_marked_name { lines.push("Old names can't be signed off.") }
   warnings = outcome.unseen_names.map(
     name => "Check the spelling of \"{name}\", which isn't in the old presentation."
   )

@@ -38,6 +38,10 @@ fn mark_for(key: Key, kind: Kind, copies_in_draft: Int, files: [Tallies]) -> Mar
   if signers.is_empty() { none } else { Mark {} }
 }
 
+fn is_marked(key: Key, files: [Tallies]) -> Bool {
+  files.any(file => file.get(key) is some(tally) and tally.marked > 0)
+}
+
 fn keys_of(outcome: Outcome) -> List<Key> {
   outcome.reviews.flat_map(
     review => review.leftovers.map(leftover => listing.key_of(leftover, outcome.old_places))
@@ -53,8 +57,9 @@ fn count_copies(keys: [Key]) -> Map<Key, Int> {
 // A finding has a mark if it's signed off, and is otherwise still a leftover.
 pub data Finding { found: Leftover, mark: Mark? }
 
-// `findings` has a list for each of the outcome's reviews.
-pub data Draft { outcome: Outcome, findings: List<List<Finding>> }
+// `findings` has a list for each of the outcome's reviews. `has_marked_name` says that a file tries
+// to sign off an old name that's among them.
+pub data Draft { outcome: Outcome, findings: List<List<Finding>>, has_marked_name: Bool }
 
 pub fn Draft.new(take outcome: Outcome, signed_files: [List<Entry>]) -> Draft {
   files = signed_files.map(file => tallies_of(file))
@@ -65,7 +70,13 @@ pub fn Draft.new(take outcome: Outcome, signed_files: [List<Entry>]) -> Draft {
     Finding { found, mark: mark_for(key, found.kind, copies_in_draft, files) }
   }))
 
-  Draft { outcome, findings }
+  has_marked_name = outcome.reviews.any(
+    review => review.leftovers.any(
+      found => found.kind is :name(_)
+        and is_marked(listing.key_of(found, outcome.old_places), files)
+    )
+  )
+  Draft { outcome, findings, has_marked_name }
 }
 
 pub spec fn Draft.is_clean(self) -> Bool {
