@@ -1,4 +1,5 @@
-// leftovers OLD NEW --old-names FILE --new-names FILE [--standard FILE]... [--signed FILE]...
+// leftovers OLD NEW --old-names FILE --new-names FILE [--standard FILE]...
+//   [--signed FILE]... [--show-signed]
 //
 // Reads the files and prints the report. No other module uses a port.
 import cli
@@ -27,6 +28,7 @@ data Options {
   new_names: cli.File,       // the same for the new deal
   standard: List<cli.File>,  // approved standard wording, in the same format as a presentation
   signed: List<cli.File>,    // a saved report, with "ok" before each finding that's fine
+  show_signed: Bool,         // print the findings that are signed off too, with their marks
 }
 
 Options is cli.Cli { old_deck as "OLD", new_deck as "NEW" }
@@ -149,18 +151,16 @@ fn run(options: Options) -> Draft {
 
 fn main() -> u8 {
   // Apart from --help, it exits with 0 only if the check was complete and no leftover remains, and
-  // with 1 only if one does. Either way it has printed the whole report.
+  // with 1 only if one does.
   claim if run called and result < 2 {
-    last run returned draft
-      and draft.outcome.is_complete()
-      and (result == 0) == draft.is_clean()
-      and io.printed() == report.render(draft)
+    last run returned draft and draft.outcome.is_complete() and (result == 0) == draft.is_clean()
   }
 
-  // An incomplete check gets its whole report too, unless the output is lost.
+  // Even an incomplete check gets its whole report, unless the output is lost.
+  claim if io.write_stdout failed _ { result == 2 }
   claim not run returned _
     or io.write_stdout failed _
-    or (last run returned draft and io.printed() == report.render(draft))
+    or any run(options) returned draft { io.printed() == report.render(draft, options.show_signed) }
 
   claim run called or cli.read<Options> failed _
   claim if run failed _ { result == 2 and io.write_stdout never called }
@@ -170,7 +170,7 @@ fn main() -> u8 {
     return io.report(2, "leftovers: {system.unquoted_line(e.message)}")
   }
 
-  io.write_stdout(report.render(draft)) catch e {
+  io.write_stdout(report.render(draft, options.show_signed)) catch e {
     return io.report(2, "leftovers: the report is incomplete: {e}")
   }
 

@@ -662,12 +662,17 @@ fn first_report(tax_mark: Str = "ok", wording_mark: Str = "ok [house wording]") 
     + "Checked 2 slides: 3 leftovers.\n"
 }
 
-fn run_signed(old_text: Str, new_deck: [u8], signed_files: [Text]) -> CommandResult {
+fn run_signed(
+  old_text: Str,
+  new_deck: [u8],
+  signed_files: [Text],
+  flags: Str = "",
+) -> CommandResult {
   write_file("old", old_text)
   write_file("new", new_deck)
   write_file("falcon", "Northwind\n")
   write_file("heron", "Bluepeak\n")
-  var command: Text = arguments
+  var command = "{arguments} {flags}"
   for index, text in signed_files {
     write_file("v{index + 1}", text)
     command.add(" --signed v{index + 1}")
@@ -810,5 +815,49 @@ test "a marked old name gets one line, before the other closing lines, while it'
     expect run_signed("Ovens", twice, [name]) == leftovers("{found}{closing}{summary}")
     expect run_signed("Ovens", "Bluepeak", ["ok{name}"])
       == CommandResult { stdout: "{closing}Checked 1 slide: no leftovers.\n" }
+  })
+}
+
+test "--show-signed prints them in their places, in a report that replaces its files"
+    with scenarios {
+  team = "Your team\nPriya Raman, Managing Director\nTom Becker, Vice President\n"
+  (old_text, draft) = ("{old_pitch}---\n{team}", "{team}---\n{first_draft}")
+  unedited = "unedited slide, first detail in text: Priya Raman, Managing Director\n"
+    + "    from: old slide 3, text\n"
+  second_report = first_report("ok [statutory rate]", "")
+    .replace("Checked 2 slides: 3", "{heading(3, 3)}ok  {unedited}\nChecked 3 slides: 4")
+  expected = "{heading(1, 3)}ok {unedited}\n"
+    + "{heading(2, 1)}ok [statutory rate] {tax}  {debt}\n"
+    + "{heading(3, 2)}ok [house wording] {house_wording}\n"
+    + "Checked 3 slides: 1 leftover, 3 signed off.\n"
+  with_tool(() => {
+    expect run_signed(old_text, draft, [first_report(), second_report], "--show-signed")
+      == leftovers(expected)
+    expect run_signed(old_text, draft, [expected], "--show-signed") == leftovers(expected)
+    expect run_signed(old_text, draft, [], "--show-signed") == run_signed(old_text, draft, [])
+  })
+}
+
+test "the reason that's shown is the first from a file that signs the finding off" with scenarios {
+  files: List<Text> = [
+    "ok [half done] {tax}{tax}",
+    "ok {tax}",
+    "ok {tax}ok [first] {tax}ok [second] {tax}",
+    "ok [third] {tax}",
+  ]
+  with_tool(() => {
+    expect run_signed(old_pitch, first_draft, files, "--show-signed").stdout
+      .starts_with("{heading(1, 1)}ok [first] {tax}")
+  })
+}
+
+test "a finding with a control character can be signed off, and a reason's isn't printed"
+    with scenarios {
+  old_text = old_pitch.replace("Taxed at", "Taxed\u{1b} at")
+  draft = first_draft.replace("Taxed at", "Taxed\u{1b} at")
+  printed = tax.replace("Taxed at", "Taxed\u{fffd} at")
+  with_tool(() => {
+    expect run_signed(old_text, draft, ["ok [\u{1b}[2J] {printed}"], "--show-signed").stdout
+      .contains("\nok [\u{fffd}[2J] {printed}")
   })
 }

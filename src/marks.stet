@@ -4,6 +4,10 @@ import ./listing { Key }
 
 pub data Mark { reason: Text? = none }
 
+pub fn Mark.text(self) -> Text {
+  if @reason is some(reason) { "ok [{reason}]" } else { "ok" }
+}
+
 // One finding in a signed file.
 pub data Entry { key: Key, mark: Mark? }
 

@@ -5,30 +5,38 @@ import ./deck { Place, Unread }
 import ./listing
 import ./signing { Draft, Finding }
 
-fn headline(leftover: Leftover) -> Text { "  {listing.headline(leftover)}" }
+fn first_line(finding: Finding) -> Text {
+  headline = listing.headline(finding.found)
+  if finding.mark is some(mark) { "{mark.text()} {headline}" } else { "  {headline}" }
+}
 
 fn origin_line(leftover: Leftover, old_places: [Place]) -> Text {
   "    {listing.origin_line(leftover, old_places)}"
 }
 
-// Each finding that isn't signed off is there, with its origin.
-spec fn lists_all(lines: [Text], findings: [Finding], old_places: [Place]) -> Bool {
+// Each finding is there with its origin, unless it's signed off and those aren't being shown.
+spec fn lists_all(
+  lines: [Text],
+  findings: [Finding],
+  old_places: [Place],
+  show_signed: Bool,
+) -> Bool {
   every finding in findings {
-    if finding.mark is none {
-      lines.has(headline(finding.found)) and lines.has(origin_line(finding.found, old_places))
+    if finding.mark is none or show_signed {
+      lines.has(first_line(finding)) and lines.has(origin_line(finding.found, old_places))
     }
   }
 }
 
-fn describe(findings: [Finding], old_places: [Place]) -> List<Text> {
-  claim lists_all(result, findings, old_places)
+fn describe(findings: [Finding], old_places: [Place], show_signed: Bool) -> List<Text> {
+  claim lists_all(result, findings, old_places, show_signed)
 
   var lines = List<Text>()
   for at, finding in findings {
-    invariant lists_all(lines, findings[..at], old_places)
+    invariant lists_all(lines, findings[..at], old_places, show_signed)
 
-    if finding.mark is not none { continue }
-    lines.push(headline(finding.found))
+    if finding.mark is not none and not show_signed { continue }
+    lines.push(first_line(finding))
     if listing.here_line(finding.found) is some(line) { lines.push("    {line}") }
     lines.push(origin_line(finding.found, old_places))
   }
@@ -81,8 +89,11 @@ fn summary(draft: Draft) -> Text {
   "Checked {slides}: {verdict(draft)}{signed}."
 }
 
-fn lines_of(draft: Draft) -> List<Text> {
-  claim every page in draft.findings { lists_all(result, page, draft.outcome.old_places) }
+fn lines_of(draft: Draft, show_signed: Bool) -> List<Text> {
+  claim every page in draft.findings {
+    lists_all(result, page, draft.outcome.old_places, show_signed)
+  }
+
   claim every found in draft.outcome.unread {
     unread_line(found.0, draft.outcome) is some(line) and result.has(line)
   }
@@ -92,9 +103,11 @@ fn lines_of(draft: Draft) -> List<Text> {
   outcome = draft.outcome
   var lines = List<Text>()
   for index, page in draft.findings {
-    invariant every done in draft.findings[..index] { lists_all(lines, done, outcome.old_places) }
+    invariant every done in draft.findings[..index] {
+      lists_all(lines, done, outcome.old_places, show_signed)
+    }
 
-    listed = describe(page, outcome.old_places)
+    listed = describe(page, outcome.old_places, show_signed)
     if listed.is_empty() { continue }
     lines.push(heading(outcome, index))
     lines.append(listed)
@@ -108,6 +121,6 @@ fn lines_of(draft: Draft) -> List<Text> {
   lines + warnings + Unread.all.filter_map(kind => unread_line(kind, outcome)) + [summary(draft)]
 }
 
-pub fn render(draft: Draft) -> Text {
-  lines_of(draft).map(line => "{printf.replace_control_chars(line)}\n").join("")
+pub fn render(draft: Draft, show_signed: Bool) -> Text {
+  lines_of(draft, show_signed).map(line => "{printf.replace_control_chars(line)}\n").join("")
 }

@@ -6,8 +6,8 @@ import ./check { Kind, Leftover, Outcome }
 import ./listing { Key }
 import ./marks { Entry, Mark }
 
-// How many copies of a finding one file has, and how many of those it marks.
-data Tally { copies: Int = 0, marked: Int = 0 }
+// How many copies of a finding one file has, how many of those it marks, and its first reason.
+data Tally { copies: Int = 0, marked: Int = 0, reason: Text? = none }
 
 type Tallies = Map<Key, Tally>
 
@@ -16,7 +16,9 @@ fn tallies_of(file: [Entry]) -> Tallies {
   for entry in file {
     edit tally = tallies.get_or_insert(entry.key, Tally {})
     tally.copies += 1
-    if entry.mark is not none { tally.marked += 1 }
+    mark = entry.mark else continue
+    tally.marked += 1
+    if tally.reason is none { tally.reason = mark.reason }
   }
 
   tallies
@@ -32,10 +34,15 @@ fn Tally.signs_off(self, kind: Kind, copies_in_draft: Int) -> Bool {
 }
 
 fn mark_for(key: Key, kind: Kind, copies_in_draft: Int, files: [Tallies]) -> Mark? {
-  signers = files
-    .filter_map(file => file.get(key).map(tally => copy tally))
-    .filter(tally => tally.signs_off(kind, copies_in_draft))
-  if signers.is_empty() { none } else { Mark {} }
+  var mark: Mark? = none
+  for file in files {
+    tally = file.get(key) else continue
+    if not tally.signs_off(kind, copies_in_draft) { continue }
+    mark = Mark { reason: tally.reason }
+    if tally.reason is not none { break }
+  }
+
+  mark
 }
 
 fn is_marked(key: Key, files: [Tallies]) -> Bool {

@@ -97,7 +97,7 @@ fn report_lines(old_file: [u8], new_file: [u8]) -> List<Text> {
   old_pages = pptx.parse_deck(old_file)
   deals = Deals([Phrase("Falcon")], [Phrase("Heron")])
   outcome = check.compare(old_pages, pptx.parse_deck(new_file), deals, Wording {})
-  report.render(Draft(outcome, [])).lines().map(line => copy line)
+  report.render(Draft(outcome, []), show_signed: false).lines().map(line => copy line)
 }
 
 // The old presentation lacks the old name, so each report begins with this.
