@@ -1,0 +1,173 @@
+// Signs off drawn drafts, and compares the reports with a model that only sees reports' text.
+import random
+import ./deck { Page }
+import ./names { Deals }
+import ./phrases { Phrase }
+import ./plain_text
+import ./report
+import ./standard { Wording }
+
+// So few slides that findings often have copies, in one draft and across drafts.
+table Slide | text: Str {
+  stores    | "Northwind in stores\nGross margin of 41.5%\nSells frozen desserts"
+  wholesale | "Northwind in wholesale\nGross margin of 41.5%\nShips bulk cream"
+  team      | "Your team\nPriya Raman, Managing Director\nFooter: Northwind [draft]"
+  retail    | "Bluepeak in stores\nGross margin of 41.5%\nSells frozen desserts"
+  trade     | "Bluepeak in wholesale\nGross margin of 41.5%\nSells frozen desserts"
+  reworded  | "Bluepeak in stores\nGross margin of 41.5% in Ireland"
+}
+
+const old_pitch: List<Slide> = [:stores, :wholesale, :team]
+
+type Slides = List<Slide> where it.size <= 5
+
+// What's typed before a finding.
+table Typed | text: Str       | reason: Str {
+  nothing   | ""              | ""
+  plain     | "ok"            | ""
+  checked   | " OK [checked]" | "checked"
+  cited     | "ok[note [3]]"  | "note [3]"
+}
+
+// A draft's report, in which the marks are typed before its findings in turn.
+data Saved { slides: Slides, marks: [Typed; 7] }
+
+type SavedFiles = List<Saved> where it.size <= 3
+
+fn pages_of(slides: [Slide]) -> List<Page> {
+  plain_text.parse_deck(slides.map(slide => slide.text).join("\n---\n"))
+}
+
+fn draft_of(old_slides: [Slide], slides: [Slide], files: [Text]) -> Draft {
+  deals = Deals([Phrase("Northwind")], [Phrase("Bluepeak")])
+  outcome = check.compare(pages_of(old_slides), pages_of(slides), deals, Wording {})
+  Draft(outcome, files.map(text => marks.parse(text)))
+}
+
+fn report_on(slides: [Slide], files: [Text], show_signed: Bool = false) -> Text {
+  report.render(draft_of(old_pitch, slides, files), show_signed)
+}
+
+// A finding as it's printed without sign-offs, from just after its indent.
+data Printed { heading: Text, lines: Text, typed: Typed = :nothing }
+
+fn Printed.is_copy_of(self, other: Printed) -> Bool {
+  unnumbered(@lines) == unnumbered(other.lines)
+}
+
+fn unnumbered(lines: Str) -> Text {
+  lines.replace("slide 2,", "slide 1,").replace("slide 3,", "slide 1,")
+}
+
+fn printed_findings(slides: [Slide]) -> List<Printed> {
+  var findings = List<Printed>(), heading = ""
+  for line in report_on(slides, []).lines() {
+    if line.starts_with("    ") {
+      findings[findings.size - 1].lines.add("{line}\n")
+    } else if line.starts_with("  ") {
+      findings.push(Printed { heading, lines: "{line[2..]}\n" })
+    } else {
+      heading = line
+    }
+  }
+
+  findings
+}
+
+fn Saved.findings(self) -> List<Printed> {
+  var findings = printed_findings(@slides)
+  for at in 0..findings.size { findings[at].typed = @marks[at % @marks.size] }
+  findings
+}
+
+fn Saved.text(self) -> Text {
+  @findings().map(found => "{found.heading}\n{found.typed.text}  {found.lines}\n").join("")
+}
+
+fn marks_that_sign(finding: Printed, draft: [Printed], file: [Printed]) -> List<Typed> {
+  copies = file.filter(other => other.is_copy_of(finding))
+  typed = copies.map(other => other.typed).filter(mark => mark != :nothing)
+  if finding.lines.starts_with("old name") { return [] }
+  if finding.lines.starts_with("stale description") { return typed }
+  if typed.size < copies.size { return [] }
+  if draft.count(other => other.is_copy_of(finding)) > copies.size { [] } else { typed }
+}
+
+fn model_report(slides: [Slide], files: [List<Printed>], show_signed: Bool) -> Text {
+  draft = printed_findings(slides)
+  var pages = Map<Text, Text>(), signed = 0
+  for finding in draft {
+    typed = files.flat_map(file => marks_that_sign(finding, draft, file))
+    reason = typed.first_where(mark => mark.reason != "").map(mark => "[{mark.reason}] ") else ""
+    if typed.is_empty() {
+      pages.get_or_insert(finding.heading, "").add("  {finding.lines}")
+    } else {
+      signed += 1
+      if show_signed {
+        pages.get_or_insert(finding.heading, "").add("ok {reason}{finding.lines}")
+      }
+    }
+  }
+
+  var text = pages.map((heading, lines) => "{heading}\n{lines}\n").join("")
+  marked = files.flat_map(file => file.filter(found => found.typed != :nothing))
+  names = draft.filter(found => found.lines.starts_with("old name"))
+  if names.any(name => marked.any(found => found.is_copy_of(name))) {
+    text.add("Old names can't be signed off.\n")
+  }
+
+  left = draft.size - signed
+  text.add("Checked {max(slides.size, 1).with_noun("slide")}: ")
+  text.add(if left == 0 { "no leftovers" } else { left.with_noun("leftover") })
+  text + if signed == 0 { ".\n" } else { ", {signed} signed off.\n" }
+}
+
+test "the report agrees with the model" (slides: Slides, saved: SavedFiles, show_signed: Bool) {
+  expect report_on(slides, saved.map(file => file.text()), show_signed)
+    == model_report(slides, saved.map(file => file.findings()), show_signed)
+}
+
+test "a figure's copies are signed off together or not at all, for any few of them" {
+  marks: [Typed; 7] = [
+    each(Typed.all),
+    each(:plain, :nothing),
+    :cited,
+    :plain,
+    :plain,
+    :plain,
+    :plain,
+  ]
+  slide = each(Slide.reworded, Slide.stores)
+  saved: List<Saved> = [
+    Saved { slides: List.filled(each(0..4), slide), marks },
+    Saved { slides: [slide], marks: [:checked; 7] },
+  ]
+
+  slides = List.filled(each(1..4), slide)
+  expect report_on(slides, saved.map(file => file.text()), show_signed: true)
+    == model_report(slides, saved.map(file => file.findings()), show_signed: true)
+}
+
+test "a report that shows its sign-offs can replace its files" (slides: Slides, saved: SavedFiles) {
+  files = saved.map(file => file.text())
+  shown = report_on(slides, files, show_signed: true)
+  expect draft_of(old_pitch, slides, [shown]).findings
+    == draft_of(old_pitch, slides, files).findings
+}
+
+test "reordering either presentation doesn't change what's signed off" (
+  slides: Slides,
+  saved: SavedFiles,
+  seed: u64,
+) {
+  var rng = random.new(seed), old_moved = copy old_pitch
+  var order = List.filled_by(slides.size, at => at)
+  rng.shuffle(edit old_moved)
+  rng.shuffle(edit order)
+
+  files = saved.map(file => file.text())
+  before = draft_of(old_pitch, slides, files)
+  after = draft_of(old_moved, order.map(at => slides[at]), files)
+  for at, was_at in order { expect after.findings[at] == before.findings[was_at] }
+  expect after.has_marked_name == before.has_marked_name
+}
