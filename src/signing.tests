@@ -127,17 +127,11 @@ test "the report agrees with the model" (slides: Slides, saved: SavedFiles, show
     == model_report(slides, saved.map(file => file.findings()), show_signed)
 }
 
-test "a figure's copies are signed off together or not at all, for any few of them" {
-  marks: [Typed; 7] = [
-    each(Typed.all),
-    each(:plain, :nothing),
-    :cited,
-    :plain,
-    :plain,
-    :plain,
-    :plain,
-  ]
-  slide = each(Slide.reworded, Slide.stores)
+test "the report agrees with the model for a few copies of each kind of finding" {
+  var marks = [Typed.cited; 7]
+  marks[0] = each(Typed.all)
+  marks[1] = each(:plain, :nothing)
+  slide = each(Slide.reworded, Slide.stores, Slide.retail)
   saved: List<Saved> = [
     Saved { slides: List.filled(each(0..4), slide), marks },
     Saved { slides: [slide], marks: [:checked; 7] },

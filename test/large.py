@@ -1,6 +1,7 @@
 #!/usr/bin/env python3
 # Checks two compressed PowerPoint files that are far larger than any pitch. Every slide is edited
-# and moved, and three leftovers are planted, which have to be the only findings.
+# and moved, and three leftovers are planted, which have to be the only findings. Then a
+# draft with tens of thousands of findings is signed off.
 import os
 import random
 import string
@@ -28,6 +29,12 @@ def save(name, slides):
         for index, lines in enumerate(slides):
             text = "".join(f"<a:p><a:r><a:t>{line}</a:t></a:r></a:p>" for line in lines)
             archive.writestr(f"{index}.xml", f"<p:sld>{text}</p:sld>")
+
+
+def run(*options):
+    arguments = "old.pptx new.pptx --old-names falcon --new-names heron --standard standard".split()
+    command = [os.environ["PROGRAM"], *arguments, *options]
+    return subprocess.run(command, capture_output=True, text=True)
 
 
 def words(count):
@@ -59,8 +66,7 @@ for name, text in [
     with open(name, "w") as file:
         file.write(text)
 
-arguments = "old.pptx new.pptx --old-names falcon --new-names heron --standard standard".split()
-result = subprocess.run([os.environ["PROGRAM"], *arguments], capture_output=True, text=True)
+result = run()
 assert result.returncode == 1, result.stderr
 assert result.stdout == f"""\
 slide {SLIDES} (copied from old slide 1)
@@ -73,4 +79,25 @@ slide {SLIDES} (copied from old slide 1)
     from: old slide 1, text
 
 Checked {SLIDES:,} slides: 3 leftovers.
+""", result.stdout[:2000]
+
+# Each slide keeps its 20 figures and their wording, and gains a copy of one more figure.
+for lines in old:
+    lines.append("Taxed at 25.5%")
+save("old.pptx", [lines[:1] + lines[151:] for lines in old])
+save("new.pptx", [["Bluepeak summary"] + lines[151:] for lines in reversed(old)])
+report = run().stdout
+count = report.count("\n  stale ")
+assert count > 40 * SLIDES, count
+with open("signed", "w") as file:
+    file.write(report.replace("\n  stale ", "\nok [fine] stale "))
+
+result = run("--signed", "signed")
+assert result.returncode == 1, result.stderr
+assert result.stdout == f"""\
+slide {SLIDES} (copied from old slide 1)
+  old name in text: Falcon
+    from: old slide 1, text
+
+Checked {SLIDES:,} slides: 1 leftover, {count:,} signed off.
 """, result.stdout[:2000]
