@@ -116,11 +116,22 @@ fn read_signed(file: cli.File) -> List<Entry> {
 fn run(options: Options) -> Draft {
   // No failure to read a file is passed over, and the outcome compares what was read.
   claim if succeeds {
-    io.read never failed and parse_deck never failed and names.parse_list never failed
+    io.read never failed
+      and parse_deck never failed
+      and names.parse_list never failed
+      and read_text never failed
+      and marks.parse never failed
   }
 
-  claim if succeeds {
-    last check.compare returned outcome and outcome == result.outcome
+  claim if succeeds { last Draft.new returned draft and draft == result }
+  claim before Draft.new(outcome, _) {
+    last check.compare returned compared and compared == outcome
+  }
+
+  claim before Draft.new(_, signed_files) {
+    signed_files.size == options.signed.size and every at, entries in signed_files {
+      any read_signed(file) returned parsed { file == options.signed[at] and parsed == entries }
+    }
   }
 
   claim before check.compare(old_pages, new_pages, _, _) {

@@ -6,14 +6,53 @@ import ./check { Kind, Leftover, Outcome }
 import ./listing { Key }
 import ./marks { Entry, Mark }
 
+spec fn copies_in(file: [Entry], key: Key) -> Int { file.count(entry => entry.key == key) }
+
+spec fn marks_in(file: [Entry], key: Key) -> Int {
+  file.count(entry => entry.key == key and entry.mark is not none)
+}
+
+spec fn marks_a_copy(file: [Entry], key: Key) -> Bool {
+  any entry in file { entry.key == key and entry.mark is not none }
+}
+
+spec fn marks_every_copy(file: [Entry], key: Key) -> Bool {
+  every entry in file {
+    if entry.key == key { entry.mark is not none }
+  }
+}
+
+// The rule for one file, which is judged alone.
+spec fn is_signed_by(file: [Entry], key: Key, kind: Kind, copies_in_draft: Int) -> Bool {
+  kind is not :name(_)
+    and marks_a_copy(file, key)
+    and if kind is :figure | :unedited {
+      marks_every_copy(file, key) and copies_in_draft <= copies_in(file, key)
+    }
+}
+
 // How many copies of a finding one file has, how many of those it marks, and its first reason.
 data Tally { copies: Int = 0, marked: Int = 0, reason: Text? = none }
 
 type Tallies = Map<Key, Tally>
 
+spec fn is_tally_of(tallies: Tallies, file: [Entry]) -> Bool {
+  every key: Key {
+    if tallies.get(key) is some(tally) {
+      tally.copies == copies_in(file, key) and tally.marked == marks_in(file, key)
+    } else {
+      copies_in(file, key) == 0 and marks_in(file, key) == 0
+    }
+  }
+}
+
 fn tallies_of(file: [Entry]) -> Tallies {
+  claim follows_the_rule(result, file)
+
   var tallies = Tallies()
-  for entry in file {
+  for at, entry in file {
+    invariant is_tally_of(tallies, file[..at])
+
     edit tally = tallies.get_or_insert(entry.key, Tally {})
     tally.copies += 1
     mark = entry.mark else continue
@@ -33,7 +72,22 @@ fn Tally.signs_off(self, kind: Kind, copies_in_draft: Int) -> Bool {
   }
 }
 
+spec fn follows_the_rule(tallies: Tallies, file: [Entry]) -> Bool {
+  every key: Key {
+    every kind: Kind {
+      every copies_in_draft: Size {
+        (tallies.get(key) is some(tally) and tally.signs_off(kind, copies_in_draft))
+          == is_signed_by(file, key, kind, copies_in_draft)
+      }
+    }
+  }
+}
+
 fn mark_for(key: Key, kind: Kind, copies_in_draft: Int, files: [Tallies]) -> Mark? {
+  claim (result is not none) == any file in files {
+    file.get(key) is some(tally) and tally.signs_off(kind, copies_in_draft)
+  }
+
   var mark: Mark? = none
   for file in files {
     tally = file.get(key) else continue
@@ -56,8 +110,15 @@ fn keys_of(outcome: Outcome) -> List<Key> {
 }
 
 fn count_copies(keys: [Key]) -> Map<Key, Int> {
+  claim every key: Key { (result.get(key) else 0) == keys.count_of(key) }
+
   var copies = Map<Key, Int>()
-  for key in keys { copies.increment(key) }
+  for at, key in keys {
+    invariant every other: Key { (copies.get(other) else 0) == keys[..at].count_of(other) }
+
+    copies.increment(key)
+  }
+
   copies
 }
 
@@ -69,6 +130,33 @@ pub data Finding { found: Leftover, mark: Mark? }
 pub data Draft { outcome: Outcome, findings: List<List<Finding>>, has_marked_name: Bool }
 
 pub fn Draft.new(take outcome: Outcome, signed_files: [List<Entry>]) -> Draft {
+  // No finding is lost, added, changed or moved.
+  claim result.outcome == outcome
+  claim result.findings.size == outcome.reviews.size
+  claim every at, page in result.findings {
+    page.size == outcome.reviews[at].leftovers.size
+      and every index, finding in page { finding.found == outcome.reviews[at].leftovers[index] }
+  }
+
+  claim every page in result.findings {
+    every finding in page {
+      key = listing.key_of(finding.found, outcome.old_places)
+      (finding.mark is not none) == any file in signed_files {
+        is_signed_by(file, key, finding.found.kind, keys_of(outcome).count_of(key))
+      }
+    }
+  }
+
+  // Whatever that rule says, nothing is waved through unseen, and an old name never is.
+  claim every page in result.findings {
+    every finding in page {
+      key = listing.key_of(finding.found, outcome.old_places)
+      if finding.mark is not none {
+        finding.found.kind is not :name(_) and any file in signed_files { marks_a_copy(file, key) }
+      }
+    }
+  }
+
   files = signed_files.map(file => tallies_of(file))
   copies = count_copies(keys_of(outcome))
   findings = outcome.reviews.map(review => review.leftovers.map(found => {
@@ -99,5 +187,8 @@ pub fn Draft.leftover_count(self) -> Int {
 }
 
 pub fn Draft.signed_count(self) -> Int {
+  // Each finding is counted once, as a leftover or as signed off.
+  claim result + @leftover_count() == @findings.sum(page => page.size)
+
   @findings.sum(page => page.count(finding => finding.mark is not none))
 }
