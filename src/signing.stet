@@ -2,7 +2,8 @@
 //
 // The order of slides can't matter, because a finding is judged only by its kind, its key and how
 // many copies of it the draft has.
-import ./check { Kind, Leftover, Outcome }
+import ./check { Kind, Leftover, Outcome, Review }
+import ./deck { Place }
 import ./listing { Key }
 import ./marks { Entry, Mark }
 
@@ -64,7 +65,7 @@ fn tallies_of(file: [Entry]) -> Tallies {
 }
 
 // A figure can be right in one place and wrong in another, and its copies can't be told apart.
-fn Tally.signs_off(self, kind: Kind, copies_in_draft: Int) -> Bool {
+fn Tally.signs_off(self, kind: Kind, copies_in_draft: Size) -> Bool {
   @marked > 0 and match kind {
     :name(_) => false
     :description => true
@@ -83,7 +84,7 @@ spec fn follows_the_rule(tallies: Tallies, file: [Entry]) -> Bool {
   }
 }
 
-fn mark_for(key: Key, kind: Kind, copies_in_draft: Int, files: [Tallies]) -> Mark? {
+fn mark_for(key: Key, kind: Kind, copies_in_draft: Size, files: [Tallies]) -> Mark? {
   claim (result is not none) == any file in files {
     file.get(key) is some(tally) and tally.signs_off(kind, copies_in_draft)
   }
@@ -103,20 +104,34 @@ fn is_marked(key: Key, files: [Tallies]) -> Bool {
   files.any(file => file.get(key) is some(tally) and tally.marked > 0)
 }
 
-fn keys_of(outcome: Outcome) -> List<Key> {
-  outcome.reviews.flat_map(
-    review => review.leftovers.map(leftover => listing.key_of(leftover, outcome.old_places))
-  )
+spec fn copies_among(leftovers: [Leftover], key: Key, old_places: [Place]) -> Int {
+  leftovers.count(found => listing.key_of(found, old_places) == key)
 }
 
-fn count_copies(keys: [Key]) -> Map<Key, Int> {
-  claim every key: Key { (result.get(key) else 0) == keys.count_of(key) }
+spec fn copies_across(reviews: [Review], key: Key, old_places: [Place]) -> Int {
+  reviews.sum(review => copies_among(review.leftovers, key, old_places))
+}
 
-  var copies = Map<Key, Int>()
-  for at, key in keys {
-    invariant every other: Key { (copies.get(other) else 0) == keys[..at].count_of(other) }
+fn count_copies(reviews: [Review], old_places: [Place]) -> Map<Key, Size> {
+  claim every key: Key {
+    (result.get(key) else 0) == copies_across(reviews, key, old_places)
+  }
 
-    copies.increment(key)
+  var copies = Map<Key, Size>()
+  for index, review in reviews {
+    invariant every key: Key {
+      (copies.get(key) else 0) == copies_across(reviews[..index], key, old_places)
+    }
+
+    for at, found in review.leftovers {
+      invariant every key: Key {
+        (copies.get(key) else 0)
+          == copies_across(reviews[..index], key, old_places)
+            + copies_among(review.leftovers[..at], key, old_places)
+      }
+
+      copies.get_or_insert(listing.key_of(found, old_places), 0) += 1
+    }
   }
 
   copies
@@ -142,7 +157,12 @@ pub fn Draft.new(take outcome: Outcome, signed_files: [List<Entry>]) -> Draft {
     every finding in page {
       key = listing.key_of(finding.found, outcome.old_places)
       (finding.mark is not none) == any file in signed_files {
-        is_signed_by(file, key, finding.found.kind, keys_of(outcome).count_of(key))
+        is_signed_by(
+          file,
+          key,
+          finding.found.kind,
+          copies_across(outcome.reviews, key, outcome.old_places),
+        )
       }
     }
   }
@@ -158,7 +178,7 @@ pub fn Draft.new(take outcome: Outcome, signed_files: [List<Entry>]) -> Draft {
   }
 
   files = signed_files.map(file => tallies_of(file))
-  copies = count_copies(keys_of(outcome))
+  copies = count_copies(outcome.reviews, outcome.old_places)
   findings = outcome.reviews.map(review => review.leftovers.map(found => {
     key = listing.key_of(found, outcome.old_places)
     copies_in_draft = copies.get(key) else panic("every finding was counted")
@@ -191,4 +211,36 @@ pub fn Draft.signed_count(self) -> Int {
   claim result + @leftover_count() == @findings.sum(page => page.size)
 
   @findings.sum(page => page.count(finding => finding.mark is not none))
+}
+
+// However the draft's slides are reordered, each one has the same findings signed off.
+pub proof fn order_changes_no_sign_off(
+  outcome: Outcome,
+  moved: Outcome,
+  signed_files: [List<Entry>],
+  from: Size,
+  to: Size,
+) {
+  require is_permutation(outcome.reviews, moved.reviews), outcome.old_places == moved.old_places
+  require from < outcome.reviews.size, to < moved.reviews.size
+  require outcome.reviews[from] == moved.reviews[to]
+
+  claim if Draft(outcome, signed_files) returns before {
+    if Draft(moved, signed_files) returns after {
+      every at, finding in before.findings[from] {
+        (finding.mark is none) == (after.findings[to][at].mark is none)
+      }
+    }
+  }
+
+  prove every key: Key {
+    copies_across(outcome.reviews, key, outcome.old_places)
+      == copies_across(moved.reviews, key, outcome.old_places)
+  } by {
+    permutation_sum(
+      outcome.reviews,
+      moved.reviews,
+      review => copies_among(review.leftovers, key, outcome.old_places),
+    )
+  }
 }
