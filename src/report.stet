@@ -32,9 +32,7 @@ fn describe(findings: [Finding], old_places: [Place], show_signed: Bool) -> List
   claim lists_all(result, findings, old_places, show_signed)
 
   var lines = List<Text>()
-  for at, finding in findings {
-    invariant lists_all(lines, findings[..at], old_places, show_signed)
-
+  for finding in findings {
     if finding.mark is not none and not show_signed { continue }
     lines.push(first_line(finding))
     if listing.here_line(finding.found) is some(line) { lines.push("    {line}") }

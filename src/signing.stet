@@ -233,6 +233,7 @@ pub proof fn order_changes_no_sign_off(
     }
   }
 
+  // Only the number of copies looks beyond one slide, and a sum is the same in any order.
   prove every key: Key {
     copies_across(outcome.reviews, key, outcome.old_places)
       == copies_across(moved.reviews, key, outcome.old_places)
