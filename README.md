@@ -30,6 +30,36 @@ Checked 4 slides: 4 leftovers.
 The old presentation comes first. The exit code is 0 if there are no leftovers, 1 if there are, and 2
 if the check couldn't be made or is incomplete.
 
+## Signing off findings
+Save a report, and type `ok` before each finding that's fine, with a reason in square brackets if you like:
+
+    ok [statutory rate]  stale figure in text: 25.5%
+        here: Taxed at 25.5%
+        from: old slide 1, text
+
+Pass that file as `--signed FILE`, which can be repeated. Its marked findings are no longer leftovers, so
+they're left out and don't affect the exit code. The last line counts them:
+
+    Checked 10 slides: 3 leftovers, 19 signed off.
+
+Two findings are copies if their first, `here:` and `from:` lines read the same, apart from the mark and
+the old slide's number. **So a sign-off survives moving slides, but not an edit to the wording that the
+finding shows.** It does survive any edit that the finding doesn't show, such as a new title for its slide.
+
+| Finding | A file signs it off if |
+|-|-|
+| stale description | it marks any copy. A stale figure inside it needs its own mark |
+| stale figure, unedited slide | it marks every copy that it has, and the draft has no more copies than that |
+| old name | never. If it marks one that's still there, the report says "Old names can't be signed off." |
+
+Each file is judged alone, and one is enough. An unedited slide's finding shows just its first detail, but
+stands for them all, so read the whole slide before you mark it.
+
+`--show-signed` prints the signed-off findings too, each with `ok` and the first reason that was given for
+it. On the same draft, that report can replace all the files that went into it. Save it under a new name,
+since `>` empties a file before it's read. A signed file is refused if it's blank or isn't text, or if a
+line begins with the word "ok" but doesn't start a whole finding.
+
 ## What it reads
 - **A .pptx file.** Slides (hidden ones too), tables, diagrams, charts, notes, footers and the fixed
   text of masters and layouts are searched for everything. Comments, alt text, shape names, links,
@@ -80,7 +110,7 @@ if the same words follow it, unless the slide looks like an agenda or a divider.
 ## What's proved, and what's tested
 The proofs cover the calls that return. Those about findings start from text that has been read and
 reduced to letters and terms, and end at each slide's list of findings. Most are stated in
-src/guarantees.stet, and on `compare` in src/check.stet.
+src/guarantees.stet, on `compare` in src/check.stet, and in src/signing.stet.
 
 | Proved | Where that stops |
 |-|-|
@@ -90,7 +120,9 @@ src/guarantees.stet, and on `compare` in src/check.stet.
 | The terms of each stale figure or description stand on both slides that the finding names, and its two quotes are of those terms. | Tidying a quote, and adding the words around it, are only tested. |
 | A figure that's also on the slide's ancestor is reported if its sentence is unchanged, or if it has three significant digits. That takes one more digit if it's in a row of figures, and one more if the ancestor has such a row. On an unedited slide, one finding may stand for it. | Choosing the ancestor is only tested, and so is telling a figure from a label, a name or approved wording. So are the other rules for figures, and that a stale key figure or description is ever found. |
 | However either presentation is reordered, each slide gets the same findings, with the same quotes from the old one. | That a slide is read the same after it's moved is only tested. |
-| Apart from `--help`, the exit code is 0 only if the named presentations were compared, the check was complete and nothing was found. It's 1 only if the check was complete and something was found. Once they're compared, the whole report is printed, unless the output fails. Its lines include each finding and its origin, and its verdict is "no leftovers" only if there are none and the check was complete. | The wording of those lines, the heading that they come under and joining them are only tested. So is the exit code for a wrong command line. |
+| A finding is signed off just when one of the named files does so by the table under "Signing off findings". So it never is unless a copy was marked, and an old name never is. | Reading a file's findings and marks is only tested, and so is telling which findings are copies. So are the reasons, the line about old names, and that a `--show-signed` report can replace its files. |
+| Signing off loses and changes no finding, and each is counted once, as a leftover or as signed off. If the new presentation's slides are reordered with their findings, the same ones are signed off. | That reordering the old presentation changes no sign-off is only tested. So is putting the counts in the last line. |
+| Apart from `--help`, the exit code is 0 only if the named presentations were compared, the check was complete and every finding is signed off. It's 1 only if the check was complete and some finding isn't. Once they're compared, the whole report is printed, unless the output fails. Its lines include each leftover and its origin, and with `--show-signed` each signed-off finding too. Its verdict is "no leftovers" only if there are none and the check was complete. | The wording of those lines, the heading that they come under and joining them are only tested. So are leaving out what's signed off, and the exit code for a wrong command line. |
 | If a file can't be read, or a part that's read turns out to be missing or damaged, the exit code is 2 and there's no report. The exception is an embedded file that turns out to be damaged or encrypted. The check is incomplete if the new presentation has one. | Noticing the damage, and reading every part that matters, are only tested. |
 | Each kind of thing that the reader noted as unread in the new presentation gets its "Not read" line. | Noticing pictures, objects and unlisted slides is only tested, and so are the line's wording and places. |
 
@@ -104,8 +136,10 @@ through case, possessives and line breaks. Besides fixed cases, the tests draw:
 - slides of key figures, of which just the kept ones have to be found
 - charts whose numbers are stored as PowerPoint stores them
 - damage to a .pptx, which has to be refused, leave the report as it was, or cost just an embedded file
-- what can't be searched, in any part of a .pptx, which has to get just its own "Not read" line.
+- what can't be searched, in any part of a .pptx, which has to get just its own "Not read" line
+- drafts and marked reports, whose sign-offs have to agree with a plain model, in any order of slides.
 
 Checksums, and the names in a ZIP file's directory, are checked on every run. Nothing proves that the
 program can't panic, but then it exits with 101. The tests build their own .pptx files, and none was
-saved by PowerPoint. Two files of 2,000 dense slides take about 3 seconds and 450 MB.
+saved by PowerPoint. Two files of 2,000 dense slides take about 3 seconds and 450 MB, and signing
+off 82,000 findings adds about a second.
