@@ -44,7 +44,7 @@ they're left out and don't affect the exit code. The last line counts them:
 
 Two findings are copies if their first, `here:` and `from:` lines read the same, apart from the mark and
 the old slide's number. **So a sign-off survives moving slides, but not an edit to the wording that the
-finding shows.** It does survive any edit that the finding doesn't show, such as a new title for its slide.
+finding shows.** An edit that the finding doesn't show, such as a new title for its slide, goes unnoticed.
 
 | Finding | A file signs it off if |
 |-|-|
@@ -55,10 +55,10 @@ finding shows.** It does survive any edit that the finding doesn't show, such as
 Each file is judged alone, and one is enough. An unedited slide's finding shows just its first detail, but
 stands for them all, so read the whole slide before you mark it.
 
-`--show-signed` prints the signed-off findings too, each with `ok` and the first reason that was given for
-it. On the same draft, that report can replace all the files that went into it. Save it under a new name,
-since `>` empties a file before it's read. A signed file is refused if it's blank or isn't text, or if a
-line begins with the word "ok" but doesn't start a whole finding.
+`--show-signed` prints the signed-off findings too, each with `ok` and the first reason among the marks
+that sign it off. On the same draft, that report can replace all the files that went into it. Save it under
+a new name, since `>` empties a file before it's read. A signed file is refused if it's blank or isn't text,
+or if a line begins with the word "ok" but doesn't start a whole finding.
 
 ## What it reads
 - **A .pptx file.** Slides (hidden ones too), tables, diagrams, charts, notes, footers and the fixed
