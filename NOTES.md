@@ -1,26 +1,30 @@
 # Notes
 
 ## Open questions
-- **Is a finding still in a signed file if something other than "ok" was typed before it,** such as "no"
-  or "FIX"? We say yes, as a copy that isn't marked. If it were ignored, like the lines outside findings,
-  the "ok" on another copy could sign off the very figure that was rejected.
-- **Is a marked old name "still there" once its line has been edited?** We say no: "Old names can't be
-  signed off." is only printed if the draft has a copy of the marked finding. The name is reported either way.
+- **Should `--skip` hide an old name?** We say no. The ticket leaves out "a skipped slide's findings", but
+  doesn't mention rule 1, which SPEC.md gives too, and a team or legal slide can still name the last client.
+  So an old name on a skipped slide is reported under that slide's heading and counts as a leftover. The
+  slide's other findings are left out, and it's still listed as skipped.
 
 ## Rules that must always hold
 1. A name that belongs only to the old deal is reported wherever it appears, even as a possessive or
-   broken across lines.
+   broken across lines, and even on a skipped slide.
 2. A name that the new deal also lists is never reported.
 3. Approved standard wording never counts as a stale figure, however a template's blanks are filled.
 4. Reordering the slides of either presentation changes only the locations of findings.
 5. A figure or a description is only reported if it really stands where the finding says it came from.
 6. A presentation that has leftovers, or that couldn't be read, is never called clean. An incomplete
-   check never says "no leftovers" or exits with 0. A finding that's signed off isn't a leftover.
+   check never says "no leftovers" or exits with 0. A finding that's signed off isn't a leftover, and
+   nor is one that's left out with a skipped slide.
 7. A presentation with a picture, an embedded object or an unlisted slide that wasn't read always has a
-   "Not read" line for it.
-8. A finding is left out only if a signed file marks a copy of it, and an old name never is.
-9. Every finding is either reported as it would be without sign-offs, or counted as signed off.
+   "Not read" line for it, even if it's on a skipped slide.
+8. A finding is left out only if a signed file marks a copy of it or its slide is skipped, and an old
+   name never is.
+9. Every finding on a slide that isn't skipped is either reported as it would be without sign-offs, or
+   counted as signed off.
 10. Reordering slides never changes what's signed off.
+11. Skipping a slide never changes what's found on a slide that isn't skipped.
+12. The report lists every skipped slide, and no other.
 
 ## Other rules
 - **Names** match whole words, or parts that a capital or a digit sets off, as in "FalconCo". "&" is
@@ -101,6 +105,18 @@
   and "Okay" is ignored.
 - **A whole finding** in a signed file is its first line, any `here:` line and its `from:` line, with no
   other line between them.
+- **A finding with something other than "ok" before it,** such as "no" or "FIX", is still in its signed
+  file, as a copy that isn't marked.
+- **"Old names can't be signed off."** is only printed if the draft has a copy of the marked finding, so
+  not once its line has been edited. The name is reported either way.
 - **Copies are compared as they're printed,** so case, punctuation and the spaces inside a line all count.
   An origin that isn't a slide, such as a layout, has to keep its name.
 - `--show-signed` changes nothing without `--signed`.
+- **A title placeholder** is the slide's own title or a cover's centered title, and not a subtitle or a
+  layout's. If a slide has several, the first that has text is used.
+- **A title** has no raised footnote markers, slide numbers or automatic dates. Where it's the first line
+  of the text, blank lines are passed over, and any line break ends it, even one inside a table's cell.
+  A slide with neither text nor a title can't be skipped, and nor can a master or a layout.
+- **`--skip` needn't end at a whole word,** so "Team" skips "Teamwork". Accents and punctuation count.
+- **A damaged or encrypted embedded file on a skipped slide** still makes the check incomplete, since it
+  may hold an old name.
