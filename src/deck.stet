@@ -1,6 +1,7 @@
 // The text of a presentation, whichever format it was read from.
 import unicode
 import ./asides
+import ./letters
 
 // Names are looked for everywhere. This says what else an area's text is used for.
 pub type Use =
@@ -50,7 +51,22 @@ pub fn Place.label(self) -> Text {
 // What a page may hold that can't be searched. The report lists them in this order.
 pub type Unread = picture | object | damaged_file | unlisted_slide
 
-pub data Page { place: Place, sections: Content = [], unread: List<Unread> = [] }
+// `title_placeholder` is empty unless a .pptx slide's has text, which is then in its body too.
+pub data Page {
+  place: Place,
+  sections: Content = [],
+  unread: List<Unread> = [],
+  title_placeholder: Text = "",
+}
+
+// Only a slide has a title, which is on one line.
+pub fn Page.title(self) -> Text? {
+  if @place is not :slide(_) { return none }
+  if not @title_placeholder.is_empty() { return one_line(@title_placeholder) }
+
+  body = try @sections.first_where(section => section.area is :body)
+  one_line(unicode.split_prefix_where(body.text, char => not letters.ends_line(char)).0)
+}
 
 // It still has each note that it had before.
 pub spec fn Page.keeps_unread(self, before: Page) -> Bool {

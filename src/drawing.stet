@@ -69,6 +69,13 @@ fn area_of(shape: Element, around: Area) -> Area {
   if found.attribute("type") is some("ftr" | "hdr" | "dt" | "sldNum") { :footer } else { around }
 }
 
+// Returns "" unless the shape is a title placeholder that has text.
+fn title_text(shape: Element) -> Text {
+  if placeholder(shape)?.attribute("type") is not some("title" | "ctrTitle") { return "" }
+  paragraphs = shape.descendants("p").map(paragraph => asides.removed(paragraph_text(paragraph)))
+  unicode.trim(paragraphs.join("\n"))
+}
+
 fn points(element: Element) -> List<Text> {
   element.descendants("pt").flat_map(point => point.leaf_texts())
 }
@@ -182,6 +189,10 @@ fn collect_text(element: Element, area: Area, edit page: Page) {
     "numCache" | "numLit" => {}  // Apart from a series' values, these are an axis's years or dates.
     "Fallback" => {}             // This repeats its sibling, for older programs.
     else => {
+      if area is :body and page.title_placeholder.is_empty() {
+        page.title_placeholder = title_text(element)
+      }
+
       inner_area = area_of(element, area)
       for child in element.children { collect_text(child, inner_area, edit page) }
     }

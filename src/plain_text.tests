@@ -15,6 +15,13 @@ test "slides have text, notes and footers" {
 
 expect parse_deck("a\n\u{c}b\n\u{c}") == parse_deck("a\n---\nb")
 
+test "a slide's title is the first line of its text, and never of its notes or footer" {
+  pages = parse_deck(
+    "\n \n Why  Hale \nfor dairy\n---\nNotes: Team\nPriya\n---\nFooter: Legal\n---\n---\nOur\u{b}team"
+  )
+  expect pages.map(page => page.title()) == ["Why Hale", none, none, none, "Our"]
+}
+
 test "text from Windows is read" {
   expect decode("\u{feff}é\r\nb") == "é\nb"
   expect decode([0xff, 0xfe, 0xe9, 0, 13, 0, 10, 0]) == "é\n"

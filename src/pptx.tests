@@ -224,3 +224,51 @@ test "a damaged embedded file adds no text, but the one that holds it does" {
   expect sections(bytes) == ["slide 1, embedded file: Falcon"]
   expect parse_deck(bytes)[0].unread == [:damaged_file]
 }
+
+fn title_of(slide: Str, other_parts: [Part] = []) -> Text? {
+  parse_deck(presentation([slide], other_parts))[0].title()
+}
+
+test "a slide's title is its whole title placeholder, wherever that comes" {
+  two_lines = each(paragraph("Why") + paragraph("") + paragraph(" Hale"), samples.rich_text([
+    :plain("Why"),
+    :line_break,
+    :plain("Hale"),
+  ]))
+  title = samples.shape(each("title", "ctrTitle"), two_lines)
+  others = paragraph("312 mandates") + placeholder("subTitle", "Credentials")
+  expect title_of(others + title) == "Why Hale"
+  expect title_of("{others}<p:grpSp>{title}</p:grpSp>") == "Why Hale"
+  expect title_of(placeholder("title", "") + title + placeholder("title", "Team")) == "Why Hale"
+}
+
+test "without text in a title placeholder, the title is the first line of the slide's text" {
+  before = each(
+    "",
+    placeholder("ftr", "Legal"),
+    placeholder("title", " \u{a0}"),
+    samples.shape("title", samples.rich_text([:slide_number(2)])),
+    "<mc:Fallback>{placeholder("title", "Legal")}</mc:Fallback>",
+  )
+  text = samples.rich_text([:plain("312 mandates"), :line_break, :plain("since inception")])
+  expect title_of(before + text) == "312 mandates"
+  expect title_of(before) is none
+}
+
+test "a title has no footnote markers, and raised letters don't divide it" {
+  text =
+    samples.rich_text([:plain("Our"), :raised("(1)"), :plain(" M"), :raised("me"), :plain(" Cote")])
+  expect title_of(each(text, samples.shape("title", text))) == "Our Mme Cote"
+}
+
+test "notes, charts and layouts give no title" {
+  title = placeholder("title", "Legal")
+  parts: List<Part> = [
+    links("ppt/slides/_rels/1.xml.rels", [("notesSlide", "/other.xml"), ("chart", "/other.xml")]),
+    links("ppt/_rels/main.xml.rels", [("slide", "slides/1.xml"), ("slideLayout", "/layout.xml")]),
+    Part("layout.xml", title),
+    links("_rels/layout.xml.rels", [("diagramData", "other.xml")]),
+    Part("other.xml", title),
+  ]
+  expect parse_deck(presentation([""], parts)).map(page => page.title()) == [none, none]
+}
