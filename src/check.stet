@@ -244,13 +244,15 @@ fn review(content: Content, source: Source, deals: Deals, approved: Wording) -> 
 }
 
 // There's a review for each of `new_places`. `unseen_names` are those of the old deal's own names
-// that aren't in its presentation, and `unread` is what wasn't searched in the new one.
+// that aren't in its presentation, and `unread` is what wasn't searched in the new one. The reviews
+// of the `skipped` slides have been cut down to their old names.
 pub data Outcome {
   reviews: List<Review>,
   new_places: List<Place>,
   old_places: List<Place>,
   unseen_names: List<Text>,
   unread: List<(Unread, Place)>,
+  skipped: List<Place> = [],
 }
 
 // A picture can never be searched, but a file that's damaged or encrypted could be once it's

@@ -1,5 +1,5 @@
 // leftovers OLD NEW --old-names FILE --new-names FILE [--standard FILE]...
-//   [--signed FILE]... [--show-signed]
+//   [--signed FILE]... [--show-signed] [--skip TEXT]...
 //
 // Reads the files and prints the report. No other module uses a port.
 import cli
@@ -16,6 +16,7 @@ import ./plain_text
 import ./pptx
 import ./report
 import ./signing { Draft }
+import ./skipping { TitleStart }
 import ./standard
 import ./zip_archive
 
@@ -29,9 +30,10 @@ data Options {
   standard: List<cli.File>,  // approved standard wording, in the same format as a presentation
   signed: List<cli.File>,    // a saved report, with "ok" before each finding that's fine
   show_signed: Bool,         // print the findings that are signed off too, with their marks
+  skip: List<TitleStart>,    // report only old names on the slides whose titles begin with this
 }
 
-Options is cli.Cli { old_deck as "OLD", new_deck as "NEW" }
+Options is cli.Cli { old_deck as "OLD", new_deck as "NEW", skip as "--skip TEXT" }
 
 type BadInput { message: Text }
 
@@ -124,8 +126,11 @@ fn run(options: Options) -> Draft {
   }
 
   claim if succeeds { last Draft.new returned draft and draft == result }
-  claim before Draft.new(outcome, _) {
-    last check.compare returned compared and compared == outcome
+  claim before Draft.new(outcome, _) { last skipping.apply returned kept and kept == outcome }
+  claim before skipping.apply(outcome, pages, starts) {
+    starts == options.skip
+      and last check.compare(new_pages: pages) returned compared
+      and compared == outcome
   }
 
   claim before Draft.new(_, signed_files) {
@@ -156,8 +161,9 @@ fn run(options: Options) -> Draft {
 
   approved = standard.of_pages(options.standard.flat_map(file => read_pages(file)))
   signed_files = options.signed.map(file => read_signed(file))
-  outcome = check.compare(read_deck(options.old_deck), read_deck(options.new_deck), deals, approved)
-  Draft(outcome, signed_files)
+  (old_pages, new_pages) = (read_deck(options.old_deck), read_deck(options.new_deck))
+  outcome = check.compare(old_pages, new_pages, deals, approved)
+  Draft(skipping.apply(outcome, new_pages, options.skip), signed_files)
 }
 
 fn main() -> u8 {

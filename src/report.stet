@@ -52,6 +52,10 @@ fn heading(outcome: Outcome, index: Size) -> Text {
 // Two layouts may have the same name, which is given once.
 fn labels(places: [Place]) -> Text { Set.of(places.map(place => place.label())).keys().join(", ") }
 
+fn skipped_line(outcome: Outcome) -> Text? {
+  if outcome.skipped.is_empty() { none } else { "Skipped: {labels(outcome.skipped)}." }
+}
+
 fn unread_line(kind: Unread, outcome: Outcome) -> Text? {
   claim (result is not none) == any found in outcome.unread { found.0 == kind }
 
@@ -113,10 +117,13 @@ fn lines_of(draft: Draft, show_signed: Bool) -> List<Text> {
   }
 
   if draft.has_marked_name { lines.push("Old names can't be signed off.") }
-  warnings = outcome.unseen_names.map(
-    name => "Check the spelling of \"{name}\", which isn't in the old presentation."
+  lines.append(
+    outcome.unseen_names.map(
+      name => "Check the spelling of \"{name}\", which isn't in the old presentation."
+    )
   )
-  lines + warnings + Unread.all.filter_map(kind => unread_line(kind, outcome)) + [summary(draft)]
+  if skipped_line(outcome) is some(line) { lines.push(line) }
+  lines + Unread.all.filter_map(kind => unread_line(kind, outcome)) + [summary(draft)]
 }
 
 pub fn render(draft: Draft, show_signed: Bool) -> Text {
