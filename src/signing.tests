@@ -1,10 +1,12 @@
-// Signs off drawn drafts, and compares the reports with a model that only sees reports' text.
+// Skips slides of drawn drafts and signs them off, and compares the reports with a model that only
+// sees reports' text.
 import random
 import ./deck { Page }
 import ./names { Deals }
 import ./phrases { Phrase }
 import ./plain_text
 import ./report
+import ./skipping { TitleStart }
 import ./standard { Wording }
 
 // So few slides that findings often have copies, in one draft and across drafts.
@@ -20,6 +22,24 @@ table Slide | text: Str {
 const old_pitch: List<Slide> = [:stores, :wholesale, :team]
 
 type Slides = List<Slide> where it.size <= 5
+
+// What's given to --skip.
+table Skip   | text: Str {
+  old_client | "northwind"
+  new_stores | " BLUEPEAK  in\ns"
+  your_team  | "Your team"
+  not_first  | "in stores"
+  next_line  | "Gross margin"
+}
+
+type Skips = List<Skip> where it.size <= 3
+
+table Skip.skips(self, slide: Slide) -> Bool {
+  :old_client | :stores or :wholesale => true
+  :new_stores | :retail or :reworded  => true
+  :your_team  | :team                 => true
+  _           | _                     => false
+}
 
 // What's typed before a finding.
 table Typed | text: Str       | reason: Str {
@@ -38,14 +58,20 @@ fn pages_of(slides: [Slide]) -> List<Page> {
   plain_text.parse_deck(slides.map(slide => slide.text).join("\n---\n"))
 }
 
-fn draft_of(old_slides: [Slide], slides: [Slide], files: [Text]) -> Draft {
+fn draft_of(old_slides: [Slide], slides: [Slide], files: [Text], skips: [Skip] = []) -> Draft {
   deals = Deals([Phrase("Northwind")], [Phrase("Bluepeak")])
   outcome = check.compare(pages_of(old_slides), pages_of(slides), deals, Wording {})
-  Draft(outcome, files.map(text => marks.parse(text)))
+  starts = skips.map(skip => TitleStart(skip.text))
+  Draft(skipping.apply(outcome, pages_of(slides), starts), files.map(text => marks.parse(text)))
 }
 
-fn report_on(slides: [Slide], files: [Text], show_signed: Bool = false) -> Text {
-  report.render(draft_of(old_pitch, slides, files), show_signed)
+fn report_on(
+  slides: [Slide],
+  files: [Text],
+  show_signed: Bool = false,
+  skips: [Skip] = [],
+) -> Text {
+  report.render(draft_of(old_pitch, slides, files, skips), show_signed)
 }
 
 // A finding as it's printed without sign-offs, from just after its indent.
@@ -93,8 +119,20 @@ fn marks_that_sign(finding: Printed, draft: [Printed], file: [Printed]) -> List<
   if draft.count(other => other.is_copy_of(finding)) > copies.size { [] } else { typed }
 }
 
-fn model_report(slides: [Slide], files: [List<Printed>], show_signed: Bool) -> Text {
-  draft = printed_findings(slides)
+fn model_report(
+  slides: [Slide],
+  files: [List<Printed>],
+  show_signed: Bool,
+  skips: [Skip] = [],
+) -> Text {
+  var skipped = List<Text>()
+  for at, slide in slides {
+    if skips.any(skip => skip.skips(slide)) { skipped.push("slide {at + 1}") }
+  }
+
+  draft = printed_findings(slides).filter(
+    found => found.lines.starts_with("old name") or not skipped.has(found.heading.cut_text(" (").0)
+  )
   var pages = Map<Text, Text>(), signed = 0
   for finding in draft {
     typed = files.flat_map(file => marks_that_sign(finding, draft, file))
@@ -116,6 +154,8 @@ fn model_report(slides: [Slide], files: [List<Printed>], show_signed: Bool) -> T
     text.add("Old names can't be signed off.\n")
   }
 
+  if not skipped.is_empty() { text.add("Skipped: {skipped.join(", ")}.\n") }
+
   left = draft.size - signed
   text.add("Checked {max(slides.size, 1).with_noun("slide")}: ")
   text.add(if left == 0 { "no leftovers" } else { left.with_noun("leftover") })
@@ -125,6 +165,16 @@ fn model_report(slides: [Slide], files: [List<Printed>], show_signed: Bool) -> T
 test "the report agrees with the model" (slides: Slides, saved: SavedFiles, show_signed: Bool) {
   expect report_on(slides, saved.map(file => file.text()), show_signed)
     == model_report(slides, saved.map(file => file.findings()), show_signed)
+}
+
+test "the report agrees with the model when slides are skipped" (
+  slides: Slides,
+  saved: SavedFiles,
+  show_signed: Bool,
+  skips: Skips,
+) {
+  expect report_on(slides, saved.map(file => file.text()), show_signed, skips)
+    == model_report(slides, saved.map(file => file.findings()), show_signed, skips)
 }
 
 test "the report agrees with the model for a few copies of each kind of finding" {
@@ -142,17 +192,22 @@ test "the report agrees with the model for a few copies of each kind of finding"
     == model_report(slides, saved.map(file => file.findings()), show_signed: true)
 }
 
-test "a report that shows its sign-offs can replace its files" (slides: Slides, saved: SavedFiles) {
+test "a report that shows its sign-offs can replace its files" (
+  slides: Slides,
+  saved: SavedFiles,
+  skips: Skips,
+) {
   files = saved.map(file => file.text())
-  shown = report_on(slides, files, show_signed: true)
-  expect draft_of(old_pitch, slides, [shown]).findings
-    == draft_of(old_pitch, slides, files).findings
+  shown = report_on(slides, files, show_signed: true, skips)
+  expect draft_of(old_pitch, slides, [shown], skips).findings
+    == draft_of(old_pitch, slides, files, skips).findings
 }
 
 test "reordering either presentation doesn't change what's signed off" (
   slides: Slides,
   saved: SavedFiles,
   seed: u64,
+  skips: Skips,
 ) {
   var rng = random.new(seed), old_moved = copy old_pitch
   var order = List.filled_by(slides.size, at => at)
@@ -160,8 +215,8 @@ test "reordering either presentation doesn't change what's signed off" (
   rng.shuffle(edit order)
 
   files = saved.map(file => file.text())
-  before = draft_of(old_pitch, slides, files)
-  after = draft_of(old_moved, order.map(at => slides[at]), files)
+  before = draft_of(old_pitch, slides, files, skips)
+  after = draft_of(old_moved, order.map(at => slides[at]), files, skips)
   for at, was_at in order { expect after.findings[at] == before.findings[was_at] }
   expect after.has_marked_name == before.has_marked_name
 }

@@ -1,7 +1,7 @@
 #!/usr/bin/env python3
 # Checks two compressed PowerPoint files that are far larger than any pitch. Every slide is edited
 # and moved, and three leftovers are planted, which have to be the only findings. Then a
-# draft with tens of thousands of findings is signed off.
+# draft with tens of thousands of findings is signed off, and skipped.
 import os
 import random
 import string
@@ -100,4 +100,17 @@ slide {SLIDES} (copied from old slide 1)
     from: old slide 1, text
 
 Checked {SLIDES:,} slides: 1 leftover, {count:,} signed off.
+""", result.stdout[:2000]
+
+# Skipping every slide leaves just the old name, however many other titles are tried first.
+misses = [option for _ in range(100) for option in ("--skip", words(2))]
+result = run("--signed", "signed", "--show-signed", *misses, "--skip", "bluepeak SUM")
+assert result.returncode == 1, result.stderr
+assert result.stdout == f"""\
+slide {SLIDES} (copied from old slide 1)
+  old name in text: Falcon
+    from: old slide 1, text
+
+Skipped: {", ".join(f"slide {n + 1}" for n in range(SLIDES))}.
+Checked {SLIDES:,} slides: 1 leftover.
 """, result.stdout[:2000]
