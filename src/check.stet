@@ -315,6 +315,8 @@ pub fn compare(old_pages: [Page], new_pages: [Page], deals: Deals, approved: Wor
 
   claim result.is_complete() == every page in new_pages { not page.unread.has(:damaged_file) }
 
+  claim result.skipped.is_empty()
+
   old_contents = sorted_contents(old_pages)
   source = Source(old_contents, deals, approved)
   Outcome {

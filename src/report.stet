@@ -53,6 +53,8 @@ fn heading(outcome: Outcome, index: Size) -> Text {
 fn labels(places: [Place]) -> Text { Set.of(places.map(place => place.label())).keys().join(", ") }
 
 fn skipped_line(outcome: Outcome) -> Text? {
+  claim (result is none) == outcome.skipped.is_empty()
+
   if outcome.skipped.is_empty() { none } else { "Skipped: {labels(outcome.skipped)}." }
 }
 
@@ -100,6 +102,7 @@ fn lines_of(draft: Draft, show_signed: Bool) -> List<Text> {
     unread_line(found.0, draft.outcome) is some(line) and result.has(line)
   }
 
+  claim if skipped_line(draft.outcome) is some(line) { result.has(line) }
   claim result.last() == summary(draft)
 
   outcome = draft.outcome

@@ -14,6 +14,8 @@ fn comparable(text: Str) -> Text { unicode.name_key(unicode.words(text).join(" "
 fn begins_with(title: Str, start: Str) -> Bool { comparable(title).starts_with(comparable(start)) }
 
 fn is_skipped(page: Page, starts: [TitleStart]) -> Bool {
+  claim if result { page.place is :slide(_) }
+
   page.title() is some(title) and starts.any(start => begins_with(title, start))
 }
 
@@ -25,6 +27,35 @@ fn names_only(review: Review) -> Review {
 // `pages` is the new presentation that the outcome reviews.
 pub fn apply(take outcome: Outcome, pages: [Page], starts: [TitleStart]) -> Outcome {
   require outcome.reviews.size == pages.size
+
+  // Every skipped slide is listed, in order, and no other is.
+  claim result.skipped
+    == (old outcome).skipped
+      + pages.filter(page => is_skipped(page, starts)).map(page => page.place)
+
+  // A slide that isn't skipped keeps its review, and one that is has nothing left but old names.
+  claim result.reviews.size == pages.size
+  claim every at, page in pages {
+    if is_skipped(page, starts) {
+      every found in result.reviews[at].leftovers {
+        found.kind is :name(_) and (old outcome).reviews[at].leftovers.has(found)
+      }
+    } else {
+      result.reviews[at] == (old outcome).reviews[at]
+    }
+  }
+
+  // Whatever is skipped, no old name is hidden, and nor is anything that wasn't read.
+  claim every at, review in (old outcome).reviews {
+    every found in review.leftovers {
+      if found.kind is :name(_) { result.reviews[at].leftovers.has(found) }
+    }
+  }
+
+  claim result == Outcome { ..old outcome, reviews: result.reviews, skipped: result.skipped }
+
+  // Without --skip, nothing changes.
+  claim if starts.is_empty() { result == old outcome }
 
   for at, page in pages {
     if not is_skipped(page, starts) { continue }
