@@ -56,9 +56,26 @@ Each file is judged alone, and one is enough. An unedited slide's finding shows 
 stands for them all, so read the whole slide before you mark it.
 
 `--show-signed` prints the signed-off findings too, each with `ok` and the first reason among the marks
-that sign it off. On the same draft, that report can replace all the files that went into it. Save it under
-a new name, since `>` empties a file before it's read. A signed file is refused if it's blank or isn't text,
-or if a line begins with the word "ok" but doesn't start a whole finding.
+that sign it off. On the same draft, with the same slides skipped, that report can replace all the files that
+went into it. Save it under a new name, since `>` empties a file before it's read. A signed file is refused
+if it's blank or isn't text, or if a line begins with the word "ok" but doesn't start a whole finding.
+
+## Skipping the bank's own slides
+`--skip TEXT`, which can be repeated, skips each slide of the new presentation whose title begins with TEXT:
+
+    --skip "Why Hale" --skip "Your deal team"
+
+Case makes no difference, a run of spaces or line breaks counts as one space, and those at either end are
+ignored. A slide's title is the first line of its text, never of its notes or footer. In a .pptx, it's the
+whole title placeholder instead, if that has text. A TEXT that begins no title does nothing, and a blank
+one is refused.
+
+A skipped slide's findings are left out, even under `--show-signed`. They don't count as leftovers, as signed
+off or as copies. **An old name is the exception, and is reported on a skipped slide too.** So is anything
+there that wasn't read. The old presentation is still used whole, and the last line still counts every slide.
+The report lists the skipped slides, whether or not they had findings:
+
+    Skipped: slide 2, slide 3.
 
 ## What it reads
 - **A .pptx file.** Slides (hidden ones too), tables, diagrams, charts, notes, footers and the fixed
@@ -110,7 +127,9 @@ if the same words follow it, unless the slide looks like an agenda or a divider.
 ## What's proved, and what's tested
 The proofs cover the calls that return. Those about findings start from text that has been read and
 reduced to letters and terms, and end at each slide's list of findings. Most are stated in
-src/guarantees.stet, on `compare` in src/check.stet, and in src/signing.stet.
+src/guarantees.stet, on `compare` in src/check.stet, and in src/skipping.stet and src/signing.stet.
+The first six rows are about what's found before any slide is skipped, and the rows after the one on
+skipping are about the findings that it leaves.
 
 | Proved | Where that stops |
 |-|-|
@@ -120,6 +139,7 @@ src/guarantees.stet, on `compare` in src/check.stet, and in src/signing.stet.
 | The terms of each stale figure or description stand on both slides that the finding names, and its two quotes are of those terms. | Tidying a quote, and adding the words around it, are only tested. |
 | A figure that's also on the slide's ancestor is reported if its sentence is unchanged, or if it has three significant digits. That takes one more digit if it's in a row of figures, and one more if the ancestor has such a row. On an unedited slide, one finding may stand for it. | Choosing the ancestor is only tested, and so is telling a figure from a label, a name or approved wording. So are the other rules for figures, and that a stale key figure or description is ever found. |
 | However either presentation is reordered, each slide gets the same findings, with the same quotes from the old one. | That a slide is read the same after it's moved is only tested. |
+| Skipping changes no finding on a slide that isn't skipped. A skipped slide keeps all its old names, and no other finding. Without `--skip`, no finding is lost. The skipped slides are noted in order, with no others, and the report has the "Skipped" line if there are any. | Finding a slide's title and matching it to TEXT are only tested, so which slides are skipped is too. So are refusing a blank TEXT, and the line's wording, its slide numbers and where it comes. |
 | A finding is signed off just when one of the named files does so by the table under "Signing off findings". So it never is unless a copy was marked, and an old name never is. | Reading a file's findings and marks is only tested, and so is telling which findings are copies. So are the reasons, the line about old names, and that a `--show-signed` report can replace its files. |
 | Signing off loses and changes no finding, and each is counted once, as a leftover or as signed off. If the new presentation's slides are reordered with their findings, the same ones are signed off. | That reordering the old presentation changes no sign-off is only tested. So is putting the counts in the last line. |
 | Apart from `--help`, the exit code is 0 only if the named presentations were compared, the check was complete and every finding is signed off. It's 1 only if the check was complete and some finding isn't. Once they're compared, the whole report is printed, unless the output fails. Its lines include each leftover and its origin, and with `--show-signed` each signed-off finding too. Its verdict is "no leftovers" only if there are none and the check was complete. | The wording of those lines, the heading that they come under and joining them are only tested. So are leaving out what's signed off, and the exit code for a wrong command line. |
@@ -137,7 +157,8 @@ through case, possessives and line breaks. Besides fixed cases, the tests draw:
 - charts whose numbers are stored as PowerPoint stores them
 - damage to a .pptx, which has to be refused, leave the report as it was, or cost just an embedded file
 - what can't be searched, in any part of a .pptx, which has to get just its own "Not read" line
-- drafts and marked reports, whose sign-offs have to agree with a plain model, in any order of slides.
+- drafts, marked reports and titles to skip, whose reports have to agree with a plain model, and whose
+  sign-offs have to be the same in any order of slides.
 
 Checksums, and the names in a ZIP file's directory, are checked on every run. Nothing proves that the
 program can't panic, but then it exits with 101. The tests build their own .pptx files, and none was
