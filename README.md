@@ -125,29 +125,48 @@ numbers happen to count up by one, as an agenda's do. And a typed page or sectio
 if the same words follow it, unless the slide looks like an agenda or a divider.
 
 ## What's proved, and what's tested
-The proofs cover the calls that return. Those about findings start from text that has been read and
-reduced to letters and terms, and end at each slide's list of findings. Most are stated in
-src/guarantees.stet, on `compare` in src/check.stet, and in src/skipping.stet and src/signing.stet.
-The first six rows are about what's found before any slide is skipped, and the rows after the one on
-skipping are about the findings that it leaves.
+The proofs are about what's done with text once it has been read. **Reading the files is only tested,** and
+so is passing on what the reader found. So is reducing text to letters, words and figures, which is what sees
+through case, possessives and line breaks, and decides which figures are equal. A leftover that's missed or
+misread there is outside every proof. REVIEWS.md has some known cases.
 
-| Proved | Where that stops |
+Most of the claims are in src/guarantees.stet, on `compare` in src/check.stet, and in src/skipping.stet and
+src/signing.stet.
+
+**What's found,** before anything is skipped or signed off. A slide's ancestor is the old slide that it's
+taken to be copied from.
+
+| Proved | Only tested |
 |-|-|
-| Each appearance of a name that only the old deal lists gets a finding on its slide, by itself or within a longer old name. The exception is one inside an undivided name of the new deal, which is never reported. | Which punctuation divides a name is only tested. So is finding a name that includes a raised footnote marker. |
-| Each name that's reported is the old deal's own, and stands where it's quoted from. If the finding gives an old slide, that slide has the name where it's quoted from, by itself or within a longer one. | That it gives an old slide whenever one has the name is only tested. |
-| No part of a stale figure, even a key figure, is a number that lies in approved phrases, or a template's bare number that was found with its nearest words. | Getting those from the `--standard` files is only tested, and so is everything about blanks. So are finding a bare number with its words, and matching across footnote markers. |
-| The terms of each stale figure or description stand on both slides that the finding names, and its two quotes are of those terms. | Tidying a quote, and adding the words around it, are only tested. |
-| A figure that's also on the slide's ancestor is reported if its sentence is unchanged, or if it has three significant digits. That takes one more digit if it's in a row of figures, and one more if the ancestor has such a row. On an unedited slide, one finding may stand for it. | Choosing the ancestor is only tested, and so is telling a figure from a label, a name or approved wording. So are the other rules for figures, and that a stale key figure or description is ever found. |
-| However either presentation is reordered, each slide gets the same findings, with the same quotes from the old one. | That a slide is read the same after it's moved is only tested. |
-| Skipping changes no finding on a slide that isn't skipped. A skipped slide keeps all its old names, and no other finding. Without `--skip`, no finding is lost. The skipped slides are noted in order, with no others, and the report has the "Skipped" line if there are any. | Finding a slide's title and matching it to TEXT are only tested, so which slides are skipped is too. So are refusing a blank TEXT, and the line's wording, its slide numbers and where it comes. |
-| A finding is signed off just when one of the named files does so by the table under "Signing off findings". So it never is unless a copy was marked, and an old name never is. | Reading a file's findings and marks is only tested, and so is telling which findings are copies. So are the reasons, the line about old names, and that a `--show-signed` report can replace its files. |
-| Signing off loses and changes no finding, and each is counted once, as a leftover or as signed off. If the new presentation's slides are reordered with their findings, the same ones are signed off. | That reordering the old presentation changes no sign-off is only tested. So is putting the counts in the last line. |
-| Apart from `--help`, the exit code is 0 only if the named presentations were compared, the check was complete and every finding is signed off. It's 1 only if the check was complete and some finding isn't. Once they're compared, the whole report is printed, unless the output fails. Its lines include each leftover and its origin, and with `--show-signed` each signed-off finding too. Its verdict is "no leftovers" only if there are none and the check was complete. | The wording of those lines, the heading that they come under and joining them are only tested. So are leaving out what's signed off, and the exit code for a wrong command line. |
-| If a file can't be read, or a part that's read turns out to be missing or damaged, the exit code is 2 and there's no report. The exception is an embedded file that turns out to be damaged or encrypted. The check is incomplete if the new presentation has one. | Noticing the damage, and reading every part that matters, are only tested. |
-| Each kind of thing that the reader noted as unread in the new presentation gets its "Not read" line. | Noticing pictures, objects and unlisted slides is only tested, and so are the line's wording and places. |
+| Wherever a name that only the old deal lists appears as whole words, the slide gets a finding for it, or for a longer old name around it. It's never reported inside an unbroken name of the new deal. Two names with the same letters, such as "North Star" and "Northstar", count as one. | Which punctuation breaks a name, and finding a name that includes a raised footnote marker. |
+| Each name that's reported is the old deal's own, and stands where it's quoted from. If the finding gives an old slide, that slide has the name too, by itself or within a longer one. | That it gives an old slide whenever one has the name. |
+| A number in approved wording is never reported as a stale figure. Nor is a template's bare number that was found with its nearest words. | Getting the wording from the `--standard` files, everything about blanks, finding a bare number with its words, and matching across footnote markers. |
+| Each stale figure or description stands on both slides that the finding names, and its two quotes are of those places. | Tidying a quote, and adding the words around it. |
+| A figure that's also on the slide's ancestor is reported if its sentence is unchanged, or if it has three significant digits. It needs one more digit if it's in a row of figures, and one more if the ancestor has such a row. On an unedited slide, one finding may stand for all its figures. | Choosing the ancestor, telling that a slide is unedited, counting digits, and telling a figure from a label, a name or approved wording. Also the other rules for figures, and that a stale key figure or description is ever found. |
+| However either presentation is reordered, each slide gets the same findings, with the same quotes from the old one. | That a slide is read the same after it's moved. |
 
-Reading the files is only tested, and so is reducing text to letters and terms, which is what sees
-through case, possessives and line breaks. Besides fixed cases, the tests draw:
+**Skipping and signing off.** Skipping comes first, so only the findings that it leaves can be signed off.
+
+| Proved | Only tested |
+|-|-|
+| Skipping changes nothing that's found on a slide that isn't skipped. A skipped slide keeps all its old names, and no other finding. Without `--skip`, no finding is lost. | Which slides are skipped: finding a title, matching it to TEXT, and refusing a blank TEXT. |
+| The report has a "Skipped" line if any slide was skipped. It's made from a list of just those slides, in order. | The line's wording, the slide numbers that it prints, and where it comes. |
+| A finding is signed off just when a signed file does so by the table under "Signing off findings". So it never is unless a copy was marked, and an old name never is. | Reading a file's findings and marks, and telling which findings are copies. Also the reasons, the line about old names, and that a `--show-signed` report can replace its files. |
+| Signing off loses and changes no finding. Each is counted once, as a leftover or as signed off. | Leaving the signed-off findings out of the report. |
+| Reordering the new presentation doesn't change what's signed off. | The same for the old presentation. |
+
+**The report and the exit code.** A check is complete unless the new presentation has a damaged or encrypted
+embedded file. So a complete check may still have left pictures, objects and unlisted slides unread.
+
+| Proved | Only tested |
+|-|-|
+| Apart from `--help`, the exit code is 0 only if the named presentations were compared, the check was complete and no leftover remains. It's 1 only if the check was complete and a leftover remains. | The exit code for a wrong command line. |
+| Once they're compared, the whole report is printed, unless the output fails. It has a line for each leftover and one for its origin, and with `--show-signed` for each signed-off finding too. | That findings which read the same are each listed, and not just one of them. Also the lines' wording, order and headings, and joining them into the report. |
+| The verdict is "no leftovers" only if none remains and the check was complete. | Putting the verdict and the counts in the last line. |
+| If a file can't be read, or a part that's read turns out to be missing or damaged, the exit code is 2 and there's no report. A damaged or encrypted embedded file is noted as unread instead. | Noticing the damage, and reading every part that matters. |
+| Each kind of thing that's noted as unread in the new presentation gets its "Not read" line. | Noticing pictures, objects and unlisted slides, and the line's wording and places. |
+
+Besides fixed cases, the tests draw:
 - .pptx files with an old name in one of 46 spots, cut into runs and lines, raised, or beside a footnote marker
 - files of approved wording and slides that use it, each as text or .pptx
 - templates with sparse rows, whose numbers have to be approved there and nowhere else
@@ -160,7 +179,7 @@ through case, possessives and line breaks. Besides fixed cases, the tests draw:
 - drafts, marked reports and titles to skip, whose reports have to agree with a plain model, and whose
   sign-offs have to be the same in any order of slides.
 
-Checksums, and the names in a ZIP file's directory, are checked on every run. Nothing proves that the
-program can't panic, but then it exits with 101. The tests build their own .pptx files, and none was
-saved by PowerPoint. Two files of 2,000 dense slides take about 3 seconds and 450 MB, and signing
-off 82,000 findings adds about a second.
+The names in a ZIP file's directory, and the checksums of the parts that are read, are checked on every run.
+Nothing proves that the program can't crash. If it does, it exits with 101, and the proofs say nothing of
+that run. The tests build their own .pptx files, and none was saved by PowerPoint. Two files of 2,000 dense
+slides take about 3 seconds and 450 MB, and signing off 82,000 findings adds about a second.
