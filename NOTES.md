@@ -1,10 +1,7 @@
 # Notes
 
 ## Open questions
-- **Should `--skip` hide an old name?** We say no. The ticket leaves out "a skipped slide's findings", but
-  doesn't mention rule 1, which SPEC.md gives too, and a team or legal slide can still name the last client.
-  So an old name on a skipped slide is reported under that slide's heading and counts as a leftover. The
-  slide's other findings are left out, and it's still listed as skipped.
+None.
 
 ## Rules that must always hold
 1. A name that belongs only to the old deal is reported wherever it appears, even as a possessive or
@@ -120,3 +117,5 @@
 - **`--skip` needn't end at a whole word,** so "Team" skips "Teamwork". Accents and punctuation count.
 - **A damaged or encrypted embedded file on a skipped slide** still makes the check incomplete, since it
   may hold an old name.
+- **An old name on a skipped slide** is reported under that slide's heading, and counts as a leftover. The
+  slide is still listed as skipped.
