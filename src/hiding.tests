@@ -32,12 +32,24 @@ pub table Spot    | place: Str                       | area: Str {
   sheet_header    | "slide 2"                        | "embedded file"
   sheet_box       | "slide 2"                        | "embedded file"
   sheet_chart     | "slide 2"                        | "embedded file"
+  sheet_thread    | "slide 2"                        | "embedded file"
+  sheet_link      | "slide 2"                        | "embedded file"
+  sheet_tooltip   | "slide 2"                        | "embedded file"
+  link_formula    | "slide 2"                        | "embedded file"
+  chart_header    | "slide 2"                        | "embedded file"
+  linked_cell     | "slide 2"                        | "embedded file"
   workbook_link   | "slide 2"                        | "embedded file"
   workbook_title  | "slide 2"                        | "embedded file"
   linked_as_ole   | "slide 2"                        | "embedded file"
   document        | "slide 2"                        | "embedded file"
   document_box    | "slide 2"                        | "embedded file"
   document_footer | "slide 2"                        | "embedded file"
+  building_block  | "slide 2"                        | "embedded file"
+  watermark       | "slide 2"                        | "embedded file"
+  document_alt    | "slide 2"                        | "embedded file"
+  document_link   | "slide 2"                        | "embedded file"
+  field_code      | "slide 2"                        | "embedded file"
+  simple_field    | "slide 2"                        | "embedded file"
   deleted_text    | "slide 2"                        | "embedded file"
   inner_workbook  | "slide 2"                        | "embedded file"
   inner_slide     | "slide 2"                        | "embedded file"
@@ -59,15 +71,23 @@ fn on_slide(xml: Str, parts: [Part] = []) -> List<u8> {
   presentation([paragraph("Agenda"), paragraph("Overview") + xml], parts)
 }
 
-fn attached(kind: Str, contents: [u8], name: Str = "part.xml") -> List<u8> {
+table usual_name(kind: Str) -> Str {
+  "chart"       => "ppt/charts/chart1.xml"
+  "diagramData" => "ppt/diagrams/data1.xml"
+  else          => "ppt/part.xml"
+}
+
+fn attached(kind: Str, contents: [u8]) -> List<u8> { attached_as(kind, contents, usual_name(kind)) }
+
+pub fn attached_as(kind: Str, contents: [u8], name: Str) -> List<u8> {
   link = links("ppt/slides/_rels/1.xml.rels", [(kind, "/{name}")])
   on_slide("", [link, Part(name, contents)])
 }
 
 fn in_series(xml: Str) -> List<u8> { attached("chart", "<c:chart><c:ser>{xml}</c:ser></c:chart>") }
 
-fn embedded(name: Str, contents: [u8]) -> List<u8> {
-  attached("package", samples.archive([Part(name, contents)]), "data.bin")
+pub fn embedded(name: Str, contents: [u8]) -> List<u8> {
+  attached_as("package", samples.archive([Part(name, contents)]), "data.bin")
 }
 
 fn workbook(text: Str) -> List<u8> {
@@ -93,6 +113,16 @@ fn word_paragraph(runs: [Run]) -> Text {
 
   inner = elements.map(element => "<w:r>{element}</w:r>").join("")
   "<w:p><w:r><w:t>LEFT</w:t><w:tab/></w:r>{inner}<w:r><w:tab/><w:t>right</w:t></w:r></w:p>"
+}
+
+// Word cuts a field's code into runs, as it does any text.
+fn link_field(runs: [Run]) -> Text {
+  pieces = runs.map(run => samples.unformatted([copy run]).replace(" ", "%20"))
+  code = ([copy " HYPERLINK \"file:"] + pieces + [copy "\" "]).map(
+    piece => "<w:r><w:instrText>{piece}</w:instrText></w:r>"
+  )
+  edge = "<w:r><w:fldChar/></w:r>"
+  "<w:p>{edge}{code.join("")}{edge}<w:r><w:t>here</w:t></w:r>{edge}</w:p>"
 }
 
 fn in_templates(master: Str, layout: Str) -> List<u8> {
@@ -151,15 +181,25 @@ pub fn Spot.holding(self, runs: [Run]) -> List<u8> {
     }
     :sheet_box => embedded("xl/drawings/drawing1.xml", "<xdr:txBody>{rich}</xdr:txBody>")
     :sheet_chart => embedded("xl/charts/chart1.xml", "<c:title><c:rich>{rich}</c:rich></c:title>")
+    :sheet_thread => embedded("xl/threadedComments/threadedComment1.xml", "<text>{text}</text>")
+    :sheet_link => embedded("xl/worksheets/sheet1.xml", "<hyperlink location='{text}!A1'/>")
+    :sheet_tooltip => embedded("xl/worksheets/sheet1.xml", "<hyperlink tooltip='{text}'/>")
+    :link_formula => in_sheet("str", "<f>HYPERLINK(\"file:{text}\", B2)</f><v>here</v>")
+    :chart_header => embedded(
+      "xl/chartsheets/sheet1.xml",
+      "<oddHeader>{text.replace("&amp;", "&amp;&amp;")}</oddHeader>",
+    )
+    :linked_cell =>
+      embedded("xl/externalLinks/externalLink1.xml", "<cell t='str'><v>{text}</v></cell>")
     :workbook_link => {
       link = links("xl/externalLinks/_rels/externalLink1.xml.rels", [("path", "file:{text}")])
-      attached("package", samples.archive([link]), "data.bin")
+      attached_as("package", samples.archive([link]), "data.bin")
     }
     :workbook_title => embedded(
       "docProps/core.xml",
       "<cp:coreProperties><dc:title>{text}</dc:title></cp:coreProperties>",
     )
-    :linked_as_ole => attached("oleObject", workbook(text), "data.xlsx")
+    :linked_as_ole => attached_as("oleObject", workbook(text), "data.xlsx")
     :document => embedded("word/document.xml", word_paragraph(runs))
     :document_box => {
       boxed = "<w:p><w:t>{text}</w:t></w:p>"
@@ -167,9 +207,15 @@ pub fn Spot.holding(self, runs: [Run]) -> List<u8> {
       embedded("word/document.xml", "<w:p><w:t>LEFT</w:t>{choices}<w:t>right</w:t></w:p>")
     }
     :document_footer => embedded("word/footer1.xml", word_paragraph(runs))
+    :building_block => embedded("word/glossary/document.xml", word_paragraph(runs))
+    :watermark => embedded("word/header1.xml", "<w:pict><v:textpath string='{text}'/></w:pict>")
+    :document_alt => embedded("word/document.xml", "<wp:docPr name='Picture 1' descr='{text}'/>")
+    :document_link => embedded("word/document.xml", "<w:hyperlink w:tooltip='{text}'/>")
+    :field_code => embedded("word/document.xml", link_field(runs))
+    :simple_field => embedded("word/document.xml", "<w:fldSimple w:instr='HYPERLINK \"{text}\"'/>")
     :deleted_text => embedded("word/document.xml", "<w:del><w:delText>{text}</w:delText></w:del>")
     :inner_workbook => embedded("word/embeddings/Model.xlsx", workbook(text))
-    :inner_slide => attached("package", presentation([rich]), "old.pptx")
+    :inner_slide => attached_as("package", presentation([rich]), "old.pptx")
     :tag_value => attached("tags", "<p:tagLst><p:tag name='MODEL' val='{text}'/></p:tagLst>")
     :tag_name => attached("tags", "<p:tagLst><p:tag name='{text}' val='1'/></p:tagLst>")
     :file_tag => on_slide("", [

@@ -206,7 +206,7 @@ test "an old name is reported however it's cut up" (spot: Spot, wording: Wording
 // These are the spots in which text can be raised or lowered.
 type RichSpot = Spot
   where it is :text_box | :table_cell | :diagram | :footer | :notes | :chart_title | :modern_comment
-    | :master | :layout | :document
+    | :master | :layout | :document | :sheet_box | :sheet_chart | :inner_slide
 
 type Height = level | raised | lowered
 
