@@ -5,7 +5,7 @@ None.
 
 ## Rules that must always hold
 1. A name that belongs only to the old deal is reported wherever it appears, even as a possessive or
-   broken across lines, and even on a skipped slide.
+   broken across lines, anywhere in an embedded file's text and links, and even on a skipped slide.
 2. A name that the new deal also lists is never reported.
 3. Approved standard wording never counts as a stale figure, however a template's blanks are filled.
 4. Reordering the slides of either presentation changes only the locations of findings.
@@ -32,6 +32,8 @@ None.
   apostrophe joins, as in "delta-dental.com".
 - **Text that PowerPoint made up** isn't searched: a slide's automatic number, and a shape's default
   name, such as "Chevron 4". src/drawing.stet lists the default names, in English only.
+- **An embedded file's text and links** include its comments, charts, SmartArt, alt text, watermarks, Word's
+  field codes and a sheet's HYPERLINK formulas. A common field's own word, such as PAGE, isn't searched.
 - **An add-in's tags** are searched for names, both their names and their values. A standard file's
   tags approve nothing.
 - **Raised or lowered text** may start or end a name. A name is looked for with all the raised footnote

@@ -104,8 +104,9 @@ Pictures include logos, and the objects are those of other kinds, such as .xls a
 line changes the exit code, to 2, and the last line then ends like "3 leftovers so far." In the old
 presentation or a standard file, such an embedded file is passed over.
 
-There's no such line for add-ins' other data, macros, the file's thumbnail, a workbook's formulas and
-named ranges, or a part other than a slide that's left in the file, though none of them is read.
+There's no such line for add-ins' other data, macros, the file's thumbnail, a part other than a slide that's
+left in the file, an embedded file's shape names and tags, or a workbook's named ranges, pivot caches, cell
+formats and formulas (apart from links), though none of them is read.
 
 ## What it reports
 | Finding | What it is |
@@ -167,7 +168,7 @@ embedded file. So a complete check may still have left pictures, objects and unl
 | Each kind of thing that's noted as unread in the new presentation gets its "Not read" line. | Noticing pictures, objects and unlisted slides, and the line's wording and places. |
 
 Besides fixed cases, the tests draw:
-- .pptx files with an old name in one of 46 spots, cut into runs and lines, raised, or beside a footnote marker
+- .pptx files with an old name in one of 58 spots, cut into runs and lines, raised, or beside a footnote marker
 - files of approved wording and slides that use it, each as text or .pptx
 - templates with sparse rows, whose numbers have to be approved there and nowhere else
 - pairs of presentations with one planted figure or description, which has to be found just when NOTES.md says

@@ -12,13 +12,15 @@ fn height(run: Element) -> Str {
   properties.attribute("baseline") else "0"
 }
 
+pub fn is_level(run: Element) -> Bool { height(run) is "0" | "0%" }
+
 fn is_footnote_marker(run: Element, text: Str) -> Bool {
   height(run).get(0) is some('1'..='9')
     and (text.size == 1 or text.trim_chars(marker_characters).is_empty())
 }
 
 // PowerPoint fills in slide numbers and today's date, so they can't be stale.
-fn is_automatic(run: Element) -> Bool {
+pub fn is_automatic(run: Element) -> Bool {
   run.attribute("type") is some(field) and (field == "slidenum" or field.starts_with("datetime"))
 }
 
@@ -34,7 +36,7 @@ fn paragraph_text(paragraph: Element) -> Text {
       text.add(asides.mark(words))
       if words.trim() != words { text.push(' ') }
     } else {
-      edge = if height(run) is "0" | "0%" { "" } else { asides.mark("") }
+      edge = if is_level(run) { "" } else { asides.mark("") }
       text.add("{edge}{words}{edge}")
       has_words = has_words or not unicode.trim(words).is_empty()
     }
@@ -145,6 +147,11 @@ fn collect_format(code: Str, edit page: Page) {
   }
 }
 
+// Returns marked text, in which a name may end at any run.
+pub fn equation_text(equation: Element) -> Text {
+  equation.descendants("t").map(run => asides.unmarked(run.text)).join(asides.mark(""))
+}
+
 // Adds the text that's only searched for names, and notes pictures. Both may be anywhere, even
 // inside a paragraph.
 fn collect_labels(element: Element, edit page: Page) {
@@ -165,15 +172,21 @@ fn collect_labels(element: Element, edit page: Page) {
     "f" => page.add(:link, element.text)
     "pic" | "blip" => page.note_unread(:picture)
     "fld" => if is_automatic(element) { collect_field(element, edit page) }
-    "oMath" => {
-      runs = element.descendants("t").map(run => asides.unmarked(run.text))
-      page.add_marked(:equation, runs.join(asides.mark("")))
-    }
+    "oMath" => page.add_marked(:equation, equation_text(element))
     "Fallback" => return
     else => {}
   }
 
   for child in element.children { collect_labels(child, edit page) }
+}
+
+// Returns the links, alt text and number formats of the shapes and charts in an embedded file.
+pub fn links_and_labels(root: Element) -> List<Text> {
+  var page = Page { place: :elsewhere("") }
+  collect_labels(root, edit page)
+  page.sections
+    .filter(section => section.area is :link | :alt_text | :number_format)
+    .map(section => asides.unmarked(section.text))
 }
 
 fn collect_text(element: Element, area: Area, edit page: Page) {

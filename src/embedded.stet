@@ -2,6 +2,7 @@
 // its whole workbook with it, for any recipient to open.
 import ./asides
 import ./deck { Page, Unread }
+import ./drawing
 import ./office
 import ./plain_text
 import ./xml_tree { Element }
@@ -37,14 +38,19 @@ const parts_with_text: List<Text> = [
   "xl/workbook.xml",
   "xl/sharedstrings.xml",
   "xl/comments",
+  "xl/threadedcomments/",
+  "xl/externallinks/",
   "xl/drawings/",
   "xl/charts/",
+  "xl/chartsheets/",
+  "xl/diagrams/data",
   "word/document.xml",
   "word/header",
   "word/footer",
   "word/footnotes.xml",
   "word/endnotes.xml",
   "word/comments.xml",
+  "word/glossary/document.xml",
   "word/charts/",
   "word/diagrams/data",
   "ppt/",
@@ -58,17 +64,19 @@ fn part_xml(archive: Archive, name: Str) -> Element {
   xml_tree.parse(plain_text.decode(bytes)) catch _ { fail Damaged {} }
 }
 
+fn is_sheet(name: Str) -> Bool { name.starts_with("xl/worksheets/") }
+
 // A sheet can be huge, and most keep all their text in the shared strings, so it's only parsed if
-// it may have a cell of the type "str" or "inlineStr", a header or a footer.
+// it may have a cell of the type "str" or "inlineStr", a header, a footer or a link.
 fn has_text(archive: Archive, name: Str) -> Bool {
   if name.ends_with(".rels") { return true }
   if not name.ends_with(".xml") { return false }
-  if not name.starts_with("xl/worksheets/") {
-    return parts_with_text.any(start => name.starts_with(start))
-  }
+  if not is_sheet(name) { return parts_with_text.any(start => name.starts_with(start)) }
 
   bytes = part_bytes(archive, name)
-  [`"str"`, "'str'", "inlineStr", "Header>", "Footer>"].any(sign => bytes.contains(sign))
+  [`"str"`, "'str'", "inlineStr", "Header>", "Footer>", "hyperlink"].any(
+    sign => bytes.contains(sign)
+  )
 }
 
 fn add_words(words: Str, edit text: Text) { text.add(asides.unmarked(words)) }
@@ -96,29 +104,45 @@ fn add_header(header: Str, edit text: Text) {
 }
 
 fn is_raised_or_lowered(run: Element) -> Bool {
-  run.child("rPr") is some(properties) and properties.child("vertAlign") is not none
+  not drawing.is_level(run) or run.child("rPr")?.child("vertAlign") is not none
+}
+
+// Whatever else a run in Word shows, such as a symbol or a footnote's number, may end a name.
+fn add_run(run: Element, edit text: Text) {
+  for child in run.children {
+    if child.name is not "t" | "rPr" | "lastRenderedPageBreak" { text.add(asides.mark("")) }
+    add_text(child, edit text)
+  }
 }
 
 // Adds marked text.
 fn add_text(element: Element, edit text: Text) {
   match element.name {
-    "t" => add_words(element.text, edit text)
+    "t" if element.children.is_empty() => add_words(element.text, edit text)  // Not SmartArt's.
     "r" if is_raised_or_lowered(element) => {
       var words = ""
-      for child in element.children { add_text(child, edit words) }
+      add_run(element, edit words)
       text.add(asides.mark(words))
     }
+    "r" => add_run(element, edit text)
+    "fld" if drawing.is_automatic(element) =>
+      text.add(asides.mark(element.child("t")?.text else ""))
+    "oMath" => text.add(drawing.equation_text(element))
     "delText" => text.add(asides.mark(element.text))  // The words around it may have replaced it.
     "oddHeader" | "oddFooter" | "evenHeader" | "evenFooter" | "firstHeader" | "firstFooter" =>
       add_header(element.text, edit text)
-    "coreProperties" | "strCache" => add_words("{element.leaf_texts().join("\n\n")}\n\n", edit text)
+    "text" | "name" | "v" | "pt" if not element.text.is_blank() =>
+      add_words("{element.text}\n\n", edit text)
+    "numCache" | "numLit" | "numDim" => {}
+    "coreProperties" => add_words("{element.leaf_texts().join("\n\n")}\n\n", edit text)
     "Relationship" if element.attribute("TargetMode") == "External" =>
       add_words("{office.link_text(element.attribute("Target") else "")}\n\n", edit text)
-    "tab" => text.push('\t')
+    "tab" | "ptab" => text.push('\t')
+    "noBreakHyphen" => text.push('-')
     "br" | "cr" => text.push('\n')
     "sheet" => add_words("{element.attribute("name") else ""}\n\n", edit text)
-    "c" if element.attribute("t") == "str" => if element.child("v") is some(value) {
-      add_words("{value.text}\n\n", edit text)
+    "c" | "cell" => for child in element.children {
+      if child.name != "v" or element.attribute("t") == "str" { add_text(child, edit text) }
     }
     "p" | "si" | "is" | "rPh" | "comment" => {
       end_paragraph(edit text)
@@ -132,6 +156,51 @@ fn add_text(element: Element, edit text: Text) {
 
 fn end_paragraph(edit text: Text) {
   if not text.ends_with("\n\n") { text.add("\n\n") }
+}
+
+// Word makes up the first word of these fields' codes, which is no leftover if Page was the client.
+const field_kinds = "DATE HYPERLINK LINK PAGE REF SECTION TIME TITLE TOC"
+
+fn without_kind(code: Str) -> Str {
+  (first, rest) = code.trim().cut(' ')
+  if field_kinds.words().has(first) { rest else "" } else { code }
+}
+
+const label_attributes = "anchor descr display location string title tooltip"
+
+// The fields' codes, links and labels that only Word and Excel have. They're kept apart from the
+// text, which may have a name that runs across them. Word may cut the `open_code` into runs.
+data Labels { texts: List<Text> = [], open_code: Text = "" }
+
+fn Labels.add(edit self, label: Str) { @texts.push(asides.unmarked(office.link_text(label))) }
+
+fn Labels.end_code(edit self) { @add(without_kind(replace(edit @open_code, ""))) }
+
+fn Labels.collect(edit self, element: Element) {
+  match element.name {
+    "instrText" | "delInstrText" => @open_code.add(element.text)
+    "fldChar" => @end_code()
+    "fldSimple" => @add(without_kind(element.attribute("w:instr") else ""))
+    "f" if element.text.contains("HYPERLINK(") => @add(element.text)
+    "hyperlink" | "docPr" | "textpath" => for (attribute, value) in element.attributes {
+      if label_attributes.words().has(attribute.cut(':').1 else attribute) { @add(value) }
+    }
+    "Fallback" => return
+    else => {}
+  }
+
+  for child in element.children { @collect(child) }
+}
+
+// Returns marked texts. A sheet has no drawings of its own, and its formulas would pass for links.
+fn texts_of(archive: Archive, name: Str) -> List<Text> {
+  root = part_xml(archive, name)
+  var text = "", labels = Labels {}
+  add_text(root, edit text)
+  labels.collect(root)
+  labels.end_code()
+  if not is_sheet(name) { labels.texts.append(drawing.links_and_labels(root)) }
+  [text] + labels.texts
 }
 
 // What an embedded file holds. The texts are marked.
@@ -166,10 +235,7 @@ fn contents_of(holder: Archive, file_name: Str) -> Contents {
       contents.unread.push(kind)
     }
 
-    if not has_text(archive, name) { continue }
-    var text = ""
-    add_text(part_xml(archive, name), edit text)
-    contents.texts.push(text)
+    if has_text(archive, name) { contents.texts.append(texts_of(archive, name)) }
   }
 
   contents
