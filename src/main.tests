@@ -510,12 +510,25 @@ test "a locked workbook is passed over in the old presentation or a standard fil
   })
 }
 
-fn run_on(old_text: Str, new_text: Str, template: Str = "") -> CommandResult {
+fn run_on(old_text: [u8], new_text: [u8], template: [u8] = "") -> CommandResult {
   write_file("old", old_text)
   write_file("new", new_text)
   write_file("falcon", "Northwind")
   write_file("template", template)
   run_command("{arguments} --standard template")
+}
+
+// Both slides have these lines, under titles that differ.
+fn run_on_both(lines: Str, template: [u8] = "") -> CommandResult {
+  run_on("Northwind overview\n{lines}\n", "Bluepeak overview\n{lines}\n", template)
+}
+
+fn titled_pptx(client: Str, xml: Str) -> List<u8> {
+  samples.presentation([samples.paragraph("{client} overview") + xml])
+}
+
+fn run_on_both_pptx(xml: Str, template: [u8] = "") -> CommandResult {
+  run_on(titled_pptx("Northwind", xml), titled_pptx("Bluepeak", xml), template)
 }
 
 // The report of one figure on slide 1. `origin` is what follows its area in the old presentation.
@@ -1042,5 +1055,47 @@ test "an old name is found in Word's special runs, and in comments, charts and S
     result = run_command(arguments)
     expect result.exit_code == 1 and result.stdout.ends_with(": 1 leftover.\n")
     expect result.stdout.lower_ascii().contains("old name in embedded file: northwind\n")
+  })
+}
+
+test "a row of negative figures is stale" with scenarios {
+  expected = one_stale_figure("(45) | (52) | (61)", "Capex | (45) | (52) | (61)")
+  with_tool(() => {
+    expect run_on_both("Capex | (45) | (52) | (61)") == expected
+    expect run_on_both_pptx(samples.row(["Capex", "(45)", "(52)", "(61)"])) == expected
+  })
+}
+
+test "a small number in parentheses is a figure if its currency or unit touches them"
+    with scenarios {
+  expected = """
+    slide 1 (copied from old slide 1)
+      stale figure in text: $(45) million
+        here: Net loss of $(45) million
+        from: old slide 1, text
+      stale figure in text: (12)%
+        here: Growth of (12)%
+        from: old slide 1, text
+
+    Checked 1 slide: 2 leftovers.
+
+    """
+  with_tool(() => {
+    expect run_on_both("Net loss of $(45) million\nGrowth of (12)%") == leftovers(expected)
+  })
+}
+
+test "a figure in parentheses keeps its unit, and a marker stays a marker" with scenarios {
+  loss = "Net loss of $(412.5) million"
+  retyped = "Net loss of ($412.5 million)"
+  markers =
+    "Adjusted EBITDA (1)\n(1) Source: Company filings\n(2) | Based on management estimates\n"
+  with_tool(() => {
+    expect run_on("Northwind overview\n{loss}\n", "Bluepeak overview\n{retyped}\n")
+      == one_stale_figure("$412.5 million", retyped, ": {loss}")
+    expect run_on(
+      "Northwind overview\n{loss}\n{markers}",
+      "Bluepeak overview\nNet loss of $(412.5) billion\n{markers}",
+    ) == clean_slide
   })
 }

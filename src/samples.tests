@@ -48,6 +48,11 @@ pub fn links(name: Str, targets: [(Str, Str)]) -> Part {
 
 pub fn paragraph(text: Str) -> Text { "<a:p><a:r><a:t>{text}</a:t></a:r></a:p>" }
 
+// A table's row, whose cells each have one paragraph.
+pub fn row(cells: [Str]) -> Text {
+  "<a:tr>{cells.map(cell => "<a:tc><a:txBody>{paragraph(cell)}</a:txBody></a:tc>").join("")}</a:tr>"
+}
+
 // A piece of a paragraph.
 pub type Run = plain(Text) | raised(Text) | lowered(Text) | line_break | slide_number(Size)
 
