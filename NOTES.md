@@ -1,7 +1,9 @@
 # Notes
 
 ## Open questions
-None.
+- **Does a currency or unit "touch" parentheses across a space?** We say no, so "(45) million" and "EUR (45)"
+  are markers, like "EBITDA (1) % of sales". There are two exceptions. "$ (45)" and "USD (45)" are figures, by
+  rule 13, though that also reports "in USD (1)". So is "EUR (45) million", which has both.
 
 ## Rules that must always hold
 1. A name that belongs only to the old deal is reported wherever it appears, even as a possessive or
@@ -22,6 +24,7 @@ None.
 10. Reordering slides never changes what's signed off.
 11. Skipping a slide never changes what's found on a slide that isn't skipped.
 12. The report lists every skipped slide, and no other.
+13. Putting parentheses around the number after a dollar's sign or code never hides the amount.
 
 ## Other rules
 - **Names** match whole words, or parts that a capital or a digit sets off, as in "FalconCo". "&" is
@@ -49,6 +52,10 @@ None.
   stand alone (unless they're a key figure) or number a list, a footnote or a phase. Nor is a bare
   number under 1,000 that ends a footer, or, in a .pptx, a slide number, an automatic date or a raised
   footnote marker.
+- **A year or a period in parentheses** is no figure, even as a whole cell, unless it's a year with a currency or
+  a unit as a small number would need. A unit in the next cell isn't a negative figure's.
+- **A quote's half pair of parentheses** is completed if a figure is at that end, even a description's, and no
+  other words come before the missing half. So "$5m (12% of sales)" is quoted as "$5m (12%".
 - **A key figure** is one or two digits that have a paragraph to themselves in a slide's text, where the
   next paragraph is a caption in words. It's stale if the ancestor has the same number and caption, laid
   out in that way. Captions are compared whole, whatever their case or the names in them.

@@ -119,6 +119,11 @@ formats and formulas (apart from links), though none of them is read.
 Figures and descriptions are judged by rules of thumb for English, which NOTES.md gives. They can miss
 a leftover or report a coincidence, so the presentation still needs to be read.
 
+One or two digits in parentheses are a negative figure if a currency or a unit touches the parentheses, as in
+"$(45) million" or "(12)%", or if they're a whole cell other than a row's first. Otherwise they're a footnote
+marker, as in "EBITDA (1)". So "a loss of (45) million" is missed, and so is "(45)" in a row that has only spaces
+between its cells. And a marker that has a later cell to itself is taken for a figure.
+
 A key figure of one or two digits, such as "14" above "Plants", is a guess. It's only reported if the
 slide's ancestor has the same number above the same caption, each in a paragraph of its own. So it's
 missed if the caption was reworded or comes first, if it's all that the slide says, or if the slide's
@@ -173,6 +178,7 @@ Besides fixed cases, the tests draw:
 - templates with sparse rows, whose numbers have to be approved there and nowhere else
 - pairs of presentations with one planted figure or description, which has to be found just when NOTES.md says
 - tables with one unedited cell, whatever their size, their other cells and the words that are approved
+- dollar amounts and rows of cells with and without parentheses, which have to be found and approved alike
 - slides of key figures, of which just the kept ones have to be found
 - charts whose numbers are stored as PowerPoint stores them
 - damage to a .pptx, which has to be refused, leave the report as it was, or cost just an embedded file

@@ -4,6 +4,7 @@ import ./asides
 import ./deck { Content, Quote, Section }
 import ./letters { Letter }
 import ./names { Deals }
+import ./parentheses
 import ./phrases { Match, Phrase }
 import ./standard { Wording }
 import ./statements
@@ -211,6 +212,17 @@ pub fn Reading.fingerprint(self) -> Fingerprint {
   keys
 }
 
+// The bytes from the first term to the last. A figure at either end keeps both its parentheses.
+fn bounds(first: Term, last: Term, text: Str) -> (Size, Size) {
+  claim result.0 <= first.start and last.end <= result.1
+
+  (start, end) = parentheses.completed(text, first.start, last.end)
+  (
+    if first.role is :figure { start } else { first.start },
+    if last.role is :figure { end } else { last.end },
+  )
+}
+
 // The quote runs from the first to the last of `size` terms, in the statement's own section.
 pub spec fn Reading.has_quote(
   self,
@@ -222,13 +234,16 @@ pub spec fn Reading.has_quote(
   section = @content.get(statement.section) else return false
   first = statement.terms.get(at) else return false
   last = statement.terms.get(at + size - 1) else return false
-  is_quote_of(quote, section, first.start, last.end)
+  (start, end) = bounds(first, last, section.text)
+  is_quote_of(quote, section, start, end)
 }
 
 pub fn Reading.quote(self, statement: Statement, at: Size, size: Size) -> Quote {
   claim @has_quote(result, statement, at, size)
 
-  @content[statement.section].quote(statement.terms[at].start, statement.terms[at + size - 1].end)
+  section = @content[statement.section]
+  (start, end) = bounds(statement.terms[at], statement.terms[at + size - 1], section.text)
+  section.quote(start, end)
 }
 
 // Where a term is among the old pages.

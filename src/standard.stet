@@ -76,11 +76,27 @@ fn is_short_cell(text: Str, wording: List<Term>) -> Bool {
 fn is_loose_number(piece: Str, parts: [List<Term>], at: Size) -> Bool {
   part = parts[at]
   if has_words(part) { return false }
-  if at == 0 and piece.starts_with("]") and runs_on(piece[..part[0].start]) { return true }
+  if piece.starts_with("]")
+      and are_only_numbers(piece, 0, parts[..at + 1], part[part.size - 1].end) {
+    return true
+  }
+
   if numbers_a_clause(piece, part) { return false }
 
-  (at == parts.size - 1 and piece.ends_with("[") and runs_on(piece[part[part.size - 1].end..]))
+  (piece.ends_with("[") and are_only_numbers(piece, part[0].start, parts[at..], piece.size))
     or not parts.any(other => has_whole_words(piece, other))
+}
+
+// The bytes `start..end` have just these parts, with no words and no stop between them. There may
+// be several, since a negative figure's ")" ends one.
+fn are_only_numbers(piece: Str, start: Size, parts: [List<Term>], end: Size) -> Bool {
+  var from = start
+  for part in parts {
+    if has_words(part) or not runs_on(piece[from..part[0].start]) { return false }
+    from = part[part.size - 1].end
+  }
+
+  runs_on(piece[from..end])
 }
 
 fn runs_on(gap: Str) -> Bool { not gap.bytes.any(byte => byte is '\n' | '.' | '!' | '?') }
@@ -149,7 +165,7 @@ fn ends_with_digit(text: Str) -> Bool { text.bytes.last() is some('0'..='9') }
 fn forms_of(wording: Phrase, piece: Str) -> List<Phrase> {
   before_blank = piece.strip_suffix("[") else return [wording]
   if not ends_with_digit(wording.text)
-      or not before_blank.trim_end_chars(" ").ends_with(wording.text) {
+      or not before_blank.trim_end_chars(" ").trim_suffix(")").ends_with(wording.text) {
     return [wording]
   }
 

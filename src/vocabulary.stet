@@ -54,6 +54,8 @@ pub const compounds: Set<Text> = set_of("day week month year f k q")
 pub const currency_codes: Set<Text> =
   set_of("aud brl cad chf cny dkk eur gbp hkd inr jpy nok rmb sek sgd usd zar")
 
+pub const dollars: Set<Text> = set_of("$ aud cad hkd sgd usd")
+
 // A full stop after one of these doesn't end a sentence.
 pub const abbreviations: Set<Text> = set_of("approx dr est mr mrs ms st vs")
 
