@@ -1099,3 +1099,25 @@ test "a figure in parentheses keeps its unit, and a marker stays a marker" with 
     ) == clean_slide
   })
 }
+
+fn footnote(marker: Str, text: Str) -> Text { samples.rich_text([:raised(marker), :plain(text)]) }
+
+test "a raised marker that begins a footnote is no figure, and needn't match" with scenarios {
+  taxed_at = " Taxed at 25.5%"
+  template = samples.presentation([footnote("1", taxed_at)])
+  with_tool(() => {
+    expect run_on_both_pptx(footnote("1", " Source: Company filings")) == clean_slide
+    expect run_on_both_pptx(footnote("2", taxed_at), template) == clean_slide
+    expect run_on_both_pptx(samples.paragraph("Taxed at 25.5%"), template) == clean_slide
+  })
+}
+
+test "a raised marker isn't part of the figure that follows it" with scenarios {
+  shares = "412.5m diluted shares"
+  with_tool(() => {
+    expect run_on(
+      titled_pptx("Northwind", footnote(each("1", "2"), shares)),
+      titled_pptx("Bluepeak", footnote("2", shares)),
+    ) == one_stale_figure("412.5m", shares)
+  })
+}
