@@ -25,6 +25,7 @@
 11. Skipping a slide never changes what's found on a slide that isn't skipped.
 12. The report lists every skipped slide, and no other.
 13. Putting parentheses around the number after a dollar's sign or code never hides the amount.
+14. A footnote's raised marker never changes which figures are reported.
 
 ## Other rules
 - **Names** match whole words, or parts that a capital or a digit sets off, as in "FalconCo". "&" is
@@ -39,6 +40,8 @@
   field codes and a sheet's HYPERLINK formulas. A common field's own word, such as PAGE, isn't searched.
 - **An add-in's tags** are searched for names, both their names and their values. A standard file's
   tags approve nothing.
+- **A raised footnote marker** is a raised run of numbers, single letters or signs, such as "1", "(a)", "1–3" or
+  "**", even if it begins its paragraph or is all of it. A currency's sign isn't one.
 - **Raised or lowered text** may start or end a name. A name is looked for with all the raised footnote
   markers in it and with none, so "E3" is found if its 3 is raised. The character "³" isn't a 3. A name
   with both a raised letter and a marker between its words is only found if both forms are listed.

@@ -179,6 +179,7 @@ Besides fixed cases, the tests draw:
 - pairs of presentations with one planted figure or description, which has to be found just when NOTES.md says
 - tables with one unedited cell, whatever their size, their other cells and the words that are approved
 - dollar amounts and rows of cells with and without parentheses, which have to be found and approved alike
+- raised footnote markers anywhere in the slides and the template, which have to change no figure
 - slides of key figures, of which just the kept ones have to be found
 - charts whose numbers are stored as PowerPoint stores them
 - damage to a .pptx, which has to be refused, leave the report as it was, or cost just an embedded file

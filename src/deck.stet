@@ -64,7 +64,7 @@ pub fn Page.title(self) -> Text? {
   if @place is not :slide(_) { return none }
   if not @title_placeholder.is_empty() { return one_line(@title_placeholder) }
 
-  body = try @sections.first_where(section => section.area is :body)
+  body = try @sections.first_where(section => section.area is :body and not section.text.is_empty())
   one_line(unicode.split_prefix_where(body.text, char => not letters.ends_line(char)).0)
 }
 
@@ -84,7 +84,10 @@ fn Page.append(edit self, area: Area, text: Str, marked: Str) {
 
   if section.marked.is_empty() and marked != text { section.marked = section.text }
   if not section.marked.is_empty() { section.marked.add("\n\n{marked}") }
-  section.text.add("\n\n{text}")
+
+  // A paragraph that's only an aside adds nothing to the text.
+  if not section.text.is_empty() and not text.is_empty() { section.text.add("\n\n") }
+  section.text.add(text)
 }
 
 pub fn Page.add(edit self, area: Area, paragraphs: Str) {

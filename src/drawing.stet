@@ -4,8 +4,6 @@ import ./asides
 import ./deck { Area, Page }
 import ./xml_tree { Element }
 
-const marker_characters = ascii_set("0123456789(), ")
-
 // How far a run is raised, which is below 0 for a subscript.
 fn height(run: Element) -> Str {
   properties = run.child("rPr") else return "0"
@@ -14,9 +12,16 @@ fn height(run: Element) -> Str {
 
 pub fn is_level(run: Element) -> Bool { height(run) is "0" | "0%" }
 
+fn is_marker_punctuation(char: Char) -> Bool {
+  char is '(' | ')' | '[' | ']' | ',' | ' ' | '-' | '–' | '*' | '†' | '‡' | '§'
+}
+
+// Like "1", "(a)", "1, 2" or "**". A key figure's "$" is often raised too.
 fn is_footnote_marker(run: Element, text: Str) -> Bool {
   height(run).get(0) is some('1'..='9')
-    and (text.size == 1 or text.trim_chars(marker_characters).is_empty())
+    and not text.has('$')
+    and unicode.split_where(text.trim().trim_suffix("."), is_marker_punctuation)
+      .all(label => label.size <= 1 or label.bytes.all(byte => byte.is_digit()))
 }
 
 // PowerPoint fills in slide numbers and today's date, so they can't be stale.
@@ -26,19 +31,18 @@ pub fn is_automatic(run: Element) -> Bool {
 
 // Returns marked text. An empty aside lets a name end where the height changes, as in "ACME™".
 fn paragraph_text(paragraph: Element) -> Text {
-  var text = "", has_words = false
+  var text = ""
   for run in paragraph.children {
     if run.name == "br" { text.push('\n') }
     words = asides.unmarked((run.child("t") else continue).text)
     if is_automatic(run) {
       text.add(asides.mark(""))
-    } else if has_words and is_footnote_marker(run, words) {
+    } else if is_footnote_marker(run, words) {
       text.add(asides.mark(words))
       if words.trim() != words { text.push(' ') }
     } else {
       edge = if is_level(run) { "" } else { asides.mark("") }
       text.add("{edge}{words}{edge}")
-      has_words = has_words or not unicode.trim(words).is_empty()
     }
   }
 
