@@ -18,6 +18,10 @@ table Line | text: Str {
   row      | "^Capex^|^(45)^|^(52)^"
   number   | "^14^"
   caption  | "^Plants^"
+  blank    | "^[Source]^"
+  percent  | "^Plants^|^1%^"
+  days     | "^ 45 days^|^ Notice^"
+  settled  | "^Settled in 45 days^"
 }
 
 table Marker | text: Str {
@@ -63,18 +67,22 @@ fn with_markers(lines: [Marked], markers: [Marker?; 6] = [none; 6]) -> List<Mark
   lines.map(marked => Marked { ..marked, markers })
 }
 
-fn pages(before: Str, lines: [Marked]) -> List<Page> {
-  pptx.parse_deck(samples.presentation([before + lines.map(line => line.xml()).join("")]))
+fn xml_of(lines: [Marked]) -> Text { lines.map(line => line.xml()).join("") }
+
+fn pages(xml: Str) -> List<Page> { pptx.parse_deck(samples.presentation([xml])) }
+
+fn stale_in(old_xml: Str, new_xml: Str, template: Str) -> List<Text> {
+  outcome = check.compare(
+    pages(samples.paragraph("Falcon overview") + old_xml),
+    pages(samples.paragraph("Heron overview") + new_xml),
+    Deals([Phrase("Falcon")], [Phrase("Heron")]),
+    standard.of_pages(pages(template)),
+  )
+  outcome.reviews[0].leftovers.filter(found => found.kind is :figure).map(found => found.quote.text)
 }
 
 fn stale_figures(old_lines: [Marked], new_lines: [Marked], template: [Marked]) -> List<Text> {
-  outcome = check.compare(
-    pages(samples.paragraph("Falcon overview"), old_lines),
-    pages(samples.paragraph("Heron overview"), new_lines),
-    Deals([Phrase("Falcon")], [Phrase("Heron")]),
-    standard.of_pages(pages("", template)),
-  )
-  outcome.reviews[0].leftovers.filter(found => found.kind is :figure).map(found => found.quote.text)
+  stale_in(xml_of(old_lines), xml_of(new_lines), xml_of(template))
 }
 
 test "raised markers never change which figures are reported" (
@@ -87,10 +95,23 @@ test "raised markers never change which figures are reported" (
 }
 
 test "nor do they change a slide's title" (lines: Lines) {
-  expect pages("", lines)[0].title() == pages("", with_markers(lines))[0].title()
+  expect pages(xml_of(lines))[0].title() == pages(xml_of(with_markers(lines)))[0].title()
 }
 
 test "a raised currency sign is no marker" {
   amount = samples.rich_text([:raised("$"), :plain("45")])
-  expect pages(amount, [])[0].title() == "$45"
+  expect pages(amount)[0].title() == "$45"
+}
+
+test "a template's marker approves itself where it's typed, and no figure with its digits" {
+  (marker, wording, slide, stale) = each(
+    ("1", "^ Taxed at 25.5%", "1 Taxed at 25.5%", 0),
+    ("(1)", "Voting^ rights [x] 12.5%", "Voting(1) rights of 12.5%", 0),
+    ("2", "Growth^", "Growth 2%", 1),
+    ("2", "^412.5m diluted shares", "2412.5m diluted shares", 1),
+    ("1", "Sales rose. ^ [Source]", "Sales rose. Churn of 1%", 1),
+  )
+  (before, some(after)) = wording.cut('^') else panic("there's no marker")
+  template = samples.rich_text([:plain(before), :raised(marker), :plain(after)])
+  expect stale_in(samples.paragraph(slide), samples.paragraph(slide), template).size == stale
 }
