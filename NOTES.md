@@ -78,7 +78,8 @@
 - A stale figure inside a stale description is reported as both.
 - **Approved wording is cut** wherever a sentence may end, even after "144A." or "(a)", and between a
   table's cells. In a text file, a line that begins in lower case continues the one before. A raised
-  footnote marker needn't match.
+  footnote marker needn't match. It also matches the same digits typed out, in the slide or the template,
+  unless they have a currency's sign or "%". So "Growth" with a raised 2 is "Growth 2", but not "Growth 2%".
 - **A bare number in approved wording** is only approved beside the wording that's next to it there,
   apart from the two kinds that follow.
 - **A number that has only blanks beside it,** or a cell that's just a number and one word, is approved

@@ -5,7 +5,8 @@
 // so a name can run across them, and can also start or end at them.
 import unicode
 import ./letters { Letter }
-import ./phrases { Phrase }
+import ./phrases { Match, Phrase }
+import ./sentences
 
 const open = "\u{206a}"
 const close = "\u{206b}"
@@ -45,13 +46,72 @@ pub fn removed(marked: Str) -> Text {
   text
 }
 
+// The letter has a currency's sign just before it, or "%" just after.
+fn has_sign(text: Str, letter: Letter) -> Bool {
+  var before = text[..letter.start].trim_suffix(open)
+  text[letter.end..].trim_prefix(close).starts_with("%")
+    or before.next_back() is some(sign) and sentences.is_currency_sign(sign)
+}
+
+// The two lists have the same letters, but the typed text has a figure in the place of a marker, as
+// "Growth 2%" does for "Growth²".
+fn has_figure_for_marker(
+  typed: Str,
+  typed_letters: [Letter],
+  marked: Str,
+  marked_letters: [Letter],
+) -> Bool {
+  for at, letter in marked_letters {
+    if has_sign(typed, typed_letters[at])
+        and not has_sign(marked, letter)
+        and has_byte(marked, letter.start) {
+      return true
+    }
+  }
+
+  false
+}
+
+// Returns the places where the text has some marked wording, with its markers typed out. `folded`
+// is the letters of `text`.
+pub fn find_typed(text: Str, folded: [Letter], wording: [Phrase]) -> List<Match> {
+  phrases.find(folded, wording).filter(found => {
+    marked = wording[found.phrase]
+    not has_figure_for_marker(text, folded[found.from..found.to], marked.text, marked.letters)
+  })
+}
+
 // Wording may spell out a footnote marker that the text has set aside. This returns such wording as
 // it reads once the asides are removed. `folded` is the letters of `marked`.
 pub fn reworded(marked: Str, folded: [Letter], wording: [Phrase]) -> List<Phrase> {
   phrases.find(folded, wording)
+    .filter(found => {
+      typed = wording[found.phrase]
+      not has_figure_for_marker(typed.text, typed.letters, marked, folded[found.from..found.to])
+    })
     .map(found => marked[folded[found.from].start..folded[found.to - 1].end])
     .filter(written => unmarked(written) != written)
     .map(written => Phrase(removed(written)))
+}
+
+// Keeps just the asides' letters and digits, so that no "(1)" ends a sentence or "[1]" is a blank.
+pub fn unpunctuated(marked: Str) -> Text {
+  var text = "", rest = marked
+  while rest.cut_text(open) is (before, some(from))
+      and from.cut_text(close) is (aside, some(after)) {
+    text.add(
+      before + mark(unicode.split_where(aside, unicode.is_punctuation_or_symbol).join(" ").trim())
+    )
+    rest = after
+  }
+
+  text + rest
+}
+
+// Says whether the byte `at` is in an aside. `marked` may begin or end inside one.
+pub fn has_byte(marked: Str, at: Size) -> Bool {
+  marked[at..].cut_text(open).0.contains(close)
+    or marked[..at].split_text(close).last() is some(since_last) and since_last.contains(open)
 }
 
 // The bytes of an aside that has letters or digits.

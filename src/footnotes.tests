@@ -108,10 +108,16 @@ test "a template's marker approves itself where it's typed, and no figure with i
     ("1", "^ Taxed at 25.5%", "1 Taxed at 25.5%", 0),
     ("(1)", "Voting^ rights [x] 12.5%", "Voting(1) rights of 12.5%", 0),
     ("2", "Growth^", "Growth 2%", 1),
-    ("2", "^412.5m diluted shares", "2412.5m diluted shares", 1),
+    ("2", "^412.5m diluted shares", "2412.5m diluted shares", 0),
     ("1", "Sales rose. ^ [Source]", "Sales rose. Churn of 1%", 1),
   )
   (before, some(after)) = wording.cut('^') else panic("there's no marker")
   template = samples.rich_text([:plain(before), :raised(marker), :plain(after)])
   expect stale_in(samples.paragraph(slide), samples.paragraph(slide), template).size == stale
+}
+
+test "a slide's marker doesn't stand for a template's figure" {
+  slide = samples.rich_text([:plain("Churn of 25.5% and growth"), :raised("2")])
+  expect stale_in(slide, slide, samples.paragraph("Churn of 25.5% and growth 2%")) == ["25.5%"]
+  expect stale_in(slide, slide, samples.paragraph("Churn of 25.5% and growth (2)")) == []
 }

@@ -9,8 +9,13 @@ import ./terms { Term }
 import ./ties { Fragment, Tie }
 import ./vocabulary
 
-// The phrases are approved wherever they stand.
-pub data Wording { phrases: List<Phrase> = [], ties: List<Tie> = [] }
+// The phrases are approved wherever they stand. Those `with_markers` are marked text, for a slide
+// that has typed out a footnote marker that the template has raised.
+pub data Wording {
+  phrases: List<Phrase> = [],
+  with_markers: List<Phrase> = [],
+  ties: List<Tie> = [],
+}
 
 fn parts_of(text: Str) -> List<List<Term>> {
   sentences.split_finely(text, letters.of(text)).map(words => terms.of(text, words))
@@ -253,6 +258,8 @@ fn fragments_of(text: Str) -> List<Fragment> {
   var fragments = List<Fragment>(), offset: Size = 0, counted: Size = 0, cell: Size = 0
   for piece in pieces {
     for (kind, wording) in fragments_in(piece) {
+      if kind is :number and wording.all(term => asides.has_byte(piece, term.start)) { continue }
+
       end = offset + wording[0].end
       cell += filled.bytes[counted..end].count(byte => cell_dividers.has(byte))
       counted = end
@@ -272,6 +279,8 @@ fn fragments_of(text: Str) -> List<Fragment> {
   fragments
 }
 
+fn has_marker(phrase: Phrase) -> Bool { asides.unmarked(phrase.text) != phrase.text }
+
 // Wording is approved with its footnote markers and without them. An automatic date only says when
 // the file was saved, and an add-in's tags are no wording.
 fn Wording.add(edit self, slide: Content) {
@@ -283,8 +292,10 @@ fn Wording.add(edit self, slide: Content) {
 
   for at, section in slide {
     if section.area is :field | :tag { continue }
-    for text in [section.text[..], section.marked[..]] {
-      @phrases.append(phrases_of(text))
+    marked = asides.unpunctuated(section.marked)
+    @phrases.append(phrases_of(section.text))
+    @with_markers.append(phrases_of(marked).filter(phrase => has_marker(phrase)))
+    for text in [section.text[..], marked[..]] {
       @ties.append(ties.of(fragments_of(text), shown[..at].flatten(), shown[at + 1..].flatten()))
     }
   }
@@ -349,6 +360,7 @@ pub fn mark(
 
   reworded = asides.reworded(section.marked, letters.of(section.marked), approved.phrases)
   wording = phrases.find(folded, approved.phrases)
+    + asides.find_typed(section.text, folded, approved.with_markers)
     + phrases.find(folded, reworded)
     + ties.find(approved.ties, section, folded, slide)
   statements.map(statement => statement.map(term => mark_term(term, wording)))
