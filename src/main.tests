@@ -1121,3 +1121,12 @@ test "a raised marker isn't part of the figure that follows it" with scenarios {
     ) == one_stale_figure("412.5m", shares)
   })
 }
+
+test "a fixed figure in a date field is stale, and an automatic date isn't" with scenarios {
+  label = `<a:p><a:fld id="{1}" type="datetime'$412.5m'"><a:t>$412.5m</a:t></a:fld></a:p>`
+  date = `<a:p><a:fld id="{1}" type="datetime1"><a:t>1/8/2027</a:t></a:fld></a:p>`
+  with_tool(() => {
+    expect run_on_both_pptx(label) == one_stale_figure("$412.5m", "$412.5m")
+    expect run_on_both_pptx(date) == clean_slide
+  })
+}
