@@ -272,3 +272,31 @@ test "notes, charts and layouts give no title" {
   ]
   expect parse_deck(presentation([""], parts)).map(page => page.title()) == [none, none]
 }
+
+// A field's type is its kind and then its format, in which what's quoted is fixed text.
+table Format | text: Str | is_fixed: Bool {
+  number     | "1"       | false
+  pattern    | "yyyy"    | false
+  quoted     | "'4'"     | true
+  padding    | "''"      | true
+  escaped    | "&apos;m" | true
+  double     | "&quot;$" | true
+}
+
+test "a date field is read just as a run is if it has fixed text, and else only for names" (
+  formats: List<Format>,
+  is_footer: Bool,
+) {
+  kind = "datetime{formats.map(format => format.text).join("")}"
+  slides = ["fld type=\"{kind}\"", "r"].map(tag => {
+    run = "<a:{tag}><a:t>$412.5m</a:t></a:{tag.cut(' ').0}>"
+    samples.shape(if is_footer { "dt" } else { "title" }, "<a:p>{run}</a:p>")
+  })
+
+  pages = parse_deck(presentation([slides[0]]))
+  if formats.any(format => format.is_fixed) {
+    expect pages == parse_deck(presentation([slides[1]]))
+  } else {
+    expect pages[0].sections.map(section => section.area) == [:field]
+  }
+}
