@@ -81,7 +81,8 @@ The report lists the skipped slides, whether or not they had findings:
 - **A .pptx file.** Slides (hidden ones too), tables, diagrams, charts, notes, footers and the fixed
   text of masters and layouts are searched for everything. Comments, alt text, shape names, links,
   equations, automatic dates, charts' number formats, add-ins' tags, document properties and the text
-  and links of embedded .xlsx, .docx and .pptx files are searched for names. A .ppt, PDF, XML, HTML,
+  and links of embedded .xlsx, .docx and .pptx files are searched for names. A date field whose type
+  has a quotation mark, such as `datetime'$412.5m'`, holds fixed text and is read as ordinary text. A .ppt, PDF, XML, HTML,
   damaged or encrypted file is refused.
 - **Or a text file,** like those in example/. A line of `---` or a form feed separates slides. A line
   that begins with `Notes:` or `Footer:` starts that part of the slide.

@@ -24,9 +24,12 @@ fn is_footnote_marker(run: Element, text: Str) -> Bool {
       .all(label => label.size <= 1 or label.bytes.all(byte => byte.is_digit()))
 }
 
-// PowerPoint fills in slide numbers and today's date, so they can't be stale.
+// PowerPoint fills in slide numbers and today's date, so they can't be stale. But what a date's
+// format has in quotation marks is fixed, and an add-in may keep a chart's label that way.
 pub fn is_automatic(run: Element) -> Bool {
-  run.attribute("type") is some(field) and (field == "slidenum" or field.starts_with("datetime"))
+  field = run.attribute("type") else return false
+  field == "slidenum"
+    or (field.starts_with("datetime") and not field.has('\'') and not field.has('"'))
 }
 
 // Returns marked text. An empty aside lets a name end where the height changes, as in "ACME™".
