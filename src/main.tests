@@ -1130,3 +1130,36 @@ test "a fixed figure in a date field is stale, and an automatic date isn't" with
     expect run_on_both_pptx(date) == clean_slide
   })
 }
+
+const customers = "Key customers\nWalmart\nKroger\nCostco\nSafeway\nPublix\n"
+
+test "a list of single words that was copied whole is an unedited slide" with scenarios {
+  found = "  unedited slide, first detail in text: Key customers\n    from: old slide 2, text\n"
+  with_tool(() => {
+    expect run_on("Northwind\n---\n{customers}", "Bluepeak\n---\n{customers}")
+      == leftovers("{heading(2, 2)}{found}\nChecked 2 slides: 1 leftover.\n")
+  })
+}
+
+test "stock words, approved wording and one other word don't make an unedited slide"
+    with scenarios {
+  offices = "Our offices\nLondon\nChicago\n"
+  slides = "Agenda\nIntroduction\nValuation\nProcess\nAppendix\n---\n{offices}---\nThank you\n"
+  with_tool(() => {
+    expect run_on("Northwind\n---\n{slides}", "Bluepeak\n---\n{slides}", offices)
+      == CommandResult { stdout: "Checked 4 slides: no leftovers.\n" }
+  })
+}
+
+test "a copied list that's skipped keeps just its old name" with scenarios {
+  slide = "{customers}Northwind\n"
+  name = "  old name in text: Northwind\n    from: old slide 2, text\n"
+  with_tool(() => {
+    expect run_signed(
+      "Northwind\n---\n{slide}",
+      "Bluepeak\n---\n{slide}",
+      [],
+      "--skip 'Key customers'",
+    ) == leftovers("{heading(2, 2)}{name}\nSkipped: slide 2.\nChecked 2 slides: 1 leftover.\n")
+  })
+}
