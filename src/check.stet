@@ -219,9 +219,37 @@ spec fn Source.misses_no_plain_figure(self, review: Review, page: Reading) -> Bo
       and is_unedited(page.content, original.content))
 }
 
+// The slide's text has two different words that aren't filler, stock words, names or approved.
+spec fn has_two_own_words(page: Reading) -> Bool {
+  any first in page.statements {
+    any second in page.statements {
+      page.content.get(first.section) is some(one)
+        and page.content.get(second.section) is some(other)
+        and one.area is :body
+        and other.area is :body
+        and any word in first.terms {
+          any next in second.terms {
+            word.role is :specific and next.role is :specific and word.key != next.key
+          }
+        }
+    }
+  }
+}
+
+// A slide that was copied whole is reported if it has words of its own, however they're laid out.
+spec fn Source.misses_no_copy(self, review: Review, page: Reading) -> Bool {
+  if review.ancestor is some(index)
+      and @pages.get(index) is some(original)
+      and is_unedited(page.content, original.content)
+      and has_two_own_words(page) {
+    review.leftovers.any(found => found.kind is :unedited)
+  }
+}
+
 fn Source.review(self, page: Reading, deals: Deals) -> Review {
   claim if @mentions.is_of(@pages, deals.old_only) { result.is_of(page, @pages, deals) }
   claim @misses_no_plain_figure(result, page)
+  claim @misses_no_copy(result, page)
 
   ancestor = @ancestors.ancestor(page.fingerprint())
   names = page.mentions.map(mention => @stale_name(mention, deals, ancestor))
@@ -239,6 +267,7 @@ fn review(content: Content, source: Source, deals: Deals, approved: Wording) -> 
   }
 
   claim source.misses_no_plain_figure(result, Reading(content, deals, approved))
+  claim source.misses_no_copy(result, Reading(content, deals, approved))
 
   source.review(Reading(content, deals, approved), deals)
 }
@@ -302,6 +331,11 @@ pub fn compare(old_pages: [Page], new_pages: [Page], deals: Deals, approved: Wor
   claim every at, page in new_pages {
     Source(sorted_contents(old_pages), deals, approved)
       .misses_no_plain_figure(result.reviews[at], Reading(page.sections, deals, approved))
+  }
+
+  claim every at, page in new_pages {
+    Source(sorted_contents(old_pages), deals, approved)
+      .misses_no_copy(result.reviews[at], Reading(page.sections, deals, approved))
   }
 
   // All that wasn't read in the new presentation is passed on, with its place, and nothing else is.
