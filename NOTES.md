@@ -4,6 +4,8 @@
 - **Does a currency or unit "touch" parentheses across a space?** We say no, so "(45) million" and "EUR (45)"
   are markers, like "EBITDA (1) % of sales". There are two exceptions. "$ (45)" and "USD (45)" are figures, by
   rule 13, though that also reports "in USD (1)". So is "EUR (45) million", which has both.
+- **Do single words in a copied slide's notes or charts count toward its two words?** We say no. The ticket says
+  "its text", which is what the report calls the slide's own shapes, tables and diagrams.
 
 ## Rules that must always hold
 1. A name that belongs only to the old deal is reported wherever it appears, even as a possessive or
@@ -45,10 +47,11 @@
 - **Raised or lowered text** may start or end a name. A name is looked for with all the raised footnote
   markers in it and with none, so "E3" is found if its 3 is raised. The character "³" isn't a 3. A name
   with both a raised letter and a marker between its words is only found if both forms are listed.
-- **A slide that nobody edited** gets one finding, unless it holds nothing but standard wording.
+- **A slide that nobody edited** gets one finding in place of its details, apart from its footer's. If the
+  finding quotes a line, that's the whole line, with any bullet or stop.
 - **A slide's ancestor** is the old slide that shares the most with it for their size. Rare words count
   for more, and footers, names and wholly approved sentences don't count. They must share a quarter of
-  the shorter, with their figures or without.
+  the shorter, with their figures or without. A tie goes to a slide that it's an exact copy of.
 - **Figures are equal** if their numbers and units are, so "$1,200.0m" is "€1200 million".
 - **These aren't figures:** a number joined to the letters before it (Q3, B2B) unless it's an amount
   (R500m), a year that doesn't follow a month or a word such as "founded", and one or two digits that

@@ -115,10 +115,15 @@ formats and formulas (apart from links), though none of them is read.
 | old name | A name on only the old deal's list, whatever its case, accents, punctuation or line breaks |
 | stale figure | A figure that's unchanged from the old presentation, and unlikely to be a coincidence |
 | stale description | Unchanged wording that's neither approved nor the stock language of any pitch |
-| unedited slide | A slide that was copied whole, and has a stale figure or description. The first is quoted |
+| unedited slide | A slide that was copied whole, and has a stale figure or description, or two words of its own. The first is quoted |
 
 Figures and descriptions are judged by rules of thumb for English, which NOTES.md gives. They can miss
 a leftover or report a coincidence, so the presentation still needs to be read.
+
+A slide's own words are those in its text, on any lines, that aren't filler, stock words, names or approved
+wording. If a slide was copied whole and has two different ones, but no other detail, the first line that has
+one is quoted. **That doesn't apply to an edited slide,** so a list of one word on each line, such as the last
+client's customers, is missed once the slide's text, notes or charts have changed, even just its title.
 
 One or two digits in parentheses are a negative figure if a currency or a unit touches the parentheses, as in
 "$(45) million" or "(12)%", or if they're a whole cell other than a row's first. Otherwise they're a footnote
@@ -150,6 +155,7 @@ taken to be copied from.
 | A number in approved wording is never reported as a stale figure. Nor is a template's bare number that was found with its nearest words. | Getting the wording from the `--standard` files, everything about blanks, finding a bare number with its words, and matching across footnote markers. |
 | Each stale figure or description stands on both slides that the finding names, and its two quotes are of those places. | Tidying a quote, and adding the words around it. |
 | A figure that's also on the slide's ancestor is reported if its sentence is unchanged, or if it has three significant digits. It needs one more digit if it's in a row of figures, and one more if the ancestor has such a row. On an unedited slide, one finding may stand for all its figures. | Choosing the ancestor, telling that a slide is unedited, counting digits, and telling a figure from a label, a name or approved wording. Also the other rules for figures, and that a stale key figure or description is ever found. |
+| A slide that's the same as its ancestor, and has two different words of its own, is reported as unedited. If it has no other detail, the quote is of text that both slides have. | Choosing the ancestor, telling which words are the slide's own, and which line is quoted. |
 | However either presentation is reordered, each slide gets the same findings, with the same quotes from the old one. | That a slide is read the same after it's moved. |
 
 **Skipping and signing off.** Skipping comes first, so only the findings that it leaves can be signed off.
@@ -181,6 +187,7 @@ Besides fixed cases, the tests draw:
 - tables with one unedited cell, whatever their size, their other cells and the words that are approved
 - dollar amounts and rows of cells with and without parentheses, which have to be found and approved alike
 - raised footnote markers anywhere in the slides and the template, which have to change no figure
+- copied slides of a few words, on any lines, which have to be reported just if two are their own
 - slides of key figures, of which just the kept ones have to be found
 - charts whose numbers are stored as PowerPoint stores them
 - damage to a .pptx, which has to be refused, leave the report as it was, or cost just an embedded file

@@ -69,14 +69,16 @@ pub fn Index.new(take pages: List<Fingerprint>) -> Index {
 }
 
 // Returns the most similar page, of those that share enough. Pages are compared with their figures
-// and without, since a table is still the same table when all its figures have been updated.
-pub fn Index.ancestor(self, keys: Fingerprint) -> Size? {
+// and without, since a table is still the same table when all its figures have been updated. A
+// tie goes to a page that this one is an exact copy of.
+pub fn Index.ancestor(self, keys: Fingerprint, is_copy_of: fn(Size) -> Bool) -> Size? {
   figures = @figures.overlaps(keys.figures)
   var best: Size? = none, best_similarity = 0.0
   for page, words in @words.overlaps(keys.words) {
     whole = words.plus(figures[page])
     if not words.is_enough() and not whole.is_enough() { continue }
     similarity = words.similarity() + whole.similarity()
+    if similarity >= best_similarity and is_copy_of(page) { return page }
     if similarity > best_similarity {
       best = page
       best_similarity = similarity

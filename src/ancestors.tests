@@ -5,7 +5,7 @@ fn keys(text: Str) -> Fingerprint {
 }
 
 fn ancestor_of(slide: Str, old_slides: [Str]) -> Size? {
-  Index(old_slides.map(text => keys(text))).ancestor(keys(slide))
+  Index(old_slides.map(text => keys(text))).ancestor(keys(slide), at => old_slides[at] == slide)
 }
 
 test "an edited slide is matched to the one it was copied from" {

@@ -114,6 +114,13 @@ pub fn Section.quote(self, start: Size, end: Size) -> Quote {
   Quote { area: @area, text: one_line(@text[start..end]), context: one_line(context) }
 }
 
+// Widens the bytes `start..end` to whole lines.
+pub fn Section.lines_around(self, start: Size, end: Size) -> (Size, Size) {
+  before = unicode.split_suffix_where(@text[..start], char => not letters.ends_line(char)).0
+  after = unicode.split_prefix_where(@text[end..], char => not letters.ends_line(char)).0
+  (before.size, end + after.size)
+}
+
 fn lead_in(before: Str) -> Text {
   near = before.last_bytes(context_bytes)
   if near.cut_last('\n').1 is some(line) { return line }
