@@ -1163,3 +1163,17 @@ test "a copied list that's skipped keeps just its old name" with scenarios {
     ) == leftovers("{heading(2, 2)}{name}\nSkipped: slide 2.\nChecked 2 slides: 1 leftover.\n")
   })
 }
+
+test "a short cell in a template's table of one column is only approved with its words"
+    with scenarios {
+  column = samples.row(["Notice period"]) + samples.row(["45 days"])
+  settled = samples.paragraph("Customers settle in 45 days")
+  with_tool(() => {
+    result = run_on_both_pptx(settled, samples.presentation([column]))
+    expect result.stdout.contains("  stale figure in text: 45\n")
+    expect result == run_on_both_pptx(settled, samples.presentation([
+      samples.row(["Notice period", "45 days"]),
+    ]))
+    expect run_on_both_pptx(column, samples.presentation([column])) == clean_slide
+  })
+}
