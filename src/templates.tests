@@ -6,7 +6,7 @@ import ./names { Deals }
 import ./phrases { Phrase }
 import ./plain_text
 import ./pptx
-import ./samples
+import ./samples { Part }
 import ./standard
 
 table Line       | text: Str                              | figure: Str {
@@ -40,10 +40,7 @@ type Format = lines | paragraphs | pptx
 
 fn row_or_paragraph(line: Str) -> Text {
   if not line.has('|') { return samples.paragraph(line) }
-
-  cells = line.split('|')
-    .map(cell => "<a:tc><a:txBody>{samples.paragraph(cell.trim())}</a:txBody></a:tc>")
-  "<a:tr>{cells.join("")}</a:tr>"
+  samples.row(line.split('|').map(cell => cell.trim()))
 }
 
 fn Format.pages(self, lines: [Text]) -> List<Page> {
@@ -178,4 +175,51 @@ test "a number that begins a sentence isn't tied to the blank that ends the last
 
 test "a number is approved though the only word near it runs into a blank" {
   expect stale_in_text("275\n\nAdvisor[s]", "275\n\nAdvisors") == []
+}
+
+table Term | label: Str      | cell: Str {
+  days     | "Notice period" | "455 days"
+  monthly  | "Retainer"      | "USD 825 monthly"
+  reversed | "Minimum"       | "Staff 315"
+  percent  | "Stake"         | "12.5%"
+}
+
+type Terms = List<Term> where 1 <= it.size <= 3
+type Width = Size where 1 <= it <= 4
+
+// The labels and their cells take turns to fill the table, row by row.
+fn table_of(terms: [Term], width: Width) -> Text {
+  terms
+    .flat_map(term => [term.label, term.cell])
+    .chunks(width)
+    .map(row => samples.row(row))
+    .join("")
+}
+
+test "a short cell is approved in its table and nowhere else, whatever the table's shape" (
+  terms: Terms,
+  width: Width,
+  is_in_master: Bool,
+) {
+  xml = table_of(terms, width)
+  parts: List<Part> = [
+    samples.links("ppt/_rels/main.xml.rels", [("slideMaster", "master.xml")]),
+    Part("ppt/master.xml", "<p:sldMaster>{xml}</p:sldMaster>"),
+  ]
+  template = pptx.parse_deck(
+    if is_in_master { samples.presentation([], parts) } else { samples.presentation([xml]) }
+  )
+
+  rows = terms.flat_map(term => [term.label, term.cell]).chunks(width).map(row => row.join(" | "))
+  expect stale_quotes(template, :pptx, rows) == []
+  for term in terms {
+    stale: Text = "Churn was {term.cell} lately."
+    expect stale_quotes(template, :pptx, [copy stale]).map(quote => quote.context) == [stale]
+  }
+}
+
+test "a longer cell is approved by itself in one column too, and so is a short paragraph" {
+  xml = each(samples.row(["455 days or more"]), samples.paragraph("455 days"))
+  template = pptx.parse_deck(samples.presentation([samples.row(["Notice period"]) + xml]))
+  expect stale_quotes(template, :pptx, ["Paid in 455 days or more"]) == []
 }
