@@ -96,7 +96,8 @@
   is allowed.
 - **A blank right after a number** may be its unit, so "275 [unit]" approves "275 million".
 - **The nearest words** are a whole cell, or a sentence as far as its blanks. If they're a cell of a number
-  and one word, the next words beyond will do too. A row is a line that has a bar or a tab.
+  and one word, the next words beyond will do too. A row is a line that has a bar or a tab. In a .pptx
+  table of one column, such a cell has no words in its row, so those above or below it need only be on the slide.
 - **Pictures that weren't read** include fills, backgrounds, linked pictures and an object's preview.
   **Embedded objects** include video, sound and controls. Those in a slide's notes, charts, diagrams or
   embedded files are given as that slide's. Places that have the same name are given once. The file's

@@ -183,6 +183,7 @@ Besides fixed cases, the tests draw:
 - .pptx files with an old name in one of 58 spots, cut into runs and lines, raised, or beside a footnote marker
 - files of approved wording and slides that use it, each as text or .pptx
 - templates with sparse rows, whose numbers have to be approved there and nowhere else
+- templates' tables of one to four columns, whose short cells have to be approved there and nowhere else
 - pairs of presentations with one planted figure or description, which has to be found just when NOTES.md says
 - tables with one unedited cell, whatever their size, their other cells and the words that are approved
 - dollar amounts and rows of cells with and without parentheses, which have to be found and approved alike

@@ -52,11 +52,13 @@ pub fn Place.label(self) -> Text {
 pub type Unread = picture | object | damaged_file | unlisted_slide
 
 // `title_placeholder` is empty unless a .pptx slide's has text, which is then in its body too.
+// `lone_cells` are the paragraphs that are a table's row of one cell, which no bar shows.
 pub data Page {
   place: Place,
   sections: Content = [],
   unread: List<Unread> = [],
   title_placeholder: Text = "",
+  lone_cells: Set<Text> = Set(),
 }
 
 // Only a slide has a title, which is on one line.

@@ -61,10 +61,12 @@ fn cell_text(cell: Element) -> Text {
     .replace("\n", "\u{b}")
 }
 
-fn row_text(row: Element) -> Text {
-  row.children
-    .filter_map(child => if child.name == "tc" { cell_text(child) } else { none })
-    .join(" | ")
+fn collect_row(row: Element, area: Area, edit page: Page) {
+  claim page.unread == old page.unread
+
+  cells = row.children.filter_map(child => if child.name == "tc" { cell_text(child) } else { none })
+  page.add_marked(area, cells.join(" | "))
+  if cells is [cell] { _ = page.lone_cells.add(unicode.trim(asides.removed(cell))) }
 }
 
 fn placeholder(shape: Element) -> read Element? {
@@ -201,7 +203,7 @@ fn collect_text(element: Element, area: Area, edit page: Page) {
 
   match element.name {
     "p" => page.add_marked(area, paragraph_text(element))
-    "tr" => page.add_marked(area, row_text(element))
+    "tr" => collect_row(element, area, edit page)
     "text" | "v" | "name" => page.add(area, element.text)
     "ser" => collect_series(element, edit page)
     "strCache" | "strLit" | "lvl" | "dlblRangeCache" => page.add(area, points(element).join(" | "))

@@ -9,6 +9,7 @@ import ./samples { Run }
 import ./standard
 
 // "^" marks each place where a marker may stand. A line is a paragraph, or a row if it has a bar.
+// One at its end only says that it's a row.
 table Line | text: Str {
   nothing  | "^"
   source   | "^Source^: Company filings^"
@@ -21,6 +22,7 @@ table Line | text: Str {
   blank    | "^[Source]^"
   percent  | "^Plants^|^1%^"
   days     | "^ 45 days^|^ Notice^"
+  column   | "^45 days^|"
   settled  | "^Settled in 45 days^"
 }
 
@@ -45,7 +47,7 @@ type Lines = List<Marked> where it.size <= 3
 
 fn Marked.xml(self) -> Text {
   var cells = List<Text>(), place: Size = 0
-  for cell in @line.text.split('|') {
+  for cell in @line.text.trim_suffix("|").split('|') {
     var runs = List<Run>()
     for at, piece in cell.split('^').list() {
       if at > 0 {
@@ -59,7 +61,7 @@ fn Marked.xml(self) -> Text {
     cells.push(samples.rich_text(runs))
   }
 
-  if cells is [paragraph] { return paragraph }
+  if not @line.text.has('|') { return cells[0] }
   "<a:tr>{cells.map(cell => "<a:tc><a:txBody>{cell}</a:txBody></a:tc>").join("")}</a:tr>"
 }
 
