@@ -1177,3 +1177,11 @@ test "a short cell in a template's table of one column is only approved with its
     expect run_on_both_pptx(column, samples.presentation([column])) == clean_slide
   })
 }
+
+test "a blank that's left as it was is approved, and a figure that fills one isn't" with scenarios {
+  fee = "Fee [capped at 1.25%] applies"
+  with_tool(() => {
+    expect run_on_both("{fee}\nRevenue of $412.5m", "{fee}\nRevenue of [$412.5m]\n")
+      == one_stale_figure("$412.5m", "Revenue of $412.5m")
+  })
+}
