@@ -1,0 +1,93 @@
+// These tests draw a template's sentences, and a slide that fills some blanks and leaves the
+// others.
+import ./check
+import ./names { Deals }
+import ./phrases { Phrase }
+import ./plain_text
+import ./standard
+
+// The two slides differ in their titles.
+fn findings(template: Str, slide: Str) -> List<Text> {
+  outcome = check.compare(
+    plain_text.parse_deck("Falcon overview\n\n{slide}"),
+    plain_text.parse_deck("Heron overview\n\n{slide}"),
+    Deals([Phrase("Falcon")], [Phrase("Heron")]),
+    standard.of_pages(plain_text.parse_deck(template)),
+  )
+  outcome.reviews[0].leftovers.filter(found => found.kind is :figure).map(found => found.quote.text)
+}
+
+// "#" stands for the blank that has a figure, and "@" for another.
+table Clause | text: Str {
+  middle     | "Fee # applies"
+  first      | "# is payable by @"
+  last       | "(a) @ pays at most #"
+  numbers    | "Rate of 6.25% or # until 20@"
+  by_blanks  | "Retainer @ # @ monthly"
+  row        | "Stake | @ | # | Voting"
+  in_cell    | "Terms | Costs stop at # | @"
+  whole      | "#"
+}
+
+table Blank | text: Str                   | figure: Str {
+  bare      | "[1.75%]"                   | "1.75%"
+  words     | "[capped at 1.75%]"         | "1.75%"
+  nested    | "[up to [$412.5m] or more]" | "$412.5m"
+  sentences | "[See note. It's $412.5m.]" | "$412.5m"
+}
+
+type Sentence = (Clause, Blank)
+type Sentences = List<Sentence> where it.size <= 2
+
+fn written(clause: Clause, blank: Str, other: Str = "[name]") -> Text {
+  clause.text.replace("#", blank).replace("@", other)
+}
+
+fn template_of(before: Sentences, used: Sentence, after: Sentences) -> Text {
+  [before, [used], after].flatten()
+    .map(((clause, blank)) => written(clause, blank.text))
+    .join("\n\n")
+}
+
+test "a blank is approved just if it's left as it was, in its own sentence" (
+  before: Sentences,
+  clause: Clause,
+  blank: Blank,
+  after: Sentences,
+  is_other_filled: Bool,
+) {
+  template = template_of(before, (clause, blank), after)
+  other = if is_other_filled { "Olsen Inc. Class B" } else { "[name]" }
+  expect findings(template, written(clause, blank.text, other)) == []
+
+  inside = blank.text[1..blank.text.size - 1]
+  for slide in [
+    written(clause, inside, other),
+    written(clause, blank.figure, other),
+    written(clause, "[about {inside}]", other),
+    "Churn was {blank.text} lately",
+  ] {
+    expect findings(template, slide) == [copy blank.figure]
+  }
+}
+
+test "it doesn't matter where lines end, in the template or on the slide" (
+  template_breaks: [Bool; 6],
+  slide_breaks: [Bool; 6],
+) {
+  words = "Fee of [capped at 1.25%] applies yearly".words().list()
+  texts = [template_breaks, slide_breaks].map(
+    breaks => List.filled_by(6, at => words[at] + if breaks[at] { "\n" } else { " " }).join("")
+  )
+  expect findings(texts[0], texts[1]) == []
+}
+
+test "a blank needs the wording on both its sides, and its own signs" {
+  slide = each("Discount [1.25%] applies", "Fee [1.25%] is waived", "Fee [$1.25] applies")
+  expect findings("Fee [1.25%] applies", slide).size == 1
+}
+
+test "a blank in a row of its own label isn't approved in the next row" {
+  expect findings("Stake | [x] | [12.5%]", "Stake | Olsen | [12.5%]\nChurn | Olsen | [12.5%]")
+    == ["12.5%"]
+}
