@@ -94,6 +94,9 @@
   stop after a short form such as "Inc.", or if only capitalized words stand around it up to the number, as
   in "Yahoo! Japan". Otherwise the number is reported, as in "pays by card. Staff: 30". In a row, any stop
   is allowed.
+- **A blank that's left as it was** has the same characters, apart from its spacing. Its sentence is taken to be
+  there if the fixed wording that touches it is, on both sides. If none touches it, the nearest on each side
+  has to be on the same line. If it's a sentence by itself, it has to stay one, or stay next to its neighbor.
 - **A blank right after a number** may be its unit, so "275 [unit]" approves "275 million".
 - **The nearest words** are a whole cell, or a sentence as far as its blanks. If they're a cell of a number
   and one word, the next words beyond will do too. A row is a line that has a bar or a tab. In a .pptx

@@ -92,6 +92,7 @@ The report lists the skipped slides, whether or not they had findings:
 - **Approved standard wording,** if you have any, as text or .pptx, such as the bank's template.
   `--standard` can be repeated. Each sentence is approved by itself, and `[square brackets]` are blanks.
   A number between blanks, or a cell such as "45 days", is only approved with the words nearest to it.
+  A blank that's left exactly as it was, brackets and all, is approved with its sentence. What fills one isn't.
 
 ## What it doesn't read
 Just before its last line, the report says what it couldn't search in the new presentation:
@@ -184,6 +185,7 @@ Besides fixed cases, the tests draw:
 - files of approved wording and slides that use it, each as text or .pptx
 - templates with sparse rows, whose numbers have to be approved there and nowhere else
 - templates' tables of one to four columns, whose short cells have to be approved there and nowhere else
+- blanks that are left, filled, edited or moved, of which just the first have to be approved
 - pairs of presentations with one planted figure or description, which has to be found just when NOTES.md says
 - tables with one unedited cell, whatever their size, their other cells and the words that are approved
 - dollar amounts and rows of cells with and without parentheses, which have to be found and approved alike

@@ -1,6 +1,7 @@
 // The approved standard wording.
 import unicode
 import ./asides
+import ./blanks
 import ./deck { Content, Page, Section }
 import ./letters { Letter }
 import ./phrases { Match, Phrase }
@@ -15,6 +16,7 @@ pub data Wording {
   phrases: List<Phrase> = [],
   with_markers: List<Phrase> = [],
   ties: List<Tie> = [],
+  blanks: blanks.Index = blanks.Index(),
 }
 
 fn parts_of(text: Str) -> List<List<Term>> {
@@ -124,20 +126,10 @@ fn numbers_a_clause(text: Str, sentence: [Term]) -> Bool {
   number.role is :label and number.key.size <= 2 and text.get(number.end) is some('.' | ')')
 }
 
-// Text in square brackets is a blank to fill in. This returns what's around the blanks, each piece
-// with the brackets that it touches. A bracket that has no partner is just punctuation.
+// Returns what's around the blanks, each piece with the brackets that it touches.
 fn around_blanks(text: Str) -> List<Str> {
-  var blanks = List<(Size, Size)>(), opened = List<Size>()
-  for at, byte in text.bytes {
-    if byte == '[' { opened.push(at) }
-    if byte == ']' and opened.pop() is some(start) {
-      while blanks.last() is some(inner) and inner.0 > start { _ = blanks.pop() }
-      blanks.push((start, at))
-    }
-  }
-
   var pieces = List<Str>(), from: Size = 0
-  for (start, end) in blanks {
+  for (start, end) in blanks.brackets(text) {
     pieces.push(text[from..start + 1])
     from = end
   }
@@ -294,6 +286,7 @@ fn Wording.add(edit self, slide: Content) {
     if section.area is :field | :tag { continue }
     marked = asides.unpunctuated(section.marked)
     @phrases.append(phrases_of(section.text))
+    @blanks.add(section.text)
     @with_markers.append(phrases_of(marked).filter(phrase => has_marker(phrase)))
     for text in [section.text[..], marked[..]] {
       @ties.append(ties.of(fragments_of(text), shown[..at].flatten(), shown[at + 1..].flatten()))
@@ -379,6 +372,7 @@ pub fn mark(
     + asides.find_typed(section.text, folded, approved.with_markers)
     + phrases.find(folded, reworded)
     + ties.find(approved.ties, section, folded, slide)
+    + approved.blanks.find(section.text, folded)
   statements.map(statement => statement.map(term => mark_term(term, wording)))
 }
 
