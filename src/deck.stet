@@ -58,7 +58,7 @@ pub data Page {
   sections: Content = [],
   unread: List<Unread> = [],
   title_placeholder: Text = "",
-  lone_cells: Set<Text> = Set(),
+  lone_cells: List<Text> = [],
 }
 
 // Only a slide has a title, which is on one line.

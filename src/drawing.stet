@@ -66,7 +66,7 @@ fn collect_row(row: Element, area: Area, edit page: Page) {
 
   cells = row.children.filter_map(child => if child.name == "tc" { cell_text(child) } else { none })
   page.add_marked(area, cells.join(" | "))
-  if cells is [cell] { _ = page.lone_cells.add(unicode.trim(asides.removed(cell))) }
+  if cells is [cell] { page.lone_cells.push(unicode.trim(asides.removed(cell))) }
 }
 
 fn placeholder(shape: Element) -> read Element? {

@@ -295,7 +295,7 @@ fn Wording.add(edit self, slide: Content) {
 }
 
 // Puts a bar after each short cell that has a row to itself, so that it's known for a cell.
-fn with_bars(text: Str, lone_cells: Set<Text>) -> Text {
+fn with_bars(text: Str, lone_cells: [Text]) -> Text {
   paragraphs = text.split_text("\n\n").map(paragraph => {
     is_short = lone_cells.has(paragraph) and is_number_and_word(paragraph)
     if is_short { "{paragraph} |" } else { copy paragraph }
