@@ -288,7 +288,7 @@ fn Wording.add(edit self, slide: Content) {
     @phrases.append(phrases_of(section.text))
     @blanks.add(section.text)
     @with_markers.append(phrases_of(marked).filter(phrase => has_marker(phrase)))
-    for text in [section.text[..], marked[..]] {
+    for text in [asides.unmarked(section.text), marked] {
       @ties.append(ties.of(fragments_of(text), shown[..at].flatten(), shown[at + 1..].flatten()))
     }
   }

@@ -223,3 +223,10 @@ test "a longer cell is approved by itself in one column too, and so is a short p
   template = pptx.parse_deck(samples.presentation([samples.row(["Notice period"]) + xml]))
   expect stale_quotes(template, :pptx, ["Paid in 455 days or more"]) == []
 }
+
+test "a text file's stray copy of the character that marks an aside leaves its numbers approved" {
+  expect stale_in_text(
+    "Stake\u{206a} | 12.5% [x]\nHolding | [y] | 13.5%\u{206b}",
+    "Holding | a | 13.5%",
+  ) == []
+}
