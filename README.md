@@ -82,8 +82,8 @@ The report lists the skipped slides, whether or not they had findings:
   text of masters and layouts are searched for everything. Comments, alt text, shape names, links,
   equations, automatic dates, charts' number formats, add-ins' tags, document properties and the text
   and links of embedded .xlsx, .docx and .pptx files are searched for names. A date field whose type
-  has a quotation mark, such as `datetime'$412.5m'`, holds fixed text and is read as ordinary text. A .ppt, PDF, XML, HTML,
-  damaged or encrypted file is refused.
+  has a quotation mark, such as `datetime'$412.5m'`, holds fixed text and is read as ordinary text. A .ppt,
+  PDF, XML, HTML, damaged or encrypted file is refused.
 - **Or a text file,** like those in example/. A line of `---` or a form feed separates slides. A line
   that begins with `Notes:` or `Footer:` starts that part of the slide.
 - **Each deal's names,** one on each line. List every form that's used, such as both "Northwind Foods"
@@ -116,7 +116,7 @@ formats and formulas (apart from links), though none of them is read.
 | old name | A name on only the old deal's list, whatever its case, accents, punctuation or line breaks |
 | stale figure | A figure that's unchanged from the old presentation, and unlikely to be a coincidence |
 | stale description | Unchanged wording that's neither approved nor the stock language of any pitch |
-| unedited slide | A slide that was copied whole, and has a stale figure or description, or two words of its own. The first is quoted |
+| unedited slide | A slide that was copied whole, and has a stale figure or description, or else two words of its own. Its first detail is quoted |
 
 Figures and descriptions are judged by rules of thumb for English, which NOTES.md gives. They can miss
 a leftover or report a coincidence, so the presentation still needs to be read.
@@ -154,9 +154,9 @@ taken to be copied from.
 | Wherever a name that only the old deal lists appears as whole words, the slide gets a finding for it, or for a longer old name around it. It's never reported inside an unbroken name of the new deal. Two names with the same letters, such as "North Star" and "Northstar", count as one. | Which punctuation breaks a name, and finding a name that includes a raised footnote marker. |
 | Each name that's reported is the old deal's own, and stands where it's quoted from. If the finding gives an old slide, that slide has the name too, by itself or within a longer one. | That it gives an old slide whenever one has the name. |
 | A number in approved wording is never reported as a stale figure. Nor is a template's bare number that was found with its nearest words. | Getting the wording from the `--standard` files, everything about blanks, finding a bare number with its words, and matching across footnote markers. |
-| Each stale figure or description stands on both slides that the finding names, and its two quotes are of those places. | Tidying a quote, and adding the words around it. |
+| Each stale figure or description stands on both slides that the finding names, and its two quotes are of those places. | Tidying a quote, completing its parentheses, and adding the words around it. |
 | A figure that's also on the slide's ancestor is reported if its sentence is unchanged, or if it has three significant digits. It needs one more digit if it's in a row of figures, and one more if the ancestor has such a row. On an unedited slide, one finding may stand for all its figures. | Choosing the ancestor, telling that a slide is unedited, counting digits, and telling a figure from a label, a name or approved wording. Also the other rules for figures, and that a stale key figure or description is ever found. |
-| A slide that's the same as its ancestor, and has two different words of its own, is reported as unedited. If it has no other detail, the quote is of text that both slides have. | Choosing the ancestor, telling which words are the slide's own, and which line is quoted. |
+| A slide that's the same as its ancestor, and has two different words of its own, is reported as unedited, with a quote of text that both slides have. | Choosing the ancestor, telling that a slide is the same and which words are the slide's own, and which line is quoted. |
 | However either presentation is reordered, each slide gets the same findings, with the same quotes from the old one. | That a slide is read the same after it's moved. |
 
 **Skipping and signing off.** Skipping comes first, so only the findings that it leaves can be signed off.
