@@ -153,6 +153,7 @@ test "a figure is quoted without a marker beside it, or words that share its par
     ("Sales (up to $412.5m)", "$412.5m"),
     ("Loss of EUR (45) million", "EUR (45) million"),
     ("Loss of (412.5) million", "(412.5) million"),
+    ("Loss of ($  2024) million", "($ 2024) million"),
     ("Loss of (45)€", "45"),
     ("Loss\t$(412.5)\tB+", "$(412.5)"),
     ("Margin | (-1.5%) | (−2.5%)", "(-1.5%) | (−2.5%)"),

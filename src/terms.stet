@@ -157,20 +157,25 @@ fn Number.is_negative(self, start: Size, end: Size, outside: Amount) -> Bool {
     or (is_bare and parentheses.is_later_cell(@text, start, end))
 }
 
+// Accounts line up their signs, so any number of spaces may follow one.
+fn Number.padded_currency_start(self, end: Size) -> Size? {
+  @currency_start(unicode.split_suffix_where(@text[..end], parentheses.is_padding).0.size)
+}
+
 // Returns none unless the number is a figure that has parentheses to itself.
 fn Number.amount_in_parentheses(self) -> Amount? {
-  inside = @plain_amount()
-  if inside is none and @follows_letter() { return none }
+  inner_currency = @padded_currency_start(@word().start)
+  start = try parentheses.opening_before(@text, inner_currency else @word().start)
+  is_figure = inner_currency is not none or @plain_amount() is not none
+  if not is_figure and @follows_letter() { return none }
 
-  start = try parentheses.opening_before(@text, inside?.currency_start else @word().start)
-  before = unicode.split_suffix_where(@text[..start], parentheses.is_padding).0
-  currency_start = inside?.currency_start else @currency_start(before.size)
+  currency_start = inner_currency else @padded_currency_start(start)
   unit = @unit(@word().end, currency_start is not none)
   end = try parentheses.closing_after(@text, unit?.end else @word().end)
   ends_cell = @text[end..].trim_start_chars(" ").starts_with("\t")
   outer_unit = if ends_cell { none } else { @unit(end, currency_start is not none) }
   amount = Amount { currency_start, unit: unit else outer_unit }
-  if inside is not none or @is_negative(start, end, amount) { amount } else { none }
+  if is_figure or @is_negative(start, end, amount) { amount } else { none }
 }
 
 // The key leaves out the currency and the sign, since an amount that has only changed those is
