@@ -6,6 +6,7 @@
 part guarantees
 
 import ./ancestors
+import ./approval
 import ./deck { Area, Content, Page, Place, Quote, Section, Unread }
 import ./descriptions
 import ./figures

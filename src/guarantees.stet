@@ -58,7 +58,7 @@ pub proof fn approved_wording_is_no_stale_figure(
           page.has_quote(leftover.quote, statement, run.at, run.size)
             and every at, term in statement.terms {
               if run.at <= at < run.at + run.size {
-                not standard.is_approved(
+                not approval.is_approved(
                   term,
                   page.content[statement.section],
                   letters.of(page.content[statement.section].text),

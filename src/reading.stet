@@ -1,5 +1,6 @@
 // What's known about one page before it's compared with any other.
 import ./ancestors { Fingerprint }
+import ./approval
 import ./asides
 import ./deck { Content, Quote, Section }
 import ./letters { Letter }
@@ -140,7 +141,7 @@ fn label_page_number(take sentence: List<Term>, section: Section) -> List<Term> 
   sentence
 }
 
-// The statement is one of its section's sentences, and its approved wording is marked as that.
+// The statement is one of its section's sentences, and its approved wording has that role.
 pub spec fn Statement.is_on(self, content: Content, deals: Deals, approved: Wording) -> Bool {
   opaque
   section = content.get(@section) else return false
@@ -149,7 +150,7 @@ pub spec fn Statement.is_on(self, content: Content, deals: Deals, approved: Word
     @terms == label_page_number(sentence, section)
   })
     and every term in @terms {
-      if standard.is_approved(term, section, folded, content, approved) { term.role is :approved }
+      if approval.is_approved(term, section, folded, content, approved) { term.role is :approved }
     }
 }
 

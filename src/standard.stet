@@ -3,8 +3,8 @@ import unicode
 import ./asides
 import ./blanks
 import ./deck { Content, Page, Section }
-import ./letters { Letter }
-import ./phrases { Match, Phrase }
+import ./letters
+import ./phrases { Phrase }
 import ./sentences { cell_dividers }
 import ./terms { Term }
 import ./ties { Fragment, Tie }
@@ -314,66 +314,6 @@ pub fn of_pages(pages: [Page]) -> Wording {
   }
 
   wording
-}
-
-// Each of the term's letters lies where an approved phrase appears, or in one of the `tied`
-// numbers. It needn't be the same phrase, since a file may be cut between a number and its unit.
-spec fn lies_in(term: Term, folded: [Letter], approved: [Phrase], tied: [Match]) -> Bool {
-  every letter in term.from..term.to {
-    (any found in tied { found.from <= letter < found.to }) or any at in 0..folded.size {
-      any phrase in approved {
-        phrases.appears(phrase, folded, at) and at <= letter < at + phrase.letters.size
-      }
-    }
-  }
-}
-
-pub spec fn is_approved(
-  term: Term,
-  section: Section,
-  folded: [Letter],
-  slide: Content,
-  approved: Wording,
-) -> Bool {
-  opaque
-  lies_in(term, folded, approved.phrases, ties.find(approved.ties, section, folded, slide))
-}
-
-fn mark_term(term: Term, wording: [Match]) -> Term {
-  claim result.from == term.from and result.to == term.to
-  claim result.role is :approved or any letter in term.from..term.to {
-    every found in wording { not (found.from <= letter < found.to) }
-  }
-
-  for letter in term.from..term.to {
-    if not wording.any(found => found.covers(letter, letter + 1)) { return term }
-  }
-
-  Term { ..term, role: :approved }
-}
-
-// Marks the terms that lie in approved wording, which is found among the letters of the whole
-// section so that it doesn't matter where lines end.
-pub fn mark(
-  statements: [List<Term>],
-  section: Section,
-  folded: [Letter],
-  slide: Content,
-  approved: Wording,
-) -> List<List<Term>> {
-  claim every statement in result {
-    every term in statement {
-      if is_approved(term, section, folded, slide, approved) { term.role is :approved }
-    }
-  }
-
-  reworded = asides.reworded(section.marked, letters.of(section.marked), approved.phrases)
-  wording = phrases.find(folded, approved.phrases)
-    + asides.find_typed(section.text, folded, approved.with_markers)
-    + phrases.find(folded, reworded)
-    + ties.find(approved.ties, section, folded, slide)
-    + approved.blanks.find(section.text, folded)
-  statements.map(statement => statement.map(term => mark_term(term, wording)))
 }
 
 expect phrases_of("For [Client] only. See the Act of\n1933.\nDraft [").map(phrase => phrase.text)

@@ -1,4 +1,5 @@
 // A section's sentences, in the form in which they're compared.
+import ./approval
 import ./deck { Content, Section }
 import ./letters { Letter }
 import ./phrases { Match, Phrase }
@@ -42,12 +43,12 @@ pub fn of(
 ) -> List<List<Term>> {
   claim every statement in result {
     every term in statement {
-      if standard.is_approved(term, section, folded, slide, approved) { term.role is :approved }
+      if approval.is_approved(term, section, folded, slide, approved) { term.role is :approved }
     }
   }
 
   named = phrases.find(folded, names)
   masked = sentences.split(section.text, folded)
     .map(words => mask_names(terms.of(section.text, words), named, folded))
-  standard.mark(masked, section, folded, slide, approved)
+  approval.approve(masked, section, folded, slide, approved)
 }
