@@ -160,3 +160,9 @@ test "a figure is quoted without a marker beside it, or words that share its par
   )
   expect stale_figures(line, line) == [copy quote]
 }
+
+test "a row is read though a currency stands before the letters in a figure's parentheses" {
+  row = "Loss | 10 | 20 | 30 | $(R500m)"
+  expect stale_figures(row, row) == ["10 | 20 | 30", "$(R500m)"]
+  expect stale_figures(row, row, row) == []
+}

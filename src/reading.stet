@@ -105,7 +105,9 @@ fn columns_of(row: [Term], text: Str) -> List<Size> {
   var columns: List<Size> = [0]
   for at in 1..row.size {
     cells = if has_bars {
-      text.bytes[row[at - 1].start..row[at].start].count(byte => byte == '|')
+      // The amount in "$(R500m)" starts before the term "R" does.
+      from = min(row[at - 1].start, row[at].start)
+      text.bytes[from..row[at].start].count(byte => byte == '|')
     } else {
       Int(row[at - 1].role is :figure)
     }

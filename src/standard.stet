@@ -199,7 +199,12 @@ fn cut_between(wording: [Term], is_cut: fn(Term, Term) -> Bool) -> List<List<Ter
 // A row that begins in lower case is in the same part as the one before.
 fn cells_of(text: Str, part: List<Term>) -> List<List<Term>> {
   if text[part[0].start..part[part.size - 1].end].find_in(cell_dividers) is none { return [part] }
-  cut_between(part, (a, b) => text[a.start..b.start].find_in(cell_ends) is not none)
+
+  // The amount in "$(R500m)" starts before the term "R" does.
+  cut_between(
+    part,
+    (a, b) => a.start < b.start and text[a.start..b.start].find_in(cell_ends) is not none,
+  )
 }
 
 // Returns the numbers that have to be tied, and the words that they can be tied to, in order.
