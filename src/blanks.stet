@@ -1,13 +1,15 @@
-// Text in square brackets is a blank to fill in. One that a slide has left exactly as the template
-// has it is approved, but only in its own sentence, since a draft may bracket its own figures too.
+// Text in square brackets is a blank to fill in. This cuts a template's text at its blanks, says
+// how filling one may change the wording beside it, and finds those that a slide has left unfilled.
 import unicode
 import ./asides
 import ./letters { Letter }
-import ./phrases { Match }
+import ./phrases { Match, Phrase }
 import ./sentences { cell_dividers }
+import ./terms { Term }
+import ./vocabulary
 
 // Returns where each blank's "[" and "]" are. A bracket that has no partner is just punctuation.
-pub fn brackets(text: Str) -> List<(Size, Size)> {
+fn brackets(text: Str) -> List<(Size, Size)> {
   var blanks = List<(Size, Size)>(), opened = List<Size>()
   for at, byte in text.bytes {
     if byte == '[' { opened.push(at) }
@@ -20,7 +22,108 @@ pub fn brackets(text: Str) -> List<(Size, Size)> {
   blanks
 }
 
-// Fixed wording is just its letters.
+// Some fixed wording, which begins at the byte `start` of the template's text.
+pub type Piece {
+  pub readonly text: Str,
+  pub readonly start: Size,
+  pub readonly follows_blank: Bool,
+  pub readonly precedes_blank: Bool,
+}
+
+// A stray bracket at either end counts as a blank there, whose other half is elsewhere.
+pub fn Piece.new(
+  text: Str,
+  start: Size = 0,
+  follows_blank: Bool = false,
+  precedes_blank: Bool = false,
+) -> Piece {
+  from = Int(not follows_blank and text.starts_with("]"))
+  to = text.size - Int(not precedes_blank and text.ends_with("["))
+  Piece {
+    text: text[from..to],
+    start: start + from,
+    follows_blank: follows_blank or from > 0,
+    precedes_blank: precedes_blank or to < text.size,
+  }
+}
+
+// Returns what's before, between and after the blanks.
+pub fn pieces_of(text: Str) -> List<Piece> {
+  var pieces = List<Piece>(), from: Size = 0
+  for (start, end) in brackets(text) {
+    pieces.push(Piece(text[from..start], from, follows_blank: from > 0, precedes_blank: true))
+    from = end + 1
+  }
+
+  pieces.push(Piece(text[from..], from, follows_blank: from > 0))
+  pieces
+}
+
+pub fn Piece.slice(self, from: Size, to: Size) -> Piece {
+  Piece(
+    @text[from..to],
+    @start + from,
+    follows_blank: @follows_blank and from == 0,
+    precedes_blank: @precedes_blank and to == @text.size,
+  )
+}
+
+// The text, with a stand-in for any blank after it. Otherwise the "(45)" of "Fee | (45)[x]" would
+// pass for a whole cell.
+pub fn Piece.open_ended(self) -> Text {
+  if @precedes_blank { "{@text}_" } else { @text }
+}
+
+// Puts a word of the same size in each blank's place, so that the text reads as a slide's would.
+pub fn filled(text: Str) -> Text {
+  var written = ""
+  for (start, end) in brackets(text) {
+    written.add("{text[written.size..start]}X{"x".repeat(end - start)}")
+  }
+
+  written + text[written.size..]
+}
+
+// Filling the blank changes the word, as in "advisor[s]".
+pub fn Piece.runs_into_blank(self, term: Term) -> Bool {
+  not term.is_number()
+    and ((@follows_blank and term.start == 0) or (@precedes_blank and term.end == @text.size))
+}
+
+fn continues(char: Char, is_number: Bool) -> Bool {
+  if is_number { char.is_digit() or char is '.' | ',' } else { unicode.is_letter(char) }
+}
+
+fn ends_with_digit(text: Str) -> Bool { text.bytes.last() is some('0'..='9') }
+
+// Leaves out a word or a number that runs into a blank, as in "advisor[s]" or "20[yy]", since
+// filling the blank changes it.
+pub fn Piece.whole_words(self) -> Piece {
+  var rest = @text
+  if @follows_blank {
+    is_number = rest.get(0) is some('0'..='9')
+    rest = unicode.split_prefix_where(rest, char => continues(char, is_number)).1
+  }
+
+  start = @start + @text.size - rest.size
+  if @precedes_blank {
+    is_number = ends_with_digit(rest)
+    rest = unicode.split_suffix_where(rest, char => continues(char, is_number)).0
+  }
+
+  Piece(rest, start, @follows_blank, @precedes_blank)
+}
+
+// A blank that follows a number may be filled with its unit, which makes them one figure.
+pub fn Piece.forms_of(self, wording: Phrase) -> List<Phrase> {
+  may_gain_unit = @precedes_blank
+    and ends_with_digit(wording.text)
+    and @text.trim_end_chars(" ").trim_suffix(")").ends_with(wording.text)
+  if not may_gain_unit { return [wording] }
+  [wording] + vocabulary.units.map((unit, _) => Phrase("{wording.text} {unit}"))
+}
+
+// A sentence's outline is a list of these. Fixed wording is just its letters.
 type Item = wording(Text) | blank(start: Size, end: Size) | divider
 
 // In doubt, as at a line break or after "(a)", a sentence is taken to end.
@@ -39,7 +142,7 @@ fn add_fixed(text: Str, edit all: List<List<Item>>) {
   }
 }
 
-fn sentences_of(text: Str) -> List<List<Item>> {
+fn outlines_of(text: Str) -> List<List<Item>> {
   var all: List<List<Item>> = [[]], from: Size = 0
   for (start, end) in brackets(text) {
     add_fixed(text[from..start], edit all)
@@ -86,7 +189,8 @@ fn settings_of(all: [List<Item>], index: Size, at: Size) -> List<Setting> {
 // A line may break in it at any space.
 fn as_written(blank: Str) -> Text { unicode.words(asides.unmarked(blank)).join(" ") }
 
-// The templates' blanks, by how they're written.
+// The templates' blanks, by how they're written. One that a slide has left exactly as it was is
+// approved, but only in its own sentence, since a draft may bracket its own figures too.
 pub type Index { settings: Map<Text, Set<Setting>> = Map() }
 
 pub fn Index.new() -> Index { Index {} }
@@ -94,7 +198,7 @@ pub fn Index.new() -> Index { Index {} }
 pub fn Index.add(edit self, text: Str) {
   if not text.has('[') { return }
 
-  all = sentences_of(text)
+  all = outlines_of(text)
   for index, sentence in all {
     for at, item in sentence {
       :blank(start, end) = item else continue
@@ -109,7 +213,7 @@ pub fn Index.find(self, text: Str, folded: [Letter]) -> List<Match> {
   if @settings.is_empty() or not text.has('[') { return [] }
 
   var found = List<Match>()
-  for sentence in sentences_of(text) {
+  for sentence in outlines_of(text) {
     for item in sentence {
       :blank(start, end) = item else continue
       settings = @settings.get(as_written(text[start..end])) else continue

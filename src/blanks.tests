@@ -91,3 +91,16 @@ test "a blank in a row of its own label isn't approved in the next row" {
   expect findings("Stake | [x] | [12.5%]", "Stake | Olsen | [12.5%]\nChurn | Olsen | [12.5%]")
     == ["12.5%"]
 }
+
+fn pieces(text: Str) -> List<(Bool, Text, Bool)> {
+  pieces_of(text).map(piece => (piece.follows_blank, copy piece.text, piece.precedes_blank))
+}
+
+test "a piece knows which of its ends touch a blank" {
+  expect pieces("a [b [c]] d[e]") == [(false, "a ", true), (true, " d", true), (true, "", false)]
+  expect pieces("a ] b [ c") == [(false, "a ] b [ c", false)]
+  expect pieces("] a [") == [(true, " a ", true)]
+}
+
+expect pieces_of("[x]s fee of 20[yy]")[1].whole_words().text == " fee of "
+expect filled("a [b c] [] [") == "a Xxxxx Xx ["

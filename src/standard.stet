@@ -1,7 +1,6 @@
 // The approved standard wording.
-import unicode
 import ./asides
-import ./blanks
+import ./blanks { Piece }
 import ./deck { Content, Page, Section }
 import ./letters
 import ./phrases { Phrase }
@@ -19,25 +18,26 @@ pub data Wording {
   blanks: blanks.Index = blanks.Index(),
 }
 
-fn parts_of(text: Str) -> List<List<Term>> {
+fn parts_of(piece: Piece) -> List<List<Term>> {
+  text = piece.open_ended()
   sentences.split_finely(text, letters.of(text)).map(words => terms.of(text, words))
 }
 
 // Each sentence is approved by itself, since a slide may use only part of a disclaimer. But one
 // that is just numbers is joined to its neighbors, or a clause numbered "5." would approve every
 // 5%.
-fn sentences_of(text: Str) -> List<Phrase> {
-  parts = parts_of(text)
+fn sentences_of(piece: Piece) -> List<Phrase> {
+  parts = parts_of(piece)
   var approved = List<Phrase>()
   for at, part in parts {
-    if is_loose_number(text, parts, at) or is_short_cell(text, part) { continue }
+    if is_loose_number(piece, parts, at) or is_short_cell(piece, part) { continue }
 
     if parts[..at + 1].find_last_where(has_words) is some(first) {
-      approved.push(phrase_of(text, parts[first..at + 1]))
+      approved.push(phrase_of(piece, parts[first..at + 1]))
     }
 
     if parts[at..].find_where(has_words) is some(steps) and steps > 0 {
-      approved.push(phrase_of(text, parts[at..at + steps + 1]))
+      approved.push(phrase_of(piece, parts[at..at + steps + 1]))
     }
   }
 
@@ -45,65 +45,79 @@ fn sentences_of(text: Str) -> List<Phrase> {
 }
 
 // A table's cell is approved by itself too, unless it's short or just numbers, and needs its row.
-fn sentences_and_cells_of(text: Str) -> List<Phrase> {
-  cells = text.lines()
-    .filter(line => line.find_in(cell_dividers) is not none)
-    .flat_map(row => row.split_in(cell_dividers))
-    .filter(cell => not is_number_and_word(cell))
-  sentences_of(text) + cells.flat_map(cell => sentences_of(cell))
+fn sentences_and_cells_of(piece: Piece) -> List<Phrase> {
+  sentences_of(piece) + long_cells(piece).flat_map(cell => sentences_of(cell))
 }
 
 // A currency's code is part of its number.
-fn is_number_and_word(cell: Str) -> Bool {
+fn is_number_and_word(cell: Piece) -> Bool {
+  if cell.follows_blank or cell.precedes_blank { return false }
+
   all = parts_of(cell).flatten()
   [number] = all.filter(term => term.is_number()) else return false
-  not cell.starts_with("]")
-    and not cell.ends_with("[")
-    and has_words(all)
-    and all.count(term => term.end <= number.start or number.end <= term.start) <= 1
+  has_words(all) and all.count(term => term.end <= number.start or number.end <= term.start) <= 1
 }
 
 const cell_ends = ascii_set("|\t\n")
 
+fn is_beside_divider(piece: Piece, start: Size, end: Size) -> Bool {
+  [start - 1, end].any(at => piece.text.get(at) is some(byte) and cell_dividers.has(byte))
+}
+
+// Returns the cells of the piece's rows, apart from those that are just a number and one word.
+fn long_cells(piece: Piece) -> List<Piece> {
+  var cells = List<Piece>(), start: Size = 0
+  for text in piece.text.split_in(cell_ends) {
+    end = start + text.size
+    if is_beside_divider(piece, start, end) {
+      has_crlf = text.ends_with("\r") and piece.text.get(end) == '\n'
+      cells.push(piece.slice(start, if has_crlf { end - 1 } else { end }))
+    }
+
+    start = end + 1
+  }
+
+  cells.filter(cell => not is_number_and_word(cell))
+}
+
 // The terms are a whole cell of a table, and are just a number and one word.
-fn is_short_cell(text: Str, wording: List<Term>) -> Bool {
+fn is_short_cell(piece: Piece, wording: List<Term>) -> Bool {
   if wording.size > 3 { return false }
 
-  first = wording[0].start
+  (text, first) = (piece.text, wording[0].start)
   start = text.bytes[..first].find_last_where(byte => cell_ends.has(byte)).map(at => at + 1) else 0
   end = first + text[first..].cut_in(cell_ends).0.size
-  [start - 1, end].any(at => text.get(at) is some(byte) and cell_dividers.has(byte))
+  is_beside_divider(piece, start, end)
     and wording[wording.size - 1].end <= end
     and has_words(wording)
-    and is_number_and_word(text[start..end])
+    and is_number_and_word(piece.slice(start, end))
 }
 
 // The part has no words, and either its sentence runs on into a blank or there are none to join it
 // to.
-fn is_loose_number(piece: Str, parts: [List<Term>], at: Size) -> Bool {
-  part = parts[at]
+fn is_loose_number(piece: Piece, parts: [List<Term>], at: Size) -> Bool {
+  (text, part) = (piece.text, parts[at])
   if has_words(part) { return false }
-  if piece.starts_with("]")
-      and are_only_numbers(piece, 0, parts[..at + 1], part[part.size - 1].end) {
+  if piece.follows_blank and are_only_numbers(text, 0, parts[..at + 1], part[part.size - 1].end) {
     return true
   }
 
-  if numbers_a_clause(piece, part) { return false }
+  if numbers_a_clause(text, part) { return false }
 
-  (piece.ends_with("[") and are_only_numbers(piece, part[0].start, parts[at..], piece.size))
+  (piece.precedes_blank and are_only_numbers(text, part[0].start, parts[at..], text.size))
     or not parts.any(other => has_whole_words(piece, other))
 }
 
 // The bytes `start..end` have just these parts, with no words and no stop between them. There may
 // be several, since a negative figure's ")" ends one.
-fn are_only_numbers(piece: Str, start: Size, parts: [List<Term>], end: Size) -> Bool {
+fn are_only_numbers(text: Str, start: Size, parts: [List<Term>], end: Size) -> Bool {
   var from = start
   for part in parts {
-    if has_words(part) or not runs_on(piece[from..part[0].start]) { return false }
+    if has_words(part) or not runs_on(text[from..part[0].start]) { return false }
     from = part[part.size - 1].end
   }
 
-  runs_on(piece[from..end])
+  runs_on(text[from..end])
 }
 
 fn runs_on(gap: Str) -> Bool { not gap.bytes.any(byte => byte is '\n' | '.' | '!' | '?') }
@@ -115,9 +129,9 @@ fn has_words(sentence: List<Term>) -> Bool {
   )
 }
 
-fn phrase_of(text: Str, parts: [List<Term>]) -> Phrase {
+fn phrase_of(piece: Piece, parts: [List<Term>]) -> Phrase {
   last = parts[parts.size - 1]
-  Phrase(text[parts[0][0].start..last[last.size - 1].end])
+  Phrase(piece.text[parts[0][0].start..last[last.size - 1].end])
 }
 
 // Like the 5 of "5. [Client] agrees".
@@ -126,63 +140,16 @@ fn numbers_a_clause(text: Str, sentence: [Term]) -> Bool {
   number.role is :label and number.key.size <= 2 and text.get(number.end) is some('.' | ')')
 }
 
-// Returns what's around the blanks, each piece with the brackets that it touches.
-fn around_blanks(text: Str) -> List<Str> {
-  var pieces = List<Str>(), from: Size = 0
-  for (start, end) in blanks.brackets(text) {
-    pieces.push(text[from..start + 1])
-    from = end
-  }
-
-  pieces.push(text[from..])
-  pieces
-}
-
-fn continues(char: Char, is_number: Bool) -> Bool {
-  if is_number { char.is_digit() or char is '.' | ',' } else { unicode.is_letter(char) }
-}
-
-// Leaves out a word or a number that runs into a blank, as in "advisor[s]" or "20[yy]", since
-// filling the blank changes it.
-fn whole_words(piece: Str) -> Text {
-  var rest = copy piece
-  if piece.strip_prefix("]") is some(after) {
-    is_number = after.get(0) is some('0'..='9')
-    rest = "]{unicode.split_prefix_where(after, char => continues(char, is_number)).1}"
-  }
-
-  before = rest.strip_suffix("[") else return rest
-  is_number = ends_with_digit(before)
-  "{unicode.split_suffix_where(before, char => continues(char, is_number)).0}["
-}
-
-fn ends_with_digit(text: Str) -> Bool { text.bytes.last() is some('0'..='9') }
-
-// A blank that follows a number may be filled with its unit, which makes them one figure.
-fn forms_of(wording: Phrase, piece: Str) -> List<Phrase> {
-  before_blank = piece.strip_suffix("[") else return [wording]
-  if not ends_with_digit(wording.text)
-      or not before_blank.trim_end_chars(" ").trim_suffix(")").ends_with(wording.text) {
-    return [wording]
-  }
-
-  [wording] + vocabulary.units.map((unit, _) => Phrase("{wording.text} {unit}"))
-}
-
 fn phrases_of(text: Str) -> List<Phrase> {
-  around_blanks(text).flat_map(piece => {
-    trimmed = whole_words(piece)
-    approved = sentences_and_cells_of(piece).flat_map(phrase => forms_of(phrase, piece))
-    if trimmed == piece { approved } else { approved + sentences_and_cells_of(trimmed) }
+  blanks.pieces_of(text).flat_map(piece => {
+    trimmed = piece.whole_words()
+    approved = sentences_and_cells_of(piece).flat_map(phrase => piece.forms_of(phrase))
+    if trimmed.text == piece.text { approved } else { approved + sentences_and_cells_of(trimmed) }
   })
 }
 
-fn runs_into_blank(piece: Str, term: Term) -> Bool {
-  not term.is_number() and (piece[..term.start] == "]" or piece[term.end..] == "[")
-}
-
-fn has_whole_words(piece: Str, part: [Term]) -> Bool {
-  has_words(part.filter(term => not runs_into_blank(piece, term)))
+fn has_whole_words(piece: Piece, part: [Term]) -> Bool {
+  has_words(part.filter(term => not piece.runs_into_blank(term)))
 }
 
 // Cuts the terms wherever `is_cut` holds of two neighbors.
@@ -208,29 +175,25 @@ fn cells_of(text: Str, part: List<Term>) -> List<List<Term>> {
 }
 
 // Returns the numbers that have to be tied, and the words that they can be tied to, in order.
-fn fragments_in(piece: Str) -> List<(ties.Kind, List<Term>)> {
+fn fragments_in(piece: Piece) -> List<(ties.Kind, List<Term>)> {
   parts = parts_of(piece)
   var found = List<(ties.Kind, List<Term>)>()
   for at, part in parts {
     if is_loose_number(piece, parts, at) {
       found.push((:number, part))
     } else if has_whole_words(piece, part) {
-      for cell in cells_of(piece, part) {
+      for cell in cells_of(piece.text, part) {
         if is_short_cell(piece, cell) {
           found.push((:short_cell, cell))
         } else if has_words(cell) {
-          found.push(
-            (if cell.any(term => runs_into_blank(piece, term)) { :cut_words } else { :words }, cell)
-          )
+          is_cut = cell.any(term => piece.runs_into_blank(term))
+          found.push((if is_cut { :cut_words } else { :words }, cell))
         }
       }
     } else if has_words(part) {
       // Filling the blank of "45 day[s]" changes the only word.
-      for run in cut_between(
-        part,
-        (a, b) => runs_into_blank(piece, a) != runs_into_blank(piece, b),
-      ) {
-        found.push((if runs_into_blank(piece, run[0]) { :cut_words } else { :number }, run))
+      for run in cut_between(part, (a, b) => piece.runs_into_blank(a) != piece.runs_into_blank(b)) {
+        found.push((if piece.runs_into_blank(run[0]) { :cut_words } else { :number }, run))
       }
     }
   }
@@ -239,25 +202,23 @@ fn fragments_in(piece: Str) -> List<(ties.Kind, List<Term>)> {
 }
 
 // The last number of "12.5% | 20[yy]" won't be there once the blank is filled.
-fn number_forms(numbers: List<Term>, piece: Str) -> List<Phrase> {
+fn number_forms(numbers: List<Term>, piece: Piece) -> List<Phrase> {
   last = numbers.size - 1
-  forms = forms_of(phrase_of(piece, [numbers]), piece)
-  if last == 0 or piece[numbers[last].end..] != "[" { return forms }
+  forms = piece.forms_of(phrase_of(piece, [numbers]))
+  if last == 0 or not piece.precedes_blank or numbers[last].end < piece.text.size { return forms }
   forms + [phrase_of(piece, [copy numbers[..last]])]
 }
 
 fn fragments_of(text: Str) -> List<Fragment> {
-  pieces = around_blanks(text)
-
-  // With a word of the same size for each blank's brackets, it's cut up just as a slide would be.
-  filled = pieces.join("").replace("[]", "Xx")
+  filled = blanks.filled(text)
   passages = sentences.split_keeping_rows(filled, letters.of(filled))
-  var fragments = List<Fragment>(), offset: Size = 0, counted: Size = 0, cell: Size = 0
-  for piece in pieces {
+  var fragments = List<Fragment>(), counted: Size = 0, cell: Size = 0
+  for piece in blanks.pieces_of(text) {
     for (kind, wording) in fragments_in(piece) {
-      if kind is :number and wording.all(term => asides.has_byte(piece, term.start)) { continue }
+      is_marker = kind is :number and wording.all(term => asides.has_byte(piece.text, term.start))
+      if is_marker { continue }
 
-      end = offset + wording[0].end
+      end = piece.start + wording[0].end
       cell += filled.bytes[counted..end].count(byte => cell_dividers.has(byte))
       counted = end
       passage = passages.partition_point(words => words[0].start < end)
@@ -269,8 +230,6 @@ fn fragments_of(text: Str) -> List<Fragment> {
 
       fragments.push(Fragment { kind, forms, passage, cell })
     }
-
-    offset += piece.size
   }
 
   fragments
@@ -302,7 +261,7 @@ fn Wording.add(edit self, slide: Content) {
 // Puts a bar after each short cell that has a row to itself, so that it's known for a cell.
 fn with_bars(text: Str, lone_cells: [Text]) -> Text {
   paragraphs = text.split_text("\n\n").map(paragraph => {
-    is_short = lone_cells.has(paragraph) and is_number_and_word(paragraph)
+    is_short = lone_cells.has(paragraph) and is_number_and_word(Piece(paragraph))
     if is_short { "{paragraph} |" } else { copy paragraph }
   })
 
