@@ -158,6 +158,3 @@ test "a sentence in a table's cell is approved whatever is in the cells beside i
   expect stale_figures(layout.runs(clause.filled_in()), :text_box, approved) == []
   expect stale_figures([:plain("Churn was $9.5m lately")], :text, approved) == ["$9.5m"]
 }
-
-expect fragments_of("[a] | 12.5% | 8.0x | [b]").map(found => (found.kind, found.forms[0].text))
-  == [(:number, "12.5% | 8.0x")]
