@@ -131,27 +131,35 @@ const stops = ascii_set(".!?)\n\u{b}")
 
 fn spelling(text: Str) -> Text { letters.spell(letters.of(text)) }
 
-fn add_fixed(text: Str, edit all: List<List<Item>>) {
-  for index, sentence in text.split_in(stops).list() {
+fn add_fixed(piece: Piece, lone_cell_ends: Set<Size>, edit all: List<List<Item>>) {
+  var end = piece.start
+  for index, sentence in piece.text.split_in(stops).list() {
     if index > 0 { all.push([]) }
     for at, cell in sentence.split_in(cell_dividers).list() {
       if at > 0 { all[all.size - 1].push(:divider) }
       wording = spelling(cell)
       if not wording.is_empty() { all[all.size - 1].push(:wording(wording)) }
     }
+
+    end += sentence.size
+    if lone_cell_ends.has(end) { all[all.size - 1].push(:divider) }
+    end += 1
   }
 }
 
-fn outlines_of(text: Str) -> List<List<Item>> {
-  var all: List<List<Item>> = [[]], from: Size = 0
-  for (start, end) in brackets(text) {
-    add_fixed(text[from..start], edit all)
-    all[all.size - 1].push(:blank(start, end + 1))
-    if text[end - 1] is '.' | '!' | '?' { all.push([]) }
-    from = end + 1
+// `lone_cell_ends` are where a table's cell ends, though no bar shows it.
+fn outlines_of(text: Str, lone_cell_ends: Set<Size> = Set()) -> List<List<Item>> {
+  var all: List<List<Item>> = [[]], last_end: Size = 0
+  for at, piece in pieces_of(text) {
+    if at > 0 {
+      all[all.size - 1].push(:blank(last_end, piece.start))
+      if text[piece.start - 2] is '.' | '!' | '?' { all.push([]) }
+    }
+
+    add_fixed(piece, lone_cell_ends, edit all)
+    last_end = piece.start + piece.text.size
   }
 
-  add_fixed(text[from..], edit all)
   all.filter(sentence => not sentence.is_empty())
 }
 
@@ -195,13 +203,15 @@ pub type Index { settings: Map<Text, Set<Setting>> = Map() }
 
 pub fn Index.new() -> Index { Index {} }
 
-pub fn Index.add(edit self, text: Str) {
+// A blank that runs past the end of a lone cell is left out, so it's never approved.
+pub fn Index.add(edit self, text: Str, lone_cell_ends: Set<Size>) {
   if not text.has('[') { return }
 
-  all = outlines_of(text)
+  all = outlines_of(text, lone_cell_ends)
   for index, sentence in all {
     for at, item in sentence {
       :blank(start, end) = item else continue
+      if lone_cell_ends.any(cell_end => start < cell_end < end) { continue }
       @settings.get_or_insert(as_written(text[start..end]), Set())
         .extend(settings_of(all, index, at))
     }

@@ -1,17 +1,17 @@
 // Cuts a template's text into the phrases that are approved wherever they stand.
 import ./blanks { Piece }
-import ./cells
+import ./cells { LoneCells }
 import ./parts
 import ./phrases { Phrase }
 
 // Each sentence is approved by itself, since a slide may use only part of a disclaimer. But one
 // that is just numbers is joined to its neighbors, or a clause numbered "5." would approve every
 // 5%.
-fn sentences_of(piece: Piece) -> List<Phrase> {
+fn sentences_of(piece: Piece, lone: LoneCells) -> List<Phrase> {
   all = parts.of(piece)
   var approved = List<Phrase>()
   for at, part in all {
-    if parts.is_loose_number(piece, all, at) or cells.is_short(piece, part) { continue }
+    if parts.is_loose_number(piece, all, at) or cells.is_short(piece, part, lone) { continue }
 
     if all[..at + 1].find_last_where(parts.has_words) is some(first) {
       approved.push(parts.phrase_of(piece, all[first..at + 1]))
@@ -26,15 +26,19 @@ fn sentences_of(piece: Piece) -> List<Phrase> {
 }
 
 // A table's cell is approved by itself too, unless it's short or just numbers, and needs its row.
-fn sentences_and_cells_of(piece: Piece) -> List<Phrase> {
-  sentences_of(piece) + cells.long_ones(piece).flat_map(cell => sentences_of(cell))
+fn sentences_and_cells_of(piece: Piece, lone: LoneCells) -> List<Phrase> {
+  sentences_of(piece, lone) + cells.long_ones(piece).flat_map(cell => sentences_of(cell, lone))
 }
 
-pub fn of(text: Str) -> List<Phrase> {
+pub fn of(text: Str, lone: LoneCells = cells.no_lone_cells) -> List<Phrase> {
   blanks.pieces_of(text).flat_map(piece => {
     trimmed = piece.whole_words()
-    approved = sentences_and_cells_of(piece).flat_map(phrase => piece.forms_of(phrase))
-    if trimmed.text == piece.text { approved } else { approved + sentences_and_cells_of(trimmed) }
+    approved = sentences_and_cells_of(piece, lone).flat_map(phrase => piece.forms_of(phrase))
+    if trimmed.text == piece.text {
+      approved
+    } else {
+      approved + sentences_and_cells_of(trimmed, lone)
+    }
   })
 }
 

@@ -1,7 +1,7 @@
 // Cuts a template's text into the numbers and the words that ties.stet ties together.
 import ./asides
 import ./blanks { Piece }
-import ./cells
+import ./cells { LoneCells }
 import ./letters
 import ./parts
 import ./phrases { Phrase }
@@ -32,7 +32,7 @@ fn cells_of(text: Str, part: List<Term>) -> List<List<Term>> {
 }
 
 // Returns the numbers that have to be tied, and the words that they can be tied to, in order.
-fn fragments_in(piece: Piece) -> List<(ties.Kind, List<Term>)> {
+fn fragments_in(piece: Piece, lone: LoneCells) -> List<(ties.Kind, List<Term>)> {
   all = parts.of(piece)
   var found = List<(ties.Kind, List<Term>)>()
   for at, part in all {
@@ -40,7 +40,7 @@ fn fragments_in(piece: Piece) -> List<(ties.Kind, List<Term>)> {
       found.push((:number, part))
     } else if parts.has_whole_words(piece, part) {
       for cell in cells_of(piece.text, part) {
-        if cells.is_short(piece, cell) {
+        if cells.is_short(piece, cell, lone) {
           found.push((:short_cell, cell))
         } else if parts.has_words(cell) {
           is_cut = cell.any(term => piece.runs_into_blank(term))
@@ -66,19 +66,22 @@ fn number_forms(numbers: List<Term>, piece: Piece) -> List<Phrase> {
   forms + [parts.phrase_of(piece, [copy numbers[..last]])]
 }
 
-pub fn of(text: Str) -> List<Fragment> {
+pub fn of(text: Str, lone: LoneCells = cells.no_lone_cells) -> List<Fragment> {
   filled = blanks.filled(text)
   passages = sentences.split_keeping_rows(filled, letters.of(filled))
   var fragments = List<Fragment>(), counted: Size = 0, cell: Size = 0
   for piece in blanks.pieces_of(text) {
-    for (kind, wording) in fragments_in(piece) {
+    for (kind, wording) in fragments_in(piece, lone) {
       is_marker = kind is :number and wording.all(term => asides.has_byte(piece.text, term.start))
       if is_marker { continue }
 
       end = piece.start + wording[0].end
       cell += filled.bytes[counted..end].count(byte => cell_dividers.has(byte))
       counted = end
-      passage = passages.partition_point(words => words[0].start < end)
+
+      // A row is one passage, even if it has a stop, as "Max. USD 45" does.
+      row_end = lone.end_of(end) else end
+      passage = passages.partition_point(words => words[0].start < row_end)
       forms = if kind is :number {
         number_forms(wording, piece)
       } else {

@@ -1,9 +1,9 @@
 // Gathers the approved standard wording from the pages of the templates.
 import ./asides
-import ./blanks { Piece }
-import ./cells
+import ./blanks
+import ./cells { LoneCells }
 import ./clauses
-import ./deck { Content, Page, Section }
+import ./deck { Page }
 import ./fragments
 import ./phrases { Phrase }
 import ./ties { Tie }
@@ -21,43 +21,30 @@ fn has_marker(phrase: Phrase) -> Bool { asides.unmarked(phrase.text) != phrase.t
 
 // Wording is approved with its footnote markers and without them. An automatic date only says when
 // the file was saved, and an add-in's tags are no wording.
-fn Wording.add(edit self, slide: Content) {
-  shown = slide.map(section => if section.area.use is :names_only {
-    []
-  } else {
-    fragments.of(section.text)
+fn Wording.add(edit self, page: Page) {
+  lone_cells = page.sections.map(section => LoneCells(section.text, page.lone_cells))
+  shown = List.filled_by(page.sections.size, at => {
+    section = page.sections[at]
+    if section.area.use is :names_only { [] } else { fragments.of(section.text, lone_cells[at]) }
   })
 
-  for at, section in slide {
+  for at, section in page.sections {
     if section.area is :field | :tag { continue }
+    (lone, earlier, later) = (lone_cells[at], shown[..at].flatten(), shown[at + 1..].flatten())
+    @phrases.append(clauses.of(section.text, lone))
+    @blanks.add(section.text, lone.ends())
+
+    unmarked = asides.unmarked(section.text)
+    @ties.append(ties.of(fragments.of(unmarked, lone.placed_in(unmarked)), earlier, later))
+
     marked = asides.unpunctuated(section.marked)
-    @phrases.append(clauses.of(section.text))
-    @blanks.add(section.text)
     @with_markers.append(clauses.of(marked).filter(phrase => has_marker(phrase)))
-    for text in [asides.unmarked(section.text), marked] {
-      @ties.append(ties.of(fragments.of(text), shown[..at].flatten(), shown[at + 1..].flatten()))
-    }
+    @ties.append(ties.of(fragments.of(marked), earlier, later))
   }
-}
-
-// Puts a bar after each short cell that has a row to itself, so that it's known for a cell.
-fn with_bars(text: Str, lone_cells: [Text]) -> Text {
-  paragraphs = text.split_text("\n\n").map(paragraph => {
-    is_short = lone_cells.has(paragraph) and cells.is_number_and_word(Piece(paragraph))
-    if is_short { "{paragraph} |" } else { copy paragraph }
-  })
-
-  paragraphs.join("\n\n")
 }
 
 pub fn of_pages(pages: [Page]) -> Wording {
   var wording = Wording {}
-  for page in pages {
-    wording.add(page.sections.map(section => Section {
-      ..section,
-      text: with_bars(section.text, page.lone_cells),
-    }))
-  }
-
+  for page in pages { wording.add(page) }
   wording
 }

@@ -224,6 +224,14 @@ test "a longer cell is approved by itself in one column too, and so is a short p
   expect stale_quotes(template, :pptx, ["Paid in 455 days or more"]) == []
 }
 
+test "a short cell in one column is one row, and no neighbor of a blank in the next" {
+  rows = ["Fees", "Max. USD 825", "[1.25%]"].map(cell => samples.row([cell]))
+  template = pptx.parse_deck(samples.presentation([rows[0] + rows[1] + rows[2]]))
+  (line, stale) =
+    each(("Max USD 825", 0), ("Max\n\nChurn of USD 825", 1), ("Max USD 825 [1.25%]", 1))
+  expect stale_quotes(template, :lines, [copy line]).size == stale
+}
+
 test "a text file's stray copy of the character that marks an aside leaves its numbers approved" {
   expect stale_in_text(
     "Stake\u{206a} | 12.5% [x]\nHolding | [y] | 13.5%\u{206b}",
