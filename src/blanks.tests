@@ -1,21 +1,6 @@
 // These tests draw a template's sentences, and a slide that fills some blanks and leaves the
 // others.
-import ./check
-import ./names { Deals }
-import ./phrases { Phrase }
-import ./plain_text
-import ./standard
-
-// The two slides differ in their titles.
-fn findings(template: Str, slide: Str) -> List<Text> {
-  outcome = check.compare(
-    plain_text.parse_deck("Falcon overview\n\n{slide}"),
-    plain_text.parse_deck("Heron overview\n\n{slide}"),
-    Deals([Phrase("Falcon")], [Phrase("Heron")]),
-    standard.of_pages(plain_text.parse_deck(template)),
-  )
-  outcome.reviews[0].leftovers.filter(found => found.kind is :figure).map(found => found.quote.text)
-}
+import ./comparing { stale_in_text }
 
 // "#" stands for the blank that has a figure, and "@" for another.
 table Clause | text: Str {
@@ -58,7 +43,8 @@ test "a blank is approved just if it's left as it was, in its own sentence" (
 ) {
   template = template_of(before, (clause, blank), after)
   other = if is_other_filled { "Olsen Inc. Class B" } else { "[name]" }
-  expect findings(template, written(clause, blank.text, other)) == []
+  kept = written(clause, blank.text, other)
+  expect stale_in_text(kept, kept, template) == []
 
   inside = blank.text[1..blank.text.size - 1]
   for slide in [
@@ -67,7 +53,7 @@ test "a blank is approved just if it's left as it was, in its own sentence" (
     written(clause, "[about {inside}]", other),
     "Churn was {blank.text} lately",
   ] {
-    expect findings(template, slide) == [copy blank.figure]
+    expect stale_in_text(slide, slide, template) == [copy blank.figure]
   }
 }
 
@@ -79,17 +65,17 @@ test "it doesn't matter where lines end, in the template or on the slide" (
   texts = [template_breaks, slide_breaks].map(
     breaks => List.filled_by(6, at => words[at] + if breaks[at] { "\n" } else { " " }).join("")
   )
-  expect findings(texts[0], texts[1]) == []
+  expect stale_in_text(texts[1], texts[1], texts[0]) == []
 }
 
 test "a blank needs the wording on both its sides, and its own signs" {
   slide = each("Discount [1.25%] applies", "Fee [1.25%] is waived", "Fee [$1.25] applies")
-  expect findings("Fee [1.25%] applies", slide).size == 1
+  expect stale_in_text(slide, slide, "Fee [1.25%] applies").size == 1
 }
 
 test "a blank in a row of its own label isn't approved in the next row" {
-  expect findings("Stake | [x] | [12.5%]", "Stake | Olsen | [12.5%]\nChurn | Olsen | [12.5%]")
-    == ["12.5%"]
+  slide = "Stake | Olsen | [12.5%]\nChurn | Olsen | [12.5%]"
+  expect stale_in_text(slide, slide, "Stake | [x] | [12.5%]") == ["12.5%"]
 }
 
 fn pieces(text: Str) -> List<(Bool, Text, Bool)> {

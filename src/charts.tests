@@ -1,11 +1,8 @@
 // These tests compare two charts whose numbers are stored as PowerPoint stores them.
-import ./check
+import ./comparing
 import ./deck { Page }
-import ./names { Deals }
-import ./phrases { Phrase }
 import ./pptx
 import ./samples { Part }
-import ./standard { Wording }
 
 // The element that holds a series' numbers.
 table Values | tag: Str {
@@ -37,9 +34,7 @@ fn Values.chart(self, client: Str, stored: [Text]) -> List<Page> {
 }
 
 fn Values.stale_figures(self, old_values: [Text], new_values: [Text]) -> List<Text> {
-  deals = Deals([Phrase("Falcon")], [Phrase("Heron")])
-  outcome =
-    check.compare(@chart("Falcon", old_values), @chart("Heron", new_values), deals, Wording {})
+  outcome = comparing.outcome(@chart("Northwind", old_values), @chart("Bluepeak", new_values))
   outcome.reviews[0].leftovers.map(found => found.quote.text)
 }
 

@@ -1,12 +1,7 @@
 // These tests put raised footnote markers anywhere in two slides and a template. The figures that
 // are reported have to be just those that are reported without them.
-import ./check
-import ./deck { Page }
-import ./names { Deals }
-import ./phrases { Phrase }
-import ./pptx
+import ./comparing { stale_in_pptx }
 import ./samples { Run }
-import ./standard
 
 // "^" marks each place where a marker may stand. A line is a paragraph, or a row if it has a bar.
 // One at its end only says that it's a row.
@@ -61,8 +56,7 @@ fn Marked.xml(self) -> Text {
     cells.push(samples.rich_text(runs))
   }
 
-  if not @line.text.has('|') { return cells[0] }
-  "<a:tr>{cells.map(cell => "<a:tc><a:txBody>{cell}</a:txBody></a:tc>").join("")}</a:tr>"
+  if @line.text.has('|') { samples.rich_row(cells) } else { cells[0] }
 }
 
 fn with_markers(lines: [Marked], markers: [Marker?; 6] = [none; 6]) -> List<Marked> {
@@ -71,38 +65,24 @@ fn with_markers(lines: [Marked], markers: [Marker?; 6] = [none; 6]) -> List<Mark
 
 fn xml_of(lines: [Marked]) -> Text { lines.map(line => line.xml()).join("") }
 
-fn pages(xml: Str) -> List<Page> { pptx.parse_deck(samples.presentation([xml])) }
-
-fn stale_in(old_xml: Str, new_xml: Str, template: Str) -> List<Text> {
-  outcome = check.compare(
-    pages(samples.paragraph("Falcon overview") + old_xml),
-    pages(samples.paragraph("Heron overview") + new_xml),
-    Deals([Phrase("Falcon")], [Phrase("Heron")]),
-    standard.of_pages(pages(template)),
-  )
-  outcome.reviews[0].leftovers.filter(found => found.kind is :figure).map(found => found.quote.text)
-}
-
-fn stale_figures(old_lines: [Marked], new_lines: [Marked], template: [Marked]) -> List<Text> {
-  stale_in(xml_of(old_lines), xml_of(new_lines), xml_of(template))
-}
-
 test "raised markers never change which figures are reported" (
   lines: Lines,
   old_markers: [Marker?; 6],
   template: Lines,
 ) {
-  expect stale_figures(with_markers(lines, old_markers), lines, template)
-    == stale_figures(with_markers(lines), with_markers(lines), with_markers(template))
+  plain = xml_of(with_markers(lines))
+  expect stale_in_pptx(xml_of(with_markers(lines, old_markers)), xml_of(lines), xml_of(template))
+    == stale_in_pptx(plain, plain, xml_of(with_markers(template)))
 }
 
 test "nor do they change a slide's title" (lines: Lines) {
-  expect pages(xml_of(lines))[0].title() == pages(xml_of(with_markers(lines)))[0].title()
+  expect samples.slide(xml_of(lines))[0].title()
+    == samples.slide(xml_of(with_markers(lines)))[0].title()
 }
 
 test "a raised currency sign is no marker" {
   amount = samples.rich_text([:raised("$"), :plain("45")])
-  expect pages(amount)[0].title() == "$45"
+  expect samples.slide(amount)[0].title() == "$45"
 }
 
 test "a template's marker approves itself where it's typed, and no figure with its digits" {
@@ -115,11 +95,11 @@ test "a template's marker approves itself where it's typed, and no figure with i
   )
   (before, some(after)) = wording.cut('^') else panic("there's no marker")
   template = samples.rich_text([:plain(before), :raised(marker), :plain(after)])
-  expect stale_in(samples.paragraph(slide), samples.paragraph(slide), template).size == stale
+  expect stale_in_pptx(samples.paragraph(slide), samples.paragraph(slide), template).size == stale
 }
 
 test "a slide's marker doesn't stand for a template's figure" {
   slide = samples.rich_text([:plain("Churn of 25.5% and growth"), :raised("2")])
-  expect stale_in(slide, slide, samples.paragraph("Churn of 25.5% and growth 2%")) == ["25.5%"]
-  expect stale_in(slide, slide, samples.paragraph("Churn of 25.5% and growth (2)")) == []
+  expect stale_in_pptx(slide, slide, samples.paragraph("Churn of 25.5% and growth 2%")) == ["25.5%"]
+  expect stale_in_pptx(slide, slide, samples.paragraph("Churn of 25.5% and growth (2)")) == []
 }

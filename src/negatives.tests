@@ -1,20 +1,5 @@
 // These tests draw figures with and without parentheses, which should make no difference.
-import ./check
-import ./names { Deals }
-import ./phrases { Phrase }
-import ./plain_text
-import ./standard
-
-// The two slides differ in their titles too.
-fn stale_figures(old_line: Str, new_line: Str, template: Str = "") -> List<Text> {
-  outcome = check.compare(
-    plain_text.parse_deck("Northwind overview\n{old_line}"),
-    plain_text.parse_deck("Bluepeak overview\n{new_line}"),
-    Deals([Phrase("Northwind")], [Phrase("Bluepeak")]),
-    standard.of_pages(plain_text.parse_deck(template)),
-  )
-  outcome.reviews[0].leftovers.filter(found => found.kind is :figure).map(found => found.quote.text)
-}
+import ./comparing { stale_in_text }
 
 table Dollar | text: Str {
   sign       | "$"
@@ -71,10 +56,10 @@ test "parentheses neither hide a dollar amount nor part it from its unit" (
   if amount == (Amount { dollar: :padded, number: :like_year, scale: :nothing }) { return }
 
   old_line = amount.written(old_form, amount.scale.text)
-  [quote] = stale_figures(old_line, amount.written(form, amount.scale.text)) else panic("missed")
+  [quote] = stale_in_text(old_line, amount.written(form, amount.scale.text)) else panic("missed")
   expect quote.contains(amount.number.text.trim_prefix("."))
   expect quote.contains(amount.scale.text) and quote.count("(") == quote.count(")")
-  expect stale_figures(old_line, amount.written(form, amount.scale.other)) == []
+  expect stale_in_text(old_line, amount.written(form, amount.scale.other)) == []
 }
 
 test "an approved amount isn't stale in any form, even if its unit is a blank" (
@@ -82,8 +67,8 @@ test "an approved amount isn't stale in any form, even if its unit is a blank" (
   form: Form,
 ) {
   line = amount.written(form, " million")
-  expect stale_figures(line, line, line) == []
-  expect stale_figures(line, line, amount.written(form, " [unit]")) == []
+  expect stale_in_text(line, line, line) == []
+  expect stale_in_text(line, line, amount.written(form, " [unit]")) == []
 }
 
 // "#" stands for a number of two digits.
@@ -109,7 +94,7 @@ test "a row's cells are stale whatever their signs, and are quoted with whole pa
   figures = written(cells).join(if has_tabs { "\t" } else { " | " })
   row = "Capex{if has_tabs { "\t" } else { " | " }}{figures}"
   quote = if cells is [cell] { cell.alone.replace("#", "41") } else { figures.replace("\t", " ") }
-  expect stale_figures(row, row) == [quote]
+  expect stale_in_text(row, row) == [quote]
 }
 
 test "a template's row approves its cells whatever their signs, and wherever its blanks are" (
@@ -125,7 +110,7 @@ test "a template's row approves its cells whatever their signs, and wherever its
   layout = if is_label_first { "Capex | #" } else { "– | # | Capex" }
   slide = layout.replace("#", row.join(" | "))
   approved = "Terms\n{layout.replace("#", template.join(" | "))}\nUnaudited"
-  expect stale_figures(slide, slide, approved) == []
+  expect stale_in_text(slide, slide, approved) == []
 }
 
 test "any other small number in parentheses is a marker, and a year or a period is no figure" {
@@ -143,7 +128,7 @@ test "any other small number in parentheses is a marker, and a year or a period 
     "Sales in USD (FY24)",
     "Sales in USD (2024 prices)",
   )
-  expect stale_figures(line, line) == []
+  expect stale_in_text(line, line) == []
 }
 
 test "a figure is quoted without a marker beside it, or words that share its parentheses" {
@@ -158,11 +143,11 @@ test "a figure is quoted without a marker beside it, or words that share its par
     ("Loss\t$(412.5)\tB+", "$(412.5)"),
     ("Margin | (-1.5%) | (−2.5%)", "(-1.5%) | (−2.5%)"),
   )
-  expect stale_figures(line, line) == [copy quote]
+  expect stale_in_text(line, line) == [copy quote]
 }
 
 test "a row is read though a currency stands before the letters in a figure's parentheses" {
   row = "Loss | 10 | 20 | 30 | $(R500m)"
-  expect stale_figures(row, row) == ["10 | 20 | 30", "$(R500m)"]
-  expect stale_figures(row, row, row) == []
+  expect stale_in_text(row, row) == ["10 | 20 | 30", "$(R500m)"]
+  expect stale_in_text(row, row, row) == []
 }

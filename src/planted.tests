@@ -1,10 +1,8 @@
 // These tests plant one detail in two drawn presentations, and expect exactly what NOTES.md says.
 import ./check { Leftover }
+import ./comparing
 import ./deck { Area }
-import ./names { Deals }
-import ./phrases { Phrase }
 import ./plain_text
-import ./standard { Wording }
 
 // Slides that share no words, so that a copy's ancestor is never in doubt.
 table Topic | text: Str {
@@ -41,11 +39,9 @@ fn deck_text(is_new: Bool, noise: Noise, holder: Topic, detail: Str) -> Text {
 
 // Also checks that each finding is on the right slide, and is traced to where it was planted.
 fn Planting.findings(self, old_line: Str, new_line: Str) -> List<Leftover> {
-  outcome = check.compare(
+  outcome = comparing.outcome(
     plain_text.parse_deck(deck_text(false, @noise, @source, "{@source_part.heading}{old_line}")),
     plain_text.parse_deck(deck_text(true, @noise, @target, "{@target_part.heading}{new_line}")),
-    Deals([Phrase("Northwind")], [Phrase("Bluepeak")]),
-    Wording {},
   )
 
   found = outcome.reviews[Topic.all.size - 1 - Int(@target)].leftovers

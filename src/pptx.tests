@@ -58,8 +58,7 @@ test "a slide says the same wherever it's moved, though its number changes" {
 }
 
 test "a table is read by rows, and a fallback isn't read twice" {
-  cells = [paragraph("Net") + paragraph("sales"), paragraph("412")]
-  row = "<a:tr>{cells.map(cell => "<a:tc><a:txBody>{cell}</a:txBody></a:tc>").join("")}</a:tr>"
+  row = samples.rich_row([paragraph("Net") + paragraph("sales"), paragraph("412")])
   expect sections(presentation(["<mc:Choice>{row}</mc:Choice><mc:Fallback>{row}</mc:Fallback>"]))
     == ["slide 1, text: Net\u{b}\u{b}sales | 412"]
 }

@@ -1,5 +1,7 @@
 // Builds small Office documents for tests.
 import crc
+import ./deck { Page }
+import ./pptx
 
 pub data Part { name: Text, contents: List<u8> }
 
@@ -48,10 +50,13 @@ pub fn links(name: Str, targets: [(Str, Str)]) -> Part {
 
 pub fn paragraph(text: Str) -> Text { "<a:p><a:r><a:t>{text}</a:t></a:r></a:p>" }
 
-// A table's row, whose cells each have one paragraph.
-pub fn row(cells: [Str]) -> Text {
-  "<a:tr>{cells.map(cell => "<a:tc><a:txBody>{paragraph(cell)}</a:txBody></a:tc>").join("")}</a:tr>"
+// A table's row, whose cells hold these paragraphs.
+pub fn rich_row(cells: [Text]) -> Text {
+  "<a:tr>{cells.map(cell => "<a:tc><a:txBody>{cell}</a:txBody></a:tc>").join("")}</a:tr>"
 }
+
+// A table's row, whose cells each have one paragraph.
+pub fn row(cells: [Str]) -> Text { rich_row(cells.map(cell => paragraph(cell))) }
 
 // A piece of a paragraph.
 pub type Run = plain(Text) | raised(Text) | lowered(Text) | line_break | slide_number(Size)
@@ -98,9 +103,12 @@ pub fn presentation(slides: [Str], other_parts: [Part] = []) -> List<u8> {
     links("ppt/_rels/main.xml.rels", names.map(name => ("slide", name[..]))),
   ]
 
-  for index, slide in slides {
-    parts.push(Part("ppt/{names[index]}", "<p:sld>{slide}</p:sld>"))
+  for index, xml in slides {
+    parts.push(Part("ppt/{names[index]}", "<p:sld>{xml}</p:sld>"))
   }
 
   archive(parts.filter(file => not other_parts.any(other => other.name == file.name)) + other_parts)
 }
+
+// Reads a presentation of just this slide.
+pub fn slide(xml: Str) -> List<Page> { pptx.parse_deck(presentation([xml])) }

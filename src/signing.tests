@@ -1,13 +1,11 @@
 // Skips slides of drawn drafts and signs them off, and compares the reports with a model that only
 // sees reports' text.
 import random
+import ./comparing
 import ./deck { Page }
-import ./names { Deals }
-import ./phrases { Phrase }
 import ./plain_text
 import ./report
 import ./skipping { TitleStart }
-import ./standard { Wording }
 
 // So few slides that findings often have copies, in one draft and across drafts.
 table Slide | text: Str {
@@ -59,8 +57,7 @@ fn pages_of(slides: [Slide]) -> List<Page> {
 }
 
 fn draft_of(old_slides: [Slide], slides: [Slide], files: [Text], skips: [Skip] = []) -> Draft {
-  deals = Deals([Phrase("Northwind")], [Phrase("Bluepeak")])
-  outcome = check.compare(pages_of(old_slides), pages_of(slides), deals, Wording {})
+  outcome = comparing.outcome(pages_of(old_slides), pages_of(slides))
   starts = skips.map(skip => TitleStart(skip.text))
   Draft(skipping.apply(outcome, pages_of(slides), starts), files.map(text => marks.parse(text)))
 }

@@ -1,8 +1,6 @@
 // These tests draw a file of approved wording, and a slide that uses one of its sentences.
-import ./check
-import ./names { Deals }
+import ./comparing
 import ./plain_text
-import ./pptx
 import ./samples { Run }
 
 // Each has a figure that's stale unless it's approved. "^" stands for a footnote marker.
@@ -71,14 +69,12 @@ fn Format.pages(self, paragraphs: [List<Run>]) -> List<Page> {
       text = paragraphs.map(runs => samples.unformatted(runs)).join("\n").replace("&#10;", "\n")
       plain_text.parse_deck(text)
     }
-    :text_box => pptx.parse_deck(samples.presentation([xml]))
-    :table_cell => pptx.parse_deck(samples.presentation([
-      "<a:tr><a:tc><a:txBody>{xml}</a:txBody></a:tc></a:tr>",
-    ]))
+    :text_box => samples.slide(xml)
+    :table_cell => samples.slide(samples.rich_row([xml]))
   }
 }
 
-fn approved_file(entries: [Entry], format: Format) -> Wording {
+fn approved_file(entries: [Entry], format: Format) -> List<Page> {
   var paragraphs = List<List<Run>>(), runs = List<Run>()
   for entry in entries {
     runs.push(:plain(entry.numbering.text))
@@ -87,20 +83,19 @@ fn approved_file(entries: [Entry], format: Format) -> Wording {
     if entry.ends_paragraph { paragraphs.push(replace(edit runs, [])) }
   }
 
-  of_pages(format.pages(paragraphs + [runs]))
+  format.pages(paragraphs + [runs])
 }
 
 // The two presentations have the same paragraph under different titles.
-fn stale_figures(runs: List<Run>, format: Format, approved: Wording) -> List<Text> {
-  old_pages = format.pages([[:plain("Terms for Falcon:")], runs])
-  new_pages = format.pages([[:plain("Terms for Heron:")], runs])
-  deals = Deals([Phrase("Falcon")], [Phrase("Heron")])
-  check.compare(old_pages, new_pages, deals, approved).reviews[0].leftovers
-    .filter(found => found.kind is :figure)
-    .map(found => found.quote.text)
+fn Format.stale_figures(self, runs: List<Run>, template: [Page] = []) -> List<Text> {
+  comparing.stale_figures(
+    @pages([[:plain("Terms for Northwind:")], runs]),
+    @pages([[:plain("Terms for Bluepeak:")], runs]),
+    template,
+  )
 }
 
-fn Clause.filled_in(self) -> Text { @text.replace("[Client]", "Bluepeak").replace("[s]", "s") }
+fn Clause.filled_in(self) -> Text { @text.replace("[Client]", "Olsen").replace("[s]", "s") }
 
 test "an approved sentence has no stale figure, however either file is laid out" (
   before: Entries,
@@ -112,26 +107,24 @@ test "an approved sentence has no stale figure, however either file is laid out"
 ) {
   runs = layout.runs(used.clause.filled_in())
   approved = approved_file([before, [used], after].flatten(), file_format)
-  expect stale_figures(runs, slide_format, Wording {})
-    .any(found => used.clause.figure.starts_with(found))
-  expect stale_figures(runs, slide_format, approved) == []
+  expect slide_format.stale_figures(runs).any(found => used.clause.figure.starts_with(found))
+  expect slide_format.stale_figures(runs, approved) == []
 }
 
 test "approval doesn't hide the same figure in other wording" (entries: Entries, format: Format) {
   figure = each("5%", each(Clause.all).figure)
   approved = approved_file(entries, format)
-  expect stale_figures([:plain("Churn was {figure} lately")], :text, approved) == [copy figure]
+  expect Format.text.stale_figures([:plain("Churn was {figure} lately")], approved) == [copy figure]
 }
 
 test "a template's automatic date isn't approved" {
   date = "<a:p><a:fld type='datetime4'><a:t>March 2024</a:t></a:fld></a:p>"
-  expect of_pages(pptx.parse_deck(samples.presentation([date]))) == Wording {}
+  expect of_pages(samples.slide(date)) == Wording {}
 }
 
 test "a sentence is approved by itself though it shares a table's row" {
-  approved =
-    of_pages(plain_text.parse_deck("Fees{each(" | ", "\t", "\u{b}")}Our fee is 1.25% of value"))
-  expect stale_figures([:plain("Our fee is 1.25% of value")], :text, approved) == []
+  approved = plain_text.parse_deck("Fees{each(" | ", "\t", "\u{b}")}Our fee is 1.25% of value")
+  expect Format.text.stale_figures([:plain("Our fee is 1.25% of value")], approved) == []
 }
 
 // What a table of clauses may have beside one.
@@ -153,8 +146,7 @@ test "a sentence in a table's cell is approved whatever is in the cells beside i
   heading: List<Run> = if has_heading { [:plain("Terms"), :line_break] } else { [] }
   wording = heading + layout.runs(clause.text)
   cells = [samples.paragraph(left.text), samples.rich_text(wording), samples.paragraph(right.text)]
-  row = cells.map(cell => "<a:tc><a:txBody>{cell}</a:txBody></a:tc>").join("")
-  approved = of_pages(pptx.parse_deck(samples.presentation(["<a:tr>{row}</a:tr>"])))
-  expect stale_figures(layout.runs(clause.filled_in()), :text_box, approved) == []
-  expect stale_figures([:plain("Churn was $9.5m lately")], :text, approved) == ["$9.5m"]
+  approved = samples.slide(samples.rich_row(cells))
+  expect Format.text_box.stale_figures(layout.runs(clause.filled_in()), approved) == []
+  expect Format.text.stale_figures([:plain("Churn was $9.5m lately")], approved) == ["$9.5m"]
 }

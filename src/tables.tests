@@ -1,9 +1,6 @@
 // These tests draw a financial table in which every cell was edited but one, which has to be found.
-import ./check
-import ./names { Deals }
-import ./phrases { Phrase }
+import ./comparing
 import ./plain_text
-import ./standard
 
 const labels = ["Revenue", "Gross profit", "EBITDA", "Net income", "Capex", "Dividends"]
 
@@ -28,11 +25,10 @@ fn Table.slide(self, client: Str, digit: Int) -> Text {
 // The old table is on slide 2, after a slide that discusses it in many of the same words.
 fn check_kept_cell_is_found(drawn: Table, new_slide: Str, template: Str = "") {
   commentary = "Financial commentary\nRevenue, gross profit and EBITDA rose on dairy prices"
-  outcome = check.compare(
+  outcome = comparing.outcome(
     plain_text.parse_deck("{commentary}\n---\n{drawn.slide("Northwind", 1)}"),
     plain_text.parse_deck(new_slide),
-    Deals([Phrase("Northwind")], [Phrase("Bluepeak")]),
-    standard.of_pages(plain_text.parse_deck(template)),
+    plain_text.parse_deck(template),
   )
 
   review = outcome.reviews[0]

@@ -1,13 +1,10 @@
 // These tests draw a template whose numbers have little wording beside them, and a slide that uses
 // some of it. A number has to be approved where the template has it, and nowhere else.
-import ./check
+import ./comparing
 import ./deck { Page, Quote }
-import ./names { Deals }
-import ./phrases { Phrase }
 import ./plain_text
 import ./pptx
 import ./samples { Part }
-import ./standard
 
 table Line       | text: Str                              | figure: Str {
   between_blanks | "Stake | [a] | 12.5% | [b]"            | "12.5%"
@@ -47,24 +44,23 @@ fn Format.pages(self, lines: [Text]) -> List<Page> {
   match self {
     :lines => plain_text.parse_deck(lines.join("\n"))
     :paragraphs => plain_text.parse_deck(lines.join("\n\n"))
-    :pptx =>
-      pptx.parse_deck(samples.presentation([lines.map(line => row_or_paragraph(line)).join("")]))
+    :pptx => samples.slide(lines.map(line => row_or_paragraph(line)).join(""))
   }
 }
 
-// The two presentations differ in their titles.
-fn stale_quotes(template: List<Page>, format: Format, lines: List<Text>) -> List<Quote> {
-  outcome = check.compare(
-    format.pages(["Terms for Falcon:"] + lines),
-    format.pages(["Terms for Heron:"] + lines),
-    Deals([Phrase("Falcon")], [Phrase("Heron")]),
-    standard.of_pages(template),
+// The two presentations have the same lines under different titles.
+fn Format.stale_quotes(self, lines: List<Text>, template: [Page]) -> List<Quote> {
+  comparing.stale_quotes(
+    @pages(["Terms for Northwind:"] + lines),
+    @pages(["Terms for Bluepeak:"] + lines),
+    template,
   )
-  outcome.reviews[0].leftovers.filter(found => found.kind is :figure).map(found => found.quote)
 }
 
-fn stale_in_text(template: Str, slide: Str) -> List<Text> {
-  stale_quotes(plain_text.parse_deck(template), :lines, [copy slide]).map(quote => quote.context)
+// Returns the line of each stale figure.
+fn stale_lines(template: Str, slide: Str) -> List<Text> {
+  Format.lines.stale_quotes([copy slide], plain_text.parse_deck(template))
+    .map(quote => quote.context)
 }
 
 data Use { line: Line, first: Filling, second: Filling }
@@ -91,52 +87,52 @@ test "a template's number is approved in its own row or sentence, and not beside
   template = template_format.pages(if is_reversed { all.reversed() } else { all })
   stale: Text = "Churn was {other.figure} lately."
   lines = before.map(used => used.text()) + [copy stale] + after.map(used => used.text())
-  expect stale_quotes(template, format, lines).map(quote => quote.context) == [stale]
+  expect format.stale_quotes(lines, template).map(quote => quote.context) == [stale]
 }
 
 test "the nearest words approve a number anywhere in their row or sentence" {
   template = "Terms | Stake | [x] | 12.5% | [y] | Voting | Listed"
-  expect stale_in_text(template, each("12.5% is our stake", "Voting | Inc. Ltd | 12.5%")) == []
+  expect stale_lines(template, each("12.5% is our stake", "Voting | Inc. Ltd | 12.5%")) == []
 
   slide =
     each("Terms | 12.5% | Listed", "Stake | 9\nnet margin | 12.5%", "Stake in Olsen\nChurn 12.5%")
-  expect stale_in_text(template, slide).any(line => line.contains("12.5%"))
+  expect stale_lines(template, slide).any(line => line.contains("12.5%"))
 }
 
 test "a sentence that has ended approves nothing in the next" {
   start =
     each("pays by card. ", "pays by card\n", "pays by June.\n", "pays by June 275. ", "pays by\n\n")
-  expect stale_in_text("[Client] pays by [month] 275.", "Olsen {start}Staff: 275").size == 1
-  expect stale_in_text("[Client] pays by [month] 275.", "Olsen pays by June. It has 275").size == 1
+  expect stale_lines("[Client] pays by [month] 275.", "Olsen {start}Staff: 275").size == 1
+  expect stale_lines("[Client] pays by [month] 275.", "Olsen pays by June. It has 275").size == 1
 }
 
 test "a number with no words in its sentence needs the nearest on its slide" {
   template = "Fees\n\nMinimum retainer\n\n[currency] 275 [period]\n\nPaid ahead"
   (words, is_approved) =
     each(("Minimum retainer", true), ("Notes: Paid ahead", true), ("Fees", false))
-  expect stale_in_text(template, "EUR 275 yearly\nOther terms\n{words}").is_empty() == is_approved
-  expect stale_in_text("[currency] 275\nNotes: Minimum retainer\nPaid ahead", "EUR 275\n{words}")
+  expect stale_lines(template, "EUR 275 yearly\nOther terms\n{words}").is_empty() == is_approved
+  expect stale_lines("[currency] 275\nNotes: Minimum retainer\nPaid ahead", "EUR 275\n{words}")
       .is_empty()
     == (words == "Minimum retainer")
 }
 
 test "a number with no words at all approves nothing" {
-  expect stale_in_text(each("12.5%", "[x] 12.5% [y]", "[x] | 12.5%"), "Churn 12.5%")
+  expect stale_lines(each("12.5%", "[x] 12.5% [y]", "[x] | 12.5%"), "Churn 12.5%")
     == ["Churn 12.5%"]
 }
 
 test "a longer cell is approved by itself" {
-  expect stale_in_text("Notice | 45 business {each("days", "day[s]")}", "Paid in 45 business days")
+  expect stale_lines("Notice | 45 business {each("days", "day[s]")}", "Paid in 45 business days")
     == []
 }
 
 test "a cell is approved with its row's label, past other cells like it" {
-  expect stale_in_text("Notice | 30 days | 45 days", "Notice is 45 days") == []
+  expect stale_lines("Notice | 30 days | 45 days", "Notice is 45 days") == []
 }
 
 test "a blank that completes a number leaves the fixed wording approved" {
-  expect stale_in_text("Retainer | [currency] 275 [unit]", "Retainer | USD 275 million") == []
-  expect stale_in_text("Our fee is 1.25% until 20[yy]", "Our fee is 1.25% until 2027") == []
+  expect stale_lines("Retainer | [currency] 275 [unit]", "Retainer | USD 275 million") == []
+  expect stale_lines("Our fee is 1.25% until 20[yy]", "Our fee is 1.25% until 2027") == []
 }
 
 // "~" marks each place where a blank may start or end.
@@ -164,17 +160,17 @@ test "wherever a clause's blanks are, only what fills them can be stale" (
 
   numbers =
     ["275", "325", "8.25", "1.25", "175", "415", "365"].filter(number => fixed.contains(number))
-  found = stale_quotes(plain_text.parse_deck(template), :lines, [clause.text.replace("~", "")])
+  found = Format.lines.stale_quotes([clause.text.replace("~", "")], plain_text.parse_deck(template))
   expect found.filter(quote => numbers.any(number => quote.text.contains(number))) == []
 }
 
 test "a number that begins a sentence isn't tied to the blank that ends the last" {
-  expect stale_in_text("Paid to “[name].” 365\nDays of notice apply", "365 Days of notice apply")
+  expect stale_lines("Paid to “[name].” 365\nDays of notice apply", "365 Days of notice apply")
     == []
 }
 
 test "a number is approved though the only word near it runs into a blank" {
-  expect stale_in_text("275\n\nAdvisor[s]", "275\n\nAdvisors") == []
+  expect stale_lines("275\n\nAdvisor[s]", "275\n\nAdvisors") == []
 }
 
 table Term | label: Str      | cell: Str {
@@ -211,29 +207,29 @@ test "a short cell is approved in its table and nowhere else, whatever the table
   )
 
   rows = terms.flat_map(term => [term.label, term.cell]).chunks(width).map(row => row.join(" | "))
-  expect stale_quotes(template, :pptx, rows) == []
+  expect Format.pptx.stale_quotes(rows, template) == []
   for term in terms {
     stale: Text = "Churn was {term.cell} lately."
-    expect stale_quotes(template, :pptx, [copy stale]).map(quote => quote.context) == [stale]
+    expect Format.pptx.stale_quotes([copy stale], template).map(quote => quote.context) == [stale]
   }
 }
 
 test "a longer cell is approved by itself in one column too, and so is a short paragraph" {
   xml = each(samples.row(["455 days or more"]), samples.paragraph("455 days"))
-  template = pptx.parse_deck(samples.presentation([samples.row(["Notice period"]) + xml]))
-  expect stale_quotes(template, :pptx, ["Paid in 455 days or more"]) == []
+  template = samples.slide(samples.row(["Notice period"]) + xml)
+  expect Format.pptx.stale_quotes(["Paid in 455 days or more"], template) == []
 }
 
 test "a short cell in one column is one row, and no neighbor of a blank in the next" {
   rows = ["Fees", "Max. USD 825", "[1.25%]"].map(cell => samples.row([cell]))
-  template = pptx.parse_deck(samples.presentation([rows[0] + rows[1] + rows[2]]))
+  template = samples.slide(rows[0] + rows[1] + rows[2])
   (line, stale) =
     each(("Max USD 825", 0), ("Max\n\nChurn of USD 825", 1), ("Max USD 825 [1.25%]", 1))
-  expect stale_quotes(template, :lines, [copy line]).size == stale
+  expect Format.lines.stale_quotes([copy line], template).size == stale
 }
 
 test "a text file's stray copy of the character that marks an aside leaves its numbers approved" {
-  expect stale_in_text(
+  expect stale_lines(
     "Stake\u{206a} | 12.5% [x]\nHolding | [y] | 13.5%\u{206b}",
     "Holding | a | 13.5%",
   ) == []

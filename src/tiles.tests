@@ -1,12 +1,9 @@
 // These tests draw a slide of key figures, each a number above a caption, and a copy of it.
 import ./check { Leftover }
+import ./comparing
 import ./deck { Page }
-import ./names { Deals }
-import ./phrases { Phrase }
 import ./plain_text
-import ./pptx
 import ./samples
-import ./standard { Wording }
 
 // Few numbers, so that they often recur and count up.
 table Number | text: Str | value: Int {
@@ -19,12 +16,12 @@ table Number | text: Str | value: Int {
 }
 
 // The old and the new slide write each caption in their own way.
-table Caption | old_form: Str    | new_form: Str    | is_words: Bool {
-  plants      | "Plants"         | "plants"         | true
-  longer      | "Plants. Leased" | "Plants. Leased" | true
-  renamed     | "Falcon offices" | "Heron Offices"  | true
-  period      | "FY24"           | "FY24"           | false
-  years       | "2023A | 2024E"  | "2023A | 2024E"  | false
+table Caption | old_form: Str       | new_form: Str      | is_words: Bool {
+  plants      | "Plants"            | "plants"           | true
+  longer      | "Plants. Leased"    | "Plants. Leased"   | true
+  renamed     | "Northwind offices" | "Bluepeak Offices" | true
+  period      | "FY24"              | "FY24"             | false
+  years       | "2023A | 2024E"     | "2023A | 2024E"    | false
 }
 
 data Drawn { number: Number, caption: Caption }
@@ -33,12 +30,11 @@ type Row = List<Drawn> where it.size <= 3
 
 fn pages(paragraphs: [Str], is_pptx: Bool) -> List<Page> {
   if not is_pptx { return plain_text.parse_deck(paragraphs.join("\n\n")) }
-  pptx.parse_deck(samples.presentation([paragraphs.map(text => samples.paragraph(text)).join("")]))
+  samples.slide(paragraphs.map(text => samples.paragraph(text)).join(""))
 }
 
 fn leftovers(old_pages: [Page], new_pages: [Page]) -> List<Leftover> {
-  deals = Deals([Phrase("Falcon")], [Phrase("Heron")])
-  check.compare(old_pages, new_pages, deals, Wording {}).reviews[0].leftovers
+  comparing.outcome(old_pages, new_pages).reviews[0].leftovers
 }
 
 test "a small number is stale just if the ancestor has it above the same caption" (
@@ -52,8 +48,8 @@ test "a small number is stale just if the ancestor has it above the same caption
     if is_kept[at] { new_tiles.push(tile) }
   }
 
-  var old_text: List<Str> = ["Falcon company overview"]
-  var new_text: List<Str> = ["Heron company overview"]
+  var old_text: List<Str> = ["Northwind company overview"]
+  var new_text: List<Str> = ["Bluepeak company overview"]
   for tile in old_tiles { old_text.extend([tile.number.text, tile.caption.old_form]) }
   for tile in new_tiles { new_text.extend([tile.number.text, tile.caption.new_form]) }
 
@@ -75,8 +71,8 @@ test "a small number is stale just if the ancestor has it above the same caption
 // Slide 1 is the same in both presentations, apart from its "#", which is the client.
 fn findings(slide: Str) -> List<Leftover> {
   leftovers(
-    plain_text.parse_deck(slide.replace("#", "Falcon")),
-    plain_text.parse_deck(slide.replace("#", "Heron")),
+    plain_text.parse_deck(slide.replace("#", "Northwind")),
+    plain_text.parse_deck(slide.replace("#", "Bluepeak")),
   )
 }
 
@@ -109,7 +105,8 @@ test "a number that isn't a slide's key figure isn't reported" {
 
 test "only the slide's ancestor counts" {
   old_pages = plain_text.parse_deck(
-    "Falcon company overview\n---\nOvens, mixers, freezers, boilers\n\n14\n\nPlants"
+    "Northwind company overview\n---\nOvens, mixers, freezers, boilers\n\n14\n\nPlants"
   )
-  expect leftovers(old_pages, plain_text.parse_deck("Heron company overview\n\n14\n\nPlants")) == []
+  expect leftovers(old_pages, plain_text.parse_deck("Bluepeak company overview\n\n14\n\nPlants"))
+    == []
 }

@@ -1,12 +1,9 @@
 // These tests put what can't be searched in a presentation, and read the report's last lines.
-import ./check
-import ./names { Deals }
-import ./phrases { Phrase }
+import ./comparing
 import ./pptx
 import ./report
 import ./samples { Part, links, paragraph }
 import ./signing { Draft }
-import ./standard { Wording }
 
 // The parts that can refer to something, in the order of the findings.
 table Holder   | path: Str  | place: Str {
@@ -94,14 +91,12 @@ fn presentation_with(items: [(Holder, Item)]) -> List<u8> {
 }
 
 fn report_lines(old_file: [u8], new_file: [u8]) -> List<Text> {
-  old_pages = pptx.parse_deck(old_file)
-  deals = Deals([Phrase("Falcon")], [Phrase("Heron")])
-  outcome = check.compare(old_pages, pptx.parse_deck(new_file), deals, Wording {})
+  outcome = comparing.outcome(pptx.parse_deck(old_file), pptx.parse_deck(new_file))
   report.render(Draft(outcome, []), show_signed: false).lines().map(line => copy line)
 }
 
 // The old presentation lacks the old name, so each report begins with this.
-const warning = "Check the spelling of \"Falcon\", which isn't in the old presentation."
+const warning = "Check the spelling of \"Northwind\", which isn't in the old presentation."
 
 test "the report lists just what wasn't read in the new presentation" (
   old_items: List<(Holder, Item)>,
@@ -125,7 +120,7 @@ test "the report lists just what wasn't read in the new presentation" (
 
 test "a picture is noted in a theme, and in a shape that has no link" {
   bytes = samples.presentation(
-    [paragraph("Heron") + each("<p:pic/>", "<p:bg><a:blip/></p:bg>")],
+    [paragraph("Bluepeak") + each("<p:pic/>", "<p:bg><a:blip/></p:bg>")],
     [
       links("ppt/_rels/main.xml.rels", [("slide", "slides/1.xml"), ("theme", "theme.xml")]),
       Part("ppt/theme.xml", "<a:theme/>"),
@@ -155,7 +150,7 @@ test "each slide that's in the file but not on the slide list is counted" (
 
   parts.push(links("ppt/_rels/main.xml.rels", targets.map(target => ("slide", target[..]))))
   parts.push(links("ppt/slides/_rels/1.xml.rels", []))
-  bytes = samples.presentation([paragraph("Heron")], parts)
+  bytes = samples.presentation([paragraph("Bluepeak")], parts)
   lines: List<Text> = match removals.count(removal => removal.is_in_file) {
     0 => []
     1 => ["Not read: 1 slide that is in the file but not in the presentation."]
