@@ -1,33 +1,19 @@
 // These tests run the real main on a simulated machine.
 import server/scenarios { CommandResult, main_host, read_file, run_command, write_file }
 import ./hiding { Spot }
+import ./running {
+  arguments, clean_slide, heading, leftovers, name_options, one_stale_figure, refusal, run_on,
+  run_on_both, run_on_both_pptx, titled_pptx, with_tool,
+}
 import ./samples { Part, Run }
 
-const arguments = "old new --old-names falcon --new-names heron"
-
-fn with_tool(scene: fn()) {
-  scenarios.run(
-    main,
-    autostart: false,
-    files: [
-      ("old", "Project Falcon\n---\nNorthwind at a glance\nNotes: Call Northwind's CFO"),
-      ("new", "Project Heron"),
-      ("falcon", "Falcon\nNorthwind"),
-      ("heron", "Heron\nBluepeak"),
-    ],
-    scene,
-  )
-}
-
 test "a clean presentation exits with 0" with scenarios {
-  with_tool(() => {
-    expect run_command(arguments) == CommandResult { stdout: "Checked 1 slide: no leftovers.\n" }
-  })
+  with_tool(() => { expect run_command(arguments) == clean_slide })
 }
 
 test "a finding gives the slide, the leftover and its origin" with scenarios {
   with_tool(() => {
-    write_file("falcon", "Project Falcon\nFalcon\nNorthwind\nOlsen")
+    write_file("old-names", "Project Falcon\nFalcon\nNorthwind\nOlsen")
     write_file("new", "Bluepeak at a glance\nNotes: Ask North-\nwind's CFO\n---\nOlsen")
     expected = """
       slide 1 (copied from old slide 2)
@@ -62,6 +48,8 @@ test "standard wording can come from several files" with scenarios {
     write_file("new", "Heron\nFee of 1.25%\nValid for 30 days")
     write_file("fees", "Fee of 1.25%")
     write_file("legal", "Valid for 30 days")
+    write_file("empty", "")
+    expect run_command("{arguments} --standard empty") == run_command(arguments)
     expect run_command("{arguments} --standard fees").stdout.ends_with(": 2 leftovers.\n")
     expect run_command("{arguments} --standard fees --standard legal").exit_code == 0
   })
@@ -74,21 +62,17 @@ test "a slide's control characters don't reach the terminal" with scenarios {
   })
 }
 
-fn refusal(message: Str) -> CommandResult {
-  CommandResult { exit_code: 2, stderr: "leftovers: {message}\n" }
-}
-
 test "input that can't be checked is never called clean" with scenarios {
   (file, contents, problem) = each(
     ("new", "%PDF-1.7", "isn't an unencrypted .pptx file or Unicode text"),
     ("new", "PK\u{3}\u{4}", "is damaged, encrypted or not a .pptx file"),
-    ("falcon", "\u{0}", "isn't Unicode text"),
+    ("old-names", "\u{0}", "isn't Unicode text"),
     ("new", "\n---\n", "has no text on its slides"),
     ("old", "", "has no text on its slides"),
-    ("falcon", "# to do\n", "lists no names"),
-    ("heron", "Heron\n***", "line 2 has no letters or digits"),
+    ("old-names", "# to do\n", "lists no names"),
+    ("new-names", "Heron\n***", "line 2 has no letters or digits"),
     (
-      "heron",
+      "new-names",
       "Olsen\nNorthwind\nFalcon",
       "lists every name of the old deal, so none could be found",
     ),
@@ -101,10 +85,9 @@ test "input that can't be checked is never called clean" with scenarios {
 
 test "a wrong command line exits with 2" with scenarios {
   with_tool(() => {
-    expect run_command("old x --old-names falcon --new-names heron")
-      == refusal("x: no such file or folder")
+    expect run_command("old x {name_options}") == refusal("x: no such file or folder")
     expect run_command("old new").exit_code == 2
-    expect run_command("{arguments} --old-names falcon").exit_code == 2
+    expect run_command("{arguments} --old-names old-names").exit_code == 2
     expect run_command("--help").stdout.contains("usage")
   })
 }
@@ -173,8 +156,8 @@ fn Wording.runs(self) -> List<Run> {
 fn check_name_is_reported(name: Name, spot: Spot, presentation: [u8]) {
   write_file("old", "Unrelated")
   write_file("new", presentation)
-  write_file("falcon", "Olsen\n{name.text}")
-  write_file("heron", "Heron")
+  write_file("old-names", "Olsen\n{name.text}")
+  write_file("new-names", "Heron")
   result = run_command(arguments)
   expect result.exit_code == 1 and result.stdout.ends_with(": 1 leftover.\n")
 
@@ -185,7 +168,7 @@ fn check_name_is_reported(name: Name, spot: Spot, presentation: [u8]) {
   expect heading == spot.place
   expect letters_in(quoted.cut('\n').0) == letters_in(name.text)
 
-  write_file("heron", "Heron\n{name.text.upper_ascii()}")
+  write_file("new-names", "Heron\n{name.text.upper_ascii()}")
   expect run_command(arguments).exit_code == 0
 }
 
@@ -274,8 +257,8 @@ test "a new name excuses an old one across a line break, but not across paragrap
   (xml, exit_code) = each((broken, 0), (first + second, 1))
   slide = each(xml, "<a:tr><a:tc><a:txBody>{xml}</a:txBody></a:tc></a:tr>")
   with_tool(() => {
-    write_file("falcon", "Delta")
-    write_file("heron", "Delta Dental")
+    write_file("old-names", "Delta")
+    write_file("new-names", "Delta Dental")
     write_file("new", samples.presentation([slide]))
     expect run_command(arguments).exit_code == exit_code
   })
@@ -292,7 +275,7 @@ test "approved wording can come from a template's layout" with scenarios {
   })
 }
 
-const pptx_arguments = "old.pptx new.pptx --old-names falcon --new-names heron"
+const pptx_arguments = "old.pptx new.pptx {name_options}"
 
 test "text that's named like a PowerPoint file is refused" with scenarios {
   with_tool(() => {
@@ -350,7 +333,7 @@ test "a damaged .pptx is refused, or gives the same report, or loses just an emb
 }
 
 test "a presentation isn't called clean if any of the files can't be opened" with scenarios {
-  file = each("old", "new", "falcon", "heron", "fees")
+  file = each("old", "new", "old-names", "new-names", "fees")
   with_tool(() => {
     write_file("fees", "Fee of 1.25%")
     expect run_command("{arguments} --standard fees").exit_code == 0
@@ -394,7 +377,7 @@ test "a name is found across a line break that Office has escaped" with scenario
 
 test "a name is traced to an old slide that has it within a longer name" with scenarios {
   with_tool(() => {
-    write_file("falcon", "Northwind Foods\nNorthwind")
+    write_file("old-names", "Northwind Foods\nNorthwind")
     write_file("old", "Agenda\n---\nAbout Northwind Foods")
     write_file("new", "Northwind Software")
     expect run_command(arguments).stdout
@@ -412,7 +395,7 @@ test "a presentation that was saved as XML isn't read as text" with scenarios {
 test "an error page that's named like a slide show is refused" with scenarios {
   with_tool(() => {
     write_file("new.ppsm", "Please sign in")
-    expect run_command("old new.ppsm --old-names falcon --new-names heron").exit_code == 2
+    expect run_command("old new.ppsm {name_options}").exit_code == 2
   })
 }
 
@@ -421,7 +404,7 @@ test "only plain text under a plain name is read as text" with scenarios {
   start = each("", "<5% churn", "<?xml version='1.0'?>", "\n<!DOCTYPE html>", "<HTML lang='en'>")
   with_tool(() => {
     write_file("new.{extension}", "{start}\nHeron")
-    result = run_command("old new.{extension} --old-names falcon --new-names heron")
+    result = run_command("old new.{extension} {name_options}")
     expect result.exit_code == if extension == "txt" and start is "" | "<5% churn" { 0 } else { 2 }
   })
 }
@@ -510,45 +493,6 @@ test "a locked workbook is passed over in the old presentation or a standard fil
   })
 }
 
-fn run_on(old_text: [u8], new_text: [u8], template: [u8] = "") -> CommandResult {
-  write_file("old", old_text)
-  write_file("new", new_text)
-  write_file("falcon", "Northwind")
-  write_file("template", template)
-  run_command("{arguments} --standard template")
-}
-
-// Both slides have these lines, under titles that differ.
-fn run_on_both(lines: Str, template: [u8] = "") -> CommandResult {
-  run_on("Northwind overview\n{lines}\n", "Bluepeak overview\n{lines}\n", template)
-}
-
-fn titled_pptx(client: Str, xml: Str) -> List<u8> {
-  samples.presentation([samples.paragraph("{client} overview") + xml])
-}
-
-fn run_on_both_pptx(xml: Str, template: [u8] = "") -> CommandResult {
-  run_on(titled_pptx("Northwind", xml), titled_pptx("Bluepeak", xml), template)
-}
-
-// The report of one figure on slide 1. `origin` is what follows its area in the old presentation.
-fn one_stale_figure(
-  figure: Str,
-  here: Str,
-  origin: Str = "",
-  slides: Str = "1 slide",
-) -> CommandResult {
-  lines: List<Text> = [
-    "slide 1 (copied from old slide 1)\n",
-    "  stale figure in text: {figure}\n",
-    if here == figure { "" } else { "    here: {here}\n" },
-    "    from: old slide 1, text{origin}\n\n",
-    "Checked {slides}: 1 leftover.\n",
-  ]
-
-  CommandResult { exit_code: 1, stdout: lines.join("") }
-}
-
 test "a template's number between blanks is only approved in its row" with scenarios {
   margin = "EBITDA margin of 12.5% in a good year"
   (old_text, new_text) = each(
@@ -602,12 +546,11 @@ test "a template's number beside a blank is approved with its words" with scenar
       "Northwind terms\nNorthwind pays by June 30.\nMinimum retainer\n\nUSD 275 monthly\n",
       "Bluepeak terms\nBluepeak pays by June 30.\nMinimum retainer\n\nEUR 275 quarterly\n",
       "[Client] pays by [month] 30.\nMinimum retainer\n\n[currency] 275 [period]\n",
-    ) == CommandResult { stdout: "Checked 1 slide: no leftovers.\n" }
+    ) == clean_slide
   })
 }
 
 const old_profile = "Northwind at a glance\nSells frozen desserts\n\n14\n\nPlants\n\n8\n\nOffices\n"
-const clean_slide = CommandResult { stdout: "Checked 1 slide: no leftovers.\n" }
 
 test "a small number is stale above the same caption, and not above another" with scenarios {
   title = "Bluepeak at a glance\nSells payroll tools"
@@ -665,43 +608,18 @@ const debt =
 
 const house_wording = "stale description in text: {sources}\n    from: old slide 2, text\n"
 
-fn heading(slide: Int, old_slide: Int) -> Text {
-  "slide {slide} (copied from old slide {old_slide})\n"
-}
-
 // The first draft's report, with these marks on two of its findings.
 fn first_report(tax_mark: Str = "ok", wording_mark: Str = "ok [house wording]") -> Text {
   "{heading(1, 1)}{tax_mark}  {tax}  {debt}\n{heading(2, 2)}{wording_mark}  {house_wording}\n"
     + "Checked 2 slides: 3 leftovers.\n"
 }
 
-fn run_signed(
-  old_text: Str,
-  new_deck: [u8],
-  signed_files: [Text],
-  flags: Str = "",
-) -> CommandResult {
-  write_file("old", old_text)
-  write_file("new", new_deck)
-  write_file("falcon", "Northwind\n")
-  write_file("heron", "Bluepeak\n")
-  var command = "{arguments} {flags}"
-  for index, text in signed_files {
-    write_file("v{index + 1}", text)
-    command.add(" --signed v{index + 1}")
-  }
-
-  run_command(command)
-}
-
-fn leftovers(stdout: Str) -> CommandResult { CommandResult { exit_code: 1, stdout } }
-
 test "a marked finding is left out and counted, and so is a heading over nothing" with scenarios {
   with_tool(() => {
-    expect run_signed(old_pitch, first_draft, []) == leftovers(first_report("", ""))
-    expect run_signed(old_pitch, first_draft, [first_report("", "")])
+    expect run_on(old_pitch, first_draft) == leftovers(first_report("", ""))
+    expect run_on(old_pitch, first_draft, signed: [first_report("", "")])
       == leftovers(first_report("", ""))
-    expect run_signed(old_pitch, first_draft, [first_report()])
+    expect run_on(old_pitch, first_draft, signed: [first_report()])
       == leftovers("{heading(1, 1)}  {debt}\nChecked 2 slides: 1 leftover, 2 signed off.\n")
   })
 }
@@ -709,7 +627,7 @@ test "a marked finding is left out and counted, and so is a heading over nothing
 test "a sign-off survives moving slides, and a file that was edited on Windows" with scenarios {
   signed = first_report().replace("ok  stale", "  OK stale").replace("\n", " \r\n")
   with_tool(() => {
-    expect run_signed(old_pitch, "{peers}---\n{valuation.replace("112.4", "38.6")}", [signed])
+    expect run_on(old_pitch, "{peers}---\n{valuation.replace("112.4", "38.6")}", signed: [signed])
       == CommandResult { stdout: "Checked 2 slides: no leftovers, 2 signed off.\n" }
   })
 }
@@ -726,7 +644,7 @@ test "a sign-off doesn't survive an edit to the wording that it shows" with scen
 
     """
   with_tool(() => {
-    expect run_signed(old_pitch, draft, [first_report()]) == leftovers(expected)
+    expect run_on(old_pitch, draft, signed: [first_report()]) == leftovers(expected)
   })
 }
 
@@ -735,7 +653,7 @@ test "a new copy reopens a figure but not a description, and marks don't add up"
     first_draft.replace("112.4", "38.6") + "---\nBluepeak returns\nTaxed at 25.5%\n{sources}\n"
   expected = "{heading(1, 1)}  {tax}\n{heading(3, 2)}  {tax}\n"
   with_tool(() => {
-    expect run_signed(old_pitch, draft, [first_report(), first_report("ok", "")])
+    expect run_on(old_pitch, draft, signed: [first_report(), first_report("ok", "")])
       == leftovers("{expected}Checked 3 slides: 2 leftovers, 2 signed off.\n")
   })
 }
@@ -749,7 +667,7 @@ test "a figure isn't signed off by a file that leaves one of its copies unmarked
     "{heading(1, 1)}ok{figure} 1, text\n\n{heading(2, 2)}{each("", "no")}{figure} 2, text\n\n"
       + "Checked 2 slides: 2 leftovers.\n"
   with_tool(() => {
-    expect run_signed(old_text, "Bluepeak in wholesale\n{margin}\nShips tax forms\n", [signed])
+    expect run_on(old_text, "Bluepeak in wholesale\n{margin}\nShips tax forms\n", signed: [signed])
       == leftovers("{heading(1, 2)}{figure} 2, text\n\nChecked 1 slide: 1 leftover.\n")
   })
 }
@@ -763,7 +681,7 @@ test "an incomplete check exits with 2, even if every finding is signed off" wit
 
     """
   with_tool(() => {
-    expect run_signed("Debt of $77.7m", with_locked_chart("Debt of $77.7m"), [signed])
+    expect run_on("Debt of $77.7m", with_locked_chart("Debt of $77.7m"), signed: [signed])
       == CommandResult { exit_code: 2, stdout: expected }
   })
 }
@@ -771,7 +689,7 @@ test "an incomplete check exits with 2, even if every finding is signed off" wit
 test "a signed file may be UTF-16, as PowerShell saves it" with scenarios {
   units = "\u{feff}{first_report()}".to_utf16()
   with_tool(() => {
-    expected = run_signed(old_pitch, first_draft, [first_report()])
+    expected = run_on(old_pitch, first_draft, signed: [first_report()])
     write_file("v1", units.flat_map(unit => copy unit.le_bytes()[..]))
     expect run_command("{arguments} --signed v1") == expected
   })
@@ -786,7 +704,7 @@ test "a signed file that can't be used is refused, even after a good one" with s
     (first_report("").replace("    here: Taxed", "ok  here: Taxed"), "line 3 {stray}"),
   )
   with_tool(() => {
-    expect run_signed(old_pitch, first_draft, [first_report(), contents])
+    expect run_on(old_pitch, first_draft, signed: [first_report(), contents])
       == refusal("v2: {problem}")
     expect run_command("{arguments} --signed v3") == refusal("v3: no such file or folder")
   })
@@ -809,7 +727,7 @@ test "marks sign off neither an old name nor a figure inside a description" with
   figure = "  {tax.replace("Taxed at", "Tax rate of")}"
   signed = "{heading(1, 1)}ok{name}ok{description}{figure}\nChecked 1 slide: 3 leftovers.\n"
   with_tool(() => {
-    expect run_signed(old_text, draft, [signed]) == leftovers(
+    expect run_on(old_text, draft, signed: [signed]) == leftovers(
       "{heading(1, 1)}{name}{figure}\n{names_line}Checked 1 slide: 2 leftovers, 1 signed off.\n"
     )
   })
@@ -823,10 +741,10 @@ test "a marked old name gets one line, before the other closing lines, while it'
   summary = "Checked 2 slides: 2 leftovers.\n"
   twice = "Northwind\n---\nNorthwind"
   with_tool(() => {
-    expect run_signed("Ovens", twice, ["ok{name}ok{name}", "{name}ok{name}"])
+    expect run_on("Ovens", twice, signed: ["ok{name}ok{name}", "{name}ok{name}"])
       == leftovers("{found}{names_line}{closing}{summary}")
-    expect run_signed("Ovens", twice, [name]) == leftovers("{found}{closing}{summary}")
-    expect run_signed("Ovens", "Bluepeak", ["ok{name}"])
+    expect run_on("Ovens", twice, signed: [name]) == leftovers("{found}{closing}{summary}")
+    expect run_on("Ovens", "Bluepeak", signed: ["ok{name}"])
       == CommandResult { stdout: "{closing}Checked 1 slide: no leftovers.\n" }
   })
 }
@@ -844,10 +762,11 @@ test "--show-signed prints them in their places, in a report that replaces its f
     + "{heading(3, 2)}ok [house wording] {house_wording}\n"
     + "Checked 3 slides: 1 leftover, 3 signed off.\n"
   with_tool(() => {
-    expect run_signed(old_text, draft, [first_report(), second_report], "--show-signed")
+    expect run_on(old_text, draft, signed: [first_report(), second_report], flags: "--show-signed")
       == leftovers(expected)
-    expect run_signed(old_text, draft, [expected], "--show-signed") == leftovers(expected)
-    expect run_signed(old_text, draft, [], "--show-signed") == run_signed(old_text, draft, [])
+    expect run_on(old_text, draft, signed: [expected], flags: "--show-signed")
+      == leftovers(expected)
+    expect run_on(old_text, draft, flags: "--show-signed") == run_on(old_text, draft)
   })
 }
 
@@ -859,7 +778,7 @@ test "the reason that's shown is the first from a file that signs the finding of
     "ok [third] {tax}",
   ]
   with_tool(() => {
-    expect run_signed(old_pitch, first_draft, files, "--show-signed").stdout
+    expect run_on(old_pitch, first_draft, signed: files, flags: "--show-signed").stdout
       .starts_with("{heading(1, 1)}ok [first] {tax}")
   })
 }
@@ -870,8 +789,12 @@ test "a finding with a control character can be signed off, and a reason's isn't
   draft = first_draft.replace("Taxed at", "Taxed\u{1b} at")
   printed = tax.replace("Taxed at", "Taxed\u{fffd} at")
   with_tool(() => {
-    expect run_signed(old_text, draft, ["ok [\u{1b}[2J] {printed}"], "--show-signed").stdout
-      .contains("\nok [\u{fffd}[2J] {printed}")
+    expect run_on(
+      old_text,
+      draft,
+      signed: ["ok [\u{1b}[2J] {printed}"],
+      flags: "--show-signed",
+    ).stdout.contains("\nok [\u{fffd}[2J] {printed}")
   })
 }
 
@@ -888,8 +811,8 @@ const taxed = "Bluepeak valuation\nTaxed at 25.5%\nNet debt of $20.1m\nSells pay
 const unedited_team = "unedited slide, first detail in text: Priya Raman, Managing Director\n"
   + "    from: old slide 3, text\n"
 
-fn run_skipping(new_deck: [u8], flags: Str, signed_files: [Text] = []) -> CommandResult {
-  run_signed(pitch_with_bank_slides, new_deck, signed_files, flags)
+fn run_skipping(new_deck: [u8], flags: Str, signed: [Text] = []) -> CommandResult {
+  run_on(pitch_with_bank_slides, new_deck, signed: signed, flags: flags)
 }
 
 test "a skipped slide's findings are left out, and the slide is listed" with scenarios {
@@ -967,8 +890,8 @@ test "the old presentation is used whole, whatever its titles" with scenarios {
   with_tool(() => {
     write_file("old", pitch_with_bank_slides)
     write_file("new", "Bluepeak outlook\nMandates to date: 312 mandates\n---\n{why_hale}")
-    write_file("falcon", "Northwind\nFalcon\n")
-    write_file("heron", "Bluepeak\n")
+    write_file("old-names", "Northwind\nFalcon\n")
+    write_file("new-names", "Bluepeak\n")
     expect run_command("{arguments} --skip 'Why Hale'") == leftovers(expected)
   })
 }
@@ -1155,11 +1078,10 @@ test "a copied list that's skipped keeps just its old name" with scenarios {
   slide = "{customers}Northwind\n"
   name = "  old name in text: Northwind\n    from: old slide 2, text\n"
   with_tool(() => {
-    expect run_signed(
+    expect run_on(
       "Northwind\n---\n{slide}",
       "Bluepeak\n---\n{slide}",
-      [],
-      "--skip 'Key customers'",
+      flags: "--skip 'Key customers'",
     ) == leftovers("{heading(2, 2)}{name}\nSkipped: slide 2.\nChecked 2 slides: 1 leftover.\n")
   })
 }

@@ -32,8 +32,8 @@ def save(name, slides):
 
 
 def run(*options):
-    arguments = "old.pptx new.pptx --old-names falcon --new-names heron --standard standard".split()
-    command = [os.environ["PROGRAM"], *arguments, *options]
+    arguments = "old.pptx new.pptx --old-names old-names --new-names new-names --standard standard"
+    command = [os.environ["PROGRAM"], *arguments.split(), *options]
     return subprocess.run(command, capture_output=True, text=True)
 
 
@@ -59,8 +59,8 @@ sparse_rows = [f"{words(1)} | [x] | ${number}.7m | [y]" for number in range(100)
 save("old.pptx", old)
 save("new.pptx", new)
 for name, text in [
-    ("falcon", "Northwind\nFalcon"),
-    ("heron", "Bluepeak"),
+    ("old-names", "Northwind\nFalcon"),
+    ("new-names", "Bluepeak"),
     ("standard", "\n\n".join([words(12) for _ in range(200)] + sparse_rows)),
 ]:
     with open(name, "w") as file:
