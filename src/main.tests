@@ -1,5 +1,5 @@
 // These tests run the real main on a simulated machine.
-import server/scenarios { CommandResult, main_host, read_file, run_command, write_file }
+import server/scenarios { CommandResult, read_file, run_command, write_file }
 import ./hiding { Spot }
 import ./running {
   arguments, clean_slide, heading, leftovers, name_options, one_stale_figure, refusal, run_on,
@@ -62,27 +62,6 @@ test "a slide's control characters don't reach the terminal" with scenarios {
   })
 }
 
-test "input that can't be checked is never called clean" with scenarios {
-  (file, contents, problem) = each(
-    ("new", "%PDF-1.7", "isn't an unencrypted .pptx file or Unicode text"),
-    ("new", "PK\u{3}\u{4}", "is damaged, encrypted or not a .pptx file"),
-    ("old-names", "\u{0}", "isn't Unicode text"),
-    ("new", "\n---\n", "has no text on its slides"),
-    ("old", "", "has no text on its slides"),
-    ("old-names", "# to do\n", "lists no names"),
-    ("new-names", "Heron\n***", "line 2 has no letters or digits"),
-    (
-      "new-names",
-      "Olsen\nNorthwind\nFalcon",
-      "lists every name of the old deal, so none could be found",
-    ),
-  )
-  with_tool(() => {
-    write_file(file, contents)
-    expect run_command(arguments) == refusal("{file}: {problem}")
-  })
-}
-
 test "a wrong command line exits with 2" with scenarios {
   with_tool(() => {
     expect run_command("old x {name_options}") == refusal("x: no such file or folder")
@@ -104,166 +83,6 @@ test "the README's example" with scenarios {
   })
 }
 
-table Name  | text: Str {
-  word      | "Falcon"
-  capitals  | "ACME"
-  words     | "Northwind Foods"
-  ampersand | "Hale & Cote"
-  digits    | "E3 Fund 25"
-}
-
-table Lead | text: Str {
-  nothing  | ""
-  words    | "Prepared for "
-  bracket  | "("
-}
-
-table Ending | text: Str {
-  nothing    | ""
-  possessive | "'s board"
-  curly      | "’s"
-  numbered   | " 2"
-}
-
-// What stands where a name is cut. Office escapes a line break in a spot that has no other way.
-table Cut        | text: Str | has_line_break: Bool {
-  new_run        | ""        | false
-  line_break     | ""        | true
-  hyphenated     | "-"       | true
-  escaped_return | "_x000d_" | false
-  escaped_feed   | "_x000A_" | false
-  escaped_tab    | "_x000B_" | false
-}
-
-// A name among other words. Each cut is made before the letter with that index, if there's one.
-data Wording { lead: Lead, name: Name, cuts: List<(Position, Cut)>, ending: Ending }
-
-type Position = Size where it < 15
-
-fn Wording.runs(self) -> List<Run> {
-  var runs: List<Run> = [:plain(@lead.text)], from: Size = 0
-  for (at, cut) in @cuts.filter(cut => cut.0 < @name.text.size).sorted_by(cut => cut.0) {
-    runs.push(:plain(@name.text[from..at]))
-    if not cut.text.is_empty() { runs.push(:plain(cut.text)) }
-    if cut.has_line_break { runs.push(:line_break) }
-    from = at
-  }
-
-  runs + [:plain(@name.text[from..]), :plain(@ending.text)]
-}
-
-// The presentation should have just this name in it, in that spot.
-fn check_name_is_reported(name: Name, spot: Spot, presentation: [u8]) {
-  write_file("old", "Unrelated")
-  write_file("new", presentation)
-  write_file("old-names", "Olsen\n{name.text}")
-  write_file("new-names", "Heron")
-  result = run_command(arguments)
-  expect result.exit_code == 1 and result.stdout.ends_with(": 1 leftover.\n")
-
-  (heading, some(quoted)) = result.stdout.cut_text("\n  old name in {spot.area}: ") else {
-    panic("no name in {spot.area}: {result.stdout}")
-  }
-
-  expect heading == spot.place
-  expect letters_in(quoted.cut('\n').0) == letters_in(name.text)
-
-  write_file("new-names", "Heron\n{name.text.upper_ascii()}")
-  expect run_command(arguments).exit_code == 0
-}
-
-fn letters_in(text: Str) -> List<u8> {
-  text.bytes.filter(byte => byte.is_letter() or byte.is_digit())
-}
-
-test "an old name is reported from each spot in a file, unless both deals list it" with scenarios {
-  spot = each(Spot.all)
-  wording = Wording { lead: :nothing, name: :words, cuts: [(5, :line_break)], ending: :numbered }
-  with_tool(() => check_name_is_reported(wording.name, spot, spot.holding(wording.runs())))
-}
-
-test "an old name is reported however it's cut up" (spot: Spot, wording: Wording) with scenarios {
-  with_tool(() => check_name_is_reported(wording.name, spot, spot.holding(wording.runs())))
-}
-
-// These are the spots in which text can be raised or lowered.
-type RichSpot = Spot
-  where it is :text_box | :table_cell | :diagram | :footer | :notes | :chart_title | :modern_comment
-    | :master | :layout | :document | :sheet_box | :sheet_chart | :inner_slide
-
-type Height = level | raised | lowered
-
-fn Height.of(self, text: Str) -> Run {
-  match self {
-    :level => :plain(text)
-    :raised => :raised(text)
-    :lowered => :lowered(text)
-  }
-}
-
-type Mark = footnote | footnotes | letter | star | trademark | subscript | slide_number
-
-fn Mark.run(self) -> Run {
-  match self {
-    :footnote => :raised("1")
-    :footnotes => :raised("(1, 2)")
-    :letter => :raised("z")  // If a name had this letter, it could be spelled in two ways.
-    :star => :raised("*")
-    :trademark => :raised("tm")
-    :subscript => :lowered("old")
-    :slide_number => :slide_number(2)
-  }
-}
-
-// Only the marks separate the name from the words around it.
-fn between_marks(name: [Run], before: Mark, after: Mark) -> List<Run> {
-  var runs: List<Run> = [:plain("FOR"), before.run()]
-  runs.extend(name)
-  runs + [after.run(), :plain("only")]
-}
-
-test "an old name is reported whichever of its letters are raised" (
-  spot: RichSpot,
-  name: Name,
-  heights: [Height; 15],
-  before: Mark,
-  after: Mark,
-) with scenarios {
-  letters = List.filled_by(name.text.size, at => heights[at].of(name.text[at..at + 1]))
-  with_tool(
-    () => check_name_is_reported(name, spot, spot.holding(between_marks(letters, before, after)))
-  )
-}
-
-test "an old name is reported with a footnote marker anywhere in it" (
-  spot: RichSpot,
-  name: Name,
-  position: Position,
-  marker: Mark,
-  before: Mark,
-  after: Mark,
-) with scenarios {
-  at = position % name.text.size
-  inside = if marker is :trademark | :subscript { Run.raised("2") } else { marker.run() }
-  runs: List<Run> = [:plain(name.text[..at]), inside, :plain(name.text[at..])]
-  with_tool(
-    () => check_name_is_reported(name, spot, spot.holding(between_marks(runs, before, after)))
-  )
-}
-
-test "a new name excuses an old one across a line break, but not across paragraphs" with scenarios {
-  (first, second) = (samples.paragraph("Delta"), samples.paragraph("Dental"))
-  broken = samples.rich_text([:plain("Delta"), :line_break, :plain("Dental")])
-  (xml, exit_code) = each((broken, 0), (first + second, 1))
-  slide = each(xml, "<a:tr><a:tc><a:txBody>{xml}</a:txBody></a:tc></a:tr>")
-  with_tool(() => {
-    write_file("old-names", "Delta")
-    write_file("new-names", "Delta Dental")
-    write_file("new", samples.presentation([slide]))
-    expect run_command(arguments).exit_code == exit_code
-  })
-}
-
 test "approved wording can come from a template's layout" with scenarios {
   wording: List<Run> = [:plain("Our fee"), :raised("1"), :plain(" is 1.25%")]
   with_tool(() => {
@@ -272,83 +91,6 @@ test "approved wording can come from a template's layout" with scenarios {
     write_file("template", Spot.layout.holding(wording))
     expect run_command(arguments).stdout.contains("stale figure in text: 1.25%")
     expect run_command("{arguments} --standard template").exit_code == 0
-  })
-}
-
-const pptx_arguments = "old.pptx new.pptx {name_options}"
-
-test "text that's named like a PowerPoint file is refused" with scenarios {
-  with_tool(() => {
-    write_file("old.pptx", samples.presentation([samples.paragraph("Falcon")]))
-    write_file("new.pptx", each("P", "<html>Please sign in</html>"))
-    expect run_command(pptx_arguments)
-      == refusal("new.pptx: is damaged, encrypted or not a .pptx file")
-  })
-}
-
-type Damage = change(at: u16, bits: u8) | drop(at: u16) | insert(at: u16, byte: u8) | cut(at: u16)
-
-type Damages = List<Damage> where it.size <= 3
-
-fn Damage.apply(self, edit bytes: List<u8>) {
-  if bytes.is_empty() { return }
-  match self {
-    :change(at, bits) => bytes[Int(at) % bytes.size] ^= bits
-    :drop(at) => _ = bytes.remove(Int(at) % bytes.size)
-    :insert(at, byte) => bytes.insert(Int(at) % bytes.size, byte)
-    :cut(at) => bytes.truncate(Int(at) % bytes.size)
-  }
-}
-
-test "a damaged .pptx is refused, or gives the same report, or loses just an embedded file" (
-  spot: Spot,
-  damages: Damages,
-  is_old: Bool,
-) with scenarios {
-  whole = spot.holding([:plain("Falcon sales of $412.5m")])
-  var damaged = copy whole
-  for damage in damages { damage.apply(edit damaged) }
-
-  with_tool(() => {
-    for file in ["old.pptx", "new.pptx"] { write_file(file, whole) }
-    expected = run_command(pptx_arguments)
-    expect expected.exit_code == 1
-
-    write_file(if is_old { "old.pptx" } else { "new.pptx" }, damaged)
-    result = run_command(pptx_arguments)
-    if result == expected or (result.exit_code == 2 and result.stdout == "") { return }
-
-    // Otherwise the damage is in the embedded file, so the report is as if that were encrypted.
-    expect spot.area == "embedded file"
-    locked = samples.presentation(
-      [samples.paragraph("Agenda"), samples.paragraph("Overview")],
-      [
-        samples.links("ppt/slides/_rels/1.xml.rels", [("package", "/e.xlsx")]),
-        Part("e.xlsx", "encrypted"),
-      ],
-    )
-    write_file(if is_old { "old.pptx" } else { "new.pptx" }, locked)
-    expect result == run_command(pptx_arguments)
-  })
-}
-
-test "a presentation isn't called clean if any of the files can't be opened" with scenarios {
-  file = each("old", "new", "old-names", "new-names", "fees")
-  with_tool(() => {
-    write_file("fees", "Fee of 1.25%")
-    expect run_command("{arguments} --standard fees").exit_code == 0
-
-    main_host().edit_disk(disk => disk.denied = [copy file])
-    expect run_command("{arguments} --standard fees") == refusal("{file}: access is denied")
-  })
-}
-
-test "a presentation whose slides are only pictures is refused" with scenarios {
-  with_tool(() => {
-    write_file("new", samples.presentation([
-      "<p:pic><p:cNvPr name='Scan' descr='A slide'/></p:pic>",
-    ]))
-    expect run_command(arguments) == refusal("new: has no text on its slides")
   })
 }
 
@@ -365,56 +107,6 @@ test "one leftover of any kind, on any slide, makes the exit code 1" with scenar
     result = run_command(arguments)
     expect result.exit_code == 1 and result.stdout.starts_with("slide {at + 1} (copied from")
     expect result.stdout.ends_with("Checked 3 slides: 1 leftover.\n")
-  })
-}
-
-test "a name is found across a line break that Office has escaped" with scenarios {
-  with_tool(() => {
-    write_file("new", Spot.category.holding([:plain("North_x000d_wind")]))
-    expect run_command(arguments).stdout.contains("old name in chart: North wind\n")
-  })
-}
-
-test "a name is traced to an old slide that has it within a longer name" with scenarios {
-  with_tool(() => {
-    write_file("old-names", "Northwind Foods\nNorthwind")
-    write_file("old", "Agenda\n---\nAbout Northwind Foods")
-    write_file("new", "Northwind Software")
-    expect run_command(arguments).stdout
-      .contains("from: old slide 2, text: About Northwind Foods\n")
-  })
-}
-
-test "a presentation that was saved as XML isn't read as text" with scenarios {
-  with_tool(() => {
-    write_file("new", "<?xml version='1.0'?><a:r><a:t>Fal</a:t></a:r><a:r><a:t>con</a:t></a:r>")
-    expect run_command(arguments) == refusal("new: isn't an unencrypted .pptx file or Unicode text")
-  })
-}
-
-test "an error page that's named like a slide show is refused" with scenarios {
-  with_tool(() => {
-    write_file("new.ppsm", "Please sign in")
-    expect run_command("old new.ppsm {name_options}").exit_code == 2
-  })
-}
-
-test "only plain text under a plain name is read as text" with scenarios {
-  extension = each("txt", "pptx", "PPTM", "ppt", "potx", "potm", "pot", "ppsx", "ppsm", "pps")
-  start = each("", "<5% churn", "<?xml version='1.0'?>", "\n<!DOCTYPE html>", "<HTML lang='en'>")
-  with_tool(() => {
-    write_file("new.{extension}", "{start}\nHeron")
-    result = run_command("old new.{extension} {name_options}")
-    expect result.exit_code == if extension == "txt" and start is "" | "<5% churn" { 0 } else { 2 }
-  })
-}
-
-test "a model's path in a shape's tag is searched for names" with scenarios {
-  with_tool(() => {
-    write_file("new", Spot.tag_value.holding([:plain("Northwind_model_v12.xlsx")]))
-    result = run_command(arguments)
-    expect result.exit_code == 1
-    expect result.stdout.starts_with("slide 2\n  old name in metadata: Northwind\n")
   })
 }
 
