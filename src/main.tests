@@ -2,8 +2,8 @@
 import server/scenarios { CommandResult, read_file, run_command, write_file }
 import ./hiding { Spot }
 import ./running {
-  arguments, clean_slide, heading, leftovers, name_options, one_stale_figure, refusal, run_on,
-  run_on_both, run_on_both_pptx, titled_pptx, with_tool,
+  arguments, clean_slide, heading, leftovers, locked_line, name_options, one_stale_figure, refusal,
+  run_on, run_on_both, run_on_both_pptx, titled_pptx, with_tool,
 }
 import ./samples { Part, Run }
 
@@ -145,21 +145,6 @@ test "pictures and objects that weren't read leave the exit code as it was" with
   })
 }
 
-// Slide 2 has a chart whose workbook is encrypted.
-fn with_locked_chart(first_slide: Str) -> List<u8> {
-  samples.presentation(
-    [samples.paragraph(first_slide), ""],
-    [
-      samples.links("ppt/slides/_rels/1.xml.rels", [("chart", "/ppt/chart.xml")]),
-      Part("ppt/chart.xml", "<c:chart/>"),
-      samples.links("ppt/_rels/chart.xml.rels", [("package", "e.xlsx")]),
-      Part("ppt/e.xlsx", [0xd0, 0xcf, 0x11, 0xe0]),
-    ],
-  )
-}
-
-const locked_line = "Not read: damaged or encrypted embedded files on slide 2.\n"
-
 test "a locked workbook leaves the check incomplete, and the rest is reported" with scenarios {
   (slide, count) = each(
     ("Heron", "0 leftovers"),
@@ -167,7 +152,7 @@ test "a locked workbook leaves the check incomplete, and the rest is reported" w
     ("Northwind, Falcon", "2 leftovers"),
   )
   with_tool(() => {
-    write_file("new", with_locked_chart(slide))
+    write_file("new", samples.with_locked_chart(slide))
     result = run_command(arguments)
     expect result.exit_code == 2 and result.stderr == ""
     expect result.stdout.contains("old name in text: Northwind\n") == slide.contains("Northwind")
@@ -177,9 +162,9 @@ test "a locked workbook leaves the check incomplete, and the rest is reported" w
 
 test "a locked workbook is passed over in the old presentation or a standard file" with scenarios {
   with_tool(() => {
-    write_file("old", with_locked_chart("Northwind, Falcon"))
+    write_file("old", samples.with_locked_chart("Northwind, Falcon"))
     write_file("new", samples.presentation([samples.paragraph("Northwind"), ""]))
-    write_file("template", with_locked_chart("Terms"))
+    write_file("template", samples.with_locked_chart("Terms"))
     result = run_command("{arguments} --standard template")
     expect result.exit_code == 1 and result.stdout.ends_with("\n\nChecked 2 slides: 1 leftover.\n")
   })
@@ -272,376 +257,6 @@ test "a small number that's approved with its caption isn't stale" with scenario
       "Our firm for Bluepeak\nCovers payroll tools\n\n14\n\nOffices\n\n6\n\nBankers\n",
       "14\n\nOffices\n",
     ) == clean_slide
-  })
-}
-
-const old_pitch = """
-  Northwind valuation
-  Taxed at 25.5%
-  Net debt of $112.4m
-  Sells frozen desserts
-  ---
-  Northwind peers
-  Trades below dairy rivals
-  Figures come from FactSet and broker research
-
-  """
-
-const sources = "Figures come from FactSet and broker research"
-const peers = "Bluepeak peers\nTrades above software rivals\n{sources}\n"
-const valuation = "Bluepeak valuation\nTaxed at 25.5%\nNet debt of $112.4m\nSells payroll tools\n"
-const first_draft = "{valuation}---\n{peers}"
-
-// Each of these is a finding without its indent or its mark.
-const tax = "stale figure in text: 25.5%\n    here: Taxed at 25.5%\n    from: old slide 1, text\n"
-
-const debt =
-  "stale figure in text: $112.4m\n    here: Net debt of $112.4m\n    from: old slide 1, text\n"
-
-const house_wording = "stale description in text: {sources}\n    from: old slide 2, text\n"
-
-// The first draft's report, with these marks on two of its findings.
-fn first_report(tax_mark: Str = "ok", wording_mark: Str = "ok [house wording]") -> Text {
-  "{heading(1, 1)}{tax_mark}  {tax}  {debt}\n{heading(2, 2)}{wording_mark}  {house_wording}\n"
-    + "Checked 2 slides: 3 leftovers.\n"
-}
-
-test "a marked finding is left out and counted, and so is a heading over nothing" with scenarios {
-  with_tool(() => {
-    expect run_on(old_pitch, first_draft) == leftovers(first_report("", ""))
-    expect run_on(old_pitch, first_draft, signed: [first_report("", "")])
-      == leftovers(first_report("", ""))
-    expect run_on(old_pitch, first_draft, signed: [first_report()])
-      == leftovers("{heading(1, 1)}  {debt}\nChecked 2 slides: 1 leftover, 2 signed off.\n")
-  })
-}
-
-test "a sign-off survives moving slides, and a file that was edited on Windows" with scenarios {
-  signed = first_report().replace("ok  stale", "  OK stale").replace("\n", " \r\n")
-  with_tool(() => {
-    expect run_on(old_pitch, "{peers}---\n{valuation.replace("112.4", "38.6")}", signed: [signed])
-      == CommandResult { stdout: "Checked 2 slides: no leftovers, 2 signed off.\n" }
-  })
-}
-
-test "a sign-off doesn't survive an edit to the wording that it shows" with scenarios {
-  draft = first_draft.replace("112.4", "38.6").replace("25.5%", "25.5% in Ireland")
-  expected = """
-    slide 1 (copied from old slide 1)
-      stale figure in text: 25.5%
-        here: Taxed at 25.5% in Ireland
-        from: old slide 1, text: Taxed at 25.5%
-
-    Checked 2 slides: 1 leftover, 1 signed off.
-
-    """
-  with_tool(() => {
-    expect run_on(old_pitch, draft, signed: [first_report()]) == leftovers(expected)
-  })
-}
-
-test "a new copy reopens a figure but not a description, and marks don't add up" with scenarios {
-  draft =
-    first_draft.replace("112.4", "38.6") + "---\nBluepeak returns\nTaxed at 25.5%\n{sources}\n"
-  expected = "{heading(1, 1)}  {tax}\n{heading(3, 2)}  {tax}\n"
-  with_tool(() => {
-    expect run_on(old_pitch, draft, signed: [first_report(), first_report("ok", "")])
-      == leftovers("{expected}Checked 3 slides: 2 leftovers, 2 signed off.\n")
-  })
-}
-
-test "a figure isn't signed off by a file that leaves one of its copies unmarked" with scenarios {
-  margin = "Gross margin of 41.5%"
-  old_text = "Northwind in stores\n{margin}\nSells frozen desserts\n---\n"
-    + "Northwind in wholesale\n{margin}\nShips bulk cream\n"
-  figure = "  stale figure in text: 41.5%\n    here: {margin}\n    from: old slide"
-  signed =
-    "{heading(1, 1)}ok{figure} 1, text\n\n{heading(2, 2)}{each("", "no")}{figure} 2, text\n\n"
-      + "Checked 2 slides: 2 leftovers.\n"
-  with_tool(() => {
-    expect run_on(old_text, "Bluepeak in wholesale\n{margin}\nShips tax forms\n", signed: [signed])
-      == leftovers("{heading(1, 2)}{figure} 2, text\n\nChecked 1 slide: 1 leftover.\n")
-  })
-}
-
-test "an incomplete check exits with 2, even if every finding is signed off" with scenarios {
-  signed =
-    "ok unedited slide, first detail in text: $77.7m\nhere: Debt of $77.7m\nfrom: old slide 9, text"
-  expected = """
-    Check the spelling of "Northwind", which isn't in the old presentation.
-    {locked_line}Checked 2 slides: 0 leftovers so far, 1 signed off.
-
-    """
-  with_tool(() => {
-    expect run_on("Debt of $77.7m", with_locked_chart("Debt of $77.7m"), signed: [signed])
-      == CommandResult { exit_code: 2, stdout: expected }
-  })
-}
-
-test "a signed file may be UTF-16, as PowerShell saves it" with scenarios {
-  units = "\u{feff}{first_report()}".to_utf16()
-  with_tool(() => {
-    expected = run_on(old_pitch, first_draft, signed: [first_report()])
-    write_file("v1", units.flat_map(unit => copy unit.le_bytes()[..]))
-    expect run_command("{arguments} --signed v1") == expected
-  })
-}
-
-test "a signed file that can't be used is refused, even after a good one" with scenarios {
-  stray = "begins with \"ok\", but doesn't start a whole finding with its \"from:\" line"
-  (contents, problem) = each(
-    ("", "is blank"),
-    ("\u{feff} \r\n\u{a0}\n", "is blank"),
-    ("PK\u{3}\u{4}\u{0}", "isn't Unicode text"),
-    (first_report("").replace("    here: Taxed", "ok  here: Taxed"), "line 3 {stray}"),
-  )
-  with_tool(() => {
-    expect run_on(old_pitch, first_draft, signed: [first_report(), contents])
-      == refusal("v2: {problem}")
-    expect run_command("{arguments} --signed v3") == refusal("v3: no such file or folder")
-  })
-}
-
-const names_line = "Old names can't be signed off.\n"
-
-test "marks sign off neither an old name nor a figure inside a description" with scenarios {
-  footer = "Footer: Prepared for Northwind\n"
-  old_text =
-    "Northwind valuation\nTax rate of 25.5%\nNet debt of $112.4m\nSells frozen desserts\n{footer}"
-  draft = "Bluepeak valuation\nTax rate of 25.5%\nNet debt of $38.6m\nSells payroll tools\n{footer}"
-  name = """
-      old name in footer: Northwind
-        here: Prepared for Northwind
-        from: old slide 1, footer
-
-    """
-  description = "  stale description in text: Tax rate of 25.5%\n    from: old slide 1, text\n"
-  figure = "  {tax.replace("Taxed at", "Tax rate of")}"
-  signed = "{heading(1, 1)}ok{name}ok{description}{figure}\nChecked 1 slide: 3 leftovers.\n"
-  with_tool(() => {
-    expect run_on(old_text, draft, signed: [signed]) == leftovers(
-      "{heading(1, 1)}{name}{figure}\n{names_line}Checked 1 slide: 2 leftovers, 1 signed off.\n"
-    )
-  })
-}
-
-test "a marked old name gets one line, before the other closing lines, while it's there"
-    with scenarios {
-  name = "  old name in text: Northwind\n    from: the old deal's list of names\n"
-  closing = "Check the spelling of \"Northwind\", which isn't in the old presentation.\n"
-  found = "slide 1\n{name}\nslide 2\n{name}\n"
-  summary = "Checked 2 slides: 2 leftovers.\n"
-  twice = "Northwind\n---\nNorthwind"
-  with_tool(() => {
-    expect run_on("Ovens", twice, signed: ["ok{name}ok{name}", "{name}ok{name}"])
-      == leftovers("{found}{names_line}{closing}{summary}")
-    expect run_on("Ovens", twice, signed: [name]) == leftovers("{found}{closing}{summary}")
-    expect run_on("Ovens", "Bluepeak", signed: ["ok{name}"])
-      == CommandResult { stdout: "{closing}Checked 1 slide: no leftovers.\n" }
-  })
-}
-
-test "--show-signed prints them in their places, in a report that replaces its files"
-    with scenarios {
-  team = "Your team\nPriya Raman, Managing Director\nTom Becker, Vice President\n"
-  (old_text, draft) = ("{old_pitch}---\n{team}", "{team}---\n{first_draft}")
-  unedited = "unedited slide, first detail in text: Priya Raman, Managing Director\n"
-    + "    from: old slide 3, text\n"
-  second_report = first_report("ok [statutory rate]", "")
-    .replace("Checked 2 slides: 3", "{heading(3, 3)}ok  {unedited}\nChecked 3 slides: 4")
-  expected = "{heading(1, 3)}ok {unedited}\n"
-    + "{heading(2, 1)}ok [statutory rate] {tax}  {debt}\n"
-    + "{heading(3, 2)}ok [house wording] {house_wording}\n"
-    + "Checked 3 slides: 1 leftover, 3 signed off.\n"
-  with_tool(() => {
-    expect run_on(old_text, draft, signed: [first_report(), second_report], flags: "--show-signed")
-      == leftovers(expected)
-    expect run_on(old_text, draft, signed: [expected], flags: "--show-signed")
-      == leftovers(expected)
-    expect run_on(old_text, draft, flags: "--show-signed") == run_on(old_text, draft)
-  })
-}
-
-test "the reason that's shown is the first from a file that signs the finding off" with scenarios {
-  files: List<Text> = [
-    "ok [half done] {tax}{tax}",
-    "ok {tax}",
-    "ok {tax}ok [first] {tax}ok [second] {tax}",
-    "ok [third] {tax}",
-  ]
-  with_tool(() => {
-    expect run_on(old_pitch, first_draft, signed: files, flags: "--show-signed").stdout
-      .starts_with("{heading(1, 1)}ok [first] {tax}")
-  })
-}
-
-test "a finding with a control character can be signed off, and a reason's isn't printed"
-    with scenarios {
-  old_text = old_pitch.replace("Taxed at", "Taxed\u{1b} at")
-  draft = first_draft.replace("Taxed at", "Taxed\u{1b} at")
-  printed = tax.replace("Taxed at", "Taxed\u{fffd} at")
-  with_tool(() => {
-    expect run_on(
-      old_text,
-      draft,
-      signed: ["ok [\u{1b}[2J] {printed}"],
-      flags: "--show-signed",
-    ).stdout.contains("\nok [\u{fffd}[2J] {printed}")
-  })
-}
-
-const credentials = "312 mandates since inception\nRanked first among boutique advisers\n"
-const why_hale = "Why Hale for software\n{credentials}"
-const deal_team = "Your deal team\nPriya Raman, Managing Director\n"
-
-const pitch_with_bank_slides =
-  "Northwind valuation\nTaxed at 25.5%\nNet debt of $112.4m\nSells frozen desserts\n---\n"
-    + "Why Hale for dairy\n{credentials}---\n{deal_team}"
-
-const taxed = "Bluepeak valuation\nTaxed at 25.5%\nNet debt of $20.1m\nSells payroll tools\n"
-
-const unedited_team = "unedited slide, first detail in text: Priya Raman, Managing Director\n"
-  + "    from: old slide 3, text\n"
-
-fn run_skipping(new_deck: [u8], flags: Str, signed: [Text] = []) -> CommandResult {
-  run_on(pitch_with_bank_slides, new_deck, signed: signed, flags: flags)
-}
-
-test "a skipped slide's findings are left out, and the slide is listed" with scenarios {
-  draft = "{taxed}---\n{why_hale}---\n{deal_team}"
-  with_tool(() => {
-    expect run_skipping(draft, "--skip 'Why Hale' --skip 'Your deal team'") == leftovers(
-      "{heading(1, 1)}  {tax}\nSkipped: slide 2, slide 3.\nChecked 3 slides: 1 leftover.\n"
-    )
-  })
-}
-
-test "skipped slides are listed once each, in order, even without findings" with scenarios {
-  draft = "{deal_team}---\n{taxed.replace("25.5", "21.0")}---\n\n{why_hale}---\n"
-    + "Disclaimer\nNothing here is advice\n"
-  flags = "--skip disclaimer --skip ' WHY   hale ' --skip your --skip 'Your deal'"
-  with_tool(() => {
-    expect run_skipping(draft, flags) == CommandResult {
-      stdout: "Skipped: slide 1, slide 3, slide 4.\nChecked 4 slides: no leftovers.\n",
-    }
-  })
-}
-
-test "text that begins no title skips nothing" with scenarios {
-  flags = "--skip 'deal team' --skip Priya --skip Credentials"
-  with_tool(() => {
-    expect run_skipping("{taxed}---\n{deal_team}", flags) == leftovers(
-      "{heading(1, 1)}  {tax}\n{heading(2, 3)}  {unedited_team}\nChecked 2 slides: 2 leftovers.\n"
-    )
-  })
-}
-
-test "a slide isn't skipped for its notes" with scenarios {
-  draft = "{deal_team}---\nNotes: Your deal team\nTaxed at 25.5%\n"
-  found = "{heading(2, 3)}  {tax.replace("in text", "in notes")}\n"
-  with_tool(() => {
-    expect run_skipping(draft, "--skip 'Your deal team'")
-      == leftovers("{found}Skipped: slide 1.\nChecked 2 slides: 1 leftover.\n")
-  })
-}
-
-test "a skipped slide's finding isn't among the draft's copies" with scenarios {
-  draft = "{taxed}---\nSample analysis\nTaxed at 25.5%\nSells widgets\n"
-  signed = "{heading(1, 1)}ok  {tax}\nSkipped: slide 2.\nChecked 2 slides: 1 leftover.\n"
-  with_tool(() => {
-    expect run_skipping(draft, "--skip Sample", [signed]) == CommandResult {
-      stdout: "Skipped: slide 2.\nChecked 2 slides: no leftovers, 1 signed off.\n",
-    }
-  })
-}
-
-test "a skipped slide's finding is neither shown nor counted as signed off" with scenarios {
-  signed = "{heading(1, 1)}ok [statutory rate]  {tax}\n{heading(2, 3)}ok  {unedited_team}\n"
-    + "Checked 2 slides: 2 leftovers.\n"
-  expected = "{heading(1, 1)}ok [statutory rate] {tax}\n"
-    + "Skipped: slide 2.\nChecked 2 slides: no leftovers, 1 signed off.\n"
-  with_tool(() => {
-    expect run_skipping("{taxed}---\n{deal_team}", "--skip 'Your deal team' --show-signed", [
-      signed,
-    ]) == CommandResult { stdout: expected }
-  })
-}
-
-test "the old presentation is used whole, whatever its titles" with scenarios {
-  expected = """
-    slide 1 (copied from old slide 2)
-      stale figure in text: 312
-        here: Mandates to date: 312 mandates
-        from: old slide 2, text: 312 mandates since inception
-
-    Check the spelling of "Falcon", which isn't in the old presentation.
-    Skipped: slide 2.
-    Checked 2 slides: 1 leftover.
-
-    """
-  with_tool(() => {
-    write_file("old", pitch_with_bank_slides)
-    write_file("new", "Bluepeak outlook\nMandates to date: 312 mandates\n---\n{why_hale}")
-    write_file("old-names", "Northwind\nFalcon\n")
-    write_file("new-names", "Bluepeak\n")
-    expect run_command("{arguments} --skip 'Why Hale'") == leftovers(expected)
-  })
-}
-
-test "a blank --skip is refused, even after a good one" with scenarios {
-  flags = "--skip 'Why Hale' --skip '{each(" ", "", "\t\n\u{a0}")}'"
-  with_tool(() => {
-    result = run_skipping("{taxed}---\n{why_hale}---\n{deal_team}", flags)
-    expect result.exit_code == 2 and result.stdout == ""
-    expect result.stderr.contains("--skip") and result.stderr.contains("can't be blank")
-  })
-}
-
-test "a .pptx slide is skipped by its title placeholder, or else its first line" with scenarios {
-  text_box = "<p:sp><p:txBody>{samples.paragraph("312 mandates since inception")}</p:txBody></p:sp>"
-  title = samples.shape("title", samples.paragraph("Why") + samples.paragraph("Hale"))
-  titled = samples.presentation([samples.paragraph("Bluepeak"), text_box + title])
-  untitled = samples.presentation([samples.paragraph("Bluepeak"), text_box])
-  skipped = CommandResult { stdout: "Skipped: slide 2.\nChecked 2 slides: no leftovers.\n" }
-  with_tool(() => {
-    expect run_skipping(titled, "--skip 'why hale'") == skipped
-    expect run_skipping(titled, "").exit_code == 1
-    expect run_skipping(titled, "--skip 312") == run_skipping(titled, "")
-    expect run_skipping(untitled, "--skip 312") == skipped
-  })
-}
-
-test "an old name on a skipped slide is still a leftover, and nothing else there is"
-    with scenarios {
-  name = """
-      old name in footer: Northwind
-        here: Prepared for Northwind
-        from: old slide 1, text: Northwind valuation
-
-    """
-  draft = "{why_hale}Footer: Prepared for Northwind\n"
-  closing = "Skipped: slide 1.\nChecked 1 slide: 1 leftover.\n"
-  with_tool(() => {
-    expect run_skipping(draft, "--skip why") == leftovers("{heading(1, 2)}{name}\n{closing}")
-    expect run_skipping(draft, "--skip why", ["ok{name}"])
-      == leftovers("{heading(1, 2)}{name}\n{names_line}{closing}")
-  })
-}
-
-test "what wasn't read on a skipped slide is still listed, and leaves the check incomplete"
-    with scenarios {
-  slide = samples.placeholder("title", "Why Hale") + "<p:pic/>"
-  draft = samples.presentation(
-    ["", slide],
-    [
-      samples.links("ppt/slides/_rels/1.xml.rels", [("package", "/e.xlsx")]),
-      Part("e.xlsx", "encrypted"),
-    ],
-  )
-  expected = "Skipped: slide 2.\nNot read: pictures on slide 2.\n{locked_line}"
-    + "Checked 2 slides: 0 leftovers so far.\n"
-  with_tool(() => {
-    expect run_skipping(draft, "--skip why") == CommandResult { exit_code: 2, stdout: expected }
   })
 }
 
@@ -763,18 +378,6 @@ test "stock words, approved wording and one other word don't make an unedited sl
   with_tool(() => {
     expect run_on("Northwind\n---\n{slides}", "Bluepeak\n---\n{slides}", offices)
       == CommandResult { stdout: "Checked 4 slides: no leftovers.\n" }
-  })
-}
-
-test "a copied list that's skipped keeps just its old name" with scenarios {
-  slide = "{customers}Northwind\n"
-  name = "  old name in text: Northwind\n    from: old slide 2, text\n"
-  with_tool(() => {
-    expect run_on(
-      "Northwind\n---\n{slide}",
-      "Bluepeak\n---\n{slide}",
-      flags: "--skip 'Key customers'",
-    ) == leftovers("{heading(2, 2)}{name}\nSkipped: slide 2.\nChecked 2 slides: 1 leftover.\n")
   })
 }
 

@@ -67,6 +67,13 @@ pub fn leftovers(stdout: Str) -> CommandResult { CommandResult { exit_code: 1, s
 
 pub const clean_slide = CommandResult { stdout: "Checked 1 slide: no leftovers.\n" }
 
+pub const locked_line = "Not read: damaged or encrypted embedded files on slide 2.\n"
+pub const names_line = "Old names can't be signed off.\n"
+
+// A finding without its indent or its mark.
+pub const tax =
+  "stale figure in text: 25.5%\n    here: Taxed at 25.5%\n    from: old slide 1, text\n"
+
 pub fn heading(slide: Int, old_slide: Int) -> Text {
   "slide {slide} (copied from old slide {old_slide})\n"
 }

@@ -112,3 +112,16 @@ pub fn presentation(slides: [Str], other_parts: [Part] = []) -> List<u8> {
 
 // Reads a presentation of just this slide.
 pub fn slide(xml: Str) -> List<Page> { pptx.parse_deck(presentation([xml])) }
+
+// Slide 2 has a chart whose workbook is encrypted.
+pub fn with_locked_chart(first_slide: Str) -> List<u8> {
+  presentation(
+    [paragraph(first_slide), ""],
+    [
+      links("ppt/slides/_rels/1.xml.rels", [("chart", "/ppt/chart.xml")]),
+      Part("ppt/chart.xml", "<c:chart/>"),
+      links("ppt/_rels/chart.xml.rels", [("package", "e.xlsx")]),
+      Part("ppt/e.xlsx", [0xd0, 0xcf, 0x11, 0xe0]),
+    ],
+  )
+}
