@@ -1,6 +1,7 @@
-// These tests draw a template's sentences, and a slide that fills some blanks and leaves the
-// others.
+// A blank has to be approved if it's left as it was, and what fills one mustn't be.
+import server/scenarios
 import ./comparing { stale_in_text }
+import ./running { one_stale_figure, run_on_both, with_tool }
 
 // "#" stands for the blank that has a figure, and "@" for another.
 table Clause | text: Str {
@@ -90,3 +91,11 @@ test "a piece knows which of its ends touch a blank" {
 
 expect pieces_of("[x]s fee of 20[yy]")[1].whole_words().text == " fee of "
 expect filled("a [b c] [] [") == "a Xxxxx Xx ["
+
+test "a blank that's left as it was is approved, and a figure that fills one isn't" with scenarios {
+  fee = "Fee [capped at 1.25%] applies"
+  with_tool(() => {
+    expect run_on_both("{fee}\nRevenue of $412.5m", "{fee}\nRevenue of [$412.5m]\n")
+      == one_stale_figure("$412.5m", "Revenue of $412.5m")
+  })
+}

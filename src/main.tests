@@ -1,11 +1,10 @@
 // These tests run the real main on a simulated machine.
 import server/scenarios { CommandResult, read_file, run_command, write_file }
-import ./hiding { Spot }
 import ./running {
   arguments, clean_slide, heading, leftovers, locked_line, name_options, one_stale_figure, refusal,
   run_on, run_on_both, run_on_both_pptx, titled_pptx, with_tool,
 }
-import ./samples { Part, Run }
+import ./samples { Part }
 
 test "a clean presentation exits with 0" with scenarios {
   with_tool(() => { expect run_command(arguments) == clean_slide })
@@ -42,19 +41,6 @@ test "PowerPoint files are read" with scenarios {
   })
 }
 
-test "standard wording can come from several files" with scenarios {
-  with_tool(() => {
-    write_file("old", "Falcon\nFee of 1.25%\nValid for 30 days")
-    write_file("new", "Heron\nFee of 1.25%\nValid for 30 days")
-    write_file("fees", "Fee of 1.25%")
-    write_file("legal", "Valid for 30 days")
-    write_file("empty", "")
-    expect run_command("{arguments} --standard empty") == run_command(arguments)
-    expect run_command("{arguments} --standard fees").stdout.ends_with(": 2 leftovers.\n")
-    expect run_command("{arguments} --standard fees --standard legal").exit_code == 0
-  })
-}
-
 test "a slide's control characters don't reach the terminal" with scenarios {
   with_tool(() => {
     write_file("new", "Falcon \u{1b}[2J")
@@ -83,17 +69,6 @@ test "the README's example" with scenarios {
   })
 }
 
-test "approved wording can come from a template's layout" with scenarios {
-  wording: List<Run> = [:plain("Our fee"), :raised("1"), :plain(" is 1.25%")]
-  with_tool(() => {
-    write_file("old", "Falcon\nOur fee1 is 1.25%")
-    write_file("new", "Heron\nOur fee1 is 1.25%")
-    write_file("template", Spot.layout.holding(wording))
-    expect run_command(arguments).stdout.contains("stale figure in text: 1.25%")
-    expect run_command("{arguments} --standard template").exit_code == 0
-  })
-}
-
 test "one leftover of any kind, on any slide, makes the exit code 1" with scenarios {
   line = each("Falcon", "Debt of $77.7m", "Maker of frozen desserts")
   at = each(0..3)
@@ -107,15 +82,6 @@ test "one leftover of any kind, on any slide, makes the exit code 1" with scenar
     result = run_command(arguments)
     expect result.exit_code == 1 and result.stdout.starts_with("slide {at + 1} (copied from")
     expect result.stdout.ends_with("Checked 3 slides: 1 leftover.\n")
-  })
-}
-
-test "a template's tags approve nothing" with scenarios {
-  with_tool(() => {
-    write_file("old", "Falcon\nOur fee is 1.25%")
-    write_file("new", "Heron\nOur fee is 1.25%")
-    write_file("template", Spot.tag_value.holding([:plain("Our fee is 1.25%")]))
-    expect run_command("{arguments} --standard template").exit_code == 1
   })
 }
 
@@ -167,96 +133,6 @@ test "a locked workbook is passed over in the old presentation or a standard fil
     write_file("template", samples.with_locked_chart("Terms"))
     result = run_command("{arguments} --standard template")
     expect result.exit_code == 1 and result.stdout.ends_with("\n\nChecked 2 slides: 1 leftover.\n")
-  })
-}
-
-test "a template's number between blanks is only approved in its row" with scenarios {
-  margin = "EBITDA margin of 12.5% in a good year"
-  (old_text, new_text) = each(
-    (
-      "Northwind at a glance\n{margin}\nSells frozen desserts\n",
-      "Bluepeak at a glance\n{margin}\nSells payroll tools\n",
-    ),
-    (
-      "Northwind terms\nStake | Olsen | 12.5% | common\n{margin}\n",
-      "Bluepeak terms\nStake | Adeyemi | 12.5% | preferred\n{margin}\n",
-    ),
-  )
-  with_tool(() => {
-    expect run_on(old_text, new_text, "Stake | [x] | 12.5% | [y]\n")
-      == one_stale_figure("12.5%", margin)
-  })
-}
-
-test "a template's cell of a number and a word is only approved in its row" with scenarios {
-  old_text = """
-    Northwind at a glance
-    Customers pay in 45 days
-    Sells frozen desserts
-    ---
-    Northwind terms
-    Notice period | 45 days
-    Signed in Duluth
-    """
-  new_text = """
-    Bluepeak at a glance
-    Clients settle in 45 days
-    Sells payroll tools
-    ---
-    Bluepeak terms
-    Notice period | 45 days
-    Signed in Austin
-    """
-  with_tool(() => {
-    expect run_on(old_text, new_text, "Notice period | 45 days\n") == one_stale_figure(
-      "45",
-      "Clients settle in 45 days",
-      ": Customers pay in 45 days",
-      "2 slides",
-    )
-  })
-}
-
-test "a template's number beside a blank is approved with its words" with scenarios {
-  with_tool(() => {
-    expect run_on(
-      "Northwind terms\nNorthwind pays by June 30.\nMinimum retainer\n\nUSD 275 monthly\n",
-      "Bluepeak terms\nBluepeak pays by June 30.\nMinimum retainer\n\nEUR 275 quarterly\n",
-      "[Client] pays by [month] 30.\nMinimum retainer\n\n[currency] 275 [period]\n",
-    ) == clean_slide
-  })
-}
-
-const old_profile = "Northwind at a glance\nSells frozen desserts\n\n14\n\nPlants\n\n8\n\nOffices\n"
-
-test "a small number is stale above the same caption, and not above another" with scenarios {
-  title = "Bluepeak at a glance\nSells payroll tools"
-  with_tool(() => {
-    expect run_on(old_profile, "{title}\n\n14\n\nPlants\n\n6\n\nOffices\n")
-      == one_stale_figure("14", "14")
-    expect run_on(old_profile, "{title}\n\n8\n\nPlants\n\n14\n\nOffices\n") == clean_slide
-  })
-}
-
-test "the numbers of an agenda or a divider aren't stale" with scenarios {
-  agenda = "1\n\nOverview\n\n2\n\nValuation\n\n3\n\nProcess"
-  slides =
-    "Agenda for #\n\n{agenda}\n---\n2\n\nValuation\nFooter: #\n---\n# sells @\n\n04\n\nAppendix\n"
-  with_tool(() => {
-    expect run_on(
-      slides.replace("#", "Northwind").replace("@", "frozen desserts"),
-      slides.replace("#", "Bluepeak").replace("@", "payroll tools"),
-    ) == CommandResult { stdout: "Checked 3 slides: no leftovers.\n" }
-  })
-}
-
-test "a small number that's approved with its caption isn't stale" with scenarios {
-  with_tool(() => {
-    expect run_on(
-      "Our firm for Northwind\nCovers frozen desserts\n\n14\n\nOffices\n\n9\n\nBankers\n",
-      "Our firm for Bluepeak\nCovers payroll tools\n\n14\n\nOffices\n\n6\n\nBankers\n",
-      "14\n\nOffices\n",
-    ) == clean_slide
   })
 }
 
@@ -378,27 +254,5 @@ test "stock words, approved wording and one other word don't make an unedited sl
   with_tool(() => {
     expect run_on("Northwind\n---\n{slides}", "Bluepeak\n---\n{slides}", offices)
       == CommandResult { stdout: "Checked 4 slides: no leftovers.\n" }
-  })
-}
-
-test "a short cell in a template's table of one column is only approved with its words"
-    with scenarios {
-  column = samples.row(["Notice period"]) + samples.row(["45 days"])
-  settled = samples.paragraph("Customers settle in 45 days")
-  with_tool(() => {
-    result = run_on_both_pptx(settled, samples.presentation([column]))
-    expect result.stdout.contains("  stale figure in text: 45\n")
-    expect result == run_on_both_pptx(settled, samples.presentation([
-      samples.row(["Notice period", "45 days"]),
-    ]))
-    expect run_on_both_pptx(column, samples.presentation([column])) == clean_slide
-  })
-}
-
-test "a blank that's left as it was is approved, and a figure that fills one isn't" with scenarios {
-  fee = "Fee [capped at 1.25%] applies"
-  with_tool(() => {
-    expect run_on_both("{fee}\nRevenue of $412.5m", "{fee}\nRevenue of [$412.5m]\n")
-      == one_stale_figure("$412.5m", "Revenue of $412.5m")
   })
 }

@@ -1,6 +1,9 @@
-// These tests draw a file of approved wording, and a slide that uses one of its sentences.
+// Tests where approved wording comes from, and that each of its sentences is approved by itself.
+import server/scenarios { run_command, write_file }
 import ./comparing
+import ./hiding { Spot }
 import ./plain_text
+import ./running { arguments, with_tool }
 import ./samples { Run }
 
 // Each has a figure that's stale unless it's approved. "^" stands for a footnote marker.
@@ -149,4 +152,37 @@ test "a sentence in a table's cell is approved whatever is in the cells beside i
   approved = samples.slide(samples.rich_row(cells))
   expect Format.text_box.stale_figures(layout.runs(clause.filled_in()), approved) == []
   expect Format.text.stale_figures([:plain("Churn was $9.5m lately")], approved) == ["$9.5m"]
+}
+
+test "standard wording can come from several files" with scenarios {
+  with_tool(() => {
+    write_file("old", "Falcon\nFee of 1.25%\nValid for 30 days")
+    write_file("new", "Heron\nFee of 1.25%\nValid for 30 days")
+    write_file("fees", "Fee of 1.25%")
+    write_file("legal", "Valid for 30 days")
+    write_file("empty", "")
+    expect run_command("{arguments} --standard empty") == run_command(arguments)
+    expect run_command("{arguments} --standard fees").stdout.ends_with(": 2 leftovers.\n")
+    expect run_command("{arguments} --standard fees --standard legal").exit_code == 0
+  })
+}
+
+test "approved wording can come from a template's layout" with scenarios {
+  wording: List<Run> = [:plain("Our fee"), :raised("1"), :plain(" is 1.25%")]
+  with_tool(() => {
+    write_file("old", "Falcon\nOur fee1 is 1.25%")
+    write_file("new", "Heron\nOur fee1 is 1.25%")
+    write_file("template", Spot.layout.holding(wording))
+    expect run_command(arguments).stdout.contains("stale figure in text: 1.25%")
+    expect run_command("{arguments} --standard template").exit_code == 0
+  })
+}
+
+test "a template's tags approve nothing" with scenarios {
+  with_tool(() => {
+    write_file("old", "Falcon\nOur fee is 1.25%")
+    write_file("new", "Heron\nOur fee is 1.25%")
+    write_file("template", Spot.tag_value.holding([:plain("Our fee is 1.25%")]))
+    expect run_command("{arguments} --standard template").exit_code == 1
+  })
 }

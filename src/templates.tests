@@ -1,9 +1,11 @@
-// These tests draw a template whose numbers have little wording beside them, and a slide that uses
-// some of it. A number has to be approved where the template has it, and nowhere else.
+// A template's number that has little wording beside it has to be approved where the template has
+// it, and nowhere else.
+import server/scenarios
 import ./comparing
 import ./deck { Page, Quote }
 import ./plain_text
 import ./pptx
+import ./running { clean_slide, one_stale_figure, run_on, run_on_both_pptx, with_tool }
 import ./samples { Part }
 
 table Line       | text: Str                              | figure: Str {
@@ -233,4 +235,75 @@ test "a text file's stray copy of the character that marks an aside leaves its n
     "Stake\u{206a} | 12.5% [x]\nHolding | [y] | 13.5%\u{206b}",
     "Holding | a | 13.5%",
   ) == []
+}
+
+test "a template's number between blanks is only approved in its row" with scenarios {
+  margin = "EBITDA margin of 12.5% in a good year"
+  (old_text, new_text) = each(
+    (
+      "Northwind at a glance\n{margin}\nSells frozen desserts\n",
+      "Bluepeak at a glance\n{margin}\nSells payroll tools\n",
+    ),
+    (
+      "Northwind terms\nStake | Olsen | 12.5% | common\n{margin}\n",
+      "Bluepeak terms\nStake | Adeyemi | 12.5% | preferred\n{margin}\n",
+    ),
+  )
+  with_tool(() => {
+    expect run_on(old_text, new_text, "Stake | [x] | 12.5% | [y]\n")
+      == one_stale_figure("12.5%", margin)
+  })
+}
+
+test "a template's cell of a number and a word is only approved in its row" with scenarios {
+  old_text = """
+    Northwind at a glance
+    Customers pay in 45 days
+    Sells frozen desserts
+    ---
+    Northwind terms
+    Notice period | 45 days
+    Signed in Duluth
+    """
+  new_text = """
+    Bluepeak at a glance
+    Clients settle in 45 days
+    Sells payroll tools
+    ---
+    Bluepeak terms
+    Notice period | 45 days
+    Signed in Austin
+    """
+  with_tool(() => {
+    expect run_on(old_text, new_text, "Notice period | 45 days\n") == one_stale_figure(
+      "45",
+      "Clients settle in 45 days",
+      ": Customers pay in 45 days",
+      "2 slides",
+    )
+  })
+}
+
+test "a template's number beside a blank is approved with its words" with scenarios {
+  with_tool(() => {
+    expect run_on(
+      "Northwind terms\nNorthwind pays by June 30.\nMinimum retainer\n\nUSD 275 monthly\n",
+      "Bluepeak terms\nBluepeak pays by June 30.\nMinimum retainer\n\nEUR 275 quarterly\n",
+      "[Client] pays by [month] 30.\nMinimum retainer\n\n[currency] 275 [period]\n",
+    ) == clean_slide
+  })
+}
+
+test "a short cell in a template's table of one column is only approved with its words"
+    with scenarios {
+  column = samples.row(["Notice period"]) + samples.row(["45 days"])
+  settled = samples.paragraph("Customers settle in 45 days")
+  with_tool(() => {
+    result = run_on_both_pptx(settled, samples.presentation([column]))
+    expect result.stdout.contains("  stale figure in text: 45\n")
+    expect result == run_on_both_pptx(settled, samples.presentation([
+      samples.row(["Notice period", "45 days"]),
+    ]))
+    expect run_on_both_pptx(column, samples.presentation([column])) == clean_slide
+  })
 }
