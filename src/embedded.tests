@@ -1,10 +1,12 @@
 // Whatever is searched as a presentation's text or links has to be searched in an embedded file
 // too.
+import server/scenarios { run_command, write_file }
 import ./hiding { Spot }
 import ./names { Deals }
 import ./phrases { Phrase }
 import ./pptx
 import ./reading { Reading }
+import ./running { arguments, with_tool }
 import ./samples { Part }
 import ./standard { Wording }
 
@@ -79,4 +81,32 @@ test "a workbook's numbers and other formulas aren't searched" {
     ("xl/charts/chart1.xml", "<c:numCache><c:pt><c:v>360</c:v></c:pt></c:numCache>"),
   )
   expect count_name("360", hiding.embedded(name, "<root>{xml}</root>")) == 0
+}
+
+test "an old name is found in Word's special runs, and in comments, charts and SmartArt"
+    with scenarios {
+  document = "word/document.xml"
+  series = "<c:ser><c:tx><c:v>Northwind</c:v></c:tx></c:ser>"
+  hyphenated = "<w:r><w:t>Northwind</w:t></w:r><w:r><w:noBreakHyphen/><w:t>owned plants</w:t></w:r>"
+  aligned = "<w:r><w:t>NORTHWIND</w:t></w:r><w:r><w:ptab/></w:r><w:r><w:t>CONFIDENTIAL</w:t></w:r>"
+  link = `<w:r><w:instrText> HYPERLINK "https://northwind.example/ir" </w:instrText></w:r>`
+  (file, name, xml) = each(
+    ("e.docx", document, hyphenated),
+    ("e.docx", document, aligned),
+    ("e.docx", document, link),
+    ("e.pptx", "ppt/comments/comment1.xml", "<p:cm><p:text>Ask Northwind</p:text></p:cm>"),
+    ("e.xlsx", "xl/charts/chart1.xml", series),
+    ("e.pptx", "ppt/charts/chart1.xml", series),
+    ("e.xlsx", "xl/diagrams/data1.xml", samples.paragraph("Northwind")),
+  )
+  parts: List<Part> = [
+    samples.links("ppt/slides/_rels/1.xml.rels", [("package", "/{file}")]),
+    Part(file, samples.archive([Part(name, "<root>{xml}</root>")])),
+  ]
+  with_tool(() => {
+    write_file("new", samples.presentation([samples.paragraph("Bluepeak")], parts))
+    result = run_command(arguments)
+    expect result.exit_code == 1 and result.stdout.ends_with(": 1 leftover.\n")
+    expect result.stdout.lower_ascii().contains("old name in embedded file: northwind\n")
+  })
 }

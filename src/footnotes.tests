@@ -1,6 +1,8 @@
-// These tests put raised footnote markers anywhere in two slides and a template. The figures that
-// are reported have to be just those that are reported without them.
+// Raised footnote markers may be anywhere in two slides and a template. The figures that are
+// reported have to be just those that are reported without them.
+import server/scenarios
 import ./comparing { stale_in_pptx }
+import ./running { clean_slide, one_stale_figure, run_on, run_on_both_pptx, titled_pptx, with_tool }
 import ./samples { Run }
 
 // "^" marks each place where a marker may stand. A line is a paragraph, or a row if it has a bar.
@@ -102,4 +104,26 @@ test "a slide's marker doesn't stand for a template's figure" {
   slide = samples.rich_text([:plain("Churn of 25.5% and growth"), :raised("2")])
   expect stale_in_pptx(slide, slide, samples.paragraph("Churn of 25.5% and growth 2%")) == ["25.5%"]
   expect stale_in_pptx(slide, slide, samples.paragraph("Churn of 25.5% and growth (2)")) == []
+}
+
+fn footnote(marker: Str, text: Str) -> Text { samples.rich_text([:raised(marker), :plain(text)]) }
+
+test "a raised marker that begins a footnote is no figure, and needn't match" with scenarios {
+  taxed_at = " Taxed at 25.5%"
+  template = samples.presentation([footnote("1", taxed_at)])
+  with_tool(() => {
+    expect run_on_both_pptx(footnote("1", " Source: Company filings")) == clean_slide
+    expect run_on_both_pptx(footnote("2", taxed_at), template) == clean_slide
+    expect run_on_both_pptx(samples.paragraph("Taxed at 25.5%"), template) == clean_slide
+  })
+}
+
+test "a raised marker isn't part of the figure that follows it" with scenarios {
+  shares = "412.5m diluted shares"
+  with_tool(() => {
+    expect run_on(
+      titled_pptx("Northwind", footnote(each("1", "2"), shares)),
+      titled_pptx("Bluepeak", footnote("2", shares)),
+    ) == one_stale_figure("412.5m", shares)
+  })
 }

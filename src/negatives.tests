@@ -1,5 +1,10 @@
-// These tests draw figures with and without parentheses, which should make no difference.
+// Tests figures in parentheses, which should be found and approved just as they are without them.
+import server/scenarios
 import ./comparing { stale_in_text }
+import ./running {
+  clean_slide, leftovers, one_stale_figure, run_on, run_on_both, run_on_both_pptx, with_tool,
+}
+import ./samples
 
 table Dollar | text: Str {
   sign       | "$"
@@ -150,4 +155,46 @@ test "a row is read though a currency stands before the letters in a figure's pa
   row = "Loss | 10 | 20 | 30 | $(R500m)"
   expect stale_in_text(row, row) == ["10 | 20 | 30", "$(R500m)"]
   expect stale_in_text(row, row, row) == []
+}
+
+test "a row of negative figures is stale" with scenarios {
+  expected = one_stale_figure("(45) | (52) | (61)", "Capex | (45) | (52) | (61)")
+  with_tool(() => {
+    expect run_on_both("Capex | (45) | (52) | (61)") == expected
+    expect run_on_both_pptx(samples.row(["Capex", "(45)", "(52)", "(61)"])) == expected
+  })
+}
+
+test "a small number in parentheses is a figure if its currency or unit touches them"
+    with scenarios {
+  expected = """
+    slide 1 (copied from old slide 1)
+      stale figure in text: $(45) million
+        here: Net loss of $(45) million
+        from: old slide 1, text
+      stale figure in text: (12)%
+        here: Growth of (12)%
+        from: old slide 1, text
+
+    Checked 1 slide: 2 leftovers.
+
+    """
+  with_tool(() => {
+    expect run_on_both("Net loss of $(45) million\nGrowth of (12)%") == leftovers(expected)
+  })
+}
+
+test "a figure in parentheses keeps its unit, and a marker stays a marker" with scenarios {
+  loss = "Net loss of $(412.5) million"
+  retyped = "Net loss of ($412.5 million)"
+  markers =
+    "Adjusted EBITDA (1)\n(1) Source: Company filings\n(2) | Based on management estimates\n"
+  with_tool(() => {
+    expect run_on("Northwind overview\n{loss}\n", "Bluepeak overview\n{retyped}\n")
+      == one_stale_figure("$412.5 million", retyped, ": {loss}")
+    expect run_on(
+      "Northwind overview\n{loss}\n{markers}",
+      "Bluepeak overview\nNet loss of $(412.5) billion\n{markers}",
+    ) == clean_slide
+  })
 }

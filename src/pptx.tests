@@ -1,4 +1,6 @@
+import server/scenarios
 import ./asides
+import ./running { clean_slide, one_stale_figure, run_on_both_pptx, with_tool }
 import ./samples { Part, links, paragraph, placeholder, presentation }
 
 fn sections(bytes: [u8]) -> List<Text> {
@@ -298,4 +300,13 @@ test "a date field is read just as a run is if it has fixed text, and else only 
   } else {
     expect pages[0].sections.map(section => section.area) == [:field]
   }
+}
+
+test "a fixed figure in a date field is stale, and an automatic date isn't" with scenarios {
+  label = `<a:p><a:fld id="{1}" type="datetime'$412.5m'"><a:t>$412.5m</a:t></a:fld></a:p>`
+  date = `<a:p><a:fld id="{1}" type="datetime1"><a:t>1/8/2027</a:t></a:fld></a:p>`
+  with_tool(() => {
+    expect run_on_both_pptx(label) == one_stale_figure("$412.5m", "$412.5m")
+    expect run_on_both_pptx(date) == clean_slide
+  })
 }

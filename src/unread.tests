@@ -1,7 +1,9 @@
 // These tests put what can't be searched in a presentation, and read the report's last lines.
+import server/scenarios { CommandResult, run_command, write_file }
 import ./comparing
 import ./pptx
 import ./report
+import ./running { arguments, locked_line, with_tool }
 import ./samples { Part, links, paragraph }
 import ./signing { Draft }
 
@@ -158,4 +160,55 @@ test "each slide that's in the file but not on the slide list is counted" (
   }
 
   expect report_lines(bytes, bytes)[1..] == lines + ["Checked 1 slide: no leftovers."]
+}
+
+test "pictures and objects that weren't read leave the exit code as it was" with scenarios {
+  with_tool(() => {
+    write_file(
+      "new",
+      samples.presentation(
+        [samples.paragraph("Heron"), ""],
+        [
+          samples.links("ppt/slides/_rels/2.xml.rels", [("image", "/a.png"), ("image", "/b.png")]),
+          samples.links("ppt/slides/_rels/1.xml.rels", [
+            ("image", "/a.png"),
+            ("package", "/e.xlsb"),
+          ]),
+          Part("e.xlsb", samples.archive([Part("xl/workbook.bin", "Northwind")])),
+        ],
+      ),
+    )
+    expected = """
+      Not read: pictures on slide 1, slide 2.
+      Not read: embedded objects on slide 2.
+      Checked 2 slides: no leftovers.
+
+      """
+    expect run_command(arguments) == CommandResult { stdout: expected }
+  })
+}
+
+test "a locked workbook leaves the check incomplete, and the rest is reported" with scenarios {
+  (slide, count) = each(
+    ("Heron", "0 leftovers"),
+    ("Northwind", "1 leftover"),
+    ("Northwind, Falcon", "2 leftovers"),
+  )
+  with_tool(() => {
+    write_file("new", samples.with_locked_chart(slide))
+    result = run_command(arguments)
+    expect result.exit_code == 2 and result.stderr == ""
+    expect result.stdout.contains("old name in text: Northwind\n") == slide.contains("Northwind")
+    expect result.stdout.ends_with("{locked_line}Checked 2 slides: {count} so far.\n")
+  })
+}
+
+test "a locked workbook is passed over in the old presentation or a standard file" with scenarios {
+  with_tool(() => {
+    write_file("old", samples.with_locked_chart("Northwind, Falcon"))
+    write_file("new", samples.presentation([samples.paragraph("Northwind"), ""]))
+    write_file("template", samples.with_locked_chart("Terms"))
+    result = run_command("{arguments} --standard template")
+    expect result.exit_code == 1 and result.stdout.ends_with("\n\nChecked 2 slides: 1 leftover.\n")
+  })
 }
