@@ -21,7 +21,7 @@ fn describe(leftover: Leftover, old_places: [Place]) -> Text {
   "{kind} {leftover.quote.text} from {origin}"
 }
 
-fn findings(old_text: Str, new_text: Str, approved: Str = "") -> List<Text> {
+pub fn findings(old_text: Str, new_text: Str, approved: Str = "") -> List<Text> {
   outcome = compare(
     plain_text.parse_deck(old_text),
     plain_text.parse_deck(new_text),
@@ -127,22 +127,6 @@ test "what fills a blank in approved wording isn't approved" {
     "Bluepeak pays $2.75m within 30 calendar days",
     approved,
   ) == ["figure $2.75m from slide 1"]
-}
-
-test "a slide that nobody edited is one finding, even if its footer changed" {
-  slide = "Overview\nSales of $412.5m\nMaker of frozen desserts"
-  expect findings("{slide}\nFooter: Falcon", "{slide}\nFooter: Heron")
-    == ["unedited $412.5m from slide 1"]
-  expect findings("{slide} at Northwind", "{slide} at Northwind")
-    == ["name Northwind from slide 1", "unedited $412.5m from slide 1"]
-}
-
-test "a slide of standard wording needs no edits" {
-  disclaimer = "Disclaimer\nHale accepts no liability under the Act of April 1990"
-  expect findings(disclaimer, disclaimer, disclaimer) == []
-  expect findings("Agenda\n1. Valuation", "Agenda\n1. Valuation") == []
-  expect findings("Agenda\nFooter: March 2024", "Agenda\nFooter: March 2024")
-    == ["figure 2024 from slide 1"]
 }
 
 // Few and overlapping lines, so that slides often tie as ancestors and origins.
@@ -313,62 +297,4 @@ test "a name is traced to an old slide just if one has it" (
     :slide(number) = outcome.old_places[origin.page] else panic("the origin should be a slide")
     expect old_slides[number - 1].text == origin.quote.text
   }
-}
-
-// `own` is the word in lower case, if it's neither filler, stock, a name nor approved.
-table Word | text: Str  | own: Str {
-  walmart  | "Walmart"  | "walmart"
-  capitals | "WALMART"  | "walmart"
-  kroger   | "• Kroger" | "kroger"
-  filler   | "Our"      | ""
-  stock    | "Summary:" | ""
-  name     | "Hale"     | ""
-  approved | "London"   | ""
-}
-
-type Words = List<Word> where 1 <= it.size <= 2
-type WordLines = List<Words> where it.size <= 4
-
-fn Word.is_own(self) -> Bool { not @own.is_empty() }
-
-fn text_of(words: [Word]) -> Text { words.map(word => word.text).join(" ") }
-
-test "a slide that's copied whole is reported if it has two words of its own, on any lines" (
-  lines: WordLines,
-  has_twin: Bool,
-) {
-  slide = lines.map(words => text_of(words)).join("\n\n")
-
-  // The twin has all the same words that count, so it's as likely an ancestor.
-  old_text = if has_twin { "{slide}\n---\nAll\n\n{slide}" } else { slide }
-  found = findings(old_text, slide, "London")
-  own = lines.map(words => words.filter(word => word.is_own()))
-  if own.any(words => words.size == 2) {
-    expect found.size == 1 and found[0].starts_with("unedited ")
-  } else if Set.of(own.flatten().map(word => copy word.own)).size >= 2 {
-    first = own.find_where(words => not words.is_empty()) else panic("there are two words")
-    expect found == ["unedited {text_of(lines[first])} from slide 1"]
-  } else {
-    expect found == []
-  }
-}
-
-test "single words don't count on an edited slide, or in notes or a footer" {
-  list = "Walmart\nKroger\nCostco"
-  expect findings("Northwind\n{list}", "Bluepeak\n{list}") == []
-
-  slide = "Customers\n{each("Notes", "Footer")}: {list}"
-  expect findings(slide, slide) == []
-}
-
-test "a copied slide's first line is quoted only if it has no other detail" {
-  (slide, expected) = each(
-    ("Walmart\nKroger\nSales of $412.5m", "unedited $412.5m from slide 1"),
-    ("Overview. Wal-\nmart (key)\nKroger", "unedited Overview. Wal- mart (key) from slide 1"),
-    (
-      "Walmart\nKroger\nFooter: March 2024",
-      "unedited Walmart from slide 1; figure 2024 from slide 1",
-    ),
-  )
-  expect findings(slide, slide).join("; ") == expected
 }
