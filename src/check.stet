@@ -14,9 +14,10 @@ import ./letters
 import ./mentions
 import ./names { Deals }
 import ./phrases { Match, Phrase }
-import ./reading { Mention, Origin, Reading, Run, Statement }
+import ./reading { Mention, Reading, Statement }
 import ./standard { Wording }
 import ./tiles
+import ./tracing { Origin, Run }
 
 pub type Kind =
   | name(listed_as: Text)
@@ -91,7 +92,7 @@ spec fn shows(
 ) -> Bool {
   original = old_pages.get(run.origin.page) else return false
   old_statement = original.statements.get(run.origin.statement) else return false
-  reading.is_copied(run, statement.terms, old_pages)
+  tracing.is_copied(run, statement.terms, old_pages)
     and page.has_quote(quote, statement, run.at, run.size)
     and origin.page == run.origin.page
     and original.has_quote(origin.quote, old_statement, run.origin.term, run.size)
@@ -121,7 +122,7 @@ spec fn Leftover.is_figure_at(self, page: Reading, statement: Statement, at: Int
 
 fn Source.leftover(self, kind: Kind, page: Reading, statement: Statement, run: Run) -> Leftover {
   claim result.kind == kind
-  claim if reading.is_copied(run, statement.terms, @pages) {
+  claim if tracing.is_copied(run, statement.terms, @pages) {
     result.origin is some(origin) and shows(result.quote, origin, run, statement, page, @pages)
   }
 

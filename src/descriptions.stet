@@ -1,7 +1,8 @@
 // Finds wording that was carried over from the old presentation, and is too specific to be
 // standard.
-import ./reading { Reading, Run, Spot, Statement }
+import ./reading { Reading, Statement }
 import ./terms { Term }
+import ./tracing { Run, Spot }
 
 // Where each opening first stands in each old statement.
 pub type Index { spots_by_opening: Map<Text, List<Spot>> }
@@ -23,7 +24,7 @@ fn opening(rest: [Term]) -> Text? {
 }
 
 pub fn Index.new(pages: [Reading]) -> Index {
-  Index { spots_by_opening: reading.index_spots(pages, opening) }
+  Index { spots_by_opening: tracing.index_spots(pages, opening) }
 }
 
 // How many specific words make a run a description of the company.
@@ -57,7 +58,7 @@ fn is_description(run: Run, sentence: [Term], ancestor: Size?) -> Bool {
 }
 
 fn Index.run_at(self, sentence: [Term], at: Size, pages: [Reading], ancestor: Size?) -> Run? {
-  claim if result is some(run) { reading.is_copied(run, sentence, pages) }
+  claim if result is some(run) { tracing.is_copied(run, sentence, pages) }
 
   spots = try @spots_by_opening.get(try opening(sentence[at..]))
   spots
@@ -72,7 +73,7 @@ pub fn Index.stale_runs(
   pages: [Reading],
   ancestor: Size?,
 ) -> List<Run> {
-  claim every run in result { reading.is_copied(run, statement.terms, pages) }
+  claim every run in result { tracing.is_copied(run, statement.terms, pages) }
 
   var runs = List<Run>(), at: Size = 0
   while at < statement.terms.size {

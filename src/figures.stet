@@ -1,9 +1,10 @@
 // Finds the figures that were carried over from the old presentation.
-import ./reading { Reading, Run, Spot, Statement }
+import ./reading { Reading, Statement }
 import ./terms { Term }
+import ./tracing { Run, Spot }
 
 // Where each figure first stands in each old statement.
-pub type Index { spots_by_key: reading.Spots }
+pub type Index { spots_by_key: tracing.Spots }
 
 fn figure_key(rest: [Term]) -> Text? {
   term = try rest.first()
@@ -11,9 +12,9 @@ fn figure_key(rest: [Term]) -> Text? {
 }
 
 pub spec fn Index.is_of(self, pages: [Reading]) -> Bool {
-  reading.has_only_true_spots(@spots_by_key, pages, figure_key) and every page, old_page in pages {
+  tracing.has_only_true_spots(@spots_by_key, pages, figure_key) and every page, old_page in pages {
     every statement in old_page.statements {
-      reading.is_filed(@spots_by_key, page, statement, statement.terms.size, pages, figure_key)
+      tracing.is_filed(@spots_by_key, page, statement, statement.terms.size, pages, figure_key)
     }
   }
 }
@@ -21,7 +22,7 @@ pub spec fn Index.is_of(self, pages: [Reading]) -> Bool {
 pub fn Index.new(pages: [Reading]) -> Index {
   claim result.is_of(pages)
 
-  Index { spots_by_key: reading.index_spots(pages, figure_key) }
+  Index { spots_by_key: tracing.index_spots(pages, figure_key) }
 }
 
 // The figures that must never be missed: the slide's ancestor has the same one, and either its
@@ -112,7 +113,7 @@ fn weigh(run: Run, statement: Statement, original: Statement, ancestor: Size?) -
 }
 
 pub spec fn is_copied_figures(run: Run, sentence: [Term], pages: [Reading]) -> Bool {
-  reading.is_copied(run, sentence, pages)
+  tracing.is_copied(run, sentence, pages)
     and every offset in 0..run.size { sentence[run.at + offset].role is :figure }
 }
 
@@ -193,7 +194,7 @@ proof fn has_plain_origin(
     prove every original in pages[page].statements {
       every term, other in original.terms {
         if other.role is :figure and other.key == key {
-          reading.has_spot(index.spots_by_key, key, page, original, pages)
+          tracing.has_spot(index.spots_by_key, key, page, original, pages)
         }
       }
     }

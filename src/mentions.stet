@@ -1,7 +1,8 @@
 // Traces an old name to where the old presentation has it.
 import ./deck { Quote }
 import ./phrases { Phrase }
-import ./reading { Mention, Origin, Reading }
+import ./reading { Mention, Reading }
+import ./tracing { Origin }
 
 // Each list has only the first origin in each section, since a workbook may have thousands.
 pub type Index {

@@ -1,8 +1,9 @@
 // Finds stale key figures of one or two digits, such as "14" above "Plants". By itself such a
 // number is read as a label, since pages and sections are numbered in the same way.
 import unicode
-import ./reading { Reading, Run, Spot }
+import ./reading { Reading }
 import ./terms { Term }
+import ./tracing { Run, Spot }
 
 // `statements` are indexes among the page's.
 data Paragraph { text: Str, statements: List<Size> }
@@ -76,7 +77,7 @@ fn is_divider(paragraphs: [Paragraph], page: Reading) -> Bool {
 
 // The run is one number that's neither a name nor approved, and that stands at its origin too.
 pub spec fn is_copied_label(run: Run, sentence: [Term], pages: [Reading]) -> Bool {
-  reading.is_copied(run, sentence, pages) and run.size == 1 and sentence[run.at].role is :label
+  tracing.is_copied(run, sentence, pages) and run.size == 1 and sentence[run.at].role is :label
 }
 
 fn run_of(tile: Tile, page: Reading, old_tiles: [Tile], pages: [Reading], ancestor: Size) -> Run? {
