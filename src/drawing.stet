@@ -142,17 +142,27 @@ fn is_default_name(name: Str) -> Bool {
     and shape_kinds.split(',').any(known => known.trim() == kind)
 }
 
+// Some text that's only searched for names.
+pub data Label { area: Area, text: Text }
+
+pub data Labels { all: List<Label> = [], has_picture: Bool = false }
+
+fn Labels.add(edit self, area: Area, written: Str) {
+  text = unicode.trim(written)
+  if not text.is_empty() { @all.push(Label { area, text }) }
+}
+
 // A slide's own number is left out, so that moving the slide doesn't change what it says.
-fn collect_field(field: Element, edit page: Page) {
+fn Labels.add_field(edit self, field: Element) {
   words = field.child("t") else return
   if field.attribute("type") == "slidenum" and words.text.to_int() is not none { return }
-  page.add(:field, words.text)
+  @add(:field, words.text)
 }
 
 // A chart shows what's in quotes beside each number, as in `0.0"x"`.
-fn collect_format(code: Str, edit page: Page) {
+fn Labels.add_format(edit self, code: Str) {
   for at, piece in code.split('"').list() {
-    if at % 2 == 1 { page.add(:number_format, piece) }
+    if at % 2 == 1 { @add(:number_format, piece) }
   }
 }
 
@@ -161,41 +171,35 @@ pub fn equation_text(equation: Element) -> Text {
   equation.descendants("t").map(run => asides.unmarked(run.text)).join(asides.mark(""))
 }
 
-// Adds the text that's only searched for names, and notes pictures. Both may be anywhere, even
-// inside a paragraph.
-fn collect_labels(element: Element, edit page: Page) {
-  claim page.keeps_unread(old page)
-
+fn Labels.collect(edit self, element: Element) {
   match element.name {
     "cNvPr" => for (attribute, value) in element.attributes {
-      if attribute is "title" | "descr" { page.add(:alt_text, value) }
-      if attribute == "name" and not is_default_name(value) { page.add(:shape_name, value) }
+      if attribute is "title" | "descr" { @add(:alt_text, value) }
+      if attribute == "name" and not is_default_name(value) { @add(:shape_name, value) }
     }
     "tag" => for (attribute, value) in element.attributes {
-      if attribute is "name" | "val" { page.add(:tag, value) }
+      if attribute is "name" | "val" { @add(:tag, value) }
     }
-    "numFmt" => collect_format(element.attribute("formatCode") else "", edit page)
-    "formatCode" => collect_format(element.text, edit page)
+    "numFmt" => @add_format(element.attribute("formatCode") else "")
+    "formatCode" => @add_format(element.text)
     "hlinkClick" | "hlinkHover" | "hlinkMouseOver" =>
-      page.add(:link, element.attribute("tooltip") else "")
-    "f" => page.add(:link, element.text)
-    "pic" | "blip" => page.note_unread(:picture)
-    "fld" => if is_automatic(element) { collect_field(element, edit page) }
-    "oMath" => page.add_marked(:equation, equation_text(element))
+      @add(:link, element.attribute("tooltip") else "")
+    "f" => @add(:link, element.text)
+    "pic" | "blip" => @has_picture = true
+    "fld" => if is_automatic(element) { @add_field(element) }
+    "oMath" => @add(:equation, asides.removed(equation_text(element)))
     "Fallback" => return
     else => {}
   }
 
-  for child in element.children { collect_labels(child, edit page) }
+  for child in element.children { @collect(child) }
 }
 
-// Returns the links, alt text and number formats of the shapes and charts in an embedded file.
-pub fn links_and_labels(root: Element) -> List<Text> {
-  var page = Page { place: :elsewhere("") }
-  collect_labels(root, edit page)
-  page.sections
-    .filter(section => section.area is :link | :alt_text | :number_format)
-    .map(section => asides.unmarked(section.text))
+// Labels and pictures may be anywhere, even inside a paragraph.
+pub fn labels_of(root: Element) -> Labels {
+  var labels = Labels {}
+  labels.collect(root)
+  labels
 }
 
 fn collect_text(element: Element, area: Area, edit page: Page) {
@@ -223,6 +227,10 @@ fn collect_text(element: Element, area: Area, edit page: Page) {
 
 // Adds all the text in `element` to the page, in `area` unless it has one of its own.
 pub fn collect(element: Element, area: Area, edit page: Page) {
+  claim page.keeps_unread(old page)
+
   collect_text(element, area, edit page)
-  collect_labels(element, edit page)
+  labels = labels_of(element)
+  for label in labels.all { page.add(label.area, label.text) }
+  if labels.has_picture { page.note_unread(:picture) }
 }

@@ -192,6 +192,14 @@ fn Labels.collect(edit self, element: Element) {
   for child in element.children { @collect(child) }
 }
 
+// Returns the links, the alt text and the number formats of shapes and charts, each as one text.
+fn drawing_labels(root: Element) -> List<Text> {
+  drawing.labels_of(root).all
+    .filter(label => label.area is :link | :alt_text | :number_format)
+    .group_by(label => label.area)
+    .map((_, labels) => asides.unmarked(labels.map(label => label.text).join("\n\n")))
+}
+
 // Returns marked texts. A sheet has no drawings of its own, and its formulas would pass for links.
 fn texts_of(archive: Archive, name: Str) -> List<Text> {
   root = part_xml(archive, name)
@@ -199,7 +207,7 @@ fn texts_of(archive: Archive, name: Str) -> List<Text> {
   add_text(root, edit text)
   labels.collect(root)
   labels.end_code()
-  if not is_sheet(name) { labels.texts.append(drawing.links_and_labels(root)) }
+  if not is_sheet(name) { labels.texts.append(drawing_labels(root)) }
   [text] + labels.texts
 }
 
