@@ -3,6 +3,7 @@
 import ./asides
 import ./deck { Page, Unread }
 import ./drawing
+import ./embedded_text
 import ./office
 import ./plain_text
 import ./xml_tree { Element }
@@ -79,85 +80,6 @@ fn has_text(archive: Archive, name: Str) -> Bool {
   )
 }
 
-fn add_words(words: Str, edit text: Text) { text.add(asides.unmarked(words)) }
-
-// Skips a code's text after its "&", as in `&C`, `&12`, `&KFF0000` or `&"Arial,Bold"`.
-fn after_code(code: Str) -> Str {
-  if code.strip_prefix("\"") is some(font) { return font.cut('"').1 else "" }
-  if code.starts_with("K") and code.slice(7, code.size) is some(rest) { return rest }
-  if code.get(0) is some('0'..='9') { return code.trim_start_chars(digits) }
-  code.slice(1, code.size) else code
-}
-
-const digits = ascii_set("0123456789")
-
-// A sheet's header or footer has codes among its words, and "&&" for an ampersand.
-fn add_header(header: Str, edit text: Text) {
-  var rest = header
-  while rest.cut('&') is (before, some(code)) {
-    add_words(before, edit text)
-    text.add(if code.starts_with("&") { "&" } else { asides.mark("") })
-    rest = after_code(code)
-  }
-
-  add_words("{rest}\n\n", edit text)
-}
-
-fn is_raised_or_lowered(run: Element) -> Bool {
-  not drawing.is_level(run) or run.child("rPr")?.child("vertAlign") is not none
-}
-
-// Whatever else a run in Word shows, such as a symbol or a footnote's number, may end a name.
-fn add_run(run: Element, edit text: Text) {
-  for child in run.children {
-    if child.name is not "t" | "rPr" | "lastRenderedPageBreak" { text.add(asides.mark("")) }
-    add_text(child, edit text)
-  }
-}
-
-// Adds marked text.
-fn add_text(element: Element, edit text: Text) {
-  match element.name {
-    "t" if element.children.is_empty() => add_words(element.text, edit text)  // Not SmartArt's.
-    "r" if is_raised_or_lowered(element) => {
-      var words = ""
-      add_run(element, edit words)
-      text.add(asides.mark(words))
-    }
-    "r" => add_run(element, edit text)
-    "fld" if drawing.is_automatic(element) =>
-      text.add(asides.mark(element.child("t")?.text else ""))
-    "oMath" => text.add(drawing.equation_text(element))
-    "delText" => text.add(asides.mark(element.text))  // The words around it may have replaced it.
-    "oddHeader" | "oddFooter" | "evenHeader" | "evenFooter" | "firstHeader" | "firstFooter" =>
-      add_header(element.text, edit text)
-    "text" | "name" | "v" | "pt" if not element.text.is_blank() =>
-      add_words("{element.text}\n\n", edit text)
-    "numCache" | "numLit" | "numDim" => {}
-    "coreProperties" => add_words("{element.leaf_texts().join("\n\n")}\n\n", edit text)
-    "Relationship" if element.attribute("TargetMode") == "External" =>
-      add_words("{office.link_text(element.attribute("Target") else "")}\n\n", edit text)
-    "tab" | "ptab" => text.push('\t')
-    "noBreakHyphen" => text.push('-')
-    "br" | "cr" => text.push('\n')
-    "sheet" => add_words("{element.attribute("name") else ""}\n\n", edit text)
-    "c" | "cell" => for child in element.children {
-      if child.name != "v" or element.attribute("t") == "str" { add_text(child, edit text) }
-    }
-    "p" | "si" | "is" | "rPh" | "comment" => {
-      end_paragraph(edit text)
-      for child in element.children { add_text(child, edit text) }
-      end_paragraph(edit text)
-    }
-    "Fallback" => {}  // This repeats its sibling, for older programs.
-    else => for child in element.children { add_text(child, edit text) }
-  }
-}
-
-fn end_paragraph(edit text: Text) {
-  if not text.ends_with("\n\n") { text.add("\n\n") }
-}
-
 // Word makes up the first word of these fields' codes, which is no leftover if Page was the client.
 const field_kinds = "DATE HYPERLINK LINK PAGE REF SECTION TIME TITLE TOC"
 
@@ -203,12 +125,11 @@ fn drawing_labels(root: Element) -> List<Text> {
 // Returns marked texts. A sheet has no drawings of its own, and its formulas would pass for links.
 fn texts_of(archive: Archive, name: Str) -> List<Text> {
   root = part_xml(archive, name)
-  var text = "", labels = Labels {}
-  add_text(root, edit text)
+  var labels = Labels {}
   labels.collect(root)
   labels.end_code()
   if not is_sheet(name) { labels.texts.append(drawing_labels(root)) }
-  [text] + labels.texts
+  [embedded_text.of(root)] + labels.texts
 }
 
 // What an embedded file holds. The texts are marked.
