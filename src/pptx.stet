@@ -2,6 +2,7 @@
 import ./deck { Area, Page }
 import ./drawing
 import ./embedded
+import ./embedded_parts
 import ./office { BadPart, Relationship }
 import ./xml_tree { Element }
 import ./zip_archive { Archive }
@@ -39,7 +40,7 @@ fn note_unread(archive: Archive, link: Relationship, edit page: Page) {
 fn is_embedded_file(link: Relationship) -> Bool {
   not link.is_external
     and (link.kind == "package"
-      or (link.kind == "oleObject" and embedded.is_office_file(link.target)))
+      or (link.kind == "oleObject" and embedded_parts.is_office_file(link.target)))
 }
 
 // Reads a part, and all that's attached to it.
