@@ -1,8 +1,8 @@
 // An aside is raised text that's probably a footnote marker, and would turn 12.5 into 12.51. But it
 // may be part of a name, like the 3 of "E³ Partners", so names are looked for with it and without.
 //
-// Marked text has each aside between two characters that Unicode has retired. They're invisible,
-// so a name can run across them, and can also start or end at them.
+// Text with asides, called `full` here, has each one between two characters that Unicode has
+// retired. They're invisible, so a name can run across them, and can also start or end at them.
 import unicode
 import ./letters { Letter }
 import ./phrases { Match, Phrase }
@@ -14,10 +14,13 @@ const close = "\u{206b}"
 // This keeps the place where a name may start or end, when an aside is removed from inside a word.
 const seam = "\u{206c}"
 
-pub fn mark(aside: Str) -> Text { "{open}{unmarked(aside)}{close}" }
+pub fn set_aside(aside: Str) -> Text { "{open}{inlined(aside)}{close}" }
 
-// Keeps the asides' text.
-pub fn unmarked(text: Str) -> Text {
+// An empty aside shows nothing, but lets a name start or end there.
+pub const name_edge = "{open}{close}"
+
+// Keeps the asides' text, as ordinary text.
+pub fn inlined(text: Str) -> Text {
   if text.is_ascii() { text } else { text.replace(open, "").replace(close, "").replace(seam, "") }
 }
 
@@ -34,9 +37,9 @@ fn append(edit text: Text, piece: Str) {
   text.add(piece)
 }
 
-// `marked` may begin or end inside an aside.
-pub fn removed(marked: Str) -> Text {
-  var text = "", rest = marked
+// `full` may begin or end inside an aside.
+pub fn removed(full: Str) -> Text {
+  var text = "", rest = full
   while rest.cut_text(close) is (before, some(after)) {
     if before.cut_text(open) is (kept, some(_)) { append(edit text, kept) }
     rest = after
@@ -58,13 +61,13 @@ fn has_sign(text: Str, letter: Letter) -> Bool {
 fn has_figure_for_marker(
   typed: Str,
   typed_letters: [Letter],
-  marked: Str,
-  marked_letters: [Letter],
+  full: Str,
+  full_letters: [Letter],
 ) -> Bool {
-  for at, letter in marked_letters {
+  for at, letter in full_letters {
     if has_sign(typed, typed_letters[at])
-        and not has_sign(marked, letter)
-        and has_byte(marked, letter.start) {
+        and not has_sign(full, letter)
+        and has_byte(full, letter.start) {
       return true
     }
   }
@@ -72,35 +75,36 @@ fn has_figure_for_marker(
   false
 }
 
-// Returns the places where the text has some marked wording, with its markers typed out. `folded`
-// is the letters of `text`.
+// Returns the places where the text has some wording that has asides, with those typed out.
+// `folded` is the letters of `text`.
 pub fn find_typed(text: Str, folded: [Letter], wording: [Phrase]) -> List<Match> {
   phrases.find(folded, wording).filter(found => {
-    marked = wording[found.phrase]
-    not has_figure_for_marker(text, folded[found.from..found.to], marked.text, marked.letters)
+    full = wording[found.phrase]
+    not has_figure_for_marker(text, folded[found.from..found.to], full.text, full.letters)
   })
 }
 
 // Wording may spell out a footnote marker that the text has set aside. This returns such wording as
-// it reads once the asides are removed. `folded` is the letters of `marked`.
-pub fn reworded(marked: Str, folded: [Letter], wording: [Phrase]) -> List<Phrase> {
+// it reads once the asides are removed. `folded` is the letters of `full`.
+pub fn reworded(full: Str, folded: [Letter], wording: [Phrase]) -> List<Phrase> {
   phrases.find(folded, wording)
     .filter(found => {
       typed = wording[found.phrase]
-      not has_figure_for_marker(typed.text, typed.letters, marked, folded[found.from..found.to])
+      not has_figure_for_marker(typed.text, typed.letters, full, folded[found.from..found.to])
     })
-    .map(found => marked[folded[found.from].start..folded[found.to - 1].end])
-    .filter(written => unmarked(written) != written)
+    .map(found => full[folded[found.from].start..folded[found.to - 1].end])
+    .filter(written => inlined(written) != written)
     .map(written => Phrase(removed(written)))
 }
 
 // Keeps just the asides' letters and digits, so that no "(1)" ends a sentence or "[1]" is a blank.
-pub fn unpunctuated(marked: Str) -> Text {
-  var text = "", rest = marked
+pub fn unpunctuated(full: Str) -> Text {
+  var text = "", rest = full
   while rest.cut_text(open) is (before, some(from))
       and from.cut_text(close) is (aside, some(after)) {
     text.add(
-      before + mark(unicode.split_where(aside, unicode.is_punctuation_or_symbol).join(" ").trim())
+      before
+        + set_aside(unicode.split_where(aside, unicode.is_punctuation_or_symbol).join(" ").trim())
     )
     rest = after
   }
@@ -108,19 +112,19 @@ pub fn unpunctuated(marked: Str) -> Text {
   text + rest
 }
 
-// Says whether the byte `at` is in an aside. `marked` may begin or end inside one.
-pub fn has_byte(marked: Str, at: Size) -> Bool {
-  marked[at..].cut_text(open).0.contains(close)
-    or marked[..at].split_text(close).last() is some(since_last) and since_last.contains(open)
+// Says whether the byte `at` is in an aside. `full` may begin or end inside one.
+pub fn has_byte(full: Str, at: Size) -> Bool {
+  full[at..].cut_text(open).0.contains(close)
+    or full[..at].split_text(close).last() is some(since_last) and since_last.contains(open)
 }
 
 // The bytes of an aside that has letters or digits.
 pub data Span { start: Size, end: Size }
 
-pub fn spans(marked: Str) -> List<Span> {
-  var found = List<Span>(), rest = marked
+pub fn spans(full: Str) -> List<Span> {
+  var found = List<Span>(), rest = full
   while rest.cut_text(open) is (_, some(from)) and from.cut_text(close) is (aside, some(after)) {
-    start = marked.size - from.size
+    start = full.size - from.size
     if not letters.of(aside).is_empty() { found.push(Span { start, end: start + aside.size }) }
     rest = after
   }
@@ -128,6 +132,6 @@ pub fn spans(marked: Str) -> List<Span> {
   found
 }
 
-expect removed("$12.5{mark("1")} million.{mark("2")} Next") == "$12.5 million. Next"
-expect removed("1{close}FOR{mark("1")}{mark("")}ACME{open}2") == "FOR{seam}ACME"
-expect spans("a{mark("*")}b{mark("(1)")}") == [Span { start: 12, end: 15 }]
+expect removed("$12.5{set_aside("1")} million.{set_aside("2")} Next") == "$12.5 million. Next"
+expect removed("1{close}FOR{set_aside("1")}{name_edge}ACME{open}2") == "FOR{seam}ACME"
+expect spans("a{set_aside("*")}b{set_aside("(1)")}") == [Span { start: 12, end: 15 }]

@@ -195,7 +195,7 @@ fn settings_of(all: [List<Item>], index: Size, at: Size) -> List<Setting> {
 }
 
 // A line may break in it at any space.
-fn as_written(blank: Str) -> Text { unicode.words(asides.unmarked(blank)).join(" ") }
+fn as_written(blank: Str) -> Text { unicode.words(asides.inlined(blank)).join(" ") }
 
 // The templates' blanks, by how they're written. One that a slide has left exactly as it was is
 // approved, but only in its own sentence, since a draft may bracket its own figures too.

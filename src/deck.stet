@@ -98,7 +98,7 @@ pub fn Page.add(edit self, area: Area, paragraphs: Str) {
 }
 
 // The same, for paragraphs that may have asides.
-pub fn Page.add_marked(edit self, area: Area, paragraphs: Str) {
+pub fn Page.add_with_asides(edit self, area: Area, paragraphs: Str) {
   text = asides.removed(paragraphs)
   if asides.spans(paragraphs).is_empty() { return @add(area, text) }
   @append(area, unicode.trim(text), unicode.trim(paragraphs))
@@ -135,7 +135,7 @@ fn lead_out(after: Str) -> Text {
   if near.size == after.size { near } else { "{near.cut_last(' ').0}…" }
 }
 
-fn one_line(text: Str) -> Text { unicode.words(asides.unmarked(text)).join(" ") }
+fn one_line(text: Str) -> Text { unicode.words(asides.inlined(text)).join(" ") }
 
 test "a quote shows the lines that it's on" {
   section = Section { area: :notes, text: "First\nAsk Project\nFalcon's team\nLast" }

@@ -32,19 +32,19 @@ pub fn is_automatic(run: Element) -> Bool {
     or (field.starts_with("datetime") and not field.has('\'') and not field.has('"'))
 }
 
-// Returns marked text. An empty aside lets a name end where the height changes, as in "ACME™".
+// Returns text with asides. A name may end where the height changes, as in "ACME™".
 fn paragraph_text(paragraph: Element) -> Text {
   var text = ""
   for run in paragraph.children {
     if run.name == "br" { text.push('\n') }
-    words = asides.unmarked((run.child("t") else continue).text)
+    words = asides.inlined((run.child("t") else continue).text)
     if is_automatic(run) {
-      text.add(asides.mark(""))
+      text.add(asides.name_edge)
     } else if is_footnote_marker(run, words) {
-      text.add(asides.mark(words))
+      text.add(asides.set_aside(words))
       if words.trim() != words { text.push(' ') }
     } else {
-      edge = if is_level(run) { "" } else { asides.mark("") }
+      edge = if is_level(run) { "" } else { asides.name_edge }
       text.add("{edge}{words}{edge}")
     }
   }
@@ -65,7 +65,7 @@ fn collect_row(row: Element, area: Area, edit page: Page) {
   claim page.unread == old page.unread
 
   cells = row.children.filter_map(child => if child.name == "tc" { cell_text(child) } else { none })
-  page.add_marked(area, cells.join(" | "))
+  page.add_with_asides(area, cells.join(" | "))
   if cells is [cell] { page.lone_cells.push(unicode.trim(asides.removed(cell))) }
 }
 
@@ -166,9 +166,9 @@ fn Labels.add_format(edit self, code: Str) {
   }
 }
 
-// Returns marked text, in which a name may end at any run.
+// Returns text with asides, in which a name may end at any run.
 pub fn equation_text(equation: Element) -> Text {
-  equation.descendants("t").map(run => asides.unmarked(run.text)).join(asides.mark(""))
+  equation.descendants("t").map(run => asides.inlined(run.text)).join(asides.name_edge)
 }
 
 fn Labels.collect(edit self, element: Element) {
@@ -206,7 +206,7 @@ fn collect_text(element: Element, area: Area, edit page: Page) {
   claim page.unread == old page.unread
 
   match element.name {
-    "p" => page.add_marked(area, paragraph_text(element))
+    "p" => page.add_with_asides(area, paragraph_text(element))
     "tr" => collect_row(element, area, edit page)
     "text" | "v" | "name" => page.add(area, element.text)
     "ser" => collect_series(element, edit page)

@@ -21,14 +21,15 @@ fn has_text(archive: Archive, name: Str) -> Bool {
   embedded_parts.sheet_has_text(part_bytes(archive, name))
 }
 
-// Returns marked texts. A sheet has no drawings of its own, and its formulas would pass for links.
+// Returns texts with asides. A sheet has no drawings of its own, and its formulas would pass for
+// links.
 fn texts_of(archive: Archive, name: Str) -> List<Text> {
   root = part_xml(archive, name)
   texts = [embedded_text.of(root)] + embedded_links.in_word_or_excel(root)
   if embedded_parts.is_sheet(name) { texts } else { texts + embedded_links.in_drawings(root) }
 }
 
-// What an embedded file holds. The texts are marked.
+// What an embedded file holds. The texts have their asides.
 data Contents { texts: List<Text> = [], unread: List<Unread> = [] }
 
 fn damaged_file() -> Contents { Contents { unread: [:damaged_file] } }
@@ -72,7 +73,7 @@ pub fn collect(holder: Archive, file_name: Str, edit page: Page) {
   claim page.keeps_unread(old page)
 
   contents = contents_of(holder, file_name) catch _ { damaged_file() }
-  for text in contents.texts { page.add_marked(:embedded, text) }
+  for text in contents.texts { page.add_with_asides(:embedded, text) }
   for at, kind in contents.unread {
     invariant every done in contents.unread[..at] { page.unread.has(done) }
 

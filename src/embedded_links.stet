@@ -18,7 +18,7 @@ const label_attributes = "anchor descr display location string title tooltip"
 // Word may cut the `open_code` of a field into runs.
 data Links { texts: List<Text> = [], open_code: Text = "" }
 
-fn Links.add(edit self, label: Str) { @texts.push(asides.unmarked(office.link_text(label))) }
+fn Links.add(edit self, label: Str) { @texts.push(asides.inlined(office.link_text(label))) }
 
 fn Links.end_code(edit self) { @add(without_kind(replace(edit @open_code, ""))) }
 
@@ -56,5 +56,5 @@ pub fn in_drawings(root: Element) -> List<Text> {
   drawing.labels_of(root).all
     .filter(label => label.area is :link | :alt_text | :number_format)
     .group_by(label => label.area)
-    .map((_, labels) => asides.unmarked(labels.map(label => label.text).join("\n\n")))
+    .map((_, labels) => asides.inlined(labels.map(label => label.text).join("\n\n")))
 }

@@ -8,18 +8,18 @@ import ./xml_tree { Element }
 
 // What an element is to the text. One that has no role just holds others.
 type Role =
-  | shows(Text)  // This marked text stands for it and for all that it holds.
+  | shows(Text)  // This text, which may have asides, stands for all that it holds.
   | hidden
   | run
   | paragraph
   | cell
 
-fn line(text: Str) -> Role { :shows("{asides.unmarked(text)}\n\n") }
+fn line(text: Str) -> Role { :shows("{asides.inlined(text)}\n\n") }
 
 fn role_in_any_program(element: Element) -> Role? {
   match element.name {
     // SmartArt's "t" holds paragraphs, and not text.
-    "t" if element.children.is_empty() => :shows(asides.unmarked(element.text))
+    "t" if element.children.is_empty() => :shows(asides.inlined(element.text))
     "r" => :run
     "p" => :paragraph
     "br" => :shows("\n")
@@ -37,7 +37,8 @@ fn role_in_word(element: Element) -> Role? {
     "tab" | "ptab" => :shows("\t")
     "noBreakHyphen" => :shows("-")
     "cr" => :shows("\n")
-    "delText" => :shows(asides.mark(element.text))  // The words around it may have replaced it.
+    // The words around it may have replaced it.
+    "delText" => :shows(asides.set_aside(element.text))
     else => none
   }
 }
@@ -58,7 +59,8 @@ fn role_in_excel(element: Element) -> Role? {
 
 fn role_in_powerpoint(element: Element) -> Role? {
   match element.name {
-    "fld" if drawing.is_automatic(element) => :shows(asides.mark(element.child("t")?.text else ""))
+    "fld" if drawing.is_automatic(element) =>
+      :shows(asides.set_aside(element.child("t")?.text else ""))
 
     // This is a comment's text, as it is in Excel's threaded comments.
     "text" if not element.text.is_blank() => line(element.text)
@@ -91,7 +93,7 @@ fn is_raised_or_lowered(run: Element) -> Bool {
 // Whatever else a run in Word shows, such as a symbol or a footnote's number, may end a name.
 fn add_run(run: Element, edit text: Text) {
   for child in run.children {
-    if child.name is not "t" | "rPr" | "lastRenderedPageBreak" { text.add(asides.mark("")) }
+    if child.name is not "t" | "rPr" | "lastRenderedPageBreak" { text.add(asides.name_edge) }
     add_text(child, edit text)
   }
 }
@@ -112,7 +114,7 @@ fn add_text(element: Element, edit text: Text) {
     :run if is_raised_or_lowered(element) => {
       var words = ""
       add_run(element, edit words)
-      text.add(asides.mark(words))
+      text.add(asides.set_aside(words))
     }
     :run => add_run(element, edit text)
     :paragraph => {
@@ -128,7 +130,7 @@ fn add_text(element: Element, edit text: Text) {
   }
 }
 
-// Returns marked text.
+// Returns text with asides.
 pub fn of(root: Element) -> Text {
   var text = ""
   add_text(root, edit text)

@@ -38,11 +38,11 @@ table Marker | text: Str {
 }
 
 // There's a marker, or none, for each of a line's places in turn.
-data Marked { line: Line, markers: [Marker?; 6] }
+data Footnoted { line: Line, markers: [Marker?; 6] }
 
-type Lines = List<Marked> where it.size <= 3
+type Lines = List<Footnoted> where it.size <= 3
 
-fn Marked.xml(self) -> Text {
+fn Footnoted.xml(self) -> Text {
   var cells = List<Text>(), place: Size = 0
   for cell in @line.text.trim_suffix("|").split('|') {
     var runs = List<Run>()
@@ -61,11 +61,11 @@ fn Marked.xml(self) -> Text {
   if @line.text.has('|') { samples.rich_row(cells) } else { cells[0] }
 }
 
-fn with_markers(lines: [Marked], markers: [Marker?; 6] = [none; 6]) -> List<Marked> {
-  lines.map(marked => Marked { ..marked, markers })
+fn with_markers(lines: [Footnoted], markers: [Marker?; 6] = [none; 6]) -> List<Footnoted> {
+  lines.map(footnoted => Footnoted { ..footnoted, markers })
 }
 
-fn xml_of(lines: [Marked]) -> Text { lines.map(line => line.xml()).join("") }
+fn xml_of(lines: [Footnoted]) -> Text { lines.map(line => line.xml()).join("") }
 
 test "raised markers never change which figures are reported" (
   lines: Lines,

@@ -6,7 +6,7 @@ import unicode
 pub type Gap =
   | joined      // the middle of a word
   | seam        // a place in a word where a name may start or end, as in "FalconCo"
-  | mark        // punctuation with no space, or a change between letters and digits
+  | word_break  // punctuation with no space, or a change between letters and digits
   | line_break  // anything that holds the end of a line
   | space       // anything else that holds a space
 
@@ -53,11 +53,11 @@ pub fn ends_line(char: Char) -> Bool {
 
 // The gap between two letters that touch.
 table gap_at_change(before: Shape, shape: Shape, after: Shape) -> Gap {
-  :ideograph | _          | _      => :mark
-  _          | :ideograph | _      => :mark
+  :ideograph | _          | _      => :word_break
+  _          | :ideograph | _      => :word_break
   :digit     | :digit     | _      => :joined
-  :digit     | _          | _      => :mark
-  _          | :digit     | _      => :mark
+  :digit     | _          | _      => :word_break
+  _          | :digit     | _      => :word_break
   :lower     | :upper     | _      => :seam
   :upper     | :upper     | :lower => :seam
   _          | _          | _      => :joined
@@ -73,7 +73,7 @@ fn gap_between(before: Shape, between: Str, shape: Shape, after: Shape) -> Gap {
   for char in between.chars {
     if ends_line(char) { return :line_break }
     if char.is_space() { gap = :space }
-    if gap is :seam and shape_of(char) is not :invisible { gap = :mark }
+    if gap is :seam and shape_of(char) is not :invisible { gap = :word_break }
   }
 
   gap
@@ -133,7 +133,7 @@ expect spell(of("Weiß & Ørsted™ ﬁve")) == "weissandorstedfive"
 expect spell(of("$1,250.5m.")) == "1250.5m"
 
 expect of("aB-c d\ne1").map(letter => letter.gap)
-  == [:space, :seam, :mark, :space, :line_break, :mark]
+  == [:space, :seam, :word_break, :space, :line_break, :word_break]
 
 test "each letter points at its place in the text" (text: Text) {
   letters = of(text)

@@ -66,11 +66,11 @@ fn ends_paragraph(gap: Str) -> Bool {
 fn divides(written: Str, own: Str) -> Bool {
   if written is "-" | "\u{2010}" | "\u{2011}" | "-\n" | "-\u{b}" | "_" | "'" | "’" { return false }
 
-  own_marks = own.replace("’", "'").char_list()
+  own_punctuation = own.replace("’", "'").char_list()
   ends_paragraph(written)
     or written.replace("’", "'")
       .char_list()
-      .any(char => not is_blank(char) and not own_marks.has(char))
+      .any(char => not is_blank(char) and not own_punctuation.has(char))
 }
 
 fn is_divided_at(name: Phrase, offset: Size, text: Str, folded: [Letter], at: Size) -> Bool {

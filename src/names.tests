@@ -27,13 +27,13 @@ test "a longer name of the new deal excuses only itself" {
 }
 
 test "any added punctuation divides a name of the new deal" {
-  mark = Char(u8(each(33..127)))
-  if u8(Int(mark)).is_letter() or mark.is_digit() { return }
-  text = each("Delta{mark} Dental", "Delta {mark}Dental", "Delta\n{mark} Dental")
+  sign = Char(u8(each(33..127)))
+  if u8(Int(sign)).is_letter() or sign.is_digit() { return }
+  text = each("Delta{sign} Dental", "Delta {sign}Dental", "Delta\n{sign} Dental")
   expect stale(text, "Delta", "Delta Dental") == ["Delta"]
 }
 
-test "a bullet, a quotation mark or the end of a paragraph divides it" {
+test "a bullet, a quotation sign or the end of a paragraph divides it" {
   gap = each("\n▪ ", "… ", "” ", " → ", "\t", "\n \n", "\u{b}\u{b}", "\u{2029}", "-\n\n", "-\n- ")
   expect stale("Delta{gap}Dental", "Delta", "Delta Dental") == ["Delta"]
 }

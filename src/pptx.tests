@@ -46,7 +46,7 @@ test "runs are joined, without footnote markers or slide numbers" {
 
 test "a footnote marker's own spaces don't cut a word" {
   slide = samples.rich_text([:plain("Ha"), :raised("(1, 2)"), :plain("le")])
-  expect asides.unmarked(parse_deck(presentation([slide]))[0].sections[0].text) == "Hale"
+  expect asides.inlined(parse_deck(presentation([slide]))[0].sections[0].text) == "Hale"
 }
 
 test "a slide says the same wherever it's moved, though its number changes" {

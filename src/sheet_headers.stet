@@ -11,16 +11,16 @@ fn after_code(code: Str) -> Str {
   code.slice(1, code.size) else code
 }
 
-// Returns marked text, in which a name may end at any code.
+// Returns text with asides, in which a name may end at any code.
 pub fn text_of(header: Str) -> Text {
   var text = "", rest = header
   while rest.cut('&') is (before, some(code)) {
-    text.add(asides.unmarked(before))
-    text.add(if code.starts_with("&") { "&" } else { asides.mark("") })
+    text.add(asides.inlined(before))
+    text.add(if code.starts_with("&") { "&" } else { asides.name_edge })
     rest = after_code(code)
   }
 
-  text + asides.unmarked(rest)
+  text + asides.inlined(rest)
 }
 
-expect asides.unmarked(text_of(`&C&"Arial,Bold"&12Hale && Co&KFF0000`)) == "Hale & Co"
+expect asides.inlined(text_of(`&C&"Arial,Bold"&12Hale && Co&KFF0000`)) == "Hale & Co"

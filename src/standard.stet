@@ -8,7 +8,7 @@ import ./fragments
 import ./phrases { Phrase }
 import ./ties { Tie }
 
-// The phrases are approved wherever they stand. Those `with_markers` are marked text, for a slide
+// The phrases are approved wherever they stand. Those `with_markers` have asides, for a slide
 // that has typed out a footnote marker that the template has raised.
 pub data Wording {
   phrases: List<Phrase> = [],
@@ -17,7 +17,7 @@ pub data Wording {
   blanks: blanks.Index = blanks.Index(),
 }
 
-fn has_marker(phrase: Phrase) -> Bool { asides.unmarked(phrase.text) != phrase.text }
+fn has_marker(phrase: Phrase) -> Bool { asides.inlined(phrase.text) != phrase.text }
 
 // Wording is approved with its footnote markers and without them. An automatic date only says when
 // the file was saved, and an add-in's tags are no wording.
@@ -34,8 +34,8 @@ fn Wording.add(edit self, page: Page) {
     @phrases.append(clauses.of(section.text, lone))
     @blanks.add(section.text, lone.ends())
 
-    unmarked = asides.unmarked(section.text)
-    @ties.append(ties.of(fragments.of(unmarked, lone.placed_in(unmarked)), earlier, later))
+    inlined = asides.inlined(section.text)
+    @ties.append(ties.of(fragments.of(inlined, lone.placed_in(inlined)), earlier, later))
 
     marked = asides.unpunctuated(section.marked)
     @with_markers.append(clauses.of(marked).filter(phrase => has_marker(phrase)))
