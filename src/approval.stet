@@ -58,10 +58,11 @@ pub fn approve(
     }
   }
 
-  reworded = asides.reworded(section.marked, letters.of(section.marked), approved.phrases)
+  reworded =
+    section.text_with_asides.map(full => asides.reworded(full, letters.of(full), approved.phrases))
   wording = phrases.find(folded, approved.phrases)
     + asides.find_typed(section.text, folded, approved.with_markers)
-    + phrases.find(folded, reworded)
+    + phrases.find(folded, reworded else [])
     + ties.find(approved.ties, section, folded, slide)
     + approved.blanks.find(section.text, folded)
   statements.map(statement => statement.map(term => approve_term(term, wording)))

@@ -243,8 +243,11 @@ pub data Outcome {
 // mended.
 pub fn Outcome.is_complete(self) -> Bool { not @unread.any(found => found.0 is :damaged_file) }
 
-fn sort_key(content: Content) -> List<(Int, Text, Text)> {
-  content.map(section => (Int(section.area), section.text, section.marked))
+fn sort_key(content: Content) -> List<(Int, Text, Bool, Text)> {
+  content.map(section => {
+    full = section.text_with_asides
+    (Int(section.area), section.text, full is not none, full else "")
+  })
 }
 
 fn is_before(first: Content, second: Content) -> Bool { sort_key(first) < sort_key(second) }

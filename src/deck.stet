@@ -28,11 +28,13 @@ pub table Area  | label: Str        | use: Use {
   tag           | "metadata"        | :names_only
 }
 
-// In the text, a blank line ends a paragraph. `marked` is the same with its asides, or is empty if
-// it has none.
-pub data Section { area: Area, text: Text, marked: Text = "" }
+// In the text, a blank line ends a paragraph. It leaves out any asides.
+pub data Section { area: Area, text: Text, text_with_asides: Text? = none }
 
-pub fn Section.with_asides(self) -> Section { Section { area: @area, text: @marked } }
+// Returns none if it has no asides.
+pub fn Section.with_asides(self) -> Section? {
+  Section { area: @area, text: try @text_with_asides }
+}
 
 // What a page says, apart from where it is.
 pub type Content = List<Section>
@@ -78,30 +80,36 @@ pub spec fn Page.keeps_unread(self, before: Page) -> Bool {
 pub fn Page.note_unread(edit self, kind: Unread) { @unread.push_unique(kind) }
 
 // Each area has one section, so that a name can be followed from one text box into the next.
-fn Page.append(edit self, area: Area, text: Str, marked: Str) {
-  edit section = @sections.first_where(section => section.area == area) else {
-    @sections.push(Section { area, text, marked: if marked == text { "" } else { marked } })
+fn Page.append(edit self, take added: Section) {
+  edit section = @sections.first_where(section => section.area == added.area) else {
+    @sections.push(added)
     return
   }
 
-  if section.marked.is_empty() and marked != text { section.marked = section.text }
-  if not section.marked.is_empty() { section.marked.add("\n\n{marked}") }
+  if section.text_with_asides is none and added.text_with_asides is not none {
+    section.text_with_asides = section.text
+  }
+
+  if edit section.text_with_asides is some(full) {
+    full.add("\n\n")
+    full.add(added.text_with_asides else added.text)
+  }
 
   // A paragraph that's only an aside adds nothing to the text.
-  if not section.text.is_empty() and not text.is_empty() { section.text.add("\n\n") }
-  section.text.add(text)
+  if not section.text.is_empty() and not added.text.is_empty() { section.text.add("\n\n") }
+  section.text.add(added.text)
 }
 
 pub fn Page.add(edit self, area: Area, paragraphs: Str) {
   text = unicode.trim(paragraphs)
-  if not text.is_empty() { @append(area, text, text) }
+  if not text.is_empty() { @append(Section { area, text }) }
 }
 
 // The same, for paragraphs that may have asides.
 pub fn Page.add_with_asides(edit self, area: Area, paragraphs: Str) {
   text = asides.removed(paragraphs)
   if asides.spans(paragraphs).is_empty() { return @add(area, text) }
-  @append(area, unicode.trim(text), unicode.trim(paragraphs))
+  @append(Section { area, text: unicode.trim(text), text_with_asides: unicode.trim(paragraphs) })
 }
 
 // Some words of a section, and the same with those around them. Both are on one line.

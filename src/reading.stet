@@ -31,7 +31,7 @@ pub spec fn Mention.is_in(self, section: Section, deals: Deals) -> Bool {
 
 pub spec fn Mention.is_on(self, content: Content, deals: Deals) -> Bool {
   any section in content {
-    @is_in(section, deals) or @is_in(section.with_asides(), deals)
+    @is_in(section, deals) or (section.with_asides() is some(whole) and @is_in(whole, deals))
   }
 }
 
@@ -72,9 +72,11 @@ fn has_aside(found: Match, folded: [Letter], spans: [asides.Span]) -> Bool {
 
 // The names that only show when the section's asides are put back.
 fn mentions_with_asides(section: Section, deals: Deals) -> List<Mention> {
-  claim every mention in result { mention.is_in(section.with_asides(), deals) }
+  claim every mention in result {
+    section.with_asides() is some(whole) and mention.is_in(whole, deals)
+  }
 
-  whole = section.with_asides()
+  whole = section.with_asides() else return []
   folded = letters.of(whole.text)
   spans = asides.spans(whole.text)
   deals.stale_names(whole.text, folded)

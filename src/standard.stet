@@ -37,9 +37,9 @@ fn Wording.add(edit self, page: Page) {
     inlined = asides.inlined(section.text)
     @ties.append(ties.of(fragments.of(inlined, lone.placed_in(inlined)), earlier, later))
 
-    marked = asides.unpunctuated(section.marked)
-    @with_markers.append(clauses.of(marked).filter(phrase => has_marker(phrase)))
-    @ties.append(ties.of(fragments.of(marked), earlier, later))
+    full = asides.unpunctuated(section.text_with_asides else continue)
+    @with_markers.append(clauses.of(full).filter(phrase => has_marker(phrase)))
+    @ties.append(ties.of(fragments.of(full), earlier, later))
   }
 }
 

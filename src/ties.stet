@@ -78,15 +78,17 @@ pub fn of(fragments: [Fragment], earlier: [Fragment], later: [Fragment]) -> List
   ties
 }
 
-// A section of a slide, with the letters of its text and of its marked text.
-type Sheet { section: read Section, folded: [Letter], marked: List<Letter> }
+// A section of a slide, with the letters of its text and of any text with asides.
+type Sheet { section: read Section, folded: [Letter], full_letters: List<Letter> }
 
 fn Sheet.new(section: Section, folded: [Letter]) -> Sheet {
-  Sheet { section, folded, marked: letters.of(section.marked) }
+  full_letters = if section.text_with_asides is some(full) { letters.of(full) } else { [] }
+  Sheet { section, folded, full_letters }
 }
 
 fn Sheet.find(self, forms: [Phrase]) -> List<Match> {
-  phrases.find(@folded, forms + asides.reworded(@section.marked, @marked, forms))
+  full = @section.text_with_asides else return phrases.find(@folded, forms)
+  phrases.find(@folded, forms + asides.reworded(full, @full_letters, forms))
 }
 
 // Leaves out words that are part of one of the numbers, or "Days | 45 days" would need no "Days".
@@ -156,7 +158,7 @@ pub fn find(ties: [Tie], section: Section, folded: [Letter], slide: Content) -> 
 
   // A section has few of the numbers, and this rules out the others far sooner than a search.
   sheet = Sheet(section, folded)
-  spelled = letters.spell(folded) + letters.spell(sheet.marked)
+  spelled = letters.spell(folded) + letters.spell(sheet.full_letters)
   passages = sentences.split_keeping_rows(section.text, folded)
   var approved = List<Match>()
   for tie in ties {
