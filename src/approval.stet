@@ -1,15 +1,15 @@
 // Finds the approved wording on a slide.
 import ./asides
 import ./deck { Content, Section }
-import ./letters { Letter }
-import ./phrases { Match, Phrase }
+import ./letters { Letter, Range }
+import ./phrases { Phrase }
 import ./standard { Wording }
 import ./terms { Term }
 import ./ties
 
 // Each of the term's letters lies where an approved phrase appears, or in one of the `tied`
 // numbers. It needn't be the same phrase, since a file may be cut between a number and its unit.
-spec fn lies_in(term: Term, folded: [Letter], approved: [Phrase], tied: [Match]) -> Bool {
+spec fn lies_in(term: Term, folded: [Letter], approved: [Phrase], tied: [Range]) -> Bool {
   every letter in term.from..term.to {
     (any found in tied { found.from <= letter < found.to }) or any at in 0..folded.size {
       any phrase in approved {
@@ -30,7 +30,7 @@ pub spec fn is_approved(
   lies_in(term, folded, approved.phrases, ties.find(approved.ties, section, folded, slide))
 }
 
-fn approve_term(term: Term, wording: [Match]) -> Term {
+fn approve_term(term: Term, wording: [Range]) -> Term {
   claim result.from == term.from and result.to == term.to
   claim result.role is :approved or any letter in term.from..term.to {
     every found in wording { not (found.from <= letter < found.to) }
@@ -60,9 +60,9 @@ pub fn approve(
 
   reworded =
     section.text_with_asides.map(full => asides.reworded(full, letters.of(full), approved.phrases))
-  wording = phrases.find(folded, approved.phrases)
+  wording = phrases.ranges(folded, approved.phrases)
     + asides.find_typed(section.text, folded, approved.with_markers)
-    + phrases.find(folded, reworded else [])
+    + phrases.ranges(folded, reworded else [])
     + ties.find(approved.ties, section, folded, slide)
     + approved.blanks.find(section.text, folded)
   statements.map(statement => statement.map(term => approve_term(term, wording)))

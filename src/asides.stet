@@ -4,8 +4,8 @@
 // Text with asides, called `full` here, has each one between two characters that Unicode has
 // retired. They're invisible, so a name can run across them, and can also start or end at them.
 import unicode
-import ./letters { Letter }
-import ./phrases { Match, Phrase }
+import ./letters { Letter, Range }
+import ./phrases { Phrase }
 import ./sentences
 
 const open = "\u{206a}"
@@ -77,10 +77,11 @@ fn has_figure_for_marker(
 
 // Returns the places where the text has some wording that has asides, with those typed out.
 // `folded` is the letters of `text`.
-pub fn find_typed(text: Str, folded: [Letter], wording: [Phrase]) -> List<Match> {
-  phrases.find(folded, wording).filter(found => {
+pub fn find_typed(text: Str, folded: [Letter], wording: [Phrase]) -> List<Range> {
+  phrases.find(folded, wording).filter_map(found => {
     full = wording[found.phrase]
-    not has_figure_for_marker(text, folded[found.from..found.to], full.text, full.letters)
+    typed = folded[found.from..found.to]
+    if has_figure_for_marker(text, typed, full.text, full.letters) { none } else { found.range() }
   })
 }
 

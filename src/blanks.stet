@@ -2,8 +2,8 @@
 // how filling one may change the wording beside it, and finds those that a slide has left unfilled.
 import unicode
 import ./asides
-import ./letters { Letter }
-import ./phrases { Match, Phrase }
+import ./letters { Letter, Range }
+import ./phrases { Phrase }
 import ./sentences { cell_dividers }
 import ./terms { Term }
 import ./vocabulary
@@ -219,10 +219,10 @@ pub fn Index.add(edit self, text: Str, lone_cell_ends: Set<Size>) {
 }
 
 // Returns the letters of each blank that the text has left as it was. `folded` is all its letters.
-pub fn Index.find(self, text: Str, folded: [Letter]) -> List<Match> {
+pub fn Index.find(self, text: Str, folded: [Letter]) -> List<Range> {
   if @settings.is_empty() or not text.has('[') { return [] }
 
-  var found = List<Match>()
+  var found = List<Range>()
   for sentence in outlines_of(text) {
     for item in sentence {
       :blank(start, end) = item else continue
@@ -238,7 +238,7 @@ pub fn Index.find(self, text: Str, folded: [Letter]) -> List<Match> {
         :alone => is_one_item(sentence)
       })
 
-      if is_in_place { found.push(Match { phrase: 0, from, to }) }
+      if is_in_place { found.push(Range { from, to }) }
     }
   }
 

@@ -13,6 +13,11 @@ pub type Gap =
 // `start` and `end` are byte offsets in the original text.
 pub data Letter { char: Char, gap: Gap, start: Size, end: Size }
 
+// The letters `from..to` of a text.
+pub data Range { from: Size, to: Size }
+
+pub fn Range.covers(self, from: Int, to: Int) -> Bool { @from <= from and to <= @to }
+
 type Shape =
   | lower
   | upper

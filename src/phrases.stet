@@ -1,5 +1,5 @@
 // Finds names and approved wording among the letters of a text.
-import ./letters { Letter }
+import ./letters { Letter, Range }
 
 pub data Phrase { text: Text, letters: List<Letter> }
 
@@ -8,7 +8,7 @@ pub fn Phrase.new(text: Str) -> Phrase { Phrase { text, letters: letters.of(text
 // The phrase with the index `phrase` stands at the letters `from..to`.
 pub data Match { phrase: Size, from: Size, to: Size }
 
-pub fn Match.covers(self, from: Int, to: Int) -> Bool { @from <= from and to <= @to }
+pub fn Match.range(self) -> Range { Range { from: @from, to: @to } }
 
 // What it means for a phrase to appear: the text has its letters, no space cuts one of its words,
 // and no word runs on into either end. Nothing else about the gaps matters, so a line may break
@@ -54,14 +54,13 @@ pub fn Phrase.stands_at(self, text: [Letter], at: Size) -> Bool {
 }
 
 // Returns the places where the phrase is spelled, even if a word runs on at either end.
-pub fn Phrase.find_in_words(self, text: [Letter]) -> List<Match> {
-  var matches = List<Match>()
+pub fn Phrase.find_in_words(self, text: [Letter]) -> List<Range> {
+  var ranges = List<Range>()
   for from in 0..text.size - @letters.size + 1 {
-    to = from + @letters.size
-    if @is_spelled_at(text, from) { matches.push(Match { phrase: 0, from, to }) }
+    if @is_spelled_at(text, from) { ranges.push(Range { from, to: from + @letters.size }) }
   }
 
-  matches
+  ranges
 }
 
 fn longest_at(text: [Letter], phrases: [Phrase], at: Size) -> Match? {
@@ -99,9 +98,22 @@ pub fn find(text: [Letter], phrases: [Phrase]) -> List<Match> {
   var matches = List<Match>()
   for at in 0..text.size {
     found = longest_at(text, phrases, at) else continue
-    if matches.last() is some(last) and last.covers(found.from, found.to) { continue }
+    if matches.last() is some(last) and last.range().covers(found.from, found.to) { continue }
     matches.push(found)
   }
 
   matches
+}
+
+// The same places, for when it doesn't matter which phrase stands in each.
+pub fn ranges(text: [Letter], phrases: [Phrase]) -> List<Range> {
+  claim every at in 0..text.size {
+    every phrase in phrases {
+      if appears(phrase, text, at) {
+        any found in result { found.from <= at and at + phrase.letters.size <= found.to }
+      }
+    }
+  }
+
+  find(text, phrases).map(found => found.range())
 }

@@ -3,8 +3,8 @@
 import unicode
 import ./asides
 import ./deck { Content, Section }
-import ./letters { Letter }
-import ./phrases { Match, Phrase }
+import ./letters { Letter, Range }
+import ./phrases { Phrase }
 import ./sentences { Word }
 
 pub type Kind =
@@ -86,13 +86,13 @@ fn Sheet.new(section: Section, folded: [Letter]) -> Sheet {
   Sheet { section, folded, full_letters }
 }
 
-fn Sheet.find(self, forms: [Phrase]) -> List<Match> {
-  full = @section.text_with_asides else return phrases.find(@folded, forms)
-  phrases.find(@folded, forms + asides.reworded(full, @full_letters, forms))
+fn Sheet.find(self, forms: [Phrase]) -> List<Range> {
+  full = @section.text_with_asides else return phrases.ranges(@folded, forms)
+  phrases.ranges(@folded, forms + asides.reworded(full, @full_letters, forms))
 }
 
 // Leaves out words that are part of one of the numbers, or "Days | 45 days" would need no "Days".
-fn Sheet.find_anchor(self, anchor: Anchor, numbers: [Match]) -> List<Match> {
+fn Sheet.find_anchor(self, anchor: Anchor, numbers: [Range]) -> List<Range> {
   found = if anchor.is_cut {
     anchor.forms.flat_map(form => form.find_in_words(@folded))
   } else {
@@ -109,7 +109,7 @@ fn passage_at(letter: Int, passages: [List<Word>]) -> Int {
 
 // A blank's filling may seem to end the sentence, as "Yahoo! Japan" does. It hasn't, if the
 // filling reads like a name from there on. `first` and `second` are on either side of it.
-fn Sheet.is_parted_by_name(self, first: Match, second: Match, passages: [List<Word>]) -> Bool {
+fn Sheet.is_parted_by_name(self, first: Range, second: Range, passages: [List<Word>]) -> Bool {
   last_word = passages[passage_at(first.to - 1, passages)].last() else panic("a passage has words")
   start = max(last_word.start, @folded[first.to - 1].end)
   rest = @section.text.slice(start, @folded[second.from].start) else return false
@@ -121,11 +121,11 @@ fn Sheet.is_parted_by_name(self, first: Match, second: Match, passages: [List<Wo
 // Returns those of the numbers that these words approve.
 fn Sheet.numbers_beside(
   self,
-  words: Match,
+  words: Range,
   position: Position,
-  numbers: [Match],
+  numbers: [Range],
   passages: [List<Word>],
-) -> List<Match> {
+) -> List<Range> {
   passage = passage_at(words.from, passages)
   var found = numbers.filter(number => passage_at(number.from, passages) == passage)
   if position is :before
@@ -143,7 +143,7 @@ fn Sheet.numbers_beside(
   found
 }
 
-fn Sheet.is_on_slide(self, anchor: Anchor, numbers: [Match], slide: Content) -> Bool {
+fn Sheet.is_on_slide(self, anchor: Anchor, numbers: [Range], slide: Content) -> Bool {
   not @find_anchor(anchor, numbers).is_empty() or slide.any(other => {
     if other.area == @section.area or other.area.use is :names_only { return false }
     folded = letters.of(other.text)
@@ -153,14 +153,14 @@ fn Sheet.is_on_slide(self, anchor: Anchor, numbers: [Match], slide: Content) -> 
 
 // Returns the places in one of the slide's sections where a tied number is approved. `folded` is
 // the letters of the section's text.
-pub fn find(ties: [Tie], section: Section, folded: [Letter], slide: Content) -> List<Match> {
+pub fn find(ties: [Tie], section: Section, folded: [Letter], slide: Content) -> List<Range> {
   if ties.is_empty() { return [] }
 
   // A section has few of the numbers, and this rules out the others far sooner than a search.
   sheet = Sheet(section, folded)
   spelled = letters.spell(folded) + letters.spell(sheet.full_letters)
   passages = sentences.split_keeping_rows(section.text, folded)
-  var approved = List<Match>()
+  var approved = List<Range>()
   for tie in ties {
     if not spelled.contains(tie.spelling) { continue }
     numbers = sheet.find(tie.forms)
