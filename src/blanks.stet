@@ -131,7 +131,11 @@ const stops = ascii_set(".!?)\n\u{b}")
 
 fn spelling(text: Str) -> Text { letters.spell(letters.of(text)) }
 
-fn add_fixed(piece: Piece, lone_cell_ends: Set<Size>, edit all: List<List<Item>>) {
+fn first_from(from: Int, sorted: [Size]) -> Size? {
+  sorted.get(sorted.partition_point(at => at < from))
+}
+
+fn add_fixed(piece: Piece, lone_cell_ends: [Size], edit all: List<List<Item>>) {
   var end = piece.start
   for index, sentence in piece.text.split_in(stops).list() {
     if index > 0 { all.push([]) }
@@ -142,13 +146,13 @@ fn add_fixed(piece: Piece, lone_cell_ends: Set<Size>, edit all: List<List<Item>>
     }
 
     end += sentence.size
-    if lone_cell_ends.has(end) { all[all.size - 1].push(:divider) }
+    if first_from(end, lone_cell_ends) == end { all[all.size - 1].push(:divider) }
     end += 1
   }
 }
 
-// `lone_cell_ends` are where a table's cell ends, though no bar shows it.
-fn outlines_of(text: Str, lone_cell_ends: Set<Size> = Set()) -> List<List<Item>> {
+// `lone_cell_ends` are the places, in order, where a table's cell ends though no bar shows it.
+fn outlines_of(text: Str, lone_cell_ends: [Size] = []) -> List<List<Item>> {
   var all: List<List<Item>> = [[]], last_end: Size = 0
   for at, piece in pieces_of(text) {
     if at > 0 {
@@ -204,14 +208,14 @@ pub type Index { settings: Map<Text, Set<Setting>> = Map() }
 pub fn Index.new() -> Index { Index {} }
 
 // A blank that runs past the end of a lone cell is left out, so it's never approved.
-pub fn Index.add(edit self, text: Str, lone_cell_ends: Set<Size>) {
+pub fn Index.add(edit self, text: Str, lone_cell_ends: [Size]) {
   if not text.has('[') { return }
 
   all = outlines_of(text, lone_cell_ends)
   for index, sentence in all {
     for at, item in sentence {
       :blank(start, end) = item else continue
-      if lone_cell_ends.any(cell_end => start < cell_end < end) { continue }
+      if first_from(start + 1, lone_cell_ends) is some(cell_end) and cell_end < end { continue }
       @settings.get_or_insert(as_written(text[start..end]), Set())
         .extend(settings_of(all, index, at))
     }

@@ -45,7 +45,7 @@ pub fn LoneCells.placed_in(self, text: Str) -> LoneCells {
   paragraphs_where(text, (paragraph, _) => paragraphs.has(paragraph))
 }
 
-pub fn LoneCells.ends(self) -> Set<Size> { Set.of(@all.map(cell => cell.end)) }
+pub fn LoneCells.ends(self) -> List<Size> { @all.map(cell => cell.end) }
 
 // Returns where the cell ends, if the byte `at` is in one or just after it.
 pub fn LoneCells.end_of(self, at: Size) -> Size? {

@@ -16,7 +16,7 @@ type Role =
 
 fn line(text: Str) -> Role { :shows("{asides.inlined(text)}\n\n") }
 
-fn role_in_any_program(element: Element) -> Role? {
+inline fn role_in_any_program(element: Element) -> Role? {
   match element.name {
     // SmartArt's "t" holds paragraphs, and not text.
     "t" if element.children.is_empty() => :shows(asides.inlined(element.text))
@@ -32,7 +32,7 @@ fn role_in_any_program(element: Element) -> Role? {
   }
 }
 
-fn role_in_word(element: Element) -> Role? {
+inline fn role_in_word(element: Element) -> Role? {
   match element.name {
     "tab" | "ptab" => :shows("\t")
     "noBreakHyphen" => :shows("-")
@@ -43,7 +43,7 @@ fn role_in_word(element: Element) -> Role? {
   }
 }
 
-fn role_in_excel(element: Element) -> Role? {
+inline fn role_in_excel(element: Element) -> Role? {
   match element.name {
     "c" | "cell" => :cell  // The second is a copy of a cell in a linked workbook.
     "v" if not element.text.is_blank() => line(element.text)  // A chart's values have this too.
@@ -57,7 +57,7 @@ fn role_in_excel(element: Element) -> Role? {
   }
 }
 
-fn role_in_powerpoint(element: Element) -> Role? {
+inline fn role_in_powerpoint(element: Element) -> Role? {
   match element.name {
     "fld" if drawing.is_automatic(element) =>
       :shows(asides.set_aside(element.child("t")?.text else ""))
@@ -68,7 +68,7 @@ fn role_in_powerpoint(element: Element) -> Role? {
   }
 }
 
-fn role_in_chart(element: Element) -> Role? {
+inline fn role_in_chart(element: Element) -> Role? {
   match element.name {
     "name" if not element.text.is_blank() => line(element.text)  // This is a trend line's.
     "pt" if not element.text.is_blank() => line(element.text)  // Newer charts' points have no "v".
@@ -77,7 +77,7 @@ fn role_in_chart(element: Element) -> Role? {
   }
 }
 
-fn role_of(element: Element) -> Role? {
+inline fn role_of(element: Element) -> Role? {
   role_in_any_program(element)
     else role_in_excel(element)
     else role_in_word(element)

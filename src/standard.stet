@@ -35,7 +35,11 @@ fn Wording.add(edit self, page: Page) {
     @blanks.add(section.text, lone.ends())
 
     inlined = asides.inlined(section.text)
-    @ties.append(ties.of(fragments.of(inlined, lone.placed_in(inlined)), earlier, later))
+    if inlined == section.text and section.area.use is not :names_only {
+      @ties.append(ties.of(shown[at], earlier, later))
+    } else {
+      @ties.append(ties.of(fragments.of(inlined, lone.placed_in(inlined)), earlier, later))
+    }
 
     full = asides.unpunctuated(section.text_with_asides else continue)
     @with_markers.append(clauses.of(full).filter(phrase => has_marker(phrase)))
