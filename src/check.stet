@@ -311,8 +311,13 @@ pub fn compare(old_pages: [Page], new_pages: [Page], deals: Deals, approved: Wor
 
   old_contents = sorted_contents(old_pages)
   source = Source(old_contents, deals, approved)
+  reviews = new_pages.map(page => review(page.sections, source, deals, approved))
+  prove every at, page in new_pages {
+    source.misses_no_plain_figure(reviews[at], Reading(page.sections, deals, approved))
+  }
+
   Outcome {
-    reviews: new_pages.map(page => review(page.sections, source, deals, approved)),
+    reviews,
     new_places: new_pages.map(page => page.place),
     old_places: old_contents.map(content => place_of(content, old_pages)),
     unseen_names: source.mentions.unseen(deals.old_only),
