@@ -143,4 +143,3 @@ There are no open questions about the spec.
 - **A title** has no raised footnote markers, slide numbers or automatic dates. Where it's the first line
   of the text, blank lines are passed over, and any line break ends it, even one inside a table's cell.
   A slide with neither text nor a title can't be skipped, and nor can a master or a layout.
-- **`--skip` needn't end at a whole word,** so "Team" skips "Teamwork". Accents and punctuation count.

@@ -1,11 +1,19 @@
 # Leftovers From the Last Pitch
 
-Searches a recycled client presentation for names, figures and descriptions that still belong to the
-deal that it was copied from. It can only read the files that you name, and can't use the network.
+Bankers build a client presentation by copying an older one, and something from the last client often survives.
+This command compares the new presentation with the one that it was copied from, and lists the names, figures
+and descriptions that still belong to the old deal. It can only read the files that you name, and can't use
+the network.
+
+## Checking a presentation
+Give it the old presentation, the new one, and a list of each deal's names. If your bank has approved standard
+wording, give it that too, so that it isn't reported. To try the example, run these from the project's top folder:
 
     stet build
     cd example
     ../tmp/main falcon.txt heron.txt --old-names falcon-names.txt --new-names heron-names.txt --standard standard.txt
+
+That prints this report:
 
 ```
 slide 2 (copied from old slide 3)
@@ -27,11 +35,48 @@ slide 3 (copied from old slide 2)
 Checked 4 slides: 4 leftovers.
 ```
 
-The old presentation comes first. The exit code is 0 if there are no leftovers, 1 if there are, and 2
-if the check couldn't be made or is incomplete.
+Each finding gives the leftover, the line that it's on (`here:`) and where the old presentation has it (`from:`).
+The old slide that a new one seems to be copied from is called its ancestor. The exit code is 0 if there are
+no leftovers, 1 if there are, and 2 if the check couldn't be made or is incomplete.
+
+| Finding | What it means |
+|-|-|
+| old name | The name is on only the old deal's list. Its case, accents, punctuation and line breaks don't matter. |
+| stale figure | The figure is unchanged from the old presentation, and that's unlikely to be a coincidence. |
+| stale description | The wording is unchanged, and is neither approved nor the stock language of any pitch. A stale figure inside it is reported too. |
+| unedited slide | The slide was copied whole, and has a stale figure or description, or else two different words of its own. Its first detail is quoted. |
+
+NOTES.md has the exact rules. Read [Limits](#limits) before you rely on a clean report.
+
+## The files that you give it
+- **A presentation can be a .pptx file.** Slides (hidden ones too), tables, diagrams, charts, notes, footers and
+  the fixed text of masters and layouts are searched for everything. Comments, alt text, shape names, links,
+  equations, automatic dates, charts' number formats, add-ins' tags, document properties and the text
+  and links of embedded .xlsx, .docx and .pptx files are searched for names. A .ppt, PDF, XML, HTML, damaged
+  or encrypted file is refused.
+- **It can also be a text file,** like those in example/. A line of `---` or a form feed separates slides. A line
+  that begins with `Notes:` or `Footer:` starts that part of the slide.
+- **A names file has one name on each line.** List every form that's used, such as both "Northwind Foods"
+  and "Northwind". Put shared names, such as the bank's, on both lists or on neither. A line that
+  begins with `# ` is a comment.
+- **Approved standard wording is a text or .pptx file,** such as the bank's template. `--standard` can be
+  repeated. Each sentence is approved by itself, and `[square brackets]` are blanks. A number between blanks,
+  or a cell such as "45 days", is only approved with the words nearest to it. A blank that's left exactly as
+  it was, brackets and all, is approved with its sentence. What fills one isn't.
+
+Just before its last line, the report says what it couldn't search in the new presentation:
+
+    Not read: pictures on slide 1, slide 4, master (slideMaster1.xml).
+    Not read: embedded objects on slide 5.
+    Not read: damaged or encrypted embedded files on slide 6.
+    Not read: 2 slides that are in the file but not in the presentation.
+
+Only the third line changes the exit code, to 2, and the last line then ends like "3 leftovers so far." In the
+old presentation or a standard file, such an embedded file is passed over.
 
 ## Signing off findings
-Save a report, and type `ok` before each finding that's fine, with a reason in square brackets if you like:
+Some findings are fine, such as a tax rate that both clients share. Save a report, and type `ok` before
+each of those, with a reason in square brackets if you like:
 
     ok [statutory rate]  stale figure in text: 25.5%
         here: Taxed at 25.5%
@@ -44,7 +89,7 @@ they're left out and don't affect the exit code. The last line counts them:
 
 Two findings are copies if their first, `here:` and `from:` lines read the same, apart from the mark and
 the old slide's number. **So a sign-off survives moving slides, but not an edit to the wording that the
-finding shows.** An edit that the finding doesn't show, such as a new title for its slide, goes unnoticed.
+finding shows.**
 
 | Finding | A file signs it off if |
 |-|-|
@@ -77,77 +122,71 @@ The report lists the skipped slides, whether or not they had findings:
 
     Skipped: slide 2, slide 3.
 
-## What it reads
-- **A .pptx file.** Slides (hidden ones too), tables, diagrams, charts, notes, footers and the fixed
-  text of masters and layouts are searched for everything. Comments, alt text, shape names, links,
-  equations, automatic dates, charts' number formats, add-ins' tags, document properties and the text
-  and links of embedded .xlsx, .docx and .pptx files are searched for names. A date field whose type
-  has a quotation mark, such as `datetime'$412.5m'`, holds fixed text and is read as ordinary text. A .ppt,
-  PDF, XML, HTML, damaged or encrypted file is refused.
-- **Or a text file,** like those in example/. A line of `---` or a form feed separates slides. A line
-  that begins with `Notes:` or `Footer:` starts that part of the slide.
-- **Each deal's names,** one on each line. List every form that's used, such as both "Northwind Foods"
-  and "Northwind". Put shared names, such as the bank's, on both lists or on neither. A line that
-  begins with `# ` is a comment.
-- **Approved standard wording,** if you have any, as text or .pptx, such as the bank's template.
-  `--standard` can be repeated. Each sentence is approved by itself, and `[square brackets]` are blanks.
-  A number between blanks, or a cell such as "45 days", is only approved with the words nearest to it.
-  A blank that's left exactly as it was, brackets and all, is approved with its sentence. What fills one isn't.
+## Limits
+Figures and descriptions are judged by rules of thumb for English. They can miss a leftover or report a
+coincidence, so someone still needs to read the presentation.
 
-## What it doesn't read
-Just before its last line, the report says what it couldn't search in the new presentation:
+**Some things aren't read.**
+- Pictures, including logos, aren't searched. Nor are embedded objects such as .xls and .xlsb files, or slides
+  that are in the file but not in the presentation. They get a "Not read" line, but the report can still say
+  "no leftovers" and exit with 0.
+- A theme's colors, customXml, an embedded workbook's saved folder and a chart whose link is lost are neither
+  searched nor listed as unread.
+- Nor are add-ins' data other than tags, macros, the file's thumbnail, a slide's own name, a comment author's
+  email address, a part other than a slide that's left in the file, an embedded file's shape names and tags, or
+  a workbook's named ranges, pivot caches, cell formats and formulas (apart from links).
 
-    Not read: pictures on slide 1, slide 4, master (slideMaster1.xml).
-    Not read: embedded objects on slide 5.
-    Not read: damaged or encrypted embedded files on slide 6.
-    Not read: 2 slides that are in the file but not in the presentation.
+**An old name can be missed, or found where it isn't meant.**
+- An old name is missed in a custom property's name, and in "1.800.Flowers" for 1-800-Flowers.
+- "Northwind, Falcon" on one line of a names file is one name.
+- A new name can hide an old one. "Northstar" on the new list hides "North Star". "Delta Dental" hides "Delta"
+  if that ends one line and "Dental" begins the next.
+- A short or common name is also found in other words, such as CF in "CFOs", BP in "25bp", Shell in "she'll" and
+  Microsoft in a file's properties. Such a finding can't be signed off or skipped.
 
-Pictures include logos, and the objects are those of other kinds, such as .xls and .xlsb. Only the third
-line changes the exit code, to 2, and the last line then ends like "3 leftovers so far." In the old
-presentation or a standard file, such an embedded file is passed over.
+**A figure or a description can be missed or misread.**
+- In a row with tabs, the next cell ("B+") or a label ("Base case") can hide a figure.
+- ".5%" is read as 5%, and "12,5%" as 125%. "12.5 per cent" doesn't match "12.5%", and nor does 12.5 with a narrow
+  space before its "%". "412 500" doesn't match "412,500".
+- The 45 of "45-day terms" isn't a figure. Nor is the year in "Founded in Duluth in 1987", which is too far
+  from "Founded", or a year that has a text box of its own.
+- One or two digits in parentheses may be a negative figure or a footnote marker. "A loss of (45) million" is
+  missed, and so is "(45)" in a row that has only spaces between its cells. A marker is taken for a figure in
+  "in USD (1)", and if it has a cell to itself other than its row's first.
+- A key figure of one or two digits, such as "14" above "Plants", is missed if the caption was reworded or comes
+  first, if it's all that the slide says, or if the slide's numbers happen to count up by one, as an agenda's
+  do. "50+" and "~50" are missed too. A typed page or section number is reported if the same words follow it,
+  unless the slide looks like an agenda or a divider.
+- A list of one word on each line, such as the last client's customers, is only found on an unedited slide. It's
+  missed once the slide's text, notes or charts have changed, even just its title.
 
-There's no such line for add-ins' other data, macros, the file's thumbnail, a part other than a slide that's
-left in the file, an embedded file's shape names and tags, or a workbook's named ranges, pivot caches, cell
-formats and formulas (apart from links), though none of them is read.
+**Approved wording can cover too little or too much.**
+- An approved sentence is reported if the template has it after "About us", or beside "EST." or "1st.".
+- A blank that's left as it was isn't approved if it runs across the rows of a one-column table, and one of
+  those is like "45 days".
+- A template's alt text, or a single word on its own line, approves that wording everywhere. So does the text of
+  a workbook that's embedded in the template.
+- Approval ignores signs, so "Margin of $12.5" approves "Margin of 12.5%".
 
-## What it reports
-| Finding | What it is |
-|-|-|
-| old name | A name on only the old deal's list, whatever its case, accents, punctuation or line breaks |
-| stale figure | A figure that's unchanged from the old presentation, and unlikely to be a coincidence |
-| stale description | Unchanged wording that's neither approved nor the stock language of any pitch |
-| unedited slide | A slide that was copied whole, and has a stale figure or description, or else two words of its own. Its first detail is quoted |
-
-Figures and descriptions are judged by rules of thumb for English, which NOTES.md gives. They can miss
-a leftover or report a coincidence, so the presentation still needs to be read.
-
-A slide's own words are those in its text, on any lines, that aren't filler, stock words, names or approved
-wording. If a slide was copied whole and has two different ones, but no other detail, the first line that has
-one is quoted. **That doesn't apply to an edited slide,** so a list of one word on each line, such as the last
-client's customers, is missed once the slide's text, notes or charts have changed, even just its title.
-
-One or two digits in parentheses are a negative figure if a currency or a unit touches the parentheses, as in
-"$(45) million" or "(12)%", or if they're a whole cell other than a row's first. Otherwise they're a footnote
-marker, as in "EBITDA (1)". So "a loss of (45) million" is missed, and so is "(45)" in a row that has only spaces
-between its cells. And a marker that has a later cell to itself is taken for a figure.
-
-A key figure of one or two digits, such as "14" above "Plants", is a guess. It's only reported if the
-slide's ancestor has the same number above the same caption, each in a paragraph of its own. So it's
-missed if the caption was reworded or comes first, if it's all that the slide says, or if the slide's
-numbers happen to count up by one, as an agenda's do. And a typed page or section number is reported
-if the same words follow it, unless the slide looks like an agenda or a divider.
+**Signing off and skipping can hide more than you meant.**
+- A mark on one unedited slide signs off another that has the same first detail.
+- A sign-off survives an edit that its finding doesn't show, such as a new title for its slide.
+- `--skip` needn't end at a whole word, so "Team" skips "Teamwork". But accents and punctuation count, so
+  "Hale's" doesn't match a title that has PowerPoint's curly apostrophe.
 
 ## What's proved, and what's tested
+Stet's compiler proves some of the program's rules for every input, and tests try the rest on examples.
+`stet prove` checks the proofs, and `stet test --scripts` runs the tests.
+
 The proofs are about what's done with text once it has been read. **Reading the files is only tested,** and
 so is passing on what the reader found. So is reducing text to letters, words and figures, which is what sees
 through case, possessives and line breaks, and decides which figures are equal. A leftover that's missed or
-misread there is outside every proof. REVIEWS.md has some known cases.
+misread there is outside every proof. The known cases are under [Limits](#limits).
 
-Most of the claims are in src/guarantees.stet, on `compare` in src/check.stet, and in src/skipping.stet and
-src/signing.stet.
+Most of the claims are in src/guarantees.stet, on `compare` in src/check.stet, and in src/unedited.stet,
+src/skipping.stet and src/signing.stet.
 
-**What's found,** before anything is skipped or signed off. A slide's ancestor is the old slide that it's
-taken to be copied from.
+**Finding leftovers.** This table is about what's found before anything is skipped or signed off.
 
 | Proved | Only tested |
 |-|-|
@@ -180,23 +219,9 @@ embedded file. So a complete check may still have left pictures, objects and unl
 | If a file can't be read, or a part that's read turns out to be missing or damaged, the exit code is 2 and there's no report. A damaged or encrypted embedded file is noted as unread instead. | Noticing the damage, and reading every part that matters. |
 | Each kind of thing that's noted as unread in the new presentation gets its "Not read" line. | Noticing pictures, objects and unlisted slides, and the line's wording and places. |
 
-Besides fixed cases, the tests draw:
-- .pptx files with an old name in one of 58 spots, cut into runs and lines, raised, or beside a footnote marker
-- files of approved wording and slides that use it, each as text or .pptx
-- templates with sparse rows, whose numbers have to be approved there and nowhere else
-- templates' tables of one to four columns, whose short cells have to be approved there and nowhere else
-- blanks that are left, filled, edited or moved, of which just the first have to be approved
-- pairs of presentations with one planted figure or description, which has to be found just when NOTES.md says
-- tables with one unedited cell, whatever their size, their other cells and the words that are approved
-- dollar amounts and rows of cells with and without parentheses, which have to be found and approved alike
-- raised footnote markers anywhere in the slides and the template, which have to change no figure
-- copied slides of a few words, on any lines, which have to be reported just if two are their own
-- slides of key figures, of which just the kept ones have to be found
-- charts whose numbers are stored as PowerPoint stores them
-- damage to a .pptx, which has to be refused, leave the report as it was, or cost just an embedded file
-- what can't be searched, in any part of a .pptx, which has to get just its own "Not read" line
-- drafts, marked reports and titles to skip, whose reports have to agree with a plain model, and whose
-  sign-offs have to be the same in any order of slides.
+Besides fixed cases, the tests draw random inputs. They hide old names in 58 spots of a .pptx file, plant
+figures and descriptions in slides, tables and charts, fill in templates, and damage files. They also compare
+the reports of skipped and signed-off drafts with a plain model.
 
 The names in a ZIP file's directory, and the checksums of the parts that are read, are checked on every run.
 Nothing proves that the program can't crash. If it does, it exits with 101, and the proofs say nothing of
