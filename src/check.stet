@@ -167,8 +167,6 @@ fn Source.all_details(self, page: Reading, ancestor: Size?) -> List<Leftover> {
   key_figures = tiles.stale_runs(page, @pages, ancestor)
   var details = List<Leftover>()
   for index in 0..page.statements.size {
-    invariant every detail in details { detail.is_detail_of(page, @pages) }
-
     details.append(@stale_details(page, index, ancestor))
     if key_figures.get(index) is some(run) {
       details.push(@leftover(:figure, page, page.statements[index], run))

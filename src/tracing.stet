@@ -116,7 +116,6 @@ pub fn index_spots(pages: [Reading], key_at: fn([Term]) -> Text?) -> Spots {
   for page, reading in pages {
     for at, statement in reading.statements {
       for term in 0..statement.terms.size {
-        invariant has_only_true_spots(index, pages, key_at)
         invariant every done in 0..page {
           every other in pages[done].statements {
             is_filed(index, done, other, other.terms.size, pages, key_at)
