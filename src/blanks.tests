@@ -99,3 +99,11 @@ test "a blank that's left as it was is approved, and a figure that fills one isn
       == one_stale_figure("$412.5m", "Revenue of $412.5m")
   })
 }
+
+test "a blank may be a number's unit or a word's ending" with scenarios {
+  lines = "Fee of 275 million\nNotice of 45 days\nDebt of 275 million"
+  with_tool(() => {
+    expect run_on_both(lines, "Fee of 275 [unit]\nNotice of 45 day[s]\n")
+      == one_stale_figure("275 million", "Debt of 275 million")
+  })
+}

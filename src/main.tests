@@ -1,7 +1,7 @@
 // Tests the report and the exit code of the whole command. A rule's own tests are in the file
 // that's named for it, such as old_names.tests or blanks.tests.
 import server/scenarios { CommandResult, read_file, run_command, write_file }
-import ./running { arguments, clean_slide, name_options, refusal, with_tool }
+import ./running { arguments, clean_slide, leftovers, name_options, refusal, run_on, with_tool }
 import ./samples
 
 test "a clean presentation exits with 0" with scenarios {
@@ -80,5 +80,23 @@ test "one leftover of any kind, on any slide, makes the exit code 1" with scenar
     result = run_command(arguments)
     expect result.exit_code == 1 and result.stdout.starts_with("slide {at + 1} (copied from")
     expect result.stdout.ends_with("Checked 3 slides: 1 leftover.\n")
+  })
+}
+
+test "a text file may have form feeds and CR LF, and a figure may be retyped" with scenarios {
+  expected = """
+    slide 1 (copied from old slide 2)
+      stale figure in text: €1200 million
+        here: Net debt of €1200 million
+        from: old slide 2, text: Net debt of $1,200.0m
+
+    Checked 1 slide: 1 leftover.
+
+    """
+  with_tool(() => {
+    expect run_on(
+      "Northwind\r\n\u{c}Northwind debt\r\nNet debt of $1,200.0m\r\n\u{c}",
+      "Bluepeak debt\nNet debt of €1200 million\n",
+    ) == leftovers(expected)
   })
 }

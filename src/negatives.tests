@@ -198,3 +198,22 @@ test "a figure in parentheses keeps its unit, and a marker stays a marker" with 
     ) == clean_slide
   })
 }
+
+test "a space may only come before the parentheses after a dollar, or if there's a unit too"
+    with scenarios {
+  lines =
+    "Net loss of (45) million\nCapex of EUR (52)\nNet debt of $ (61)\nEarnings of EUR (73) million"
+  expected = """
+    slide 1 (copied from old slide 1)
+      stale figure in text: $ (61)
+        here: Net debt of $ (61)
+        from: old slide 1, text
+      stale figure in text: EUR (73) million
+        here: Earnings of EUR (73) million
+        from: old slide 1, text
+
+    Checked 1 slide: 2 leftovers.
+
+    """
+  with_tool(() => { expect run_on_both(lines) == leftovers(expected) })
+}

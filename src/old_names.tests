@@ -1,7 +1,7 @@
 // An old name has to be reported wherever it is in a file, and however it's cut up.
 import server/scenarios { run_command, write_file }
 import ./hiding { Spot }
-import ./running { arguments, with_tool }
+import ./running { arguments, leftovers, with_tool }
 import ./samples { Run }
 
 table Name  | text: Str {
@@ -188,5 +188,55 @@ test "a model's path in a shape's tag is searched for names" with scenarios {
     result = run_command(arguments)
     expect result.exit_code == 1
     expect result.stdout.starts_with("slide 2\n  old name in metadata: Northwind\n")
+  })
+}
+
+test "accents, an ampersand and a capital inside a word hide no name" with scenarios {
+  expected = """
+    slide 1
+      old name in text: SOCIETE GENERALE
+        here: SOCIETE GENERALE's lenders
+        from: old slide 1, text: Société Générale
+
+    slide 2
+      old name in text: Hale and Cote
+        here: Hale and Cote advise
+        from: old slide 2, text: Hale & Cote
+
+    slide 3
+      old name in text: Falcon
+        here: FalconCo, not Falconer
+        from: old slide 3, text: Falcon
+
+    Checked 3 slides: 3 leftovers.
+
+    """
+  with_tool(() => {
+    write_file("old", "Société Générale\n---\nHale & Cote\n---\nFalcon\n")
+    write_file(
+      "new",
+      "SOCIETE GENERALE's lenders\n---\nHale and Cote advise\n---\nFalconCo, not Falconer\n",
+    )
+    write_file("old-names", "# The last deal\nSociété Générale\nHale & Cote\nFalcon\n")
+    expect run_command(arguments) == leftovers(expected)
+  })
+}
+
+test "a shared name isn't reported, and nor is an old one inside a new one" with scenarios {
+  expected = """
+    slide 2
+      old name in text: Delta
+        here: Hale for Delta, Dental plans
+        from: old slide 1, text: Hale for Delta
+
+    Checked 2 slides: 1 leftover.
+
+    """
+  with_tool(() => {
+    write_file("old", "Hale for Delta\n")
+    write_file("new", "Hale for Delta Dental\n---\nHale for Delta, Dental plans\n")
+    write_file("old-names", "Delta\nHale\n")
+    write_file("new-names", "Delta Dental\nHale\n")
+    expect run_command(arguments) == leftovers(expected)
   })
 }

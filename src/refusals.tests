@@ -18,6 +18,11 @@ test "input that can't be checked is never called clean" with scenarios {
       "Olsen\nNorthwind\nFalcon",
       "lists every name of the old deal, so none could be found",
     ),
+    (
+      "new-names",
+      "Bluepeak\nNORTHWIND\nfalcon",
+      "lists every name of the old deal, so none could be found",
+    ),
   )
   with_tool(() => {
     write_file(file, contents)

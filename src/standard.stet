@@ -34,6 +34,7 @@ fn Wording.add(edit self, page: Page) {
     @phrases.append(clauses.of(section.text, lone))
     @blanks.add(section.text, lone.ends())
 
+    // Most sections have nothing to inline, so their fragments needn't be cut again.
     inlined = asides.inlined(section.text)
     if inlined == section.text and section.area.use is not :names_only {
       @ties.append(ties.of(shown[at], earlier, later))

@@ -96,3 +96,23 @@ test "stock words, approved wording and one other word don't make an unedited sl
       == CommandResult { stdout: "Checked 4 slides: no leftovers.\n" }
   })
 }
+
+test "a copied slide's footer is reported apart, and single words in notes aren't" with scenarios {
+  slides = "Debt of $77.7m\nSells frozen desserts\nFooter: Priced at $18.25\n---\n"
+    + "Appendix\nNotes: Walmart\nKroger\n"
+  expected = """
+    slide 2 (copied from old slide 2)
+      unedited slide, first detail in text: $77.7m
+        here: Debt of $77.7m
+        from: old slide 2, text
+      stale figure in footer: $18.25
+        here: Priced at $18.25
+        from: old slide 2, footer
+
+    Checked 3 slides: 2 leftovers.
+
+    """
+  with_tool(() => {
+    expect run_on("Northwind\n---\n{slides}", "Bluepeak\n---\n{slides}") == leftovers(expected)
+  })
+}
